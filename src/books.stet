@@ -1,0 +1,27 @@
+// The catalog's routes. Only moderators add books, since a clique that could choose its own genre
+// would make a small one to hide in.
+import json { Json }
+import server/http { Created, Reply, Request, Response, Staff }
+import server/verbs { Verbs }
+import ./access
+import ./library { Book, Genre, Label }
+import ./state { database }
+
+pub fn add_routes(edit router: http.Router<Text>) { router.write("POST /books", add) }
+
+data NewBook is Json { title: Label, author: Label, genre: Genre }
+data BookView is Json { id: Text, title: Text, author: Text, genre: Text }
+
+fn view(id: Str, book: Book) -> BookView {
+  BookView { id, title: book.title, author: book.author, genre: book.genre }
+}
+
+fn add(caller: Staff<Text>, request: Request, new: NewBook) -> Response {
+  database.write(request, caller, (state, tx) => {
+    access.require_moderator(tx)
+    id = tx.new_id()
+    book = Book { title: new.title, author: new.author, genre: new.genre }
+    state.library.add_book(id, book)
+    Created(view(id, book)).respond()
+  })
+}

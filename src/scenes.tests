@@ -1,0 +1,26 @@
+// Steps that the scenario tests share. Those run the real server on a simulated network, disk and
+// clock.
+import json
+import server/scenarios { TestClient, anonymous, as_user }
+import ./main
+
+pub fn with_server(scene: fn()) {
+  scenarios.run(main.main, settings: ["ADMIN_NAME=root", "ADMIN_PASSWORD=root password"], scene)
+}
+
+pub fn sign_up(name: Str) -> TestClient {
+  as_user(name).with_login(anonymous().post("/join", "name={name}&password={name}+password", :form))
+}
+
+pub fn log_in(name: Str) -> TestClient {
+  as_user(name)
+    .with_login(anonymous().post("/login", "name={name}&password={name}+password", :form))
+}
+
+pub fn admin() -> TestClient { log_in("root") }
+
+// Returns the book's id.
+pub fn add_book(moderator: TestClient, title: Str, genre: Str = "fantasy") -> Text {
+  book = json.object().put("title", title).put("author", "A. Writer").put("genre", genre)
+  moderator.post("/books", book.finish()).text_at("id")
+}
