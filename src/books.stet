@@ -1,13 +1,19 @@
 // The catalog's routes. Only moderators add books, since a clique that could choose its own genre
 // would make a small one to hide in.
+import error
 import json { Json }
-import server/http { Created, Reply, Request, Response, Staff }
+import server/http { Anyone, Created, Reply, Request, Response, Staff }
 import server/verbs { Verbs }
 import ./access
 import ./library { Book, Genre, Label }
+import ./paging { PageWanted }
 import ./state { database }
 
-pub fn add_routes(edit router: http.Router<Text>) { router.write("POST /books", add) }
+pub fn add_routes(edit router: http.Router<Text>) {
+  router.write("POST /books", add)
+  router.read("GET /books", list)
+  router.read("GET /books/:id", show)
+}
 
 data NewBook is Json { title: Label, author: Label, genre: Genre }
 data BookView is Json { id: Text, title: Text, author: Text, genre: Text }
@@ -23,5 +29,18 @@ fn add(caller: Staff<Text>, request: Request, new: NewBook) -> Response {
     book = Book { title: new.title, author: new.author, genre: new.genre }
     state.library.add_book(id, book)
     Created(view(id, book)).respond()
+  })
+}
+
+fn show(_: Anyone, id: Str) -> BookView {
+  view(id, error.found(database.state().library.books.get(id)))
+}
+
+data BookPage is Json { books: List<BookView>, next: Text? }
+
+fn list(_: Anyone, request: Request, wanted: PageWanted) -> BookPage {
+  database.read(request, state => {
+    page = state.library.books.all().page(wanted.from, wanted.limit, (id, book) => view(id, book))
+    BookPage { books: page.items, next: page.next }
   })
 }

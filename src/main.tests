@@ -2,19 +2,26 @@
 import server/access_test { Customer }
 import server/request_search
 import server/scenarios { day, wait }
-import ./scenes { add_book, admin, sign_up, with_server }
+import ./scenes { add_book, add_review, admin, sign_up, with_server }
 
 with scenarios
 
 fn set_up_customer(name: Str) -> Customer {
   (root, member) = (admin(), sign_up(name))
-  _ = add_book(root, "A book")
+  _ = add_review(member, add_book(root, "A book"))
+  _ = add_book(root, "Another book")
   Customer { people: [member], staff: [root], staff_only: ["POST /books"] }
 }
 
 test "no route lets a member act as another, or as a moderator" {
   set_time_limit(5m)
-  access_test.run(with_server, set_up_customer)
+
+  // The catalog and the reviews are public.
+  access_test.run(with_server, set_up_customer, [
+    :shared("GET /books/*"),
+    :shared("GET /reviews/:id"),
+    :shared_input("POST /books/:id/reviews", "id"),
+  ])
 }
 
 // This sends thousands of generated requests, and fails if one breaks a rule in state.stet, causes

@@ -24,3 +24,8 @@ pub fn add_book(moderator: TestClient, title: Str, genre: Str = "fantasy") -> Te
   book = json.object().put("title", title).put("author", "A. Writer").put("genre", genre)
   moderator.post("/books", book.finish()).text_at("id")
 }
+
+// Returns the review's id.
+pub fn add_review(reviewer: TestClient, book: Str) -> Text {
+  reviewer.post("/books/{book}/reviews", `{"rating":4,"text":"A good read."}`).text_at("id")
+}

@@ -17,10 +17,27 @@ pub State is saved_state.Stored {
   // saved. state.tests breaks each rule on purpose.
   fn rules(before: State, after: State, edit tx: Tx) {
     // A new table won't compile until it's listed here.
-    Library { books } = after.library
+    Library { books, reviews } = after.library
 
     by_moderator = books.all_changes(before.library.books, (_, _, _) => access.moderates(tx.role))
     kept_by_moderator = tx.keeps_rule("only a moderator changes the catalog", by_moderator)
     proved require kept_by_moderator
+
+    own_reviews = reviews.all_old_rows(before.library.reviews, row => row.reviewer == tx.user_id)
+      and reviews.all_new_values(
+        before.library.reviews,
+        row => row.reviewer,
+        id => id == tx.user_id,
+      )
+    kept_own_reviews = tx.keeps_rule("only its reviewer writes or removes a review", own_reviews)
+    proved require kept_own_reviews
+
+    // An honest request can break a quota, so it has a message and isn't proved.
+    few_reviews = reviews.count_by(it => it.reviewer, tx.user_id) <= 5_000
+    tx.guard_rule(
+      "a member's reviews are limited",
+      few_reviews,
+      message: "You have too many reviews.",
+    )
   }
 }

@@ -1,6 +1,6 @@
 // These tests break each rule in `State.rules` on purpose. The routes never do, so nothing else
 // would notice if a rule were weakened or removed.
-import ./library { Book }
+import ./library { Book, Review }
 
 // Returns whether the rules let this user make the edit.
 fn is_allowed(before: State, user_id: Str, role: Int, make_edit: fn(edit State)) -> Bool {
@@ -17,4 +17,30 @@ fn emma() -> Book {
 test "only a moderator changes the catalog" {
   expect is_allowed(State {}, "mo", 1, state => state.library.add_book("emma", emma()))
   expect not is_allowed(State {}, "ann", 0, state => state.library.add_book("emma", emma()))
+}
+
+fn add_review(edit state: State, id: Str, reviewer: Str) {
+  state.library.add_book(id, emma())
+  state.library.add_review(id, Review {
+    book: id,
+    reviewer,
+    reviewer_name: reviewer,
+    rating: 3,
+    text: "Fine",
+    posted_at: Moment.epoch(),
+  })
+}
+
+test "only its reviewer writes a review" {
+  expect is_allowed(State {}, "ann", 1, state => add_review(edit state, "r", "ann"))
+  expect not is_allowed(State {}, "bo", 1, state => add_review(edit state, "r", "ann"))
+}
+
+test "a member has at most 5,000 reviews" {
+  var before = State {}
+  for i in 1..5_000 { add_review(edit before, "{i}", "ann") }
+  expect is_allowed(before, "ann", 1, state => add_review(edit state, "a", "ann"))
+  expect not is_allowed(before, "ann", 1, state => {
+    for id in ["a", "b"] { add_review(edit state, id, "ann") }
+  })
 }

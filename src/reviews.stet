@@ -1,0 +1,66 @@
+// The routes for writing and reading a review.
+import error
+import json { Json }
+import server/http { Anyone, Created, Reply, Request, Response, SignedIn }
+import server/verbs { Verbs }
+import ./library { Library, Rating, Review, ReviewText }
+import ./state { database }
+
+pub fn add_routes(edit router: http.Router<Text>) {
+  // JSON may spell each character of the longest review in 12 bytes.
+  router.with(http.Options { max_body: 131_072 }, group => {
+    group.write("POST /books/:id/reviews", post)
+  })
+
+  router.read("GET /reviews/:id", show)
+}
+
+// All that a reader is told about a review.
+pub data ReviewView {
+  id: Text,
+  book_id: Text,
+  book_title: Text,
+  reviewer_id: Text,
+  reviewer_name: Text,
+  rating: Int,
+  text: Text,
+  posted_at: Moment,
+}
+
+pub ReviewView is Json
+
+pub fn view(library: Library, id: Str) -> ReviewView {
+  review = error.found(library.reviews.get(id))
+  book = library.books.get(review.book) else panic("books are never removed")
+  ReviewView {
+    id,
+    book_id: review.book,
+    book_title: book.title,
+    reviewer_id: review.reviewer,
+    reviewer_name: review.reviewer_name,
+    rating: review.rating,
+    text: review.text,
+    posted_at: review.posted_at,
+  }
+}
+
+fn show(_: Anyone, id: Str) -> ReviewView { view(database.state().library, id) }
+
+data NewReview is Json { rating: Rating, text: ReviewText }
+
+fn post(caller: SignedIn<Text>, request: Request, id: Str, new: NewReview) -> Response {
+  database.write(request, caller, (state, tx) => {
+    member = tx.members.get(tx.user_id) else panic("a change checks that its caller is a member")
+    review_id = tx.new_id()
+    state.library.add_review(review_id, Review {
+      book: id,
+      reviewer: tx.user_id,
+      reviewer_name: member.name,
+      rating: new.rating,
+      text: new.text,
+      posted_at: tx.now,
+    })
+
+    Created(view(state.library, review_id)).respond()
+  })
+}
