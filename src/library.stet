@@ -1,5 +1,6 @@
 // What the community has written. Nothing here knows about groups.
 import error
+import json { Json }
 import server/store
 
 pub type Label = Text
@@ -35,9 +36,34 @@ pub ReviewIndexes is store.Indexes<Text, Review> {
   }
 }
 
+pub type Opinion = helpful | unhelpful
+pub Opinion is Json
+
+// A vote repeats its key's review, because a rule that adds up rows isn't given their keys.
+pub data Vote { review: Text, opinion: Opinion, cast_at: Moment }
+pub data VoteIndexes { voter: store.Index<Text> }
+
+pub VoteIndexes is store.Indexes<(Text, Text), Vote> {
+  fn add_keys(edit self, key: (Text, Text), _vote: Vote) { @voter.add(key.1) }
+}
+
+// A review's raw counts. They're kept apart from its text, so that a vote doesn't rewrite that.
+pub data Tally { helpful: Size = 0, unhelpful: Size = 0 }
+
+fn Tally.add(edit self, opinion: Opinion, votes: Int) {
+  match opinion {
+    :helpful => @helpful += votes
+    :unhelpful => @unhelpful += votes
+  }
+}
+
 pub type Library {
   pub readonly books: store.Table<Text, Book> = store.Table(),
   pub readonly reviews: store.Table<Text, Review, store.InMemory, ReviewIndexes> = store.Table(),
+  pub readonly tallies: store.Table<Text, Tally> = store.Table(),  // by review
+
+  // by review and voter
+  pub readonly votes: store.Table<(Text, Text), Vote, store.InMemory, VoteIndexes> = store.Table(),
 }
 
 pub Library is store.Tables
@@ -50,4 +76,37 @@ pub fn Library.add_review(edit self, id: Str, take review: Review) {
   if not @books.has(review.book) { fail error.not_found() }
   if @reviews.has_conflict(id, review) { fail error.conflict(code: "already_reviewed") }
   @reviews.insert(id, review)
+  @tallies.insert(id, Tally {})
+}
+
+// Repeating a vote changes nothing, so it keeps its time.
+pub fn Library.cast_vote(edit self, review: Str, voter: Str, opinion: Opinion, now: Moment) {
+  if error.found(@reviews.get(review)).reviewer == voter {
+    fail error.forbidden(code: "own_review")
+  }
+
+  if @has_vote(review, voter, opinion) { return }
+  @remove_vote(review, voter)
+  @votes.insert((review, voter), Vote { review, opinion, cast_at: now })
+  @add_to_tally(review, opinion, 1)
+}
+
+pub fn Library.has_vote(self, review: Str, voter: Str, opinion: Opinion) -> Bool {
+  @votes.get((review, voter))?.opinion == opinion
+}
+
+pub fn Library.remove_vote(edit self, review: Str, voter: Str) {
+  vote = @votes.get((review, voter)) else return
+  @votes.remove((review, voter))
+  @add_to_tally(vote.review, vote.opinion, -1)
+}
+
+pub fn Library.tally(self, review: Str) -> Tally {
+  @tallies.get(review) else panic("each review has a tally")
+}
+
+fn Library.add_to_tally(edit self, review: Str, opinion: Opinion, votes: Int) {
+  var tally = @tally(review)
+  tally.add(opinion, votes)
+  @tallies.put(review, tally)
 }

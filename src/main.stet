@@ -14,11 +14,13 @@ import ./accounts
 import ./books
 import ./reviews
 import ./state { database }
+import ./votes
 
 fn add_routes(edit router: http.Router<Text>) {
   accounts.add_routes(edit router)
   books.add_routes(edit router)
   reviews.add_routes(edit router)
+  votes.add_routes(edit router)
   router.health("/healthz", () => true)
 }
 

@@ -2,15 +2,20 @@
 import server/access_test { Customer }
 import server/request_search
 import server/scenarios { day, wait }
-import ./scenes { add_book, add_review, admin, sign_up, with_server }
+import ./scenes { add_book, add_review, admin, log_in, sign_up, vote, with_server }
 
 with scenarios
 
 fn set_up_customer(name: Str) -> Customer {
-  (root, member) = (admin(), sign_up(name))
+  (root, member, spare) = (admin(), sign_up(name), log_in(name))
   _ = add_review(member, add_book(root, "A book"))
-  _ = add_book(root, "Another book")
-  Customer { people: [member], staff: [root], staff_only: ["POST /books"] }
+  _ = vote(member, add_review(root, add_book(root, "Another book")))
+  Customer {
+    people: [member],
+    staff: [root],
+    staff_only: ["POST /books"],
+    leavers: [(spare, spare.new_request("POST", "/logout", ""))],
+  }
 }
 
 test "no route lets a member act as another, or as a moderator" {
@@ -21,6 +26,7 @@ test "no route lets a member act as another, or as a moderator" {
     :shared("GET /books/*"),
     :shared("GET /reviews/:id"),
     :shared_input("POST /books/:id/reviews", "id"),
+    :shared_input("PUT /reviews/:id/vote", "id"),
   ])
 }
 

@@ -25,6 +25,8 @@ pub data ReviewView {
   rating: Int,
   text: Text,
   posted_at: Moment,
+  helpful: Int,
+  unhelpful: Int,
 }
 
 pub ReviewView is Json
@@ -32,6 +34,7 @@ pub ReviewView is Json
 pub fn view(library: Library, id: Str) -> ReviewView {
   review = error.found(library.reviews.get(id))
   book = library.books.get(review.book) else panic("books are never removed")
+  tally = library.tally(id)
   ReviewView {
     id,
     book_id: review.book,
@@ -41,6 +44,8 @@ pub fn view(library: Library, id: Str) -> ReviewView {
     rating: review.rating,
     text: review.text,
     posted_at: review.posted_at,
+    helpful: tally.helpful,
+    unhelpful: tally.unhelpful,
   }
 }
 

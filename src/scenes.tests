@@ -1,7 +1,7 @@
 // Steps that the scenario tests share. Those run the real server on a simulated network, disk and
 // clock.
 import json
-import server/scenarios { TestClient, anonymous, as_user }
+import server/scenarios { Reply, TestClient, anonymous, as_user }
 import ./main
 
 pub fn with_server(scene: fn()) {
@@ -28,4 +28,14 @@ pub fn add_book(moderator: TestClient, title: Str, genre: Str = "fantasy") -> Te
 // Returns the review's id.
 pub fn add_review(reviewer: TestClient, book: Str) -> Text {
   reviewer.post("/books/{book}/reviews", `{"rating":4,"text":"A good read."}`).text_at("id")
+}
+
+pub fn vote(voter: TestClient, review: Str, opinion: Str = "helpful") -> Reply {
+  voter.put("/reviews/{review}/vote", json.object().put("opinion", opinion).finish())
+}
+
+// Returns the helpful and unhelpful counts that a reader sees.
+pub fn counts(review: Str) -> (Int, Int) {
+  reply = anonymous().get("/reviews/{review}")
+  (reply.int_at("helpful"), reply.int_at("unhelpful"))
 }

@@ -17,7 +17,7 @@ pub State is saved_state.Stored {
   // saved. state.tests breaks each rule on purpose.
   fn rules(before: State, after: State, edit tx: Tx) {
     // A new table won't compile until it's listed here.
-    Library { books, reviews } = after.library
+    Library { books, reviews, tallies, votes } = after.library
 
     by_moderator = books.all_changes(before.library.books, (_, _, _) => access.moderates(tx.role))
     kept_by_moderator = tx.keeps_rule("only a moderator changes the catalog", by_moderator)
@@ -32,6 +32,40 @@ pub State is saved_state.Stored {
     kept_own_reviews = tx.keeps_rule("only its reviewer writes or removes a review", own_reviews)
     proved require kept_own_reviews
 
+    own_votes = votes.all_changes(before.library.votes, ((_, voter), _, _) => voter == tx.user_id)
+    kept_own_votes = tx.keeps_rule("only its voter changes a vote", own_votes)
+    proved require kept_own_votes
+
+    for_others = votes.all_changes(before.library.votes, ((id, voter), _, new_vote) => {
+      vote = new_vote else return true
+      vote.review == id and reviews.get(id) is some(review) and review.reviewer != voter
+    })
+
+    kept_for_others = tx.keeps_rule("a vote is on someone else's review", for_others)
+    proved require kept_for_others
+
+    helpful_adds_up = votes.totals_match(
+      before.library.votes,
+      key: vote => vote.review,
+      amount: vote => if vote.opinion is :helpful { 1 } else { 0 },
+      totals: tallies,
+      totals_before: before.library.tallies,
+      total: tally => tally.helpful,
+    )
+    kept_helpful_adds_up = tx.keeps_rule("the helpful counts are exact", helpful_adds_up)
+    proved require kept_helpful_adds_up
+
+    unhelpful_adds_up = votes.totals_match(
+      before.library.votes,
+      key: vote => vote.review,
+      amount: vote => if vote.opinion is :unhelpful { 1 } else { 0 },
+      totals: tallies,
+      totals_before: before.library.tallies,
+      total: tally => tally.unhelpful,
+    )
+    kept_unhelpful_adds_up = tx.keeps_rule("the unhelpful counts are exact", unhelpful_adds_up)
+    proved require kept_unhelpful_adds_up
+
     // An honest request can break a quota, so it has a message and isn't proved.
     few_reviews = reviews.count_by(it => it.reviewer, tx.user_id) <= 5_000
     tx.guard_rule(
@@ -39,5 +73,8 @@ pub State is saved_state.Stored {
       few_reviews,
       message: "You have too many reviews.",
     )
+
+    few_votes = votes.count_by(it => it.voter, tx.user_id) <= 100_000
+    tx.guard_rule("a member's votes are limited", few_votes, message: "You have too many votes.")
   }
 }

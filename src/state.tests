@@ -1,6 +1,6 @@
 // These tests break each rule in `State.rules` on purpose. The routes never do, so nothing else
 // would notice if a rule were weakened or removed.
-import ./library { Book, Review }
+import ./library { Book, Opinion, Review, force_vote, miscount }
 
 // Returns whether the rules let this user make the edit.
 fn is_allowed(before: State, user_id: Str, role: Int, make_edit: fn(edit State)) -> Bool {
@@ -43,4 +43,32 @@ test "a member has at most 5,000 reviews" {
   expect not is_allowed(before, "ann", 1, state => {
     for id in ["a", "b"] { add_review(edit state, id, "ann") }
   })
+}
+
+// Ann has written the review "r", and Bo has found it helpful.
+fn with_a_vote() -> State {
+  var state = State {}
+  add_review(edit state, "r", "ann")
+  state.library.cast_vote("r", "bo", :helpful, Moment.epoch())
+  state
+}
+
+test "only its voter changes a vote" {
+  expect is_allowed(with_a_vote(), "bo", 0, state => state.library.remove_vote("r", "bo"))
+  expect not is_allowed(with_a_vote(), "mo", 2, state => state.library.remove_vote("r", "bo"))
+}
+
+test "a vote is on someone else's review" {
+  expect is_allowed(with_a_vote(), "cy", 0, state => force_vote(edit state.library, "r", "cy"))
+  expect not is_allowed(
+    with_a_vote(),
+    "ann",
+    0,
+    state => force_vote(edit state.library, "r", "ann"),
+  )
+}
+
+test "a count can't move without a vote" {
+  opinion = each(Opinion.all)
+  expect not is_allowed(with_a_vote(), "bo", 0, state => miscount(edit state.library, "r", opinion))
 }
