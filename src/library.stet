@@ -48,7 +48,13 @@ pub VoteIndexes is store.Indexes<(Text, Text), Vote> {
 }
 
 // A review's raw counts. They're kept apart from its text, so that a vote doesn't rewrite that.
-pub data Tally { helpful: Size = 0, unhelpful: Size = 0 }
+// A deleted review's tally stays, with a `cleanup_at`, until its votes have been removed.
+pub data Tally { helpful: Size = 0, unhelpful: Size = 0, cleanup_at: Moment? = none }
+pub data TallyIndexes { cleanup: store.Due }
+
+pub TallyIndexes is store.Indexes<Text, Tally> {
+  fn add_keys(edit self, _review: Text, tally: Tally) { @cleanup.add(tally.cleanup_at) }
+}
 
 fn Tally.add(edit self, opinion: Opinion, votes: Int) {
   match opinion {
@@ -60,7 +66,9 @@ fn Tally.add(edit self, opinion: Opinion, votes: Int) {
 pub type Library {
   pub readonly books: store.Table<Text, Book> = store.Table(),
   pub readonly reviews: store.Table<Text, Review, store.InMemory, ReviewIndexes> = store.Table(),
-  pub readonly tallies: store.Table<Text, Tally> = store.Table(),  // by review
+
+  // by review
+  pub readonly tallies: store.Table<Text, Tally, store.InMemory, TallyIndexes> = store.Table(),
 
   // by review and voter
   pub readonly votes: store.Table<(Text, Text), Vote, store.InMemory, VoteIndexes> = store.Table(),
@@ -77,6 +85,23 @@ pub fn Library.add_review(edit self, id: Str, take review: Review) {
   if @reviews.has_conflict(id, review) { fail error.conflict(code: "already_reviewed") }
   @reviews.insert(id, review)
   @tallies.insert(id, Tally {})
+}
+
+pub fn Library.remove_review(edit self, id: Str, member: Str, now: Moment) {
+  if error.found(@reviews.get(id)).reviewer != member { fail error.forbidden(code: "not_yours") }
+  @reviews.remove(id)
+  @tallies.put(id, Tally { ..@tally(id), cleanup_at: now })
+}
+
+// Ends a step of a deleted review's cleanup, and asks for another if it still has votes.
+pub fn Library.remove_tally_if_empty(edit self, review: Str) {
+  tally = @tally(review)
+  due = tally.cleanup_at else panic("only a deleted review is cleaned up")
+  if tally.helpful == 0 and tally.unhelpful == 0 {
+    @tallies.remove(review)
+  } else {
+    @tallies.put(review, Tally { ..tally, cleanup_at: due + 1ms })
+  }
 }
 
 // Repeating a vote changes nothing, so it keeps its time.

@@ -12,6 +12,7 @@ import server/saved_state
 import ./access
 import ./accounts
 import ./books
+import ./cleanup
 import ./reviews
 import ./state { database }
 import ./votes
@@ -21,6 +22,7 @@ fn add_routes(edit router: http.Router<Text>) {
   books.add_routes(edit router)
   reviews.add_routes(edit router)
   votes.add_routes(edit router)
+  cleanup.add_tasks(edit router)
   router.health("/healthz", () => true)
 }
 

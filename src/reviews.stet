@@ -13,6 +13,7 @@ pub fn add_routes(edit router: http.Router<Text>) {
   })
 
   router.read("GET /reviews/:id", show)
+  router.write("DELETE /reviews/:id", delete)
 }
 
 // All that a reader is told about a review.
@@ -67,5 +68,12 @@ fn post(caller: SignedIn<Text>, request: Request, id: Str, new: NewReview) -> Re
     })
 
     Created(view(state.library, review_id)).respond()
+  })
+}
+
+fn delete(caller: SignedIn<Text>, request: Request, id: Str) -> Response {
+  database.write(request, caller, (state, tx) => {
+    state.library.remove_review(id, tx.user_id, tx.now)
+    http.empty(204)
   })
 }

@@ -32,8 +32,12 @@ pub State is saved_state.Stored {
     kept_own_reviews = tx.keeps_rule("only its reviewer writes or removes a review", own_reviews)
     proved require kept_own_reviews
 
-    own_votes = votes.all_changes(before.library.votes, ((_, voter), _, _) => voter == tx.user_id)
-    kept_own_votes = tx.keeps_rule("only its voter changes a vote", own_votes)
+    own_votes = votes.all_changes(before.library.votes, ((id, voter), _, _) => {
+      voter == tx.user_id or not reviews.has(id)
+    })
+
+    kept_own_votes =
+      tx.keeps_rule("only its voter changes a vote, while the review exists", own_votes)
     proved require kept_own_votes
 
     for_others = votes.all_changes(before.library.votes, ((id, voter), _, new_vote) => {

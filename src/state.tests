@@ -1,6 +1,6 @@
 // These tests break each rule in `State.rules` on purpose. The routes never do, so nothing else
 // would notice if a rule were weakened or removed.
-import ./library { Book, Opinion, Review, force_vote, miscount }
+import ./library { Book, Opinion, add_sample_review, force_vote, miscount }
 
 // Returns whether the rules let this user make the edit.
 fn is_allowed(before: State, user_id: Str, role: Int, make_edit: fn(edit State)) -> Bool {
@@ -19,36 +19,29 @@ test "only a moderator changes the catalog" {
   expect not is_allowed(State {}, "ann", 0, state => state.library.add_book("emma", emma()))
 }
 
-fn add_review(edit state: State, id: Str, reviewer: Str) {
-  state.library.add_book(id, emma())
-  state.library.add_review(id, Review {
-    book: id,
-    reviewer,
-    reviewer_name: reviewer,
-    rating: 3,
-    text: "Fine",
-    posted_at: Moment.epoch(),
-  })
-}
-
 test "only its reviewer writes a review" {
-  expect is_allowed(State {}, "ann", 1, state => add_review(edit state, "r", "ann"))
-  expect not is_allowed(State {}, "bo", 1, state => add_review(edit state, "r", "ann"))
+  expect is_allowed(State {}, "ann", 1, state => add_sample_review(edit state.library, "r", "ann"))
+  expect not is_allowed(
+    State {},
+    "bo",
+    1,
+    state => add_sample_review(edit state.library, "r", "ann"),
+  )
 }
 
 test "a member has at most 5,000 reviews" {
   var before = State {}
-  for i in 1..5_000 { add_review(edit before, "{i}", "ann") }
-  expect is_allowed(before, "ann", 1, state => add_review(edit state, "a", "ann"))
+  for i in 1..5_000 { add_sample_review(edit before.library, "{i}", "ann") }
+  expect is_allowed(before, "ann", 1, state => add_sample_review(edit state.library, "a", "ann"))
   expect not is_allowed(before, "ann", 1, state => {
-    for id in ["a", "b"] { add_review(edit state, id, "ann") }
+    for id in ["a", "b"] { add_sample_review(edit state.library, id, "ann") }
   })
 }
 
 // Ann has written the review "r", and Bo has found it helpful.
 fn with_a_vote() -> State {
   var state = State {}
-  add_review(edit state, "r", "ann")
+  add_sample_review(edit state.library, "r", "ann")
   state.library.cast_vote("r", "bo", :helpful, Moment.epoch())
   state
 }
@@ -71,4 +64,13 @@ test "a vote is on someone else's review" {
 test "a count can't move without a vote" {
   opinion = each(Opinion.all)
   expect not is_allowed(with_a_vote(), "bo", 0, state => miscount(edit state.library, "r", opinion))
+}
+
+test "only its reviewer removes a review" {
+  user = each("ann", "mo")
+  may_remove = is_allowed(with_a_vote(), user, 2, state => {
+    state.library.remove_review("r", "ann", Moment.epoch())
+  })
+
+  expect may_remove == (user == "ann")
 }

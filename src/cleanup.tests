@@ -1,0 +1,51 @@
+import tasks
+import server/scenarios { anonymous, becomes_true, stored_rows }
+import ./library { sample_library }
+import ./scenes { add_book, add_review, admin, counts, sign_up, vote, with_server }
+
+test "a review's votes go with it, even one that arrives as it's deleted" with scenarios {
+  with_server(() => {
+    (ann, bo, cy) = (sign_up("ann"), sign_up("bo"), sign_up("cy"))
+    book = add_book(admin(), "Emma")
+    review = add_review(ann, book)
+    expect vote(bo, review).status() == 200 and stored_rows("library.votes").size == 1
+    expect bo.delete("/reviews/{review}").status() == 403
+    expect admin().delete("/reviews/{review}").status() == 403
+
+    (deleted, voted) = simulate(only: [], () => {
+      tasks.all(() => ann.delete("/reviews/{review}"), () => vote(cy, review))
+    })
+
+    expect deleted.status() == 204 and voted.status() is 200 | 404
+    expect anonymous().get("/reviews/{review}").status() == 404
+    expect becomes_true(10s, () => stored_rows("library.tallies").is_empty())
+    expect stored_rows("library.votes").is_empty()
+    expect counts(add_review(ann, book)) == (0, 0)
+  })
+}
+
+test "a member who leaves takes their reviews and votes, and nobody else's" with scenarios {
+  with_server(() => {
+    (ann, bo, book) = (sign_up("ann"), sign_up("bo"), add_book(admin(), "Emma"))
+    (by_ann, by_bo) = (add_review(ann, book), add_review(bo, book))
+    for voter in [ann, sign_up("cy")] { _ = vote(voter, by_bo) }
+    _ = vote(bo, by_ann)
+
+    expect ann.delete("/me").status() == 204
+    expect becomes_true(1m, () => stored_rows("library.votes").size == 1)
+    expect anonymous().get("/reviews/{by_ann}").status() == 404 and counts(by_bo) == (1, 0)
+  })
+}
+
+test "a popular review is cleaned up in several steps" {
+  var state = State { library: sample_library([("r", "ann")]) }
+  var tx = saved_state.fake_tx("", Moment.epoch())
+  for i in 0..batch_size + 1 { state.library.cast_vote("r", "{i}", :helpful, tx.now) }
+  state.library.remove_review("r", "ann", tx.now)
+
+  after_review(edit state, edit tx, "r")
+  expect state.library.tally("r").helpful == 1
+  expect state.library.tally("r").cleanup_at == Moment.epoch() + 1ms
+  after_review(edit state, edit tx, "r")
+  expect state.library.tallies.size() == 0 and state.library.votes.size() == 0
+}
