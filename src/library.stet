@@ -49,11 +49,37 @@ pub VoteIndexes is store.Indexes<(Text, Text), Vote> {
 
 // A review's raw counts. They're kept apart from its text, so that a vote doesn't rewrite that.
 // A deleted review's tally stays, with a `cleanup_at`, until its votes have been removed.
-pub data Tally { helpful: Size = 0, unhelpful: Size = 0, cleanup_at: Moment? = none }
-pub data TallyIndexes { cleanup: store.Due }
+pub data Tally {
+  book: Text,
+  genre: Genre,
+  helpful: Size = 0,
+  unhelpful: Size = 0,
+  cleanup_at: Moment? = none,
+}
+
+// The reviews that are ranked together.
+pub type Scope = everything | genre(Text) | book(Text)
+
+pub fn Scope.key(self) -> (Text, Text) {
+  match self {
+    :everything => ("everything", "")
+    :genre(genre) => ("genre", genre)
+    :book(book) => ("book", book)
+  }
+}
+
+// `rank` is ordered by a scope's key, then by helpful votes, and then by review.
+pub data TallyIndexes { rank: store.Index<(Text, Text, Int, Text)>, cleanup: store.Due }
 
 pub TallyIndexes is store.Indexes<Text, Tally> {
-  fn add_keys(edit self, _review: Text, tally: Tally) { @cleanup.add(tally.cleanup_at) }
+  fn add_keys(edit self, review: Text, tally: Tally) {
+    @cleanup.add(tally.cleanup_at)
+    if tally.cleanup_at is not none { return }
+    for scope in [Scope.everything, :genre(tally.genre), :book(tally.book)] {
+      (kind, name) = scope.key()
+      @rank.add((kind, name, tally.helpful, review))
+    }
+  }
 }
 
 fn Tally.add(edit self, opinion: Opinion, votes: Int) {
@@ -81,10 +107,10 @@ pub fn Library.new() -> Library { Library {} }
 pub fn Library.add_book(edit self, id: Str, take book: Book) { @books.insert(id, book) }
 
 pub fn Library.add_review(edit self, id: Str, take review: Review) {
-  if not @books.has(review.book) { fail error.not_found() }
+  book = error.found(@books.get(review.book))
   if @reviews.has_conflict(id, review) { fail error.conflict(code: "already_reviewed") }
+  @tallies.insert(id, Tally { book: review.book, genre: book.genre })
   @reviews.insert(id, review)
-  @tallies.insert(id, Tally {})
 }
 
 pub fn Library.remove_review(edit self, id: Str, member: Str, now: Moment) {

@@ -13,6 +13,7 @@ import ./access
 import ./accounts
 import ./books
 import ./cleanup
+import ./front_page
 import ./reviews
 import ./state { database }
 import ./votes
@@ -22,6 +23,7 @@ fn add_routes(edit router: http.Router<Text>) {
   books.add_routes(edit router)
   reviews.add_routes(edit router)
   votes.add_routes(edit router)
+  front_page.add_routes(edit router)
   cleanup.add_tasks(edit router)
   router.health("/healthz", () => true)
 }

@@ -24,6 +24,7 @@ test "no route lets a member act as another, or as a moderator" {
   // The catalog and the reviews are public.
   access_test.run(with_server, set_up_customer, [
     :shared("GET /books/*"),
+    :shared("GET /front-page"),
     :shared("GET /reviews/:id"),
     :shared_input("POST /books/:id/reviews", "id"),
     :shared_input("PUT /reviews/:id/vote", "id"),

@@ -39,3 +39,11 @@ pub fn counts(review: Str) -> (Int, Int) {
   reply = anonymous().get("/reviews/{review}")
   (reply.int_at("helpful"), reply.int_at("unhelpful"))
 }
+
+// Returns the text at `field` in each item of a reply's list.
+pub fn column(reply: Reply, list: Str, field: Str) -> List<Text> {
+  List.filled_by(reply.int_at("{list}.size"), i => reply.text_at("{list}.{i}.{field}"))
+}
+
+// Returns the ids of the reviews that a reader sees at `path`.
+pub fn listed(path: Str) -> List<Text> { column(anonymous().get(path), "reviews", "id") }

@@ -1,0 +1,48 @@
+// The ranked lists that readers see. They show the order and never a score, since a score beside
+// the raw counts would say exactly which votes are discounted. For the same reason, they're paged
+// by position and not by a cursor, which would hold a score.
+import error
+import json { Json }
+import server/http { Anyone, Request }
+import server/verbs { Verbs }
+import ./library { Genre, Scope }
+import ./paging { PageSize }
+import ./ranking
+import ./reviews { ReviewView }
+import ./state { database, State }
+
+pub fn add_routes(edit router: http.Router<Text>) {
+  router.read("GET /front-page", front_page)
+  router.read("GET /books/:id/reviews", reviews_of_book)
+}
+
+data ReviewList is Json { reviews: List<ReviewView> }
+
+fn ranked_list(state: State, scope: Scope, offset: Size, limit: PageSize) -> ReviewList {
+  ranked = ranking.best(state.library, scope, offset + limit, id => {
+    ranking.raw_score(state.library, id)
+  })
+
+  page = ranked.last_items(max(ranked.size - offset, 0))
+  ReviewList { reviews: page.map(it => reviews.view(state.library, it.review)) }
+}
+
+pub data FrontPageWanted { genre: Genre? = none, limit: PageSize = 20 }
+pub FrontPageWanted is http.Query
+
+pub fn FrontPageWanted.scope(self) -> Scope {
+  if @genre is some(genre) { :genre(genre) } else { :everything }
+}
+
+fn front_page(_: Anyone, request: Request, wanted: FrontPageWanted) -> ReviewList {
+  database.read(request, state => ranked_list(state, wanted.scope(), 0, wanted.limit))
+}
+
+data PartWanted is http.Query { offset: u32 = 0, limit: PageSize = 20 }
+
+fn reviews_of_book(_: Anyone, request: Request, id: Str, wanted: PartWanted) -> ReviewList {
+  database.read(request, state => {
+    if not state.library.books.has(id) { fail error.not_found() }
+    ranked_list(state, :book(id), wanted.offset, wanted.limit)
+  })
+}

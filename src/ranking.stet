@@ -1,0 +1,35 @@
+// Puts reviews in order. No score is stored, so none can be left behind when a group is cleared.
+import ./library { Library, Scope }
+
+// What one vote adds to a score, or takes from it.
+pub const full_weight = 1_000
+
+pub data Ranked { review: Text, score: Int }
+
+// Review ids grow with time, so the newer review wins a tie.
+fn is_worse(a: Ranked, b: Ranked) -> Bool { (a.score, a.review[..]) < (b.score, b.review[..]) }
+
+// Returns the best `count` reviews, best first.
+//
+// A review's score is at most the full weight of its helpful votes. So this visits reviews in order
+// of those, and stops at the first that couldn't get in even if it had no other votes.
+pub fn best(library: Library, scope: Scope, count: Size, score_of: fn(Str) -> Int) -> List<Ranked> {
+  require count > 0
+
+  var kept = Heap<Ranked>()
+  for row in library.tallies.all_by(it => it.rank).under(scope.key()).reversed() {
+    at_most = Ranked { review: row.key(), score: row.value().helpful * full_weight }
+    if kept.size == count and kept.peek() is some(worst) and is_worse(at_most, worst) { break }
+    kept.push(Ranked { ..at_most, score: score_of(at_most.review) }, is_worse)
+    if kept.size > count { kept.pop(is_worse) }
+  }
+
+  var ranked = kept.into_list()
+  ranked.sort_with((a, b) => is_worse(b, a))
+  ranked
+}
+
+pub fn raw_score(library: Library, review: Str) -> Int {
+  tally = library.tally(review)
+  (tally.helpful - tally.unhelpful) * full_weight
+}
