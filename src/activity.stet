@@ -1,0 +1,114 @@
+// The recent reviews and votes, as the searches for groups read them, and what a search finds.
+// Members, genres and reviews are numbered here, which makes a million votes cheap to go through.
+import ./library { Library, Opinion }
+
+// Older votes aren't evidence. Those that were already found to be coordinated stay so.
+const lookback = 24h * 90
+
+// Votes on one review are cast together if they're at most this far apart.
+pub const together = 1h
+
+pub data Post { id: Text, reviewer: Size, genre: Size }
+
+pub data Ballot {
+  post: Size,
+  reviewer: Size,
+  genre: Size,
+  voter: Size,
+  opinion: Opinion,
+  cast_at: Moment,
+}
+
+pub data Activity { members: List<Text>, posts: List<Post>, ballots: List<Ballot> }
+
+fn number_in(edit numbers: Map<Text, Size>, name: Str) -> Size {
+  next = numbers.size
+  numbers.get_or_insert(name, next)
+}
+
+// An old review is included if it's still being voted on.
+pub fn recent(library: Library, now: Moment) -> Activity {
+  since = now - lookback
+  var members = Map<Text, Size>(), genres = Map<Text, Size>()
+  var posts = List<Post>(), ballots = List<Ballot>()
+  for row in library.reviews.all() {
+    (id, review) = (row.key(), row.value())
+    votes = library.votes.all().under(id).to_list().filter(((_, vote)) => vote.cast_at >= since)
+    if review.posted_at < since and votes.is_empty() { continue }
+
+    reviewer = number_in(edit members, review.reviewer)
+    genre = number_in(edit genres, library.tally(id).genre)
+    for (key, vote) in votes {
+      ballots.push(Ballot {
+        post: posts.size,
+        reviewer,
+        genre,
+        voter: number_in(edit members, key.1),
+        opinion: vote.opinion,
+        cast_at: vote.cast_at,
+      })
+    }
+
+    posts.push(Post { id, reviewer, genre })
+  }
+
+  Activity { members: members.keys(), posts, ballots }
+}
+
+// Counts the times from `from` through `to`. They have to be sorted.
+pub fn count_between(times: [Moment], from: Moment, to: Moment) -> Int {
+  times.partition_point(time => time <= to) - times.partition_point(time => time < from)
+}
+
+// Returns the sorted times of the ballots that share each key.
+pub fn times_by<K: Key + Copy + Owned>(
+  ballots: [Ballot],
+  key: fn(Ballot) -> K,
+) -> Map<K, List<Moment>> {
+  var times = Map<K, List<Moment>>()
+  for ballot in ballots.sorted_by(it => it.cast_at) {
+    times.get_or_insert(key(ballot), []).push(ballot.cast_at)
+  }
+
+  times
+}
+
+// ## Findings
+
+pub type Pattern = ring
+
+// Why one member is suspected.
+pub data Evidence {
+  votes_examined: Int,
+  to_outsiders: Int,
+
+  // For a ring: how many members they trade with, and how many of their votes would have gone to
+  // anyone else by chance.
+  partners: Int? = none,
+  expected_to_outsiders: Int? = none,
+}
+
+pub data FoundVote { review: Text, reviewer: Text, voter: Text, opinion: Opinion, cast_at: Moment }
+
+pub data Finding { pattern: Pattern, members: Map<Text, Evidence>, votes: List<FoundVote> }
+
+// The group's members are those who cast its coordinated ballots.
+pub fn Activity.finding(
+  self,
+  take pattern: Pattern,
+  coordinated: [Ballot],
+  evidence_for: fn(Size) -> Evidence,
+) -> Finding {
+  voters = Set.of(coordinated.map(it => it.voter)).keys()
+  Finding {
+    pattern,
+    members: Map.of(voters, voter => (copy @members[voter], evidence_for(voter))),
+    votes: coordinated.map(ballot => FoundVote {
+      review: @posts[ballot.post].id,
+      reviewer: @members[ballot.reviewer],
+      voter: @members[ballot.voter],
+      opinion: ballot.opinion,
+      cast_at: ballot.cast_at,
+    }),
+  }
+}
