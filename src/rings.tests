@@ -1,0 +1,114 @@
+import ./activity { Community, hour, names_in }
+
+const trio: [Str] = ["ann", "bo", "cy"]
+
+// The trio have `reviews` each, in a genre with 100 other reviewers.
+fn large_genre(reviews: Int) -> Community {
+  var community = Community {}
+  community.add_strangers(100)
+  community.write(trio, reviews)
+  community
+}
+
+fn rings_in(community: Community) -> List<Text> { names_in(find(community.activity())) }
+
+test "friends who trade votes are a ring, and only the traded votes are coordinated" {
+  var community = large_genre(5)
+  community.trade(trio, 0, 4)
+  community.vote(["ann"], "fantasy0/0", hour(1))  // to an outsider
+  community.vote(["fantasy1"], "ann/0", hour(0))  // from an outsider
+  community.vote(["ann"], "bo/4", hour(1_000))    // to a friend, weeks later
+  community.vote(["cy"], "bo/4", hour(72), :unhelpful)
+
+  findings = find(community.activity())
+  expect names_in(findings) == ["ann bo cy"] and findings[0].votes.size == 24
+  expect findings[0].votes.all(vote => trio.has(vote.reviewer) and not vote.review.ends_with("4"))
+  expect findings[0].members["ann"]
+    == Evidence { votes_examined: 10, to_outsiders: 1, partners: 2, expected_to_outsiders: 9 }
+}
+
+test "partners need three votes each way" {
+  var community = large_genre(3)
+  community.trade(trio, 0, 2)
+  expect rings_in(community).is_empty()
+  community.trade(trio, 2, 3)
+  expect rings_in(community) == ["ann bo cy"]
+}
+
+test "a fan isn't a partner" {
+  var community = large_genre(10)
+  for i in 0..10 { community.vote(["ann"], "bo/{i}", hour(i)) }
+  for i in 0..2 { community.vote(["bo"], "ann/{i}", hour(i)) }
+  expect rings_in(community).is_empty()
+}
+
+test "two friends are a ring only if they return votes within a day" {
+  var community = large_genre(6)
+  delay = each(24h, 24h + 1ms)
+  for i in 0..6 {
+    community.vote(["ann"], "bo/{i}", hour(100 * i))
+    community.vote(["bo"], "ann/{i}", hour(100 * i) + delay)
+  }
+
+  expect rings_in(community).size == if delay == 24h { 1 } else { 0 }
+}
+
+test "friends who post days apart are a ring only if they vote within an hour of each other" {
+  var community = large_genre(4)
+  delay = each(1h, 1h + 1ms)
+  for i in 0..12 {
+    review = "{trio[i % 3]}/{i / 3}"
+    community.vote([trio[(i + 1) % 3]], review, hour(100 * i))
+    community.vote([trio[(i + 2) % 3]], review, hour(100 * i) + delay)
+  }
+
+  expect rings_in(community).size == if delay == 1h { 1 } else { 0 }
+}
+
+test "a member who gives outsiders their share is left out, and doesn't shield the rest" {
+  var community = large_genre(4)
+  community.trade(trio, 0, 4)
+  for i in 0..3 { community.vote(["cy"], "fantasy{i}/0", hour(i)) }
+  expect rings_in(community) == ["ann bo cy"]
+  community.vote(["cy"], "fantasy3/0", hour(3))
+  expect rings_in(community) == ["ann bo"]
+  expect find(community.activity())[0].votes.size == 8
+}
+
+type Several = Int where 2 <= it <= 8
+
+test "the only reviewers in a genre are never a ring" (people: Several, reviews: Several) {
+  var community = large_genre(0)
+  names = List.filled_by(people, i => "poet{i}")
+  poets = names.map(name => name[..])
+  community.write(poets, reviews, "poetry")
+  community.trade(poets, 0, reviews)
+  expect rings_in(community).is_empty()
+}
+
+test "a small genre's regulars may miss a newcomer, but not shun most of its reviewers" {
+  var community = large_genre(0)
+  outsiders = each(2, 25)
+  community.add_strangers(outsiders, "poetry")
+  community.write(trio, 8, "poetry")
+  community.trade(trio, 0, 8)
+  expect rings_in(community).size == if outsiders == 2 { 0 } else { 1 }
+}
+
+test "a genre of their own doesn't cover for trading in a large one" {
+  var community = large_genre(4)
+  community.write(trio, 40, "poetry")
+  community.trade(trio, 0, 44)
+  expect rings_in(community) == ["ann bo cy"]
+}
+
+test "rings that don't trade with each other are separate" {
+  var community = large_genre(6)
+  community.write(["di", "ed"], 6)
+  community.trade(trio, 0, 6)
+  community.trade(["di", "ed"], 0, 6)
+  community.vote(["ann"], "di/0", hour(0))
+  expect rings_in(community) == ["ann bo cy", "di ed"]
+}
+
+expect rings_in(Community {}).is_empty()
