@@ -75,9 +75,9 @@ pub fn times_by<K: Key + Copy + Owned>(
 
 // ## Findings
 
-pub type Pattern = ring
+pub type Pattern = ring | pile_on(target: Text, opinion: Opinion)
 
-// Why one member is suspected.
+// Why one member is suspected. For a pile-on, an outsider is anyone but its target.
 pub data Evidence {
   votes_examined: Int,
   to_outsiders: Int,

@@ -1,0 +1,96 @@
+import ./activity { Community, hour, names_in }
+
+const five: [Str] = ["a", "b", "c", "d", "e"]
+
+// Tess has four reviews, in a genre with 30 other reviewers.
+fn large_genre() -> Community {
+  var community = Community {}
+  community.add_strangers(30)
+  community.write(["tess"], 4)
+  community
+}
+
+// Gives these members ten ordinary votes each, at times of their own.
+fn make_regulars(edit community: Community, members: [Str]) {
+  for at, member in members {
+    for i in 0..10 { community.vote([member], "fantasy{i}/0", hour(500 + 2 * at)) }
+  }
+}
+
+fn pile_ons_in(community: Community) -> List<Text> { names_in(find(community.activity())) }
+
+test "five accounts that only vote on one reviewer are a pile-on, whichever way they vote" {
+  var community = large_genre()
+  opinion = each(Opinion.all)
+  community.vote(five, "tess/0", hour(0), opinion)
+  community.vote(["a"], "tess/1", hour(9), opinion)
+  community.vote(["a"], "fantasy0/0", hour(9))
+  community.vote(["latecomer"], "tess/0", hour(5), opinion)
+  make_regulars(edit community, ["bystander"])
+  community.vote(["bystander"], "tess/0", hour(0), opinion)
+
+  findings = find(community.activity())
+  expect names_in(findings) == ["a b c d e"]
+  expect findings[0].pattern == :pile_on(target: "tess", opinion: opinion)
+  expect findings[0].votes.size == 5 and findings[0].votes.all(vote => vote.review == "tess/0")
+  expect findings[0].members["a"] == Evidence { votes_examined: 3, to_outsiders: 1 }
+}
+
+test "a crowd is five who agree, within an hour" {
+  var community = large_genre()
+  (delay, opinion) = (each(1h, 1h + 1ms), each(Opinion.all))
+  community.vote(five[..4], "tess/0", hour(0))
+  community.vote(five[4..], "tess/0", hour(0) + delay, opinion)
+  expect pile_ons_in(community).size == if delay == 1h and opinion is :helpful { 1 } else { 0 }
+}
+
+test "each vote of a long pile-on is found once" {
+  var community = large_genre()
+  for i in 0..40 { community.vote(["{i}"], "tess/0", hour(0) + 5m * i) }
+  expect find(community.activity()).map(finding => finding.votes.size) == [40]
+}
+
+test "a review that's popular with regulars may draw newcomers too" {
+  var community = large_genre()
+  regulars: [Str] = ["p", "q", "r", "s", "t", "u"]
+  make_regulars(edit community, regulars)
+  community.vote(five, "tess/0", hour(0))
+  community.vote(regulars[..5], "tess/0", hour(0))
+  expect pile_ons_in(community) == ["a b c d e"]
+  community.vote(regulars, "tess/0", hour(0))
+  expect pile_ons_in(community).is_empty()
+}
+
+test "regulars are a pile-on once they've voted down three reviews together, but fans aren't" {
+  var community = large_genre()
+  opinion = each(Opinion.all)
+  make_regulars(edit community, five)
+  for i in 0..2 { community.vote(five, "tess/{i}", hour(24 * i), opinion) }
+  expect pile_ons_in(community).is_empty()
+  community.vote(five, "tess/2", hour(48), opinion)
+  sizes = find(community.activity()).map(finding => finding.votes.size)
+  expect if opinion is :unhelpful { sizes == [15] } else { sizes.is_empty() }
+}
+
+test "a small genre's own reviewers may all turn up at once, but strangers may not" {
+  var community = large_genre()
+  community.write(["poet"], 1, "poetry")
+  community.vote(five, "poet/0", hour(0))
+  expect pile_ons_in(community) == ["a b c d e"]
+  community.write(five, 1, "poetry")
+  community.add_strangers(14, "poetry")
+  expect pile_ons_in(community).is_empty()
+  community.write(["the 21st"], 1, "poetry")
+  expect pile_ons_in(community) == ["a b c d e"]
+}
+
+test "crowds on one reviewer are separate groups unless they share a member" {
+  var community = large_genre()
+  community.vote(five, "tess/0", hour(0))
+  community.vote(["p", "q", "r", "s", "t"], "tess/1", hour(0))
+  expect pile_ons_in(community) == ["a b c d e", "p q r s t"]
+  community.vote(["a"], "tess/1", hour(0))
+  expect pile_ons_in(community) == ["a b c d e p q r s t"]
+}
+
+expect pile_ons_in(Community {}).is_empty()
