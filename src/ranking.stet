@@ -1,8 +1,6 @@
 // Puts reviews in order. No score is stored, so none can be left behind when a group is cleared.
+import ./discount { full_weight }
 import ./library { Library, Scope }
-
-// What one vote adds to a score, or takes from it.
-pub const full_weight = 1_000
 
 pub data Ranked { review: Text, score: Int }
 
@@ -31,5 +29,5 @@ pub fn best(library: Library, scope: Scope, count: Size, score_of: fn(Str) -> In
 
 pub fn raw_score(library: Library, review: Str) -> Int {
   tally = library.tally(review)
-  (tally.helpful - tally.unhelpful) * full_weight
+  discount.score(tally.helpful, tally.unhelpful, [])
 }
