@@ -19,12 +19,9 @@ pub fn add_routes(edit router: http.Router<Text>) {
 data ReviewList is Json { reviews: List<ReviewView> }
 
 fn ranked_list(state: State, scope: Scope, offset: Size, limit: PageSize) -> ReviewList {
-  ranked = ranking.best(state.library, scope, offset + limit, id => {
-    ranking.raw_score(state.library, id)
-  })
-
+  ranked = ranking.order(state, scope, offset + limit)
   page = ranked.last_items(max(ranked.size - offset, 0))
-  ReviewList { reviews: page.map(it => reviews.view(state.library, it.review)) }
+  ReviewList { reviews: page.map(id => reviews.view(state.library, id)) }
 }
 
 pub data FrontPageWanted { genre: Genre? = none, limit: PageSize = 20 }

@@ -1,6 +1,7 @@
 // Puts reviews in order. No score is stored, so none can be left behind when a group is cleared.
 import ./discount { full_weight }
 import ./library { Library, Scope }
+import ./state { State }
 
 pub data Ranked { review: Text, score: Int }
 
@@ -11,7 +12,7 @@ fn is_worse(a: Ranked, b: Ranked) -> Bool { (a.score, a.review[..]) < (b.score, 
 //
 // A review's score is at most the full weight of its helpful votes. So this visits reviews in order
 // of those, and stops at the first that couldn't get in even if it had no other votes.
-pub fn best(library: Library, scope: Scope, count: Size, score_of: fn(Str) -> Int) -> List<Ranked> {
+fn best(library: Library, scope: Scope, count: Size, score_of: fn(Str) -> Int) -> List<Ranked> {
   require count > 0
 
   var kept = Heap<Ranked>()
@@ -27,7 +28,12 @@ pub fn best(library: Library, scope: Scope, count: Size, score_of: fn(Str) -> In
   ranked
 }
 
-pub fn raw_score(library: Library, review: Str) -> Int {
-  tally = library.tally(review)
-  discount.score(tally.helpful, tally.unhelpful, [])
+fn score(state: State, review: Str) -> Int {
+  tally = state.library.tally(review)
+  discount.score(tally.helpful, tally.unhelpful, state.groups.coordinated_on(state.library, review))
+}
+
+// Returns the ids of the best `count` reviews, which is all that readers learn from the discounts.
+pub fn order(state: State, scope: Scope, count: Size) -> List<Text> {
+  best(state.library, scope, count, review => score(state, review)).map(it => copy it.review)
 }

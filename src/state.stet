@@ -3,9 +3,10 @@
 import server/saved_state { Tx }
 import server/store
 import ./access
+import ./groups { Groups }
 import ./library { Library }
 
-pub type State { pub library: Library = Library() }
+pub type State { pub library: Library = Library(), pub groups: Groups = Groups() }
 pub State is store.Tables
 
 pub const database = saved_state.Database<State>.new()

@@ -1,0 +1,135 @@
+// The groups that have been found, and their coordinated votes. The tables are private to this
+// module, and it shows who is in a group only to a caller whom the router has admitted as staff.
+import server/saved_state { Tx }
+import server/store
+import ./activity { Evidence, Finding, FoundVote, Pattern }
+import ./discount { Coordinated, GroupSize, Status }
+import ./library { Library, Opinion }
+
+// `size` counts everyone who has been in the group, so that leaving can't lighten its discount.
+// `revision` goes up when it gains members or gets a verdict.
+pub data Group {
+  pattern: Pattern,
+  size: GroupSize,
+  found_at: Moment,
+  status: Status = :suspected,
+  revision: Int = 1,
+}
+
+data SuspectIndexes { member: store.Index<Text> }
+
+SuspectIndexes is store.Indexes<(Text, Text), Evidence> {
+  fn add_keys(edit self, key: (Text, Text), _evidence: Evidence) { @member.add(key.1) }
+}
+
+// A mark says that a vote is one group's. It outlasts the vote's withdrawal, so casting the vote
+// again doesn't shed the discount.
+pub data Mark { group: Text, vote: FoundVote }
+
+// The review, the voter and the opinion's name.
+type MarkKey = (Text, Text, Text)
+
+fn mark_key(vote: FoundVote) -> MarkKey { (vote.review, vote.voter, vote.opinion.name) }
+
+data MarkIndexes { group: store.Index<Text>, voter: store.Index<Text> }
+
+MarkIndexes is store.Indexes<MarkKey, Mark> {
+  fn add_keys(edit self, _key: MarkKey, mark: Mark) {
+    @group.add(mark.group)
+    @voter.add(mark.vote.voter)
+  }
+}
+
+pub type Groups {
+  groups: store.Table<Text, Group> = store.Table(),
+
+  // by group and member
+  suspects: store.Table<(Text, Text), Evidence, store.InMemory, SuspectIndexes> = store.Table(),
+  marks: store.Table<MarkKey, Mark, store.InMemory, MarkIndexes> = store.Table(),
+}
+
+pub Groups is store.Tables
+
+pub fn Groups.new() -> Groups { Groups {} }
+
+fn Groups.group(self, id: Str) -> Group { @groups.get(id) else panic("groups are never removed") }
+
+fn is_standing(vote: FoundVote, library: Library) -> Bool {
+  library.reviews.has(vote.review) and library.has_vote(vote.review, vote.voter, vote.opinion)
+}
+
+// Returns those of a review's present votes that are some group's.
+pub fn Groups.coordinated_on(self, library: Library, review: Str) -> List<Coordinated> {
+  marks = @marks.all().under(review).values().filter(mark => is_standing(mark.vote, library))
+  marks.map(mark => {
+    Group { status, size, .. } = @group(mark.group)
+    Coordinated { opinion: mark.vote.opinion, group: mark.group, status, size }
+  })
+}
+
+// ## Recording what a scan found
+
+// Whether the vote is still there, and isn't yet any group's.
+pub fn Groups.is_news(self, library: Library, vote: FoundVote) -> Bool {
+  not @marks.has(mark_key(vote)) and is_standing(vote, library)
+}
+
+// Marks `votes`, which are some of the finding's. Any that a verdict covers go to that group, so a
+// cleared group isn't suspected again for carrying on. The rest go to a suspected group.
+pub fn Groups.record(
+  edit self,
+  edit tx: Tx,
+  library: Library,
+  finding: Finding,
+  votes: [FoundVote],
+) {
+  var uncovered = List<FoundVote>()
+  for vote in votes.filter(vote => @is_news(library, vote)) {
+    match @decided_group_for(finding.pattern, vote) {
+      some(group) => @marks.insert(mark_key(vote), Mark { group, vote })
+      none => uncovered.push(vote)
+    }
+  }
+
+  if uncovered.is_empty() { return }
+  group = @open_group_for(edit tx, finding)
+  for vote in uncovered { @marks.insert(mark_key(vote), Mark { group, vote }) }
+}
+
+// Returns the member's groups that have this pattern, oldest first.
+fn Groups.groups_of(self, member: Str, pattern: Pattern) -> List<Text> {
+  ids = @suspects.all_with_key(it => it.member, member).keys().map(key => copy key.0)
+  ids.filter(id => @group(id).pattern == pattern)
+}
+
+// A verdict covers only the members whom the moderator saw.
+fn Groups.decided_group_for(self, pattern: Pattern, vote: FoundVote) -> Text? {
+  copy @groups_of(vote.voter, pattern).first_where(id => {
+    @group(id).status is not :suspected
+      and (pattern is not :ring or @suspects.has((id, vote.reviewer)))
+  })
+}
+
+// Adds the finding's members to the oldest suspected group that has one of them, or to a new one.
+fn Groups.open_group_for(edit self, edit tx: Tx, finding: Finding) -> Text {
+  related = finding.members.keys().flat_map(member => @groups_of(member, finding.pattern))
+  var id = ""
+  if related.filter(it => @group(it).status is :suspected).min() is some(oldest) {
+    id = oldest
+    joining = finding.members.count((member, _) => not @suspects.has((id, member)))
+    group = @group(id)
+    if joining > 0 {
+      @groups.put(id, Group { ..group, size: group.size + joining, revision: group.revision + 1 })
+    }
+  } else {
+    id = tx.new_id()
+    @groups.insert(id, Group {
+      pattern: finding.pattern,
+      size: finding.members.size,
+      found_at: tx.now,
+    })
+  }
+
+  for member, evidence in finding.members { @suspects.put((id, member), evidence) }
+  id
+}
