@@ -24,7 +24,8 @@ fn after_review(edit state: State, edit _tx: Tx, review: Str) {
     state.library.remove_vote(review, voter)
   }
 
-  state.library.remove_tally_if_empty(review)
+  had_marks = state.groups.forget_review(review, batch_size)
+  state.library.end_cleanup_step(review, has_more: had_marks)
 }
 
 // Returns whether there may be more to remove. The change is made as the member who left.
@@ -36,5 +37,6 @@ fn after_member(edit state: State, edit tx: Tx, _member: Str) -> Bool {
   votes = state.library.votes.all_with_key(it => it.voter, tx.user_id).limit(batch_size).keys()
   for (review, _) in votes { state.library.remove_vote(review, tx.user_id) }
 
-  not reviews.is_empty() or not votes.is_empty()
+  had_evidence = state.groups.forget_member(tx.user_id, batch_size)
+  had_evidence or not reviews.is_empty() or not votes.is_empty()
 }

@@ -74,17 +74,13 @@ pub fn Groups.is_news(self, library: Library, vote: FoundVote) -> Bool {
   not @marks.has(mark_key(vote)) and is_standing(vote, library)
 }
 
-// Marks `votes`, which are some of the finding's. Any that a verdict covers go to that group, so a
-// cleared group isn't suspected again for carrying on. The rest go to a suspected group.
-pub fn Groups.record(
-  edit self,
-  edit tx: Tx,
-  library: Library,
-  finding: Finding,
-  votes: [FoundVote],
-) {
+// Marks a finding's votes. Any that a verdict covers go to that group, so a cleared group isn't
+// suspected again for carrying on. The rest go to a suspected group.
+pub fn Groups.record(edit self, edit tx: Tx, library: Library, finding: Finding) {
+  if finding.members.size < 2 { return }  // The others have left since the scan began.
+
   var uncovered = List<FoundVote>()
-  for vote in votes.filter(vote => @is_news(library, vote)) {
+  for vote in finding.votes.filter(vote => @is_news(library, vote)) {
     match @decided_group_for(finding.pattern, vote) {
       some(group) => @marks.insert(mark_key(vote), Mark { group, vote })
       none => uncovered.push(vote)
@@ -130,6 +126,22 @@ fn Groups.open_group_for(edit self, edit tx: Tx, finding: Finding) -> Text {
     })
   }
 
-  for member, evidence in finding.members { @suspects.put((id, member), evidence) }
+  for member, evidence in finding.members {
+    if @suspects.get((id, member)) != evidence { @suspects.put((id, member), evidence) }
+  }
+
   id
+}
+
+// ## Cleaning up
+
+// These two remove up to `limit` rows of each table, and return whether they removed any.
+pub fn Groups.forget_review(edit self, review: Str, limit: Int) -> Bool {
+  not @marks.remove_range(:under(review), limit).is_empty()
+}
+
+pub fn Groups.forget_member(edit self, member: Str, limit: Int) -> Bool {
+  marks = @marks.remove_range_by(it => it.voter, :exactly(member), limit)
+  suspects = @suspects.remove_range_by(it => it.member, :exactly(member), limit)
+  not marks.is_empty() or not suspects.is_empty()
 }

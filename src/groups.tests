@@ -25,7 +25,7 @@ fn World.findings(self) -> List<Finding> {
 fn World.scan(edit self) {
   for finding in @findings() {
     for votes in finding.votes.chunks(5) {
-      @groups.record(edit @tx, @community.library, finding, votes)
+      @groups.record(edit @tx, @community.library, Finding { ..finding, votes })
     }
   }
 }
@@ -72,7 +72,7 @@ test "a vote or a review that goes during a scan isn't marked" {
   finding = copy world.findings()[0]
   world.community.library.remove_vote("ann/0", "bo")
   world.community.library.remove_review("bo/0", "bo", hour(0))
-  world.groups.record(edit world.tx, world.community.library, finding, finding.votes)
+  world.groups.record(edit world.tx, world.community.library, finding)
   expect world.groups.marks.size() == 21
 }
 

@@ -119,11 +119,12 @@ pub fn Library.remove_review(edit self, id: Str, member: Str, now: Moment) {
   @tallies.put(id, Tally { ..@tally(id), cleanup_at: now })
 }
 
-// Ends a step of a deleted review's cleanup, and asks for another if it still has votes.
-pub fn Library.remove_tally_if_empty(edit self, review: Str) {
+// Removes a deleted review's tally, unless it still has votes or the caller has more to do. Then it
+// asks for another step.
+pub fn Library.end_cleanup_step(edit self, review: Str, has_more: Bool) {
   tally = @tally(review)
   due = tally.cleanup_at else panic("only a deleted review is cleaned up")
-  if tally.helpful == 0 and tally.unhelpful == 0 {
+  if tally.helpful == 0 and tally.unhelpful == 0 and not has_more {
     @tallies.remove(review)
   } else {
     @tallies.put(review, Tally { ..tally, cleanup_at: due + 1ms })

@@ -15,6 +15,7 @@ import ./books
 import ./cleanup
 import ./front_page
 import ./reviews
+import ./scans
 import ./state { database }
 import ./votes
 
@@ -24,6 +25,7 @@ fn add_routes(edit router: http.Router<Text>) {
   reviews.add_routes(edit router)
   votes.add_routes(edit router)
   front_page.add_routes(edit router)
+  scans.add_routes(edit router)
   cleanup.add_tasks(edit router)
   router.health("/healthz", () => true)
 }

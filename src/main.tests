@@ -13,7 +13,7 @@ fn set_up_customer(name: Str) -> Customer {
   Customer {
     people: [member],
     staff: [root],
-    staff_only: ["POST /books"],
+    staff_only: ["POST /books", "/moderation/*"],
     leavers: [(spare, spare.new_request("POST", "/logout", ""))],
   }
 }

@@ -1,7 +1,7 @@
 // Steps that the scenario tests share. Those run the real server on a simulated network, disk and
 // clock.
 import json
-import server/scenarios { Reply, TestClient, anonymous, as_user }
+import server/scenarios { Reply, TestClient, anonymous, as_user, wait }
 import ./main
 
 pub fn with_server(scene: fn()) {
@@ -47,3 +47,35 @@ pub fn column(reply: Reply, list: Str, field: Str) -> List<Text> {
 
 // Returns the ids of the reviews that a reader sees at `path`.
 pub fn listed(path: Str) -> List<Text> { column(anonymous().get(path), "reviews", "id") }
+
+pub fn run_scan(moderator: TestClient) {
+  expect moderator.post("/moderation/scans", "").status() == 202
+  wait(2s)
+}
+
+// Ann, Bo and Cy have four reviews each. Two others have ten each, and one of those has one vote.
+pub data Town {
+  root: TestClient,
+  ring: List<TestClient>,
+  books: List<Text>,
+  ring_reviews: List<Text>,  // Ann's, Bo's and Cy's, in turn
+  honest_review: Text,
+}
+
+pub fn Town.new() -> Town {
+  (root, ring) = (admin(), ["ann", "bo", "cy"].map(name => sign_up(name)))
+  books = List.filled_by(10, i => add_book(root, "Book {i}"))
+  others = ["hal", "ivy"].map(name => sign_up(name))
+  honest_reviews = others.flat_map(member => books.map(book => add_review(member, book)))
+  expect vote(others[1], honest_reviews[0]).status() == 200
+
+  ring_reviews = List.filled_by(12, i => add_review(ring[i % 3], books[i / 3]))
+  Town { root, ring, books, ring_reviews, honest_review: honest_reviews[0] }
+}
+
+// The three vote for all of each other's reviews.
+pub fn Town.trade(self) {
+  for i, review in @ring_reviews {
+    for friend in [i + 1, i + 2] { expect vote(@ring[friend % 3], review).status() == 200 }
+  }
+}

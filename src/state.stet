@@ -1,18 +1,29 @@
 // The stored data, and the rules that it follows. Rows are kept in memory, and each change is
 // synced to a log on disk before its response is sent.
+import json { Json }
 import server/saved_state { Tx }
 import server/store
 import ./access
 import ./groups { Groups }
 import ./library { Library }
 
-pub type State { pub library: Library = Library(), pub groups: Groups = Groups() }
+// A scan that has finished. It read the votes as they were at `started_at`.
+pub data Scan { started_at: Moment, votes_examined: Int }
+pub Scan is Json
+
+pub type State {
+  pub library: Library = Library(),
+  pub groups: Groups = Groups(),
+  pub last_scan: Scan? = none,
+}
+
 pub State is store.Tables
 
 pub const database = saved_state.Database<State>.new()
 
 pub State is saved_state.Stored {
   keeps_members = true
+  keeps_jobs = true
 
   // This runs after every change, whichever route or job made it. If a rule is broken, nothing is
   // saved. state.tests breaks each rule on purpose.

@@ -1,0 +1,90 @@
+// Looks for groups, on a schedule and when a moderator asks.
+import cores
+import error
+import tasks
+import server/http { Request, Response, Staff }
+import server/jobs
+import server/rules
+import server/saved_state { Tx }
+import server/verbs { Verbs }
+import ./activity { Finding }
+import ./pile_ons
+import ./rings
+import ./state { database, Scan, State }
+
+const period = 15m
+const votes_per_change = 1_000
+
+data Scans {}
+Scans is jobs.Queue { name = "scans" }
+
+// The queue has only this owner.
+const everyone = "everyone"
+
+pub fn add_routes(edit router: http.Router<Text>) {
+  router.write("POST /moderation/scans", ask)
+  router.read("GET /moderation/scans/latest", latest)
+
+  router.background(() => jobs.every(database, "scan", period, (_, tx) => add_job(edit tx)))
+  router.background(() => {
+    options = jobs.Options {
+      max_concurrent: 1,
+      try_timeout: period,
+      limits: tasks.Limits { cpu: :total(period) },
+    }
+
+    Scans {}.run(
+      database,
+      :one_peer,
+      _ => scan(),
+      (state, _, _, done) => state.last_scan = done,
+      options,
+    )
+  })
+}
+
+// A scan that's running may have missed the latest votes, so one more can wait behind it.
+fn add_job(edit tx: Tx) {
+  if Scans {}.count_for(tx, everyone) < 2 { Scans {}.add(edit tx, everyone, "") }
+}
+
+fn ask(caller: Staff<Text>, request: Request) -> Response {
+  database.write(request, caller, (_, tx) => {
+    add_job(edit tx)
+    http.empty(202)
+  })
+}
+
+fn latest(_: Staff<Text>) -> Scan { error.found(database.state().last_scan) }
+
+// The search reads a snapshot, so voting goes on meanwhile. It's safe to stop and run again, since
+// a vote is only ever marked once.
+fn scan() -> Scan {
+  started_at = Clock.now()
+  snapshot = database.state()
+  (votes_examined, findings) = cores.compute(() => search(snapshot, started_at))
+    else fail error.unavailable("the scan was stopped")
+
+  for finding in findings {
+    for votes in finding.votes.chunks(votes_per_change) {
+      database.change(rules.no_caller(), (state, tx) => {
+        var part = Finding { pattern: finding.pattern, members: finding.members, votes }
+        part.members.retain((id, _) => tx.members.get(id) is not none)
+        state.groups.record(edit tx, state.library, part)
+      })
+    }
+  }
+
+  Scan { started_at, votes_examined }
+}
+
+// Returns how many votes it read, and its findings without the votes that are already marked.
+fn search(state: State, now: Moment) -> (Int, List<Finding>) {
+  recent = activity.recent(state.library, now)
+  var findings = rings.find(recent) + pile_ons.find(recent)
+  for edit finding in findings {
+    finding.votes.retain(vote => state.groups.is_news(state.library, vote))
+  }
+
+  (recent.ballots.size, findings)
+}
