@@ -1,5 +1,6 @@
 // The recent reviews and votes, as the searches for groups read them, and what a search finds.
 // Members, genres and reviews are numbered here, which makes a million votes cheap to go through.
+import json { Json }
 import ./library { Library, Opinion }
 
 // Older votes aren't evidence. Those that were already found to be coordinated stay so.
@@ -87,6 +88,8 @@ pub data Evidence {
   partners: Int? = none,
   expected_to_outsiders: Int? = none,
 }
+
+pub Evidence is Json
 
 pub data FoundVote { review: Text, reviewer: Text, voter: Text, opinion: Opinion, cast_at: Moment }
 

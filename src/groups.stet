@@ -1,10 +1,13 @@
 // The groups that have been found, and their coordinated votes. The tables are private to this
 // module, and it shows who is in a group only to a caller whom the router has admitted as staff.
+import error
+import server/http { Staff }
 import server/saved_state { Tx }
-import server/store
+import server/store { Page }
 import ./activity { Evidence, Finding, FoundVote, Pattern }
 import ./discount { Coordinated, GroupSize, Status }
 import ./library { Library, Opinion }
+import ./paging { PageWanted }
 
 // `size` counts everyone who has been in the group, so that leaving can't lighten its discount.
 // `revision` goes up when it gains members or gets a verdict.
@@ -14,6 +17,12 @@ pub data Group {
   found_at: Moment,
   status: Status = :suspected,
   revision: Int = 1,
+}
+
+data GroupIndexes { status: store.Index<Text> }
+
+GroupIndexes is store.Indexes<Text, Group> {
+  fn add_keys(edit self, _id: Text, group: Group) { @status.add(group.status.name) }
 }
 
 data SuspectIndexes { member: store.Index<Text> }
@@ -41,7 +50,7 @@ MarkIndexes is store.Indexes<MarkKey, Mark> {
 }
 
 pub type Groups {
-  groups: store.Table<Text, Group> = store.Table(),
+  groups: store.Table<Text, Group, store.InMemory, GroupIndexes> = store.Table(),
 
   // by group and member
   suspects: store.Table<(Text, Text), Evidence, store.InMemory, SuspectIndexes> = store.Table(),
@@ -54,7 +63,7 @@ pub fn Groups.new() -> Groups { Groups {} }
 
 fn Groups.group(self, id: Str) -> Group { @groups.get(id) else panic("groups are never removed") }
 
-fn is_standing(vote: FoundVote, library: Library) -> Bool {
+pub fn is_standing(vote: FoundVote, library: Library) -> Bool {
   library.reviews.has(vote.review) and library.has_vote(vote.review, vote.voter, vote.opinion)
 }
 
@@ -65,6 +74,35 @@ pub fn Groups.coordinated_on(self, library: Library, review: Str) -> List<Coordi
     Group { status, size, .. } = @group(mark.group)
     Coordinated { opinion: mark.vote.opinion, group: mark.group, status, size }
   })
+}
+
+// ## What moderators see
+
+pub fn Groups.find(self, _by: Staff<Text>, id: Str) -> Group { error.found(@groups.get(id)) }
+
+pub fn Groups.page(
+  self,
+  _by: Staff<Text>,
+  status: Status,
+  wanted: PageWanted,
+) -> Page<(Text, Group)> {
+  rows = @groups.all_with_key(it => it.status, status.name)
+  rows.page(wanted.from, wanted.limit, (id, group) => (id, group))
+}
+
+pub fn Groups.suspects_in(
+  self,
+  by: Staff<Text>,
+  id: Str,
+  wanted: PageWanted,
+) -> Page<(Text, Evidence)> {
+  _ = @find(by, id)
+  @suspects.all().under(id).page(wanted.from, wanted.limit, ((_, member), why) => (member, why))
+}
+
+pub fn Groups.votes_of(self, by: Staff<Text>, id: Str, wanted: PageWanted) -> Page<FoundVote> {
+  _ = @find(by, id)
+  @marks.all_with_key(it => it.group, id).page(wanted.from, wanted.limit, (_, mark) => mark.vote)
 }
 
 // ## Recording what a scan found

@@ -14,6 +14,7 @@ import ./accounts
 import ./books
 import ./cleanup
 import ./front_page
+import ./moderation
 import ./reviews
 import ./scans
 import ./state { database }
@@ -25,6 +26,7 @@ fn add_routes(edit router: http.Router<Text>) {
   reviews.add_routes(edit router)
   votes.add_routes(edit router)
   front_page.add_routes(edit router)
+  moderation.add_routes(edit router)
   scans.add_routes(edit router)
   cleanup.add_tasks(edit router)
   router.health("/healthz", () => true)

@@ -79,3 +79,10 @@ pub fn Town.trade(self) {
     for friend in [i + 1, i + 2] { expect vote(@ring[friend % 3], review).status() == 200 }
   }
 }
+
+// Has the ring trade and be found, and returns its group's path.
+pub fn Town.catch_ring(self) -> Text {
+  @trade()
+  run_scan(@root)
+  "/moderation/groups/{@root.get("/moderation/groups").text_at("groups.0.id")}"
+}
