@@ -4,10 +4,14 @@ import error
 import server/http { Staff }
 import server/saved_state { Tx }
 import server/store { Page }
+import ./access
 import ./activity { Evidence, Finding, FoundVote, Pattern }
 import ./discount { Coordinated, GroupSize, Status }
 import ./library { Library, Opinion }
 import ./paging { PageWanted }
+
+pub type Verdict = Status where it is not :suspected
+pub data Decision { moderator: Text, at: Moment }
 
 // `size` counts everyone who has been in the group, so that leaving can't lighten its discount.
 // `revision` goes up when it gains members or gets a verdict.
@@ -17,6 +21,7 @@ pub data Group {
   found_at: Moment,
   status: Status = :suspected,
   revision: Int = 1,
+  last_decision: Decision? = none,
 }
 
 data GroupIndexes { status: store.Index<Text> }
@@ -105,6 +110,51 @@ pub fn Groups.votes_of(self, by: Staff<Text>, id: Str, wanted: PageWanted) -> Pa
   @marks.all_with_key(it => it.group, id).page(wanted.from, wanted.limit, (_, mark) => mark.vote)
 }
 
+// ## Verdicts
+
+// A verdict can be changed. It edits only the group's own row, which is all that scores depend on.
+pub fn Groups.decide(edit self, tx: Tx, id: Str, verdict: Verdict, revision_seen: Int) {
+  claim if succeeds { @groups.row(id)?.status == verdict }
+  claim @groups.differs_only_at(old @groups, id) and identical(@marks, old @marks)
+
+  access.require_moderator(tx)
+  group = error.found(@groups.get(id))
+  if @involves(id, group, tx.user_id) { fail error.forbidden(code: "conflict_of_interest") }
+  if group.revision != revision_seen { fail error.conflict(code: "group_changed") }
+  @groups.put(id, Group {
+    ..group,
+    status: verdict,
+    revision: group.revision + 1,
+    last_decision: Decision { moderator: tx.user_id, at: tx.now },
+  })
+}
+
+fn Groups.involves(self, id: Str, group: Group, member: Str) -> Bool {
+  claim if @suspects.has((id, member)) { result }
+  claim if group.pattern is :pile_on(target, _) and target == member { result }
+
+  @suspects.has((id, member)) or (group.pattern is :pile_on(target, _) and target == member)
+}
+
+// ## Rules, which `State.rules` enforces
+
+// A group starts out suspected, and is never removed.
+pub fn Groups.has_fair_verdicts(self, before: Groups, tx: Tx) -> Bool {
+  @groups.all_changes(before.groups, (id, old_group, new_group) => {
+    now = new_group else return false
+    was = old_group else return now.status is :suspected
+    now.status == was.status
+      or (access.moderates(tx.role) and not before.involves(id, was, tx.user_id))
+  })
+}
+
+// Otherwise another group could take over a cleared group's votes, and discount them again.
+pub fn Groups.keeps_marks(self, before: Groups) -> Bool {
+  @marks.all_changes(before.marks, (_, old_mark, new_mark) => {
+    old_mark is none or new_mark is none or old_mark?.group == new_mark?.group
+  })
+}
+
 // ## Recording what a scan found
 
 // Whether the vote is still there, and isn't yet any group's.
@@ -115,10 +165,14 @@ pub fn Groups.is_news(self, library: Library, vote: FoundVote) -> Bool {
 // Marks a finding's votes. Any that a verdict covers go to that group, so a cleared group isn't
 // suspected again for carrying on. The rest go to a suspected group.
 pub fn Groups.record(edit self, edit tx: Tx, library: Library, finding: Finding) {
+  claim @has_marks_of(old self)
+
   if finding.members.size < 2 { return }  // The others have left since the scan began.
 
   var uncovered = List<FoundVote>()
   for vote in finding.votes.filter(vote => @is_news(library, vote)) {
+    invariant @has_marks_of(old self)
+
     match @decided_group_for(finding.pattern, vote) {
       some(group) => @marks.insert(mark_key(vote), Mark { group, vote })
       none => uncovered.push(vote)
@@ -127,7 +181,17 @@ pub fn Groups.record(edit self, edit tx: Tx, library: Library, finding: Finding)
 
   if uncovered.is_empty() { return }
   group = @open_group_for(edit tx, finding)
-  for vote in uncovered { @marks.insert(mark_key(vote), Mark { group, vote }) }
+  for vote in uncovered {
+    invariant @has_marks_of(old self)
+
+    @marks.insert(mark_key(vote), Mark { group, vote })
+  }
+}
+
+spec fn Groups.has_marks_of(self, earlier: Groups) -> Bool {
+  every key: MarkKey {
+    if earlier.marks.row(key) is some(mark) { @marks.row(key)?.group == mark.group }
+  }
 }
 
 // Returns the member's groups that have this pattern, oldest first.

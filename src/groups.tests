@@ -87,3 +87,54 @@ test "a ring's member may also be in a pile-on, which is a group of its own" {
   expect world.summary() == [(3, 1), (5, 1)]
   expect world.score("tess/0") == -1_000 and world.score("bo/0") == 666
 }
+
+fn moderator(name: Str) -> Tx { saved_state.fake_tx(name, hour(0), role: 1) }
+
+// Decides on the group at this position, oldest first.
+fn World.decide(edit self, position: Size, verdict: Verdict, by: Str = "mo") {
+  id = copy @groups.groups.all().keys()[position]
+  @groups.decide(moderator(by), id, verdict, @groups.group(id).revision)
+}
+
+test "a verdict covers the same members' later votes, but not a newcomer's" {
+  var world = World()
+  verdict: Verdict = each(Status.cleared, Status.confirmed)
+  world.scan()
+  world.decide(0, verdict)
+  world.community.trade(trio, 4, 6)
+  world.scan()
+  trio_score = if verdict is :cleared { 2_000 } else { 0 }
+  expect world.summary() == [(3, 2)] and world.score("ann/5") == trio_score
+
+  world.community.trade(quartet, 6, 10)
+  world.scan()
+  expect world.summary() == [(3, 2), (4, 1)]
+  expect world.score("ann/0") == trio_score and world.score("ann/9") == trio_score + 250
+  expect world.score("di/9") == 750
+}
+
+test "neither a group's member nor its target can decide on it" {
+  var world = World()
+  world.community.vote(["p", "q", "r", "s", "t"], "di/0", hour(0), :unhelpful)
+  world.scan()
+  expect world.decide(0, :cleared, by: "ann") fails error.Error { status: 403, .. }
+  expect world.decide(1, :confirmed, by: "di") fails error.Error { status: 403, .. }
+  expect world.decide(1, :confirmed, by: "ann") succeeds
+}
+
+test "the rules refuse an unfair verdict, a lost group and a moved mark" {
+  var world = World()
+  world.scan()
+  before = copy world.groups
+  expect not Groups().has_fair_verdicts(before, moderator("mo"))
+
+  world.decide(0, :cleared)
+  expect world.groups.has_fair_verdicts(before, moderator("mo"))
+  expect not world.groups.has_fair_verdicts(before, moderator("ann"))
+  expect not world.groups.has_fair_verdicts(before, saved_state.fake_tx("mo", hour(0)))
+  expect not world.groups.has_fair_verdicts(Groups(), moderator("mo"))
+
+  expect world.groups.keeps_marks(before)
+  _ = world.groups.marks.update(("ann/0", "bo", "helpful"), mark => mark.group = "another")
+  expect not world.groups.keeps_marks(before)
+}

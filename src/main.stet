@@ -18,6 +18,7 @@ import ./moderation
 import ./reviews
 import ./scans
 import ./state { database }
+import ./verdicts
 import ./votes
 
 fn add_routes(edit router: http.Router<Text>) {
@@ -27,6 +28,7 @@ fn add_routes(edit router: http.Router<Text>) {
   votes.add_routes(edit router)
   front_page.add_routes(edit router)
   moderation.add_routes(edit router)
+  verdicts.add_routes(edit router)
   scans.add_routes(edit router)
   cleanup.add_tasks(edit router)
   router.health("/healthz", () => true)

@@ -2,14 +2,24 @@
 import server/access_test { Customer }
 import server/request_search
 import server/scenarios { day, wait }
-import ./scenes { add_book, add_review, admin, log_in, sign_up, vote, with_server }
+import ./scenes {
+  add_book, add_review, admin, log_in, run_scan, send_verdict, sign_up, vote, with_server,
+}
 
 with scenarios
 
 fn set_up_customer(name: Str) -> Customer {
   (root, member, spare) = (admin(), sign_up(name), log_in(name))
-  _ = add_review(member, add_book(root, "A book"))
+  review = add_review(member, add_book(root, "A book"))
   _ = vote(member, add_review(root, add_book(root, "Another book")))
+
+  // A pile-on gives the moderators' routes a group to work on.
+  for i in 0..5 { _ = vote(sign_up("mob{i}-{name}"), review, "unhelpful") }
+  run_scan(root)
+  group = "/moderation/groups/{root.get("/moderation/groups").text_at("groups.0.id")}"
+  expect send_verdict(root, group, "clear", 1).status() == 204
+  expect send_verdict(root, group, "confirm", 2).status() == 204
+
   Customer {
     people: [member],
     staff: [root],

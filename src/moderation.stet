@@ -32,6 +32,8 @@ data GroupView is Json {
   vote_weight: Int,
   revision: Int,
   found_at: Moment,
+  decided_by: Person?,
+  decided_at: Moment?,
 }
 
 fn view(members: Members, id: Str, group: Group) -> GroupView {
@@ -50,6 +52,8 @@ fn view(members: Members, id: Str, group: Group) -> GroupView {
     vote_weight: discount.weight(group.status, group.size),
     revision: group.revision,
     found_at: group.found_at,
+    decided_by: group.last_decision.map(it => person(members, it.moderator)),
+    decided_at: group.last_decision?.at,
   }
 }
 

@@ -86,3 +86,7 @@ pub fn Town.catch_ring(self) -> Text {
   run_scan(@root)
   "/moderation/groups/{@root.get("/moderation/groups").text_at("groups.0.id")}"
 }
+
+pub fn send_verdict(moderator: TestClient, group_path: Str, action: Str, revision: Int) -> Reply {
+  moderator.post("{group_path}/{action}", json.object().put("revision", revision).finish())
+}

@@ -82,6 +82,15 @@ pub State is saved_state.Stored {
     kept_unhelpful_adds_up = tx.keeps_rule("the unhelpful counts are exact", unhelpful_adds_up)
     proved require kept_unhelpful_adds_up
 
+    fair_verdicts = after.groups.has_fair_verdicts(before.groups, tx)
+    kept_fair_verdicts =
+      tx.keeps_rule("only a moderator with no part in a group decides on it", fair_verdicts)
+    proved require kept_fair_verdicts
+
+    marks_stay = after.groups.keeps_marks(before.groups)
+    kept_marks_stay = tx.keeps_rule("a vote never moves to another group", marks_stay)
+    proved require kept_marks_stay
+
     // An honest request can break a quota, so it has a message and isn't proved.
     few_reviews = reviews.count_by(it => it.reviewer, tx.user_id) <= 5_000
     tx.guard_rule(
