@@ -15,6 +15,7 @@ import ./books
 import ./cleanup
 import ./front_page
 import ./moderation
+import ./previews
 import ./reviews
 import ./scans
 import ./state { database }
@@ -29,6 +30,7 @@ fn add_routes(edit router: http.Router<Text>) {
   front_page.add_routes(edit router)
   moderation.add_routes(edit router)
   verdicts.add_routes(edit router)
+  previews.add_routes(edit router)
   scans.add_routes(edit router)
   cleanup.add_tasks(edit router)
   router.health("/healthz", () => true)

@@ -1,4 +1,5 @@
 // Puts reviews in order. No score is stored, so none can be left behind when a group is cleared.
+import server/http { Staff }
 import ./discount { full_weight }
 import ./library { Library, Scope }
 import ./state { State }
@@ -28,12 +29,30 @@ fn best(library: Library, scope: Scope, count: Size, score_of: fn(Str) -> Int) -
   ranked
 }
 
-fn score(state: State, review: Str) -> Int {
+// Which groups' discounts apply.
+pub type Discounts = all | all_but(Text) | off
+
+fn score(state: State, review: Str, discounts: Discounts) -> Int {
   tally = state.library.tally(review)
-  discount.score(tally.helpful, tally.unhelpful, state.groups.coordinated_on(state.library, review))
+  coordinated = state.groups.coordinated_on(state.library, review)
+  discount.score(tally.helpful, tally.unhelpful, match discounts {
+    :all => coordinated
+    :all_but(group) => discount.without_group(coordinated, group)
+    :off => []
+  })
 }
 
 // Returns the ids of the best `count` reviews, which is all that readers learn from the discounts.
 pub fn order(state: State, scope: Scope, count: Size) -> List<Text> {
-  best(state.library, scope, count, review => score(state, review)).map(it => copy it.review)
+  best(state.library, scope, count, review => score(state, review, :all)).map(it => copy it.review)
+}
+
+pub fn with_scores(
+  _by: Staff<Text>,
+  state: State,
+  scope: Scope,
+  count: Size,
+  discounts: Discounts,
+) -> List<Ranked> {
+  best(state.library, scope, count, review => score(state, review, discounts))
 }
