@@ -66,11 +66,21 @@ pub fn without_group(coordinated: [Coordinated], group: Str) -> List<Coordinated
   coordinated.filter(vote => vote.group != group)
 }
 
-// A cleared group leaves no trace in a score, whatever other groups voted on the review.
-pub proof fn clearing_is_exact(helpful: Size, unhelpful: Size, votes: [Coordinated], group: Str) {
-  require every vote in votes {
-    if vote.group == group { vote.status is :cleared }
+// Whether `after` has the same votes as `before`, with one group cleared.
+pub spec fn is_cleared_in(group: Str, before: [Coordinated], after: [Coordinated]) -> Bool {
+  after.size == before.size and every i in 0..before.size {
+    if before[i].group == group { after[i].status is :cleared } else { after[i] == before[i] }
   }
+}
 
-  claim score(helpful, unhelpful, votes) == score(helpful, unhelpful, without_group(votes, group))
+// A cleared group leaves no trace in a score, whatever other groups voted on the review.
+pub proof fn clearing_is_exact(group: Str, before: [Coordinated], after: [Coordinated]) {
+  require is_cleared_in(group, before, after)
+
+  claim after.sum(vote => vote.lost_weight())
+    == before.filter(vote => vote.group != group).sum(vote => vote.lost_weight())
+
+  if before.size > 0 {
+    clearing_is_exact(group, before[..before.size - 1], after[..after.size - 1])
+  }
 }

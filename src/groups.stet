@@ -54,12 +54,14 @@ MarkIndexes is store.Indexes<MarkKey, Mark> {
   }
 }
 
+type MarkTable = store.Table<MarkKey, Mark, store.InMemory, MarkIndexes>
+
 pub type Groups {
   groups: store.Table<Text, Group, store.InMemory, GroupIndexes> = store.Table(),
 
   // by group and member
   suspects: store.Table<(Text, Text), Evidence, store.InMemory, SuspectIndexes> = store.Table(),
-  marks: store.Table<MarkKey, Mark, store.InMemory, MarkIndexes> = store.Table(),
+  marks: MarkTable = store.Table(),
 }
 
 pub Groups is store.Tables
@@ -72,10 +74,13 @@ pub fn is_standing(vote: FoundVote, library: Library) -> Bool {
   library.reviews.has(vote.review) and library.has_vote(vote.review, vote.voter, vote.opinion)
 }
 
+fn standing_marks(marks: MarkTable, library: Library, review: Str) -> List<Mark> {
+  marks.all().under(review).values().filter(mark => is_standing(mark.vote, library))
+}
+
 // Returns those of a review's present votes that are some group's.
 pub fn Groups.coordinated_on(self, library: Library, review: Str) -> List<Coordinated> {
-  marks = @marks.all().under(review).values().filter(mark => is_standing(mark.vote, library))
-  marks.map(mark => {
+  standing_marks(@marks, library, review).map(mark => {
     Group { status, size, .. } = @group(mark.group)
     Coordinated { opinion: mark.vote.opinion, group: mark.group, status, size }
   })

@@ -1,5 +1,6 @@
 // Puts reviews in order. No score is stored, so none can be left behind when a group is cleared.
 import server/http { Staff }
+import server/saved_state { Tx }
 import ./discount { full_weight }
 import ./library { Library, Scope }
 import ./state { State }
@@ -55,4 +56,24 @@ pub fn with_scores(
   discounts: Discounts,
 ) -> List<Ranked> {
   best(state.library, scope, count, review => score(state, review, discounts))
+}
+
+// Once a group is cleared, any review's score is what it would be without that group's marks, and
+// so what the preview showed. Nothing calls this. It's here to be proved.
+pub fn clearing_restores_score(
+  edit state: State,
+  tx: Tx,
+  group: Str,
+  revision: Int,
+  review: Str,
+) -> Bool {
+  claim if succeeds { result }
+
+  previewed = score(state, review, :all_but(group))
+  before = state.groups.coordinated_on(state.library, review)
+  state.groups.decide(tx, group, :cleared, revision)
+  after = state.groups.coordinated_on(state.library, review)
+  prove discount.is_cleared_in(group, before, after)
+  proof discount.clearing_is_exact(group, before, after)
+  score(state, review, :all) == previewed
 }
