@@ -12,3 +12,7 @@ pub fn moderates(role: Int) -> Bool { role >= moderator_role }
 pub fn require_moderator(tx: Tx) {
   if not moderates(tx.role) { fail error.forbidden() }
 }
+
+pub fn require_admin(tx: Tx) {
+  if tx.role < admin_role { fail error.forbidden() }
+}

@@ -1,7 +1,8 @@
 // Tests of the whole server, which find each route by themselves.
 import server/access_test { Customer }
 import server/request_search
-import server/scenarios { day, wait }
+import server/scenarios { anonymous, day, wait }
+import server/two_worlds
 import ./scenes {
   add_book, add_review, admin, log_in, run_scan, send_verdict, sign_up, vote, with_server,
 }
@@ -23,7 +24,7 @@ fn set_up_customer(name: Str) -> Customer {
   Customer {
     people: [member],
     staff: [root],
-    staff_only: ["POST /books", "/moderation/*"],
+    staff_only: ["POST /books", "/moderation/*", "/moderators/*"],
     leavers: [(spare, spare.new_request("POST", "/logout", ""))],
   }
 }
@@ -53,5 +54,30 @@ test "an old session needs the password to delete the account" {
     wait(day)
     expect ann.delete("/me").status() == 403
     expect ann.call("DELETE", "/me", `{"password":"ann password"}`).status() == 204
+  })
+}
+
+// This runs in two worlds, and a group is found and confirmed in only one. Then the readers try
+// every route, and the test fails if they're sent anything different. The order has to differ where
+// a discount matters, so Ann's review has enough honest votes to stay on top whatever they try.
+test "apart from the order, no reader can tell that a group has been found" {
+  set_time_limit(2m)
+  two_worlds.run(with_server, worlds => {
+    (root, ann, bo) = (admin(), sign_up("ann"), sign_up("bo"))
+    book = add_book(root, "Emma")
+    review = add_review(ann, book)
+    for regular in [bo, sign_up("cy"), sign_up("di")] {
+      _ = add_review(regular, book)
+      _ = vote(regular, review)
+    }
+
+    fans = List.filled_by(5, i => sign_up("fan{i}"))
+    for fan in fans { _ = vote(fan, review) }
+
+    _ = worlds.secretly(owner: root, outsiders: [ann, bo, fans[0], anonymous()], () => {
+      run_scan(root)
+      group = root.get("/moderation/groups").text_at("groups.0.id")
+      send_verdict(root, "/moderation/groups/{group}", "confirm", 1)
+    })
   })
 }
