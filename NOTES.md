@@ -3,17 +3,42 @@
 ## Open questions
 - **How much may the order give away?** The spec wants exact raw counts and a discounted ranking, so
   a reader who compares the two can tell that a review has discounted votes, and may guess at its
-  author. We show no score, voter, group or verdict, and accept that much.
+  author. One who votes and watches the order can narrow down by how much. We show no score, voter,
+  group or verdict, and accept that much.
 - **Does "descend on a target" include voting someone down?** We take it to, so a vote says either
   helpful or unhelpful, and a group is discounted whichever way it pushes.
 - **Does the discount wait for a moderator?** We take it not to, since clearing "restores" scores.
   It starts when a group is found, and confirming makes it total.
+- **Should a small genre be able to lead the site's front page?** Friends who have a genre to
+  themselves are never suspected, and their votes count everywhere. So that they can't invent such a
+  genre, only moderators add books.
 
 ## Rules that must always hold
 1. The vote counts that I see are exact. Each member has one vote on a review, and none on their own.
 2. If my group is discounted, my other votes still count in full, and so do everyone else's.
 3. No review disappears because of a discount. Only I can remove my review, or change my vote.
 4. Once we're cleared, every score is exactly what it would have been had we never been suspected.
-5. No reader is told that I'm suspected, and neither am I.
+5. Nobody but a moderator is told that I'm suspected.
 6. Only a moderator with no part in a group can confirm or clear it.
 7. We aren't suspected just for being the only people in a small genre.
+
+## Other rules
+- The front page has no age limit: it ranks every review.
+- A member reviews a book once. A review can't be edited, and deleting it deletes its votes. Books
+  can't be edited or removed.
+- A review has up to 10,000 characters, and a title or an author 300. A member may have 5,000 reviews
+  and 100,000 votes.
+- Repeating a vote keeps its time. Changing it, or withdrawing and casting it again, gives it a new one.
+- A member who leaves takes their reviews, votes and evidence with them, within moments. Their
+  groups keep their size, so nobody else's discount changes.
+- A vote is discounted only once a scan has found it, even in a confirmed group.
+- A coordinated vote stays so if it's withdrawn and cast again. The opposite vote counts in full.
+- A vote belongs to the first group that it's found in, and rings are recorded before pile-ons. So a
+  cleared vote counts in full even if it fits a second pattern too.
+- A group stays suspected until a moderator decides, even if its members mend their ways or the
+  evidence grows older than 90 days. Until then, later scans may add members to it.
+- A verdict can be changed. It also covers what later scans find among the same members, against the
+  same target if it's a pile-on. Votes that involve anyone new form a new suspected group, which
+  lists the old members too.
+- A member's evidence is as of the last scan that added votes while the group was suspected.
+- A moderator sees every group, even one that they're in or the target of, but can't decide on that one.
