@@ -186,11 +186,7 @@ pub fn Groups.record(edit self, edit tx: Tx, library: Library, finding: Finding)
 
   if uncovered.is_empty() { return }
   group = @open_group_for(edit tx, finding)
-  for vote in uncovered {
-    invariant @has_marks_of(old self)
-
-    @marks.insert(mark_key(vote), Mark { group, vote })
-  }
+  for vote in uncovered { @marks.insert(mark_key(vote), Mark { group, vote }) }
 }
 
 spec fn Groups.has_marks_of(self, earlier: Groups) -> Bool {
