@@ -20,7 +20,7 @@ pub fn sample_library(reviews: [(Str, Str)]) -> Library {
   library
 }
 
-// No route can make the next two edits, with which state.tests breaks the rules.
+// No route can make the next three edits, with which state.tests breaks the rules.
 pub fn force_vote(edit library: Library, review: Str, voter: Str) {
   library.votes.put((review, voter), Vote { review, opinion: :helpful, cast_at: Moment.epoch() })
   library.add_to_tally(review, :helpful, 1)
@@ -28,4 +28,11 @@ pub fn force_vote(edit library: Library, review: Str, voter: Str) {
 
 pub fn miscount(edit library: Library, review: Str, opinion: Opinion) {
   library.add_to_tally(review, opinion, 1)
+}
+
+pub fn fill_votes(edit library: Library, voter: Str, count: Int) {
+  for i in 0..count {
+    review = "gone/{i}"
+    library.votes.put((review, voter), Vote { review, opinion: :helpful, cast_at: Moment.epoch() })
+  }
 }

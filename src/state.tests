@@ -1,6 +1,6 @@
 // These tests break each rule in `State.rules` on purpose. The routes never do, so nothing else
 // would notice if a rule were weakened or removed.
-import ./library { Book, Opinion, add_sample_review, force_vote, miscount }
+import ./library { Book, Opinion, add_sample_review, fill_votes, force_vote, miscount }
 
 // Returns whether the rules let this user make the edit.
 fn is_allowed(before: State, user_id: Str, role: Int, make_edit: fn(edit State)) -> Bool {
@@ -73,4 +73,15 @@ test "only its reviewer removes a review" {
   })
 
   expect may_remove == (user == "ann")
+}
+
+test "a member has at most 100,000 votes" {
+  set_time_limit(2m)
+  var before = with_a_vote()
+  add_sample_review(edit before.library, "s", "ann")
+  fill_votes(edit before.library, "cy", 99_999)
+  expect is_allowed(before, "cy", 0, state => force_vote(edit state.library, "r", "cy"))
+  expect not is_allowed(before, "cy", 0, state => {
+    for id in ["r", "s"] { force_vote(edit state.library, id, "cy") }
+  })
 }
