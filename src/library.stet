@@ -162,3 +162,22 @@ fn Library.add_to_tally(edit self, review: Str, opinion: Opinion, votes: Int) {
   tally.add(opinion, votes)
   @tallies.put(review, tally)
 }
+
+// ## Rules, which `State.rules` enforces
+
+// The lists are built from the tallies. So a review has a tally that's in them from when it's
+// written until it's deleted, and nothing else has.
+pub fn Library.keeps_reviews_listed(self, before: Library) -> Bool {
+  @reviews.all_changes(before.reviews, (id, _, _) => @is_listed_rightly(id))
+    and @tallies.all_changes(before.tallies, (id, _, _) => {
+      @is_listed_rightly(id) or not before.is_listed_rightly(id)
+    })
+}
+
+fn Library.is_listed_rightly(self, id: Str) -> Bool {
+  tally = @tallies.get(id) else return not @reviews.has(id)
+  review = @reviews.get(id) else return tally.cleanup_at is not none
+  tally.cleanup_at is none
+    and tally.book == review.book
+    and @books.get(review.book)?.genre == tally.genre
+}

@@ -20,7 +20,7 @@ pub fn sample_library(reviews: [(Str, Str)]) -> Library {
   library
 }
 
-// No route can make the next three edits, with which state.tests breaks the rules.
+// No route can make the edits below, with which state.tests breaks the rules.
 pub fn force_vote(edit library: Library, review: Str, voter: Str) {
   library.votes.put((review, voter), Vote { review, opinion: :helpful, cast_at: Moment.epoch() })
   library.add_to_tally(review, :helpful, 1)
@@ -34,5 +34,36 @@ pub fn fill_votes(edit library: Library, voter: Str, count: Int) {
   for i in 0..count {
     review = "gone/{i}"
     library.votes.put((review, voter), Vote { review, opinion: :helpful, cast_at: Moment.epoch() })
+  }
+}
+
+// Each of these is done to the review "r" or its book, and leaves the counts as they are.
+pub type Tampering =
+  | edit_book
+  | remove_book
+  | edit_review
+  | unlist
+  | remove_tally
+  | move_to_book
+  | move_to_genre
+  | delete_but_list
+  | list_a_phantom
+  | write_but_unlist
+
+pub fn tamper(edit library: Library, how: Tampering) {
+  match how {
+    :edit_book => _ = library.books.update("r", book => book.genre = "poetry")
+    :remove_book => library.books.remove("r")
+    :edit_review => _ = library.reviews.update("r", review => review.rating = 1)
+    :unlist => _ = library.tallies.update("r", tally => tally.cleanup_at = Moment.epoch())
+    :remove_tally => library.tallies.remove("r")
+    :move_to_book => _ = library.tallies.update("r", tally => tally.book = "another")
+    :move_to_genre => _ = library.tallies.update("r", tally => tally.genre = "poetry")
+    :delete_but_list => library.reviews.remove("r")
+    :list_a_phantom => library.tallies.put("phantom", library.tally("r"))
+    :write_but_unlist => {
+      add_sample_review(edit library, "s", "ann")
+      library.tallies.remove("s")
+    }
   }
 }

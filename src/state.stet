@@ -44,6 +44,15 @@ pub State is saved_state.Stored {
     kept_own_reviews = tx.keeps_rule("only its reviewer writes or removes a review", own_reviews)
     proved require kept_own_reviews
 
+    unedited = books.all_old_rows(before.library.books, _ => false)
+      and reviews.all_changes(before.library.reviews, (_, was, now) => was is none or now is none)
+    kept_unedited = tx.keeps_rule("books stay as they are, and reviews aren't edited", unedited)
+    proved require kept_unedited
+
+    listed = after.library.keeps_reviews_listed(before.library)
+    kept_listed = tx.keeps_rule("a review is listed under its book and genre until it goes", listed)
+    proved require kept_listed
+
     own_votes = votes.all_changes(before.library.votes, ((id, voter), _, _) => {
       voter == tx.user_id or not reviews.has(id)
     })

@@ -1,6 +1,9 @@
 // These tests break each rule in `State.rules` on purpose. The routes never do, so nothing else
 // would notice if a rule were weakened or removed.
-import ./library { Book, Opinion, add_sample_review, fill_votes, force_vote, miscount }
+import ./library {
+  Book, Opinion, Tampering, add_sample_review, fill_votes, force_vote, miscount, sample_library,
+  tamper,
+}
 
 // Returns whether the rules let this user make the edit.
 fn is_allowed(before: State, user_id: Str, role: Int, make_edit: fn(edit State)) -> Bool {
@@ -27,6 +30,11 @@ test "only its reviewer writes a review" {
     1,
     state => add_sample_review(edit state.library, "r", "ann"),
   )
+}
+
+test "not even its reviewer, as the admin, can edit a review or misplace it in the lists" {
+  (before, how) = (State { library: sample_library([("r", "ann")]) }, each(Tampering.all))
+  expect not is_allowed(before, "ann", 2, state => tamper(edit state.library, how))
 }
 
 test "a member has at most 5,000 reviews" {
