@@ -160,6 +160,32 @@ pub fn Groups.keeps_marks(self, before: Groups) -> Bool {
   })
 }
 
+// A group's discount reaches only votes that are its own.
+pub fn Groups.marks_only_own_votes(self, before: Groups, library: Library) -> Bool {
+  @marks.all_changes(before.marks, (key, _, new_mark) => {
+    @is_own_mark(key, new_mark else return true, library)
+  })
+}
+
+fn Groups.is_own_mark(self, key: MarkKey, mark: Mark, library: Library) -> Bool {
+  (review, voter, opinion) = key
+  vote = mark.vote
+  (vote.review == review and vote.voter == voter and vote.opinion.name == opinion)
+    and library.votes.get((review, voter))?.opinion == vote.opinion
+    and library.reviews.get(review)?.reviewer == vote.reviewer
+    and @is_own_vote(mark.group, vote)
+}
+
+// Whether a member of the group cast the vote, for a fellow member or the group's way on its
+// target.
+fn Groups.is_own_vote(self, id: Str, vote: FoundVote) -> Bool {
+  group = @groups.get(id) else return false
+  @suspects.has((id, vote.voter)) and match group.pattern {
+    :ring => vote.opinion is :helpful and @suspects.has((id, vote.reviewer))
+    :pile_on(target, opinion) => vote.opinion == opinion and vote.reviewer == target
+  }
+}
+
 // ## Recording what a scan found
 
 // Whether the vote is still there, and isn't yet any group's.
@@ -171,12 +197,16 @@ pub fn Groups.is_news(self, library: Library, vote: FoundVote) -> Bool {
 // suspected again for carrying on. The rest go to a suspected group.
 pub fn Groups.record(edit self, edit tx: Tx, library: Library, finding: Finding) {
   claim @has_marks_of(old self)
+  claim @adds_own_marks(old self, library)
 
   if finding.members.size < 2 { return }  // The others have left since the scan began.
 
   var uncovered = List<FoundVote>()
-  for vote in finding.votes.filter(vote => @is_news(library, vote)) {
+  news = finding.votes.filter(vote => @is_news(library, vote) and fits(vote, finding, library))
+  for vote in news {
     invariant @has_marks_of(old self)
+    invariant @adds_own_marks(old self, library)
+    invariant every it in uncovered { fits(it, finding, library) and is_standing(it, library) }
 
     match @decided_group_for(finding.pattern, vote) {
       some(group) => @marks.insert(mark_key(vote), Mark { group, vote })
@@ -186,7 +216,33 @@ pub fn Groups.record(edit self, edit tx: Tx, library: Library, finding: Finding)
 
   if uncovered.is_empty() { return }
   group = @open_group_for(edit tx, finding)
-  for vote in uncovered { @marks.insert(mark_key(vote), Mark { group, vote }) }
+  for vote in uncovered {
+    invariant @has_marks_of(old self)
+    invariant @adds_own_marks(old self, library)
+
+    @marks.insert(mark_key(vote), Mark { group, vote })
+  }
+}
+
+spec fn Groups.adds_own_marks(self, earlier: Groups, library: Library) -> Bool {
+  every key: MarkKey {
+    if @marks.row(key) is some(mark) {
+      identical(earlier.marks.row(key), some(mark)) or @is_own_mark(key, mark, library)
+    }
+  }
+}
+
+// A search only proposes votes, and this decides. It leaves out those by or for a member who has
+// left since the scan began, which stand until they're cleaned up.
+fn fits(vote: FoundVote, finding: Finding, library: Library) -> Bool {
+  is_aimed = match finding.pattern {
+    :ring => vote.opinion is :helpful and finding.members.has(vote.reviewer)
+    :pile_on(target, opinion) => vote.opinion == opinion and vote.reviewer == target
+  }
+
+  is_aimed
+    and finding.members.has(vote.voter)
+    and library.reviews.get(vote.review)?.reviewer == vote.reviewer
 }
 
 spec fn Groups.has_marks_of(self, earlier: Groups) -> Bool {
@@ -195,14 +251,33 @@ spec fn Groups.has_marks_of(self, earlier: Groups) -> Bool {
   }
 }
 
+spec fn Groups.has_members_of(self, earlier: Groups) -> Bool {
+  (every key: (Text, Text) {
+    if earlier.suspects.has(key) { @suspects.has(key) }
+  })
+    and every id: Text {
+      if earlier.groups.row(id) is some(group) { @groups.row(id)?.pattern == group.pattern }
+    }
+}
+
 // Returns the member's groups that have this pattern, oldest first.
 fn Groups.groups_of(self, member: Str, pattern: Pattern) -> List<Text> {
+  claim every id in result {
+    @suspects.has((id, member)) and @groups.row(id)?.pattern == pattern
+  }
+
   ids = @suspects.all_with_key(it => it.member, member).keys().map(key => copy key.0)
   ids.filter(id => @group(id).pattern == pattern)
 }
 
 // A verdict covers only the members whom the moderator saw.
 fn Groups.decided_group_for(self, pattern: Pattern, vote: FoundVote) -> Text? {
+  claim if result is some(id) {
+    @groups.row(id)?.pattern == pattern
+      and @suspects.has((id, vote.voter))
+      and (pattern is not :ring or @suspects.has((id, vote.reviewer)))
+  }
+
   copy @groups_of(vote.voter, pattern).first_where(id => {
     @group(id).status is not :suspected
       and (pattern is not :ring or @suspects.has((id, vote.reviewer)))
@@ -211,6 +286,10 @@ fn Groups.decided_group_for(self, pattern: Pattern, vote: FoundVote) -> Text? {
 
 // Adds the finding's members to the oldest suspected group that has one of them, or to a new one.
 fn Groups.open_group_for(edit self, edit tx: Tx, finding: Finding) -> Text {
+  claim @groups.row(result)?.pattern == finding.pattern
+  claim every member, _ in finding.members { @suspects.has((result, member)) }
+  claim @has_members_of(old self) and identical(@marks, old @marks)
+
   related = finding.members.keys().flat_map(member => @groups_of(member, finding.pattern))
   var id = ""
   if related.filter(it => @group(it).status is :suspected).min() is some(oldest) {

@@ -138,3 +138,33 @@ test "the rules refuse an unfair verdict, a lost group and a moved mark" {
   _ = world.groups.marks.update(("ann/0", "bo", "helpful"), mark => mark.group = "another")
   expect not world.groups.keeps_marks(before)
 }
+
+test "someone who leaves during a scan isn't in the group, so their votes aren't its own" {
+  var world = World()
+  var finding = copy world.findings()[0]
+  _ = finding.members.swap_remove("cy")
+  world.groups.record(edit world.tx, world.community.library, finding)
+
+  marks = world.groups.marks.all().values()
+  expect marks.size == 8
+    and marks.all(mark => mark.vote.voter != "cy" and mark.vote.reviewer != "cy")
+}
+
+// ## For state.tests, which breaks the rules on purpose
+
+// The trio are a suspected ring, and "p" to "t" a suspected pile-on that votes Di down.
+pub fn sample_groups() -> (Library, Groups) {
+  var world = World()
+  world.community.vote(["p", "q", "r", "s", "t"], "di/0", hour(0), :unhelpful)
+  world.scan()
+  (world.community.library, world.groups)
+}
+
+pub type SampleGroup = ring | pile_on
+
+fn Groups.id_of(self, sample: SampleGroup) -> Text { copy @groups.all().keys()[Int(sample)] }
+
+pub fn force_mark(edit groups: Groups, sample: SampleGroup, vote: FoundVote, under: Str? = none) {
+  key = (copy (under else vote.review[..]), copy vote.voter, copy vote.opinion.name)
+  groups.marks.put(key, Mark { group: groups.id_of(sample), vote })
+}

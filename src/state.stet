@@ -100,6 +100,10 @@ pub State is saved_state.Stored {
     kept_marks_stay = tx.keeps_rule("a vote never moves to another group", marks_stay)
     proved require kept_marks_stay
 
+    own_marks = after.groups.marks_only_own_votes(before.groups, after.library)
+    kept_own_marks = tx.keeps_rule("a group is marked only with its own votes", own_marks)
+    proved require kept_own_marks
+
     // An honest request can break a quota, so it has a message and isn't proved.
     few_reviews = reviews.count_by(it => it.reviewer, tx.user_id) <= 5_000
     tx.guard_rule(

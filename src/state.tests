@@ -1,5 +1,7 @@
 // These tests break each rule in `State.rules` on purpose. The routes never do, so nothing else
 // would notice if a rule were weakened or removed.
+import ./activity { FoundVote }
+import ./groups { SampleGroup, force_mark, sample_groups }
 import ./library {
   Book, Opinion, Tampering, add_sample_review, fill_votes, force_vote, miscount, sample_library,
   tamper,
@@ -92,4 +94,47 @@ test "a member has at most 100,000 votes" {
   expect not is_allowed(before, "cy", 0, state => {
     for id in ["r", "s"] { force_vote(edit state.library, id, "cy") }
   })
+}
+
+fn with_groups() -> State {
+  (library, groups) = sample_groups()
+  State { library, groups }
+}
+
+fn found_vote(voter: Str, review: Str, opinion: Opinion) -> FoundVote {
+  FoundVote { review, reviewer: review.cut('/').0, voter, opinion, cast_at: Moment.epoch() }
+}
+
+// Whether a scan may mark this vote, once it has been cast.
+fn may_mark(group: SampleGroup, voter: Str, review: Str, opinion: Opinion) -> Bool {
+  var before = with_groups()
+  before.library.cast_vote(review, voter, opinion, Moment.epoch())
+  vote = found_vote(voter, review, opinion)
+  is_allowed(before, "", 0, state => force_mark(edit state.groups, group, vote))
+}
+
+test may_mark {
+  :ring, "ann", "bo/9", :helpful      => true
+  :ring, "di", "bo/9", :helpful       => false
+  :ring, "ann", "di/9", :helpful      => false
+  :ring, "ann", "bo/9", :unhelpful    => false
+  :pile_on, "p", "di/9", :unhelpful   => true
+  :pile_on, "ann", "di/9", :unhelpful => false
+  :pile_on, "p", "bo/9", :unhelpful   => false
+  :pile_on, "p", "di/9", :helpful     => false
+}
+
+test "a mark describes a vote that's there, and is kept under that vote's key" {
+  var before = with_groups()
+  for review in ["bo/9", "di/9"] {
+    before.library.cast_vote(review, "ann", :helpful, Moment.epoch())
+  }
+
+  (vote, under) = each(
+    (found_vote("ann", "bo/8", :helpful), "bo/8"),
+    (found_vote("ann", "bo/9", :helpful), "di/9"),
+    (FoundVote { ..found_vote("ann", "di/9", :helpful), reviewer: "bo" }, "di/9"),
+  )
+
+  expect not is_allowed(before, "", 0, state => force_mark(edit state.groups, :ring, vote, under))
 }
