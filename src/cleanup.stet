@@ -30,6 +30,8 @@ fn after_review(edit state: State, edit _tx: Tx, review: Str) {
 
 // Returns whether there may be more to remove. The change is made as the member who left.
 fn after_member(edit state: State, edit tx: Tx, _member: Str) -> Bool {
+  if tx.members.get(tx.user_id) is not none { panic("only a member who has left is cleaned up") }
+
   reviews =
     state.library.reviews.all_with_key(it => it.reviewer, tx.user_id).limit(batch_size).keys()
   for id in reviews { state.library.remove_review(id, tx.user_id, tx.now) }
@@ -37,6 +39,8 @@ fn after_member(edit state: State, edit tx: Tx, _member: Str) -> Bool {
   votes = state.library.votes.all_with_key(it => it.voter, tx.user_id).limit(batch_size).keys()
   for (review, _) in votes { state.library.remove_vote(review, tx.user_id) }
 
-  had_evidence = state.groups.forget_member(tx.user_id, batch_size)
-  had_evidence or not reviews.is_empty() or not votes.is_empty()
+  // The marks go last, or a vote that's waiting its turn would count in full meanwhile.
+  if not reviews.is_empty() or not votes.is_empty() { return true }
+  prove every review: Text { not state.library.votes.has((review, tx.user_id)) }
+  state.groups.forget_member(tx.user_id, batch_size)
 }

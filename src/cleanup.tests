@@ -1,6 +1,7 @@
 import tasks
 import server/scenarios { anonymous, becomes_true, stored_rows }
-import ./library { sample_library }
+import ./groups { sample_groups }
+import ./library { add_sample_review, sample_library }
 import ./scenes { add_book, add_review, admin, counts, sign_up, vote, with_server }
 
 test "a review's votes go with it, even one that arrives as it's deleted" with scenarios {
@@ -48,4 +49,24 @@ test "a popular review is cleaned up in several steps" {
   expect state.library.tally("r").cleanup_at == Moment.epoch() + 1ms
   after_review(edit state, edit tx, "r")
   expect state.library.tallies.size() == 0 and state.library.votes.size() == 0
+}
+
+test "a leaver's coordinated votes stay discounted for as long as they stand" {
+  (library, groups) = sample_groups()
+  var state = State { library, groups }, tx = saved_state.fake_tx("p", Moment.epoch())
+
+  // These come before "di/0", so that it takes a second step to reach P's vote on that.
+  for i in 0..batch_size {
+    add_sample_review(edit state.library, "ann/more{i}", "ann")
+    state.library.cast_vote("ann/more{i}", "p", :helpful, tx.now)
+  }
+
+  var steps = 0
+  while after_member(edit state, edit tx, "p") {
+    steps += 1
+    expect state.groups.coordinated_on(state.library, "di/0").size
+      == state.library.tally("di/0").unhelpful
+  }
+
+  expect steps >= 2 and state.library.tally("di/0").unhelpful == 4
 }

@@ -48,9 +48,9 @@ fn mark_key(vote: FoundVote) -> MarkKey { (vote.review, vote.voter, vote.opinion
 data MarkIndexes { group: store.Index<Text>, voter: store.Index<Text> }
 
 MarkIndexes is store.Indexes<MarkKey, Mark> {
-  fn add_keys(edit self, _key: MarkKey, mark: Mark) {
+  fn add_keys(edit self, key: MarkKey, mark: Mark) {
     @group.add(mark.group)
-    @voter.add(mark.vote.voter)
+    @voter.add(key.1)
   }
 }
 
@@ -153,11 +153,36 @@ pub fn Groups.has_fair_verdicts(self, before: Groups, tx: Tx) -> Bool {
   })
 }
 
-// Otherwise another group could take over a cleared group's votes, and discount them again.
-pub fn Groups.keeps_marks(self, before: Groups) -> Bool {
-  @marks.all_changes(before.marks, (_, old_mark, new_mark) => {
-    old_mark is none or new_mark is none or old_mark?.group == new_mark?.group
+// Otherwise someone could shed their part in a group and then decide on it, or be covered by a
+// verdict from a moderator who never saw them.
+pub fn Groups.keeps_members(self, before: Groups, tx: Tx) -> Bool {
+  same_groups = @groups.all_changes(before.groups, (_, old_group, new_group) => {
+    was = old_group else return true
+    new_group is some(now) and now.pattern == was.pattern and now.size >= was.size
   })
+
+  same_groups and @suspects.all_changes(before.suspects, ((id, member), old_row, new_row) => {
+    if new_row is none { return is_leaving(member, tx) }
+    now = @groups.get(id) else return false
+    is_revised = before.groups.get(id)?.revision != now.revision
+    now.status is :suspected and (old_row is not none or is_revised)
+  })
+}
+
+// A mark lasts as long as its review and its voter. Otherwise a discount could be shed, or another
+// group could take over a cleared group's votes and discount them again.
+pub fn Groups.keeps_marks(self, before: Groups, library: Library, tx: Tx) -> Bool {
+  @marks.all_changes(before.marks, ((review, voter, _), old_mark, new_mark) => {
+    was = old_mark else return true
+    if new_mark is some(now) { return now.group == was.group }
+    not library.reviews.has(review)
+      or (is_leaving(voter, tx) and not library.votes.has((review, voter)))
+  })
+}
+
+// Whether this change is cleaning up after the member, whose account has gone.
+fn is_leaving(member: Str, tx: Tx) -> Bool {
+  member == tx.user_id and tx.members.get(member) is none
 }
 
 // A group's discount reaches only votes that are its own.
@@ -198,6 +223,7 @@ pub fn Groups.is_news(self, library: Library, vote: FoundVote) -> Bool {
 pub fn Groups.record(edit self, edit tx: Tx, library: Library, finding: Finding) {
   claim @has_marks_of(old self)
   claim @adds_own_marks(old self, library)
+  claim @has_members_of(old self) and @grows_openly(old self)
 
   if finding.members.size < 2 { return }  // The others have left since the scan began.
 
@@ -260,6 +286,18 @@ spec fn Groups.has_members_of(self, earlier: Groups) -> Bool {
     }
 }
 
+spec fn Groups.grows_openly(self, earlier: Groups) -> Bool {
+  (every id: Text {
+    if earlier.groups.row(id) is some(was) { @groups.row(id) is some(now) and now.size >= was.size }
+  })
+    and every key: (Text, Text) {
+      identical(@suspects.row(key), earlier.suspects.row(key))
+        or (@groups.row(key.0) is some(now)
+          and now.status is :suspected
+          and (earlier.suspects.has(key) or earlier.groups.row(key.0)?.revision != now.revision))
+    }
+}
+
 // Returns the member's groups that have this pattern, oldest first.
 fn Groups.groups_of(self, member: Str, pattern: Pattern) -> List<Text> {
   claim every id in result {
@@ -289,6 +327,7 @@ fn Groups.open_group_for(edit self, edit tx: Tx, finding: Finding) -> Text {
   claim @groups.row(result)?.pattern == finding.pattern
   claim every member, _ in finding.members { @suspects.has((result, member)) }
   claim @has_members_of(old self) and identical(@marks, old @marks)
+  claim @grows_openly(old self)
 
   related = finding.members.keys().flat_map(member => @groups_of(member, finding.pattern))
   var id = ""
@@ -323,7 +362,22 @@ pub fn Groups.forget_review(edit self, review: Str, limit: Int) -> Bool {
 }
 
 pub fn Groups.forget_member(edit self, member: Str, limit: Int) -> Bool {
-  marks = @marks.remove_range_by(it => it.voter, :exactly(member), limit)
-  suspects = @suspects.remove_range_by(it => it.member, :exactly(member), limit)
+  claim identical(@groups, old @groups)
+  claim every key: MarkKey {
+    identical(@marks.row(key), (old @marks).row(key))
+      or (@marks.row(key) is none and key.1 == member)
+  }
+
+  claim every key: (Text, Text) {
+    identical(@suspects.row(key), (old @suspects).row(key))
+      or (@suspects.row(key) is none and key.1 == member)
+  }
+
+  marks = @marks.all_with_key(it => it.voter, member).limit(limit).keys()
+  for key in marks { @marks.remove(key) }
+
+  suspects = @suspects.all_with_key(it => it.member, member).limit(limit).keys()
+  for key in suspects { @suspects.remove(key) }
+
   not marks.is_empty() or not suspects.is_empty()
 }

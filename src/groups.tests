@@ -134,9 +134,9 @@ test "the rules refuse an unfair verdict, a lost group and a moved mark" {
   expect not world.groups.has_fair_verdicts(before, saved_state.fake_tx("mo", hour(0)))
   expect not world.groups.has_fair_verdicts(Groups(), moderator("mo"))
 
-  expect world.groups.keeps_marks(before)
+  expect world.groups.keeps_marks(before, world.community.library, world.tx)
   _ = world.groups.marks.update(("ann/0", "bo", "helpful"), mark => mark.group = "another")
-  expect not world.groups.keeps_marks(before)
+  expect not world.groups.keeps_marks(before, world.community.library, world.tx)
 }
 
 test "someone who leaves during a scan isn't in the group, so their votes aren't its own" {
@@ -168,3 +168,20 @@ pub fn force_mark(edit groups: Groups, sample: SampleGroup, vote: FoundVote, und
   key = (copy (under else vote.review[..]), copy vote.voter, copy vote.opinion.name)
   groups.marks.put(key, Mark { group: groups.id_of(sample), vote })
 }
+
+pub fn force_member(edit groups: Groups, sample: SampleGroup, member: Str) {
+  groups.suspects.put((groups.id_of(sample), member), Evidence {
+    votes_examined: 1,
+    to_outsiders: 0,
+  })
+}
+
+pub fn edit_group(edit groups: Groups, sample: SampleGroup, make_edit: fn(edit Group)) {
+  expect groups.groups.update(groups.id_of(sample), group => make_edit(edit group))
+}
+
+pub fn drop_group(edit groups: Groups, sample: SampleGroup) {
+  groups.groups.remove(groups.id_of(sample))
+}
+
+pub fn drop_mark(edit groups: Groups, vote: FoundVote) { groups.marks.remove(mark_key(vote)) }

@@ -96,8 +96,13 @@ pub State is saved_state.Stored {
       tx.keeps_rule("only a moderator with no part in a group decides on it", fair_verdicts)
     proved require kept_fair_verdicts
 
-    marks_stay = after.groups.keeps_marks(before.groups)
-    kept_marks_stay = tx.keeps_rule("a vote never moves to another group", marks_stay)
+    members_stay = after.groups.keeps_members(before.groups, tx)
+    kept_members_stay =
+      tx.keeps_rule("a group keeps its members, and gains none unseen by a verdict", members_stay)
+    proved require kept_members_stay
+
+    marks_stay = after.groups.keeps_marks(before.groups, after.library, tx)
+    kept_marks_stay = tx.keeps_rule("a marked vote stays in its group", marks_stay)
     proved require kept_marks_stay
 
     own_marks = after.groups.marks_only_own_votes(before.groups, after.library)

@@ -1,7 +1,11 @@
 // These tests break each rule in `State.rules` on purpose. The routes never do, so nothing else
 // would notice if a rule were weakened or removed.
+import server/members
 import ./activity { FoundVote }
-import ./groups { SampleGroup, force_mark, sample_groups }
+import ./discount { Status }
+import ./groups {
+  SampleGroup, drop_group, drop_mark, edit_group, force_mark, force_member, sample_groups,
+}
 import ./library {
   Book, Opinion, Tampering, add_sample_review, fill_votes, force_vote, miscount, sample_library,
   tamper,
@@ -137,4 +141,73 @@ test "a mark describes a vote that's there, and is kept under that vote's key" {
   )
 
   expect not is_allowed(before, "", 0, state => force_mark(edit state.groups, :ring, vote, under))
+}
+
+test "the rules see who decides on a group" {
+  (user, role) = (each("mo", "p", "di"), each(0, 1))
+  may_clear = is_allowed(with_groups(), user, role, state => {
+    edit_group(edit state.groups, :pile_on, group => group.status = :cleared)
+  })
+
+  expect may_clear == (user == "mo" and role == 1)
+}
+
+test "a group can't be removed, shrunk or given another target" {
+  before = with_groups()
+  expect not is_allowed(before, "mo", 2, state => drop_group(edit state.groups, :ring))
+  expect not is_allowed(before, "mo", 2, state => {
+    edit_group(edit state.groups, :ring, group => group.size = 2)
+  })
+
+  expect not is_allowed(before, "di", 2, state => {
+    edit_group(edit state.groups, :pile_on, it => it.pattern = :pile_on("ann", :unhelpful))
+  })
+}
+
+test "a group gains a member only while it's suspected, and with a new revision" {
+  (status, revision) = (each(Status.all), each(1, 2))
+  var before = with_groups()
+  edit_group(edit before.groups, :ring, group => group.status = status)
+  may_join = is_allowed(before, "", 0, state => {
+    force_member(edit state.groups, :ring, "di")
+    edit_group(edit state.groups, :ring, group => group.revision = revision)
+  })
+
+  expect may_join == (status is :suspected and revision == 2)
+}
+
+test "a mark can't move to another group, even one that it fits" {
+  var before = with_groups()
+  force_mark(edit before.groups, :pile_on, found_vote("ann", "bo/0", :helpful))
+  expect not is_allowed(before, "", 0, state => {
+    force_mark(edit state.groups, :ring, found_vote("ann", "bo/0", :helpful))
+  })
+}
+
+test "a mark goes with its review, and not before" {
+  (has_gone, vote) = (each(false, true), found_vote("ann", "bo/0", :helpful))
+  var before = with_groups()
+  before.library.remove_vote("bo/0", "ann")
+  if has_gone { before.library.remove_review("bo/0", "bo", Moment.epoch()) }
+  expect is_allowed(before, "", 0, state => drop_mark(edit state.groups, vote)) == has_gone
+}
+
+test "a member's marks and their place in a group go only once they have, after their votes" {
+  (has_left, is_marked, has_vote) = (each(false, true), each(false, true), each(false, true))
+  var before = with_groups(), sign_up = saved_state.fake_tx("", Moment.epoch())
+  id = copy members.add_account(edit sign_up, "eve", members.no_password(), database).id
+  force_member(edit before.groups, :ring, id)
+  if has_vote {
+    before.library.cast_vote("bo/0", id, :helpful, Moment.epoch())
+  }
+
+  if is_marked {
+    force_mark(edit before.groups, :ring, found_vote(id, "bo/0", :helpful))
+  }
+
+  var after = copy before, tx = saved_state.fake_tx(id, Moment.epoch())
+  if not has_left { tx.members = copy sign_up.members }
+  expect after.groups.forget_member(id, 10)
+  saved_state.run_rules(before, after, edit tx)
+  expect (tx.broken_rule is none) == (has_left and not (is_marked and has_vote))
 }
