@@ -211,6 +211,15 @@ fn Groups.is_own_vote(self, id: Str, vote: FoundVote) -> Bool {
   }
 }
 
+// What's true of all the rows at once. `State.rules` has the proof that every change keeps it so.
+pub spec fn Groups.is_valid(self) -> Bool {
+  every key: MarkKey {
+    if @marks.row(key) is some(mark) {
+      key.0 == mark.vote.review and key.1 == mark.vote.voter and key.2 == mark.vote.opinion.name
+    }
+  }
+}
+
 // ## Recording what a scan found
 
 // Whether the vote is still there, and isn't yet any group's.

@@ -181,3 +181,21 @@ fn Library.is_listed_rightly(self, id: Str) -> Bool {
     and tally.book == review.book
     and @books.get(review.book)?.genre == tally.genre
 }
+
+// What's true of all the rows at once. `State.rules` has the proof that every change keeps it so.
+pub spec fn Library.is_valid(self) -> Bool {
+  (every key: (Text, Text) {
+    if @votes.row(key) is some(vote) { vote.review == key.0 }
+  })
+    and (every id: Text { @is_listed_rightly(id) })
+    and every id: Text { @has_exact_counts(id) }
+}
+
+pub spec fn Library.has_exact_counts(self, id: Str) -> Bool {
+  (@tallies.row(id)?.helpful else 0) == @votes_on(id, :helpful)
+    and (@tallies.row(id)?.unhelpful else 0) == @votes_on(id, :unhelpful)
+}
+
+pub spec fn Library.votes_on(self, id: Str, opinion: Opinion) -> Int {
+  @votes.sum(vote => if vote.review == id and vote.opinion == opinion { 1 } else { 0 })
+}

@@ -19,6 +19,11 @@ pub type State {
 
 pub State is store.Tables
 
+// The claims about replies and scores start from this.
+pub spec fn State.is_valid(self) -> Bool { @library.is_valid() and @groups.is_valid() }
+
+pub proof fn new_state_is_valid() { claim State {}.is_valid() }
+
 pub const database = saved_state.Database<State>.new()
 
 pub State is saved_state.Stored {
@@ -119,5 +124,10 @@ pub State is saved_state.Stored {
 
     few_votes = votes.count_by(it => it.voter, tx.user_id) <= 100_000
     tx.guard_rule("a member's votes are limited", few_votes, message: "You have too many votes.")
+
+    if not tx.skips_proof {
+      proved require if before.library.is_valid() { after.library.is_valid() }
+      proved require if before.groups.is_valid() { after.groups.is_valid() }
+    }
   }
 }
