@@ -29,7 +29,7 @@ pub fn weight(status: Status, size: GroupSize) -> Int {
 }
 
 // One coordinated vote, with its group as that stands now.
-pub data Coordinated { opinion: Opinion, group: Text, status: Status, size: GroupSize }
+pub data Coordinated { voter: Text, opinion: Opinion, group: Text, status: Status, size: GroupSize }
 
 fn Coordinated.lost_weight(self) -> Int {
   lost = full_weight - weight(@status, @size)

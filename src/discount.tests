@@ -7,8 +7,22 @@ test weight {
 }
 
 test "each group's votes are discounted, whichever way they push" {
-  friend = Coordinated { opinion: :helpful, group: "ring", status: :suspected, size: 4 }
-  rival = Coordinated { opinion: :unhelpful, group: "mob", status: :confirmed, size: 5 }
+  friend = Coordinated {
+    voter: "bo",
+    opinion: :helpful,
+    group: "ring",
+    status: :suspected,
+    size: 4,
+  }
+
+  rival = Coordinated {
+    voter: "cy",
+    opinion: :unhelpful,
+    group: "mob",
+    status: :confirmed,
+    size: 5,
+  }
+
   votes = [friend, friend, friend, rival, rival]
   expect score(10, 3, []) == 7_000
   expect score(10, 3, votes) == 7_000 + 750 - 1_000

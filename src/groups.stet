@@ -75,16 +75,97 @@ pub fn is_standing(vote: FoundVote, library: Library) -> Bool {
 }
 
 fn standing_marks(marks: MarkTable, library: Library, review: Str) -> List<Mark> {
-  marks.all().under(review).values().filter(mark => is_standing(mark.vote, library))
+  claim if has_right_keys(marks) {
+    are_standing_marks(result, marks, library, review, SpecMap())
+  }
+
+  var found = List<Mark>()
+  for row in marks.all().under(review) {
+    invariant if has_right_keys(marks) {
+      are_standing_marks(found, marks, library, review, _rest.rows_left())
+    }
+
+    mark = row.value()
+    if is_standing(mark.vote, library) { found.push(mark) }
+  }
+
+  found
+}
+
+// Whether `found` has each of the review's standing marks once, apart from those that are `unread`.
+spec fn are_standing_marks(
+  found: [Mark],
+  marks: MarkTable,
+  library: Library,
+  review: Str,
+  unread: SpecMap<MarkKey, Mark>,
+) -> Bool {
+  has_no_other = every mark in found {
+    mark.vote.review == review
+      and library.votes.row((review, mark.vote.voter))?.opinion == mark.vote.opinion
+      and identical(marks.row((review, mark.vote.voter, mark.vote.opinion.name)), some(mark))
+      and not unread.has((review, mark.vote.voter, mark.vote.opinion.name))
+  }
+
+  has_each = every key: MarkKey {
+    if key.0 == review and marks.row(key) is some(mark) and is_standing(mark.vote, library) {
+      unread.has(key) or found.has(mark)
+    }
+  }
+
+  has_no_other and has_each and every i in 0..found.size {
+    every j in 0..i { found[i].vote.voter != found[j].vote.voter }
+  }
 }
 
 // Returns those of a review's present votes that are some group's.
 pub fn Groups.coordinated_on(self, library: Library, review: Str) -> List<Coordinated> {
+  // Each is a vote that stands on this review, with the group that it's marked as belonging to.
+  claim if @is_valid() {
+    every it in result {
+      library.votes.row((review, it.voter))?.opinion == it.opinion
+        and @owner_of(review, it.voter, it.opinion) == it.group
+        and @row(it.group) is some(group)
+        and group.status == it.status
+        and group.size == it.size
+    }
+  }
+
+  // None is left out.
+  claim if @is_valid() and library.reviews.has(review) {
+    every voter: Text {
+      if library.votes.row((review, voter)) is some(vote)
+          and @owner_of(review, voter, vote.opinion) is not none {
+        any it in result { it.voter == voter }
+      }
+    }
+  }
+
+  // None is there twice.
+  claim if @is_valid() {
+    every i in 0..result.size {
+      every j in 0..i { result[i].voter != result[j].voter }
+    }
+  }
+
   standing_marks(@marks, library, review).map(mark => {
     Group { status, size, .. } = @group(mark.group)
-    Coordinated { opinion: mark.vote.opinion, group: mark.group, status, size }
+    Coordinated {
+      voter: mark.vote.voter,
+      opinion: mark.vote.opinion,
+      group: mark.group,
+      status,
+      size,
+    }
   })
 }
+
+// The group that a vote is marked as belonging to.
+pub spec fn Groups.owner_of(self, review: Str, voter: Str, opinion: Opinion) -> Text? {
+  @marks.row((review, voter, opinion.name))?.group
+}
+
+pub spec fn Groups.row(self, id: Str) -> Group? { @groups.row(id) }
 
 // ## What moderators see
 
@@ -212,9 +293,11 @@ fn Groups.is_own_vote(self, id: Str, vote: FoundVote) -> Bool {
 }
 
 // What's true of all the rows at once. `State.rules` has the proof that every change keeps it so.
-pub spec fn Groups.is_valid(self) -> Bool {
+pub spec fn Groups.is_valid(self) -> Bool { has_right_keys(@marks) }
+
+spec fn has_right_keys(marks: MarkTable) -> Bool {
   every key: MarkKey {
-    if @marks.row(key) is some(mark) {
+    if marks.row(key) is some(mark) {
       key.0 == mark.vote.review and key.1 == mark.vote.voter and key.2 == mark.vote.opinion.name
     }
   }
