@@ -31,7 +31,7 @@ pub fn weight(status: Status, size: GroupSize) -> Int {
 // One coordinated vote, with its group as that stands now.
 pub data Coordinated { voter: Text, opinion: Opinion, group: Text, status: Status, size: GroupSize }
 
-fn Coordinated.lost_weight(self) -> Int {
+pub fn Coordinated.lost_weight(self) -> Int {
   lost = full_weight - weight(@status, @size)
   if @opinion is :helpful { lost } else { -lost }
 }
@@ -52,6 +52,8 @@ pub fn score(helpful: Size, unhelpful: Size, coordinated: [Coordinated]) -> Int 
       + weight_of(coordinated, :helpful)
       - 1_000 * (unhelpful - count_of(coordinated, :unhelpful))
       - weight_of(coordinated, :unhelpful)
+
+  claim result == 1_000 * (helpful - unhelpful) - coordinated.sum(vote => vote.lost_weight())
 
   // A review never ends up worse off than if the group hadn't voted for it, nor better off than if
   // the group hadn't voted against it. The ranking's early stop relies on the second.

@@ -120,33 +120,7 @@ spec fn are_standing_marks(
 
 // Returns those of a review's present votes that are some group's.
 pub fn Groups.coordinated_on(self, library: Library, review: Str) -> List<Coordinated> {
-  // Each is a vote that stands on this review, with the group that it's marked as belonging to.
-  claim if @is_valid() {
-    every it in result {
-      library.votes.row((review, it.voter))?.opinion == it.opinion
-        and @owner_of(review, it.voter, it.opinion) == it.group
-        and @row(it.group) is some(group)
-        and group.status == it.status
-        and group.size == it.size
-    }
-  }
-
-  // None is left out.
-  claim if @is_valid() and library.reviews.has(review) {
-    every voter: Text {
-      if library.votes.row((review, voter)) is some(vote)
-          and @owner_of(review, voter, vote.opinion) is not none {
-        any it in result { it.voter == voter }
-      }
-    }
-  }
-
-  // None is there twice.
-  claim if @is_valid() {
-    every i in 0..result.size {
-      every j in 0..i { result[i].voter != result[j].voter }
-    }
-  }
+  claim if @is_valid() { @are_coordinated_on(library, review, result) }
 
   standing_marks(@marks, library, review).map(mark => {
     Group { status, size, .. } = @group(mark.group)
@@ -158,6 +132,34 @@ pub fn Groups.coordinated_on(self, library: Library, review: Str) -> List<Coordi
       size,
     }
   })
+}
+
+// Whether the list has just the review's standing, marked votes, each once and with its own group.
+pub spec fn Groups.are_coordinated_on(
+  self,
+  library: Library,
+  review: Str,
+  list: [Coordinated],
+) -> Bool {
+  has_no_other = every it in list {
+    library.votes.row((review, it.voter))?.opinion == it.opinion
+      and @owner_of(review, it.voter, it.opinion) == it.group
+      and @row(it.group) is some(group)
+      and group.status == it.status
+      and group.size == it.size
+  }
+
+  has_each = every voter: Text {
+    if library.reviews.has(review)
+        and library.votes.row((review, voter)) is some(vote)
+        and @owner_of(review, voter, vote.opinion) is not none {
+      any it in list { it.voter == voter }
+    }
+  }
+
+  has_no_other and has_each and every i in 0..list.size {
+    every j in 0..i { list[i].voter != list[j].voter }
+  }
 }
 
 // The group that a vote is marked as belonging to.

@@ -1,8 +1,10 @@
 // Puts reviews in order. No score is stored, so none can be left behind when a group is cleared.
+part proofs/ranking
+
 import server/http { Staff }
 import server/saved_state { Tx }
-import ./discount { full_weight }
-import ./library { Library, Scope }
+import ./discount { Coordinated, full_weight }
+import ./library { Library, Opinion, Scope, Vote }
 import ./state { State }
 
 pub data Ranked { review: Text, score: Int }
@@ -33,14 +35,60 @@ fn best(library: Library, scope: Scope, count: Size, score_of: fn(Str) -> Int) -
 // Which groups' discounts apply.
 pub type Discounts = all | all_but(Text) | off
 
+spec fn applies_to(discounts: Discounts, group: Str) -> Bool {
+  match discounts {
+    :all => true
+    :all_but(lifted) => group != lifted
+    :off => false
+  }
+}
+
+// What README.md says that one vote adds to its review's score.
+spec fn worth(state: State, discounts: Discounts, key: (Text, Text), opinion: Opinion) -> Int {
+  sign = if opinion is :helpful { 1 } else { -1 }
+  id = state.groups.owner_of(key.0, key.1, opinion) else return sign * 1_000
+  group = state.groups.row(id) else return sign * 1_000
+  if not applies_to(discounts, id) { return sign * 1_000 }
+  match group.status {
+    :suspected => sign * (1_000 / group.size)
+    :confirmed => 0
+    :cleared => sign * 1_000
+  }
+}
+
+// A score the slow way, from every stored vote, without the tallies or the list of coordinated
+// votes.
+spec fn plain_score(state: State, review: Str, discounts: Discounts) -> Int {
+  state.library.votes.contents().entry_list().sum(row => {
+    if row.key.0 == review { worth(state, discounts, row.key, row.value.opinion) } else { 0 }
+  })
+}
+
 fn score(state: State, review: Str, discounts: Discounts) -> Int {
+  claim if state.is_valid() and state.library.reviews.has(review) {
+    result == plain_score(state, review, discounts)
+  }
+
   tally = state.library.tally(review)
   coordinated = state.groups.coordinated_on(state.library, review)
-  discount.score(tally.helpful, tally.unhelpful, match discounts {
+  spec listed = coordinated
+  discounted: List<Coordinated> = match discounts {
     :all => coordinated
     :all_but(group) => discount.without_group(coordinated, group)
     :off => []
-  })
+  }
+
+  prove discounted.sum(it => it.lost_weight())
+      == listed.sum(it => if applies_to(discounts, it.group) { it.lost_weight() } else { 0 }) by {
+    cases discounts
+  }
+
+  proof if state.is_valid() and state.library.reviews.has(review) {
+    prove state.library.has_exact_counts(review)
+    adds_up(state, review, discounts, listed)
+  }
+
+  discount.score(tally.helpful, tally.unhelpful, discounted)
 }
 
 // Returns the ids of the best `count` reviews, which is all that readers learn from the discounts.
@@ -76,4 +124,11 @@ pub fn clearing_restores_score(
   prove discount.is_cleared_in(group, before, after)
   proof discount.clearing_is_exact(group, before, after)
   score(state, review, :all) == previewed
+}
+
+// For as long as a group is cleared, whatever has happened since, its marks change no score.
+pub proof fn cleared_group_changes_no_score(state: State, group: Str, review: Str) {
+  require state.groups.row(group)?.status == :cleared
+
+  claim plain_score(state, review, :all) == plain_score(state, review, :all_but(group))
 }
