@@ -75,10 +75,11 @@ pub TallyIndexes is store.Indexes<Text, Tally> {
   fn add_keys(edit self, review: Text, tally: Tally) {
     @cleanup.add(tally.cleanup_at)
     if tally.cleanup_at is not none { return }
-    for scope in [Scope.everything, :genre(tally.genre), :book(tally.book)] {
-      (kind, name) = scope.key()
-      @rank.add((kind, name, tally.helpful, review))
-    }
+
+    // A proof can't tell which rows an index has if a loop adds them.
+    @rank.add(("everything", "", tally.helpful, review))
+    @rank.add(("genre", tally.genre, tally.helpful, review))
+    @rank.add(("book", tally.book, tally.helpful, review))
   }
 }
 

@@ -12,6 +12,15 @@ pub data Ranked { review: Text, score: Int }
 // Review ids grow with time, so the newer review wins a tie.
 fn is_worse(a: Ranked, b: Ranked) -> Bool { (a.score, a.review[..]) < (b.score, b.review[..]) }
 
+spec fn is_tallied_in(library: Library, scope: Scope, id: Str) -> Bool {
+  tally = library.tallies.row(id) else return false
+  tally.cleanup_at is none and match scope {
+    :everything => true
+    :genre(genre) => tally.genre == genre
+    :book(book) => tally.book == book
+  }
+}
+
 // Returns the best `count` reviews, best first.
 //
 // A review's score is at most the full weight of its helpful votes. So this visits reviews in order
@@ -19,8 +28,28 @@ fn is_worse(a: Ranked, b: Ranked) -> Bool { (a.score, a.review[..]) < (b.score, 
 fn best(library: Library, scope: Scope, count: Size, score_of: fn(Str) -> Int) -> List<Ranked> {
   require count > 0
 
+  claim result.size <= count
+  claim every it in result { it.score == score_of(it.review) }
+  claim every i in 1..result.size { result[i - 1].score >= result[i].score }
+  claim every it in result { is_tallied_in(library, scope, it.review) }
+  claim result.size == count or every id: Text {
+    if is_tallied_in(library, scope, id) {
+      any it in result { it.review == id }
+    }
+  }
+
   var kept = Heap<Ranked>()
   for row in library.tallies.all_by(it => it.rank).under(scope.key()).reversed() {
+    invariant kept.size <= count
+    invariant every it in kept.items() { it.score == score_of(it.review) }
+    invariant every it in kept.items() { is_tallied_in(library, scope, it.review) }
+    invariant kept.size == count or every id: Text {
+      if is_tallied_in(library, scope, id) {
+        _rest.rows_left().has(id) or any it in kept.items() { it.review == id }
+      }
+    }
+
+    prove is_tallied_in(library, scope, row.key())
     at_most = Ranked { review: row.key(), score: row.value().helpful * full_weight }
     if kept.size == count and kept.peek() is some(worst) and is_worse(at_most, worst) { break }
     kept.push(Ranked { ..at_most, score: score_of(at_most.review) }, is_worse)
@@ -91,8 +120,35 @@ fn score(state: State, review: Str, discounts: Discounts) -> Int {
   discount.score(tally.helpful, tally.unhelpful, discounted)
 }
 
+// This goes by the review and its book, and not by the tally.
+spec fn is_review_in(library: Library, scope: Scope, id: Str) -> Bool {
+  review = library.reviews.row(id) else return false
+  match scope {
+    :everything => true
+    :genre(genre) => library.books.row(review.book)?.genre == genre
+    :book(book) => review.book == book
+  }
+}
+
 // Returns the ids of the best `count` reviews, which is all that readers learn from the discounts.
 pub fn order(state: State, scope: Scope, count: Size) -> List<Text> {
+  claim if state.is_valid() {
+    every id in result { is_review_in(state.library, scope, id) }
+  }
+
+  claim if state.is_valid() {
+    every i in 1..result.size {
+      plain_score(state, result[i - 1], :all) >= plain_score(state, result[i], :all)
+    }
+  }
+
+  // No discount takes a review off a list that has room for it.
+  claim if state.is_valid() and result.size < count {
+    every id: Text {
+      if is_review_in(state.library, scope, id) { result.has(id) }
+    }
+  }
+
   best(state.library, scope, count, review => score(state, review, :all)).map(it => copy it.review)
 }
 
@@ -103,6 +159,10 @@ pub fn with_scores(
   count: Size,
   discounts: Discounts,
 ) -> List<Ranked> {
+  claim if state.is_valid() {
+    every it in result { it.score == plain_score(state, it.review, discounts) }
+  }
+
   best(state.library, scope, count, review => score(state, review, discounts))
 }
 
