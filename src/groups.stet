@@ -202,6 +202,14 @@ pub fn Groups.votes_of(self, by: Staff<Text>, id: Str, wanted: PageWanted) -> Pa
 
 // A verdict can be changed. It edits only the group's own row, which is all that scores depend on.
 pub fn Groups.decide(edit self, tx: Tx, id: Str, verdict: Verdict, revision_seen: Int) {
+  // Any moderator with no part in the group can decide on it as they saw it, and nobody else can.
+  claim succeeds
+    == (tx.role >= 1
+      and (old @groups).row(id) is some(was)
+      and was.revision == revision_seen
+      and not (old @suspects).has((id, tx.user_id))
+      and not (was.pattern is :pile_on(target, _) and target == tx.user_id))
+
   claim if succeeds { @groups.row(id)?.status == verdict }
   claim @groups.differs_only_at(old @groups, id) and identical(@marks, old @marks)
 

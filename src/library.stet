@@ -134,6 +134,10 @@ pub fn Library.end_cleanup_step(edit self, review: Str, has_more: Bool) {
 
 // Repeating a vote changes nothing, so it keeps its time.
 pub fn Library.cast_vote(edit self, review: Str, voter: Str, opinion: Opinion, now: Moment) {
+  claim succeeds == (old @reviews.row(review) is some(it) and it.reviewer != voter)
+  claim if succeeds { @votes.row((review, voter))?.opinion == opinion }
+  claim @votes.differs_only_at(old @votes, (review, voter))
+
   if error.found(@reviews.get(review)).reviewer == voter {
     fail error.forbidden(code: "own_review")
   }

@@ -33,6 +33,14 @@ pub data ReviewView {
 pub ReviewView is Json
 
 pub fn view(library: Library, id: Str) -> ReviewView {
+  // A reader is shown any review that exists, with the number of votes that are stored for it.
+  claim succeeds == library.reviews.has(id)
+  claim if succeeds and library.is_valid() {
+    result.id == id
+      and result.helpful == library.votes_on(id, :helpful)
+      and result.unhelpful == library.votes_on(id, :unhelpful)
+  }
+
   review = error.found(library.reviews.get(id))
   book = library.books.get(review.book) else panic("books are never removed")
   tally = library.tally(id)
