@@ -70,3 +70,13 @@ test "a leaver's coordinated votes stay discounted for as long as they stand" {
 
   expect steps >= 2 and state.library.tally("di/0").unhelpful == 4
 }
+
+// ## For histories.tests
+
+pub fn step_after_review(edit state: State, edit tx: Tx, review: Str) {
+  after_review(edit state, edit tx, review)
+}
+
+pub fn step_after_member(edit state: State, edit tx: Tx) -> Bool {
+  after_member(edit state, edit tx, copy tx.user_id)
+}

@@ -37,3 +37,6 @@ test "reviews that can't get in aren't scored" {
 
   expect scored == 3
 }
+
+// For histories.tests.
+pub fn score_in(state: State, review: Str) -> Int { score(state, review, :all) }

@@ -50,3 +50,6 @@ test "the evidence goes with a deleted review, and with a member who leaves" {
     expect listed("/front-page?limit=1") == [town.honest_review]
   })
 }
+
+// For histories.tests.
+pub fn findings_in(state: State, now: Moment) -> List<Finding> { search(state, now).1 }

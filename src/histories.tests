@@ -1,0 +1,237 @@
+// Generated histories of a community, with no server. Every change has to pass `State.rules`, and
+// what readers would see is compared with a plain model after every step.
+import random
+import server/saved_state { Tx }
+import ./activity { Community, Finding, FoundVote }
+import ./cleanup { step_after_member, step_after_review }
+import ./groups { Verdict, all_groups, all_marks }
+import ./library { Opinion, add_sample_review }
+import ./ranking { score_in }
+import ./reviews
+import ./scans { findings_in }
+import ./state { State }
+
+// These overlap, so that rings grow, merge and share members with pile-ons.
+table Circle | members: [Str] {
+  pair       | ["a", "b"]
+  other_pair | ["c", "d"]
+  trio       | ["a", "b", "c"]
+  quartet    | ["a", "b", "c", "d"]
+}
+
+table Crowd  | members: [Str] {
+  fans       | ["p", "q", "r", "s", "t"]
+  more_fans  | ["t", "u", "v", "w", "x"]
+  and_others | ["a", "b", "p", "q", "r"]
+  courtiers  | ["j", "k", "l", "m", "n"]
+}
+
+type Member = a | c | p | t | j | tess
+type Target = tess | a
+type Position = Int where 0 <= it <= 3
+
+type Step =
+  | trade(Circle)
+  | pile_on(Crowd, Target, Opinion)
+  | court_tess  // The courtiers trade with her and vote for nobody else, which fits both patterns.
+  | vote(Member, Target, Opinion)
+  | withdraw(Member, Target)
+  | delete_review(Target)
+  | leave(Member)
+  | clean_up
+  | decide(Position, Verdict)  // on the group at this position, oldest first
+  | months_pass
+
+// A step, and whether a scan follows it.
+data Turn { step: Step, skips_scan: Bool = false }
+
+// A review, its voter and their opinion.
+type VoteKey = (Text, Text, Opinion)
+
+fn key_of(vote: FoundVote) -> VoteKey { (vote.review, vote.voter, vote.opinion) }
+
+type History {
+  state: State,
+  now: Moment = Moment.epoch(),
+  written: Map<Text, Int> = Map(),  // by member
+  departed: List<Text> = [],
+
+  // The model, which is each live review's votes, by voter.
+  votes: Map<Text, Map<Text, Opinion>> = Map(),
+}
+
+fn History.new() -> History {
+  var community = Community {}
+  community.add_strangers(60)
+  votes = Map.of(community.library.reviews.all().keys(), id => (copy id, Map<Text, Opinion>()))
+  History { state: State { library: community.library }, votes }
+}
+
+// Everyone has a moderator's role here, since each sample review adds a book.
+fn History.change(edit self, by: Str, make_edit: fn(edit State, edit Tx)) {
+  @now += 1ms
+  before = copy @state
+  var tx = saved_state.fake_tx(by, @now, role: 1)
+  make_edit(edit @state, edit tx)
+  saved_state.run_rules(before, @state, edit tx)
+  expect tx.broken_rule is none
+}
+
+// Returns the new reviews' ids, which are "a/0", "a/1" and so on.
+fn History.write(edit self, member: Str, count: Int) -> List<Text> {
+  if @departed.has(member) { return [] }
+  first = @written.get(member) else 0
+  @written[member] = first + count
+  ids = List.filled_by(count, i => "{member}/{first + i}")
+  @change(member, (state, _) => for id in ids { add_sample_review(edit state.library, id, member) })
+  for id in ids { @votes[id] = Map() }
+  ids
+}
+
+fn History.vote(edit self, voter: Str, reviews: [Text], opinion: Opinion = :helpful) {
+  if @departed.has(voter) { return }
+  ids = reviews.filter(id => @votes.has(id) and not id.starts_with("{voter}/"))
+  @change(
+    voter,
+    (state, tx) => for id in ids { state.library.cast_vote(id, voter, opinion, tx.now) },
+  )
+  for id in ids { @votes[id][voter] = opinion }
+}
+
+fn History.clean_up(edit self) {
+  for member in copy @departed {
+    var has_more = true
+    while has_more {
+      @change(member, (state, tx) => has_more = step_after_member(edit state, edit tx))
+    }
+
+    @votes.retain((id, _) => not id.starts_with("{member}/"))
+    for _, edit voters in @votes { _ = voters.swap_remove(member) }
+  }
+
+  for id in @state.library.tallies.all().keys().filter(id => not @votes.has(id)) {
+    while @state.library.tallies.has(id) {
+      @change("", (state, tx) => step_after_review(edit state, edit tx, id))
+    }
+  }
+}
+
+fn History.take_step(edit self, step: Step) {
+  @now += 2h
+  match step {
+    :trade(circle) => for member in circle.members {
+      ids = @write(member, 8 / (circle.members.size - 1))
+      for voter in circle.members { @vote(voter, ids) }
+    }
+    :pile_on(crowd, target, opinion) => {
+      ids = @write(target.name, 3)
+      for voter in crowd.members { @vote(voter, ids, opinion) }
+    }
+    :court_tess => {
+      hers = @write("tess", 8)
+      for courtier in Crowd.courtiers.members {
+        @vote(courtier, hers)
+        @vote("tess", @write(courtier, 3))
+      }
+    }
+    :vote(member, target, opinion) => @vote(member.name, ["{target.name}/0"], opinion)
+    :withdraw(member, target) => if not @departed.has(member.name) {
+      id = "{target.name}/0"
+      @change(member.name, (state, _) => state.library.remove_vote(id, member.name))
+      if edit @votes.get(id) is some(voters) { _ = voters.swap_remove(member.name) }
+    }
+    :delete_review(target) => if @votes.swap_remove("{target.name}/0") is not none {
+      @change(target.name, (state, tx) => {
+        state.library.remove_review("{target.name}/0", target.name, tx.now)
+      })
+    }
+    :leave(member) => @departed.push_unique(member.name)
+    :clean_up => @clean_up()
+    :decide(position, verdict) => if all_groups(@state.groups).get(position) is some((id, group)) {
+      @change("mo", (state, tx) => state.groups.decide(tx, id, verdict, group.revision))
+    }
+    :months_pass => @now += 24h * 91
+  }
+}
+
+fn History.scan(edit self) {
+  for finding in findings_in(@state, @now) {
+    for votes in finding.votes.chunks(20) {
+      var part = Finding { ..finding, votes }
+      part.members.retain((member, _) => not @departed.has(member))
+      @change("", (state, tx) => state.groups.record(edit tx, state.library, part))
+    }
+  }
+}
+
+// Each live review's score as README.md has it, from the model's votes and the stored marks.
+fn History.plain_scores(self) -> Map<Text, Int> {
+  groups = Map.of_pairs(all_groups(@state.groups))
+  owners = Map.of(all_marks(@state.groups), mark => (key_of(mark.vote), copy mark.group))
+  Map.of_pairs(@votes.map((id, voters) => {
+    var score = 0
+    for voter, opinion in voters {
+      var weight = 1_000
+      if owners.get((id, voter, opinion)) is some(owner) {
+        if groups[owner].status is :suspected { weight = 1_000 / groups[owner].size }
+        if groups[owner].status is :confirmed { weight = 0 }
+      }
+
+      score += if opinion is :helpful { weight } else { -weight }
+    }
+
+    (copy id, score)
+  }))
+}
+
+fn History.check_against_model(self) {
+  scores = @plain_scores()
+  for id, voters in @votes {
+    view = reviews.view(@state.library, id)
+    expect view.helpful == voters.count((_, opinion) => opinion is :helpful)
+    expect view.unhelpful == voters.count((_, opinion) => opinion is :unhelpful)
+    expect score_in(@state, id) == scores[id]
+  }
+
+  best_first = scores.keys().sorted_by(id => (scores[id], id[..])).reversed()
+  for limit in [1, 5, 1_000] {
+    expect ranking.order(@state, :everything, limit) == best_first.first_items(limit)
+  }
+}
+
+// Generated types lean toward short lists of the first cases, which seldom make groups overlap.
+fn draw_turns(seed: u64) -> List<Turn> {
+  var rng = random.new(seed)
+  List.filled_by(14, _ => Turn { step: draw_step(edit rng), skips_scan: rng.below(4) == 0 })
+}
+
+fn pick<T: Copy>(edit rng: random.Rng, choices: [T]) -> T { choices[rng.below(choices.size)] }
+
+fn draw_step(edit rng: random.Rng) -> Step {
+  (member, target) = (pick(edit rng, Member.all), pick(edit rng, Target.all))
+  opinion = pick(edit rng, Opinion.all)
+  match rng.below(21) {
+    0..=4 => :trade(pick(edit rng, Circle.all))
+    5..=8 => :pile_on(pick(edit rng, Crowd.all), target, opinion)
+    9 => :court_tess
+    10 => :vote(member, target, opinion)
+    11 => :withdraw(member, target)
+    12 => :delete_review(target)
+    13 => :leave(member)
+    14 => :clean_up
+    15 => :months_pass
+    16 => :decide(rng.below(4), :confirmed)
+    else => :decide(rng.below(4), :cleared)
+  }
+}
+
+test "whatever happens, the counts, the scores and the order are those of a plain model" (
+  seed: u64,
+) {
+  var history = History()
+  for turn in draw_turns(seed) {
+    history.take_step(turn.step)
+    if not turn.skips_scan { history.scan() }
+    history.check_against_model()
+  }
+}
