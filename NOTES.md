@@ -17,7 +17,10 @@
 1. The vote counts that I see are exact. Each member has one vote on a review, and none on their own.
 2. If my group is discounted, my other votes still count in full, and so do everyone else's.
 3. No review disappears because of a discount. Only I can remove my review, or change my vote.
-4. Once we're cleared, every score is exactly what it would have been had we never been suspected.
+4. For as long as we're cleared, every score is exactly what it would have been had the scans passed
+   over our group's votes, so that it was never suspected. Those votes count in full, even one that
+   a second pattern would otherwise have discounted. Any other group keeps its discount on its own
+   votes, which may include others of ours, and we still count toward its size.
 5. Nobody but a moderator is told that I'm suspected.
 6. Only a moderator with no part in a group can confirm or clear it.
 7. We aren't suspected just for being the only people in a small genre.
@@ -39,6 +42,6 @@
   evidence grows older than 90 days. Until then, later scans may add members to it.
 - A verdict can be changed. It also covers what later scans find among the same members, against the
   same target if it's a pile-on. Votes that involve anyone new form a new suspected group, which
-  lists the old members too.
+  lists the old members too. If two verdicts cover a new vote, it goes to the older group.
 - A member's evidence is as of the last scan that added votes while the group was suspected.
 - A moderator sees every group, even one that they're in or the target of, but can't decide on that one.

@@ -65,6 +65,13 @@ group's coordinated votes, and no others, weigh less:
 | confirmed | 0 |
 | cleared | 1,000 |
 
+A vote belongs to the first group that it's found in, and rings come before pile-ons. So clearing a
+group gives the scores of a history in which the scans passed over its votes altogether. That isn't
+always the history in which only that one suspicion was missing. Say five members trade with a sixth
+and vote for nobody else, and five new accounts vote for one of her reviews too. A scan finds a ring
+of 6 and a pile-on of 10. Once the ring is cleared the review scores 5,500, since the five's votes
+count in full, though the pile-on alone would have left it 1,000.
+
 ## How groups are found
 Every 15 minutes, a scan reads the last 90 days of votes and looks for two patterns.
 

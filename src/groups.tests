@@ -192,3 +192,5 @@ pub fn drop_mark(edit groups: Groups, vote: FoundVote) { groups.marks.remove(mar
 pub fn all_groups(groups: Groups) -> List<(Text, Group)> { groups.groups.all().to_list() }
 
 pub fn all_marks(groups: Groups) -> List<Mark> { groups.marks.all().values() }
+
+pub fn is_member(groups: Groups, id: Str, member: Str) -> Bool { groups.suspects.has((id, member)) }

@@ -4,7 +4,8 @@ import random
 import server/saved_state { Tx }
 import ./activity { Community, Finding, FoundVote }
 import ./cleanup { step_after_member, step_after_review }
-import ./groups { Verdict, all_groups, all_marks }
+import ./discount { Status }
+import ./groups { Verdict, all_groups, all_marks, is_member }
 import ./library { Opinion, add_sample_review }
 import ./ranking { score_in }
 import ./reviews
@@ -41,6 +42,7 @@ type Step =
   | clean_up
   | decide(Position, Verdict)  // on the group at this position, oldest first
   | months_pass
+  | idle
 
 // A step, and whether a scan follows it.
 data Turn { step: Step, skips_scan: Bool = false }
@@ -55,6 +57,7 @@ type History {
   now: Moment = Moment.epoch(),
   written: Map<Text, Int> = Map(),  // by member
   departed: List<Text> = [],
+  overlooked: Set<VoteKey> = Set(),  // Scans pass over these votes.
 
   // The model, which is each live review's votes, by voter.
   votes: Map<Text, Map<Text, Opinion>> = Map(),
@@ -117,7 +120,8 @@ fn History.clean_up(edit self) {
 }
 
 fn History.take_step(edit self, step: Step) {
-  @now += 2h
+  // Each step starts on the hour, so that two histories' votes are cast at the same times.
+  @now = Moment.epoch() + 1h * (@now.seconds() / 3_600 + 2)
   match step {
     :trade(circle) => for member in circle.members {
       ids = @write(member, 8 / (circle.members.size - 1))
@@ -151,12 +155,20 @@ fn History.take_step(edit self, step: Step) {
       @change("mo", (state, tx) => state.groups.decide(tx, id, verdict, group.revision))
     }
     :months_pass => @now += 24h * 91
+    :idle => {}
   }
 }
 
-fn History.scan(edit self) {
-  for finding in findings_in(@state, @now) {
-    for votes in finding.votes.chunks(20) {
+fn History.play(edit self, turn: Turn) {
+  @take_step(turn.step)
+  if not turn.skips_scan { @scan() }
+}
+
+fn History.scan(edit self) { @record(findings_in(@state, @now)) }
+
+fn History.record(edit self, findings: [Finding]) {
+  for finding in findings {
+    for votes in finding.votes.filter(vote => not @overlooked.has(key_of(vote))).chunks(20) {
       var part = Finding { ..finding, votes }
       part.members.retain((member, _) => not @departed.has(member))
       @change("", (state, tx) => state.groups.record(edit tx, state.library, part))
@@ -230,8 +242,161 @@ test "whatever happens, the counts, the scores and the order are those of a plai
 ) {
   var history = History()
   for turn in draw_turns(seed) {
-    history.take_step(turn.step)
-    if not turn.skips_scan { history.scan() }
+    history.play(turn)
     history.check_against_model()
   }
+}
+
+// ## Rule 4: a cleared group leaves no trace
+
+fn History.scores(self) -> Map<Text, Int> {
+  Map.of(@votes.keys(), id => (copy id, score_in(@state, id)))
+}
+
+// A history as it stood after one turn.
+data Snapshot { scores: Map<Text, Int>, statuses: List<Status> }
+
+// Plays the turns, and then again for each group with scans that pass over its votes, so that it's
+// never suspected. The two have to have the same scores whenever it's cleared. Returns how many
+// times that was.
+fn compare_with_unsuspected(turns: [Turn]) -> Int {
+  var history = History(), snapshots = List<Snapshot>(), votes_of = Map<Text, Set<VoteKey>>()
+  for turn in turns {
+    history.play(turn)
+    statuses = all_groups(history.state.groups).map(((_, group)) => group.status)
+    snapshots.push(Snapshot { scores: history.scores(), statuses })
+    for mark in all_marks(history.state.groups) {
+      _ = votes_of.get_or_insert(mark.group, Set()).add(key_of(mark.vote))
+    }
+  }
+
+  var comparisons = 0
+  groups = all_groups(history.state.groups)
+  for position, (id, _) in groups {
+    if not snapshots.any(it => it.statuses.get(position) == :cleared) { continue }
+
+    var unsuspected = History { ..History(), overlooked: votes_of[id] }
+    for at, turn in turns {
+      unsuspected.play(without_group(turn, position))
+      if snapshots[at].statuses.get(position) == :cleared {
+        expect unsuspected.scores() == snapshots[at].scores
+        comparisons += 1
+      }
+    }
+
+    expect all_groups(unsuspected.state.groups).size == groups.size - 1
+  }
+
+  comparisons
+}
+
+// The same turn in a history that lacks the group at this position.
+fn without_group(turn: Turn, missing: Int) -> Turn {
+  :decide(position, verdict) = turn.step else return turn
+  if position < missing { return turn }
+  Turn { ..turn, step: if position == missing { :idle } else { :decide(position - 1, verdict) } }
+}
+
+test "a cleared group's history has the scores of one in which its votes were never found" (
+  seed: u64,
+) {
+  _ = compare_with_unsuspected(draw_turns(seed))
+}
+
+test "that holds through newcomers, leavers, mergers and overlapping groups" {
+  steps = each<List<Step>>(
+    // They carry on, a newcomer joins them, and that group is confirmed.
+    [:trade(:trio), :decide(0, :cleared), :trade(:trio), :trade(:quartet), :decide(1, :confirmed)],
+
+    // One leaves while they're suspected, and the rest carry on once the evidence is old.
+    [:trade(:trio), :leave(:c), :clean_up, :decide(0, :cleared), :months_pass, :trade(:pair)],
+
+    // Two rings merge, and each is cleared in turn while the other is confirmed.
+    [
+      :trade(:pair),
+      :trade(:other_pair),
+      :trade(:quartet),
+      :decide(0, :cleared),
+      :decide(1, :confirmed),
+      :trade(:quartet),
+      :decide(1, :cleared),
+      :decide(0, :confirmed),
+      :trade(:quartet),
+    ],
+
+    // A ring's votes fit a pile-on too, which gains members after the ring is cleared.
+    [
+      :court_tess,
+      :decide(0, :cleared),
+      :pile_on(:courtiers, :tess, :helpful),
+      :pile_on(:fans, :tess, :helpful),
+    ],
+
+    // A cleared pile-on strikes again, and then with others.
+    [
+      :pile_on(:fans, :a, :unhelpful),
+      :decide(0, :cleared),
+      :pile_on(:fans, :a, :unhelpful),
+      :pile_on(:more_fans, :a, :unhelpful),
+    ],
+  )
+
+  expect compare_with_unsuspected(steps.map(step => Turn { step })) >= 3
+}
+
+test "once every group is cleared, the scores are those of a history with no scans" (seed: u64) {
+  var history = History(), unscanned = History()
+  for turn in draw_turns(seed) {
+    history.play(turn)
+    unscanned.take_step(turn.step)
+  }
+
+  for (id, group) in all_groups(history.state.groups) {
+    history.change("mo", (state, tx) => state.groups.decide(tx, id, :cleared, group.revision))
+  }
+
+  expect history.scores() == unscanned.scores()
+}
+
+// The comparison above takes a group's votes as given, so it would miss a new group of the same
+// people.
+test "a cleared group isn't suspected again for carrying on" (seed: u64) {
+  var history = History()
+  for turn in draw_turns(seed) {
+    history.take_step(turn.step)
+    before = copy history.state.groups
+    if not turn.skips_scan { history.scan() }
+
+    groups = Map.of_pairs(all_groups(history.state.groups))
+    known = Set.of(all_marks(before).map(mark => key_of(mark.vote)))
+    for mark in all_marks(history.state.groups).filter(it => not known.has(key_of(it.vote))) {
+      is_excused = groups.any((id, group) => {
+        group.status is :cleared
+          and group.pattern == groups[mark.group].pattern
+          and is_member(before, id, mark.vote.voter)
+          and (group.pattern is not :ring or is_member(before, id, mark.vote.reviewer))
+      })
+
+      expect not (is_excused and groups[mark.group].status is :suspected)
+    }
+  }
+}
+
+// This is where rule 4 stops. It's about the group's votes, and not just about the one suspicion.
+test "a cleared vote counts in full, even if a pile-on would have had it but for the ring" {
+  var history = History()
+  history.take_step(:court_tess)
+  for fan in Crowd.fans.members { history.vote(fan, ["tess/0"]) }
+  var without_ring = copy history
+
+  history.scan()
+  found = all_groups(history.state.groups).map(((_, group)) => (group.pattern, Int(group.size)))
+  expect found == [(:ring, 6), (:pile_on("tess", :helpful), 10)]
+  history.take_step(:decide(0, :cleared))
+  history.scan()
+  expect history.scores()["tess/0"] == 5 * 1_000 + 5 * 100
+
+  findings = findings_in(without_ring.state, without_ring.now)
+  without_ring.record(findings.filter(finding => finding.pattern is not :ring))
+  expect without_ring.scores()["tess/0"] == 10 * 100
 }
