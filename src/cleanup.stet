@@ -24,8 +24,8 @@ fn after_review(edit state: State, edit _tx: Tx, review: Str) {
     state.library.remove_vote(review, voter)
   }
 
-  had_marks = state.groups.forget_review(review, batch_size)
-  state.library.end_cleanup_step(review, has_more: had_marks)
+  has_more = state.groups.forget_review(review, batch_size)
+  state.library.end_cleanup_step(review, has_more)
 }
 
 // Returns whether there may be more to remove. The change is made as the member who left.

@@ -458,9 +458,10 @@ fn Groups.open_group_for(edit self, edit tx: Tx, finding: Finding) -> Text {
 
 // ## Cleaning up
 
-// These two remove up to `limit` rows of each table, and return whether they removed any.
+// These two remove up to `limit` rows of each table, and return whether there may be more. So a
+// cleanup seldom takes more steps for someone who is suspected.
 pub fn Groups.forget_review(edit self, review: Str, limit: Int) -> Bool {
-  not @marks.remove_range(:under(review), limit).is_empty()
+  @marks.remove_range(:under(review), limit).size == limit
 }
 
 pub fn Groups.forget_member(edit self, member: Str, limit: Int) -> Bool {
@@ -481,5 +482,5 @@ pub fn Groups.forget_member(edit self, member: Str, limit: Int) -> Bool {
   suspects = @suspects.all_with_key(it => it.member, member).limit(limit).keys()
   for key in suspects { @suspects.remove(key) }
 
-  not marks.is_empty() or not suspects.is_empty()
+  marks.size == limit or suspects.size == limit
 }

@@ -150,6 +150,16 @@ test "someone who leaves during a scan isn't in the group, so their votes aren't
     and marks.all(mark => mark.vote.voter != "cy" and mark.vote.reviewer != "cy")
 }
 
+test "forgetting goes on for as long as a batch is full" {
+  var world = World()
+  world.scan()
+  expect List.filled_by(3, _ => world.groups.forget_review("ann/0", 1)) == [true, true, false]
+
+  // Bo has seven marks left.
+  expect List.filled_by(3, _ => world.groups.forget_member("bo", 3)) == [true, true, false]
+  expect world.groups.marks.size() == 15 and world.groups.suspects.size() == 2
+}
+
 // ## For state.tests, which breaks the rules on purpose
 
 // The trio are a suspected ring, and "p" to "t" a suspected pile-on that votes Di down.

@@ -4,7 +4,8 @@ import server/request_search
 import server/scenarios { anonymous, day, wait }
 import server/two_worlds
 import ./scenes {
-  add_book, add_review, admin, log_in, run_scan, send_verdict, sign_up, vote, with_server,
+  Town, add_book, add_review, admin, column, log_in, run_scan, send_verdict, sign_up, vote,
+  with_server,
 }
 
 with scenarios
@@ -79,5 +80,49 @@ test "apart from the order, no reader can tell that a group has been found" {
       group = root.get("/moderation/groups").text_at("groups.0.id")
       send_verdict(root, "/moderation/groups/{group}", "confirm", 1)
     })
+  })
+}
+
+// The same for a ring and for pile-ons of both kinds, whatever the moderator decides. Two reviews
+// have coordinated votes, and honest ones keep the first on top and the second at the bottom.
+test "nor can they tell for any kind of group, with any verdict or none" {
+  set_time_limit(5m)
+  verdict = each<Str?>(none, "confirm", "clear")
+  two_worlds.run(with_server, worlds => {
+    town = Town()
+    town.trade()
+    (root, di, ed) = (town.root, sign_up("di"), sign_up("ed"))
+    (top, bottom) = (copy town.ring_reviews[0], add_review(di, town.books[0]))
+    _ = add_review(ed, town.books[0])
+    for regular in [log_in("hal"), log_in("ivy"), di, ed] { _ = vote(regular, top) }
+    for regular in town.ring { _ = vote(regular, bottom, "unhelpful") }
+
+    fans = List.filled_by(6, i => sign_up("fan{i}"))
+    mob = List.filled_by(5, i => sign_up("mob{i}"))
+    for fan in fans { _ = vote(fan, top) }
+    for member in mob { _ = vote(member, bottom, "unhelpful") }
+
+    outsiders = [town.ring[0], di, mob[0], anonymous()]
+    _ = worlds.secretly(owner: root, outsiders: outsiders, () => {
+      run_scan(root)
+      found = root.get("/moderation/groups")
+      expect column(found, "groups", "pattern") == ["ring", "pile_on", "pile_on"]
+      expect column(found, "groups", "opinion").sorted() == ["helpful", "helpful", "unhelpful"]
+      ids = column(found, "groups", "id")
+      if verdict is some(action) {
+        for id in ids {
+          expect send_verdict(root, "/moderation/groups/{id}", action, 1).status() == 204
+        }
+      }
+
+      root.get("/moderation/groups/{ids[0]}")
+    })
+
+    // The ring's other reviews have no honest votes to hold them in place.
+    for i in 1..town.ring_reviews.size {
+      expect town.ring[i % 3].delete("/reviews/{town.ring_reviews[i]}").status() == 204
+    }
+
+    worlds.also_get(["/front-page?limit=1", "/front-page?limit=200"])
   })
 }

@@ -207,7 +207,7 @@ test "a member's marks and their place in a group go only once they have, after 
 
   var after = copy before, tx = saved_state.fake_tx(id, Moment.epoch())
   if not has_left { tx.members = copy sign_up.members }
-  expect after.groups.forget_member(id, 10)
+  _ = after.groups.forget_member(id, 10)
   saved_state.run_rules(before, after, edit tx)
   expect (tx.broken_rule is none) == (has_left and not (is_marked and has_vote))
 }
