@@ -8,7 +8,10 @@ limits src/main.stet
   may edit ($DATA or data) including $MORE_DATA
 
   // Readers never see who is suspected. Only the ranking reads the discounts, and what it and
-  // src/groups give out beyond an order needs a moderator.
+  // src/groups give out beyond an order needs a moderator. src/main is listed because opening the
+  // store builds the groups' indexes.
+  only src/cleanup, src/main, src/moderation, src/previews, src/ranking, src/scans, src/state, src/verdicts may use src/groups.stet
+  only src/front_page, src/previews may use src/ranking.stet
   only src/ranking may use src/groups.Groups.coordinated_on
   only src/scans may use src/groups.Groups.is_news, src/rings.stet, src/pile_ons.stet
   nobody may use saved_state.Tx.skip_proof

@@ -5,6 +5,7 @@ import error
 import json { Json }
 import server/http { Anyone, Request }
 import server/verbs { Verbs }
+import ./groups { Groups }
 import ./library { Genre, Scope }
 import ./paging { PageSize }
 import ./ranking
@@ -18,7 +19,9 @@ pub fn add_routes(edit router: http.Router<Text>) {
 
 data ReviewList is Json { reviews: List<ReviewView> }
 
+// The handlers only pass their inputs to this, which the proof below covers, so put new logic here.
 fn ranked_list(state: State, scope: Scope, offset: Size, limit: PageSize) -> ReviewList {
+  if scope is :book(id) and not state.library.books.has(id) { fail error.not_found() }
   ranked = ranking.order(state, scope, offset + limit)
   page = ranked.last_items(max(ranked.size - offset, 0))
   ReviewList { reviews: page.map(id => reviews.view(state.library, id)) }
@@ -38,8 +41,30 @@ fn front_page(_: Anyone, request: Request, wanted: FrontPageWanted) -> ReviewLis
 data PartWanted is http.Query { offset: u32 = 0, limit: PageSize = 20 }
 
 fn reviews_of_book(_: Anyone, request: Request, id: Str, wanted: PartWanted) -> ReviewList {
-  database.read(request, state => {
-    if not state.library.books.has(id) { fail error.not_found() }
-    ranked_list(state, :book(id), wanted.offset, wanted.limit)
-  })
+  database.read(request, state => ranked_list(state, :book(id), wanted.offset, wanted.limit))
+}
+
+type Outcome = replied(ReviewList) | refused(error.Error)
+
+fn outcome_of(state: State, scope: Scope, offset: Size, limit: PageSize) -> Outcome {
+  :replied(ranked_list(state, scope, offset, limit) catch refusal { return :refused(refusal) })
+}
+
+// Whatever the groups are, a reader gets the same list or the same refusal, unless the order
+// differs. Nothing calls this. It's here to be proved.
+pub fn groups_show_only_in_order(
+  edit state: State,
+  take other_groups: Groups,
+  scope: Scope,
+  offset: Size,
+  limit: PageSize,
+) -> ProofOnly<Bool> fails nothing {
+  claim result
+
+  (order, outcome) =
+    (ranking.order(state, scope, offset + limit), outcome_of(state, scope, offset, limit))
+  state.groups = other_groups
+  if ranking.order(state, scope, offset + limit) != order { return proof_only(true) }
+  other_outcome = outcome_of(state, scope, offset, limit)
+  proof_only(identical(other_outcome, outcome))
 }
