@@ -10,8 +10,8 @@
 - **Does the discount wait for a moderator?** We take it not to, since clearing "restores" scores.
   It starts when a group is found, and confirming makes it total.
 - **Should a small genre be able to lead the site's front page?** Friends who have a genre to
-  themselves are never suspected, and their votes count everywhere. So that they can't invent such a
-  genre, only moderators add books.
+  themselves may all vote for each other unsuspected (rule 7), and their votes count everywhere. So
+  that they can't invent such a genre, only moderators add books.
 
 ## Rules that must always hold
 1. The vote counts that I see are exact. Each member has one vote on a review, and none on their own.
@@ -23,7 +23,11 @@
    votes, which may include others of ours, and we still count toward its size.
 5. Nobody but a moderator is told that I'm suspected.
 6. Only a moderator with no part in a group can confirm or clear it.
-7. We aren't suspected just for being the only people in a small genre.
+7. We aren't suspected just for being the only reviewers in a small genre. With up to 20 of us, we may
+   vote for all of each other's reviews, at any pace. The allowance stops at its readers: five who
+   vote on a review within an hour, and give its reviewer two thirds of their votes, are suspected
+   even if she's the genre's only one. Nor does it cover passing over its other reviewers, or
+   voting one of them down again and again.
 
 ## Other rules
 - The front page has no age limit: it ranks every review.

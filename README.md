@@ -90,7 +90,15 @@ at least half of those who do around then (src/pile_ons.stet). A suspect is some
   and it has at most 20 reviewers, or
 - has joined such crowds to vote down three of that reviewer's reviews.
 
-It misses cheats who spread their votes over days, give outsiders their share, vote in a one-way
+**The allowance for small genres** is for their reviewers, meaning those with a review there that was
+written or voted on in the last 90 days. Up to 20 of them may vote for all of each other's reviews, at
+any pace. It doesn't cover:
+- Readers. Five who vote for a genre's only reviewer within an hour are suspected, unless over a third
+  of their votes went to others.
+- Reviewers who trade among themselves and pass over the genre's others, who count as outsiders.
+- Reviewers who join crowds to vote down three of one colleague's reviews.
+
+The scan misses cheats who spread their votes over days, give outsiders their share, vote in a one-way
 circle, or boost many reviewers from the same accounts. It can suspect a burst of real newcomers.
 The thresholds have been tried only on made-up communities.
 

@@ -1,6 +1,6 @@
 // Both searches, on a made-up community of ordinary members with cheats planted among them.
 import random
-import ./activity { Community, hour, names_in }
+import ./activity { Community, hour, names_in, recent }
 import ./library { Opinion }
 import ./pile_ons
 import ./rings
@@ -58,4 +58,92 @@ test "cheats are found, and ordinary members aren't" {
 
   community.vote(["s0", "s1", "s2", "s3", "s4", "s5"], "m30/0", hour(2_100))
   expect found_in(community) == ["m1 m2 m3 m4 m5", "r0 r1 r2 r3", "s0 s1 s2 s3 s4 s5"]
+}
+
+// ## Rule 7: the allowance for small genres, and where it stops
+
+type Poets = Int where 2 <= it <= 20
+
+// Each poet has up to eight reviews, and `chance` in 100 of voting for each of the others'. The
+// votes come at once, or over hours or weeks.
+fn poets_voting(seed: u64, poets: Poets, chance: Int) -> Community {
+  var rng = random.new(seed), community = Community {}
+  community.add_strangers(30)
+  for i in 0..poets {
+    community.write(["poet{i}"], 1 + skewed(edit rng, 8), "poetry")
+  }
+
+  spread = [1, 180, 60 * 24 * 30][rng.below(3)]
+  for id in community.library.reviews.all().with_prefix("poet").keys() {
+    for i in 0..poets {
+      if not id.starts_with("poet{i}/") and rng.below(100) < chance {
+        community.vote(["poet{i}"], id, hour(0) + 1m * rng.below(spread))
+      }
+    }
+  }
+
+  community
+}
+
+test "a small genre's reviewers may vote for all of each other's reviews, at any pace" (
+  seed: u64,
+  poets: Poets,
+) {
+  expect found_in(poets_voting(seed, poets, 100)).is_empty()
+}
+
+test "they're never a pile-on for voting one of themselves up" (seed: u64, poets: Poets) {
+  expect pile_ons.find(poets_voting(seed, poets, each(5, 30)).activity()).is_empty()
+}
+
+const five: [Str] = ["a", "b", "c", "d", "e"]
+
+fn with_one_poet() -> Community {
+  var community = Community {}
+  community.add_strangers(30)
+  community.write(["poet"], 3, "poetry")
+  community
+}
+
+test "the readers of a genre's only reviewer are suspected if five of them vote within an hour" {
+  var community = with_one_poet()
+  (voters, gap) = (each(4, 5), each(15m, 15m + 1ms))
+  for i in 0..voters { community.vote([five[i]], "poet/0", hour(0) + gap * i) }
+  expect found_in(community) == if voters == 5 and gap == 15m { ["a b c d e"] } else { [] }
+}
+
+test "its readers aren't suspected if over a third of their votes go to anyone else" {
+  var community = with_one_poet()
+  for_poet = each(1, 2)
+  community.write(["other poet"], 1, "poetry")
+  community.vote(five, "other poet/0", hour(9))
+  for i in 0..for_poet { community.vote(five, "poet/{i}", hour(0)) }
+  expect found_in(community) == if for_poet == 2 { ["a b c d e"] } else { [] }
+}
+
+test "it takes a review in that genre, written or voted on in the last 90 days, to be its reviewer" {
+  var community = with_one_poet()
+  (is_poetry, now) = (each(true, false), each(hour(24 * 90), hour(24 * 90) + 1ms))
+  community.write(five, 1, if is_poetry { "poetry" } else { "drama" })  // at hour 0
+  community.vote(five, "poet/0", hour(24 * 89))
+  is_allowed = is_poetry and now == hour(24 * 90)
+  expect pile_ons.find(recent(community.library, now)).size == if is_allowed { 0 } else { 1 }
+}
+
+test "a small genre's reviewers are suspected once they've voted down three reviews together" {
+  var community = with_one_poet()
+  community.write(five, 1, "poetry")
+  for i in 0..2 { community.vote(five, "poet/{i}", hour(i), :unhelpful) }
+  expect found_in(community).is_empty()
+  community.vote(five, "poet/2", hour(2), :unhelpful)
+  expect found_in(community) == ["a b c d e"]
+}
+
+test "two of a small genre's reviewers are a ring if they trade and pass over the third" {
+  var community = Community {}
+  community.write(["ann", "bo", "cy"], 10, "poetry")
+  community.trade(["ann", "bo"], 0, 9)
+  expect found_in(community).is_empty()
+  community.trade(["ann", "bo"], 9, 10)
+  expect found_in(community) == ["ann bo"]
 }
