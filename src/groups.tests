@@ -196,7 +196,7 @@ pub fn drop_group(edit groups: Groups, sample: SampleGroup) {
 
 pub fn drop_mark(edit groups: Groups, vote: FoundVote) { groups.marks.remove(mark_key(vote)) }
 
-// ## For histories.tests
+// ## For other tests, to read the tables
 
 // Each group with its id, oldest first.
 pub fn all_groups(groups: Groups) -> List<(Text, Group)> { groups.groups.all().to_list() }

@@ -7,7 +7,7 @@ import server/jobs
 import server/rules
 import server/saved_state { Tx }
 import server/verbs { Verbs }
-import ./activity { Finding }
+import ./activity { Finding, FoundVote }
 import ./pile_ons
 import ./rings
 import ./state { database, Scan, State }
@@ -67,15 +67,21 @@ fn scan() -> Scan {
 
   for finding in findings {
     for votes in finding.votes.chunks(votes_per_change) {
-      database.change(rules.no_caller(), (state, tx) => {
-        var part = Finding { pattern: finding.pattern, members: finding.members, votes }
-        part.members.retain((id, _) => tx.members.get(id) is not none)
-        state.groups.record(edit tx, state.library, part)
-      })
+      database.change(
+        rules.no_caller(),
+        (state, tx) => record_part(edit state, edit tx, finding, votes),
+      )
     }
   }
 
   Scan { started_at, votes_examined }
+}
+
+// Someone who has left since the snapshot may be cleaned up already, so they mustn't be added.
+fn record_part(edit state: State, edit tx: Tx, finding: Finding, votes: [FoundVote]) {
+  var part = Finding { pattern: finding.pattern, members: finding.members, votes }
+  part.members.retain((id, _) => tx.members.get(id) is not none)
+  state.groups.record(edit tx, state.library, part)
 }
 
 // Returns how many votes it read, and its findings without the votes that are already marked.

@@ -1,5 +1,9 @@
+import tasks
+import server/members
 import server/scenarios { anonymous, becomes_true, stored_rows, wait }
-import ./scenes { Town, counts, listed, run_scan, with_server }
+import ./activity { Community, hour }
+import ./groups { all_groups, all_marks, is_member }
+import ./scenes { Town, column, counts, listed, run_scan, with_server }
 
 with scenarios
 
@@ -49,6 +53,50 @@ test "the evidence goes with a deleted review, and with a member who leaves" {
     expect stored_rows("groups.suspects").size == 2
     expect listed("/front-page?limit=1") == [town.honest_review]
   })
+}
+
+test "a member who leaves during a scan is left in no group" {
+  set_time_limit(2m)
+  with_server(() => {
+    town = Town()
+    town.trade()
+    (scanned, left) = simulate(only: [], () => {
+      tasks.all(() => town.root.post("/moderation/scans", ""), () => town.ring[2].delete("/me"))
+    })
+
+    expect scanned.status() == 202 and left.status() == 204
+    wait(1m)
+    expect town.root.get("/moderation/scans/latest").status() == 200
+
+    // Ann and Bo have too few votes to be found without Cy, so it depends on who came first.
+    groups = column(town.root.get("/moderation/groups"), "groups", "id")
+    expect groups.size <= 1 and stored_rows("groups.marks").size == 8 * groups.size
+    for id in groups {
+      suspects = town.root.get("/moderation/groups/{id}/members")
+      expect column(suspects, "members", "member.name").sorted() == ["ann", "bo"]
+    }
+  })
+}
+
+// The race above seldom falls between the search and the change.
+test "nor if they go after the search has found them" {
+  var tx = saved_state.fake_tx("", hour(0)), community = Community {}
+  ids = ["ann", "bo"].map(
+    name => copy members.add_account(edit tx, name, members.no_password(), database).id
+  )
+  trio: [Str] = [ids[0], ids[1], "gone"]
+  community.add_strangers(100)
+  community.write(trio, 4)
+  community.trade(trio, 0, 4)
+
+  var state = State { library: community.library }
+  for finding in findings_in(state, hour(100)) {
+    record_part(edit state, edit tx, finding, finding.votes)
+  }
+
+  id = copy all_groups(state.groups)[0].0
+  expect trio.map(member => is_member(state.groups, id, member)) == [true, true, false]
+  expect all_marks(state.groups).size == 8
 }
 
 // For histories.tests.
