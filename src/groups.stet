@@ -332,7 +332,6 @@ pub fn Groups.record(edit self, edit tx: Tx, library: Library, finding: Finding)
   var uncovered = List<FoundVote>()
   news = finding.votes.filter(vote => @is_news(library, vote) and fits(vote, finding, library))
   for vote in news {
-    invariant @has_marks_of(old self)
     invariant @adds_own_marks(old self, library)
     invariant every it in uncovered { fits(it, finding, library) and is_standing(it, library) }
 
@@ -345,7 +344,6 @@ pub fn Groups.record(edit self, edit tx: Tx, library: Library, finding: Finding)
   if uncovered.is_empty() { return }
   group = @open_group_for(edit tx, finding)
   for vote in uncovered {
-    invariant @has_marks_of(old self)
     invariant @adds_own_marks(old self, library)
 
     @marks.insert(mark_key(vote), Mark { group, vote })

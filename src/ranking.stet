@@ -108,12 +108,9 @@ fn score(state: State, review: Str, discounts: Discounts) -> Int {
   }
 
   prove discounted.sum(it => it.lost_weight())
-      == listed.sum(it => if applies_to(discounts, it.group) { it.lost_weight() } else { 0 }) by {
-    cases discounts
-  }
+    == listed.sum(it => if applies_to(discounts, it.group) { it.lost_weight() } else { 0 })
 
   proof if state.is_valid() and state.library.reviews.has(review) {
-    prove state.library.has_exact_counts(review)
     adds_up(state, review, discounts, listed)
   }
 
@@ -181,7 +178,6 @@ pub fn clearing_restores_score(
   before = state.groups.coordinated_on(state.library, review)
   state.groups.decide(tx, group, :cleared, revision)
   after = state.groups.coordinated_on(state.library, review)
-  prove discount.is_cleared_in(group, before, after)
   proof discount.clearing_is_exact(group, before, after)
   score(state, review, :all) == previewed
 }

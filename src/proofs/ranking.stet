@@ -78,7 +78,6 @@ proof fn sum_of_subset(
   (rest, last) = (keys[..keys.size - 1], keys[keys.size - 1])
   if subset.find(last) is some(at) {
     sum_of_subset(rest, subset.without(at), amount)
-    sum_without(subset, at, amount)
   } else {
     sum_of_subset(rest, subset, amount)
   }
