@@ -203,4 +203,7 @@ pub fn all_groups(groups: Groups) -> List<(Text, Group)> { groups.groups.all().t
 
 pub fn all_marks(groups: Groups) -> List<Mark> { groups.marks.all().values() }
 
+// Each group's id with each of its members.
+pub fn all_places(groups: Groups) -> List<(Text, Text)> { groups.suspects.all().keys() }
+
 pub fn is_member(groups: Groups, id: Str, member: Str) -> Bool { groups.suspects.has((id, member)) }

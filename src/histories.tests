@@ -5,7 +5,7 @@ import server/saved_state { Tx }
 import ./activity { Community, Finding, FoundVote }
 import ./cleanup { step_after_member, step_after_review }
 import ./discount { Status }
-import ./groups { Verdict, all_groups, all_marks, is_member }
+import ./groups { Verdict, all_groups, all_marks, all_places, is_member }
 import ./library { Opinion, add_sample_review }
 import ./ranking { score_in }
 import ./reviews
@@ -244,6 +244,18 @@ test "whatever happens, the counts, the scores and the order are those of a plai
   for turn in draw_turns(seed) {
     history.play(turn)
     history.check_against_model()
+  }
+}
+
+// The size sets the discount, so it mustn't count anyone twice or forget someone who has left.
+test "a group's size is the number of members that it has ever had" (seed: u64) {
+  var history = History(), places = Set<(Text, Text)>()
+  for turn in draw_turns(seed) {
+    history.play(turn)
+    places.extend(all_places(history.state.groups))
+    for (id, group) in all_groups(history.state.groups) {
+      expect group.size == places.count(place => place.0 == id)
+    }
   }
 }
 

@@ -4,7 +4,7 @@ part proofs/ranking
 import server/http { Staff }
 import server/saved_state { Tx }
 import ./discount { Coordinated, full_weight }
-import ./library { Library, Opinion, Scope, Vote }
+import ./library { Library, Opinion, Scope }
 import ./state { State }
 
 pub data Ranked { review: Text, score: Int }
