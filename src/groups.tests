@@ -174,9 +174,19 @@ pub type SampleGroup = ring | pile_on
 
 fn Groups.id_of(self, sample: SampleGroup) -> Text { copy @groups.all().keys()[Int(sample)] }
 
-pub fn force_mark(edit groups: Groups, sample: SampleGroup, vote: FoundVote, under: Str? = none) {
-  key = (copy (under else vote.review[..]), copy vote.voter, copy vote.opinion.name)
-  groups.marks.put(key, Mark { group: groups.id_of(sample), vote })
+pub fn force_mark(edit groups: Groups, sample: SampleGroup, vote: FoundVote) {
+  file_mark(edit groups, sample, vote, vote.review, vote.voter)
+}
+
+// Puts the mark under any review and voter.
+pub fn file_mark(
+  edit groups: Groups,
+  sample: SampleGroup,
+  vote: FoundVote,
+  review: Str,
+  voter: Str,
+) {
+  groups.marks.put((review, voter, vote.opinion.name), Mark { group: groups.id_of(sample), vote })
 }
 
 pub fn force_member(edit groups: Groups, sample: SampleGroup, member: Str) {

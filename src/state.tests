@@ -4,7 +4,8 @@ import server/members
 import ./activity { FoundVote }
 import ./discount { Status }
 import ./groups {
-  SampleGroup, drop_group, drop_mark, edit_group, force_mark, force_member, sample_groups,
+  SampleGroup, drop_group, drop_mark, edit_group, file_mark, force_mark, force_member,
+  sample_groups,
 }
 import ./library {
   Book, Opinion, Tampering, add_sample_review, fill_votes, force_vote, miscount, sample_library,
@@ -128,19 +129,24 @@ test may_mark {
   :pile_on, "p", "di/9", :helpful     => false
 }
 
-test "a mark describes a vote that's there, and is kept under that vote's key" {
+test "a mark describes a vote that's there" {
   var before = with_groups()
-  for review in ["bo/9", "di/9"] {
-    before.library.cast_vote(review, "ann", :helpful, Moment.epoch())
-  }
+  before.library.cast_vote("di/9", "ann", :helpful, Moment.epoch())
+  uncast = found_vote("ann", "bo/9", :helpful)
+  misaimed = FoundVote { ..found_vote("ann", "di/9", :helpful), reviewer: "bo" }
+  vote = each(uncast, misaimed)
+  expect not is_allowed(before, "", 0, state => force_mark(edit state.groups, :ring, vote))
+}
 
-  (vote, under) = each(
-    (found_vote("ann", "bo/8", :helpful), "bo/8"),
-    (found_vote("ann", "bo/9", :helpful), "di/9"),
-    (FoundVote { ..found_vote("ann", "di/9", :helpful), reviewer: "bo" }, "di/9"),
-  )
+test "a mark is kept under its own vote's key" {
+  var before = with_groups()
+  (review, voter) = (each("bo/8", "bo/9"), each("ann", "cy"))
+  before.library.cast_vote(review, voter, :helpful, Moment.epoch())
+  vote = found_vote("ann", "bo/9", :helpful)
+  may_file =
+    is_allowed(before, "", 0, state => { file_mark(edit state.groups, :ring, vote, review, voter) })
 
-  expect not is_allowed(before, "", 0, state => force_mark(edit state.groups, :ring, vote, under))
+  expect may_file == (review == "bo/9" and voter == "ann")
 }
 
 test "the rules see who decides on a group" {
