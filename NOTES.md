@@ -38,7 +38,8 @@
 - Repeating a vote keeps its time. Changing it, or withdrawing and casting it again, gives it a new one.
 - A member who leaves takes their reviews, votes and evidence with them, within moments. Their
   groups keep their size, so nobody else's discount changes.
-- A vote is discounted only once a scan has found it, even in a confirmed group.
+- A vote is discounted only once a scan has found it, even in a confirmed group. Someone who leaves
+  during a scan isn't added to a group, and that scan marks no ring vote for them and none of theirs.
 - A coordinated vote stays so if it's withdrawn and cast again. The opposite vote counts in full.
 - A vote belongs to the first group that it's found in, and rings are recorded before pile-ons. So a
   cleared vote counts in full even if it fits a second pattern too.

@@ -103,26 +103,54 @@ circle, or boost many reviewers from the same accounts. It can suspect a burst o
 The thresholds have been tried only on made-up communities.
 
 ## What's proved, and what's only tested
-**Proved for every route and job,** and checked again at each change (src/state.stet):
-- A review's stored counts move exactly with its votes, and nobody votes on their own review.
-- Only its reviewer writes or removes a review. While it exists, only its voter changes a vote on it.
-- A group starts out suspected and is never removed. Only a moderator who is neither in it nor its
-  target changes its status. A vote that's marked as one group's is never reassigned to another.
-- Only a moderator changes the catalog.
+The numbers are those of the rules in NOTES.md.
 
-**Proved of the scores** (src/discount.stet, src/ranking.stet):
-- Given a review's counts and its coordinated votes, those votes weigh what the table above says,
-  and every other vote counts in full. Looking up the coordinated votes is only tested.
-- Right after a group is cleared, every review's score is exactly what it would be with that group's
-  votes unmarked, which is the score that its preview uses. That it stays so through later scans and
-  restarts is only tested.
+**Proved for every route and job,** and checked again at each change (src/state.stet):
+- (1) A review's stored counts move exactly with its votes, and nobody votes on their own review.
+- (2) A vote is marked as a group's only if it's there, and a member of that group cast it: as a
+  helpful vote for a fellow member of a ring, or a pile-on's way on its target.
+- (3) Only its reviewer writes or removes a review, and nobody edits one. While it exists, only its
+  voter changes a vote on it, and its counts are filed under its own book and genre, for the lists.
+- (4) A marked vote stays in its group until its review is deleted, or its voter has left and it's gone.
+- (6) A group starts out suspected and is never removed. Only a moderator who is neither in it nor its
+  target changes its status. It keeps its target, never shrinks, and loses a member only when they've
+  left the site. It gains one only while it's suspected, and then its revision changes.
+- Only a moderator adds a book, and nobody edits or removes one.
+
+**Proved of the functions that replies are made from:**
+- (1) Any review that exists can be shown, and its counts are the number of votes stored for it.
+- (1, 6) A vote on someone else's review is accepted, quota aside, and changes no other vote. A verdict
+  is accepted from any moderator with no part in the group who sends its present revision.
+- (2) A review's coordinated votes are just its standing, marked ones, each once. Its score is the sum
+  of its stored votes, where a marked one weighs what the table above says and any other counts in
+  full. The same goes for a preview's scores, with one group's marks or all of them ignored.
+- (3) A list has only live reviews of its book or genre, highest score first. If it isn't full, it has
+  all of them, whatever is discounted.
+- (4) Clearing a group gives the scores that its preview uses. For as long as it's cleared, every score
+  is what it would be with that group's votes unmarked.
+- (5) Whatever the groups are, a reader's list or refusal is the same unless the order differs. The
+  compiler checks that the modules behind readers' other routes call nothing in src/groups or
+  src/ranking (package.stet), and that listing groups, evidence or scores takes a moderator.
+
+**Where the proofs stop.** They cover calls that return, so they rule out no panic, and say nothing of
+timing. They trust Stet's store and its sign-in. The claims about counts, scores and lists hold in a
+*valid* state: it's proved that a new store is one and that every change keeps it so, but stored data
+isn't checked as it's loaded. That each route passes its inputs to the proved function and sends back
+the result, or the right page of it, is only tested.
 
 **Only tested:**
-- Which groups are found, including the allowance for small genres.
-- The order of the lists, that every review stays in them, and that replies carry the stored counts.
-- That readers can't tell who is suspected, apart from what the order shows (see NOTES.md). The
-  functions that list groups, evidence or ranked scores also take a moderator, which the compiler checks.
-- That votes, scans and verdicts survive crashes and races. Quotas are checked at each change.
+- (2, 7) Which groups are found, including the allowance for small genres. Also which group a found
+  vote goes to, and that a group's size is the number of members it has had.
+- (3) That a full list has the best reviews, each once, with the newer first in a tie. Generated
+  histories compare the lists with a plain model (src/histories.tests).
+- (4) That a cleared group leaves no trace in other groups, and isn't suspected again for carrying on.
+  Each history, with its later scans, newcomers, leavers and overlapping groups, is played again with
+  scans that pass over the cleared group's votes, and has to give the same scores.
+- (5) That no route tells readers who is suspected, apart from what the order shows (see NOTES.md). The
+  server is run with and without a ring and both kinds of pile-on, suspected, confirmed or cleared.
+- That votes, scans and verdicts survive crashes and races.
+
+**Checked at run time:** the quotas, at each change.
 
 With a million votes (slow/million.sh), a scan took 0.4 s, the front page 3 ms, a restart 1.4 s and
 the server 170 MB. The front page slows as discounted votes gather near the top: with 200,000 of
