@@ -50,6 +50,12 @@ test "each vote of a long pile-on is found once" {
   expect find(community.activity()).map(finding => finding.votes.size) == [40]
 }
 
+test "a pile-on is still one as it slows down" {
+  var community = large_genre()
+  for i in 0..100 { community.vote(["{i}"], "tess/0", hour(0) + 2s * (i * i)) }
+  expect find(community.activity()).map(finding => finding.votes.size) == [100]
+}
+
 test "a review that's popular with regulars may draw newcomers too" {
   var community = large_genre()
   regulars: [Str] = ["p", "q", "r", "s", "t", "u"]
