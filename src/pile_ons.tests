@@ -1,3 +1,4 @@
+import random
 import ./activity { Community, hour, names_in }
 
 const five: [Str] = ["a", "b", "c", "d", "e"]
@@ -100,3 +101,49 @@ test "crowds on one reviewer are separate groups unless they share a member" {
 }
 
 expect pile_ons_in(Community {}).is_empty()
+
+// ## Crowds of any shape
+
+// Up to four waves of votes in five hours, each of its own size and length.
+fn draw_times(edit rng: random.Rng) -> List<Moment> {
+  var times = List<Moment>()
+  for _ in 0..=rng.below(4) {
+    (start, minutes) = (hour(0) + 1m * rng.below(180), 1 + rng.below(120))
+    for _ in 0..rng.below(20) { times.push(start + 1m * rng.below(minutes)) }
+  }
+
+  times
+}
+
+fn voters_found(community: Community) -> Set<Text> {
+  Set.of(find(community.activity()).flat_map(finding => finding.members.keys()))
+}
+
+test "if only suspects vote, those who are among five in an hour are found, and no others" (
+  seed: u64,
+) {
+  var rng = random.new(seed), community = large_genre()
+  times = draw_times(edit rng)
+  for i, at in times { community.vote(["{i}"], "tess/0", at) }
+
+  found = voters_found(community)
+  crowded = times.filter(start => times.count(at => start <= at <= start + 1h) >= 5)
+  for i, at in times {
+    expect found.has("{i}") == crowded.any(start => start <= at <= start + 1h)
+  }
+}
+
+test "whoever else votes, one more suspect never gives cover to the rest" (seed: u64) {
+  var rng = random.new(seed), community = large_genre()
+  for i, at in draw_times(edit rng).first_items(12) {
+    community.vote(["regular{i}"], "fantasy0/0", hour(500 + 2 * i))
+    community.vote(["regular{i}"], "tess/0", at)
+  }
+
+  var found = Set<Text>()
+  for i, at in draw_times(edit rng) {
+    community.vote(["{i}"], "tess/0", at)
+    before = replace(edit found, voters_found(community))
+    expect found.has_all(before)
+  }
+}
