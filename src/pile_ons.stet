@@ -19,13 +19,15 @@ const max_reviewers_in_small_genre = 20
 
 pub fn find(activity: Activity) -> List<Finding> {
   aims = Aims(activity)
-  all_times = times_by(activity.ballots, it => (it.post, it.opinion))
   suspect = activity.ballots.filter(it => aims.is_fixated(it) or aims.is_repeat(it))
+  all_times = times_by(activity.ballots, it => (it.post, it.opinion))
+  suspect_times = times_by(suspect, it => (it.post, it.opinion))
 
   // The suspects have to be at least half of those who voted that way in the hour on either side.
-  coordinated = in_crowds(suspect, (first, size) => {
-    (at, times) = (first.cast_at, all_times[(first.post, first.opinion)])
-    2 * size >= count_between(times, at - together, at + together)
+  coordinated = in_crowds(suspect, first => {
+    alike = (first.post, first.opinion)
+    (from, to) = (first.cast_at - together, first.cast_at + together)
+    2 * count_between(suspect_times[alike], from, to) >= count_between(all_times[alike], from, to)
   })
 
   var findings = List<Finding>()
@@ -39,14 +41,14 @@ pub fn find(activity: Activity) -> List<Finding> {
   findings
 }
 
-// Returns the ballots that are in a crowd which `accepts` its first ballot and its size.
-fn in_crowds(ballots: [Ballot], accepts: fn(Ballot, Int) -> Bool) -> List<Ballot> {
+// Returns the ballots that are in a crowd which `accepts` its first ballot.
+fn in_crowds(ballots: [Ballot], accepts: fn(Ballot) -> Bool) -> List<Ballot> {
   var found = List<Ballot>()
   for _, alike in ballots.sorted_by(it => it.cast_at).group_by(it => (it.post, it.opinion)) {
     var taken = 0
     for start, first in alike {
       end = alike.partition_point(it => it.cast_at <= first.cast_at + together)
-      if end - start >= min_crowd and accepts(first, end - start) {
+      if end - start >= min_crowd and accepts(first) {
         found.extend(alike[max(start, taken)..end])
         taken = end
       }
@@ -83,7 +85,7 @@ fn Aims.new(activity: Activity) -> Aims {
     aims.aimed.increment((ballot.voter, ballot.reviewer, ballot.opinion))
   }
 
-  for ballot in in_crowds(activity.ballots.filter(it => it.opinion is :unhelpful), (_, _) => true) {
+  for ballot in in_crowds(activity.ballots.filter(it => it.opinion is :unhelpful), _ => true) {
     aims.crowds_against.increment((ballot.voter, ballot.reviewer))
   }
 
