@@ -1,7 +1,7 @@
 // Helpers for other modules' tests.
 
 // Adds a review of a book of its own, which has the same id.
-pub fn add_sample_review(edit library: Library, id: Str, reviewer: Str, genre: Genre = "fantasy") {
+pub fn add_sample_review(edit library: Library, id: Str, reviewer: Str, genre: Genre = "fantasy", posted_at: Moment = Moment.epoch()) {
   library.add_book(id, Book { title: "Emma", author: "Jane Austen", genre })
   library.add_review(id, Review {
     book: id,
@@ -9,7 +9,7 @@ pub fn add_sample_review(edit library: Library, id: Str, reviewer: Str, genre: G
     reviewer_name: reviewer,
     rating: 3,
     text: "Fine",
-    posted_at: Moment.epoch(),
+    posted_at,
   })
 }
 

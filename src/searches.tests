@@ -147,3 +147,28 @@ test "two of a small genre's reviewers are a ring if they trade and pass over th
   community.trade(["ann", "bo"], 9, 10)
   expect found_in(community) == ["ann bo"]
 }
+
+test "they haven't passed over reviews that were written after they voted" {
+  var community = Community {}
+  community.write(["ann", "bo"], 10, "poetry")
+  community.trade(["ann", "bo"], 0, 10)
+  community.write(["newcomer"], 10, "poetry", at: hour(24 * 10))
+  expect found_in(community) == []
+}
+
+test "nor old reviews that they've voted on already" {
+  var community = Community {}
+  poets: [Str] = ["ann", "bo", "cy"]
+  community.write(poets, 10, "poetry")
+  community.trade(poets, 0, 10)
+
+  now = hour(24 * 200)
+  community.write(["ann", "bo"], 10, "poetry", at: now)
+  for i in 10..20 {
+    community.vote(["ann", "cy"], "bo/{i}", now)
+    community.vote(["bo", "cy"], "ann/{i}", now)
+  }
+
+  for i in 0..10 { community.vote(["reader"], "cy/{i}", now) }
+  expect names_in(rings.find(recent(community.library, now))) == []
+}
