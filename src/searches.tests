@@ -92,6 +92,30 @@ test "a small genre's reviewers may vote for all of each other's reviews, at any
   expect found_in(poets_voting(seed, poets, 100)).is_empty()
 }
 
+// The poets write in bursts, and each turns up now and then to vote for whatever they've missed.
+// Readers dig up old reviews, and a scan may come at any point.
+test "those who vote for every review that they find are never a ring, whatever others do" (
+  seed: u64,
+) {
+  var rng = random.new(seed), community = Community {}, now = hour(0)
+  poets = List.filled_by(3 + skewed(edit rng, 4), i => "poet{i}")
+  for step in 0..40 {
+    poet = poets[skewed(edit rng, poets.size)][..]
+    ids = community.library.reviews.all().keys()
+    match rng.below(10) {
+      0..=2 => community.write([poet], 1 + rng.below(12), "poetry", now)
+      3..=7 => for id in ids.filter(id => not id.starts_with("{poet}/")) {
+        community.vote([poet], id, now)
+      }
+      8 => for id in ids { community.vote(["reader{step}"], id, now) }
+      else => now += 24h * rng.below(120)
+    }
+
+    now += 1m * (1 + rng.below(180))
+    expect names_in(rings.find(recent(community.library, now))) == []
+  }
+}
+
 test "they're never a pile-on for voting one of themselves up" (seed: u64, poets: Poets) {
   expect pile_ons.find(poets_voting(seed, poets, each(5, 30)).activity()).is_empty()
 }
