@@ -82,6 +82,8 @@ Every 15 minutes, a scan reads the last 90 days of votes and looks for two patte
 - *Rarely given to outsiders.* Going by who wrote the reviews in the genres where a member votes,
   some number of their votes would go to outsiders by chance. They're insular if that's at least
   five, and outsiders got at most a third of it. A small genre has few outsiders, so it expects few.
+  An outsider's review doesn't count if it was written after the vote, or if the member had already
+  voted on it before those 90 days.
 - The timely votes between insular partners are the coordinated ones.
 
 **A pile-on** is five or more suspects who vote the same way on one review within an hour, and are

@@ -9,7 +9,7 @@ const lookback = 24h * 90
 // Votes on one review are cast together if they're at most this far apart.
 pub const together = 1h
 
-pub data Post { id: Text, reviewer: Size, genre: Size }
+pub data Post { id: Text, reviewer: Size, genre: Size, posted_at: Moment }
 
 pub data Ballot {
   post: Size,
@@ -20,7 +20,14 @@ pub data Ballot {
   cast_at: Moment,
 }
 
-pub data Activity { members: List<Text>, posts: List<Post>, ballots: List<Ballot> }
+pub data Activity {
+  members: List<Text>,
+  posts: List<Post>,
+  ballots: List<Ballot>,
+
+  // The older votes on these posts. They show only that their voters can't vote there again.
+  spent: List<Ballot>,
+}
 
 fn number_in(edit numbers: Map<Text, Size>, name: Str) -> Size {
   next = numbers.size
@@ -31,34 +38,41 @@ fn number_in(edit numbers: Map<Text, Size>, name: Str) -> Size {
 pub fn recent(library: Library, now: Moment) -> Activity {
   since = now - lookback
   var members = Map<Text, Size>(), genres = Map<Text, Size>()
-  var posts = List<Post>(), ballots = List<Ballot>()
+  var posts = List<Post>(), ballots = List<Ballot>(), spent = List<Ballot>()
   for row in library.reviews.all() {
     (id, review) = (row.key(), row.value())
-    votes = library.votes.all().under(id).to_list().filter(((_, vote)) => vote.cast_at >= since)
-    if review.posted_at < since and votes.is_empty() { continue }
+    votes = library.votes.all().under(id).to_list()
+    if review.posted_at < since and votes.all(((_, vote)) => vote.cast_at < since) { continue }
 
     reviewer = number_in(edit members, review.reviewer)
     genre = number_in(edit genres, library.tally(id).genre)
     for (key, vote) in votes {
-      ballots.push(Ballot {
+      ballot = Ballot {
         post: posts.size,
         reviewer,
         genre,
         voter: number_in(edit members, key.1),
         opinion: vote.opinion,
         cast_at: vote.cast_at,
-      })
+      }
+
+      if vote.cast_at >= since { ballots.push(ballot) } else { spent.push(ballot) }
     }
 
-    posts.push(Post { id, reviewer, genre })
+    posts.push(Post { id, reviewer, genre, posted_at: review.posted_at })
   }
 
-  Activity { members: members.keys(), posts, ballots }
+  Activity { members: members.keys(), posts, ballots, spent }
+}
+
+// Counts the times through `to`. They have to be sorted.
+pub fn count_through(times: [Moment], to: Moment) -> Int {
+  times.partition_point(time => time <= to)
 }
 
 // Counts the times from `from` through `to`. They have to be sorted.
 pub fn count_between(times: [Moment], from: Moment, to: Moment) -> Int {
-  times.partition_point(time => time <= to) - times.partition_point(time => time < from)
+  count_through(times, to) - times.partition_point(time => time < from)
 }
 
 // Returns the sorted times of the ballots that share each key.

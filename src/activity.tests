@@ -5,7 +5,13 @@ pub data Community { library: Library = Library() }
 
 pub fn hour(n: Int) -> Moment { Moment.epoch() + 1h * n }
 
-pub fn Community.write(edit self, members: [Str], count: Int, genre: Genre = "fantasy", at: Moment = Moment.epoch()) {
+pub fn Community.write(
+  edit self,
+  members: [Str],
+  count: Int,
+  genre: Genre = "fantasy",
+  at: Moment = Moment.epoch(),
+) {
   for member in members {
     written = @library.reviews.count_by(it => it.reviewer, member)
     for i in 0..count {

@@ -1,7 +1,13 @@
 // Helpers for other modules' tests.
 
 // Adds a review of a book of its own, which has the same id.
-pub fn add_sample_review(edit library: Library, id: Str, reviewer: Str, genre: Genre = "fantasy", posted_at: Moment = Moment.epoch()) {
+pub fn add_sample_review(
+  edit library: Library,
+  id: Str,
+  reviewer: Str,
+  genre: Genre = "fantasy",
+  posted_at: Moment = Moment.epoch(),
+) {
   library.add_book(id, Book { title: "Emma", author: "Jane Austen", genre })
   library.add_review(id, Review {
     book: id,

@@ -1,6 +1,8 @@
 // Finds rings: members who trade helpful votes, close in time, and rarely give any to outsiders.
 import graph { UnionFind }
-import ./activity { Activity, Ballot, Evidence, Finding, count_between, times_by, together }
+import ./activity {
+  Activity, Ballot, Evidence, Finding, count_between, count_through, times_by, together,
+}
 
 // Two members are partners if each has cast this many timely votes for the other.
 const min_votes_each_way = 3
@@ -78,32 +80,75 @@ fn Habits.evidence(self) -> Evidence {
 // outsiders wrote the reviews in its genre, so where there are few of those, little is expected.
 // Votes in such a genre add nothing to either side, so they can't cover for trading elsewhere.
 fn habits_of_traders(activity: Activity, helpful: [Ballot], traded: [Ballot]) -> Map<Size, Habits> {
-  var habits = Map<Size, Habits>(), votes_in_genre = Map<(Size, Size), Int>()
+  var habits = Map<Size, Habits>()
   for ballot in traded {
     _ = habits.get_or_insert(ballot.voter, Habits {}).partners.add(ballot.reviewer)
   }
 
-  for ballot in helpful {
-    edit voter = habits.get(ballot.voter) else continue
+  by_traders = helpful.filter(it => habits.has(it.voter))
+  for ballot in by_traders {
+    edit voter = habits[ballot.voter]
     voter.votes += 1
     if not voter.partners.has(ballot.reviewer) { voter.to_outsiders += 1 }
-    votes_in_genre.increment((ballot.voter, ballot.genre))
   }
 
-  var genre_size = Map<Size, Int>(), written = Map<(Size, Size), Int>()
-  for post in activity.posts {
-    genre_size.increment(post.genre)
-    written.increment((post.reviewer, post.genre))
-  }
-
-  for (member, genre), votes in votes_in_genre {
+  shelves = Shelves(activity)
+  for (member, genre), times in times_by(by_traders, it => (it.voter, it.genre)) {
     edit voter = habits[member]
-    by_others = genre_size[genre] - (written.get((member, genre)) else 0)
-    by_partners = voter.partners.keys().sum(partner => written.get((partner, genre)) else 0)
+    shares = shelves.outsiders_shares(member, voter.partners, genre, times)
 
-    // They voted on someone else's review here, so `by_others` isn't 0.
-    voter.expected += votes * (by_others - by_partners) * scale / by_others
+    // Otherwise a few early reviews by outsiders would be expected to get a vote over and over.
+    latest = shares[shares.size - 1]
+    voter.expected += shares.sum(share => min(share, latest))
   }
 
   habits
+}
+
+// When the reviews were written.
+type Shelves {
+  in_genre: Map<Size, List<Moment>> = Map(),         // by genre, sorted
+  written: Map<(Size, Size), List<Moment>> = Map(),  // by reviewer and genre
+
+  // Those that have a spent ballot, with their reviewers, by its voter and genre.
+  spent_on: Map<(Size, Size), List<(Size, Moment)>> = Map(),
+}
+
+fn Shelves.new(activity: Activity) -> Shelves {
+  var shelves = Shelves {}
+  for post in activity.posts {
+    shelves.in_genre.get_or_insert(post.genre, []).push(post.posted_at)
+    shelves.written.get_or_insert((post.reviewer, post.genre), []).push(post.posted_at)
+  }
+
+  for _, edit times in shelves.in_genre { times.sort() }
+  for ballot in activity.spent {
+    review = (ballot.reviewer, activity.posts[ballot.post].posted_at)
+    shelves.spent_on.get_or_insert((ballot.voter, ballot.genre), []).push(review)
+  }
+
+  shelves
+}
+
+// Returns outsiders' share of the genre's reviews at each of the times. It leaves out those that
+// the member couldn't have passed over: any that came later, or that they had voted on long before.
+fn Shelves.outsiders_shares(
+  self,
+  member: Size,
+  partners: Set<Size>,
+  genre: Size,
+  times: [Moment],
+) -> List<Int> {
+  by_partners = partners.keys().flat_map(partner => @written.get((partner, genre)) else []).sorted()
+  var closed: List<Moment> = @written.get((member, genre)) else []
+  for (reviewer, posted_at) in @spent_on.get((member, genre)) else [] {
+    if not partners.has(reviewer) { closed.push(posted_at) }
+  }
+
+  closed.sort()
+  times.map(at => {
+    by_others = count_through(@in_genre[genre], at) - count_through(closed, at)
+    by_outsiders = by_others - count_through(by_partners, at)
+    if by_outsiders == 0 { 0 } else { by_outsiders * scale / by_others }
+  })
 }

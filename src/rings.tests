@@ -95,6 +95,45 @@ test "a small genre's regulars may miss a newcomer, but not shun most of its rev
   expect rings_in(community).size == if outsiders == 2 { 0 } else { 1 }
 }
 
+test "reviews count as passed over from when they're written" {
+  var community = Community {}
+  for day in 0..10 {
+    community.write(trio, 1, "poetry", at: hour(24 * day))
+    community.trade(["ann", "bo"], day, day + 1)
+  }
+
+  expect rings_in(community) == ["ann bo"]
+}
+
+test "a newcomer's reviews weigh on the votes that come after them, and on no others" {
+  var community = Community {}
+  community.write(["ann", "bo"], 20, "poetry")
+  community.write(["cy"], 20, "poetry", at: hour(24 * 10))
+  community.trade(["ann", "bo"], 0, 19)
+  expect rings_in(community).is_empty()
+  community.trade(["ann", "bo"], 19, 20)
+  expect rings_in(community) == ["ann bo"]
+}
+
+test "an outsider's few early reviews aren't expected to get a vote again and again" {
+  var community = Community {}
+  community.write(trio, 2, "poetry")
+  community.trade(trio, 0, 2)
+  for day in 2..80 {
+    community.write(["ann", "bo"], 1, "poetry", at: hour(24 * day))
+    community.trade(["ann", "bo"], day, day + 1)
+  }
+
+  expect rings_in(community).is_empty()
+}
+
+test "a vote may seem older than its review, if the clock was set back" {
+  var community = Community {}
+  community.write(trio, 4, at: hour(24 * 5))
+  community.trade(trio, 0, 4)
+  expect rings_in(community).is_empty()
+}
+
 test "a genre of their own doesn't cover for trading in a large one" {
   var community = large_genre(4)
   community.write(trio, 40, "poetry")
