@@ -3,7 +3,9 @@ import server/members
 import server/scenarios { anonymous, becomes_true, stored_rows, wait }
 import ./activity { Community, hour }
 import ./groups { all_groups, all_marks, is_member }
-import ./scenes { Town, column, counts, listed, run_scan, with_server }
+import ./scenes {
+  Town, add_book, add_review, admin, column, counts, listed, run_scan, sign_up, vote, with_server,
+}
 
 with scenarios
 
@@ -20,6 +22,22 @@ test "a ring loses the front page at the next scheduled scan, and keeps its revi
     expect after[0] == town.honest_review and after.sorted() == before.sorted()
     expect town.ring_reviews.all(review => counts(review) == (2, 0))
     expect town.root.get("/moderation/scans/latest").int_at("votes_examined") == 25
+  })
+}
+
+test "a small genre isn't suspected months after it has gone quiet" {
+  set_time_limit(2m)
+  with_server(() => {
+    book = add_book(admin(), "Odes", "poetry")
+    poets = List.filled_by(6, i => sign_up("poet{i}"))
+    for i, review in poets.map(poet => add_review(poet, book)) {
+      for j in 1..6 { expect vote(poets[(i + j) % 6], review).status() == 200 }
+      wait(48h)
+    }
+
+    expect admin().get("/moderation/groups").int_at("groups.size") == 0
+    wait(24h * 91)
+    expect admin().get("/moderation/groups").int_at("groups.size") == 0
   })
 }
 
