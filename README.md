@@ -73,7 +73,9 @@ of 6 and a pile-on of 10. Once the ring is cleared the review scores 5,500, sinc
 count in full, though the pile-on alone would have left it 1,000.
 
 ## How groups are found
-Every 15 minutes, a scan reads the last 90 days of votes and looks for two patterns.
+Every 15 minutes, a scan reads the last 90 days of votes and looks for two patterns. It acts on one
+only if that has a vote from the week before the last scan, or since. So nobody is newly suspected
+for votes that have passed a week of scans, unless the pattern gets a new one.
 
 **A ring** trades helpful votes (src/rings.stet).
 - *Mutual and close in time.* Two members are partners if each has cast three timely votes for the

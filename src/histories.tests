@@ -10,7 +10,7 @@ import ./library { Opinion, add_sample_review }
 import ./ranking { score_in }
 import ./reviews
 import ./scans { findings_in }
-import ./state { State }
+import ./state { Scan, State }
 
 // These overlap, so that rings grow, merge and share members with pile-ons.
 table Circle | members: [Str] {
@@ -164,7 +164,11 @@ fn History.play(edit self, turn: Turn) {
   if not turn.skips_scan { @scan() }
 }
 
-fn History.scan(edit self) { @record(findings_in(@state, @now)) }
+fn History.scan(edit self) {
+  started_at = @now
+  @record(findings_in(@state, started_at))
+  @state.last_scan = Scan { started_at, votes_examined: 0 }
+}
 
 fn History.record(edit self, findings: [Finding]) {
   for finding in findings {

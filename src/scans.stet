@@ -15,6 +15,11 @@ import ./state { database, Scan, State }
 const period = 15m
 const votes_per_change = 1_000
 
+// A pattern is left alone once its newest vote has been scanned for this long. After that, the
+// votes and reviews that explained it drop out of what a scan reads, and what's left can look
+// guilty.
+const watched_for = 24h * 7
+
 data Scans {}
 Scans is jobs.Queue { name = "scans" }
 
@@ -88,6 +93,11 @@ fn record_part(edit state: State, edit tx: Tx, finding: Finding, votes: [FoundVo
 fn search(state: State, now: Moment) -> (Int, List<Finding>) {
   recent = activity.recent(state.library, now)
   var findings = rings.find(recent) + pile_ons.find(recent)
+  if state.last_scan is some(last) {
+    since = last.started_at - watched_for
+    findings.retain(finding => finding.votes.any(vote => vote.cast_at >= since))
+  }
+
   for edit finding in findings {
     finding.votes.retain(vote => state.groups.is_news(state.library, vote))
   }

@@ -1,3 +1,4 @@
+import random
 import tasks
 import server/members
 import server/scenarios { anonymous, becomes_true, stored_rows, wait }
@@ -115,6 +116,85 @@ test "nor if they go after the search has found them" {
   id = copy all_groups(state.groups)[0].0
   expect trio.map(member => is_member(state.groups, id, member)) == [true, true, false]
   expect all_marks(state.groups).size == 8
+}
+
+// Scans as the job does, with no server. Returns how many votes it marked.
+fn scan_at(edit state: State, edit tx: Tx, now: Moment) -> Int {
+  (votes_examined, findings) = search(state, now)
+  for finding in findings { state.groups.record(edit tx, state.library, finding) }
+  state.last_scan = Scan { started_at: now, votes_examined }
+  findings.sum(finding => finding.votes.size)
+}
+
+// Six friends spend up to six months voting for strangers and for each other, alone or in a crowd.
+fn draw_community(seed: u64) -> Community {
+  var rng = random.new(seed), community = Community {}, now = hour(0)
+  friends: [Str] = ["a", "b", "c", "d", "e", "f"]
+  community.add_strangers(30)
+  community.write(friends, 8, if rng.below(2) == 0 { "poetry" } else { "fantasy" })
+  for _ in 0..30 {
+    friend = friends[rng.below(6)]
+    others = friends.filter(it => it != friend)
+    match rng.below(3) {
+      0 => community.vote(others, "{friend}/{rng.below(8)}", now)
+      1 => community.vote(friends, "fantasy{rng.below(30)}/0", now)
+      else => community.vote([friend], "fantasy{rng.below(30)}/0", now)
+    }
+
+    now += if rng.below(2) == 0 { 1m * rng.below(90) } else { 24h * rng.below(12) }
+  }
+
+  community
+}
+
+test "once people have been quiet for a week, time passing never discounts a vote" (seed: u64) {
+  var state = State { library: draw_community(seed).library }
+  var tx = saved_state.fake_tx("", hour(0))
+  times = Set.of(state.library.votes.all().values().map(vote => vote.cast_at)).keys().sorted()
+  last = times[times.size - 1]
+  week_later = last + 24h * 7 + 1ms
+  for now in [last, week_later] { _ = scan_at(edit state, edit tx, now) }
+
+  // These are just after each vote gets too old to be read.
+  for now in times.map(at => at + 24h * 90 + 1ms).filter(at => at > week_later) {
+    expect scan_at(edit state, edit tx, now) == 0
+  }
+}
+
+// Three friends have traded on four days, the last of which is day 30.
+fn slow_ring() -> Community {
+  var community = Community {}
+  trio: [Str] = ["ann", "bo", "cy"]
+  community.add_strangers(100)
+  community.write(trio, 4)
+  for i in 0..4 {
+    for member in trio {
+      community.vote(trio.filter(it => it != member), "{member}/{i}", hour(24 * 10 * i))
+    }
+  }
+
+  community
+}
+
+test "a ring is found whole, however long the scans have been stopped" {
+  last_scan = each<Scan?>(none, Scan { started_at: hour(24 * 29), votes_examined: 18 })
+  var state = State { library: slow_ring().library, last_scan }
+  var tx = saved_state.fake_tx("", hour(0))
+  expect scan_at(edit state, edit tx, hour(24 * 80)) == 24
+}
+
+test "a ring that withdraws its cover is found if it has traded in the last week" {
+  var community = slow_ring(), tx = saved_state.fake_tx("", hour(0))
+  for i in 0..8 { community.vote(["ann", "bo", "cy"], "fantasy{i}/0", hour(0)) }
+  var state = State { library: community.library }
+  delay = each(24h * 7, 24h * 7 + 1ms)
+  expect scan_at(edit state, edit tx, hour(24 * 30) + delay) == 0
+
+  for i in 0..8 {
+    for member in ["ann", "bo", "cy"] { state.library.remove_vote("fantasy{i}/0", member) }
+  }
+
+  expect scan_at(edit state, edit tx, hour(24 * 38)) == if delay == 24h * 7 { 24 } else { 0 }
 }
 
 // For histories.tests.
