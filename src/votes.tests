@@ -29,6 +29,16 @@ test "a vote needs a member, an opinion and someone else's review" {
   })
 }
 
+test "a vote that's sent again with its key doesn't show a review that has been deleted" {
+  with_server(() => {
+    (ann, bo) = (sign_up("ann"), sign_up("bo").with_header("idempotency-key", "first-vote-by-bo"))
+    review = add_review(ann, add_book(admin(), "Emma"))
+    expect vote(bo, review).int_at("helpful") == 1
+    expect ann.delete("/reviews/{review}").status() == 204
+    expect vote(bo, review).status() == 404
+  })
+}
+
 // Each voter sends their vote twice at once. `simulate` adds crashes, power cuts and disk faults.
 test "whatever fails, an acknowledged vote is kept and none is counted twice" {
   with_server(() => {
