@@ -1,8 +1,10 @@
 import tasks
-import server/scenarios { anonymous, becomes_true, stored_rows }
+import server/scenarios { TestClient, anonymous, becomes_true, stored_rows, wait }
 import ./groups { sample_groups }
 import ./library { add_sample_review, sample_library }
-import ./scenes { add_book, add_review, admin, counts, sign_up, vote, with_server }
+import ./scenes {
+  add_book, add_review, admin, counts, run_scan, send_verdict, sign_up, vote, with_server,
+}
 
 test "a review's votes go with it, even one that arrives as it's deleted" with scenarios {
   with_server(() => {
@@ -36,6 +38,43 @@ test "a member who leaves takes their reviews and votes, and nobody else's" with
     expect becomes_true(1m, () => stored_rows("library.votes").size == 1)
     expect anonymous().get("/reviews/{by_ann}").status() == 404 and counts(by_bo) == (1, 0)
   })
+}
+
+fn keyed(client: TestClient, key: Str) -> TestClient {
+  client.with_header("idempotency-key", "key-for-{key}")
+}
+
+// The store keeps the reply to a write that has a key, so this makes each kind of write with one.
+test "no table keeps a leaver's name or words, whatever others did with her review" with scenarios {
+  with_server(() => {
+    (root, leaver) = (admin(), sign_up("wilhelmina"))
+    book = add_book(keyed(root, "book"), "Emma")
+    words = `{"rating":4,"text":"Sly and kind."}`
+    review = keyed(leaver, "review").post("/books/{book}/reviews", words).text_at("id")
+    mob = List.filled_by(5, i => sign_up("mob{i}"))
+    opinion = each("helpful", "unhelpful")
+    for member in mob {
+      expect vote(keyed(member, "vote"), review, opinion).status() == 200
+    }
+
+    run_scan(keyed(root, "scan"))
+    group = "/moderation/groups/{root.get("/moderation/groups").text_at("groups.0.id")}"
+    expect send_verdict(keyed(root, "confirm"), group, "confirm", 1).status() == 204
+    expect send_verdict(keyed(root, "clear"), group, "clear", 2).status() == 204
+    expect keyed(mob[0], "withdrawal").delete("/reviews/{review}/vote").status() == 204
+    own = add_review(keyed(mob[0], "review"), book)
+    expect keyed(mob[0], "deletion").delete("/reviews/{own}").status() == 204
+    expect tables_with("Sly and kind").has("library.reviews")
+
+    expect leaver.delete("/me").status() == 204
+    wait(1m)
+    expect tables_with("Sly and kind") == [] and tables_with("wilhelmina") == []
+  })
+}
+
+fn tables_with(text: Str) -> List<Text> {
+  rows = stored_rows().filter(row => row.key.contains(text) or row.value.contains(text))
+  Set.of(rows.map(row => copy row.table)).keys()
 }
 
 test "a popular review is cleaned up in several steps" {
