@@ -5,7 +5,7 @@ import json { Json }
 import server/http { Request, Response, SignedIn }
 import server/verbs { Verbs }
 import ./library { Opinion }
-import ./reviews
+import ./reviews { ReviewView }
 import ./state { database }
 
 pub fn add_routes(edit router: http.Router<Text>) {
@@ -16,11 +16,14 @@ pub fn add_routes(edit router: http.Router<Text>) {
 
 data OwnVote is Json { opinion: Opinion }
 
-fn cast(caller: SignedIn<Text>, request: Request, id: Str, vote: OwnVote) -> Response {
-  database.write(request, caller, (state, tx) => {
+fn cast(caller: SignedIn<Text>, request: Request, id: Str, vote: OwnVote) -> ReviewView {
+  // The store keeps a write's reply for a day if it has a key, so the review is read afterward.
+  _ = database.write(request, caller, (state, tx) => {
     state.library.cast_vote(id, tx.user_id, vote.opinion, tx.now)
-    http.json_of(200, reviews.view(state.library, id))
+    http.empty(204)
   })
+
+  reviews.view(database.state().library, id)
 }
 
 fn show(caller: SignedIn<Text>, id: Str) -> OwnVote {

@@ -39,6 +39,19 @@ test "a vote that's sent again with its key doesn't show a review that has been 
   })
 }
 
+test "nor does it undo a later vote, and it gets the counts as they are now" {
+  with_server(() => {
+    (review, bo) = (add_review(sign_up("ann"), add_book(admin(), "Emma")), sign_up("bo"))
+    with_key = bo.with_header("idempotency-key", "first-vote-by-bo")
+    expect vote(with_key, review).int_at("helpful") == 1
+    expect vote(bo, review, "unhelpful").status() == 200
+
+    repeat = vote(with_key, review)
+    expect (repeat.int_at("helpful"), repeat.int_at("unhelpful")) == (0, 1)
+    expect vote(with_key, review, "unhelpful").status() == 409
+  })
+}
+
 // Each voter sends their vote twice at once. `simulate` adds crashes, power cuts and disk faults.
 test "whatever fails, an acknowledged vote is kept and none is counted twice" {
   with_server(() => {
