@@ -124,12 +124,13 @@ The numbers are those of the rules in NOTES.md.
 **Proved of the functions that replies are made from:**
 - (1) Any review that exists can be shown, and its counts are the number of votes stored for it.
 - (1, 6) A vote on someone else's review is accepted, quota aside, and changes no other vote. A verdict
-  is accepted from any moderator with no part in the group who sends its present revision.
+  is accepted from any moderator with no part in the group who sends its present revision, and it
+  raises the revision.
 - (2) A review's coordinated votes are just its standing, marked ones, each once. Its score is the sum
   of its stored votes, where a marked one weighs what the table above says and any other counts in
   full. The same goes for a preview's scores, with one group's marks or all of them ignored.
 - (3) A list has only live reviews of its book or genre, highest score first. If it isn't full, it has
-  all of them, whatever is discounted.
+  all of them, whatever is discounted. That goes for a preview's lists too.
 - (4) Clearing a group gives the scores that its preview uses. For as long as it's cleared, every score
   is what it would be with that group's votes unmarked.
 - (5) Whatever the groups are, a reader's list or refusal is the same unless the order differs. The

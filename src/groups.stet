@@ -213,6 +213,11 @@ pub fn Groups.decide(edit self, tx: Tx, id: Str, verdict: Verdict, revision_seen
   claim if succeeds { @groups.row(id)?.status == verdict }
   claim @groups.differs_only_at(old @groups, id) and identical(@marks, old @marks)
 
+  // So a moderator who hasn't seen this verdict can't overwrite it.
+  claim if succeeds {
+    @groups.row(id) is some(now) and now.revision > revision_seen
+  }
+
   access.require_moderator(tx)
   group = error.found(@groups.get(id))
   if @involves(id, group, tx.user_id) { fail error.forbidden(code: "conflict_of_interest") }

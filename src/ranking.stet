@@ -160,6 +160,20 @@ pub fn with_scores(
     every it in result { it.score == plain_score(state, it.review, discounts) }
   }
 
+  // A preview is a list like a reader's, whichever discounts it lifts.
+  claim if state.is_valid() {
+    every it in result { is_review_in(state.library, scope, it.review) }
+  }
+
+  claim every i in 1..result.size { result[i - 1].score >= result[i].score }
+  claim if state.is_valid() and result.size < count {
+    every id: Text {
+      if is_review_in(state.library, scope, id) {
+        any it in result { it.review == id }
+      }
+    }
+  }
+
   best(state.library, scope, count, review => score(state, review, discounts))
 }
 
