@@ -113,6 +113,22 @@ test "a verdict covers the same members' later votes, but not a newcomer's" {
   expect world.score("di/9") == 750
 }
 
+// NOTES.md asks the owner about this.
+test "if two verdicts cover a vote, the older group's decides" {
+  var world = World()
+  world.scan()
+  world.decide(0, :cleared)
+  world.community.trade(quartet, 4, 8)
+  world.scan()
+  world.decide(1, :confirmed)
+  world.community.trade(quartet, 8, 10)
+  world.scan()
+  expect world.score("ann/9") == 2_000 and world.score("di/9") == 0
+
+  world.decide(0, :confirmed)
+  expect world.score("ann/9") == 0
+}
+
 test "neither a group's member nor its target can decide on it" {
   var world = World()
   world.community.vote(["p", "q", "r", "s", "t"], "di/0", hour(0), :unhelpful)

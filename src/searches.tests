@@ -172,7 +172,17 @@ test "two of a small genre's reviewers are a ring if they trade and pass over th
   expect found_in(community) == ["ann bo"]
 }
 
-test "they haven't passed over reviews that were written after they voted" {
+// NOTES.md asks the owner about this.
+test "a scan can't tell passing over a colleague from leaving her for later" {
+  var community = Community {}
+  community.write(["ann", "bo", "cy"], 10, "poetry")
+  community.trade(["ann", "bo"], 0, 10)
+  expect names_in(rings.find(recent(community.library, hour(24 * 10)))) == ["ann bo"]
+  for i in 0..10 { community.vote(["ann", "bo"], "cy/{i}", hour(24 * 11)) }
+  expect found_in(community).is_empty()
+}
+
+test "a small genre's reviewers haven't passed over reviews that were written after they voted" {
   var community = Community {}
   community.write(["ann", "bo"], 10, "poetry")
   community.trade(["ann", "bo"], 0, 10)
