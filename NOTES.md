@@ -11,7 +11,21 @@
   It starts when a group is found, and confirming makes it total.
 - **Should a small genre be able to lead the site's front page?** Friends who have a genre to
   themselves may all vote for each other unsuspected (rule 7), and their votes count everywhere. So
-  that they can't invent such a genre, only moderators add books.
+  that they can't invent such a genre, only moderators add books. But anyone may move into one:
+  19 new accounts that each write a review there can then vote together, either way, unsuspected.
+- **Should a small genre's reviewers ever be a ring?** A scan can't tell passing over a colleague from
+  leaving her for later. Two who vote for ten of each other's reviews today, and her ten tomorrow, are
+  suspected tonight, until a moderator clears them. Exempting the genre would let real rings hide there.
+- **How long should a clearing last?** It covers the same members' later votes for good. If three are
+  cleared, and later confirmed as a ring with a fourth, their votes for each other still count in full
+  until the first verdict is changed too. Instead, the latest verdict could decide, or verdicts expire.
+- **Should the scan look harder for rings?** It misses 30 friends who vote for each other's two reviews,
+  and five who bury their traded reviews among hundreds of their own. Lower thresholds would suspect
+  more honest members, and we have no real votes to tune them on.
+- **May a large ring slow the front page?** Each visit goes through the discounted votes near the top.
+  With a million, from 45 accounts, it takes up to a second, and confirming the group doesn't help.
+  A cache would make the order lag. Stored totals would have the voting routes read the groups, which
+  the compiler now forbids for the sake of rule 5. Moderators can't remove an account either.
 
 ## Rules that must always hold
 1. The vote counts that I see are exact. Each member has one vote on a review, and none on their own.
@@ -24,9 +38,10 @@
 5. Nobody but a moderator is told that I'm suspected.
 6. Only a moderator with no part in a group can confirm or clear it.
 7. We aren't suspected just for being the only reviewers in a small genre. With up to 20 of us, we may
-   vote for all of each other's reviews, at any pace. The allowance stops at its readers: five who
-   vote on a review within an hour, and give its reviewer two thirds of their votes, are suspected
-   even if she's the genre's only one. Nor does it cover passing over its other reviewers, or
+   vote for all of each other's reviews, at any pace. Reviews written after we voted aren't held against
+   us, and nor is going quiet. The allowance stops at its readers: five who vote on a review within an
+   hour, and give its reviewer two thirds of their votes, are suspected even if she's the genre's only
+   one. Nor does it cover passing over its other reviewers, even if we mean to come back to them, or
    voting one of them down again and again.
 
 ## Other rules
@@ -36,6 +51,8 @@
 - A review has up to 10,000 characters, and a title or an author 300. A member may have 5,000 reviews
   and 100,000 votes.
 - Repeating a vote keeps its time. Changing it, or withdrawing and casting it again, gives it a new one.
+- A vote's reply is the review as it is just afterward, or 404 if it has gone. A repeat with the same
+  `idempotency-key` isn't cast again, and gets the review as it is by then.
 - A member who leaves takes their reviews, votes and evidence with them, within moments. Their
   groups keep their size, so nobody else's discount changes.
 - A vote is discounted only once a scan has found it, even in a confirmed group. Someone who leaves
@@ -49,4 +66,5 @@
   same target if it's a pile-on. Votes that involve anyone new form a new suspected group, which
   lists the old members too. If two verdicts cover a new vote, it goes to the older group.
 - A member's evidence is as of the last scan that added votes while the group was suspected.
+- The admin may leave like anyone else. To get another, start the server with a new `ADMIN_NAME`.
 - A moderator sees every group, even one that they're in or the target of, but can't decide on that one.

@@ -99,12 +99,15 @@ written or voted on in the last 90 days. Up to 20 of them may vote for all of ea
 any pace. It doesn't cover:
 - Readers. Five who vote for a genre's only reviewer within an hour are suspected, unless over a third
   of their votes went to others.
-- Reviewers who trade among themselves and pass over the genre's others, who count as outsiders.
+- Reviewers who trade among themselves and pass over the genre's others, who count as outsiders. A scan
+  goes by the votes so far, so that includes leaving them for later.
 - Reviewers who join crowds to vote down three of one colleague's reviews.
 
 The scan misses cheats who spread their votes over days, give outsiders their share, vote in a one-way
-circle, or boost many reviewers from the same accounts. It can suspect a burst of real newcomers.
-The thresholds have been tried only on made-up communities.
+circle, or boost many reviewers from the same accounts. It also misses friends who have under three
+reviews each or who pad a genre with their own, a mob that first reviews in a small genre, and a ring
+that withdraws its votes for outsiders over a week after its last trade. It can suspect a burst of
+real newcomers. The thresholds have been tried only on made-up communities.
 
 ## What's proved, and what's only tested
 The numbers are those of the rules in NOTES.md.
@@ -144,8 +147,9 @@ isn't checked as it's loaded. That each route passes its inputs to the proved fu
 the result, or the right page of it, is only tested.
 
 **Only tested:**
-- (2, 7) Which groups are found, including the allowance for small genres. Also which group a found
-  vote goes to, and that a group's size is the number of members it has had.
+- (2, 7) Which groups are found, including the allowance for small genres, and which of their votes for
+  each other or on their target count as coordinated. Also that a found vote is marked at all, which
+  group it goes to, and that a group's size is the number of members it has had.
 - (3) That a full list has the best reviews, each once, with the newer first in a tie. Generated
   histories compare the lists with a plain model (src/histories.tests).
 - (4) That a cleared group leaves no trace in other groups, and isn't suspected again for carrying on.
@@ -154,9 +158,10 @@ the result, or the right page of it, is only tested.
 - (5) That no route tells readers who is suspected, apart from what the order shows (see NOTES.md). The
   server is run with and without a ring and both kinds of pile-on, suspected, confirmed or cleared.
 - That votes, scans and verdicts survive crashes and races.
+- That no table keeps a leaver's name or the text of their reviews.
 
 **Checked at run time:** the quotas, at each change.
 
 With a million votes (slow/million.sh), a scan took 0.4 s, the front page 3 ms, a restart 1.4 s and
 the server 170 MB. The front page slows as discounted votes gather near the top: with 200,000 of
-them it took 0.1 s.
+them it took 0.1 s, and with a million 0.6 to 1 s.
