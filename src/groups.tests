@@ -113,20 +113,58 @@ test "a verdict covers the same members' later votes, but not a newcomer's" {
   expect world.score("di/9") == 750
 }
 
-// NOTES.md asks the owner about this.
-test "if two verdicts cover a vote, the older group's decides" {
+// The trio and then the quartet get these verdicts, and then the other three vote for "ann/8".
+fn with_two_verdicts(on_trio: Verdict, on_quartet: Verdict) -> World {
   var world = World()
   world.scan()
-  world.decide(0, :cleared)
-  world.community.trade(quartet, 4, 8)
+  world.decide(0, on_trio)
+  world.community.trade(quartet, 0, 8)
   world.scan()
-  world.decide(1, :confirmed)
-  world.community.trade(quartet, 8, 10)
+  world.decide(1, on_quartet)
+  world.community.vote(["bo", "cy", "di"], "ann/8", hour(24 * 8))
   world.scan()
-  expect world.score("ann/9") == 2_000 and world.score("di/9") == 0
+  world
+}
 
-  world.decide(0, :confirmed)
-  expect world.score("ann/9") == 0
+// The size of the group that each of the review's marked votes is in.
+fn World.owners(self, review: Str) -> List<Int> {
+  @groups.marks.all().under(review).values().map(mark => Int(@groups.group(mark.group).size))
+}
+
+test "an old clearing doesn't shelter new votes from a confirmation" {
+  var world = with_two_verdicts(:cleared, :confirmed)
+  expect world.score("ann/8") == 0 and world.owners("ann/8") == [4, 4, 4]
+  expect world.score("ann/0") == 2_000
+
+  world.decide(1, :cleared)
+  expect world.score("ann/8") == 3_000 and world.score("ann/0") == 3_000
+}
+
+test "nor does a new clearing" {
+  world = with_two_verdicts(:confirmed, :cleared)
+  expect world.score("ann/8") == 1_000 and world.owners("ann/8") == [3, 3, 4]
+  expect world.score("ann/0") == 1_000
+}
+
+test "of two groups with the same verdict, the older gets the vote" {
+  verdict: Verdict = each(Status.cleared, Status.confirmed)
+  expect with_two_verdicts(verdict, verdict).owners("ann/8") == [3, 3, 4]
+}
+
+test "a cleared pile-on doesn't shelter new votes from a confirmed one" {
+  var world = World()
+  world.scan()
+  mob: [Str] = ["p", "q", "r", "s", "t", "u", "v", "w", "x", "y"]
+  world.community.write(["tam"], 3)
+  world.community.vote(mob[..5], "tam/0", hour(0), :unhelpful)
+  world.scan()
+  world.decide(1, :cleared)
+  world.community.vote(mob, "tam/1", hour(0), :unhelpful)
+  world.scan()
+  world.decide(2, :confirmed)
+  world.community.vote(mob, "tam/2", hour(0), :unhelpful)
+  world.scan()
+  expect List.filled_by(3, i => world.score("tam/{i}")) == [-5_000, -5_000, 0]
 }
 
 test "neither a group's member nor its target can decide on it" {

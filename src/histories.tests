@@ -416,3 +416,16 @@ test "a cleared vote counts in full, even if a pile-on would have had it but for
   without_ring.record(findings.filter(finding => finding.pattern is not :ring))
   expect without_ring.scores()["tess/0"] == 10 * 100
 }
+
+test "a clearing doesn't shelter new votes from a confirmed group of the other pattern" {
+  var history = History()
+  history.take_step(:court_tess)
+  for fan in Crowd.fans.members { history.vote(fan, ["tess/0"]) }
+  history.scan()  // This finds a ring of 6 and then a pile-on of 10, which both have the courtiers.
+
+  confirmed = each(0, 1)
+  history.take_step(:decide(confirmed, :confirmed))
+  history.take_step(:decide(1 - confirmed, :cleared))
+  history.play(Turn { step: :pile_on(:courtiers, :tess, :helpful) })
+  expect history.scores()["tess/8"] == 0
+}
