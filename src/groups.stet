@@ -307,6 +307,29 @@ fn Groups.is_own_vote(self, id: Str, vote: FoundVote) -> Bool {
   }
 }
 
+// No clearing, past or to come, shelters a newly found vote that a confirmed group covers.
+pub fn Groups.honors_confirmations(self, before: Groups) -> Bool {
+  @marks.all_changes(before.marks, (_, old_mark, new_mark) => {
+    mark = new_mark else return true
+    old_mark is not none
+      or before.groups.get(mark.group)?.status == :confirmed
+      or before.confirmed_group_for(mark.vote) is none
+  })
+}
+
+// Returns the oldest confirmed group that covers the vote, whichever its pattern.
+fn Groups.confirmed_group_for(self, vote: FoundVote) -> Text? {
+  claim if result is some(id) { @is_confirmed_for(id, vote) }
+  claim result is not none or every id: Text { not @is_confirmed_for(id, vote) }
+
+  ids = @suspects.all_with_key(it => it.member, vote.voter).keys().map(key => copy key.0)
+  copy ids.first_where(id => @group(id).status is :confirmed and @is_own_vote(id, vote))
+}
+
+spec fn Groups.is_confirmed_for(self, id: Str, vote: FoundVote) -> Bool {
+  @groups.row(id)?.status == :confirmed and @is_own_vote(id, vote)
+}
+
 // What's true of all the rows at once. `State.rules` has the proof that every change keeps it so.
 pub spec fn Groups.is_valid(self) -> Bool { has_right_keys(@marks) }
 

@@ -114,6 +114,10 @@ pub State is saved_state.Stored {
     kept_own_marks = tx.keeps_rule("a group is marked only with its own votes", own_marks)
     proved require kept_own_marks
 
+    honored = after.groups.honors_confirmations(before.groups)
+    kept_honored = tx.keeps_rule("a confirmed group gets the new votes that it covers", honored)
+    proved require kept_honored
+
     // An honest request can break a quota, so it has a message and isn't proved.
     few_reviews = reviews.count_by(it => it.reviewer, tx.user_id) <= 5_000
     tx.guard_rule(

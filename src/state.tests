@@ -190,6 +190,25 @@ test "a mark can't move to another group, even one that it fits" {
   })
 }
 
+test "a new mark goes to a confirmed group if one covers it" {
+  (on_ring, on_pile_on, group) = (each(Status.all), each(Status.all), each(SampleGroup.all))
+  var before = with_groups()
+  edit_group(edit before.groups, :ring, it => it.status = on_ring)
+  edit_group(edit before.groups, :pile_on, it => {
+    it.status = on_pile_on
+    it.pattern = :pile_on("bo", :helpful)
+  })
+
+  force_member(edit before.groups, :pile_on, "ann")
+  before.library.cast_vote("bo/9", "ann", :helpful, Moment.epoch())
+  may_mark_it = is_allowed(before, "", 0, state => {
+    force_mark(edit state.groups, group, found_vote("ann", "bo/9", :helpful))
+  })
+
+  (own, other) = if group is :ring { (on_ring, on_pile_on) } else { (on_pile_on, on_ring) }
+  expect may_mark_it == (own is :confirmed or other is not :confirmed)
+}
+
 test "a mark goes with its review, and not before" {
   (has_gone, vote) = (each(false, true), found_vote("ann", "bo/0", :helpful))
   var before = with_groups()
