@@ -16,9 +16,6 @@
 - **Should a small genre's reviewers ever be a ring?** A scan can't tell passing over a colleague from
   leaving her for later. Two who vote for ten of each other's reviews today, and her ten tomorrow, are
   suspected tonight, until a moderator clears them. Exempting the genre would let real rings hide there.
-- **How long should a clearing last?** It covers the same members' later votes for good. If three are
-  cleared, and later confirmed as a ring with a fourth, their votes for each other still count in full
-  until the first verdict is changed too. Instead, the latest verdict could decide, or verdicts expire.
 - **Should the scan look harder for rings?** It misses 30 friends who vote for each other's two reviews,
   and five who bury their traded reviews among hundreds of their own. Lower thresholds would suspect
   more honest members, and we have no real votes to tune them on.
@@ -43,6 +40,7 @@
    hour, and give its reviewer two thirds of their votes, are suspected even if she's the genre's only
    one. Nor does it cover passing over its other reviewers, even if we mean to come back to them, or
    voting one of them down again and again.
+8. No clearing shelters a newly found vote that a confirmed group covers.
 
 ## Other rules
 - The front page has no age limit: it ranks every review.
@@ -58,13 +56,15 @@
 - A vote is discounted only once a scan has found it, even in a confirmed group. Someone who leaves
   during a scan isn't added to a group, and that scan marks no ring vote for them and none of theirs.
 - A coordinated vote stays so if it's withdrawn and cast again. The opposite vote counts in full.
-- A vote belongs to the first group that it's found in, and rings are recorded before pile-ons. So a
-  cleared vote counts in full even if it fits a second pattern too.
+- A vote stays in the first group that it goes to, and rings are recorded before pile-ons. So a
+  cleared vote counts in full even if it fits a second pattern too, or a group that's confirmed later.
 - A group stays suspected until a moderator decides, even if its members mend their ways or the
   evidence grows older than 90 days. Until then, later scans may add members to it.
-- A verdict can be changed. It also covers what later scans find among the same members, against the
-  same target if it's a pile-on. Votes that involve anyone new form a new suspected group, which
-  lists the old members too. If two verdicts cover a new vote, it goes to the older group.
+- A verdict can be changed, and never expires. It also covers what later scans find among the same
+  members, against the same target if it's a pile-on. Votes that involve anyone new form a new
+  suspected group, which lists the old members too.
+- A newly found vote goes to the oldest confirmed group that covers it, whether it was found in a ring
+  or a pile-on. Failing that, it goes to the oldest cleared one of the pattern that it was found in.
 - A member's evidence is as of the last scan that added votes while the group was suspected.
 - The admin may leave like anyone else. To get another, start the server with a new `ADMIN_NAME`.
 - A moderator sees every group, even one that they're in or the target of, but can't decide on that one.

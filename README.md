@@ -65,12 +65,13 @@ group's coordinated votes, and no others, weigh less:
 | confirmed | 0 |
 | cleared | 1,000 |
 
-A vote belongs to the first group that it's found in, and rings come before pile-ons. So clearing a
-group gives the scores of a history in which the scans passed over its votes altogether. That isn't
-always the history in which only that one suspicion was missing. Say five members trade with a sixth
-and vote for nobody else, and five new accounts vote for one of her reviews too. A scan finds a ring
-of 6 and a pile-on of 10. Once the ring is cleared the review scores 5,500, since the five's votes
-count in full, though the pile-on alone would have left it 1,000.
+A newly found vote goes to a confirmed group if one covers it, even if a cleared one does too.
+Otherwise it belongs to the first group that it's found in, and rings come before pile-ons. So
+clearing a group gives the scores of a history in which the scans passed over its votes altogether.
+That isn't always the history in which only that one suspicion was missing. Say five members trade
+with a sixth and vote for nobody else, and five new accounts vote for one of her reviews too. A scan
+finds a ring of 6 and a pile-on of 10. Once the ring is cleared the review scores 5,500, since the
+five's votes count in full, though the pile-on alone would have left it 1,000.
 
 ## How groups are found
 Every 15 minutes, a scan reads the last 90 days of votes and looks for two patterns. It acts on one
@@ -122,6 +123,7 @@ The numbers are those of the rules in NOTES.md.
 - (6) A group starts out suspected and is never removed. Only a moderator who is neither in it nor its
   target changes its status. It keeps its target, never shrinks, and loses a member only when they've
   left the site. It gains one only while it's suspected, and then its revision changes.
+- (8) A vote that a confirmed group covers when it's marked is marked as a confirmed group's.
 - Only a moderator adds a book, and nobody edits or removes one.
 
 **Proved of the functions that replies are made from:**
@@ -149,7 +151,7 @@ the result, or the right page of it, is only tested.
 **Only tested:**
 - (2, 7) Which groups are found, including the allowance for small genres, and which of their votes for
   each other or on their target count as coordinated. Also that a found vote is marked at all, which
-  group it goes to, and that a group's size is the number of members it has had.
+  group it goes to beyond rule 8, and that a group's size is the number of members it has had.
 - (3) That a full list has the best reviews, each once, with the newer first in a tie. Generated
   histories compare the lists with a plain model (src/histories.tests).
 - (4) That a cleared group leaves no trace in other groups, and isn't suspected again for carrying on.

@@ -317,19 +317,6 @@ pub fn Groups.honors_confirmations(self, before: Groups) -> Bool {
   })
 }
 
-// Returns the oldest confirmed group that covers the vote, whichever its pattern.
-fn Groups.confirmed_group_for(self, vote: FoundVote) -> Text? {
-  claim if result is some(id) { @is_confirmed_for(id, vote) }
-  claim result is not none or every id: Text { not @is_confirmed_for(id, vote) }
-
-  ids = @suspects.all_with_key(it => it.member, vote.voter).keys().map(key => copy key.0)
-  copy ids.first_where(id => @group(id).status is :confirmed and @is_own_vote(id, vote))
-}
-
-spec fn Groups.is_confirmed_for(self, id: Str, vote: FoundVote) -> Bool {
-  @groups.row(id)?.status == :confirmed and @is_own_vote(id, vote)
-}
-
 // What's true of all the rows at once. `State.rules` has the proof that every change keeps it so.
 pub spec fn Groups.is_valid(self) -> Bool { has_right_keys(@marks) }
 
@@ -354,6 +341,7 @@ pub fn Groups.record(edit self, edit tx: Tx, library: Library, finding: Finding)
   claim @has_marks_of(old self)
   claim @adds_own_marks(old self, library)
   claim @has_members_of(old self) and @grows_openly(old self)
+  claim @adds_honored_marks(old self)
 
   if finding.members.size < 2 { return }  // The others have left since the scan began.
 
@@ -362,6 +350,8 @@ pub fn Groups.record(edit self, edit tx: Tx, library: Library, finding: Finding)
   for vote in news {
     invariant @adds_own_marks(old self, library)
     invariant every it in uncovered { fits(it, finding, library) and is_standing(it, library) }
+    invariant @adds_honored_marks(old self)
+    invariant every it in uncovered { (old self).is_unconfirmed(it) }
 
     match @decided_group_for(finding.pattern, vote) {
       some(group) => @marks.insert(mark_key(vote), Mark { group, vote })
@@ -372,7 +362,7 @@ pub fn Groups.record(edit self, edit tx: Tx, library: Library, finding: Finding)
   if uncovered.is_empty() { return }
   group = @open_group_for(edit tx, finding)
   for vote in uncovered {
-    invariant @adds_own_marks(old self, library)
+    invariant @adds_own_marks(old self, library) and @adds_honored_marks(old self)
 
     @marks.insert(mark_key(vote), Mark { group, vote })
   }
@@ -382,6 +372,16 @@ spec fn Groups.adds_own_marks(self, earlier: Groups, library: Library) -> Bool {
   every key: MarkKey {
     if @marks.row(key) is some(mark) {
       identical(earlier.marks.row(key), some(mark)) or @is_own_mark(key, mark, library)
+    }
+  }
+}
+
+spec fn Groups.adds_honored_marks(self, earlier: Groups) -> Bool {
+  every key: MarkKey {
+    if @marks.row(key) is some(mark) {
+      earlier.marks.has(key)
+        or earlier.is_confirmed_for(mark.group, mark.vote)
+        or earlier.is_unconfirmed(mark.vote)
     }
   }
 }
@@ -436,18 +436,34 @@ fn Groups.groups_of(self, member: Str, pattern: Pattern) -> List<Text> {
   ids.filter(id => @group(id).pattern == pattern)
 }
 
-// A verdict covers only the members whom the moderator saw.
+// A verdict covers only the members whom the moderator saw. A confirmation outranks a clearing.
 fn Groups.decided_group_for(self, pattern: Pattern, vote: FoundVote) -> Text? {
-  claim if result is some(id) {
-    @groups.row(id)?.pattern == pattern
-      and @suspects.has((id, vote.voter))
-      and (pattern is not :ring or @suspects.has((id, vote.reviewer)))
-  }
+  @confirmed_group_for(vote) else @cleared_group_for(pattern, vote)
+}
 
-  copy @groups_of(vote.voter, pattern).first_where(id => {
-    @group(id).status is not :suspected
-      and (pattern is not :ring or @suspects.has((id, vote.reviewer)))
-  })
+fn Groups.cleared_group_for(self, pattern: Pattern, vote: FoundVote) -> Text? {
+  claim if result is some(id) { @is_own_vote(id, vote) }
+
+  ids = @groups_of(vote.voter, pattern)
+  copy ids.first_where(id => @group(id).status is :cleared and @is_own_vote(id, vote))
+}
+
+// Returns the oldest confirmed group that covers the vote. Its pattern needn't be the finding's, or
+// a cleared ring would shelter a confirmed pile-on's votes, since rings are recorded first.
+fn Groups.confirmed_group_for(self, vote: FoundVote) -> Text? {
+  claim if result is some(id) { @is_confirmed_for(id, vote) }
+  claim result is not none or @is_unconfirmed(vote)
+
+  ids = @suspects.all_with_key(it => it.member, vote.voter).keys().map(key => copy key.0)
+  copy ids.first_where(id => @group(id).status is :confirmed and @is_own_vote(id, vote))
+}
+
+spec fn Groups.is_confirmed_for(self, id: Str, vote: FoundVote) -> Bool {
+  @groups.row(id)?.status == :confirmed and @is_own_vote(id, vote)
+}
+
+spec fn Groups.is_unconfirmed(self, vote: FoundVote) -> Bool {
+  every id: Text { not @is_confirmed_for(id, vote) }
 }
 
 // Adds the finding's members to the oldest suspected group that has one of them, or to a new one.
