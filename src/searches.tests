@@ -112,7 +112,7 @@ test "those who vote for every review that they find are never a ring, whatever 
     }
 
     now += 1m * (1 + rng.below(180))
-    expect names_in(rings.find(recent(community.library, now))) == []
+    expect rings_at(community, now) == []
   }
 }
 
@@ -172,14 +172,37 @@ test "two of a small genre's reviewers are a ring if they trade and pass over th
   expect found_in(community) == ["ann bo"]
 }
 
-// NOTES.md asks the owner about this.
-test "a scan can't tell passing over a colleague from leaving her for later" {
+fn rings_at(community: Community, now: Moment) -> List<Text> {
+  names_in(rings.find(recent(community.library, now)))
+}
+
+// Ann and Bo vote for each other's first ten poems.
+fn swap_ten(edit community: Community, at: Moment) {
+  for i in 0..10 {
+    community.vote(["ann"], "bo/{i}", at)
+    community.vote(["bo"], "ann/{i}", at)
+  }
+}
+
+test "a small genre's reviewers have 72 hours to get to a colleague" {
   var community = Community {}
   community.write(["ann", "bo", "cy"], 10, "poetry")
-  community.trade(["ann", "bo"], 0, 10)
-  expect names_in(rings.find(recent(community.library, hour(24 * 10)))) == ["ann bo"]
-  for i in 0..10 { community.vote(["ann", "bo"], "cy/{i}", hour(24 * 11)) }
-  expect found_in(community).is_empty()
+  swap_ten(edit community, hour(0))
+  for now in [hour(0), hour(71), hour(72) - 1ms] { expect rings_at(community, now) == [] }
+  for now in [hour(72), hour(73)] { expect rings_at(community, now) == ["ann bo"] }
+
+  for i in 0..10 { community.vote(["ann", "bo"], "cy/{i}", hour(71)) }
+  for day in 1..=7 { expect rings_at(community, hour(71 + 24 * day)) == [] }
+}
+
+test "a genre with over 20 reviewers gets no such time" {
+  var community = Community {}
+  others = each(18, 19)
+  community.add_strangers(others, "poetry")
+  community.write(["ann", "bo"], 10, "poetry")
+  swap_ten(edit community, hour(0))
+  expect rings_at(community, hour(0)) == if others == 19 { ["ann bo"] } else { [] }
+  expect rings_at(community, hour(73)) == ["ann bo"]
 }
 
 test "a small genre's reviewers haven't passed over reviews that were written after they voted" {
@@ -204,5 +227,5 @@ test "nor old reviews that they've voted on already" {
   }
 
   for i in 0..10 { community.vote(["reader"], "cy/{i}", now) }
-  expect names_in(rings.find(recent(community.library, now))) == []
+  expect rings_at(community, now) == []
 }
