@@ -116,6 +116,40 @@ test "those who vote for every review that they find are never a ring, whatever 
   }
 }
 
+// Each poet reads one colleague at a time, and a scan follows every visit. They put the rest off,
+// but within 72 hours of any vote they've voted for everything that was there when they cast it.
+test "nor are those who take up to 72 hours over it" (seed: u64) {
+  var rng = random.new(seed), community = Community {}, now = hour(0)
+  poets = List.filled_by(3 + skewed(edit rng, 4), i => "poet{i}")
+  var behind_since = Map<Text, Moment>()
+  for poet in poets { community.write([poet], 1 + rng.below(12), "poetry") }
+  for _ in 0..30 {
+    now += 1m * rng.below(if rng.below(8) == 0 { 96 * 60 } else { 4 * 60 })
+    for poet, since in copy behind_since {
+      if now < since + 72h { continue }
+      for colleague in poets { read_all(edit community, poet, colleague, since + 72h) }
+      _ = behind_since.swap_remove(poet)
+    }
+
+    (poet, colleague) = (poets[skewed(edit rng, poets.size)][..], poets[rng.below(poets.size)][..])
+    if poet == colleague {
+      community.write([poet], 1 + skewed(edit rng, 30), "poetry", now)
+    } else {
+      read_all(edit community, poet, colleague, now)
+      _ = behind_since.get_or_insert(poet, now)
+    }
+
+    expect rings_at(community, now) == []
+  }
+}
+
+fn read_all(edit community: Community, poet: Str, colleague: Str, at: Moment) {
+  if poet == colleague { return }
+  for id in community.library.reviews.all().with_prefix("{colleague}/").keys() {
+    community.vote([poet], id, at)
+  }
+}
+
 test "they're never a pile-on for voting one of themselves up" (seed: u64, poets: Poets) {
   expect pile_ons.find(poets_voting(seed, poets, each(5, 30)).activity()).is_empty()
 }
