@@ -13,9 +13,6 @@
   themselves may all vote for each other unsuspected (rule 7), and their votes count everywhere. So
   that they can't invent such a genre, only moderators add books. But anyone may move into one:
   19 new accounts that each write a review there can then vote together, either way, unsuspected.
-- **Should a small genre's reviewers ever be a ring?** A scan can't tell passing over a colleague from
-  leaving her for later. Two who vote for ten of each other's reviews today, and her ten tomorrow, are
-  suspected tonight, until a moderator clears them. Exempting the genre would let real rings hide there.
 - **Should the scan look harder for rings?** It misses 30 friends who vote for each other's two reviews,
   and five who bury their traded reviews among hundreds of their own. Lower thresholds would suspect
   more honest members, and we have no real votes to tune them on.
@@ -35,11 +32,11 @@
 5. Nobody but a moderator is told that I'm suspected.
 6. Only a moderator with no part in a group can confirm or clear it.
 7. We aren't suspected just for being the only reviewers in a small genre. With up to 20 of us, we may
-   vote for all of each other's reviews, at any pace. Reviews written after we voted aren't held against
-   us, and nor is going quiet. The allowance stops at its readers: five who vote on a review within an
-   hour, and give its reviewer two thirds of their votes, are suspected even if she's the genre's only
-   one. Nor does it cover passing over its other reviewers, even if we mean to come back to them, or
-   voting one of them down again and again.
+   vote for all of each other's reviews, at any pace, with one limit: once a vote of mine there is 72
+   hours old, a colleague whom I've still left for later can count as passed over. Reviews written
+   after we voted aren't held against us, and nor is going quiet. The allowance stops at its readers:
+   five who vote on a review within an hour, and give its reviewer two thirds of their votes, are
+   suspected even if she's the genre's only one. Nor does it cover voting one of us down again and again.
 8. No clearing shelters a newly found vote that a confirmed group covers.
 
 ## Other rules

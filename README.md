@@ -86,7 +86,8 @@ for votes that have passed a week of scans, unless the pattern gets a new one.
   some number of their votes would go to outsiders by chance. They're insular if that's at least
   five, and outsiders got at most a third of it. A small genre has few outsiders, so it expects few.
   An outsider's review doesn't count if it was written after the vote, or if the member had already
-  voted on it before those 90 days.
+  voted on it before those 90 days. A vote in a small genre by one of its own reviewers adds nothing
+  to the expected number until it's 72 hours old, and is otherwise like any other.
 - The timely votes between insular partners are the coordinated ones.
 
 **A pile-on** is five or more suspects who vote the same way on one review within an hour, and are
@@ -100,8 +101,9 @@ written or voted on in the last 90 days. Up to 20 of them may vote for all of ea
 any pace. It doesn't cover:
 - Readers. Five who vote for a genre's only reviewer within an hour are suspected, unless over a third
   of their votes went to others.
-- Reviewers who trade among themselves and pass over the genre's others, who count as outsiders. A scan
-  goes by the votes so far, so that includes leaving them for later.
+- Reviewers who trade among themselves and pass over the genre's others, who count as outsiders. They
+  have 72 hours from each vote to get to those. After that, a scan can't tell leaving a colleague for
+  later from passing her over. So a real ring in a small genre is found three days later than elsewhere.
 - Reviewers who join crowds to vote down three of one colleague's reviews.
 
 The scan misses cheats who spread their votes over days, give outsiders their share, vote in a one-way

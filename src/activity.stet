@@ -9,6 +9,8 @@ const lookback = 24h * 90
 // Votes on one review are cast together if they're at most this far apart.
 pub const together = 1h
 
+const max_reviewers_in_small_genre = 20
+
 pub data Post { id: Text, reviewer: Size, genre: Size, posted_at: Moment }
 
 pub data Ballot {
@@ -21,8 +23,10 @@ pub data Ballot {
 }
 
 pub data Activity {
+  now: Moment,
   members: List<Text>,
   posts: List<Post>,
+  reviewers: Map<Size, Set<Size>>,  // of those posts, by genre
   ballots: List<Ballot>,
 
   // The older votes on these posts. They show only that their voters can't vote there again.
@@ -39,6 +43,7 @@ pub fn recent(library: Library, now: Moment) -> Activity {
   since = now - lookback
   var members = Map<Text, Size>(), genres = Map<Text, Size>()
   var posts = List<Post>(), ballots = List<Ballot>(), spent = List<Ballot>()
+  var reviewers = Map<Size, Set<Size>>()
   for row in library.reviews.all() {
     (id, review) = (row.key(), row.value())
     votes = library.votes.all().under(id).to_list()
@@ -60,9 +65,15 @@ pub fn recent(library: Library, now: Moment) -> Activity {
     }
 
     posts.push(Post { id, reviewer, genre, posted_at: review.posted_at })
+    _ = reviewers.get_or_insert(genre, Set()).add(reviewer)
   }
 
-  Activity { members: members.keys(), posts, ballots, spent }
+  Activity { now, members: members.keys(), posts, reviewers, ballots, spent }
+}
+
+// Whether the genre is small, and the member is one of its own reviewers.
+pub fn Activity.is_small_genre_of(self, genre: Size, member: Size) -> Bool {
+  @reviewers[genre].size <= max_reviewers_in_small_genre and @reviewers[genre].has(member)
 }
 
 // Counts the times through `to`. They have to be sorted.

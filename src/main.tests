@@ -93,8 +93,12 @@ test "nor can they tell for any kind of group, with any verdict or none" {
     town.trade()
     (root, di, ed) = (town.root, sign_up("di"), sign_up("ed"))
     (top, bottom) = (copy town.ring_reviews[0], add_review(di, town.books[0]))
-    _ = add_review(ed, town.books[0])
-    for regular in [log_in("hal"), log_in("ivy"), di, ed] { _ = vote(regular, top) }
+    regulars = [log_in("hal"), log_in("ivy"), di, ed]
+    for i, regular in regulars {
+      // With only the one vote, they'd be taken for fans.
+      for review in [top, add_review(root, town.books[i])] { _ = vote(regular, review) }
+    }
+
     for regular in town.ring { _ = vote(regular, bottom, "unhelpful") }
 
     fans = List.filled_by(6, i => sign_up("fan{i}"))

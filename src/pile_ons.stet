@@ -15,11 +15,9 @@ const min_crowd = 5
 // reviews. Fans come back just as often to vote up, so that proves nothing.
 const min_repeats = 3
 
-const max_reviewers_in_small_genre = 20
-
 pub fn find(activity: Activity) -> List<Finding> {
   aims = Aims(activity)
-  suspect = activity.ballots.filter(it => aims.is_fixated(it) or aims.is_repeat(it))
+  suspect = activity.ballots.filter(it => aims.is_fixated(activity, it) or aims.is_repeat(it))
   all_times = times_by(activity.ballots, it => (it.post, it.opinion))
   suspect_times = times_by(suspect, it => (it.post, it.opinion))
 
@@ -75,7 +73,6 @@ type Aims {
   cast: Map<Size, Int> = Map(),                    // by voter
   aimed: Map<(Size, Size, Opinion), Int> = Map(),  // by voter, reviewer and opinion
   crowds_against: Map<(Size, Size), Int> = Map(),  // by voter and reviewer
-  reviewers: Map<Size, Set<Size>> = Map(),         // by genre
 }
 
 fn Aims.new(activity: Activity) -> Aims {
@@ -89,18 +86,13 @@ fn Aims.new(activity: Activity) -> Aims {
     aims.crowds_against.increment((ballot.voter, ballot.reviewer))
   }
 
-  for post in activity.posts {
-    _ = aims.reviewers.get_or_insert(post.genre, Set()).add(post.reviewer)
-  }
-
   aims
 }
 
 // At least two thirds of the voter's votes are like this one. That's to be expected of a small
 // genre's own reviewers, who have few others to vote for.
-fn Aims.is_fixated(self, ballot: Ballot) -> Bool {
-  reviewers = @reviewers[ballot.genre]
-  if reviewers.size <= max_reviewers_in_small_genre and reviewers.has(ballot.voter) { return false }
+fn Aims.is_fixated(self, activity: Activity, ballot: Ballot) -> Bool {
+  if activity.is_small_genre_of(ballot.genre, ballot.voter) { return false }
   3 * @aimed[(ballot.voter, ballot.reviewer, ballot.opinion)] >= 2 * @cast[ballot.voter]
 }
 

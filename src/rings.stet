@@ -15,6 +15,10 @@ const returned_within = 24h
 const min_expected_to_outsiders = 5
 const shortfall_factor = 3
 
+// A small genre's reviewers may be on their way to the rest of it. So nothing is expected of a vote
+// that they cast there until it's this old.
+const time_to_catch_up = 72h
+
 // Expected votes are counted in thousandths, so that the order of a sum can't change it.
 const scale = 1_000
 
@@ -94,12 +98,19 @@ fn habits_of_traders(activity: Activity, helpful: [Ballot], traded: [Ballot]) ->
 
   shelves = Shelves(activity)
   for (member, genre), times in times_by(by_traders, it => (it.voter, it.genre)) {
+    var counted = times.size
+    if activity.is_small_genre_of(genre, member) {
+      counted = count_through(times, activity.now - time_to_catch_up)
+    }
+
+    if counted == 0 { continue }
     edit voter = habits[member]
     shares = shelves.outsiders_shares(member, voter.partners, genre, times)
 
     // Otherwise a few early reviews by outsiders would be expected to get a vote over and over.
-    latest = shares[shares.size - 1]
-    voter.expected += shares.sum(share => min(share, latest))
+    // A vote that isn't counted yet may lower this limit, but raising it would add to the total.
+    latest = min(shares[counted - 1], shares[shares.size - 1])
+    voter.expected += shares[..counted].sum(share => min(share, latest))
   }
 
   habits

@@ -127,6 +127,67 @@ test "an outsider's few early reviews aren't expected to get a vote again and ag
   expect rings_in(community).is_empty()
 }
 
+// Ann and Bo vote for each other's review of this number.
+fn swap(edit community: Community, number: Int, at: Moment) {
+  community.vote(["ann"], "bo/{number}", at)
+  community.vote(["bo"], "ann/{number}", at)
+}
+
+test "a small genre's new votes make partners, count for outsiders and are discounted" {
+  var community = Community {}
+  community.write(trio, 12, "poetry")
+  community.write(["di"], 3, "poetry")
+  community.write(["cy"], 100, "poetry")
+  community.trade(["ann", "bo"], 0, 10)
+  for i in 0..10 { community.vote(["di"], "ann/{i}", hour(24 * i)) }
+
+  now = hour(24 * 90)
+  swap(edit community, 10, now)
+  for i in 0..3 { community.vote(["ann"], "di/{i}", now) }
+  community.vote(["di"], "ann/10", now)
+  community.vote(["bo"], "cy/0", now)
+
+  findings = find(community.activity())
+  expect names_in(findings) == ["ann bo di"]
+    and findings[0].votes.count(it => it.cast_at == now) == 6
+  expect findings[0].members["bo"]
+    == Evidence { votes_examined: 12, to_outsiders: 1, partners: 1, expected_to_outsiders: 9 }
+}
+
+test "nor can such a vote raise what's expected of the older ones" {
+  var community = Community {}
+  community.write(trio, 2, "poetry")
+  community.trade(trio, 0, 2)
+  for day in 2..80 {
+    community.write(["ann", "bo"], 1, "poetry", at: hour(24 * day))
+    swap(edit community, day, hour(24 * day))
+  }
+
+  community.write(["cy"], 80, "poetry", at: hour(24 * 90))
+  community.write(["ann", "bo"], 1, "poetry", at: hour(24 * 90))
+  swap(edit community, 80, hour(24 * 90))
+  expect rings_in(community).is_empty()
+}
+
+test "only a small genre's own reviewers get time to catch up, and only for their votes there" {
+  var community = large_genre(3)
+  community.add_strangers(5, "poetry")
+  is_poet = each(true, false)
+  if is_poet { community.write(["ann", "bo"], 1, "poetry") }
+  community.write(["cy"], 3, "poetry")
+
+  // Cy trades with each of them, and they with each other in the large genre.
+  now = hour(24 * 90)
+  for i in 0..3 {
+    swap(edit community, i, now)
+    community.vote(["ann", "bo"], "cy/{i + 3}", now)
+    for friend in ["ann", "bo"] { community.vote(["cy"], "{friend}/{i}", now) }
+  }
+
+  community.vote(["ann", "bo"], "poetry0/0", now)
+  expect rings_in(community) == if is_poet { [] } else { ["ann bo cy"] }
+}
+
 test "a vote may seem older than its review, if the clock was set back" {
   var community = Community {}
   community.write(trio, 4, at: hour(24 * 5))

@@ -53,7 +53,8 @@ pub fn run_scan(moderator: TestClient) {
   wait(2s)
 }
 
-// Ann, Bo and Cy have four reviews each. Two others have ten each, and one of those has one vote.
+// Ann, Bo and Cy have four reviews each. Hal and Ivy have two each, and one of those has one vote.
+// Sixteen others have one each, so that the genre isn't small.
 pub data Town {
   root: TestClient,
   ring: List<TestClient>,
@@ -64,9 +65,10 @@ pub data Town {
 
 pub fn Town.new() -> Town {
   (root, ring) = (admin(), ["ann", "bo", "cy"].map(name => sign_up(name)))
-  books = List.filled_by(10, i => add_book(root, "Book {i}"))
+  books = List.filled_by(4, i => add_book(root, "Book {i}"))
   others = ["hal", "ivy"].map(name => sign_up(name))
-  honest_reviews = others.flat_map(member => books.map(book => add_review(member, book)))
+  honest_reviews = others.flat_map(member => books[..2].map(book => add_review(member, book)))
+  for i in 0..16 { _ = add_review(sign_up("stranger{i}"), books[i % 4]) }
   expect vote(others[1], honest_reviews[0]).status() == 200
 
   ring_reviews = List.filled_by(12, i => add_review(ring[i % 3], books[i / 3]))
