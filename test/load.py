@@ -118,5 +118,6 @@ def main(folder, member_count=40, reviews_each=10):
         server.kill()
 
 
-with tempfile.TemporaryDirectory() as temporary:
-    main(temporary, *map(int, sys.argv[1:]))
+if __name__ == "__main__":
+    with tempfile.TemporaryDirectory() as temporary:
+        main(temporary, *map(int, sys.argv[1:]))
