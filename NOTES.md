@@ -16,10 +16,6 @@
 - **Should the scan look harder for rings?** It misses 30 friends who vote for each other's two reviews,
   and five who bury their traded reviews among hundreds of their own. Lower thresholds would suspect
   more honest members, and we have no real votes to tune them on.
-- **May a large ring slow the front page?** Each visit goes through the discounted votes near the top.
-  With a million, from 45 accounts, it takes up to a second, and confirming the group doesn't help.
-  A cache would make the order lag. Stored totals would have the voting routes read the groups, which
-  the compiler now forbids for the sake of rule 5. Moderators can't remove an account either.
 
 ## Rules that must always hold
 1. The vote counts that I see are exact. Each member has one vote on a review, and none on their own.
@@ -38,9 +34,12 @@
    five who vote on a review within an hour, and give its reviewer two thirds of their votes, are
    suspected even if she's the genre's only one. Nor does it cover voting one of us down again and again.
 8. No clearing shelters a newly found vote that a confirmed group covers.
+9. Every list is in the order of its exact scores at that moment, and a full list has the best reviews.
+   The order never lags behind a vote, a withdrawal, a deletion or a verdict.
 
 ## Other rules
-- The front page has no age limit: it ranks every review.
+- The front page has no age limit: it ranks every review. It takes at most 50 ms beside a ring of 45
+  with a million votes, whether that's suspected, confirmed or cleared.
 - A member reviews a book once. A review can't be edited, and deleting it deletes its votes. Books
   can't be edited or removed.
 - A review has up to 10,000 characters, and a title or an author 300. A member may have 5,000 reviews

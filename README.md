@@ -133,29 +133,35 @@ The numbers are those of the rules in NOTES.md.
 - (1, 6) A vote on someone else's review is accepted, quota aside, and changes no other vote. A verdict
   is accepted from any moderator with no part in the group who sends its present revision, and it
   raises the revision.
-- (2) A review's coordinated votes are just its standing, marked ones, each once. Its score is the sum
-  of its stored votes, where a marked one weighs what the table above says and any other counts in
-  full. The same goes for a preview's scores, with one group's marks or all of them ignored.
-- (3) A list has only live reviews of its book or genre, highest score first. If it isn't full, it has
+- (2, 9) The lists go by running counts of each review's votes and of each group's share of them
+  (src/standings.stet). Every change leaves those exact. A review's score is the sum of its stored
+  votes, where a marked one weighs what the table above says and any other counts in full. The same
+  goes for a preview's scores, with one group's marks or all of them ignored.
+- (3, 9) A list has only live reviews of its book or genre, highest score first. If it isn't full, it has
   all of them, whatever is discounted. That goes for a preview's lists too.
 - (4) Clearing a group gives the scores that its preview uses. For as long as it's cleared, every score
   is what it would be with that group's votes unmarked.
 - (5) Whatever the groups are, a reader's list or refusal is the same unless the order differs. The
-  compiler checks that the modules behind readers' other routes call nothing in src/groups or
-  src/ranking (package.stet), and that listing groups, evidence or scores takes a moderator.
+  compiler checks that the modules behind readers' other routes call nothing in src/groups,
+  src/standings or src/ranking (package.stet), and that listing groups, evidence or scores takes a
+  moderator. The store updates the running counts after a route's edits, by a function that returns
+  nothing and can't fail, and only the ranking may read them.
 
 **Where the proofs stop.** They cover calls that return, so they rule out no panic, and say nothing of
 timing. They trust Stet's store and its sign-in. The claims about counts, scores and lists hold in a
 *valid* state: it's proved that a new store is one and that every change keeps it so, but stored data
-isn't checked as it's loaded. That each route passes its inputs to the proved function and sends back
-the result, or the right page of it, is only tested.
+isn't checked as it's loaded. The running counts aren't saved. It's proved that counting a review from
+scratch is exact, and only tested that each start does that for all of them. That each route passes its
+inputs to the proved function and sends back the result, or the right page of it, is only tested.
 
 **Only tested:**
 - (2, 7) Which groups are found, including the allowance for small genres, and which of their votes for
   each other or on their target count as coordinated. Also that a found vote is marked at all, which
   group it goes to beyond rule 8, and that a group's size is the number of members it has had.
-- (3) That a full list has the best reviews, each once, with the newer first in a tie. Generated
+- (9) That a full list has the best reviews, each once, with the newer first in a tie. Generated
   histories compare the lists with a plain model (src/histories.tests).
+- That a large ring doesn't slow the lists (test/large_ring.py), and that their work doesn't grow with
+  the number of reviews that have the same counts (src/ranking.tests).
 - (4) That a cleared group leaves no trace in other groups, and isn't suspected again for carrying on.
   Each history, with its later scans, newcomers, leavers and overlapping groups, is played again with
   scans that pass over the cleared group's votes, and has to give the same scores.
@@ -164,8 +170,10 @@ the result, or the right page of it, is only tested.
 - That votes, scans and verdicts survive crashes and races.
 - That no table keeps a leaver's name or the text of their reviews.
 
-**Checked at run time:** the quotas, at each change.
+**Checked at run time:** the quotas, and that the running counts are told of every row that was edited,
+at each change.
 
-With a million votes (slow/million.sh), a scan took 0.4 s, the front page 3 ms, a restart 1.4 s and
-the server 170 MB. The front page slows as discounted votes gather near the top: with 200,000 of
-them it took 0.1 s, and with a million 0.6 to 1 s.
+With a million votes (slow/million.sh), a scan took 0.5 s, the longest front page 4 ms and a restart
+1.9 s. With a million in one ring (slow/large_ring.sh), the front page took under 1 ms, a verdict 1 ms,
+the scan that found it 14 s and a restart 3 to 5 s. A list still looks at one review for each different
+set of counts that could get in, at about 2 ms a thousand.

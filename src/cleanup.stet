@@ -19,6 +19,8 @@ pub fn add_tasks(edit router: http.Router<Text>) {
 }
 
 fn after_review(edit state: State, edit _tx: Tx, review: Str) {
+  claim state.library.is_same_change((old state).library)
+
   if state.library.reviews.has(review) { panic("only a deleted review is due for cleanup") }
   for (_, voter) in state.library.votes.all().under(review).limit(batch_size).keys() {
     state.library.remove_vote(review, voter)
@@ -30,6 +32,8 @@ fn after_review(edit state: State, edit _tx: Tx, review: Str) {
 
 // Returns whether there may be more to remove. The change is made as the member who left.
 fn after_member(edit state: State, edit tx: Tx, _member: Str) -> Bool {
+  claim state.library.is_same_change((old state).library)
+
   if tx.members.get(tx.user_id) is not none { panic("only a member who has left is cleaned up") }
 
   reviews =

@@ -2,6 +2,7 @@ import tasks
 import server/scenarios { TestClient, anonymous, becomes_true, stored_rows, wait }
 import ./groups { sample_groups }
 import ./library { add_sample_review, sample_library }
+import ./ranking { score_at_start }
 import ./scenes {
   add_book, add_review, admin, counts, run_scan, send_verdict, sign_up, vote, with_server,
 }
@@ -103,8 +104,8 @@ test "a leaver's coordinated votes stay discounted for as long as they stand" {
   var steps = 0
   while after_member(edit state, edit tx, "p") {
     steps += 1
-    expect state.groups.coordinated_on(state.library, "di/0").size
-      == state.library.tally("di/0").unhelpful
+    expect score_at_start(state.library, state.groups, "di/0")
+      == -200 * state.library.tally("di/0").unhelpful
   }
 
   expect steps >= 2 and state.library.tally("di/0").unhelpful == 4

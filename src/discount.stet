@@ -1,6 +1,5 @@
 // How a group's discount changes a review's score.
 import json { Json }
-import ./library { Opinion }
 
 // What an ordinary vote adds to a score, or takes from it.
 pub const full_weight = 1_000
@@ -28,39 +27,28 @@ pub fn weight(status: Status, size: GroupSize) -> Int {
   }
 }
 
-// One coordinated vote, with its group as that stands now.
-pub data Coordinated { voter: Text, opinion: Opinion, group: Text, status: Status, size: GroupSize }
+// One group's coordinated votes on a review, helpful less unhelpful, with the group as it stands
+// now.
+pub data Coordinated { group: Text, votes: Int, status: Status, size: GroupSize }
 
-pub fn Coordinated.lost_weight(self) -> Int {
-  lost = full_weight - weight(@status, @size)
-  if @opinion is :helpful { lost } else { -lost }
-}
+pub spec fn Coordinated.lost_weight(self) -> Int { @votes * (1_000 - weight(@status, @size)) }
 
-spec fn count_of(votes: [Coordinated], opinion: Opinion) -> Int {
-  votes.count(vote => vote.opinion == opinion)
-}
-
-spec fn weight_of(votes: [Coordinated], opinion: Opinion) -> Int {
-  votes.sum(vote => if vote.opinion == opinion { weight(vote.status, vote.size) } else { 0 })
-}
-
-// `helpful` and `unhelpful` are the raw counts, which include the coordinated votes.
-pub fn score(helpful: Size, unhelpful: Size, coordinated: [Coordinated]) -> Int {
+// `net` is the raw count of helpful votes less unhelpful ones, which includes the coordinated
+// votes.
+pub fn score(net: Int, coordinated: [Coordinated]) -> Int {
   // Every other vote counts in full.
   claim result
-    == 1_000 * (helpful - count_of(coordinated, :helpful))
-      + weight_of(coordinated, :helpful)
-      - 1_000 * (unhelpful - count_of(coordinated, :unhelpful))
-      - weight_of(coordinated, :unhelpful)
+    == 1_000 * (net - coordinated.sum(it => it.votes))
+      + coordinated.sum(it => it.votes * weight(it.status, it.size))
 
-  claim result == 1_000 * (helpful - unhelpful) - coordinated.sum(vote => vote.lost_weight())
+  claim result == 1_000 * net - coordinated.sum(it => it.lost_weight())
 
   // A review never ends up worse off than if the group hadn't voted for it, nor better off than if
   // the group hadn't voted against it. The ranking's early stop relies on the second.
-  claim result >= 1_000 * (helpful - count_of(coordinated, :helpful) - unhelpful)
-  claim result <= 1_000 * (helpful - unhelpful + count_of(coordinated, :unhelpful))
+  claim result >= 1_000 * (net - coordinated.sum(it => max(it.votes, 0)))
+  claim result <= 1_000 * (net - coordinated.sum(it => min(it.votes, 0)))
 
-  (helpful - unhelpful) * full_weight - coordinated.sum(vote => vote.lost_weight())
+  net * full_weight - coordinated.sum(it => it.votes * (full_weight - weight(it.status, it.size)))
 }
 
 // The coordinated votes that there would be if this group had never been suspected.

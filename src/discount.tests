@@ -7,24 +7,9 @@ test weight {
 }
 
 test "each group's votes are discounted, whichever way they push" {
-  friend = Coordinated {
-    voter: "bo",
-    opinion: :helpful,
-    group: "ring",
-    status: :suspected,
-    size: 4,
-  }
-
-  rival = Coordinated {
-    voter: "cy",
-    opinion: :unhelpful,
-    group: "mob",
-    status: :confirmed,
-    size: 5,
-  }
-
-  votes = [friend, friend, friend, rival, rival]
-  expect score(10, 3, []) == 7_000
-  expect score(10, 3, votes) == 7_000 + 750 - 1_000
-  expect score(10, 3, without_group(votes, "ring")) == 10_000 - 1_000
+  friends = Coordinated { group: "ring", votes: 3, status: :suspected, size: 4 }
+  rivals = Coordinated { group: "mob", votes: -2, status: :confirmed, size: 5 }
+  expect score(10 - 3, []) == 7_000
+  expect score(10 - 3, [friends, rivals]) == 7_000 + 750 - 1_000
+  expect score(10 - 3, without_group([friends, rivals], "ring")) == 10_000 - 1_000
 }

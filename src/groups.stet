@@ -6,8 +6,9 @@ import server/saved_state { Tx }
 import server/store { Page }
 import ./access
 import ./activity { Evidence, Finding, FoundVote, Pattern }
+import ./changes { changed_keys }
 import ./discount { Coordinated, GroupSize, Status }
-import ./library { Library, Opinion }
+import ./library { Library, Opinion, VoteKey }
 import ./paging { PageWanted }
 
 pub type Verdict = Status where it is not :suspected
@@ -74,95 +75,46 @@ pub fn is_standing(vote: FoundVote, library: Library) -> Bool {
   library.reviews.has(vote.review) and library.has_vote(vote.review, vote.voter, vote.opinion)
 }
 
-fn standing_marks(marks: MarkTable, library: Library, review: Str) -> List<Mark> {
-  claim if has_right_keys(marks) {
-    are_standing_marks(result, marks, library, review, SpecMap())
-  }
+// Returns the group that a vote is marked as belonging to.
+pub fn Groups.owner(self, review: Str, voter: Str, opinion: Opinion) -> Text? {
+  claim result == @owner_of(review, voter, opinion)
 
-  var found = List<Mark>()
-  for row in marks.all().under(review) {
-    invariant if has_right_keys(marks) {
-      are_standing_marks(found, marks, library, review, _rest.rows_left())
-    }
-
-    mark = row.value()
-    if is_standing(mark.vote, library) { found.push(mark) }
-  }
-
-  found
+  @marks.get((review, voter, opinion.name))?.group
 }
 
-// Whether `found` has each of the review's standing marks once, apart from those that are `unread`.
-spec fn are_standing_marks(
-  found: [Mark],
-  marks: MarkTable,
-  library: Library,
-  review: Str,
-  unread: SpecMap<MarkKey, Mark>,
-) -> Bool {
-  has_no_other = every mark in found {
-    mark.vote.review == review
-      and library.votes.row((review, mark.vote.voter))?.opinion == mark.vote.opinion
-      and identical(marks.row((review, mark.vote.voter, mark.vote.opinion.name)), some(mark))
-      and not unread.has((review, mark.vote.voter, mark.vote.opinion.name))
+pub fn Groups.marked_voters(self, review: Str) -> Set<Text> {
+  claim every voter: Text {
+    result.has(voter)
+      or (@owner_of(review, voter, :helpful) is none
+        and @owner_of(review, voter, :unhelpful) is none)
   }
 
-  has_each = every key: MarkKey {
-    if key.0 == review and marks.row(key) is some(mark) and is_standing(mark.vote, library) {
-      unread.has(key) or found.has(mark)
+  Set.of(@marks.keys_in(:under(review)).map(key => copy key.1))
+}
+
+// Returns the votes that have gained or lost a mark since `before`, earlier in the same change.
+pub fn Groups.changed_marks(self, before: Groups) -> List<VoteKey> {
+  claim if @is_same_change(before) {
+    every key: VoteKey {
+      result.has(key)
+        or (@owner_of(key.0, key.1, :helpful) == before.owner_of(key.0, key.1, :helpful)
+          and @owner_of(key.0, key.1, :unhelpful) == before.owner_of(key.0, key.1, :unhelpful))
     }
   }
 
-  has_no_other and has_each and every i in 0..found.size {
-    every j in 0..i { found[i].vote.voter != found[j].vote.voter }
-  }
+  changed_keys(@marks, before.marks).keys().map(key => (copy key.0, copy key.1))
 }
 
-// Returns those of a review's present votes that are some group's.
-pub fn Groups.coordinated_on(self, library: Library, review: Str) -> List<Coordinated> {
-  claim if @is_valid() { @are_coordinated_on(library, review, result) }
-
-  standing_marks(@marks, library, review).map(mark => {
-    Group { status, size, .. } = @group(mark.group)
-    Coordinated {
-      voter: mark.vote.voter,
-      opinion: mark.vote.opinion,
-      group: mark.group,
-      status,
-      size,
-    }
-  })
+pub spec fn Groups.is_same_change(self, before: Groups) -> Bool {
+  @marks.has_same_origin(before.marks)
 }
 
-// Whether the list has just the review's standing, marked votes, each once and with its own group.
-pub spec fn Groups.are_coordinated_on(
-  self,
-  library: Library,
-  review: Str,
-  list: [Coordinated],
-) -> Bool {
-  has_no_other = every it in list {
-    library.votes.row((review, it.voter))?.opinion == it.opinion
-      and @owner_of(review, it.voter, it.opinion) == it.group
-      and @row(it.group) is some(group)
-      and group.status == it.status
-      and group.size == it.size
-  }
-
-  has_each = every voter: Text {
-    if library.reviews.has(review)
-        and library.votes.row((review, voter)) is some(vote)
-        and @owner_of(review, voter, vote.opinion) is not none {
-      any it in list { it.voter == voter }
-    }
-  }
-
-  has_no_other and has_each and every i in 0..list.size {
-    every j in 0..i { list[i].voter != list[j].voter }
-  }
+// Returns a count of one group's votes, with that group as it stands now.
+pub fn Groups.weigh(self, id: Str, votes: Int) -> Coordinated {
+  Group { status, size, .. } = @group(id)
+  Coordinated { group: id, votes, status, size }
 }
 
-// The group that a vote is marked as belonging to.
 pub spec fn Groups.owner_of(self, review: Str, voter: Str, opinion: Opinion) -> Text? {
   @marks.row((review, voter, opinion.name))?.group
 }
@@ -341,7 +293,7 @@ pub fn Groups.record(edit self, edit tx: Tx, library: Library, finding: Finding)
   claim @has_marks_of(old self)
   claim @adds_own_marks(old self, library)
   claim @has_members_of(old self) and @grows_openly(old self)
-  claim @adds_honored_marks(old self)
+  claim @adds_honored_marks(old self) and @is_same_change(old self)
 
   if finding.members.size < 2 { return }  // The others have left since the scan began.
 
@@ -503,11 +455,21 @@ fn Groups.open_group_for(edit self, edit tx: Tx, finding: Finding) -> Text {
 // These two remove up to `limit` rows of each table, and return whether there may be more. So a
 // cleanup seldom takes more steps for someone who is suspected.
 pub fn Groups.forget_review(edit self, review: Str, limit: Int) -> Bool {
-  @marks.remove_range(:under(review), limit).size == limit
+  claim identical(@groups, old @groups) and identical(@suspects, old @suspects)
+  claim @is_same_change(old self)
+  claim every key: MarkKey {
+    identical(@marks.row(key), (old @marks).row(key))
+      or (@marks.row(key) is none and key.0 == review)
+  }
+
+  marks = @marks.all().under(review).limit(limit).keys()
+  for key in marks { @marks.remove(key) }
+
+  marks.size == limit
 }
 
 pub fn Groups.forget_member(edit self, member: Str, limit: Int) -> Bool {
-  claim identical(@groups, old @groups)
+  claim identical(@groups, old @groups) and @is_same_change(old self)
   claim every key: MarkKey {
     identical(@marks.row(key), (old @marks).row(key))
       or (@marks.row(key) is none and key.1 == member)

@@ -1,6 +1,7 @@
 import server/saved_state
 import ./activity { Community, hour }
 import ./pile_ons
+import ./ranking { score_at_start }
 import ./rings
 
 const trio: [Str] = ["ann", "bo", "cy"]
@@ -30,10 +31,7 @@ fn World.scan(edit self) {
   }
 }
 
-fn World.score(self, review: Str) -> Int {
-  tally = @community.library.tally(review)
-  discount.score(tally.helpful, tally.unhelpful, @groups.coordinated_on(@community.library, review))
-}
+fn World.score(self, review: Str) -> Int { score_at_start(@community.library, @groups, review) }
 
 // Each group's size and revision, oldest first.
 fn World.summary(self) -> List<(Int, Int)> {

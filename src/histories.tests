@@ -10,6 +10,7 @@ import ./library { Opinion, add_sample_review }
 import ./ranking { score_in }
 import ./reviews
 import ./scans { findings_in }
+import ./standings { Standings, all_standings }
 import ./state { Scan, State }
 
 // These overlap, so that rings grow, merge and share members with pile-ons.
@@ -67,7 +68,9 @@ fn History.new() -> History {
   var community = Community {}
   community.add_strangers(60)
   votes = Map.of(community.library.reviews.all().keys(), id => (copy id, Map<Text, Opinion>()))
-  History { state: State { library: community.library }, votes }
+  var state = State { library: community.library }
+  state.standings.fill(state.library, state.groups, state.library.reviews.all().keys())
+  History { state, votes }
 }
 
 // Everyone has a moderator's role here, since each sample review adds a book.
@@ -78,6 +81,9 @@ fn History.change(edit self, by: Str, make_edit: fn(edit State, edit Tx)) {
   make_edit(edit @state, edit tx)
   saved_state.run_rules(before, @state, edit tx)
   expect tx.broken_rule is none
+
+  // The store does this by `State.add_to_change`.
+  @state.standings.follow(before.library, before.groups, @state.library, @state.groups)
 }
 
 // Returns the new reviews' ids, which are "a/0", "a/1" and so on.
@@ -213,6 +219,10 @@ fn History.check_against_model(self) {
   for limit in [1, 5, 1_000] {
     expect ranking.order(@state, :everything, limit) == best_first.first_items(limit)
   }
+
+  var restarted = Standings()
+  restarted.fill(@state.library, @state.groups, @state.library.reviews.all().keys())
+  expect all_standings(restarted) == all_standings(@state.standings)
 }
 
 // Generated types lean toward short lists of the first cases, which seldom make groups overlap.

@@ -39,6 +39,9 @@ pub ReviewIndexes is store.Indexes<Text, Review> {
 pub type Opinion = helpful | unhelpful
 pub Opinion is Json
 
+// A review and a voter.
+pub type VoteKey = (Text, Text)
+
 // A vote repeats its key's review, because a rule that adds up rows isn't given their keys.
 pub data Vote { review: Text, opinion: Opinion, cast_at: Moment }
 pub data VoteIndexes { voter: store.Index<Text> }
@@ -68,19 +71,10 @@ pub fn Scope.key(self) -> (Text, Text) {
   }
 }
 
-// `rank` is ordered by a scope's key, then by helpful votes, and then by review.
-pub data TallyIndexes { rank: store.Index<(Text, Text, Int, Text)>, cleanup: store.Due }
+pub data TallyIndexes { cleanup: store.Due }
 
 pub TallyIndexes is store.Indexes<Text, Tally> {
-  fn add_keys(edit self, review: Text, tally: Tally) {
-    @cleanup.add(tally.cleanup_at)
-    if tally.cleanup_at is not none { return }
-
-    // A proof can't tell which rows an index has if a loop adds them.
-    @rank.add(("everything", "", tally.helpful, review))
-    @rank.add(("genre", tally.genre, tally.helpful, review))
-    @rank.add(("book", tally.book, tally.helpful, review))
-  }
+  fn add_keys(edit self, _review: Text, tally: Tally) { @cleanup.add(tally.cleanup_at) }
 }
 
 fn Tally.add(edit self, opinion: Opinion, votes: Int) {
@@ -162,6 +156,12 @@ pub fn Library.tally(self, review: Str) -> Tally {
   @tallies.get(review) else panic("each review has a tally")
 }
 
+// Returns none for a review that has been deleted.
+pub fn Library.live_tally(self, review: Str) -> Tally? {
+  tally = try @tallies.get(review)
+  if tally.cleanup_at is none { tally } else { none }
+}
+
 fn Library.add_to_tally(edit self, review: Str, opinion: Opinion, votes: Int) {
   var tally = @tally(review)
   tally.add(opinion, votes)
@@ -170,7 +170,7 @@ fn Library.add_to_tally(edit self, review: Str, opinion: Opinion, votes: Int) {
 
 // ## Rules, which `State.rules` enforces
 
-// The lists are built from the tallies. So a review has a tally that's in them from when it's
+// The lists follow the tallies. So a review has a tally that's in them from when it's
 // written until it's deleted, and nothing else has.
 pub fn Library.keeps_reviews_listed(self, before: Library) -> Bool {
   @reviews.all_changes(before.reviews, (id, _, _) => @is_listed_rightly(id))
@@ -185,6 +185,11 @@ fn Library.is_listed_rightly(self, id: Str) -> Bool {
   tally.cleanup_at is none
     and tally.book == review.book
     and @books.get(review.book)?.genre == tally.genre
+}
+
+// Whether `before` is from earlier in the same change, so that the two can be compared.
+pub spec fn Library.is_same_change(self, before: Library) -> Bool {
+  @tallies.has_same_origin(before.tallies) and @votes.has_same_origin(before.votes)
 }
 
 // What's true of all the rows at once. `State.rules` has the proof that every change keeps it so.

@@ -8,6 +8,7 @@ import server/auth
 import server/config
 import server/http
 import server/members
+import server/rules
 import server/saved_state
 import ./access
 import ./accounts
@@ -40,6 +41,17 @@ fn sign_in(request: http.SignInRequest) -> auth.SignIn<Text> {
   members.identify_caller(request, database.members())
 }
 
+// This has to finish before any request is served. It works in batches, since a change's size is
+// limited.
+fn fill_standings() {
+  for reviews in database.state().library.reviews.all().keys().chunks(1_000) {
+    database.change(rules.no_caller(), (state, tx) => {
+      tx.allow_when_full()
+      state.standings.fill(state.library, state.groups, reviews)
+    })
+  }
+}
+
 // HOSTS lists the names that the server answers to, and DATA is the folder for its data.
 fn main() {
   system.private_file_modes()  // so that this machine's other users can't read what it saves
@@ -55,6 +67,7 @@ fn main() {
   // Check the settings first, since opening the data may upgrade it, and that can't be undone.
   http_config.validate(host)
   with saved_state.Store = database.open() {
+    fill_standings()
     members.add_admin_from_env("ADMIN_NAME", "ADMIN_PASSWORD", database, role: access.admin_role)
 
     // Up to four cores serve requests. They share what's provided above, and each has its own

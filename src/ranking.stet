@@ -3,63 +3,11 @@ part proofs/ranking
 
 import server/http { Staff }
 import server/saved_state { Tx }
-import ./discount { Coordinated, full_weight }
+import ./discount { Coordinated }
 import ./library { Library, Opinion, Scope }
+import ./proofs/sums { is_distinct, same_sum, without_repeats }
+import ./standings { Ranked, Standing, all_votes, are_exact, plain_count, share }
 import ./state { State }
-
-pub data Ranked { review: Text, score: Int }
-
-// Review ids grow with time, so the newer review wins a tie.
-fn is_worse(a: Ranked, b: Ranked) -> Bool { (a.score, a.review[..]) < (b.score, b.review[..]) }
-
-spec fn is_tallied_in(library: Library, scope: Scope, id: Str) -> Bool {
-  tally = library.tallies.row(id) else return false
-  tally.cleanup_at is none and match scope {
-    :everything => true
-    :genre(genre) => tally.genre == genre
-    :book(book) => tally.book == book
-  }
-}
-
-// Returns the best `count` reviews, best first.
-//
-// A review's score is at most the full weight of its helpful votes. So this visits reviews in order
-// of those, and stops at the first that couldn't get in even if it had no other votes.
-fn best(library: Library, scope: Scope, count: Size, score_of: fn(Str) -> Int) -> List<Ranked> {
-  require count > 0
-
-  claim result.size <= count
-  claim every it in result { it.score == score_of(it.review) }
-  claim every i in 1..result.size { result[i - 1].score >= result[i].score }
-  claim every it in result { is_tallied_in(library, scope, it.review) }
-  claim result.size == count or every id: Text {
-    if is_tallied_in(library, scope, id) {
-      any it in result { it.review == id }
-    }
-  }
-
-  var kept = Heap<Ranked>()
-  for row in library.tallies.all_by(it => it.rank).under(scope.key()).reversed() {
-    invariant kept.size <= count
-    invariant every it in kept.items() { it.score == score_of(it.review) }
-    invariant every it in kept.items() { is_tallied_in(library, scope, it.review) }
-    invariant kept.size == count or every id: Text {
-      if is_tallied_in(library, scope, id) {
-        _rest.rows_left().has(id) or any it in kept.items() { it.review == id }
-      }
-    }
-
-    prove is_tallied_in(library, scope, row.key())
-    at_most = Ranked { review: row.key(), score: row.value().helpful * full_weight }
-    if kept.size == count and kept.peek() is some(worst) and is_worse(at_most, worst) { break }
-    kept.push(Ranked { ..at_most, score: score_of(at_most.review) }, is_worse)
-    if kept.size > count { kept.pop(is_worse) }
-  }
-
-  var ranked = kept.into_list()
-  ranked.sort_with((a, b) => is_worse(b, a))
-  ranked
-}
 
 // Which groups' discounts apply.
 pub type Discounts = all | all_but(Text) | off
@@ -85,8 +33,7 @@ spec fn worth(state: State, discounts: Discounts, key: (Text, Text), opinion: Op
   }
 }
 
-// A score the slow way, from every stored vote, without the tallies or the list of coordinated
-// votes.
+// A score the slow way, from every stored vote, without the tallies or the standings.
 spec fn plain_score(state: State, review: Str, discounts: Discounts) -> Int {
   state.library.votes.contents().entry_list().sum(row => {
     if row.key.0 == review { worth(state, discounts, row.key, row.value.opinion) } else { 0 }
@@ -98,23 +45,27 @@ fn score(state: State, review: Str, discounts: Discounts) -> Int {
     result == plain_score(state, review, discounts)
   }
 
-  tally = state.library.tally(review)
-  coordinated = state.groups.coordinated_on(state.library, review)
-  spec listed = coordinated
+  standing = state.standings.get(review)
+  coordinated = weighed(state, standing)
   discounted: List<Coordinated> = match discounts {
     :all => coordinated
     :all_but(group) => discount.without_group(coordinated, group)
     :off => []
   }
 
+  spec counts = standing.coordinated
   prove discounted.sum(it => it.lost_weight())
-    == listed.sum(it => if applies_to(discounts, it.group) { it.lost_weight() } else { 0 })
+    == counts.entry_list().sum(it => it.value * rate(state, discounts, it.key))
 
   proof if state.is_valid() and state.library.reviews.has(review) {
-    adds_up(state, review, discounts, listed)
+    adds_up(state, review, discounts, counts)
   }
 
-  discount.score(tally.helpful, tally.unhelpful, discounted)
+  discount.score(standing.net, discounted)
+}
+
+fn weighed(state: State, standing: Standing) -> List<Coordinated> {
+  standing.coordinated.entry_list().map(it => state.groups.weigh(it.key, it.value))
 }
 
 // This goes by the review and its book, and not by the tally.
@@ -146,7 +97,7 @@ pub fn order(state: State, scope: Scope, count: Size) -> List<Text> {
     }
   }
 
-  best(state.library, scope, count, review => score(state, review, :all)).map(it => copy it.review)
+  state.standings.best(scope, count, review => score(state, review, :all)).map(it => copy it.review)
 }
 
 pub fn with_scores(
@@ -174,7 +125,7 @@ pub fn with_scores(
     }
   }
 
-  best(state.library, scope, count, review => score(state, review, discounts))
+  state.standings.best(scope, count, review => score(state, review, discounts))
 }
 
 // Once a group is cleared, any review's score is what it would be without that group's marks, and
@@ -189,9 +140,9 @@ pub fn clearing_restores_score(
   claim if succeeds { result }
 
   previewed = score(state, review, :all_but(group))
-  before = state.groups.coordinated_on(state.library, review)
+  before = weighed(state, state.standings.get(review))
   state.groups.decide(tx, group, :cleared, revision)
-  after = state.groups.coordinated_on(state.library, review)
+  after = weighed(state, state.standings.get(review))
   proof discount.clearing_is_exact(group, before, after)
   score(state, review, :all) == previewed
 }

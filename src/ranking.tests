@@ -1,46 +1,10 @@
 import server/saved_state
 import ./activity { Evidence, Finding, FoundVote }
 import ./discount { Status }
-import ./groups { SampleGroup, edit_group }
+import ./groups { Groups, SampleGroup, edit_group }
 import ./library { add_sample_review }
 
 type Few = Int where 0 <= it <= 3
-data Sample { helpful: Few, shortfall: Few, is_poetry: Bool, is_deleted: Bool }
-
-test "the best reviews are those that a sort of them all puts first" (
-  samples: List<Sample>,
-  extra: Few,
-  only_poetry: Bool,
-) {
-  var library = Library(), scores = Map<Text, Int>(), all = List<Ranked>()
-  for i, sample in samples {
-    id = i.zero_pad(6)
-    add_sample_review(edit library, id, "ann", if sample.is_poetry { "poetry" } else { "poetry-2" })
-    for voter in 0..sample.helpful { library.cast_vote(id, "{voter}", :helpful, Moment.epoch()) }
-    scores[id] = sample.helpful * 1_000 - sample.shortfall * 500
-    if sample.is_deleted {
-      library.remove_review(id, "ann", Moment.epoch())
-    } else if sample.is_poetry or not only_poetry {
-      all.push(Ranked { review: id, score: scores[id] })
-    }
-  }
-
-  // The sort is stable, so ties end up newest first.
-  expected = all.sorted_by(it => it.score).reversed()
-  scope: Scope = if only_poetry { :genre("poetry") } else { :everything }
-  expect best(library, scope, extra + 1, id => scores[id]) == expected.first_items(extra + 1)
-}
-
-test "reviews that can't get in aren't scored" {
-  var library = Library(), scored = 0
-  for i in 0..100 { add_sample_review(edit library, i.zero_pad(3), "ann") }
-  _ = best(library, :everything, 3, _ => {
-    scored += 1
-    0
-  })
-
-  expect scored == 3
-}
 
 // How many votes a review has from a ring, from a mob that votes it down, and from everyone else.
 data Kind { ring: Few, mob: Few, helpful: Few, unhelpful: Few }
@@ -77,6 +41,7 @@ fn with_kinds(kinds: [Kind]) -> State {
     votes: found,
   })
 
+  state.standings.fill(state.library, state.groups, state.library.reviews.all().keys())
   state
 }
 
@@ -91,7 +56,7 @@ test "a list's work depends on how many kinds of review there are, and not on ho
   edit_group(edit state.groups, SampleGroup.ring, group => group.status = on_ring)
   edit_group(edit state.groups, SampleGroup.pile_on, group => group.status = on_mob)
   count = extra + 1
-  ranked = best(state.library, :everything, count, review => {
+  ranked = state.standings.best(:everything, count, review => {
     scored += 1
     score(state, review, :all)
   })
@@ -103,5 +68,13 @@ test "a list's work depends on how many kinds of review there are, and not on ho
   expect scored <= kinds.size * (count + 1)
 }
 
-// For histories.tests.
+// ## For other tests
+
 pub fn score_in(state: State, review: Str) -> Int { score(state, review, :all) }
+
+// The score that a server would give, if it started on this data.
+pub fn score_at_start(library: Library, groups: Groups, review: Str) -> Int {
+  var state = State { library: copy library, groups: copy groups }
+  state.standings.fill(library, groups, [review])
+  score_in(state, review)
+}

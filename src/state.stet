@@ -6,6 +6,7 @@ import server/store
 import ./access
 import ./groups { Groups }
 import ./library { Library }
+import ./standings { Standings }
 
 // A scan that has finished. It read the votes as they were at `started_at`.
 pub data Scan { started_at: Moment, votes_examined: Int }
@@ -14,13 +15,16 @@ pub Scan is Json
 pub type State {
   pub library: Library = Library(),
   pub groups: Groups = Groups(),
+  pub standings: Standings = Standings(),
   pub last_scan: Scan? = none,
 }
 
 pub State is store.Tables
 
 // The claims about replies and scores start from this.
-pub spec fn State.is_valid(self) -> Bool { @library.is_valid() and @groups.is_valid() }
+pub spec fn State.is_valid(self) -> Bool {
+  @library.is_valid() and @groups.is_valid() and @standings.are_exact_for(@library, @groups)
+}
 
 pub proof fn new_state_is_valid() { claim State {}.is_valid() }
 
@@ -29,6 +33,10 @@ pub const database = saved_state.Database<State>.new()
 pub State is saved_state.Stored {
   keeps_members = true
   keeps_jobs = true
+
+  fn add_to_change(before: State, edit after: State, edit _tx: Tx) {
+    after.standings.follow(before.library, before.groups, after.library, after.groups)
+  }
 
   // This runs after every change, whichever route or job made it. If a rule is broken, nothing is
   // saved. state.tests breaks each rule on purpose.
@@ -132,6 +140,9 @@ pub State is saved_state.Stored {
     if not tx.skips_proof {
       proved require if before.library.is_valid() { after.library.is_valid() }
       proved require if before.groups.is_valid() { after.groups.is_valid() }
+      proved require if before.standings.are_exact_for(before.library, before.groups) {
+        after.standings.are_exact_for(after.library, after.groups)
+      }
     }
   }
 }

@@ -1,0 +1,290 @@
+// What each live review's score is made from, filed so that a list can find the best reviews
+// without reading their votes. Nothing here depends on a group's status or size, so a verdict has
+// nothing to update. The table isn't saved: it's filled at each start, and follows every change.
+part proofs/standings
+
+import sha256
+import server/store
+import ./changes { changed_keys }
+import ./discount { full_weight }
+import ./groups { Groups }
+import ./library { Genre, Library, Scope, Tally, VoteKey }
+import ./proofs/sums { is_distinct, same_sum, without_repeats }
+
+// Reviews in one tier have the same counts, so they tie whatever the verdicts are. A tier is the
+// most that they could score, in whole votes, and a hash of their coordinated counts.
+type Tier = (Int, [u8; 32])
+
+// Both kinds of count are of helpful votes less unhelpful ones. `net` is of all the review's votes,
+// and `coordinated` is of each group's.
+pub data Standing { book: Text, genre: Genre, net: Int, coordinated: Map<Text, Int>, tier: Tier }
+
+fn Standing.new(tally: Tally, take coordinated: Map<Text, Int>) -> Standing {
+  net = tally.helpful - tally.unhelpful
+  Standing {
+    book: tally.book,
+    genre: tally.genre,
+    net,
+    tier: tier_of(net, coordinated),
+    coordinated,
+  }
+}
+
+fn tier_of(net: Int, coordinated: Map<Text, Int>) -> Tier {
+  counts = coordinated.map((group, votes) => "{group}={votes}").sorted().join(",")
+  (net - coordinated.values().sum(votes => min(votes, 0)), sha256.sha256(counts))
+}
+
+// A scope's key, and a tier.
+type ScopedTier = (Text, Text, Int, [u8; 32])
+
+// `rank` is ordered by those, and then by review.
+data StandingIndexes { rank: store.Index<(Text, Text, Int, [u8; 32], Text)> }
+
+StandingIndexes is store.Indexes<Text, Standing> {
+  fn add_keys(edit self, review: Text, standing: Standing) {
+    (ceiling, hash) = standing.tier
+
+    // A proof can't tell which rows an index has if a loop adds them.
+    @rank.add(("everything", "", ceiling, hash, review))
+    @rank.add(("genre", standing.genre, ceiling, hash, review))
+    @rank.add(("book", standing.book, ceiling, hash, review))
+  }
+}
+
+pub type Standings {
+  rows: store.Table<Text, Standing, store.Unsaved, StandingIndexes> = store.Table(),
+}
+
+pub Standings is store.Tables
+
+pub fn Standings.new() -> Standings { Standings {} }
+
+pub fn Standings.get(self, review: Str) -> Standing {
+  @rows.get(review) else panic("each live review has a standing")
+}
+
+// ## Finding the best
+
+pub data Ranked { review: Text, score: Int }
+
+// Review ids grow with time, so the newer review wins a tie.
+fn is_worse(a: Ranked, b: Ranked) -> Bool { (a.score, a.review[..]) < (b.score, b.review[..]) }
+
+pub spec fn Standings.is_filed_in(self, scope: Scope, review: Str) -> Bool {
+  standing = @rows.row(review) else return false
+  match scope {
+    :everything => true
+    :genre(genre) => standing.genre == genre
+    :book(book) => standing.book == book
+  }
+}
+
+// Returns the best `count` reviews, best first.
+//
+// This goes down the tiers, and through each from its newest review. It leaves a tier at the first
+// review that doesn't get in, and stops at the first tier whose ceiling is too low.
+pub fn Standings.best(self, scope: Scope, count: Size, score_of: fn(Str) -> Int) -> List<Ranked> {
+  require count > 0
+
+  claim result.size <= count
+  claim every it in result { it.score == score_of(it.review) }
+  claim every i in 1..result.size { result[i - 1].score >= result[i].score }
+  claim every it in result { @is_filed_in(scope, it.review) }
+  claim result.size == count or every id: Text {
+    if @is_filed_in(scope, id) {
+      any it in result { it.review == id }
+    }
+  }
+
+  var kept = Heap<Ranked>(), below: ScopedTier? = none
+  loop {
+    invariant kept.size <= count and (below is none or kept.size == count)
+    invariant every it in kept.items() { it.score == score_of(it.review) }
+    invariant every it in kept.items() { @is_filed_in(scope, it.review) }
+
+    var skipped: ScopedTier? = none
+    for row in @rows.all_by(it => it.rank).under(scope.key()).before(below).reversed() {
+      invariant kept.size <= count and skipped is none
+      invariant every it in kept.items() { it.score == score_of(it.review) }
+      invariant every it in kept.items() { @is_filed_in(scope, it.review) }
+      invariant kept.size == count or every id: Text {
+        if @is_filed_in(scope, id) {
+          _rest.rows_left().has(id) or any it in kept.items() { it.review == id }
+        }
+      }
+
+      prove @is_filed_in(scope, row.key())
+      next = Ranked { review: row.key(), score: score_of(row.key()) }
+      if kept.size == count and kept.peek() is some(worst) and is_worse(next, worst) {
+        (kind, name, ceiling, hash, _) = row.walk_key()
+        if ceiling * full_weight >= worst.score { skipped = (kind, name, ceiling, hash) }
+        break
+      }
+
+      kept.push(next, is_worse)
+      if kept.size > count { kept.pop(is_worse) }
+    }
+
+    if skipped is none { break }
+    below = skipped
+  }
+
+  var ranked = kept.into_list()
+  ranked.sort_with((a, b) => is_worse(b, a))
+  ranked
+}
+
+// ## Keeping up
+
+// Counts these reviews from scratch.
+pub fn Standings.fill(edit self, library: Library, groups: Groups, reviews: [Text]) {
+  claim every review: Text {
+    is_exact_row(@rows.row(review), library, groups, review)
+      or (not reviews.has(review) and identical(@rows.row(review), (old @rows).row(review)))
+  }
+
+  for done, review in reviews {
+    invariant every it: Text {
+      is_exact_row(@rows.row(it), library, groups, it)
+        or (not reviews[..done].has(it) and identical(@rows.row(it), (old @rows).row(it)))
+    }
+
+    @count_again(library, groups, review)
+  }
+}
+
+// Takes in one change, by reading just the votes that it cast, withdrew or marked. It returns
+// nothing and can't fail, so the change's reply can't come to depend on the groups.
+pub fn Standings.follow(
+  edit self,
+  old_library: Library,
+  old_groups: Groups,
+  library: Library,
+  groups: Groups,
+) fails nothing {
+  claim if is_one_change(old_library, old_groups, library, groups)
+      and (old self).are_exact_for(old_library, old_groups) {
+    @are_exact_for(library, groups)
+  }
+
+  spec was_exact = is_one_change(old_library, old_groups, library, groups)
+    and @are_exact_for(old_library, old_groups)
+
+  changed = changes_by_review(old_library, old_groups, library, groups)
+  proof if was_exact {
+    prove every review: Text {
+      changed.has(review) or is_exact_row(@rows.row(review), library, groups, review)
+    } by {
+      if not changed.has(review) {
+        stays_exact(@rows.row(review), old_library, old_groups, library, groups, review)
+      }
+    }
+  }
+
+  for review, changed_voters in changed {
+    invariant if was_exact {
+      every it: Text {
+        if _rest.has(it) {
+          is_exact_row(@rows.row(it), old_library, old_groups, it)
+        } else {
+          is_exact_row(@rows.row(it), library, groups, it)
+        }
+      }
+    }
+
+    if @rows.get(review) is some(was) and library.live_tally(review) is some(tally) {
+      var counts = copy was.coordinated
+      voters = changed_voters.keys()
+      add_votes(edit counts, old_library, old_groups, review, voters, -1)
+      add_votes(edit counts, library, groups, review, voters, 1)
+      proof if was_exact {
+        prove every group: Text {
+          (counts.get(group) else 0) == plain_count(library, groups, review, group)
+        } by {
+          count_moves(old_library, old_groups, library, groups, review, group, voters)
+        }
+      }
+
+      @rows.put(review, Standing(tally, counts))
+    } else {
+      @count_again(library, groups, review)
+    }
+  }
+}
+
+// Returns each review that the change touched, with the voters whose votes on it were touched.
+fn changes_by_review(
+  old_library: Library,
+  old_groups: Groups,
+  library: Library,
+  groups: Groups,
+) -> Map<Text, Set<Text>> {
+  claim if is_one_change(old_library, old_groups, library, groups) {
+    (every review: Text {
+      result.has(review) or identical(library.tallies.row(review), old_library.tallies.row(review))
+    })
+      and every key: VoteKey {
+        (result.get(key.0) is some(voters) and voters.has(key.1))
+          or is_unchanged(old_library, old_groups, library, groups, key)
+      }
+  }
+
+  var changed = Map<Text, Set<Text>>()
+  for review in changed_keys(library.tallies, old_library.tallies) { changed[review] = Set() }
+
+  keys = changed_keys(library.votes, old_library.votes).keys() + groups.changed_marks(old_groups)
+  for done, key in keys {
+    invariant every it in keys[..done] { changed.get(it.0) is some(voters) and voters.has(it.1) }
+
+    _ = changed.get_or_insert(key.0, Set()).add(key.1)
+  }
+
+  changed
+}
+
+fn Standings.count_again(edit self, library: Library, groups: Groups, review: Str) {
+  claim is_exact_row(@rows.row(review), library, groups, review)
+  claim @rows.differs_only_at(old @rows, review)
+
+  tally = library.live_tally(review) else return @rows.remove(review)
+  var counts = Map<Text, Int>()
+  voters = groups.marked_voters(review).keys()
+  add_votes(edit counts, library, groups, review, voters, 1)
+  prove every group: Text {
+    (counts.get(group) else 0) == plain_count(library, groups, review, group)
+  } by {
+    count_is_voters(library, groups, review, group, voters)
+  }
+
+  @rows.put(review, Standing(tally, counts))
+}
+
+// Adds each of these voters' coordinated votes on the review to its group's count, `sign` times.
+fn add_votes(
+  edit counts: Map<Text, Int>,
+  library: Library,
+  groups: Groups,
+  review: Str,
+  voters: [Text],
+  sign: Int,
+) {
+  claim every group: Text {
+    (counts.get(group) else 0)
+      == ((old counts).get(group) else 0)
+        + sign * voters.sum(it => share(library, groups, review, group, (review, it)))
+  }
+
+  for done, voter in voters {
+    invariant every group: Text {
+      (counts.get(group) else 0)
+        == ((old counts).get(group) else 0)
+          + sign * voters[..done].sum(it => share(library, groups, review, group, (review, it)))
+    }
+
+    vote = library.votes.get((review, voter)) else continue
+    group = groups.owner(review, voter, vote.opinion) else continue
+    total = (counts.get(group) else 0) + if vote.opinion is :helpful { sign } else { -sign }
+    if total == 0 { _ = counts.swap_remove(group) } else { counts[group] = total }
+  }
+}
