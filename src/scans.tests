@@ -1,7 +1,7 @@
 import random
 import tasks
 import server/members
-import server/scenarios { anonymous, becomes_true, stored_rows, wait }
+import server/scenarios { TestClient, anonymous, becomes_true, stored_rows, wait }
 import ./activity { Community, hour }
 import ./groups { all_groups, all_marks, is_member }
 import ./scenes {
@@ -40,6 +40,34 @@ test "a small genre isn't suspected months after it has gone quiet" {
     wait(24h * 91)
     expect admin().get("/moderation/groups").int_at("groups.size") == 0
   })
+}
+
+test "poets who get to a colleague within 72 hours aren't suspected, and those who don't are" {
+  set_time_limit(2m)
+  catches_up = each(true, false)
+  with_server(() => {
+    (root, ann, bob, cyd) = (admin(), sign_up("ann"), sign_up("bob"), sign_up("cyd"))
+    books = List.filled_by(10, i => add_book(root, "Odes {i}", "poetry"))
+    written = [ann, bob, cyd].map(poet => books.map(book => add_review(poet, book)))
+    for review in written[1] { _ = vote(ann, review) }
+    for review in written[0] { _ = vote(bob, review) }
+
+    wait(71h)
+    expect top_scores(root) == List.filled(20, "1000")
+    if catches_up {
+      for review in written[2] {
+        for poet in [ann, bob] { _ = vote(poet, review) }
+      }
+    }
+
+    wait(if catches_up { 24h * 7 } else { 2h })
+    expect root.get("/moderation/groups").int_at("groups.size") == if catches_up { 0 } else { 1 }
+    if not catches_up { expect top_scores(root) == List.filled(20, "500") }
+  })
+}
+
+fn top_scores(moderator: TestClient) -> List<Text> {
+  column(moderator.get("/moderation/preview"), "current", "score")
 }
 
 test "whatever fails during a scan, the ring is recorded once" {
