@@ -1,21 +1,7 @@
 # Notes
 
 ## Open questions
-- **How much may the order give away?** The spec wants exact raw counts and a discounted ranking, so
-  a reader who compares the two can tell that a review has discounted votes, and may guess at its
-  author. One who votes and watches the order can narrow down by how much. We show no score, voter,
-  group or verdict, and accept that much.
-- **Does "descend on a target" include voting someone down?** We take it to, so a vote says either
-  helpful or unhelpful, and a group is discounted whichever way it pushes.
-- **Does the discount wait for a moderator?** We take it not to, since clearing "restores" scores.
-  It starts when a group is found, and confirming makes it total.
-- **Should a small genre be able to lead the site's front page?** Friends who have a genre to
-  themselves may all vote for each other unsuspected (rule 7), and their votes count everywhere. So
-  that they can't invent such a genre, only moderators add books. But anyone may move into one:
-  19 new accounts that each write a review there can then vote together, either way, unsuspected.
-- **Should the scan look harder for rings?** It misses 30 friends who vote for each other's two reviews,
-  and five who bury their traded reviews among hundreds of their own. Lower thresholds would suspect
-  more honest members, and we have no real votes to tune them on.
+None.
 
 ## Rules that must always hold
 1. The vote counts that I see are exact. Each member has one vote on a review, and none on their own.
@@ -25,7 +11,7 @@
    over our group's votes, so that it was never suspected. Those votes count in full, even one that
    a second pattern would otherwise have discounted. Any other group keeps its discount on its own
    votes, which may include others of ours, and we still count toward its size.
-5. Nobody but a moderator is told that I'm suspected.
+5. Nobody but a moderator is told that I'm suspected, though the order of a list may hint at it.
 6. Only a moderator with no part in a group can confirm or clear it.
 7. We aren't suspected just for being the only reviewers in a small genre. With up to 20 of us, we may
    vote for all of each other's reviews, at any pace, with one limit: once a vote of mine there is 72
@@ -40,6 +26,10 @@
 ## Other rules
 - The front page has no age limit: it ranks every review. It takes at most 50 ms beside a ring of 45
   with a million votes, whether that's suspected, confirmed or cleared.
+- Readers see no score, voter, group or verdict. But one who compares the order with the raw counts
+  can tell that a review has discounted votes, and by voting can narrow down by how much.
+- A small genre's votes count on the site's front page, so its reviewers may lead that unsuspected.
+  Anyone may move into such a genre: 19 new accounts that each review there can then vote together.
 - A member reviews a book once. A review can't be edited, and deleting it deletes its votes. Books
   can't be edited or removed.
 - A review has up to 10,000 characters, and a title or an author 300. A member may have 5,000 reviews
@@ -49,6 +39,8 @@
   `idempotency-key` isn't cast again, and gets the review as it is by then.
 - A member who leaves takes their reviews, votes and evidence with them, within moments. Their
   groups keep their size, so nobody else's discount changes.
+- Voting someone down counts as descending on them, so a group is discounted whichever way it pushes.
+- The discount starts at suspicion, without waiting for a moderator.
 - A vote is discounted only once a scan has found it, even in a confirmed group. Someone who leaves
   during a scan isn't added to a group, and that scan marks no ring vote for them and none of theirs.
 - A coordinated vote stays so if it's withdrawn and cast again. The opposite vote counts in full.
