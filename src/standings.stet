@@ -144,14 +144,7 @@ pub fn Standings.fill(edit self, library: Library, groups: Groups, reviews: [Tex
       or (not reviews.has(review) and identical(@rows.row(review), (old @rows).row(review)))
   }
 
-  for done, review in reviews {
-    invariant every it: Text {
-      is_exact_row(@rows.row(it), library, groups, it)
-        or (not reviews[..done].has(it) and identical(@rows.row(it), (old @rows).row(it)))
-    }
-
-    @count_again(library, groups, review)
-  }
+  for review in reviews { @count_again(library, groups, review) }
 }
 
 // Takes in one change, by reading just the votes that it cast, withdrew or marked. It returns
@@ -231,10 +224,12 @@ fn changes_by_review(
   }
 
   var changed = Map<Text, Set<Text>>()
-  for review in changed_keys(library.tallies, old_library.tallies) { changed[review] = Set() }
+  reviews = changed_keys(library.tallies, old_library.tallies)
+  for review in reviews { changed[review] = Set() }
 
   keys = changed_keys(library.votes, old_library.votes).keys() + groups.changed_marks(old_groups)
   for done, key in keys {
+    invariant every review in reviews { changed.has(review) }
     invariant every it in keys[..done] { changed.get(it.0) is some(voters) and voters.has(it.1) }
 
     _ = changed.get_or_insert(key.0, Set()).add(key.1)
@@ -275,13 +270,7 @@ fn add_votes(
         + sign * voters.sum(it => share(library, groups, review, group, (review, it)))
   }
 
-  for done, voter in voters {
-    invariant every group: Text {
-      (counts.get(group) else 0)
-        == ((old counts).get(group) else 0)
-          + sign * voters[..done].sum(it => share(library, groups, review, group, (review, it)))
-    }
-
+  for voter in voters {
     vote = library.votes.get((review, voter)) else continue
     group = groups.owner(review, voter, vote.opinion) else continue
     total = (counts.get(group) else 0) + if vote.opinion is :helpful { sign } else { -sign }
