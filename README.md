@@ -125,7 +125,8 @@ The numbers are those of the rules in NOTES.md.
 - (6) A group starts out suspected and is never removed. Only a moderator who is neither in it nor its
   target changes its status. It keeps its target, never shrinks, and loses a member only when they've
   left the site. It gains one only while it's suspected, and then its revision changes.
-- (8) A vote that a confirmed group covers when it's marked is marked as a confirmed group's.
+- (8) When a vote is marked, it goes to a confirmed group if any covers it, that is, if it could be that
+  group's own by (2) above.
 - Only a moderator adds a book, and nobody edits or removes one.
 
 **Proved of the functions that replies are made from:**
