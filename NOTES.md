@@ -1,27 +1,41 @@
 # Notes
 
 ## Open questions
-None.
+- Should an opened, suspected group get votes from before its `since` when a scan finds them in a
+  pattern? For now it doesn't, even if it has all their voters. They go to a group that a scan found.
+- A vote from before a confirmed group's `since` goes to an opened, suspected group that reaches back
+  to it, as the ticket says. That's so even if the same scan finds it in a pattern, which would
+  otherwise give it to the confirmed group. It isn't free by then, so rule 8 doesn't apply, and clearing
+  the opened group makes it count in full. Should the confirmed group get such a vote instead?
 
 ## Rules that must always hold
 1. The vote counts that I see are exact. Each member has one vote on a review, and none on their own.
 2. If my group is discounted, my other votes still count in full, and so do everyone else's.
 3. No review disappears because of a discount. Only I can remove my review, or change my vote.
-4. For as long as we're cleared, every score is exactly what it would have been had the scans passed
-   over our group's votes, so that it was never suspected. Those votes count in full, even one that
+4. For as long as we're cleared, every score is exactly what it would have been had our group's votes
+   been passed over, so that it was never suspected. Those votes count in full, even one that
    a second pattern would otherwise have discounted. Any other group keeps its discount on its own
    votes, which may include others of ours, and we still count toward its size.
-5. Nobody but a moderator is told that I'm suspected, though the order of a list may hint at it.
-6. Only a moderator with no part in a group can confirm or clear it.
-7. We aren't suspected just for being the only reviewers in a small genre. With up to 20 of us, we may
+5. Nobody but a moderator is told that I'm suspected, or how I voted, though the order of a list may
+   hint at it. A vote's reply and the raw counts are as if there were no groups.
+6. Only a moderator with no part in a group can open, confirm or clear it. Its opener may decide on it.
+7. No scan suspects us just for being the only reviewers in a small genre. With up to 20 of us, we may
    vote for all of each other's reviews, at any pace, with one limit: once a vote of mine there is 72
    hours old, a colleague whom I've still left for later can count as passed over. Reviews written
    after we voted aren't held against us, and nor is going quiet. The allowance stops at its readers:
    five who vote on a review within an hour, and give its reviewer two thirds of their votes, are
    suspected even if she's the genre's only one. Nor does it cover voting one of us down again and again.
-8. No clearing shelters a newly found vote that a confirmed group covers.
+   It doesn't limit the groups that moderators open.
+8. No clearing shelters a newly found vote that a confirmed group covers. A vote is newly found if a
+   scan finds it in a pattern while it's free, which means that it belongs to no group.
 9. Every list is in the order of its exact scores at that moment, and a full list has the best reviews.
    The order never lags behind a vote, a withdrawal, a deletion or a verdict.
+10. A free vote that's cast while a confirmed group covers it goes to the oldest such group. It weighs
+    nothing from its first moment, for as long as that group stays confirmed.
+11. A group never gets a vote that it doesn't cover. A ring covers its members' helpful votes for each
+    other, and a pile-on its members' votes its way on its target.
+12. An opened group never gains a member, and gets no votes while it's cleared. Its reason stays as
+    written, whoever leaves.
 
 ## Other rules
 - The front page has no age limit: it ranks every review. It takes at most 50 ms beside a ring of 45
@@ -41,18 +55,26 @@ None.
   groups keep their size, so nobody else's discount changes.
 - Voting someone down counts as descending on them, so a group is discounted whichever way it pushes.
 - The discount starts at suspicion, without waiting for a moderator.
-- A vote is discounted only once a scan has found it, even in a confirmed group. Someone who leaves
-  during a scan isn't added to a group, and that scan marks no ring vote for them and none of theirs.
+- Each scan first gives every free vote of the last 90 days to the oldest confirmed group that covers
+  it and whose `since` isn't later than the vote, or else to the oldest such opened, suspected group.
+  A found group's `since` is its `found_at`. Confirming a group doesn't start a scan.
+- Someone who leaves during a scan isn't added to a group, and the patterns that it finds leave out
+  their votes and any ring vote for them.
 - A coordinated vote stays so if it's withdrawn and cast again. The opposite vote counts in full.
 - A vote stays in the first group that it goes to, and rings are recorded before pile-ons. So a
   cleared vote counts in full even if it fits a second pattern too, or a group that's confirmed later.
 - A group stays suspected until a moderator decides, even if its members mend their ways or the
-  evidence grows older than 90 days. Until then, later scans may add members to it.
+  evidence grows older than 90 days. Until then, later scans may add members to one that a scan found.
 - A verdict can be changed, and never expires. It also covers what later scans find among the same
-  members, against the same target if it's a pile-on. Votes that involve anyone new form a new
-  suspected group, which lists the old members too.
-- A newly found vote goes to the oldest confirmed group that covers it, whether it was found in a ring
-  or a pile-on. Failing that, it goes to the oldest cleared one of the pattern that it was found in.
-- A member's evidence is as of the last scan that added votes while the group was suspected.
+  members, against the same target if it's a pile-on, unless it cleared an opened group. Votes that
+  involve anyone new form a new suspected group, which lists the old members too.
+- A newly found vote goes to the oldest confirmed group that covers it, whatever that group's pattern
+  and `since`. Failing that, it goes to the oldest cleared one that a scan found in the same pattern.
+- In a group that a scan found, a member's evidence is as of the last scan that added votes while it
+  was suspected. In an opened group it's counted when it's asked for.
+- An opened group's `found_at` is when it was opened. Two groups may have the same members.
+- A request to open a group gets 400 before 403, if it deserves both. A repeat with the same
+  `idempotency-key` opens no second group, and gets the first as it is by then.
 - The admin may leave like anyone else. To get another, start the server with a new `ADMIN_NAME`.
 - A moderator sees every group, even one that they're in or the target of, but can't decide on that one.
+  A group's list of votes includes any on their own reviews, unlike a review's list or a member's.
