@@ -49,6 +49,7 @@ Bodies are JSON. A list with a `next` has another page, at `?from=NEXT`. `limit`
 | | `GET /moderation/groups/:id` | Its pattern, size, status, `vote_weight` and `revision` |
 | | `GET /moderation/groups/:id/members` | Each member, and where their votes went |
 | | `GET /moderation/groups/:id/votes` | Each coordinated vote, and when it was cast |
+| | `GET /moderation/reviews/:id/votes`, `GET /moderation/members/:id/votes` | The standing votes on a review or by a member, each with its `weight` and any `group_id`. Never those on the moderator's own reviews |
 | | `GET /moderation/groups/:id/preview?genre=&limit=` | The front page with scores, with and without its discount |
 | | `GET /moderation/preview?genre=&limit=` | The same, with and without every discount |
 | | `POST /moderation/groups/:id/confirm`, `…/clear` | The `revision` they saw. 409 if it has changed |

@@ -1,11 +1,7 @@
-import server/scenarios { anonymous }
-import ./scenes { Town, send_verdict, with_server }
+import server/scenarios
+import ./scenes { Town, id_of, send_verdict, with_server }
 
 with scenarios
-
-fn id_of(name: Str) -> Text {
-  anonymous().post("/login", "name={name}&password={name}+password", :form).text_at("id")
-}
 
 test "only the admin appoints and dismisses moderators" {
   with_server(() => {

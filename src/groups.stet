@@ -150,6 +150,19 @@ pub fn Groups.votes_of(self, by: Staff<Text>, id: Str, wanted: PageWanted) -> Pa
   @marks.all_with_key(it => it.group, id).page(wanted.from, wanted.limit, (_, mark) => mark.vote)
 }
 
+// Returns the id of the group that a vote belongs to, if any, and the vote's present weight.
+pub fn Groups.weight_of(
+  self,
+  _by: Staff<Text>,
+  review: Str,
+  voter: Str,
+  opinion: Opinion,
+) -> (Text?, Int) {
+  id = @marks.get((review, voter, opinion.name))?.group else return (none, discount.full_weight)
+  Group { status, size, .. } = @group(id)
+  (id, discount.weight(status, size))
+}
+
 // ## Verdicts
 
 // A verdict can be changed. It edits only the group's own row, which is all that scores depend on.

@@ -1,4 +1,5 @@
-// The routes where moderators see the evidence against a group.
+// The routes where moderators see the evidence against a group, and who voted on what.
+import error
 import json { Json }
 import server/http { Request, Staff }
 import server/members { Members }
@@ -6,15 +7,17 @@ import server/verbs { Verbs }
 import ./activity { Evidence }
 import ./discount { Status }
 import ./groups { Group }
-import ./library { Opinion }
+import ./library { Opinion, Vote, VoteKey }
 import ./paging { PageSize, PageWanted }
-import ./state { database }
+import ./state { database, State }
 
 pub fn add_routes(edit router: http.Router<Text>) {
   router.read("GET /moderation/groups", list)
   router.read("GET /moderation/groups/:id", show)
   router.read("GET /moderation/groups/:id/members", list_members)
   router.read("GET /moderation/groups/:id/votes", list_votes)
+  router.read("GET /moderation/reviews/:id/votes", list_review_votes)
+  router.read("GET /moderation/members/:id/votes", list_member_votes)
 }
 
 // Someone who has left has no name.
@@ -117,4 +120,87 @@ fn list_votes(staff: Staff<Text>, request: Request, id: Str, wanted: PageWanted)
 
     VotePage { votes, next: page.next }
   })
+}
+
+// ## The votes on a review, and by a member
+
+data StandingVote is Json {
+  review_id: Text,
+  reviewer: Person,
+  voter: Person,
+  opinion: Opinion,
+  cast_at: Moment,
+  weight: Int,
+  group_id: Text?,
+}
+
+data StandingVotePage is Json { votes: List<StandingVote>, next: Text? }
+
+// Returns none for a vote on the moderator's own review, or on one that has been deleted.
+fn shown_vote(
+  staff: Staff<Text>,
+  state: State,
+  members: Members,
+  key: VoteKey,
+  vote: Vote,
+) -> StandingVote? {
+  claim (result is not none)
+    == (state.library.reviews.row(key.0) is some(it) and it.reviewer != staff.id)
+
+  (review, voter) = key
+  reviewer = try state.library.reviews.read(review, it => copy it.reviewer)
+  if reviewer == staff.id { return none }
+  (group_id, weight) = state.groups.weight_of(staff, review, voter, vote.opinion)
+  StandingVote {
+    review_id: review,
+    reviewer: person(members, reviewer),
+    voter: person(members, voter),
+    opinion: vote.opinion,
+    cast_at: vote.cast_at,
+    weight,
+    group_id,
+  }
+}
+
+fn list_review_votes(
+  staff: Staff<Text>,
+  request: Request,
+  id: Str,
+  wanted: PageWanted,
+) -> StandingVotePage {
+  members = database.members()
+  page = database.read(request, state => {
+    if error.found(state.library.reviews.get(id)).reviewer == staff.id {
+      fail error.forbidden(code: "own_review")
+    }
+
+    rows = state.library.votes.all().under(id)
+    rows.page(
+      wanted.from,
+      wanted.limit,
+      (key, vote) => shown_vote(staff, state, members, key, vote),
+    )
+  })
+
+  StandingVotePage { votes: page.items, next: page.next }
+}
+
+fn list_member_votes(
+  staff: Staff<Text>,
+  request: Request,
+  id: Str,
+  wanted: PageWanted,
+) -> StandingVotePage {
+  members = database.members()
+  if members.get(id) is none { fail error.not_found() }
+  page = database.read(request, state => {
+    rows = state.library.votes.all_with_key(it => it.voter, id)
+    rows.page(
+      wanted.from,
+      wanted.limit,
+      (key, vote) => shown_vote(staff, state, members, key, vote),
+    )
+  })
+
+  StandingVotePage { votes: page.items, next: page.next }
 }

@@ -1,5 +1,5 @@
 import server/scenarios { anonymous }
-import ./scenes { Town, column, run_scan, sign_up, vote, with_server }
+import ./scenes { Town, column, id_of, log_in, run_scan, send_verdict, sign_up, vote, with_server }
 
 with scenarios
 
@@ -47,5 +47,76 @@ test "nobody else sees a group, or can tell whether there is one" {
     for part in ["", "/members", "/votes"] {
       expect town.root.get("/moderation/groups/missing{part}").status() == 404
     }
+  })
+}
+
+test "a moderator sees each vote on a review, with its present weight and any group" {
+  with_server(() => {
+    town = Town()
+    (group, review) = (town.catch_ring(), town.ring_reviews[0])
+    path = "/moderation/reviews/{review}/votes"
+    _ = vote(log_in("hal"), review, "unhelpful")
+
+    votes = town.root.get(path)
+    expect column(votes, "votes", "voter.name") == ["bo", "cy", "hal"]
+    expect column(votes, "votes", "reviewer.name") == ["ann", "ann", "ann"]
+    expect column(votes, "votes", "opinion") == ["helpful", "helpful", "unhelpful"]
+    expect column(votes, "votes", "weight") == ["333", "333", "1000"]
+    expect votes.text_at("votes.0.review_id") == review
+      and votes.is_time_near("votes.2.cast_at", 0s)
+    expect group == "/moderation/groups/{votes.text_at("votes.0.group_id")}"
+    expect not votes.json_at("votes.2").contains("group_id")
+
+    _ = send_verdict(town.root, group, "confirm", 1)
+    _ = vote(town.ring[2], review, "unhelpful")
+    first = town.root.get("{path}?limit=2")
+    expect column(first, "votes", "weight") == ["0", "1000"]
+    rest = town.root.get("{path}?from={first.text_at("next")}")
+    expect column(rest, "votes", "voter.name") == ["hal"] and not rest.contains("next")
+  })
+}
+
+test "a member's list has only their standing votes" {
+  with_server(() => {
+    town = Town()
+    town.trade()
+    (path, reviews) = ("/moderation/members/{id_of("bo")}/votes", town.ring_reviews)
+    expect town.ring[1].delete("/reviews/{reviews[0]}/vote").status() == 204
+    expect town.ring[2].delete("/reviews/{reviews[2]}").status() == 204
+
+    first = town.root.get("{path}?limit=4")
+    rest = town.root.get("{path}?from={first.text_at("next")}")
+    expect column(first, "votes", "review_id") == [3, 5, 6, 8].map(i => copy reviews[i])
+    expect column(rest, "votes", "review_id") == [9, 11].map(i => copy reviews[i])
+
+    expect town.ring[1].delete("/me").status() == 204
+    for missing in [
+      path,
+      "/moderation/members/missing/votes",
+      "/moderation/reviews/{reviews[2]}/votes",
+    ] {
+      expect town.root.get(missing).status() == 404
+    }
+  })
+}
+
+test "neither list is for members, or shows a moderator the votes on their own reviews" {
+  with_server(() => {
+    town = Town()
+    (ann, hers, other) = (town.ring[0], town.ring_reviews[0], town.honest_review)
+    for review in [hers, other] { _ = vote(town.ring[1], review) }
+    (on_hers, by_bo) =
+      ("/moderation/reviews/{hers}/votes", "/moderation/members/{id_of("bo")}/votes")
+    for path in [on_hers, by_bo, "/moderation/reviews/{other}/votes"] {
+      expect anonymous().get(path).status() == 401 and ann.get(path).status() == 403
+    }
+
+    expect town.root.put("/moderators/{id_of("ann")}", "").status() == 204
+    expect ann.get(on_hers).status() == 403
+    expect column(town.root.get(by_bo), "votes", "review_id") == [other, hers]
+
+    // Nor does a next page hint at one.
+    shown = ann.get("{by_bo}?limit=1")
+    expect column(shown, "votes", "review_id") == [other] and not shown.contains("next")
   })
 }

@@ -1,5 +1,4 @@
-// The routes for a member's own vote on a review. Nobody else is shown it, except a moderator who
-// is looking at a group's evidence.
+// The routes for a member's own vote on a review. Nobody else is shown it, except a moderator.
 import error
 import json { Json }
 import server/http { Request, Response, SignedIn }
