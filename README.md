@@ -66,6 +66,9 @@ group's coordinated votes, and no others, weigh less:
 | confirmed | 0 |
 | cleared | 1,000 |
 
+A vote that belongs to no group is *free*. If one is cast while a confirmed group covers it, it goes
+to the oldest such group at once. Repeating a vote isn't casting it.
+
 A newly found vote goes to a confirmed group if one covers it, even if a cleared one does too.
 Otherwise it belongs to the first group that it's found in, and rings come before pile-ons. So
 clearing a group gives the scores of a history in which the scans passed over its votes altogether.

@@ -8,7 +8,7 @@ import ./access
 import ./activity { Evidence, Finding, FoundVote, Pattern }
 import ./changes { changed_keys }
 import ./discount { Coordinated, GroupSize, Status }
-import ./library { Library, Opinion, VoteKey }
+import ./library { Library, Opinion, Vote, VoteKey }
 import ./paging { PageWanted }
 
 pub type Verdict = Status where it is not :suspected
@@ -73,6 +73,12 @@ fn Groups.group(self, id: Str) -> Group { @groups.get(id) else panic("groups are
 
 pub fn is_standing(vote: FoundVote, library: Library) -> Bool {
   library.reviews.has(vote.review) and library.has_vote(vote.review, vote.voter, vote.opinion)
+}
+
+fn standing_vote(library: Library, key: VoteKey) -> FoundVote? {
+  Vote { opinion, cast_at, .. } = try library.votes.get(key)
+  reviewer = try library.reviews.read(key.0, review => copy review.reviewer)
+  FoundVote { review: key.0, reviewer, voter: key.1, opinion, cast_at }
 }
 
 // Returns the group that a vote is marked as belonging to.
@@ -282,6 +288,23 @@ pub fn Groups.honors_confirmations(self, before: Groups) -> Bool {
   })
 }
 
+// A free vote that's cast while a confirmed group covers it goes to such a group in the same
+// change.
+pub fn Groups.holds_cast_votes(
+  self,
+  before: Groups,
+  old_library: Library,
+  library: Library,
+) -> Bool {
+  library.votes.all_changes(old_library.votes, (key, _, _) => {
+    vote = standing_vote(library, key) else return true
+    before.marks.has(mark_key(vote))
+      or @confirmed_group_for(vote) is none
+      or (@marks.get(mark_key(vote)) is some(mark)
+        and @groups.get(mark.group)?.status == :confirmed)
+  })
+}
+
 // What's true of all the rows at once. `State.rules` has the proof that every change keeps it so.
 pub spec fn Groups.is_valid(self) -> Bool { has_right_keys(@marks) }
 
@@ -290,6 +313,19 @@ spec fn has_right_keys(marks: MarkTable) -> Bool {
     if marks.row(key) is some(mark) {
       key.0 == mark.vote.review and key.1 == mark.vote.voter and key.2 == mark.vote.opinion.name
     }
+  }
+}
+
+// ## Votes as they're cast
+
+// Gives each free vote that one change cast to the oldest confirmed group that covers it. It
+// returns nothing and can't fail, so the change's reply can't come to depend on the groups.
+pub fn Groups.take_cast_votes(edit self, old_library: Library, library: Library) fails nothing {
+  for key in changed_keys(library.votes, old_library.votes) {
+    vote = standing_vote(library, key) else continue
+    if @marks.has(mark_key(vote)) { continue }
+    group = @confirmed_group_for(vote) else continue
+    @marks.insert(mark_key(vote), Mark { group, vote })
   }
 }
 

@@ -5,13 +5,13 @@ import server/saved_state { Tx }
 import ./activity { Community, Finding, FoundVote }
 import ./cleanup { step_after_member, step_after_review }
 import ./discount { Status }
-import ./groups { Verdict, all_groups, all_marks, all_places, is_member }
+import ./groups { Groups, Verdict, all_groups, all_marks, all_places, drop_mark, is_member }
 import ./library { Opinion, add_sample_review }
 import ./ranking { score_in }
 import ./reviews
 import ./scans { findings_in }
 import ./standings { Standings, all_standings }
-import ./state { Scan, State }
+import ./state { Scan, State, end_change }
 
 // These overlap, so that rings grow, merge and share members with pile-ons.
 table Circle | members: [Str] {
@@ -58,7 +58,7 @@ type History {
   now: Moment = Moment.epoch(),
   written: Map<Text, Int> = Map(),  // by member
   departed: List<Text> = [],
-  overlooked: Set<VoteKey> = Set(),  // Scans pass over these votes.
+  overlooked: Set<VoteKey> = Set(),  // No group gets these votes.
 
   // The model, which is each live review's votes, by voter.
   votes: Map<Text, Map<Text, Opinion>> = Map(),
@@ -81,9 +81,25 @@ fn History.change(edit self, by: Str, make_edit: fn(edit State, edit Tx)) {
   make_edit(edit @state, edit tx)
   saved_state.run_rules(before, @state, edit tx)
   expect tx.broken_rule is none
+  end_change(before, edit @state)
+  @pass_over(before.groups)
+}
 
-  // The store does this by `State.add_to_change`.
-  @state.standings.follow(before.library, before.groups, @state.library, @state.groups)
+// Frees any overlooked vote that a group has just taken, which the rules wouldn't allow.
+fn History.pass_over(edit self, before: Groups) {
+  for (review, voter) in @state.groups.changed_marks(before) {
+    for opinion in Opinion.all.filter(it => @overlooked.has((review, voter, it))) {
+      drop_mark(edit @state.groups, FoundVote {
+        review,
+        reviewer: "",
+        voter,
+        opinion,
+        cast_at: @now,
+      })
+
+      @state.standings.fill(@state.library, @state.groups, [review])
+    }
+  }
 }
 
 // Returns the new reviews' ids, which are "a/0", "a/1" and so on.

@@ -96,3 +96,71 @@ pub fn Town.catch_ring(self) -> Text {
 pub fn send_verdict(moderator: TestClient, group_path: Str, action: Str, revision: Int) -> Reply {
   moderator.post("{group_path}/{action}", json.object().put("revision", revision).finish())
 }
+
+// ## The site that the cases for opened groups start on
+
+// One genre has 24 reviewers with five reviews each. Tam and Uma are two of them.
+pub data Site { root: TestClient, books: List<Text>, tams: List<Text>, umas: List<Text> }
+
+pub fn Site.new() -> Site {
+  root = admin()
+  books = List.filled_by(5, i => add_book(root, "Book {i}"))
+  written = List.filled_by(24, i => {
+    reviewer = sign_up(match i {
+      0 => "tam"
+      1 => "uma"
+      else => "reviewer{i}"
+    })
+
+    books.map(book => add_review(reviewer, book))
+  })
+
+  Site { root, books, tams: written[0], umas: written[1] }
+}
+
+pub data Member { client: TestClient, id: Text, reviews: List<Text> }
+
+pub fn Site.join(self, name: Str, reviews: Size = 4) -> Member {
+  client = sign_up(name)
+  Member {
+    client,
+    id: id_of(name),
+    reviews: @books[..reviews].map(book => add_review(client, book)),
+  }
+}
+
+pub fn Member.vote(self, reviews: [Text], opinion: Str = "helpful") {
+  for review in reviews { expect vote(@client, review, opinion).status() == 200 }
+}
+
+// They vote for all of each other's reviews.
+pub fn trade(members: [Member]) {
+  for voter in members {
+    for other in members.filter(it => it.id != voter.id) { voter.vote(other.reviews) }
+  }
+}
+
+pub fn Site.scores(self, reviews: [Text]) -> List<Int> {
+  preview = json.parse(@root.get("/moderation/preview?limit=200").body)
+  var scores = Map<Text, Int>()
+  for item in preview.at("current").items() {
+    scores[item.at("review").at("id").text()] = item.at("score").int()
+  }
+
+  reviews.map(review => scores[review])
+}
+
+// Returns the paths of the suspected groups, oldest first.
+pub fn Site.suspected(self) -> List<Text> {
+  column(@root.get("/moderation/groups"), "groups", "id").map(id => "/moderation/groups/{id}")
+}
+
+pub fn Site.decide(self, group_path: Str, action: Str) {
+  revision = @root.get(group_path).int_at("revision")
+  expect send_verdict(@root, group_path, action, revision).status() == 204
+}
+
+// Returns `field` of each vote that's listed under a group.
+pub fn Site.group_votes(self, group_path: Str, field: Str) -> List<Text> {
+  column(@root.get("{group_path}/votes?limit=200"), "votes", field)
+}

@@ -30,13 +30,17 @@ pub proof fn new_state_is_valid() { claim State {}.is_valid() }
 
 pub const database = saved_state.Database<State>.new()
 
+// What every change ends with, after a route's or a job's own edits.
+fn State.follow(edit self, before: State) {
+  @groups.take_cast_votes(before.library, @library)
+  @standings.follow(before.library, before.groups, @library, @groups)
+}
+
 pub State is saved_state.Stored {
   keeps_members = true
   keeps_jobs = true
 
-  fn add_to_change(before: State, edit after: State, edit _tx: Tx) {
-    after.standings.follow(before.library, before.groups, after.library, after.groups)
-  }
+  fn add_to_change(before: State, edit after: State, edit _tx: Tx) { after.follow(before) }
 
   // This runs after every change, whichever route or job made it. If a rule is broken, nothing is
   // saved. state.tests breaks each rule on purpose.
@@ -125,6 +129,10 @@ pub State is saved_state.Stored {
     honored = after.groups.honors_confirmations(before.groups)
     kept_honored = tx.keeps_rule("a confirmed group gets the new votes that it covers", honored)
     proved require kept_honored
+
+    held = after.groups.holds_cast_votes(before.groups, before.library, after.library)
+    kept_held = tx.keeps_rule("a confirmed group gets a free vote as it's cast", held)
+    proved require kept_held
 
     // An honest request can break a quota, so it has a message and isn't proved.
     few_reviews = reviews.count_by(it => it.reviewer, tx.user_id) <= 5_000

@@ -209,6 +209,24 @@ test "a new mark goes to a confirmed group if one covers it" {
   expect may_mark_it == (own is :confirmed or other is not :confirmed)
 }
 
+// `run_rules` would add the mark first, as the store does, so this asks the rule itself.
+test "a free vote can't be cast past a confirmed group that covers it" {
+  (status, voter, review) = (each(Status.all), each("ann", "di"), each("bo/0", "bo/9"))
+  var before = with_groups()
+  edit_group(edit before.groups, :ring, it => it.status = status)
+  before.library.remove_vote(review, voter)
+  var after = copy before
+  after.library.cast_vote(review, voter, :helpful, Moment.epoch())
+
+  // Ann's vote on "bo/0" is the ring's already.
+  is_owed = status is :confirmed and voter == "ann" and review == "bo/9"
+  expect after.groups.holds_cast_votes(before.groups, before.library, after.library) == not is_owed
+
+  after.follow(before)
+  expect after.groups.holds_cast_votes(before.groups, before.library, after.library)
+  expect after.groups.changed_marks(before.groups).size == if is_owed { 1 } else { 0 }
+}
+
 test "a mark goes with its review, and not before" {
   (has_gone, vote) = (each(false, true), found_vote("ann", "bo/0", :helpful))
   var before = with_groups()
@@ -236,3 +254,6 @@ test "a member's marks and their place in a group go only once they have, after 
   saved_state.run_rules(before, after, edit tx)
   expect (tx.broken_rule is none) == (has_left and not (is_marked and has_vote))
 }
+
+// For histories.tests. The store does this by `State.add_to_change`.
+pub fn end_change(before: State, edit after: State) { after.follow(before) }
