@@ -67,7 +67,9 @@ group's coordinated votes, and no others, weigh less:
 | cleared | 1,000 |
 
 A vote that belongs to no group is *free*. If one is cast while a confirmed group covers it, it goes
-to the oldest such group at once. Repeating a vote isn't casting it.
+to the oldest such group at once. Repeating a vote isn't casting it. Each scan also gives every free
+vote of the last 90 days to the oldest confirmed group that covers it and whose `found_at` isn't later
+than the vote. That needs no pattern.
 
 A newly found vote goes to a confirmed group if one covers it, even if a cleared one does too.
 Otherwise it belongs to the first group that it's found in, and rings come before pile-ons. So

@@ -16,5 +16,6 @@ limits src/main.stet
   only src/ranking may use src/groups.Groups.weigh, src/standings.Standings.best, src/standings.Standings.get
   only src/standings may use src/groups.Groups.owner, src/groups.Groups.marked_voters, src/groups.Groups.changed_marks
   only src/state may use src/groups.Groups.take_cast_votes
+  only src/scans may use src/groups.Groups.to_collect, src/groups.Groups.collect
   only src/scans may use src/groups.Groups.is_news, src/rings.stet, src/pile_ons.stet
   nobody may use saved_state.Tx.skip_proof

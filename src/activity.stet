@@ -118,6 +118,16 @@ pub Evidence is Json
 
 pub data FoundVote { review: Text, reviewer: Text, voter: Text, opinion: Opinion, cast_at: Moment }
 
+pub fn Activity.vote(self, ballot: Ballot) -> FoundVote {
+  FoundVote {
+    review: @posts[ballot.post].id,
+    reviewer: @members[ballot.reviewer],
+    voter: @members[ballot.voter],
+    opinion: ballot.opinion,
+    cast_at: ballot.cast_at,
+  }
+}
+
 pub data Finding { pattern: Pattern, members: Map<Text, Evidence>, votes: List<FoundVote> }
 
 // The group's members are those who cast its coordinated ballots.
@@ -131,12 +141,6 @@ pub fn Activity.finding(
   Finding {
     pattern,
     members: Map.of(voters, voter => (copy @members[voter], evidence_for(voter))),
-    votes: coordinated.map(ballot => FoundVote {
-      review: @posts[ballot.post].id,
-      reviewer: @members[ballot.reviewer],
-      voter: @members[ballot.voter],
-      opinion: ballot.opinion,
-      cast_at: ballot.cast_at,
-    }),
+    votes: coordinated.map(ballot => @vote(ballot)),
   }
 }

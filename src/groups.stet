@@ -5,7 +5,7 @@ import server/http { Staff }
 import server/saved_state { Tx }
 import server/store { Page }
 import ./access
-import ./activity { Evidence, Finding, FoundVote, Pattern }
+import ./activity { Activity, Evidence, Finding, FoundVote, Pattern }
 import ./changes { changed_keys }
 import ./discount { Coordinated, GroupSize, Status }
 import ./library { Library, Opinion, Vote, VoteKey }
@@ -24,6 +24,10 @@ pub data Group {
   revision: Int = 1,
   last_decision: Decision? = none,
 }
+
+// Whether scans give the group a free vote that it covers and that was cast then, with or without
+// a pattern.
+fn Group.collects(self, cast_at: Moment) -> Bool { @status is :confirmed and @found_at <= cast_at }
 
 data GroupIndexes { status: store.Index<Text> }
 
@@ -329,6 +333,38 @@ pub fn Groups.take_cast_votes(edit self, old_library: Library, library: Library)
   }
 }
 
+// ## Collecting the votes that need no pattern
+
+// Returns the free votes that `collect` would give to a group.
+pub fn Groups.to_collect(self, recent: Activity) -> List<VoteKey> {
+  is_watched = recent.members.map(member => {
+    @all_groups_of(member).any(id => @group(id).collects(recent.now))
+  })
+
+  recent.ballots.filter_map(ballot => {
+    if not is_watched[ballot.voter] { return none }
+    vote = recent.vote(ballot)
+    if @marks.has(mark_key(vote)) or @collector_for(vote) is none { return none }
+    (copy vote.review, copy vote.voter)
+  })
+}
+
+// Gives each of these votes, if it's still free, to the group that collects it now.
+pub fn Groups.collect(edit self, library: Library, keys: [VoteKey]) {
+  for key in keys {
+    vote = standing_vote(library, key) else continue
+    if @marks.has(mark_key(vote)) { continue }
+    group = @collector_for(vote) else continue
+    @marks.insert(mark_key(vote), Mark { group, vote })
+  }
+}
+
+// Returns the oldest group that covers the vote and collects it.
+fn Groups.collector_for(self, vote: FoundVote) -> Text? {
+  ids = @all_groups_of(vote.voter)
+  copy ids.first_where(id => @group(id).collects(vote.cast_at) and @is_own_vote(id, vote))
+}
+
 // ## Recording what a scan found
 
 // Whether the vote is still there, and isn't yet any group's.
@@ -427,14 +463,18 @@ spec fn Groups.grows_openly(self, earlier: Groups) -> Bool {
     }
 }
 
+// Returns the member's groups, oldest first.
+fn Groups.all_groups_of(self, member: Str) -> List<Text> {
+  @suspects.all_with_key(it => it.member, member).keys().map(key => copy key.0)
+}
+
 // Returns the member's groups that have this pattern, oldest first.
 fn Groups.groups_of(self, member: Str, pattern: Pattern) -> List<Text> {
   claim every id in result {
     @suspects.has((id, member)) and @groups.row(id)?.pattern == pattern
   }
 
-  ids = @suspects.all_with_key(it => it.member, member).keys().map(key => copy key.0)
-  ids.filter(id => @group(id).pattern == pattern)
+  @all_groups_of(member).filter(id => @group(id).pattern == pattern)
 }
 
 // A verdict covers only the members whom the moderator saw. A confirmation outranks a clearing.
@@ -455,7 +495,7 @@ fn Groups.confirmed_group_for(self, vote: FoundVote) -> Text? {
   claim if result is some(id) { @is_confirmed_for(id, vote) }
   claim result is not none or @is_unconfirmed(vote)
 
-  ids = @suspects.all_with_key(it => it.member, vote.voter).keys().map(key => copy key.0)
+  ids = @all_groups_of(vote.voter)
   copy ids.first_where(id => @group(id).status is :confirmed and @is_own_vote(id, vote))
 }
 

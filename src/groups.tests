@@ -165,6 +165,23 @@ test "a cleared pile-on doesn't shelter new votes from a confirmed one" {
   expect List.filled_by(3, i => world.score("tam/{i}")) == [-5_000, -5_000, 0]
 }
 
+test "a vote isn't collected if it goes, or its group is cleared, after the search" {
+  var world = World()
+  world.scan()
+  world.decide(0, :confirmed)
+  for i in 6..10 { world.community.vote(["bo"], "ann/{i}", hour(1)) }
+  keys = world.groups.to_collect(world.community.activity())
+  expect keys.size == 4
+
+  world.community.library.remove_vote("ann/6", "bo")
+  world.community.library.remove_review("ann/7", "ann", hour(2))
+  world.community.vote(["bo"], "ann/8", hour(2), :unhelpful)
+  is_cleared = each(false, true)
+  if is_cleared { world.decide(0, :cleared) }
+  for _ in 0..2 { world.groups.collect(world.community.library, keys) }
+  expect world.groups.marks.size() == if is_cleared { 24 } else { 25 }
+}
+
 test "neither a group's member nor its target can decide on it" {
   var world = World()
   world.community.vote(["p", "q", "r", "s", "t"], "di/0", hour(0), :unhelpful)

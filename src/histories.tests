@@ -9,7 +9,7 @@ import ./groups { Groups, Verdict, all_groups, all_marks, all_places, drop_mark,
 import ./library { Opinion, add_sample_review }
 import ./ranking { score_in }
 import ./reviews
-import ./scans { findings_in }
+import ./scans { findings_in, to_collect_in }
 import ./standings { Standings, all_standings }
 import ./state { Scan, State, end_change }
 
@@ -188,7 +188,12 @@ fn History.play(edit self, turn: Turn) {
 
 fn History.scan(edit self) {
   started_at = @now
-  @record(findings_in(@state, started_at))
+  (to_collect, findings) = (to_collect_in(@state, started_at), findings_in(@state, started_at))
+  for keys in to_collect.chunks(20) {
+    @change("", (state, _) => state.groups.collect(state.library, keys))
+  }
+
+  @record(findings)
   @state.last_scan = Scan { started_at, votes_examined: 0 }
 }
 

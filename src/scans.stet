@@ -8,6 +8,7 @@ import server/rules
 import server/saved_state { Tx }
 import server/verbs { Verbs }
 import ./activity { Finding, FoundVote }
+import ./library { VoteKey }
 import ./pile_ons
 import ./rings
 import ./state { database, Scan, State }
@@ -67,8 +68,14 @@ fn latest(_: Staff<Text>) -> Scan { error.found(database.state().last_scan) }
 fn scan() -> Scan {
   started_at = Clock.now()
   snapshot = database.state()
-  (votes_examined, findings) = cores.compute(() => search(snapshot, started_at))
-    else fail error.unavailable("the scan was stopped")
+  Search { votes_examined, to_collect, findings } = cores.compute(
+    () => search(snapshot, started_at)
+  ) else fail error.unavailable("the scan was stopped")
+
+  // These come first, so that a pattern gets only the votes that are still free.
+  for keys in to_collect.chunks(votes_per_change) {
+    database.change(rules.no_caller(), (state, _) => state.groups.collect(state.library, keys))
+  }
 
   for finding in findings {
     for votes in finding.votes.chunks(votes_per_change) {
@@ -89,8 +96,10 @@ fn record_part(edit state: State, edit tx: Tx, finding: Finding, votes: [FoundVo
   state.groups.record(edit tx, state.library, part)
 }
 
-// Returns how many votes it read, and its findings without the votes that are already marked.
-fn search(state: State, now: Moment) -> (Int, List<Finding>) {
+// The findings leave out the votes that are already marked.
+data Search { votes_examined: Int, to_collect: List<VoteKey>, findings: List<Finding> }
+
+fn search(state: State, now: Moment) -> Search {
   recent = activity.recent(state.library, now)
   var findings = rings.find(recent) + pile_ons.find(recent)
   if state.last_scan is some(last) {
@@ -102,5 +111,9 @@ fn search(state: State, now: Moment) -> (Int, List<Finding>) {
     finding.votes.retain(vote => state.groups.is_news(state.library, vote))
   }
 
-  (recent.ballots.size, findings)
+  Search {
+    votes_examined: recent.ballots.size,
+    to_collect: state.groups.to_collect(recent),
+    findings,
+  }
 }

@@ -4,6 +4,7 @@ import server/members
 import server/scenarios { TestClient, anonymous, becomes_true, stored_rows, wait }
 import ./activity { Community, hour }
 import ./groups { all_groups, all_marks, is_member }
+import ./library { add_sample_review }
 import ./scenes {
   Town, add_book, add_review, admin, column, counts, listed, run_scan, sign_up, vote, with_server,
 }
@@ -148,10 +149,11 @@ test "nor if they go after the search has found them" {
 
 // Scans as the job does, with no server. Returns how many votes it marked.
 fn scan_at(edit state: State, edit tx: Tx, now: Moment) -> Int {
-  (votes_examined, findings) = search(state, now)
+  Search { votes_examined, to_collect, findings } = search(state, now)
+  state.groups.collect(state.library, to_collect)
   for finding in findings { state.groups.record(edit tx, state.library, finding) }
   state.last_scan = Scan { started_at: now, votes_examined }
-  findings.sum(finding => finding.votes.size)
+  to_collect.size + findings.sum(finding => finding.votes.size)
 }
 
 // Six friends spend up to six months voting for strangers and for each other, alone or in a crowd.
@@ -225,5 +227,23 @@ test "a ring that withdraws its cover is found if it has traded in the last week
   expect scan_at(edit state, edit tx, hour(24 * 38)) == if delay == 24h * 7 { 24 } else { 0 }
 }
 
+test "a confirmed group collects the votes of the last 90 days that were cast since it was found" {
+  var state = State { library: slow_ring().library }, found_at = hour(24 * 30)
+  var tx = saved_state.fake_tx("mo", found_at, role: 1)
+  expect scan_at(edit state, edit tx, found_at) == 24
+  state.groups.decide(tx, copy all_groups(state.groups)[0].0, :confirmed, 1)
+
+  // By the next scan, this is the only vote that it reads, so there's no pattern.
+  add_sample_review(edit state.library, "ann/4", "ann")
+  (cast_at, age) = (each(found_at - 1ms, found_at), each(24h * 90, 24h * 90 + 1ms))
+  for key in state.library.votes.all().keys() { state.library.remove_vote(key.0, key.1) }
+  state.library.cast_vote("ann/4", "bo", :helpful, cast_at)
+  _ = scan_at(edit state, edit tx, cast_at + age)
+  expect all_marks(state.groups).size
+    == if cast_at == found_at and age == 24h * 90 { 25 } else { 24 }
+}
+
 // For histories.tests.
-pub fn findings_in(state: State, now: Moment) -> List<Finding> { search(state, now).1 }
+pub fn findings_in(state: State, now: Moment) -> List<Finding> { search(state, now).findings }
+
+pub fn to_collect_in(state: State, now: Moment) -> List<VoteKey> { search(state, now).to_collect }

@@ -91,7 +91,21 @@ test "a confirmed ring's new votes weigh nothing at once, even if it votes for o
   })
 }
 
-test "so do a confirmed pile-on's, after a restart, and nobody else's" {
+test "once a ring is confirmed, the next scan gives it the votes cast since it was found" {
+  with_server(() => {
+    site = Site()
+    (trio, ring) = find_ring(site)
+    fifth = carry_on_under_cover(site, trio)
+    run_scan(site.root)
+    expect site.scores([fifth]) == [2_000]
+
+    site.decide(ring, "confirm")
+    run_scan(site.root)
+    expect site.scores([fifth, site.tams[0]]) == [0, 3_000]
+  })
+}
+
+test "a confirmed pile-on's new votes weigh nothing at once after a restart, and nobody else's do" {
   with_server(() => {
     site = Site()
     mob = List.filled_by(6, i => site.join("mob{i}", reviews: 0))
