@@ -46,7 +46,8 @@ Bodies are JSON. A list with a `next` has another page, at `?from=NEXT`. `limit`
 | | `POST /logout`, `DELETE /me` | Leaving takes `password`, except just after a login |
 | A moderator | `POST /books` | `title`, `author`, `genre` such as `sci-fi` |
 | | `GET /moderation/groups?status=` | `suspected` (the default), `confirmed` or `cleared` |
-| | `GET /moderation/groups/:id` | Its pattern, size, status, `vote_weight` and `revision` |
+| | `POST /moderation/groups` | Opens a group by hand (below), and starts a scan |
+| | `GET /moderation/groups/:id` | Its pattern, size, status, `vote_weight` and `revision`. If it was opened, also `opened_by`, `reason` and `since` |
 | | `GET /moderation/groups/:id/members` | Each member, and where their votes went |
 | | `GET /moderation/groups/:id/votes` | Each coordinated vote, and when it was cast |
 | | `GET /moderation/reviews/:id/votes`, `GET /moderation/members/:id/votes` | The standing votes on a review or by a member, each with its `weight` and any `group_id`. Never those on the moderator's own reviews |
@@ -117,6 +118,18 @@ circle, or boost many reviewers from the same accounts. It also misses friends w
 reviews each or who pad a genre with their own, a mob that first reviews in a small genre, and a ring
 that withdraws its votes for outsiders over a week after its last trade. It can suspect a burst of
 real newcomers. The thresholds have been tried only on made-up communities.
+
+## Opening a group by hand
+A moderator who sees what the scan misses can open a group, if they wouldn't be in it or its target.
+`POST /moderation/groups` takes:
+- `pattern`: `ring`, or `pile_on` with a `target` (a member's id) and an `opinion`.
+- `members`: the ids of 2 to 200 different members, without the target.
+- `reason`: 1 to 1,000 characters, not blank. It stays as written, whoever leaves.
+- `since`: a time in the last 90 days, written like `cast_at`. The default is 90 days ago.
+
+The group starts out suspected, and is weighed, previewed and decided like any other, even by its
+opener. The allowance for small genres doesn't limit it. Scans never add members to it, and while it's
+cleared it gets no more votes, so it shelters nobody from later scans.
 
 ## What's proved, and what's only tested
 The numbers are those of the rules in NOTES.md.

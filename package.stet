@@ -10,7 +10,7 @@ limits src/main.stet
   // Readers never see who is suspected. Only the standings and the ranking read the discounts, and
   // what they and src/groups give out beyond an order needs a moderator. src/main is listed because
   // opening the store builds the indexes, and it then fills the standings.
-  only src/cleanup, src/main, src/moderation, src/previews, src/ranking, src/scans, src/standings, src/state, src/verdicts may use src/groups.stet
+  only src/cleanup, src/main, src/moderation, src/openings, src/previews, src/ranking, src/scans, src/standings, src/state, src/verdicts may use src/groups.stet
   only src/front_page, src/previews may use src/ranking.stet
   only src/main, src/ranking, src/state may use src/standings.stet
   only src/ranking may use src/groups.Groups.weigh, src/standings.Standings.best, src/standings.Standings.get

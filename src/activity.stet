@@ -4,7 +4,7 @@ import json { Json }
 import ./library { Library, Opinion }
 
 // Older votes aren't evidence. Those that were already found to be coordinated stay so.
-const lookback = 24h * 90
+pub const lookback = 24h * 90
 
 // Votes on one review are cast together if they're at most this far apart.
 pub const together = 1h

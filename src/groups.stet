@@ -1,5 +1,6 @@
-// The groups that have been found, and their coordinated votes. The tables are private to this
-// module, and it shows who is in a group only to a caller whom the router has admitted as staff.
+// The groups that have been found or opened, and their coordinated votes. The tables are private to
+// this module, and it shows who is in a group only to a caller whom the router has admitted as
+// staff.
 import error
 import server/http { Staff }
 import server/saved_state { Tx }
@@ -14,6 +15,15 @@ import ./paging { PageWanted }
 pub type Verdict = Status where it is not :suspected
 pub data Decision { moderator: Text, at: Moment }
 
+pub type Reason = Text
+  where not it.is_blank() and it.char_count() <= 1_000, "needs 1 to 1,000 characters"
+
+pub type Roster = List<Text>
+  where 2 <= it.size <= 200 and Set.of(it).size == it.size, "needs 2 to 200 different members"
+
+// Who opened a group by hand, why, and how far back it reaches.
+pub data Opening { moderator: Text, reason: Reason, since: Moment }
+
 // `size` counts everyone who has been in the group, so that leaving can't lighten its discount.
 // `revision` goes up when it gains members or gets a verdict.
 pub data Group {
@@ -23,6 +33,7 @@ pub data Group {
   status: Status = :suspected,
   revision: Int = 1,
   last_decision: Decision? = none,
+  opening: Opening? = none,  // none if a scan found it
 }
 
 // Whether scans give the group a free vote that it covers and that was cast then, with or without
@@ -173,6 +184,48 @@ pub fn Groups.weight_of(
   (id, discount.weight(status, size))
 }
 
+// ## Opening a group by hand
+
+// Returns the new group's id. It has no votes until a scan collects them.
+pub fn Groups.open(
+  edit self,
+  edit tx: Tx,
+  pattern: Pattern,
+  members: Roster,
+  reason: Reason,
+  since: Moment?,
+) -> Text {
+  access.require_moderator(tx)
+  var named: List<Text> = copy members
+  if pattern is :pile_on(target, _) {
+    if members.has(target) {
+      fail error.bad_request("the target can't be among the members")
+    }
+
+    named.push(target)
+  }
+
+  if named.any(member => tx.members.get(member) is none) {
+    fail error.bad_request("everyone named has to be a present member")
+  }
+
+  earliest = tx.now - activity.lookback
+  opening = Opening { moderator: tx.user_id, reason, since: since else earliest }
+  if not (earliest <= opening.since <= tx.now) {
+    fail error.bad_request("since has to be in the last 90 days")
+  }
+
+  if named.has(tx.user_id) { fail error.forbidden(code: "conflict_of_interest") }
+
+  id = tx.new_id()
+  @groups.insert(id, Group { pattern, size: members.size, found_at: tx.now, opening })
+  for member in members {
+    @suspects.insert((id, member), Evidence { votes_examined: 0, to_outsiders: 0 })
+  }
+
+  id
+}
+
 // ## Verdicts
 
 // A verdict can be changed. It edits only the group's own row, which is all that scores depend on.
@@ -237,6 +290,31 @@ pub fn Groups.keeps_members(self, before: Groups, tx: Tx) -> Bool {
     now = @groups.get(id) else return false
     is_revised = before.groups.get(id)?.revision != now.revision
     now.status is :suspected and (old_row is not none or is_revised)
+  })
+}
+
+// A group is opened by a moderator with no part in it, and its opening stays as it was written.
+pub fn Groups.has_fair_openings(self, before: Groups, tx: Tx) -> Bool {
+  @groups.all_changes(before.groups, (id, old_group, new_group) => {
+    now = new_group else return true
+    if old_group is some(was) { return now.opening == was.opening }
+    opening = now.opening else return true
+    access.moderates(tx.role)
+      and opening.moderator == tx.user_id
+      and not @involves(id, now, tx.user_id)
+  })
+}
+
+// An opened group has just the members who were named, and gets no votes while it's cleared.
+pub fn Groups.limits_opened_groups(self, before: Groups) -> Bool {
+  same_members = @suspects.all_changes(before.suspects, ((id, _), _, new_row) => {
+    new_row is none or before.groups.get(id)?.opening is none
+  })
+
+  same_members and @marks.all_changes(before.marks, (_, old_mark, new_mark) => {
+    mark = new_mark else return true
+    group = before.groups.get(mark.group) else return true
+    old_mark is not none or group.opening is none or group.status is not :cleared
   })
 }
 
@@ -468,13 +546,15 @@ fn Groups.all_groups_of(self, member: Str) -> List<Text> {
   @suspects.all_with_key(it => it.member, member).keys().map(key => copy key.0)
 }
 
-// Returns the member's groups that have this pattern, oldest first.
+// Returns the member's groups that a scan found in this pattern, oldest first.
 fn Groups.groups_of(self, member: Str, pattern: Pattern) -> List<Text> {
   claim every id in result {
-    @suspects.has((id, member)) and @groups.row(id)?.pattern == pattern
+    @suspects.has((id, member))
+      and @groups.row(id)?.pattern == pattern
+      and @groups.row(id)?.opening is none
   }
 
-  @all_groups_of(member).filter(id => @group(id).pattern == pattern)
+  @all_groups_of(member).filter(id => @group(id).pattern == pattern and @group(id).opening is none)
 }
 
 // A verdict covers only the members whom the moderator saw. A confirmation outranks a clearing.
@@ -507,7 +587,8 @@ spec fn Groups.is_unconfirmed(self, vote: FoundVote) -> Bool {
   every id: Text { not @is_confirmed_for(id, vote) }
 }
 
-// Adds the finding's members to the oldest suspected group that has one of them, or to a new one.
+// Adds the finding's members to the oldest found, suspected group that has one of them, or to a
+// new one.
 fn Groups.open_group_for(edit self, edit tx: Tx, finding: Finding) -> Text {
   claim @groups.row(result)?.pattern == finding.pattern
   claim every member, _ in finding.members { @suspects.has((result, member)) }

@@ -269,6 +269,16 @@ pub fn edit_group(edit groups: Groups, sample: SampleGroup, make_edit: fn(edit G
   expect groups.groups.update(groups.id_of(sample), group => make_edit(edit group))
 }
 
+// Adds a pile-on of "p" and "q" against Di, in the name of this moderator.
+pub fn force_opening(edit groups: Groups, moderator: Str) {
+  opening = Opening { moderator, reason: "Why.", since: hour(0) }
+  pattern: Pattern = :pile_on("di", :unhelpful)
+  groups.groups.insert("new", Group { pattern, size: 2, found_at: hour(0), opening })
+  for member in ["p", "q"] {
+    groups.suspects.insert(("new", member), Evidence { votes_examined: 0, to_outsiders: 0 })
+  }
+}
+
 pub fn drop_group(edit groups: Groups, sample: SampleGroup) {
   groups.groups.remove(groups.id_of(sample))
 }

@@ -16,6 +16,7 @@ import ./books
 import ./cleanup
 import ./front_page
 import ./moderation
+import ./openings
 import ./previews
 import ./reviews
 import ./scans
@@ -30,6 +31,7 @@ fn add_routes(edit router: http.Router<Text>) {
   votes.add_routes(edit router)
   front_page.add_routes(edit router)
   moderation.add_routes(edit router)
+  openings.add_routes(edit router)
   verdicts.add_routes(edit router)
   previews.add_routes(edit router)
   scans.add_routes(edit router)

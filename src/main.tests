@@ -1,14 +1,26 @@
 // Tests of the whole server, which find each route by themselves.
+import json
 import server/access_test { Customer }
 import server/request_search
-import server/scenarios { anonymous, day, wait }
+import server/scenarios { Reply, TestClient, anonymous, day, wait }
 import server/two_worlds
 import ./scenes {
-  Town, add_book, add_review, admin, column, log_in, run_scan, send_verdict, sign_up, vote,
+  Town, add_book, add_review, admin, column, id_of, log_in, run_scan, send_verdict, sign_up, vote,
   with_server,
 }
 
 with scenarios
+
+fn send_pile_on(by: TestClient, members: List<Text>, target: Str) -> Reply {
+  new = json.object()
+    .put("pattern", "pile_on")
+    .put("target", target)
+    .put("opinion", "unhelpful")
+    .put("members", members)
+    .put("reason", "They came together.")
+    .put("since", "2027-03-01T00:00:00Z")
+  by.post("/moderation/groups", new.finish())
+}
 
 fn set_up_customer(name: Str) -> Customer {
   (root, member, spare) = (admin(), sign_up(name), log_in(name))
@@ -21,6 +33,12 @@ fn set_up_customer(name: Str) -> Customer {
   group = "/moderation/groups/{root.get("/moderation/groups").text_at("groups.0.id")}"
   expect send_verdict(root, group, "clear", 1).status() == 204
   expect send_verdict(root, group, "confirm", 2).status() == 204
+
+  opened =
+    send_pile_on(root, [id_of("mob0-{name}"), id_of("mob1-{name}")], id_of(name)).text_at("id")
+
+  // Otherwise the next customer would take it for the one that their scan found.
+  expect send_verdict(root, "/moderation/groups/{opened}", "confirm", 1).status() == 204
 
   Customer {
     people: [member],
@@ -80,6 +98,10 @@ test "apart from the order, no reader can tell that a group has been found" {
       group = root.get("/moderation/groups").text_at("groups.0.id")
       send_verdict(root, "/moderation/groups/{group}", "confirm", 1)
     })
+
+    for outsider in [ann, bo, fans[0], anonymous()] {
+      _ = send_pile_on(outsider, [id_of("fan0"), id_of("fan1")], id_of("ann"))
+    }
   })
 }
 
@@ -121,6 +143,9 @@ test "nor can they tell for any kind of group, with any verdict or none" {
 
       root.get("/moderation/groups/{ids[0]}")
     })
+
+    (suspects, target) = ([id_of("fan0"), id_of("fan1")], id_of("ann"))
+    for outsider in outsiders { _ = send_pile_on(outsider, suspects, target) }
 
     // The ring's other reviews have no honest votes to hold them in place.
     for i in 1..town.ring_reviews.size {

@@ -21,11 +21,11 @@ pub fn add_routes(edit router: http.Router<Text>) {
 }
 
 // Someone who has left has no name.
-data Person is Json { id: Text, name: Text? }
+pub data Person is Json { id: Text, name: Text? }
 
 fn person(members: Members, id: Str) -> Person { Person { id, name: members.get(id)?.name } }
 
-data GroupView is Json {
+pub data GroupView is Json {
   id: Text,
   pattern: Text,
   target: Person?,
@@ -37,6 +37,9 @@ data GroupView is Json {
   found_at: Moment,
   decided_by: Person?,
   decided_at: Moment?,
+  opened_by: Person?,
+  reason: Text?,
+  since: Moment?,
 }
 
 fn view(members: Members, id: Str, group: Group) -> GroupView {
@@ -57,6 +60,9 @@ fn view(members: Members, id: Str, group: Group) -> GroupView {
     found_at: group.found_at,
     decided_by: group.last_decision.map(it => person(members, it.moderator)),
     decided_at: group.last_decision?.at,
+    opened_by: group.opening.map(it => person(members, it.moderator)),
+    reason: group.opening?.reason,
+    since: group.opening?.since,
   }
 }
 
@@ -77,7 +83,7 @@ fn list(staff: Staff<Text>, request: Request, wanted: GroupsWanted) -> GroupPage
   })
 }
 
-fn show(staff: Staff<Text>, id: Str) -> GroupView {
+pub fn show(staff: Staff<Text>, id: Str) -> GroupView {
   view(database.members(), id, database.state().groups.find(staff, id))
 }
 

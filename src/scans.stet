@@ -50,7 +50,7 @@ pub fn add_routes(edit router: http.Router<Text>) {
 }
 
 // A scan that's running may have missed the latest votes, so one more can wait behind it.
-fn add_job(edit tx: Tx) {
+pub fn add_job(edit tx: Tx) {
   if Scans {}.count_for(tx, everyone) < 2 { Scans {}.add(edit tx, everyone, "") }
 }
 

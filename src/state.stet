@@ -118,6 +118,16 @@ pub State is saved_state.Stored {
       tx.keeps_rule("a group keeps its members, and gains none unseen by a verdict", members_stay)
     proved require kept_members_stay
 
+    fair_openings = after.groups.has_fair_openings(before.groups, tx)
+    kept_fair_openings =
+      tx.keeps_rule("only a moderator with no part in a group opens it", fair_openings)
+    proved require kept_fair_openings
+
+    limited = after.groups.limits_opened_groups(before.groups)
+    kept_limited =
+      tx.keeps_rule("an opened group gains no members, and no votes while it's cleared", limited)
+    proved require kept_limited
+
     marks_stay = after.groups.keeps_marks(before.groups, after.library, tx)
     kept_marks_stay = tx.keeps_rule("a marked vote stays in its group", marks_stay)
     proved require kept_marks_stay

@@ -4,8 +4,8 @@ import server/members
 import ./activity { FoundVote }
 import ./discount { Status }
 import ./groups {
-  SampleGroup, drop_group, drop_mark, edit_group, file_mark, force_mark, force_member,
-  sample_groups,
+  Opening, SampleGroup, force_opening, drop_group, drop_mark, edit_group, file_mark, force_mark,
+  force_member, sample_groups,
 }
 import ./library {
   Book, Opinion, Tampering, add_sample_review, fill_votes, force_vote, miscount, sample_library,
@@ -180,6 +180,50 @@ test "a group gains a member only while it's suspected, and with a new revision"
   })
 
   expect may_join == (status is :suspected and revision == 2)
+}
+
+test "the rules see who opens a group" {
+  (user, role, in_own_name) = (each("mo", "p", "di"), each(0, 1), each(false, true))
+  may_open = is_allowed(with_groups(), user, role, state => {
+    force_opening(edit state.groups, if in_own_name { user } else { "another" })
+  })
+
+  expect may_open == (user == "mo" and role == 1 and in_own_name)
+}
+
+// As `with_groups`, but a moderator opened the ring.
+fn with_opened_ring(status: Status, since: Moment = Moment.epoch()) -> State {
+  var state = with_groups()
+  edit_group(edit state.groups, :ring, group => {
+    group.status = status
+    group.opening = Opening { moderator: "mo", reason: "Why.", since }
+  })
+
+  state
+}
+
+test "an opened group keeps its opening, and gains no member" {
+  before = with_opened_ring(:suspected)
+  other = each<Opening?>(none, Opening { moderator: "mo", reason: "No.", since: Moment.epoch() })
+  expect not is_allowed(before, "mo", 2, state => {
+    edit_group(edit state.groups, :ring, group => group.opening = other)
+  })
+
+  expect not is_allowed(before, "", 0, state => {
+    force_member(edit state.groups, :ring, "di")
+    edit_group(edit state.groups, :ring, group => group.revision = 2)
+  })
+}
+
+test "an opened group gets no vote while it's cleared" {
+  status = each(Status.all)
+  var before = with_opened_ring(status)
+  before.library.cast_vote("bo/9", "ann", :helpful, Moment.epoch())
+  may_mark_it = is_allowed(before, "", 0, state => {
+    force_mark(edit state.groups, :ring, found_vote("ann", "bo/9", :helpful))
+  })
+
+  expect may_mark_it == (status is not :cleared)
 }
 
 test "a mark can't move to another group, even one that it fits" {
