@@ -72,7 +72,8 @@
   and `since`. Failing that, it goes to the oldest cleared one that a scan found in the same pattern.
 - In a group that a scan found, a member's evidence is as of the last scan that added votes while it
   was suspected. In an opened group it's counted when it's asked for.
-- An opened group's `found_at` is when it was opened. Two groups may have the same members.
+- An opened group's `found_at` is when it was opened, and its `since` is rounded down to the
+  millisecond. Two groups may have the same members.
 - A request to open a group gets 400 before 403, if it deserves both. A repeat with the same
   `idempotency-key` opens no second group, and gets the first as it is by then.
 - The admin may leave like anyone else. To get another, start the server with a new `ADMIN_NAME`.

@@ -67,14 +67,18 @@ group's coordinated votes, and no others, weigh less:
 | confirmed | 0 |
 | cleared | 1,000 |
 
-A vote that belongs to no group is *free*. If one is cast while a confirmed group covers it, it goes
-to the oldest such group at once. Repeating a vote isn't casting it. Each scan also gives every free
-vote of the last 90 days to the oldest confirmed group that covers it and whose `found_at` isn't later
-than the vote. That needs no pattern.
+A ring *covers* its members' helpful votes for each other, and a pile-on its members' votes its way
+on its target. A vote is *free* until it goes to a group, where it then stays:
+- If a free vote is cast while a confirmed group covers it, it goes to the oldest such group at once.
+  Repeating a vote isn't casting it.
+- Each scan gives every free vote of the last 90 days to the oldest confirmed group that covers it and
+  whose `since` isn't later than the vote. Failing that, it goes to the oldest opened, suspected group
+  of which the same is true. For a group that a scan found, `since` means its `found_at`.
+- A vote that the scan finds in a pattern, and that's still free, goes to a confirmed group if one
+  covers it, even if a cleared one does too. Otherwise it belongs to the first group that it's found
+  in, and rings come before pile-ons.
 
-A newly found vote goes to a confirmed group if one covers it, even if a cleared one does too.
-Otherwise it belongs to the first group that it's found in, and rings come before pile-ons. So
-clearing a group gives the scores of a history in which the scans passed over its votes altogether.
+So clearing a group gives the scores of a history in which its votes were passed over altogether.
 That isn't always the history in which only that one suspicion was missing. Say five members trade
 with a sixth and vote for nobody else, and five new accounts vote for one of her reviews too. A scan
 finds a ring of 6 and a pile-on of 10. Once the ring is cleared the review scores 5,500, since the

@@ -36,9 +36,15 @@ pub data Group {
   opening: Opening? = none,  // none if a scan found it
 }
 
-// Whether scans give the group a free vote that it covers and that was cast then, with or without
-// a pattern.
-fn Group.collects(self, cast_at: Moment) -> Bool { @status is :confirmed and @found_at <= cast_at }
+// Whether scans give the group the free votes that it covers, with or without a pattern.
+fn Group.is_collecting(self) -> Bool {
+  @status is :confirmed or (@status is :suspected and @opening is not none)
+}
+
+// It collects only those that were cast from its `since` on, or from when a scan found it.
+fn Group.collects(self, cast_at: Moment) -> Bool {
+  @is_collecting() and (@opening?.since else @found_at) <= cast_at
+}
 
 data GroupIndexes { status: store.Index<Text> }
 
@@ -209,9 +215,11 @@ pub fn Groups.open(
     fail error.bad_request("everyone named has to be a present member")
   }
 
+  // Changes are timed in whole milliseconds, so a finer time that has just passed would look later.
   earliest = tx.now - activity.lookback
-  opening = Opening { moderator: tx.user_id, reason, since: since else earliest }
-  if not (earliest <= opening.since <= tx.now) {
+  start = since.map(it => Moment.from_ms(it.ms())) else earliest
+  opening = Opening { moderator: tx.user_id, reason, since: start }
+  if not (earliest <= start <= tx.now) {
     fail error.bad_request("since has to be in the last 90 days")
   }
 
@@ -360,14 +368,27 @@ fn Groups.is_own_vote(self, id: Str, vote: FoundVote) -> Bool {
   }
 }
 
-// No clearing, past or to come, shelters a newly found vote that a confirmed group covers.
+// A vote that a confirmed group covers goes to a confirmed group. The one exception is a vote from
+// before each such group's `since`, which an opened, suspected group may collect.
 pub fn Groups.honors_confirmations(self, before: Groups) -> Bool {
   @marks.all_changes(before.marks, (_, old_mark, new_mark) => {
     mark = new_mark else return true
     old_mark is not none
       or before.groups.get(mark.group)?.status == :confirmed
       or before.confirmed_group_for(mark.vote) is none
+      or before.is_left_to(mark.group, mark.vote)
   })
+}
+
+// Whether the group collects the vote, and no confirmed group does.
+fn Groups.is_left_to(self, id: Str, vote: FoundVote) -> Bool {
+  @groups.get(id) is some(group)
+    and group.collects(vote.cast_at)
+    and not @all_groups_of(vote.voter).any(other => {
+      @group(other).status is :confirmed
+        and @group(other).collects(vote.cast_at)
+        and @is_own_vote(other, vote)
+    })
 }
 
 // A free vote that's cast while a confirmed group covers it goes to such a group in the same
@@ -415,9 +436,8 @@ pub fn Groups.take_cast_votes(edit self, old_library: Library, library: Library)
 
 // Returns the free votes that `collect` would give to a group.
 pub fn Groups.to_collect(self, recent: Activity) -> List<VoteKey> {
-  is_watched = recent.members.map(member => {
-    @all_groups_of(member).any(id => @group(id).collects(recent.now))
-  })
+  is_watched =
+    recent.members.map(member => { @all_groups_of(member).any(id => @group(id).is_collecting()) })
 
   recent.ballots.filter_map(ballot => {
     if not is_watched[ballot.voter] { return none }
@@ -437,10 +457,12 @@ pub fn Groups.collect(edit self, library: Library, keys: [VoteKey]) {
   }
 }
 
-// Returns the oldest group that covers the vote and collects it.
+// Of the groups that cover the vote and collect it, returns the oldest confirmed one, or else the
+// oldest.
 fn Groups.collector_for(self, vote: FoundVote) -> Text? {
   ids = @all_groups_of(vote.voter)
-  copy ids.first_where(id => @group(id).collects(vote.cast_at) and @is_own_vote(id, vote))
+    .filter(id => @group(id).collects(vote.cast_at) and @is_own_vote(id, vote))
+  copy (ids.first_where(id => @group(id).status is :confirmed) else ids.first())
 }
 
 // ## Recording what a scan found

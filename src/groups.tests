@@ -1,8 +1,10 @@
+import server/members
 import server/saved_state
 import ./activity { Community, hour }
 import ./pile_ons
 import ./ranking { score_at_start }
 import ./rings
+import ./state { database }
 
 const trio: [Str] = ["ann", "bo", "cy"]
 const quartet: [Str] = ["ann", "bo", "cy", "di"]
@@ -180,6 +182,29 @@ test "a vote isn't collected if it goes, or its group is cleared, after the sear
   if is_cleared { world.decide(0, :cleared) }
   for _ in 0..2 { world.groups.collect(world.community.library, keys) }
   expect world.groups.marks.size() == if is_cleared { 24 } else { 25 }
+}
+
+fn may_open_since(ago: Duration) -> Bool {
+  var tx = moderator("mo"), groups = Groups()
+  pair = ["ann", "bo"].map(
+    name => copy members.add_account(edit tx, name, members.no_password(), database).id
+  )
+  _ = groups.open(
+    edit tx,
+    :ring,
+    pair,
+    "Why.",
+    tx.now - ago,
+  ) catch error.Error { status: 400, .. } {
+    return false
+  }
+
+  true
+}
+
+test "an opened group reaches back at most 90 days, to the millisecond" {
+  expect [24h * 90, 0ms, 0ms - 999us].all(ago => may_open_since(ago))
+  expect not [24h * 90 + 1ms, 0ms - 1ms].any(ago => may_open_since(ago))
 }
 
 test "neither a group's member nor its target can decide on it" {

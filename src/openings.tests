@@ -1,6 +1,8 @@
 import tasks
 import server/scenarios { Reply, TestClient, anonymous, stored_rows, wait }
-import ./scenes { Member, Site, column, id_of, run_scan, trade, with_server }
+import ./scenes {
+  Member, Site, add_book, add_review, admin, column, counts, id_of, run_scan, trade, with_server,
+}
 
 with scenarios
 
@@ -174,5 +176,189 @@ test "scans add nobody to an opened group, and a cleared one shelters nobody fro
     found = site.suspected().filter(path => path != opened)
     expect found.size == 1 and site.root.get(found[0]).int_at("size") == 3
     if is_cleared { expect site.group_votes(found[0], "review_id").size == 24 }
+  })
+}
+
+// ## Which votes an opened group gets
+
+test "ten accounts that boost two reviewers are opened as a pile-on against one" {
+  with_server(() => {
+    site = Site()
+    boosted: List<Text> = [site.tams[0], site.umas[0]]
+    fans = List.filled_by(10, i => site.join("fan{i}", reviews: 0))
+    for fan in fans { fan.vote(boosted) }
+    run_scan(site.root)
+    expect site.suspected().is_empty()
+
+    on_tams = "/moderation/reviews/{boosted[0]}/votes"
+    expect column(site.root.get(on_tams), "votes", "weight") == List.filled(10, "1000")
+    expect not site.root.get(on_tams).contains("group_id")
+    for fan in fans {
+      expect site.root.get("/moderation/members/{fan.id}/votes").int_at("votes.size") == 2
+    }
+
+    path = open_group(site, pile_on(fans, id_of("tam")))
+    group = site.root.get(path)
+    expect group.int_at("size") == 10 and group.int_at("vote_weight") == 100
+    expect site.scores(boosted) == [1_000, 10_000] and counts(boosted[0]) == (10, 0)
+    expect column(site.root.get(on_tams), "votes", "weight") == List.filled(10, "100")
+    expect column(site.root.get(on_tams), "votes", "group_id")
+      == List.filled(10, group.text_at("id"))
+    expect site.root.get("{path}/preview").int_at("without_discount.1.score") == 10_000
+
+    site.decide(path, "confirm")
+    expect site.scores(boosted) == [0, 10_000] and counts(boosted[0]) == (10, 0)
+    site.decide(path, "clear")
+    expect site.scores(boosted) == [10_000, 10_000] and counts(boosted[0]) == (10, 0)
+  })
+}
+
+test "a one-way circle is opened as a ring and cleared, and is then found trading" {
+  with_server(() => {
+    site = Site()
+    trio = trio_on(site)
+    reviews = trio.flat_map(it => it.reviews)
+    for i, member in trio { member.vote(trio[(i + 1) % 3].reviews) }
+    run_scan(site.root)
+    expect site.suspected().is_empty()
+
+    opened = open_group(site, ring(trio))
+    expect site.scores(reviews) == List.filled(12, 333)
+    site.decide(opened, "clear")
+    expect site.scores(reviews) == List.filled(12, 1_000)
+
+    trade(trio)
+    run_scan(site.root)
+    found = site.suspected()
+    expect found.size == 1 and site.root.get(found[0]).int_at("size") == 3
+    expect site.group_votes(found[0], "review_id").size == 12
+    expect site.scores(reviews) == List.filled(12, 1_333)
+  })
+}
+
+test "a vote from before `since` stays free if it's repeated, but not if it's cast again" {
+  with_server(() => {
+    site = Site()
+    (ann, bob) = (site.join("ann"), site.join("bob"))
+    ann.vote(bob.reviews[..1])
+    wait(1ms)
+    ann.vote(bob.reviews[1..2])
+    bob.vote(ann.reviews[..1])
+    reviews: List<Text> = [bob.reviews[0], bob.reviews[1], ann.reviews[0]]
+    second = site.root.get("/moderation/reviews/{reviews[1]}/votes").json_at("votes.0.cast_at")
+
+    path = open_group(site, NewGroup { ..ring([ann, bob]), since: json.decode<Moment>(second) })
+    expect site.root.get(path).json_at("since") == second
+    expect site.scores(reviews) == [1_000, 500, 500]
+    site.decide(path, "confirm")
+    expect site.scores(reviews) == [1_000, 0, 0]
+
+    ann.vote(reviews[..1])
+    expect site.scores(reviews) == [1_000, 0, 0]
+    run_scan(site.root)
+    expect site.scores(reviews) == [1_000, 0, 0]
+
+    expect ann.client.delete("/reviews/{reviews[0]}/vote").status() == 204
+    ann.vote(reviews[..1])
+    expect site.scores(reviews) == [0, 0, 0]
+  })
+}
+
+test "an opened ring gets its members' later votes, and a newcomer's form a new group" {
+  with_server(() => {
+    site = Site()
+    (trio, dee) = (trio_on(site), site.join("dee"))
+    opened = open_group(site, ring(trio))
+    trade(trio + [dee])
+    run_scan(site.root)
+
+    groups = site.suspected()
+    expect groups[0] == opened and groups.map(it => site.root.get(it).int_at("size")) == [3, 4]
+    (voters, reviewers) =
+      (site.group_votes(opened, "voter.id"), site.group_votes(opened, "reviewer.id"))
+    expect voters.size == 24 and not (voters + reviewers).has(dee.id)
+    expect site.group_votes(groups[1], "voter.id").size == 24
+    expect site.scores(trio[0].reviews + dee.reviews) == List.filled(4, 916) + List.filled(4, 750)
+  })
+}
+
+test "a confirmed group comes before an older opened one, if it reaches back to the vote" {
+  with_server(() => {
+    site = Site()
+    trio = trio_on(site)
+    (early, late) = (trio[1].reviews[0], trio[1].reviews[1])
+    _ = open_group(site, ring(trio))
+    younger = open_group(site, NewGroup { ..ring(trio[..2]), since: Clock.now() })
+    trio[0].vote([early])
+    wait(1s)
+    youngest =
+      open_group(site, NewGroup { ..pile_on([trio[0], trio[2]], trio[1].id), since: Clock.now() })
+    expect site.scores([early]) == [333]
+
+    trio[0].vote([late])
+    for path in [youngest, younger] { site.decide(path, "confirm") }
+    run_scan(site.root)
+    expect site.scores([early, late]) == [333, 0]
+      and site.group_votes(younger, "review_id") == [late]
+  })
+}
+
+test "a vote from before a confirmed group's `since` goes to an opened one that reaches it" {
+  with_server(() => {
+    site = Site()
+    trio = trio_on(site)
+    trio[0].vote(trio[1].reviews[..1])
+    wait(1s)
+    site.decide(open_group(site, NewGroup { ..ring(trio), since: Clock.now() }), "confirm")
+    _ = open_group(site, ring(trio[..2]))
+    expect site.scores(trio[1].reviews[..1]) == [500]
+  })
+}
+
+test "a pattern's votes from before `since` go to an opened group only if it's confirmed" {
+  with_server(() => {
+    site = Site()
+    trio = trio_on(site)
+    for i, member in trio { member.vote(trio[(i + 1) % 3].reviews) }
+    wait(1s)
+    opened = open_group(site, NewGroup { ..ring(trio), since: Clock.now() })
+    is_confirmed = each(false, true)
+    if is_confirmed { site.decide(opened, "confirm") }
+    trade(trio)
+    run_scan(site.root)
+
+    sizes = (if is_confirmed { [opened] } else { site.suspected() }).map(
+      path => site.group_votes(path, "review_id").size
+    )
+    expect sizes == if is_confirmed { [24] } else { [12, 12] }
+  })
+}
+
+test "the allowance for small genres doesn't limit an opened group" {
+  with_server(() => {
+    site = Site()
+    (book, poets) =
+      (add_book(site.root, "Odes", "poetry"), ["ann", "bob"].map(it => site.join(it, 0)))
+    reviews = poets.map(poet => add_review(poet.client, book))
+    for i, poet in poets { poet.vote([reviews[1 - i]]) }
+    _ = open_group(site, ring(poets))
+    expect site.scores(reviews) == [500, 500]
+  })
+}
+
+test "whatever fails, an acknowledged group is opened once and gets its votes" {
+  set_time_limit(2m)
+  with_server(() => {
+    site = Site { root: admin(), books: [add_book(admin(), "Emma")], tams: [], umas: [] }
+    pair = ["ann", "bob"].map(name => site.join(name, reviews: 1))
+    trade(pair)
+    keyed = site.root.with_header("idempotency-key", "key-for-opening")
+    replies = simulate(() => tasks.map_index(2, _ => send(keyed, ring(pair))))
+
+    // This is too soon for a scheduled scan.
+    wait(5m)
+    groups = site.suspected().size
+    expect groups == 1 or (groups == 0 and not replies.any(reply => reply.end is :status(201)))
+    expect site.scores(pair[0].reviews) == [if groups == 1 { 500 } else { 1_000 }]
   })
 }

@@ -226,6 +226,25 @@ test "an opened group gets no vote while it's cleared" {
   expect may_mark_it == (status is not :cleared)
 }
 
+test "an opened group may have a confirmed one's vote only if it alone reaches back to it" {
+  (cast_at, later) = (Moment.epoch(), Moment.epoch() + 1ms)
+  (since, found_at) = (each(cast_at, later), each(cast_at, later))
+  var before = with_opened_ring(:suspected, since)
+  edit_group(edit before.groups, :pile_on, it => {
+    it.status = :confirmed
+    it.pattern = :pile_on("bo", :helpful)
+    it.found_at = found_at
+  })
+
+  force_member(edit before.groups, :pile_on, "ann")
+  before.library.cast_vote("bo/9", "ann", :helpful, cast_at)
+  may_mark_it = is_allowed(before, "", 0, state => {
+    force_mark(edit state.groups, :ring, found_vote("ann", "bo/9", :helpful))
+  })
+
+  expect may_mark_it == (since == cast_at and found_at == later)
+}
+
 test "a mark can't move to another group, even one that it fits" {
   var before = with_groups()
   force_mark(edit before.groups, :pile_on, found_vote("ann", "bo/0", :helpful))
