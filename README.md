@@ -133,7 +133,9 @@ A moderator who sees what the scan misses can open a group, if they wouldn't be 
 
 The group starts out suspected, and is weighed, previewed and decided like any other, even by its
 opener. The allowance for small genres doesn't limit it. Scans never add members to it, and while it's
-cleared it gets no more votes, so it shelters nobody from later scans.
+cleared it gets no more votes, so it shelters nobody from later scans. A member's evidence is counted
+when it's asked for: `votes_examined` is their standing votes cast from `since` on, and `to_outsiders`
+is those of them that the group doesn't cover.
 
 ## What's proved, and what's only tested
 The numbers are those of the rules in NOTES.md.

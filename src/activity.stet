@@ -103,7 +103,8 @@ pub fn times_by<K: Key + Copy + Owned>(
 
 pub type Pattern = ring | pile_on(target: Text, opinion: Opinion)
 
-// Why one member is suspected. For a pile-on, an outsider is anyone but its target.
+// Why one member is suspected. For a pile-on, an outsider is anyone but its target. In an opened
+// group, `to_outsiders` is the votes that the group doesn't cover.
 pub data Evidence {
   votes_examined: Int,
   to_outsiders: Int,

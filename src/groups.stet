@@ -165,11 +165,31 @@ pub fn Groups.page(
 pub fn Groups.suspects_in(
   self,
   by: Staff<Text>,
+  library: Library,
   id: Str,
   wanted: PageWanted,
 ) -> Page<(Text, Evidence)> {
-  _ = @find(by, id)
-  @suspects.all().under(id).page(wanted.from, wanted.limit, ((_, member), why) => (member, why))
+  group = @find(by, id)
+  rows = @suspects.all().under(id)
+  var page = rows.page(wanted.from, wanted.limit, ((_, member), why) => (member, why))
+  if group.opening is some(opening) {
+    for edit item in page.items { item.1 = @count_evidence(library, id, item.0, opening.since) }
+  }
+
+  page
+}
+
+// No scan has examined an opened group's members, so this counts their standing votes now.
+fn Groups.count_evidence(self, library: Library, id: Str, member: Str, since: Moment) -> Evidence {
+  var evidence = Evidence { votes_examined: 0, to_outsiders: 0 }
+  for key in library.votes.all_with_key(it => it.voter, member).keys() {
+    vote = standing_vote(library, key) else continue
+    if vote.cast_at < since { continue }
+    evidence.votes_examined += 1
+    if not @is_own_vote(id, vote) { evidence.to_outsiders += 1 }
+  }
+
+  evidence
 }
 
 pub fn Groups.votes_of(self, by: Staff<Text>, id: Str, wanted: PageWanted) -> Page<FoundVote> {
@@ -227,6 +247,8 @@ pub fn Groups.open(
 
   id = tx.new_id()
   @groups.insert(id, Group { pattern, size: members.size, found_at: tx.now, opening })
+
+  // These rows only say who is in it. Their evidence is counted when it's asked for.
   for member in members {
     @suspects.insert((id, member), Evidence { votes_examined: 0, to_outsiders: 0 })
   }

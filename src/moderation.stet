@@ -92,7 +92,7 @@ data SuspectPage is Json { members: List<SuspectView>, next: Text? }
 
 fn list_members(staff: Staff<Text>, request: Request, id: Str, wanted: PageWanted) -> SuspectPage {
   members = database.members()
-  page = database.read(request, state => state.groups.suspects_in(staff, id, wanted))
+  page = database.read(request, state => state.groups.suspects_in(staff, state.library, id, wanted))
   SuspectPage {
     members: page.items.map(((member, evidence)) => {
       SuspectView { member: person(members, member), evidence }

@@ -31,6 +31,11 @@ fn open_group(site: Site, new: NewGroup) -> Text {
   "/moderation/groups/{reply.text_at("id")}"
 }
 
+fn evidence(site: Site, group_path: Str) -> List<Text> {
+  reply = site.root.get("{group_path}/members")
+  List.filled_by(reply.int_at("members.size"), i => reply.json_at("members.{i}.evidence"))
+}
+
 fn trio_on(site: Site) -> List<Member> { ["ann", "bob", "cyd"].map(name => site.join(name)) }
 
 test "a moderator opens a group, which starts a scan and is listed like any other" {
@@ -179,6 +184,28 @@ test "scans add nobody to an opened group, and a cleared one shelters nobody fro
   })
 }
 
+test "a member's evidence is their standing votes from `since` on, counted when it's asked for" {
+  with_server(() => {
+    site = Site()
+    (ann, bob) = (site.join("ann"), site.join("bob"))
+    ann.vote(site.umas[..1])
+    wait(1s)
+    path = open_group(site, NewGroup { ..ring([ann, bob]), since: Clock.now() })
+    none_yet = `{"votes_examined":0,"to_outsiders":0}`
+    expect evidence(site, path) == [none_yet, none_yet]
+
+    // A ring doesn't cover an unhelpful vote, even for one of its members.
+    ann.vote(bob.reviews[..3] + site.tams[..1])
+    ann.vote(bob.reviews[3..], "unhelpful")
+    expect evidence(site, path) == [`{"votes_examined":5,"to_outsiders":2}`, none_yet]
+
+    site.decide(path, "clear")
+    expect ann.client.delete("/reviews/{bob.reviews[0]}/vote").status() == 204
+    expect bob.client.delete("/reviews/{bob.reviews[1]}").status() == 204
+    expect evidence(site, path) == [`{"votes_examined":3,"to_outsiders":2}`, none_yet]
+  })
+}
+
 // ## Which votes an opened group gets
 
 test "ten accounts that boost two reviewers are opened as a pile-on against one" {
@@ -204,6 +231,7 @@ test "ten accounts that boost two reviewers are opened as a pile-on against one"
     expect column(site.root.get(on_tams), "votes", "weight") == List.filled(10, "100")
     expect column(site.root.get(on_tams), "votes", "group_id")
       == List.filled(10, group.text_at("id"))
+    expect evidence(site, path) == List.filled(10, `{"votes_examined":2,"to_outsiders":1}`)
     expect site.root.get("{path}/preview").int_at("without_discount.1.score") == 10_000
 
     site.decide(path, "confirm")
