@@ -294,13 +294,19 @@ pub fn edit_group(edit groups: Groups, sample: SampleGroup, make_edit: fn(edit G
   expect groups.groups.update(groups.id_of(sample), group => make_edit(edit group))
 }
 
-// Adds a pile-on of "p" and "q" against Di, in the name of this moderator.
-pub fn force_opening(edit groups: Groups, moderator: Str) {
-  opening = Opening { moderator, reason: "Why.", since: hour(0) }
-  pattern: Pattern = :pile_on("di", :unhelpful)
-  groups.groups.insert("new", Group { pattern, size: 2, found_at: hour(0), opening })
-  for member in ["p", "q"] {
-    groups.suspects.insert(("new", member), Evidence { votes_examined: 0, to_outsiders: 0 })
+// Opens a group of people who need no accounts, in the name of this moderator.
+pub fn force_opening(
+  edit groups: Groups,
+  edit tx: Tx,
+  moderator: Str,
+  pattern: Pattern,
+  names: [Str],
+  since: Moment,
+) {
+  (id, opening) = (tx.new_id(), Opening { moderator, reason: "Why.", since })
+  groups.groups.insert(id, Group { pattern, size: names.size, found_at: tx.now, opening })
+  for member in names {
+    groups.suspects.insert((id, member), Evidence { votes_examined: 0, to_outsiders: 0 })
   }
 }
 

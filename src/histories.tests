@@ -2,10 +2,12 @@
 // what readers would see is compared with a plain model after every step.
 import random
 import server/saved_state { Tx }
-import ./activity { Community, Finding, FoundVote }
+import ./activity { Community, Finding, FoundVote, Pattern }
 import ./cleanup { step_after_member, step_after_review }
 import ./discount { Status }
-import ./groups { Groups, Verdict, all_groups, all_marks, all_places, drop_mark, is_member }
+import ./groups {
+  Group, Groups, Verdict, force_opening, all_groups, all_marks, all_places, drop_mark, is_member,
+}
 import ./library { Opinion, add_sample_review }
 import ./ranking { score_in }
 import ./reviews
@@ -30,12 +32,23 @@ table Crowd  | members: [Str] {
 
 type Member = a | c | p | t | j | tess
 type Target = tess | a
+
+// How far back an opened group reaches.
+table Reach   | span: Duration {
+  none_back   | 0h
+  two_steps   | 5h
+  all_the_way | 24h * 90
+}
+
 type Position = Int where 0 <= it <= 3
 
 type Step =
   | trade(Circle)
   | pile_on(Crowd, Target, Opinion)
-  | court_tess  // The courtiers trade with her and vote for nobody else, which fits both patterns.
+  | court_tess   // The courtiers trade with her and vote for nobody else, which fits both patterns.
+  | nod(Circle)  // The others vote for one new review by the first, which is no pattern.
+  | open_ring(Circle, Reach)
+  | open_pile_on(Crowd, Target, Opinion, Reach)
   | vote(Member, Target, Opinion)
   | withdraw(Member, Target)
   | delete_review(Target)
@@ -62,6 +75,7 @@ type History {
 
   // The model, which is each live review's votes, by voter.
   votes: Map<Text, Map<Text, Opinion>> = Map(),
+  cast_at: Map<VoteKey, Moment> = Map(),
 }
 
 fn History.new() -> History {
@@ -116,11 +130,63 @@ fn History.write(edit self, member: Str, count: Int) -> List<Text> {
 fn History.vote(edit self, voter: Str, reviews: [Text], opinion: Opinion = :helpful) {
   if @departed.has(voter) { return }
   ids = reviews.filter(id => @votes.has(id) and not id.starts_with("{voter}/"))
+  before = copy @state.groups
   @change(
     voter,
     (state, tx) => for id in ids { state.library.cast_vote(id, voter, opinion, tx.now) },
   )
-  for id in ids { @votes[id][voter] = opinion }
+
+  for id in ids {
+    key: VoteKey = (id, voter, opinion)
+    var expected = before.owner(id, voter, opinion)
+    if @votes[id].get(voter) != opinion {
+      @cast_at[key] = @now
+      expected = expected else oldest_covering(before, key, group => group.status is :confirmed)
+    }
+
+    @votes[id][voter] = opinion
+    if not @overlooked.has(key) { expect @state.groups.owner(id, voter, opinion) == expected }
+  }
+}
+
+// The oldest group that covers the vote, as README.md has it, and that passes the test.
+fn oldest_covering(groups: Groups, vote: VoteKey, passes: fn(Group) -> Bool) -> Text? {
+  (review, voter, opinion) = vote
+  reviewer = review.cut('/').0
+  for (id, group) in all_groups(groups) {
+    is_aimed = match group.pattern {
+      :ring => opinion is :helpful and is_member(groups, id, reviewer)
+      :pile_on(target, way) => target == reviewer and way == opinion
+    }
+
+    if is_aimed and is_member(groups, id, voter) and passes(group) { return id }
+  }
+
+  none
+}
+
+// The group that a scan has to give a free vote to, whether or not it's in a pattern.
+fn History.owed_to(self, groups: Groups, vote: VoteKey, scanned_at: Moment) -> Text? {
+  cast_at = @cast_at[vote]
+  if scanned_at - cast_at > 24h * 90 { return none }
+  oldest_covering(groups, vote, it => it.status is :confirmed and since_of(it) <= cast_at)
+    else oldest_covering(groups, vote, it => {
+      it.opening is not none and it.status is :suspected and since_of(it) <= cast_at
+    })
+}
+
+fn since_of(group: Group) -> Moment {
+  if group.opening is some(opening) { opening.since } else { group.found_at }
+}
+
+fn History.open(edit self, pattern: Pattern, members: [Str], reach: Reach) {
+  named = members.filter(
+    it => not @departed.has(it) and not (pattern is :pile_on(target, _) and target == it)
+  )
+  if named.size < 2 { return }
+  @change("mo", (state, tx) => {
+    force_opening(edit state.groups, edit tx, "mo", pattern, named, tx.now - reach.span)
+  })
 }
 
 fn History.clean_up(edit self) {
@@ -160,6 +226,14 @@ fn History.take_step(edit self, step: Step) {
         @vote("tess", @write(courtier, 3))
       }
     }
+    :nod(circle) => {
+      ids = @write(circle.members[0], 1)
+      for voter in circle.members { @vote(voter, ids) }
+    }
+    :open_ring(circle, reach) => @open(:ring, circle.members, reach)
+    :open_pile_on(crowd, target, opinion, reach) => {
+      @open(:pile_on(target.name, opinion), crowd.members, reach)
+    }
     :vote(member, target, opinion) => @vote(member.name, ["{target.name}/0"], opinion)
     :withdraw(member, target) => if not @departed.has(member.name) {
       id = "{target.name}/0"
@@ -187,7 +261,7 @@ fn History.play(edit self, turn: Turn) {
 }
 
 fn History.scan(edit self) {
-  started_at = @now
+  (started_at, before) = (@now, copy @state.groups)
   (to_collect, findings) = (to_collect_in(@state, started_at), findings_in(@state, started_at))
   for keys in to_collect.chunks(20) {
     @change("", (state, _) => state.groups.collect(state.library, keys))
@@ -195,6 +269,21 @@ fn History.scan(edit self) {
 
   @record(findings)
   @state.last_scan = Scan { started_at, votes_examined: 0 }
+  if @overlooked.is_empty() { @check_scan(before, findings, started_at) }
+}
+
+// A vote stays in its group. A free one goes where it's owed, or else stays free unless it's found.
+fn History.check_scan(self, before: Groups, findings: [Finding], started_at: Moment) {
+  found = Set.of(findings.flat_map(finding => finding.votes.map(vote => key_of(vote))))
+  for id, voters in @votes {
+    for voter, opinion in voters {
+      key: VoteKey = (id, voter, opinion)
+      expected = before.owner(id, voter, opinion) else @owed_to(before, key, started_at)
+      if expected is not none or not found.has(key) {
+        expect @state.groups.owner(id, voter, opinion) == expected
+      }
+    }
+  }
 }
 
 fn History.record(edit self, findings: [Finding]) {
@@ -249,7 +338,7 @@ fn History.check_against_model(self) {
 // Generated types lean toward short lists of the first cases, which seldom make groups overlap.
 fn draw_turns(seed: u64) -> List<Turn> {
   var rng = random.new(seed)
-  List.filled_by(14, _ => Turn { step: draw_step(edit rng), skips_scan: rng.below(4) == 0 })
+  List.filled_by(18, _ => Turn { step: draw_step(edit rng), skips_scan: rng.below(4) == 0 })
 }
 
 fn pick<T: Copy>(edit rng: random.Rng, choices: [T]) -> T { choices[rng.below(choices.size)] }
@@ -257,7 +346,7 @@ fn pick<T: Copy>(edit rng: random.Rng, choices: [T]) -> T { choices[rng.below(ch
 fn draw_step(edit rng: random.Rng) -> Step {
   (member, target) = (pick(edit rng, Member.all), pick(edit rng, Target.all))
   opinion = pick(edit rng, Opinion.all)
-  match rng.below(21) {
+  match rng.below(29) {
     0..=4 => :trade(pick(edit rng, Circle.all))
     5..=8 => :pile_on(pick(edit rng, Crowd.all), target, opinion)
     9 => :court_tess
@@ -267,7 +356,10 @@ fn draw_step(edit rng: random.Rng) -> Step {
     13 => :leave(member)
     14 => :clean_up
     15 => :months_pass
-    16 => :decide(rng.below(4), :confirmed)
+    16..=18 => :decide(rng.below(4), :confirmed)
+    19..=21 => :nod(pick(edit rng, Circle.all))
+    22..=23 => :open_ring(pick(edit rng, Circle.all), pick(edit rng, Reach.all))
+    24 => :open_pile_on(pick(edit rng, Crowd.all), target, opinion, pick(edit rng, Reach.all))
     else => :decide(rng.below(4), :cleared)
   }
 }
@@ -303,8 +395,8 @@ fn History.scores(self) -> Map<Text, Int> {
 // A history as it stood after one turn.
 data Snapshot { scores: Map<Text, Int>, statuses: List<Status> }
 
-// Plays the turns, and then again for each group with scans that pass over its votes, so that it's
-// never suspected. The two have to have the same scores whenever it's cleared. Returns how many
+// Plays the turns, and then again for each group with its votes passed over, so that it's never
+// found or opened. The two have to have the same scores whenever it's cleared. Returns how many
 // times that was.
 fn compare_with_unsuspected(turns: [Turn]) -> Int {
   var history = History(), snapshots = List<Snapshot>(), votes_of = Map<Text, Set<VoteKey>>()
@@ -319,12 +411,16 @@ fn compare_with_unsuspected(turns: [Turn]) -> Int {
 
   var comparisons = 0
   groups = all_groups(history.state.groups)
-  for position, (id, _) in groups {
+  for position, (id, group) in groups {
     if not snapshots.any(it => it.statuses.get(position) == :cleared) { continue }
 
-    var unsuspected = History { ..History(), overlooked: votes_of[id] }
+    var unsuspected = History { ..History(), overlooked: votes_of.get(id) else Set() }
+    first_seen = snapshots.find_where(it => it.statuses.size > position)
     for at, turn in turns {
-      unsuspected.play(without_group(turn, position))
+      opens_it = group.opening is not none and at == first_seen
+      unsuspected.play(
+        if opens_it { Turn { ..turn, step: :idle } } else { without_group(turn, position) }
+      )
       if snapshots[at].statuses.get(position) == :cleared {
         expect unsuspected.scores() == snapshots[at].scores
         comparisons += 1
@@ -379,6 +475,18 @@ test "that holds through newcomers, leavers, mergers and overlapping groups" {
       :pile_on(:fans, :tess, :helpful),
     ],
 
+    // An opened ring is confirmed and cleared, with another beside it, and they're then found.
+    [
+      :nod(:trio),
+      :open_ring(:pair, :all_the_way),
+      :open_ring(:trio, :none_back),
+      :decide(0, :confirmed),
+      :nod(:trio),
+      :decide(0, :cleared),
+      :nod(:trio),
+      :trade(:quartet),
+    ],
+
     // A cleared pile-on strikes again, and then with others.
     [
       :pile_on(:fans, :a, :unhelpful),
@@ -391,11 +499,13 @@ test "that holds through newcomers, leavers, mergers and overlapping groups" {
   expect compare_with_unsuspected(steps.map(step => Turn { step })) >= 3
 }
 
-test "once every group is cleared, the scores are those of a history with no scans" (seed: u64) {
+test "once every group is cleared, the scores are those of a history with no groups" (seed: u64) {
   var history = History(), unscanned = History()
   for turn in draw_turns(seed) {
     history.play(turn)
-    unscanned.take_step(turn.step)
+    if turn.step is not (:open_ring(_, _) | :open_pile_on(_, _, _, _)) {
+      unscanned.take_step(turn.step)
+    }
   }
 
   for (id, group) in all_groups(history.state.groups) {
@@ -406,7 +516,8 @@ test "once every group is cleared, the scores are those of a history with no sca
 }
 
 // The comparison above takes a group's votes as given, so it would miss a new group of the same
-// people.
+// people. An opened group's clearing excuses nobody, and a moderator may open one whatever was
+// cleared.
 test "a cleared group isn't suspected again for carrying on" (seed: u64) {
   var history = History()
   for turn in draw_turns(seed) {
@@ -419,12 +530,14 @@ test "a cleared group isn't suspected again for carrying on" (seed: u64) {
     for mark in all_marks(history.state.groups).filter(it => not known.has(key_of(it.vote))) {
       is_excused = groups.any((id, group) => {
         group.status is :cleared
+          and group.opening is none
           and group.pattern == groups[mark.group].pattern
           and is_member(before, id, mark.vote.voter)
           and (group.pattern is not :ring or is_member(before, id, mark.vote.reviewer))
       })
 
-      expect not (is_excused and groups[mark.group].status is :suspected)
+      owner = groups[mark.group]
+      expect not (is_excused and owner.status is :suspected and owner.opening is none)
     }
   }
 }

@@ -185,7 +185,9 @@ test "a group gains a member only while it's suspected, and with a new revision"
 test "the rules see who opens a group" {
   (user, role, in_own_name) = (each("mo", "p", "di"), each(0, 1), each(false, true))
   may_open = is_allowed(with_groups(), user, role, state => {
-    force_opening(edit state.groups, if in_own_name { user } else { "another" })
+    var tx = saved_state.fake_tx(user, Moment.epoch() + 1h)
+    name = if in_own_name { user } else { "another" }
+    force_opening(edit state.groups, edit tx, name, :pile_on("di", :unhelpful), ["p", "q"], tx.now)
   })
 
   expect may_open == (user == "mo" and role == 1 and in_own_name)
