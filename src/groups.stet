@@ -221,6 +221,33 @@ pub fn Groups.open(
   reason: Reason,
   since: Moment?,
 ) -> Text {
+  claim identical(@marks, old @marks)
+  claim if succeeds {
+    not (old @groups).has(result) and @groups.differs_only_at(old @groups, result)
+  }
+
+  // The group is as it was asked for, and starts out suspected.
+  claim if succeeds {
+    @groups.row(result) is some(group)
+      and group.pattern == pattern
+      and group.size == members.size
+      and group.status is :suspected
+      and group.opening is some(opening)
+      and opening.moderator == tx.user_id
+      and opening.reason == reason
+      and not @involves(result, group, tx.user_id)
+  }
+
+  claim if succeeds {
+    tx.role >= 1 and every key: (Text, Text) {
+      if key.0 == result and members.has(key.1) {
+        @suspects.has(key)
+      } else {
+        identical(@suspects.row(key), (old @suspects).row(key))
+      }
+    }
+  }
+
   access.require_moderator(tx)
   var named: List<Text> = copy members
   if pattern is :pile_on(target, _) {
@@ -243,16 +270,16 @@ pub fn Groups.open(
     fail error.bad_request("since has to be in the last 90 days")
   }
 
-  if named.has(tx.user_id) { fail error.forbidden(code: "conflict_of_interest") }
-
-  id = tx.new_id()
-  @groups.insert(id, Group { pattern, size: members.size, found_at: tx.now, opening })
+  (id, group) = (tx.new_id(), Group { pattern, size: members.size, found_at: tx.now, opening })
+  @groups.insert(id, group)
 
   // These rows only say who is in it. Their evidence is counted when it's asked for.
   for member in members {
     @suspects.insert((id, member), Evidence { votes_examined: 0, to_outsiders: 0 })
   }
 
+  // Failing undoes the whole change.
+  if @involves(id, group, tx.user_id) { fail error.forbidden(code: "conflict_of_interest") }
   id
 }
 
@@ -404,13 +431,11 @@ pub fn Groups.honors_confirmations(self, before: Groups) -> Bool {
 
 // Whether the group collects the vote, and no confirmed group does.
 fn Groups.is_left_to(self, id: Str, vote: FoundVote) -> Bool {
-  @groups.get(id) is some(group)
-    and group.collects(vote.cast_at)
-    and not @all_groups_of(vote.voter).any(other => {
-      @group(other).status is :confirmed
-        and @group(other).collects(vote.cast_at)
-        and @is_own_vote(other, vote)
-    })
+  claim result == (@collects(id, vote) and @is_uncollected(vote))
+
+  others = @all_groups_of(vote.voter)
+  @collects(id, vote)
+    and not others.any(it => @group(it).status is :confirmed and @collects(it, vote))
 }
 
 // A free vote that's cast while a confirmed group covers it goes to such a group in the same
@@ -423,7 +448,8 @@ pub fn Groups.holds_cast_votes(
 ) -> Bool {
   library.votes.all_changes(old_library.votes, (key, _, _) => {
     vote = standing_vote(library, key) else return true
-    before.marks.has(mark_key(vote))
+    not is_cast(old_library, library, key)
+      or before.marks.has(mark_key(vote))
       or @confirmed_group_for(vote) is none
       or (@marks.get(mark_key(vote)) is some(mark)
         and @groups.get(mark.group)?.status == :confirmed)
@@ -446,12 +472,49 @@ spec fn has_right_keys(marks: MarkTable) -> Bool {
 // Gives each free vote that one change cast to the oldest confirmed group that covers it. It
 // returns nothing and can't fail, so the change's reply can't come to depend on the groups.
 pub fn Groups.take_cast_votes(edit self, old_library: Library, library: Library) fails nothing {
-  for key in changed_keys(library.votes, old_library.votes) {
+  claim identical(@groups, old @groups) and identical(@suspects, old @suspects)
+  claim @is_same_change(old self) and @adds_cast_marks(old self, old_library, library)
+  claim if library.is_same_change(old_library) {
+    every key: VoteKey { @is_dealt_with(old_library, library, key) }
+  }
+
+  keys = changed_keys(library.votes, old_library.votes).keys()
+  for done, key in keys {
+    invariant @adds_cast_marks(old self, old_library, library)
+    invariant every it in keys[..done] { @is_dealt_with(old_library, library, it) }
+
     vote = standing_vote(library, key) else continue
-    if @marks.has(mark_key(vote)) { continue }
+    if not is_cast(old_library, library, key) or @marks.has(mark_key(vote)) { continue }
     group = @confirmed_group_for(vote) else continue
     @marks.insert(mark_key(vote), Mark { group, vote })
   }
+}
+
+// Repeating a vote leaves its row as it was, so that isn't casting it.
+fn is_cast(old_library: Library, library: Library, key: VoteKey) -> Bool {
+  library.votes.get(key) is some(vote) and old_library.votes.get(key) != vote
+}
+
+spec fn Groups.adds_cast_marks(
+  self,
+  earlier: Groups,
+  old_library: Library,
+  library: Library,
+) -> Bool {
+  every key: MarkKey {
+    identical(@marks.row(key), earlier.marks.row(key))
+      or (not earlier.marks.has(key)
+        and is_cast(old_library, library, (key.0, key.1))
+        and @marks.row(key) is some(mark)
+        and earlier.is_own_mark(key, mark, library)
+        and earlier.is_confirmed_for(mark.group, mark.vote))
+  }
+}
+
+// If the vote was cast, it now belongs to a group, or no confirmed one covers it.
+spec fn Groups.is_dealt_with(self, old_library: Library, library: Library, key: VoteKey) -> Bool {
+  vote = standing_vote(library, key) else return true
+  not is_cast(old_library, library, key) or @marks.has(mark_key(vote)) or @is_unconfirmed(vote)
 }
 
 // ## Collecting the votes that need no pattern
@@ -471,7 +534,12 @@ pub fn Groups.to_collect(self, recent: Activity) -> List<VoteKey> {
 
 // Gives each of these votes, if it's still free, to the group that collects it now.
 pub fn Groups.collect(edit self, library: Library, keys: [VoteKey]) {
+  claim identical(@groups, old @groups) and identical(@suspects, old @suspects)
+  claim @is_same_change(old self) and @adds_collected_marks(old self, library)
+
   for key in keys {
+    invariant @adds_collected_marks(old self, library)
+
     vote = standing_vote(library, key) else continue
     if @marks.has(mark_key(vote)) { continue }
     group = @collector_for(vote) else continue
@@ -479,11 +547,39 @@ pub fn Groups.collect(edit self, library: Library, keys: [VoteKey]) {
   }
 }
 
+spec fn Groups.adds_collected_marks(self, earlier: Groups, library: Library) -> Bool {
+  every key: MarkKey {
+    identical(@marks.row(key), earlier.marks.row(key))
+      or (not earlier.marks.has(key)
+        and @marks.row(key) is some(mark)
+        and earlier.is_own_mark(key, mark, library)
+        and earlier.is_collector_for(mark.group, mark.vote))
+  }
+}
+
+// The group covers and collects the vote, and it's confirmed if any that does so is.
+spec fn Groups.is_collector_for(self, id: Str, vote: FoundVote) -> Bool {
+  @collects(id, vote) and (@groups.row(id)?.status == :confirmed or @is_uncollected(vote))
+}
+
+// No confirmed group covers and collects the vote.
+spec fn Groups.is_uncollected(self, vote: FoundVote) -> Bool {
+  every id: Text {
+    not (@groups.row(id)?.status == :confirmed and @collects(id, vote))
+  }
+}
+
+fn Groups.collects(self, id: Str, vote: FoundVote) -> Bool {
+  @groups.get(id) is some(group) and group.collects(vote.cast_at) and @is_own_vote(id, vote)
+}
+
 // Of the groups that cover the vote and collect it, returns the oldest confirmed one, or else the
 // oldest.
 fn Groups.collector_for(self, vote: FoundVote) -> Text? {
-  ids = @all_groups_of(vote.voter)
-    .filter(id => @group(id).collects(vote.cast_at) and @is_own_vote(id, vote))
+  claim if result is some(id) { @is_collector_for(id, vote) }
+  claim result is not none or every id: Text { not @collects(id, vote) }
+
+  ids = @all_groups_of(vote.voter).filter(id => @collects(id, vote))
   copy (ids.first_where(id => @group(id).status is :confirmed) else ids.first())
 }
 
@@ -540,9 +636,13 @@ spec fn Groups.adds_honored_marks(self, earlier: Groups) -> Bool {
     if @marks.row(key) is some(mark) {
       earlier.marks.has(key)
         or earlier.is_confirmed_for(mark.group, mark.vote)
-        or earlier.is_unconfirmed(mark.vote)
+        or (earlier.is_unconfirmed(mark.vote) and not earlier.is_opened(mark.group))
     }
   }
+}
+
+spec fn Groups.is_opened(self, id: Str) -> Bool {
+  @groups.row(id) is some(group) and group.opening is not none
 }
 
 // A search only proposes votes, and this decides. It leaves out those by or for a member who has
@@ -577,9 +677,11 @@ spec fn Groups.grows_openly(self, earlier: Groups) -> Bool {
   (every id: Text {
     if earlier.groups.row(id) is some(was) { @groups.row(id) is some(now) and now.size >= was.size }
   })
+    and (every id: Text { @groups.row(id)?.opening == earlier.groups.row(id)?.opening })
     and every key: (Text, Text) {
       identical(@suspects.row(key), earlier.suspects.row(key))
         or (@groups.row(key.0) is some(now)
+          and now.opening is none
           and now.status is :suspected
           and (earlier.suspects.has(key) or earlier.groups.row(key.0)?.revision != now.revision))
     }
@@ -587,6 +689,8 @@ spec fn Groups.grows_openly(self, earlier: Groups) -> Bool {
 
 // Returns the member's groups, oldest first.
 fn Groups.all_groups_of(self, member: Str) -> List<Text> {
+  claim every id: Text { result.has(id) == @suspects.has((id, member)) }
+
   @suspects.all_with_key(it => it.member, member).keys().map(key => copy key.0)
 }
 
@@ -607,7 +711,7 @@ fn Groups.decided_group_for(self, pattern: Pattern, vote: FoundVote) -> Text? {
 }
 
 fn Groups.cleared_group_for(self, pattern: Pattern, vote: FoundVote) -> Text? {
-  claim if result is some(id) { @is_own_vote(id, vote) }
+  claim if result is some(id) { @is_own_vote(id, vote) and not @is_opened(id) }
 
   ids = @groups_of(vote.voter, pattern)
   copy ids.first_where(id => @group(id).status is :cleared and @is_own_vote(id, vote))
@@ -634,7 +738,7 @@ spec fn Groups.is_unconfirmed(self, vote: FoundVote) -> Bool {
 // Adds the finding's members to the oldest found, suspected group that has one of them, or to a
 // new one.
 fn Groups.open_group_for(edit self, edit tx: Tx, finding: Finding) -> Text {
-  claim @groups.row(result)?.pattern == finding.pattern
+  claim @groups.row(result)?.pattern == finding.pattern and not (old self).is_opened(result)
   claim every member, _ in finding.members { @suspects.has((result, member)) }
   claim @has_members_of(old self) and identical(@marks, old @marks)
   claim @grows_openly(old self)
