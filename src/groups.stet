@@ -43,6 +43,12 @@ fn Group.is_collecting(self) -> Bool {
 
 // It collects only those that were cast from its `since` on, or from when a scan found it.
 fn Group.collects(self, cast_at: Moment) -> Bool {
+  claim result == match (@status, @opening) {
+    (:cleared, _) | (:suspected, none) => false
+    (:confirmed, none) => @found_at <= cast_at
+    (_, some(opening)) => opening.since <= cast_at
+  }
+
   @is_collecting() and (@opening?.since else @found_at) <= cast_at
 }
 
@@ -97,6 +103,15 @@ pub fn is_standing(vote: FoundVote, library: Library) -> Bool {
 }
 
 fn standing_vote(library: Library, key: VoteKey) -> FoundVote? {
+  claim (result is not none) == (library.votes.has(key) and library.reviews.has(key.0))
+  claim if result is some(vote) {
+    (vote.review == key.0 and vote.voter == key.1)
+      and library.reviews.row(key.0)?.reviewer == vote.reviewer
+      and library.votes.row(key) is some(row)
+      and row.opinion == vote.opinion
+      and row.cast_at == vote.cast_at
+  }
+
   Vote { opinion, cast_at, .. } = try library.votes.get(key)
   reviewer = try library.reviews.read(key.0, review => copy review.reviewer)
   FoundVote { review: key.0, reviewer, voter: key.1, opinion, cast_at }
@@ -522,7 +537,7 @@ spec fn Groups.is_dealt_with(self, old_library: Library, library: Library, key: 
 // Returns the free votes that `collect` would give to a group.
 pub fn Groups.to_collect(self, recent: Activity) -> List<VoteKey> {
   is_watched =
-    recent.members.map(member => { @all_groups_of(member).any(id => @group(id).is_collecting()) })
+    recent.members.map(member => @all_groups_of(member).any(id => @group(id).is_collecting()))
 
   recent.ballots.filter_map(ballot => {
     if not is_watched[ballot.voter] { return none }
