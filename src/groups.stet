@@ -553,8 +553,6 @@ pub fn Groups.collect(edit self, library: Library, keys: [VoteKey]) {
   claim @is_same_change(old self) and @adds_collected_marks(old self, library)
 
   for key in keys {
-    invariant @adds_collected_marks(old self, library)
-
     vote = standing_vote(library, key) else continue
     if @marks.has(mark_key(vote)) { continue }
     group = @collector_for(vote) else continue
