@@ -2,7 +2,8 @@
 
 An HTTP book review service that ranks reviews by helpful votes, and discounts the votes of groups
 who mostly vote for each other or descend on a target together. Moderators see the evidence, preview
-the front page without the discount, and confirm or clear each group.
+the front page without the discount, and confirm or clear each group. They can also see who voted on
+what, and open a group by hand.
 
 ## Running it
 
@@ -142,16 +143,21 @@ The numbers are those of the rules in NOTES.md.
 
 **Proved for every route and job,** and checked again at each change (src/state.stet):
 - (1) A review's stored counts move exactly with its votes, and nobody votes on their own review.
-- (2) A vote is marked as a group's only if it's there, and a member of that group cast it: as a
+- (2, 11) A vote is marked as a group's only if it's there, and a member of that group cast it: as a
   helpful vote for a fellow member of a ring, or a pile-on's way on its target.
 - (3) Only its reviewer writes or removes a review, and nobody edits one. While it exists, only its
   voter changes a vote on it, and its counts are filed under its own book and genre, for the lists.
 - (4) A marked vote stays in its group until its review is deleted, or its voter has left and it's gone.
 - (6) A group starts out suspected and is never removed. Only a moderator who is neither in it nor its
-  target changes its status. It keeps its target, never shrinks, and loses a member only when they've
+  target opens it by hand or changes its status. It keeps its target, never shrinks, and loses a member only when they've
   left the site. It gains one only while it's suspected, and then its revision changes.
 - (8) When a vote is marked, it goes to a confirmed group if any covers it, that is, if it could be that
-  group's own by (2) above.
+  group's own by (2) above. The one exception is a vote from before each such group's `since`, which may
+  go to an opened, suspected group that reaches back to it.
+- (10) A free vote that's cast while a confirmed group covers it goes to a confirmed group, in the same
+  change.
+- (12) An opened group keeps its opener, reason and `since`. It gains no member, and gets no vote while
+  it's cleared.
 - Only a moderator adds a book, and nobody edits or removes one.
 
 **Proved of the functions that replies are made from:**
@@ -159,6 +165,8 @@ The numbers are those of the rules in NOTES.md.
 - (1, 6) A vote on someone else's review is accepted, quota aside, and changes no other vote. A verdict
   is accepted from any moderator with no part in the group who sends its present revision, and it
   raises the revision.
+- (6) If a group is opened, it has the pattern, members and reason that were sent. A review's or a
+  member's list leaves out a vote just when the review is the moderator's own or has been deleted.
 - (2, 9) The lists go by running counts of each review's votes and of each group's share of them
   (src/standings.stet). Every change leaves those exact. A review's score is the sum of its stored
   votes, where a marked one weighs what the table above says and any other counts in full. The same
@@ -170,8 +178,8 @@ The numbers are those of the rules in NOTES.md.
 - (5) Whatever the groups are, a reader's list or refusal is the same unless the order differs. The
   compiler checks that the modules behind readers' other routes call nothing in src/groups,
   src/standings or src/ranking (package.stet), and that listing groups, evidence or scores takes a
-  moderator. The store updates the running counts after a route's edits, by a function that returns
-  nothing and can't fail, and only the ranking may read them.
+  moderator. After a route's edits, the store gives its new votes to confirmed groups and updates the
+  running counts, by functions that return nothing and can't fail. Only the ranking may read the counts.
 
 **Where the proofs stop.** They cover calls that return, so they rule out no panic, and say nothing of
 timing. They trust Stet's store and its sign-in. The claims about counts, scores and lists hold in a
@@ -184,17 +192,23 @@ inputs to the proved function and sends back the result, or the right page of it
 - (2, 7) Which groups are found, including the allowance for small genres, and which of their votes for
   each other or on their target count as coordinated. Also that a found vote is marked at all, which
   group it goes to beyond rule 8, and that a group's size is the number of members it has had.
+- (10) That the oldest group gets a vote, that repeating a vote isn't casting it, and that each scan
+  gives out every free vote that a confirmed or opened group is owed. Generated histories compare each
+  vote's group with a plain model.
+- Which requests to open a group are accepted, the `since` that it's given, and that it starts a scan.
+  Also its members' evidence, and the weights in the lists of votes.
 - (9) That a full list has the best reviews, each once, with the newer first in a tie. Generated
   histories compare the lists with a plain model (src/histories.tests).
 - That a large ring doesn't slow the lists (test/large_ring.py), and that their work doesn't grow with
   the number of reviews that have the same counts (src/ranking.tests).
-- (4) That a cleared group leaves no trace in other groups, and isn't suspected again for carrying on.
+- (4) That a cleared group leaves no trace in other groups, and that one that a scan found isn't
+  suspected again by a scan for carrying on.
   Each history, with its later scans, newcomers, leavers and overlapping groups, is played again with
-  scans that pass over the cleared group's votes, and has to give the same scores.
+  the cleared group's votes passed over, and has to give the same scores.
 - (5) That no route tells readers who is suspected, apart from what the order shows (see NOTES.md). The
   server is run with and without a ring and both kinds of pile-on, suspected, confirmed or cleared.
-- That votes, scans and verdicts survive crashes and races.
-- That no table keeps a leaver's name or the text of their reviews.
+- That votes, scans, openings and verdicts survive crashes and races.
+- That no table keeps a leaver's name or the text of their reviews, unless a moderator wrote it in a reason.
 
 **Checked at run time:** the quotas, and that the running counts are told of every row that was edited,
 at each change.
@@ -203,3 +217,7 @@ With a million votes (slow/million.sh), a scan took 0.5 s, the longest front pag
 1.9 s. With a million in one ring (slow/large_ring.sh), the front page took under 1 ms, a verdict 1 ms,
 the scan that found it 14 s and a restart 3 to 5 s. A list still looks at one review for each different
 set of counts that could get in, at about 2 ms a thousand.
+
+With a million among an opened ring of 200 (slow/largest_opening.sh), opening it took 2 ms, the scan that
+gave it those votes 18 s and a later scan 1.8 s. Its members' evidence is counted at about 3 s a million
+votes, so ask for a smaller page if they have more than that.
