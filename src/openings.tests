@@ -36,6 +36,12 @@ fn evidence(site: Site, group_path: Str) -> List<Text> {
   List.filled_by(reply.int_at("members.size"), i => reply.json_at("members.{i}.evidence"))
 }
 
+// This has one book and no reviewers, so that a simulation gets more runs.
+fn small_site() -> Site {
+  root = admin()
+  Site { root, books: [add_book(root, "Emma")], tams: [], umas: [] }
+}
+
 fn trio_on(site: Site) -> List<Member> { ["ann", "bob", "cyd"].map(name => site.join(name)) }
 
 test "a moderator opens a group, which starts a scan and is listed like any other" {
@@ -155,8 +161,8 @@ test "the reason stays whoever leaves, and no table keeps a leaver's name" {
 test "someone who leaves as their group is opened is left in no group" {
   set_time_limit(2m)
   with_server(() => {
-    site = Site()
-    trio = trio_on(site)
+    site = small_site()
+    trio = ["ann", "bob", "cyd"].map(name => site.join(name, reviews: 0))
     (opened, left) = simulate(only: [], () => {
       tasks.all(() => send(site.root, ring(trio)), () => trio[2].client.delete("/me"))
     })
@@ -377,7 +383,7 @@ test "the allowance for small genres doesn't limit an opened group" {
 test "whatever fails, an acknowledged group is opened once and gets its votes" {
   set_time_limit(2m)
   with_server(() => {
-    site = Site { root: admin(), books: [add_book(admin(), "Emma")], tams: [], umas: [] }
+    site = small_site()
     pair = ["ann", "bob"].map(name => site.join(name, reviews: 1))
     trade(pair)
     keyed = site.root.with_header("idempotency-key", "key-for-opening")
