@@ -1,12 +1,10 @@
 # Notes
 
 ## Open questions
-- Should an opened, suspected group get votes from before its `since` when a scan finds them in a
-  pattern? For now it doesn't, even if it has all their voters. They go to a group that a scan found.
-- A vote from before a confirmed group's `since` goes to an opened, suspected group that reaches back
-  to it, as the ticket says. That's so even if the same scan finds it in a pattern, which would
-  otherwise give it to the confirmed group. It isn't free by then, so rule 8 doesn't apply, and clearing
-  the opened group makes it count in full. Should the confirmed group get such a vote instead?
+- Should a scan judge earlier votes by a book's corrected genre? The ticket doesn't say. That could get a
+  small genre's reviewers suspected for votes that rule 7 allowed, so for now it doesn't (see "A change
+  of genre" below). The price is that moving a ring's books to a large genre exposes only its later
+  votes, and a moderator has to open a group for the earlier ones.
 
 ## Rules that must always hold
 1. The vote counts that I see are exact. Each member has one vote on a review, and none on their own.
@@ -29,13 +27,15 @@
 8. No clearing shelters a newly found vote that a confirmed group covers. A vote is newly found if a
    scan finds it in a pattern while it's free, which means that it belongs to no group.
 9. Every list is in the order of its exact scores at that moment, and a full list has the best reviews.
-   The order never lags behind a vote, a withdrawal, a deletion or a verdict.
+   The order never lags behind a vote, a withdrawal, a deletion, a verdict or a correction.
 10. A free vote that's cast while a confirmed group covers it goes to the oldest such group. It weighs
     nothing from its first moment, for as long as that group stays confirmed.
 11. A group never gets a vote that it doesn't cover. A ring covers its members' helpful votes for each
     other, and a pile-on its members' votes its way on its target.
 12. An opened group never gains a member, and gets no votes while it's cleared. Its reason stays as
     written, whoever leaves.
+13. Only a moderator can correct a book.
+14. A corrected book keeps all of its reviews, and they keep their votes.
 
 ## Other rules
 - The front page has no age limit: it ranks every review. It takes at most 50 ms beside a ring of 45
@@ -45,7 +45,13 @@
 - A small genre's votes count on the site's front page, so its reviewers may lead that unsuspected.
   Anyone may move into such a genre: 19 new accounts that each review there can then vote together.
 - A member reviews a book once. A review can't be edited, and deleting it deletes its votes. Books
-  can't be edited or removed.
+  can't be removed.
+- A book can be corrected any number of times, however many reviews it has. The correction shows at
+  once, and its reviews are then ranked in its new genre alone. A bad field gets 400 even if the book
+  is unknown. Of two corrections at once, the one that's saved last stands whole.
+- A change of genre isn't held against earlier votes. To a scan, the book's reviews are new to the genre
+  from then on. Earlier votes on them pass nobody over, and keep the allowance if their voter has a
+  review in a small genre or of a book that has been moved. Later votes are judged in the new genre.
 - A review has up to 10,000 characters, and a title or an author 300. A member may have 5,000 reviews
   and 100,000 votes.
 - Repeating a vote keeps its time. Changing it, or withdrawing and casting it again, gives it a new one.
@@ -58,6 +64,9 @@
 - Each scan first gives every free vote of the last 90 days to the oldest confirmed group that covers
   it and whose `since` isn't later than the vote, or else to the oldest such opened, suspected group.
   A found group's `since` is its `found_at`. Confirming a group doesn't start a scan.
+- An opened, suspected group gets no vote from before its `since`, even one that a scan finds in a
+  pattern. A vote from before a confirmed group's `since` goes to an opened, suspected group that reaches
+  back to it, even if the same scan finds it in a pattern. It isn't free by then, so rule 8 doesn't apply.
 - Someone who leaves during a scan isn't added to a group, and the patterns that it finds leave out
   their votes and any ring vote for them.
 - A coordinated vote stays so if it's withdrawn and cast again. The opposite vote counts in full.
