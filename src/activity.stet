@@ -50,7 +50,7 @@ pub fn recent(library: Library, now: Moment) -> Activity {
     if review.posted_at < since and votes.all(((_, vote)) => vote.cast_at < since) { continue }
 
     reviewer = number_in(edit members, review.reviewer)
-    genre = number_in(edit genres, library.tally(id).genre)
+    genre = number_in(edit genres, library.book(review.book).genre)
     for (key, vote) in votes {
       ballot = Ballot {
         post: posts.size,

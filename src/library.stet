@@ -52,13 +52,9 @@ pub VoteIndexes is store.Indexes<(Text, Text), Vote> {
 
 // A review's raw counts. They're kept apart from its text, so that a vote doesn't rewrite that.
 // A deleted review's tally stays, with a `cleanup_at`, until its votes have been removed.
-pub data Tally {
-  book: Text,
-  genre: Genre,
-  helpful: Size = 0,
-  unhelpful: Size = 0,
-  cleanup_at: Moment? = none,
-}
+pub data Tally { book: Text, helpful: Size = 0, unhelpful: Size = 0, cleanup_at: Moment? = none }
+
+pub Tally is store.Row { removed = ["genre"] }
 
 // The reviews that are ranked together.
 pub type Scope = everything | genre(Text) | book(Text)
@@ -101,10 +97,12 @@ pub fn Library.new() -> Library { Library {} }
 
 pub fn Library.add_book(edit self, id: Str, take book: Book) { @books.insert(id, book) }
 
+pub fn Library.book(self, id: Str) -> Book { @books.get(id) else panic("books are never removed") }
+
 pub fn Library.add_review(edit self, id: Str, take review: Review) {
-  book = error.found(@books.get(review.book))
+  if not @books.has(review.book) { fail error.not_found() }
   if @reviews.has_conflict(id, review) { fail error.conflict(code: "already_reviewed") }
-  @tallies.insert(id, Tally { book: review.book, genre: book.genre })
+  @tallies.insert(id, Tally { book: review.book })
   @reviews.insert(id, review)
 }
 
@@ -182,9 +180,7 @@ pub fn Library.keeps_reviews_listed(self, before: Library) -> Bool {
 fn Library.is_listed_rightly(self, id: Str) -> Bool {
   tally = @tallies.get(id) else return not @reviews.has(id)
   review = @reviews.get(id) else return tally.cleanup_at is not none
-  tally.cleanup_at is none
-    and tally.book == review.book
-    and @books.get(review.book)?.genre == tally.genre
+  tally.cleanup_at is none and tally.book == review.book and @books.has(review.book)
 }
 
 // Whether `before` is from earlier in the same change, so that the two can be compared.

@@ -51,7 +51,6 @@ pub type Tampering =
   | unlist
   | remove_tally
   | move_to_book
-  | move_to_genre
   | delete_but_list
   | list_a_phantom
   | write_but_unlist
@@ -64,7 +63,6 @@ pub fn tamper(edit library: Library, how: Tampering) {
     :unlist => _ = library.tallies.update("r", tally => tally.cleanup_at = Moment.epoch())
     :remove_tally => library.tallies.remove("r")
     :move_to_book => _ = library.tallies.update("r", tally => tally.book = "another")
-    :move_to_genre => _ = library.tallies.update("r", tally => tally.genre = "poetry")
     :delete_but_list => library.reviews.remove("r")
     :list_a_phantom => library.tallies.put("phantom", library.tally("r"))
     :write_but_unlist => {

@@ -42,7 +42,7 @@ pub fn view(library: Library, id: Str) -> ReviewView {
   }
 
   review = error.found(library.reviews.get(id))
-  book = library.books.get(review.book) else panic("books are never removed")
+  book = library.book(review.book)
   tally = library.tally(id)
   ReviewView {
     id,

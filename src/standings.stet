@@ -19,15 +19,9 @@ type Tier = (Int, [u8; 32])
 // and `coordinated` is of each group's.
 pub data Standing { book: Text, genre: Genre, net: Int, coordinated: Map<Text, Int>, tier: Tier }
 
-fn Standing.new(tally: Tally, take coordinated: Map<Text, Int>) -> Standing {
+fn Standing.new(tally: Tally, take genre: Genre, take coordinated: Map<Text, Int>) -> Standing {
   net = tally.helpful - tally.unhelpful
-  Standing {
-    book: tally.book,
-    genre: tally.genre,
-    net,
-    tier: tier_of(net, coordinated),
-    coordinated,
-  }
+  Standing { book: tally.book, genre, net, tier: tier_of(net, coordinated), coordinated }
 }
 
 fn tier_of(net: Int, coordinated: Map<Text, Int>) -> Tier {
@@ -199,7 +193,7 @@ pub fn Standings.follow(
         }
       }
 
-      @rows.put(review, Standing(tally, counts))
+      @rows.put(review, Standing(tally, was.genre, counts))
     } else {
       @count_again(library, groups, review)
     }
@@ -252,7 +246,7 @@ fn Standings.count_again(edit self, library: Library, groups: Groups, review: St
     count_is_voters(library, groups, review, group, voters)
   }
 
-  @rows.put(review, Standing(tally, counts))
+  @rows.put(review, Standing(tally, library.book(tally.book).genre, counts))
 }
 
 // Adds each of these voters' coordinated votes on the review to its group's count, `sign` times.

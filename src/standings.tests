@@ -14,7 +14,7 @@ test "the best reviews are those that a sort of them all puts first" (
     add_sample_review(edit library, id, "ann", if sample.is_poetry { "poetry" } else { "poetry-2" })
     for voter in 0..sample.helpful { library.cast_vote(id, "{voter}", :helpful, Moment.epoch()) }
     counts: Map<Text, Int> = Map.of_pairs([("ring", Int(sample.shortfall)), ("mob", -sample.lift)])
-    standings.rows.put(id, Standing(library.tally(id), counts))
+    standings.rows.put(id, Standing(library.tally(id), library.book(id).genre, counts))
     scores[id] = sample.helpful * 1_000 - sample.shortfall * 500 + sample.lift * 1_000
     if sample.is_deleted {
       before = copy library

@@ -67,7 +67,7 @@ pub State is saved_state.Stored {
     proved require kept_unedited
 
     listed = after.library.keeps_reviews_listed(before.library)
-    kept_listed = tx.keeps_rule("a review is listed under its book and genre until it goes", listed)
+    kept_listed = tx.keeps_rule("a review is listed under its book until it goes", listed)
     proved require kept_listed
 
     own_votes = votes.all_changes(before.library.votes, ((id, voter), _, _) => {

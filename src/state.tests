@@ -40,7 +40,8 @@ test "only its reviewer writes a review" {
 }
 
 test "not even its reviewer, as the admin, can edit a review or misplace it in the lists" {
-  (before, how) = (State { library: sample_library([("r", "ann")]) }, each(Tampering.all))
+  before = State { library: sample_library([("r", "ann"), ("another", "bo")]) }
+  how = each(Tampering.all)
   expect not is_allowed(before, "ann", 2, state => tamper(edit state.library, how))
 }
 

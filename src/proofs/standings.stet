@@ -39,7 +39,7 @@ pub spec fn is_exact_row(row: Standing?, library: Library, groups: Groups, revie
   standing = row else return tally.cleanup_at is not none
   tally.cleanup_at is none
     and standing.book == tally.book
-    and standing.genre == tally.genre
+    and library.books.row(tally.book)?.genre == standing.genre
     and standing.net == tally.helpful - tally.unhelpful
     and are_exact(standing.coordinated, library, groups, review)
 }
