@@ -1,5 +1,5 @@
-// The catalog's routes. Only moderators add books, since a clique that could choose its own genre
-// would make a small one to hide in.
+// The catalog's routes. Only moderators add or correct books, since a clique that could choose its
+// own genre would make a small one to hide in.
 import error
 import json { Json }
 import server/http { Anyone, Created, Reply, Request, Response, Staff }
@@ -11,24 +11,33 @@ import ./state { database }
 
 pub fn add_routes(edit router: http.Router<Text>) {
   router.write("POST /books", add)
+  router.write("PUT /books/:id", correct)
   router.read("GET /books", list)
   router.read("GET /books/:id", show)
 }
 
-data NewBook is Json { title: Label, author: Label, genre: Genre }
+data BookDetails is Json { title: Label, author: Label, genre: Genre }
 data BookView is Json { id: Text, title: Text, author: Text, genre: Text }
 
 fn view(id: Str, book: Book) -> BookView {
   BookView { id, title: book.title, author: book.author, genre: book.genre }
 }
 
-fn add(caller: Staff<Text>, request: Request, new: NewBook) -> Response {
+fn add(caller: Staff<Text>, request: Request, new: BookDetails) -> Response {
   database.write(request, caller, (state, tx) => {
     access.require_moderator(tx)
     id = tx.new_id()
     book = Book { title: new.title, author: new.author, genre: new.genre }
     state.library.add_book(id, book)
     Created(view(id, book)).respond()
+  })
+}
+
+fn correct(caller: Staff<Text>, request: Request, id: Str, new: BookDetails) -> Response {
+  database.write(request, caller, (state, tx) => {
+    access.require_moderator(tx)
+    state.library.correct_book(id, Book { title: new.title, author: new.author, genre: new.genre })
+    http.json_of(200, view(id, state.library.book(id)))
   })
 }
 

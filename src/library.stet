@@ -99,6 +99,11 @@ pub fn Library.add_book(edit self, id: Str, take book: Book) { @books.insert(id,
 
 pub fn Library.book(self, id: Str) -> Book { @books.get(id) else panic("books are never removed") }
 
+pub fn Library.correct_book(edit self, id: Str, take book: Book) {
+  if not @books.has(id) { fail error.not_found() }
+  @books.put(id, book)
+}
+
 pub fn Library.add_review(edit self, id: Str, take review: Review) {
   if not @books.has(review.book) { fail error.not_found() }
   if @reviews.has_conflict(id, review) { fail error.conflict(code: "already_reviewed") }

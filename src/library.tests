@@ -45,7 +45,6 @@ pub fn fill_votes(edit library: Library, voter: Str, count: Int) {
 
 // Each of these is done to the review "r" or its book, and leaves the counts as they are.
 pub type Tampering =
-  | edit_book
   | remove_book
   | edit_review
   | unlist
@@ -57,7 +56,6 @@ pub type Tampering =
 
 pub fn tamper(edit library: Library, how: Tampering) {
   match how {
-    :edit_book => _ = library.books.update("r", book => book.genre = "poetry")
     :remove_book => library.books.remove("r")
     :edit_review => _ = library.reviews.update("r", review => review.rating = 1)
     :unlist => _ = library.tallies.update("r", tally => tally.cleanup_at = Moment.epoch())

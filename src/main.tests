@@ -5,8 +5,8 @@ import server/request_search
 import server/scenarios { Reply, TestClient, anonymous, day, wait }
 import server/two_worlds
 import ./scenes {
-  Town, add_book, add_review, admin, column, id_of, log_in, run_scan, send_verdict, sign_up, vote,
-  with_server,
+  Town, add_book, add_review, admin, column, correct_book, id_of, log_in, run_scan, send_verdict,
+  sign_up, vote, with_server,
 }
 
 with scenarios
@@ -24,7 +24,9 @@ fn send_pile_on(by: TestClient, members: List<Text>, target: Str) -> Reply {
 
 fn set_up_customer(name: Str) -> Customer {
   (root, member, spare) = (admin(), sign_up(name), log_in(name))
-  review = add_review(member, add_book(root, "A book"))
+  book = add_book(root, "A bok", "poetry")
+  review = add_review(member, book)
+  expect correct_book(root, book, "A book", "fantasy").status() == 200
   _ = vote(member, add_review(root, add_book(root, "Another book")))
 
   // A pile-on gives the moderators' routes a group to work on.
@@ -43,7 +45,7 @@ fn set_up_customer(name: Str) -> Customer {
   Customer {
     people: [member],
     staff: [root],
-    staff_only: ["POST /books", "/moderation/*", "/moderators/*"],
+    staff_only: ["POST /books", "PUT /books/:id", "/moderation/*", "/moderators/*"],
     leavers: [(spare, spare.new_request("POST", "/logout", ""))],
   }
 }

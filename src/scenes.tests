@@ -23,10 +23,17 @@ pub fn id_of(name: Str) -> Text {
 
 pub fn admin() -> TestClient { log_in("root") }
 
+fn book_json(title: Str, genre: Str) -> Text {
+  json.object().put("title", title).put("author", "A. Writer").put("genre", genre).finish()
+}
+
 // Returns the book's id.
 pub fn add_book(moderator: TestClient, title: Str, genre: Str = "fantasy") -> Text {
-  book = json.object().put("title", title).put("author", "A. Writer").put("genre", genre)
-  moderator.post("/books", book.finish()).text_at("id")
+  moderator.post("/books", book_json(title, genre)).text_at("id")
+}
+
+pub fn correct_book(moderator: TestClient, book: Str, title: Str, genre: Str) -> Reply {
+  moderator.put("/books/{book}", book_json(title, genre))
 }
 
 // Returns the review's id.

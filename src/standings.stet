@@ -141,8 +141,9 @@ pub fn Standings.fill(edit self, library: Library, groups: Groups, reviews: [Tex
   for review in reviews { @count_again(library, groups, review) }
 }
 
-// Takes in one change, by reading just the votes that it cast, withdrew or marked. It returns
-// nothing and can't fail, so the change's reply can't come to depend on the groups.
+// Takes in one change, by reading just the votes that it cast, withdrew or marked, and the books
+// that it corrected. It returns nothing and can't fail, so the change's reply can't come to depend
+// on the groups.
 pub fn Standings.follow(
   edit self,
   old_library: Library,
@@ -157,6 +158,12 @@ pub fn Standings.follow(
 
   spec was_exact = is_one_change(old_library, old_groups, library, groups)
     and @are_exact_for(old_library, old_groups)
+
+  for id in changed_keys(library.books, old_library.books) {
+    if library.books.get(id) is some(book) and old_library.books.get(id)?.genre != book.genre {
+      @refile(id, book.genre)
+    }
+  }
 
   changed = changes_by_review(old_library, old_groups, library, groups)
   proof if was_exact {
@@ -197,6 +204,12 @@ pub fn Standings.follow(
     } else {
       @count_again(library, groups, review)
     }
+  }
+}
+
+fn Standings.refile(edit self, book: Str, genre: Genre) {
+  for review in @rows.all_by(it => it.rank).under(("book", book)).keys() {
+    _ = @rows.update(review, standing => standing.genre = genre)
   }
 }
 

@@ -61,10 +61,18 @@ pub State is saved_state.Stored {
     kept_own_reviews = tx.keeps_rule("only its reviewer writes or removes a review", own_reviews)
     proved require kept_own_reviews
 
-    unedited = books.all_old_rows(before.library.books, _ => false)
+    unedited = books.all_changes(before.library.books, (_, _, now) => now is not none)
       and reviews.all_changes(before.library.reviews, (_, was, now) => was is none or now is none)
-    kept_unedited = tx.keeps_rule("books stay as they are, and reviews aren't edited", unedited)
+    kept_unedited = tx.keeps_rule("books aren't removed, and reviews aren't edited", unedited)
     proved require kept_unedited
+
+    corrects_no_book = books.all_old_rows(before.library.books, _ => false)
+    reviews_stay = corrects_no_book
+      or (reviews.all_old_rows(before.library.reviews, _ => false)
+        and votes.all_old_rows(before.library.votes, _ => false))
+    kept_reviews_stay =
+      tx.keeps_rule("a corrected book keeps its reviews, and they keep their votes", reviews_stay)
+    proved require kept_reviews_stay
 
     listed = after.library.keeps_reviews_listed(before.library)
     kept_listed = tx.keeps_rule("a review is listed under its book until it goes", listed)

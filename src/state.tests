@@ -29,6 +29,28 @@ test "only a moderator changes the catalog" {
   expect not is_allowed(State {}, "ann", 0, state => state.library.add_book("emma", emma()))
 }
 
+fn correct(edit state: State) { state.library.correct_book("r", emma()) }
+
+test "only a moderator corrects a book" {
+  role = each(0, 1)
+  expect is_allowed(with_a_vote(), "ann", role, state => correct(edit state)) == (role == 1)
+}
+
+test "a correction can't take a review or a vote with it, even the moderator's own" {
+  corrects = each(false, true)
+  may_delete = is_allowed(with_a_vote(), "ann", 1, state => {
+    if corrects { correct(edit state) }
+    state.library.remove_review("r", "ann", Moment.epoch())
+  })
+
+  may_withdraw = is_allowed(with_a_vote(), "bo", 1, state => {
+    if corrects { correct(edit state) }
+    state.library.remove_vote("r", "bo")
+  })
+
+  expect may_delete == not corrects and may_withdraw == not corrects
+}
+
 test "only its reviewer writes a review" {
   expect is_allowed(State {}, "ann", 1, state => add_sample_review(edit state.library, "r", "ann"))
   expect not is_allowed(
