@@ -30,9 +30,10 @@ def call(method, path, token=None, body=None, status=200):
     return json.loads(text) if text else None
 
 
-def connect():
+def connect(client_address="127.0.0.1"):
     global connection
-    connection = http.client.HTTPConnection("127.0.0.1", int(os.environ["PORT"]), timeout=60)
+    port = int(os.environ["PORT"])
+    connection = http.client.HTTPConnection("127.0.0.1", port, timeout=60, source_address=(client_address, 0))
 
 
 def start(folder):
