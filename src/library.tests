@@ -9,14 +9,28 @@ pub fn add_sample_review(
   posted_at: Moment = Moment.epoch(),
 ) {
   library.add_book(id, Book { title: "Emma", author: "Jane Austen", genre })
+  add_review_of(edit library, id, id, reviewer, posted_at)
+}
+
+pub fn add_review_of(
+  edit library: Library,
+  book: Str,
+  id: Str,
+  reviewer: Str,
+  posted_at: Moment = Moment.epoch(),
+) {
   library.add_review(id, Review {
-    book: id,
+    book,
     reviewer,
     reviewer_name: reviewer,
     rating: 3,
     text: "Fine",
     posted_at,
   })
+}
+
+pub fn move_book(edit library: Library, id: Str, genre: Genre) {
+  library.correct_book(id, Book { ..library.book(id), genre })
 }
 
 // Takes each review's id and reviewer.

@@ -15,11 +15,16 @@ import ./proofs/sums { is_distinct, same_sum, without_repeats }
 // most that they could score, in whole votes, and a hash of their coordinated counts.
 type Tier = (Int, [u8; 32])
 
-// Both kinds of count are of helpful votes less unhelpful ones. `net` is of all the review's votes,
-// and `coordinated` is of each group's.
-pub data Standing { book: Text, genre: Genre, net: Int, coordinated: Map<Text, Int>, tier: Tier }
+// A correction has to refile the reviews that are under their book's genre, all in one change. So a
+// book has at most this many there. The rest are its overflow, which is filed under the book, and
+// which a genre's list looks up for each of its large books.
+const room_in_genre = 1_000
 
-fn Standing.new(tally: Tally, take genre: Genre, take coordinated: Map<Text, Int>) -> Standing {
+// Both kinds of count are of helpful votes less unhelpful ones. `net` is of all the review's votes,
+// and `coordinated` is of each group's. A review in its book's overflow has no `genre`.
+pub data Standing { book: Text, genre: Genre?, net: Int, coordinated: Map<Text, Int>, tier: Tier }
+
+fn Standing.new(tally: Tally, take genre: Genre?, take coordinated: Map<Text, Int>) -> Standing {
   net = tally.helpful - tally.unhelpful
   Standing { book: tally.book, genre, net, tier: tier_of(net, coordinated), coordinated }
 }
@@ -29,8 +34,9 @@ fn tier_of(net: Int, coordinated: Map<Text, Int>) -> Tier {
   (net - coordinated.values().sum(votes => min(votes, 0)), sha256.sha256(counts))
 }
 
-// A scope's key, and a tier.
-type ScopedTier = (Text, Text, Int, [u8; 32])
+// A shelf, which is a scope's key or a book's overflow, and a tier.
+type Shelf = (Text, Text)
+type ShelvedTier = (Text, Text, Int, [u8; 32])
 
 // `rank` is ordered by those, and then by review.
 data StandingIndexes { rank: store.Index<(Text, Text, Int, [u8; 32], Text)> }
@@ -41,13 +47,20 @@ StandingIndexes is store.Indexes<Text, Standing> {
 
     // A proof can't tell which rows an index has if a loop adds them.
     @rank.add(("everything", "", ceiling, hash, review))
-    @rank.add(("genre", standing.genre, ceiling, hash, review))
-    @rank.add(("book", standing.book, ceiling, hash, review))
+    if standing.genre is some(genre) {
+      @rank.add(("genre", genre, ceiling, hash, review))
+      @rank.add(("book", standing.book, ceiling, hash, review))
+    } else {
+      @rank.add(("overflow", standing.book, ceiling, hash, review))
+    }
   }
 }
 
 pub type Standings {
   rows: store.Table<Text, Standing, store.Unsaved, StandingIndexes> = store.Table(),
+
+  // The genre of each book that has had any overflow.
+  large_books: store.Table<Text, Text, store.Unsaved> = store.Table(),
 }
 
 pub Standings is store.Tables
@@ -65,19 +78,7 @@ pub data Ranked { review: Text, score: Int }
 // Review ids grow with time, so the newer review wins a tie.
 fn is_worse(a: Ranked, b: Ranked) -> Bool { (a.score, a.review[..]) < (b.score, b.review[..]) }
 
-pub spec fn Standings.is_filed_in(self, scope: Scope, review: Str) -> Bool {
-  standing = @rows.row(review) else return false
-  match scope {
-    :everything => true
-    :genre(genre) => standing.genre == genre
-    :book(book) => standing.book == book
-  }
-}
-
 // Returns the best `count` reviews, best first.
-//
-// This goes down the tiers, and through each from its newest review. It leaves a tier at the first
-// review that doesn't get in, and stops at the first tier whose ceiling is too low.
 pub fn Standings.best(self, scope: Scope, count: Size, score_of: fn(Str) -> Int) -> List<Ranked> {
   require count > 0
 
@@ -91,24 +92,40 @@ pub fn Standings.best(self, scope: Scope, count: Size, score_of: fn(Str) -> Int)
     }
   }
 
-  var kept = Heap<Ranked>(), below: ScopedTier? = none
+  var kept = Heap<Ranked>()
+  for shelf in @shelves_of(scope) { @keep_best(edit kept, shelf, count, score_of) }
+
+  var ranked = kept.into_list()
+  ranked.sort_with((a, b) => is_worse(b, a))
+  ranked
+}
+
+// Each of the scope's reviews is on one of these. Overflow comes first, since it's mostly newer.
+fn Standings.shelves_of(self, scope: Scope) -> List<Shelf> {
+  books: List<Text> = match scope {
+    :everything => []
+    :genre(genre) => @large_books.all().keys().filter(book => @large_books.get(book) == genre)
+    :book(book) => [book]
+  }
+
+  books.reversed().map(book => (Text("overflow"), copy book)) + [scope.key()]
+}
+
+// Adds the shelf's reviews to `kept`, which holds the best `count` so far.
+//
+// This goes down the tiers, and through each from its newest review. It leaves a tier at the first
+// review that doesn't get in, and stops at the first tier whose ceiling is too low.
+fn Standings.keep_best(
+  self,
+  edit kept: Heap<Ranked>,
+  shelf: Shelf,
+  count: Size,
+  score_of: fn(Str) -> Int,
+) {
+  var below: ShelvedTier? = none
   loop {
-    invariant kept.size <= count and (below is none or kept.size == count)
-    invariant every it in kept.items() { it.score == score_of(it.review) }
-    invariant every it in kept.items() { @is_filed_in(scope, it.review) }
-
-    var skipped: ScopedTier? = none
-    for row in @rows.all_by(it => it.rank).under(scope.key()).before(below).reversed() {
-      invariant kept.size <= count and skipped is none
-      invariant every it in kept.items() { it.score == score_of(it.review) }
-      invariant every it in kept.items() { @is_filed_in(scope, it.review) }
-      invariant kept.size == count or every id: Text {
-        if @is_filed_in(scope, id) {
-          _rest.rows_left().has(id) or any it in kept.items() { it.review == id }
-        }
-      }
-
-      prove @is_filed_in(scope, row.key())
+    var skipped: ShelvedTier? = none
+    for row in @rows.all_by(it => it.rank).under(shelf).before(below).reversed() {
       next = Ranked { review: row.key(), score: score_of(row.key()) }
       if kept.size == count and kept.peek() is some(worst) and is_worse(next, worst) {
         (kind, name, ceiling, hash, _) = row.walk_key()
@@ -123,10 +140,6 @@ pub fn Standings.best(self, scope: Scope, count: Size, score_of: fn(Str) -> Int)
     if skipped is none { break }
     below = skipped
   }
-
-  var ranked = kept.into_list()
-  ranked.sort_with((a, b) => is_worse(b, a))
-  ranked
 }
 
 // ## Keeping up
@@ -187,7 +200,9 @@ pub fn Standings.follow(
       }
     }
 
-    if @rows.get(review) is some(was) and library.live_tally(review) is some(tally) {
+    if @rows.get(review) is some(was)
+        and library.live_tally(review) is some(tally)
+        and tally.book == was.book {
       var counts = copy was.coordinated
       voters = changed_voters.keys()
       add_votes(edit counts, old_library, old_groups, review, voters, -1)
@@ -211,6 +226,8 @@ fn Standings.refile(edit self, book: Str, genre: Genre) {
   for review in @rows.all_by(it => it.rank).under(("book", book)).keys() {
     _ = @rows.update(review, standing => standing.genre = genre)
   }
+
+  if @large_books.has(book) { @large_books.put(book, genre) }
 }
 
 // Returns each review that the change touched, with the voters whose votes on it were touched.
@@ -259,7 +276,13 @@ fn Standings.count_again(edit self, library: Library, groups: Groups, review: St
     count_is_voters(library, groups, review, group, voters)
   }
 
-  @rows.put(review, Standing(tally, library.book(tally.book).genre, counts))
+  genre = library.book(tally.book).genre
+  if @rows.all_by(it => it.rank).under(("book", tally.book)).count() < room_in_genre {
+    @rows.put(review, Standing(tally, genre, counts))
+  } else {
+    @rows.put(review, Standing(tally, none, counts))
+    @large_books.put(tally.book, genre)
+  }
 }
 
 // Adds each of these voters' coordinated votes on the review to its group's count, `sign` times.

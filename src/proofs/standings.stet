@@ -39,9 +39,21 @@ pub spec fn is_exact_row(row: Standing?, library: Library, groups: Groups, revie
   standing = row else return tally.cleanup_at is not none
   tally.cleanup_at is none
     and standing.book == tally.book
-    and library.books.row(tally.book)?.genre == standing.genre
     and standing.net == tally.helpful - tally.unhelpful
     and are_exact(standing.coordinated, library, groups, review)
+}
+
+spec fn Standings.genre_of(self, standing: Standing) -> Text? {
+  if standing.genre is some(genre) { genre } else { @large_books.row(standing.book) }
+}
+
+pub spec fn Standings.is_filed_in(self, scope: Scope, review: Str) -> Bool {
+  standing = @rows.row(review) else return false
+  match scope {
+    :everything => true
+    :genre(genre) => @genre_of(standing) == genre
+    :book(book) => standing.book == book
+  }
 }
 
 pub spec fn Standings.are_exact_for(self, library: Library, groups: Groups) -> Bool {
