@@ -50,8 +50,9 @@
   once, and its reviews are then ranked in its new genre alone. A bad field gets 400 even if the book
   is unknown. Of two corrections at once, the one that's saved last stands whole.
 - A change of genre isn't held against earlier votes. To a scan, the book's reviews are new to the genre
-  from then on. Earlier votes on them pass nobody over, and keep the allowance if their voter has a
-  review in a small genre or of a book that has been moved. Later votes are judged in the new genre.
+  from then on, and later votes are judged there. An earlier vote keeps the allowance of rule 7 if it may
+  have had it: its review has been moved since or is in a small genre, so has one of its voter's, and at
+  least one of the two has been moved. A genre that a move takes past 20 reviewers is no longer small.
 - A review has up to 10,000 characters, and a title or an author 300. A member may have 5,000 reviews
   and 100,000 votes.
 - Repeating a vote keeps its time. Changing it, or withdrawing and casting it again, gives it a new one.

@@ -11,7 +11,10 @@ pub const together = 1h
 
 const max_reviewers_in_small_genre = 20
 
-pub data Post { id: Text, reviewer: Size, genre: Size, posted_at: Moment }
+// `moved_at` is when its book last changed genre, if that was after it was written.
+pub data Post { id: Text, reviewer: Size, genre: Size, posted_at: Moment, moved_at: Moment? }
+
+pub fn Post.in_genre_since(self) -> Moment { @moved_at else @posted_at }
 
 pub data Ballot {
   post: Size,
@@ -27,6 +30,8 @@ pub data Activity {
   members: List<Text>,
   posts: List<Post>,
   reviewers: Map<Size, Set<Size>>,  // of those posts, by genre
+  in_small_genres: Set<Size>,       // the reviewers of any small genre
+  last_moves: Map<Size, Moment>,    // the latest `moved_at` of each reviewer's posts
   ballots: List<Ballot>,
 
   // The older votes on these posts. They show only that their voters can't vote there again.
@@ -43,14 +48,15 @@ pub fn recent(library: Library, now: Moment) -> Activity {
   since = now - lookback
   var members = Map<Text, Size>(), genres = Map<Text, Size>()
   var posts = List<Post>(), ballots = List<Ballot>(), spent = List<Ballot>()
-  var reviewers = Map<Size, Set<Size>>()
+  var reviewers = Map<Size, Set<Size>>(), last_moves = Map<Size, Moment>()
   for row in library.reviews.all() {
     (id, review) = (row.key(), row.value())
     votes = library.votes.all().under(id).to_list()
     if review.posted_at < since and votes.all(((_, vote)) => vote.cast_at < since) { continue }
 
     reviewer = number_in(edit members, review.reviewer)
-    genre = number_in(edit genres, library.book(review.book).genre)
+    book = library.book(review.book)
+    genre = number_in(edit genres, book.genre)
     for (key, vote) in votes {
       ballot = Ballot {
         post: posts.size,
@@ -64,16 +70,49 @@ pub fn recent(library: Library, now: Moment) -> Activity {
       if vote.cast_at >= since { ballots.push(ballot) } else { spent.push(ballot) }
     }
 
-    posts.push(Post { id, reviewer, genre, posted_at: review.posted_at })
+    var moved_at: Moment? = none
+    if book.moved_at is some(at) and at >= review.posted_at {
+      moved_at = at
+      last_moves[reviewer] = max(last_moves.get(reviewer) else at, at)
+    }
+
+    posts.push(Post { id, reviewer, genre, posted_at: review.posted_at, moved_at })
     _ = reviewers.get_or_insert(genre, Set()).add(reviewer)
   }
 
-  Activity { now, members: members.keys(), posts, reviewers, ballots, spent }
+  var in_small_genres = Set<Size>()
+  for _, its_own in reviewers {
+    if is_small(its_own) { in_small_genres.add_all(its_own) }
+  }
+
+  Activity {
+    now,
+    members: members.keys(),
+    posts,
+    reviewers,
+    in_small_genres,
+    last_moves,
+    ballots,
+    spent,
+  }
 }
+
+fn is_small(reviewers: Set<Size>) -> Bool { reviewers.size <= max_reviewers_in_small_genre }
 
 // Whether the genre is small, and the member is one of its own reviewers.
 pub fn Activity.is_small_genre_of(self, genre: Size, member: Size) -> Bool {
-  @reviewers[genre].size <= max_reviewers_in_small_genre and @reviewers[genre].has(member)
+  is_small(@reviewers[genre]) and @reviewers[genre].has(member)
+}
+
+// Whether a correction may have taken the vote out of a small genre that its voter reviewed in, or
+// the voter out of the vote's. Earlier genres aren't kept, so any of them may have been small.
+pub fn Activity.may_have_lost_allowance(self, ballot: Ballot) -> Bool {
+  has_voter_moved = @last_moves.get(ballot.voter) is some(at) and at >= ballot.cast_at
+  if @posts[ballot.post].moved_at is some(at) and at >= ballot.cast_at {
+    has_voter_moved or @in_small_genres.has(ballot.voter)
+  } else {
+    has_voter_moved and is_small(@reviewers[ballot.genre])
+  }
 }
 
 // Counts the times through `to`. They have to be sorted.

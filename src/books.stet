@@ -36,7 +36,8 @@ fn add(caller: Staff<Text>, request: Request, new: BookDetails) -> Response {
 fn correct(caller: Staff<Text>, request: Request, id: Str, new: BookDetails) -> Response {
   database.write(request, caller, (state, tx) => {
     access.require_moderator(tx)
-    state.library.correct_book(id, Book { title: new.title, author: new.author, genre: new.genre })
+    book = Book { title: new.title, author: new.author, genre: new.genre }
+    state.library.correct_book(id, book, tx.now)
     http.json_of(200, view(id, state.library.book(id)))
   })
 }

@@ -11,7 +11,8 @@ pub type Genre = Text
   where 1 <= it.size <= 40 and it.bytes.all(c => c is 'a'..='z' | '0'..='9' | '-'),
     "needs 1 to 40 lower-case letters, digits or hyphens"
 
-pub data Book { title: Label, author: Label, genre: Genre }
+// `moved_at` is when a correction last changed its genre.
+pub data Book { title: Label, author: Label, genre: Genre, moved_at: Moment? = none }
 
 pub type Rating = Int where 1 <= it <= 5
 
@@ -99,8 +100,9 @@ pub fn Library.add_book(edit self, id: Str, take book: Book) { @books.insert(id,
 
 pub fn Library.book(self, id: Str) -> Book { @books.get(id) else panic("books are never removed") }
 
-pub fn Library.correct_book(edit self, id: Str, take book: Book) {
-  if not @books.has(id) { fail error.not_found() }
+pub fn Library.correct_book(edit self, id: Str, take book: Book, now: Moment) {
+  was = error.found(@books.get(id))
+  book.moved_at = if book.genre == was.genre { was.moved_at } else { now }
   @books.put(id, book)
 }
 

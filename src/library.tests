@@ -29,8 +29,8 @@ pub fn add_review_of(
   })
 }
 
-pub fn move_book(edit library: Library, id: Str, genre: Genre) {
-  library.correct_book(id, Book { ..library.book(id), genre })
+pub fn move_book(edit library: Library, id: Str, genre: Genre, at: Moment = Moment.epoch()) {
+  library.correct_book(id, Book { ..library.book(id), genre }, at)
 }
 
 // Takes each review's id and reviewer.

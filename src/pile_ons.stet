@@ -93,6 +93,7 @@ fn Aims.new(activity: Activity) -> Aims {
 // genre's own reviewers, who have few others to vote for.
 fn Aims.is_fixated(self, activity: Activity, ballot: Ballot) -> Bool {
   if activity.is_small_genre_of(ballot.genre, ballot.voter) { return false }
+  if activity.may_have_lost_allowance(ballot) { return false }
   3 * @aimed[(ballot.voter, ballot.reviewer, ballot.opinion)] >= 2 * @cast[ballot.voter]
 }
 

@@ -97,7 +97,8 @@ fn habits_of_traders(activity: Activity, helpful: [Ballot], traded: [Ballot]) ->
   }
 
   shelves = Shelves(activity)
-  for (member, genre), times in times_by(by_traders, it => (it.voter, it.genre)) {
+  judged = by_traders.filter(it => not activity.may_have_lost_allowance(it))
+  for (member, genre), times in times_by(judged, it => (it.voter, it.genre)) {
     var counted = times.size
     if activity.is_small_genre_of(genre, member) {
       counted = count_through(times, activity.now - time_to_catch_up)
@@ -116,7 +117,7 @@ fn habits_of_traders(activity: Activity, helpful: [Ballot], traded: [Ballot]) ->
   habits
 }
 
-// When the reviews were written.
+// When the reviews came to their genres, by being written or moved there.
 type Shelves {
   in_genre: Map<Size, List<Moment>> = Map(),         // by genre, sorted
   written: Map<(Size, Size), List<Moment>> = Map(),  // by reviewer and genre
@@ -128,13 +129,13 @@ type Shelves {
 fn Shelves.new(activity: Activity) -> Shelves {
   var shelves = Shelves {}
   for post in activity.posts {
-    shelves.in_genre.get_or_insert(post.genre, []).push(post.posted_at)
-    shelves.written.get_or_insert((post.reviewer, post.genre), []).push(post.posted_at)
+    shelves.in_genre.get_or_insert(post.genre, []).push(post.in_genre_since())
+    shelves.written.get_or_insert((post.reviewer, post.genre), []).push(post.in_genre_since())
   }
 
   for _, edit times in shelves.in_genre { times.sort() }
   for ballot in activity.spent {
-    review = (ballot.reviewer, activity.posts[ballot.post].posted_at)
+    review = (ballot.reviewer, activity.posts[ballot.post].in_genre_since())
     shelves.spent_on.get_or_insert((ballot.voter, ballot.genre), []).push(review)
   }
 

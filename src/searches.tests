@@ -1,7 +1,7 @@
 // Both searches, on a made-up community of ordinary members with cheats planted among them.
 import random
 import ./activity { Community, hour, names_in, recent }
-import ./library { Opinion }
+import ./library { Book, Genre, Opinion, move_book }
 import ./pile_ons
 import ./rings
 
@@ -262,4 +262,136 @@ test "nor old reviews that they've voted on already" {
 
   for i in 0..10 { community.vote(["reader"], "cy/{i}", now) }
   expect rings_at(community, now) == []
+}
+
+// ## Rule 7, when a book is moved to another genre
+
+// Each review has a book of its own, so this moves those whose ids begin with `prefix`.
+fn move(edit community: Community, prefix: Str, genre: Genre, at: Moment) {
+  for id in community.library.books.all().with_prefix(prefix).keys() {
+    move_book(edit community.library, id, genre, at)
+  }
+}
+
+test "wherever books are moved afterward, a small genre's votes stay allowed" (
+  seed: u64,
+  poets: Poets,
+) {
+  var rng = random.new(seed), community = poets_voting(seed, poets, 100)
+  genres: [Genre] = ["poetry", "fantasy", "drama"]
+
+  // Rule 7 is for up to 20 reviewers, so no more strangers than that leaves room for may move in.
+  books = community.library.books.all().with_prefix("poet").keys()
+    + List.filled_by(20 - poets, i => "fantasy{i}/0")
+  for day in 31..35 {
+    chance = rng.below(100)
+    for id in books.filter(_ => rng.below(100) < chance) {
+      move_book(edit community.library, id, genres[rng.below(3)], hour(24 * day))
+    }
+
+    expect found_in(community) == []
+  }
+}
+
+test "those who vote for all that they find in their genre are never a ring, as books come and go" (
+  seed: u64,
+) {
+  var rng = random.new(seed), community = Community {}, now = hour(0)
+  community.add_strangers(30)
+  poets = List.filled_by(3 + skewed(edit rng, 4), i => "poet{i}")
+  for _ in 0..40 {
+    poet = poets[skewed(edit rng, poets.size)][..]
+    ids = community.library.reviews.all().keys()
+    match rng.below(10) {
+      0..=1 => community.write([poet], 1 + rng.below(12), "poetry", now)
+      2..=6 => for id in ids.filter(id => community.library.book(id).genre == "poetry") {
+        if not id.starts_with("{poet}/") { community.vote([poet], id, now) }
+      }
+      7..=8 => {
+        prefixes: [Str] = [poet, "poet", "fantasy1", "{poet}/1"]
+        genre: Genre = if rng.below(2) == 0 { "poetry" } else { "fantasy" }
+        move(edit community, prefixes[rng.below(4)], genre, now)
+      }
+      else => now += 24h * rng.below(120)
+    }
+
+    now += 1m * (1 + rng.below(180))
+    expect rings_at(community, now) == []
+  }
+}
+
+test "reviews that were moved in count as passed over only by later votes" {
+  var community = Community {}
+  community.write(["ann", "bo"], 10, "poetry")
+  community.write(["cy"], 30)
+  is_moved_first = each(true, false)
+  move(edit community, "cy/", "poetry", if is_moved_first { hour(1) - 1ms } else { hour(1) + 1ms })
+  swap_ten(edit community, hour(1))
+  expect found_in(community) == if is_moved_first { ["ann bo"] } else { [] }
+}
+
+test "those whose books are moved to a large genre are judged there for their later votes" {
+  var community = Community {}
+  community.add_strangers(30)
+  community.write(["ann", "bo"], 10, "poetry")
+  is_moved_first = each(true, false)
+  for member in ["ann/", "bo/"] {
+    move(edit community, member, "fantasy", if is_moved_first { hour(1) - 1ms } else { hour(1) })
+  }
+
+  swap_ten(edit community, hour(1))
+  expect found_in(community) == if is_moved_first { ["ann bo"] } else { [] }
+}
+
+test "those whose books are moved to a small genre have its allowance" {
+  var community = Community {}
+  community.add_strangers(30)
+  community.write(["ann", "bo"], 10)
+  community.write(["cy"], 1, "poetry")
+  community.vote(["ann", "bo"], "cy/0", hour(1))
+  swap_ten(edit community, hour(1))
+  expect found_in(community) == ["ann bo"]
+
+  at = each(hour(0), hour(2))
+  for member in ["ann/", "bo/"] { move(edit community, member, "poetry", at) }
+  expect found_in(community) == []
+}
+
+test "a move doesn't turn a poet's colleagues into her readers, except for their later votes" {
+  var community = with_one_poet()
+  community.write(five, 1, "poetry")
+  (moves_hers, moves_theirs) = each((true, false), (false, true), (true, true))
+  at = each(hour(1) - 1ms, hour(1))
+  if moves_hers { move(edit community, "poet/0", "fantasy", at) }
+  if moves_theirs {
+    for member in five { move(edit community, "{member}/", "fantasy", at) }
+  }
+
+  community.vote(five, "poet/0", hour(1))
+  expect found_in(community) == if at < hour(1) { ["a b c d e"] } else { [] }
+}
+
+test "a move doesn't excuse a pile-on by new accounts, or by a large genre's reviewers" {
+  var community = with_one_poet()
+  community.write(five, each(0, 1))
+  community.vote(five, "poet/0", hour(1))
+  move(edit community, "poet/0", each<Genre>("fantasy", "drama"), hour(2))
+  expect found_in(community) == ["a b c d e"]
+}
+
+test "moving one of a ring's books doesn't hide it, and nor does correcting every title" {
+  var community = Community {}
+  community.add_strangers(60)
+  community.write(["ann", "bo"], 10)
+  swap_ten(edit community, hour(1))
+  for member in ["ann/0", "bo/0"] { move(edit community, member, "drama", hour(2)) }
+  for (id, book) in community.library.books.all().to_list() {
+    community.library.correct_book(
+      id,
+      Book { title: "Kim", author: "Kipling", genre: book.genre },
+      hour(3),
+    )
+  }
+
+  expect found_in(community) == ["ann bo"]
 }
