@@ -8,7 +8,7 @@ import ./discount { Status }
 import ./groups {
   Group, Groups, Verdict, force_opening, all_groups, all_marks, all_places, drop_mark, is_member,
 }
-import ./library { Opinion, add_sample_review }
+import ./library { Opinion, add_sample_review, move_book }
 import ./ranking { score_in }
 import ./reviews
 import ./scans { findings_in, to_collect_in }
@@ -32,6 +32,7 @@ table Crowd  | members: [Str] {
 
 type Member = a | c | p | t | j | tess
 type Target = tess | a
+type Section = fantasy | poetry | drama
 
 // How far back an opened group reaches.
 table Reach   | span: Duration {
@@ -52,6 +53,7 @@ type Step =
   | vote(Member, Target, Opinion)
   | withdraw(Member, Target)
   | delete_review(Target)
+  | correct(Target, Section)  // each book that they've reviewed, even if that review has gone
   | leave(Member)
   | clean_up
   | decide(Position, Verdict)  // on the group at this position, oldest first
@@ -76,6 +78,7 @@ type History {
   // The model, which is each live review's votes, by voter.
   votes: Map<Text, Map<Text, Opinion>> = Map(),
   cast_at: Map<VoteKey, Moment> = Map(),
+  moved_to: Map<Text, Section> = Map(),  // by review. The others are still fantasy.
 }
 
 fn History.new() -> History {
@@ -245,6 +248,14 @@ fn History.take_step(edit self, step: Step) {
         state.library.remove_review("{target.name}/0", target.name, tx.now)
       })
     }
+    :correct(target, section) => {
+      books = @state.library.books.all().with_prefix("{target.name}/").keys()
+      @change("mo", (state, tx) => {
+        for id in books { move_book(edit state.library, id, section.name, tx.now) }
+      })
+
+      for id in books { @moved_to[id] = section }
+    }
     :leave(member) => @departed.push_unique(member.name)
     :clean_up => @clean_up()
     :decide(position, verdict) => if all_groups(@state.groups).get(position) is some((id, group)) {
@@ -330,6 +341,11 @@ fn History.check_against_model(self) {
     expect ranking.order(@state, :everything, limit) == best_first.first_items(limit)
   }
 
+  for section in Section.all {
+    in_genre = best_first.filter(id => (@moved_to.get(id) else :fantasy) == section)
+    expect ranking.order(@state, :genre(section.name), 1_000) == in_genre
+  }
+
   var restarted = Standings()
   restarted.fill(@state.library, @state.groups, @state.library.reviews.all().keys())
   expect all_standings(restarted) == all_standings(@state.standings)
@@ -346,7 +362,7 @@ fn pick<T: Copy>(edit rng: random.Rng, choices: [T]) -> T { choices[rng.below(ch
 fn draw_step(edit rng: random.Rng) -> Step {
   (member, target) = (pick(edit rng, Member.all), pick(edit rng, Target.all))
   opinion = pick(edit rng, Opinion.all)
-  match rng.below(29) {
+  match rng.below(32) {
     0..=4 => :trade(pick(edit rng, Circle.all))
     5..=8 => :pile_on(pick(edit rng, Crowd.all), target, opinion)
     9 => :court_tess
@@ -360,6 +376,7 @@ fn draw_step(edit rng: random.Rng) -> Step {
     19..=21 => :nod(pick(edit rng, Circle.all))
     22..=23 => :open_ring(pick(edit rng, Circle.all), pick(edit rng, Reach.all))
     24 => :open_pile_on(pick(edit rng, Crowd.all), target, opinion, pick(edit rng, Reach.all))
+    25..=27 => :correct(target, pick(edit rng, Section.all))
     else => :decide(rng.below(4), :cleared)
   }
 }
