@@ -101,6 +101,27 @@ pub fn Library.add_book(edit self, id: Str, take book: Book) { @books.insert(id,
 pub fn Library.book(self, id: Str) -> Book { @books.get(id) else panic("books are never removed") }
 
 pub fn Library.correct_book(edit self, id: Str, take book: Book, now: Moment) {
+  // Any book can be corrected. It gets what was sent, and nothing else changes.
+  claim succeeds == (old @books).has(id)
+  claim if succeeds {
+    @books.row(id) is some(it)
+      and it.title == old book.title
+      and it.author == old book.author
+      and it.genre == old book.genre
+  }
+
+  claim @books.differs_only_at(old @books, id)
+  claim identical(self, Library { ..old self, books: @books })
+
+  // Nor does the book, if it had all that already.
+  claim if fails
+      or ((old @books).row(id) is some(it)
+        and it.title == old book.title
+        and it.author == old book.author
+        and it.genre == old book.genre) {
+    @books.row(id) == (old @books).row(id)
+  }
+
   was = error.found(@books.get(id))
   book.moved_at = if book.genre == was.genre { was.moved_at } else { now }
   @books.put(id, book)
@@ -192,7 +213,9 @@ fn Library.is_listed_rightly(self, id: Str) -> Bool {
 
 // Whether `before` is from earlier in the same change, so that the two can be compared.
 pub spec fn Library.is_same_change(self, before: Library) -> Bool {
-  @tallies.has_same_origin(before.tallies) and @votes.has_same_origin(before.votes)
+  @books.has_same_origin(before.books)
+    and @tallies.has_same_origin(before.tallies)
+    and @votes.has_same_origin(before.votes)
 }
 
 // What's true of all the rows at once. `State.rules` has the proof that every change keeps it so.

@@ -41,6 +41,13 @@ pub fn view(library: Library, id: Str) -> ReviewView {
       and result.unhelpful == library.votes_on(id, :unhelpful)
   }
 
+  // It has its book's title as that is now.
+  claim if succeeds {
+    library.books.row(result.book_id)?.title == result.book_title
+  }
+
+  claim if succeeds { library.reviews.row(id)?.book == result.book_id }
+
   review = error.found(library.reviews.get(id))
   book = library.book(review.book)
   tally = library.tally(id)

@@ -93,7 +93,19 @@ pub fn Standings.best(self, scope: Scope, count: Size, score_of: fn(Str) -> Int)
   }
 
   var kept = Heap<Ranked>()
-  for shelf in @shelves_of(scope) { @keep_best(edit kept, shelf, count, score_of) }
+  shelves = @shelves_of(scope)
+  for done, shelf in shelves {
+    invariant kept.size <= count
+    invariant every it in kept.items() { it.score == score_of(it.review) }
+    invariant every it in kept.items() { @is_filed_in(scope, it.review) }
+    invariant kept.size == count or every id: Text {
+      if (any it in shelves[..done] { @is_on(it, id) }) {
+        any it in kept.items() { it.review == id }
+      }
+    }
+
+    @keep_best(edit kept, shelf, count, score_of)
+  }
 
   var ranked = kept.into_list()
   ranked.sort_with((a, b) => is_worse(b, a))
@@ -102,13 +114,28 @@ pub fn Standings.best(self, scope: Scope, count: Size, score_of: fn(Str) -> Int)
 
 // Each of the scope's reviews is on one of these. Overflow comes first, since it's mostly newer.
 fn Standings.shelves_of(self, scope: Scope) -> List<Shelf> {
-  books: List<Text> = match scope {
-    :everything => []
-    :genre(genre) => @large_books.all().keys().filter(book => @large_books.get(book) == genre)
-    :book(book) => [book]
+  claim every id: Text {
+    @is_filed_in(scope, id) == any shelf in result { @is_on(shelf, id) }
   }
 
-  books.reversed().map(book => (Text("overflow"), copy book)) + [scope.key()]
+  var shelves = List<Shelf>()
+  match scope {
+    :everything => {}
+    :book(book) => shelves.push(("overflow", book))
+    :genre(genre) => for row in @large_books.all().reversed() {
+      invariant every it in shelves { it.0 == "overflow" and @large_books.row(it.1) == genre }
+      invariant every book: Text {
+        if @large_books.row(book) == genre {
+          _rest.rows_left().has(book) or shelves.has(("overflow", book))
+        }
+      }
+
+      if row.value() == genre { shelves.push(("overflow", row.key())) }
+    }
+  }
+
+  shelves.push(scope.key())
+  shelves
 }
 
 // Adds the shelf's reviews to `kept`, which holds the best `count` so far.
@@ -122,10 +149,45 @@ fn Standings.keep_best(
   count: Size,
   score_of: fn(Str) -> Int,
 ) {
+  require count > 0 and kept.size <= count
+
+  claim (old kept).size <= kept.size <= count
+  claim every it in kept.items() {
+    (old kept).items().has(it) or (it.score == score_of(it.review) and @is_on(shelf, it.review))
+  }
+
+  claim kept.size == count or every it in (old kept).items() { kept.items().has(it) }
+  claim kept.size == count or every id: Text {
+    if @is_on(shelf, id) {
+      any it in kept.items() { it.review == id }
+    }
+  }
+
   var below: ShelvedTier? = none
   loop {
+    invariant (old kept).size <= kept.size <= count and (below is none or kept.size == count)
+    invariant every it in kept.items() {
+      (old kept).items().has(it) or (it.score == score_of(it.review) and @is_on(shelf, it.review))
+    }
+
+    invariant kept.size == count or every it in (old kept).items() { kept.items().has(it) }
+
     var skipped: ShelvedTier? = none
     for row in @rows.all_by(it => it.rank).under(shelf).before(below).reversed() {
+      invariant (old kept).size <= kept.size <= count and skipped is none
+      invariant below is none or kept.size == count
+      invariant every it in kept.items() {
+        (old kept).items().has(it) or (it.score == score_of(it.review) and @is_on(shelf, it.review))
+      }
+
+      invariant kept.size == count or every it in (old kept).items() { kept.items().has(it) }
+      invariant kept.size == count or every id: Text {
+        if @is_on(shelf, id) {
+          _rest.rows_left().has(id) or any it in kept.items() { it.review == id }
+        }
+      }
+
+      prove @is_on(shelf, row.key())
       next = Ranked { review: row.key(), score: score_of(row.key()) }
       if kept.size == count and kept.peek() is some(worst) and is_worse(next, worst) {
         (kind, name, ceiling, hash, _) = row.walk_key()
@@ -151,6 +213,8 @@ pub fn Standings.fill(edit self, library: Library, groups: Groups, reviews: [Tex
       or (not reviews.has(review) and identical(@rows.row(review), (old @rows).row(review)))
   }
 
+  claim if (old self).has_right_genres(library) { @has_right_genres(library) }
+
   for review in reviews { @count_again(library, groups, review) }
 }
 
@@ -172,10 +236,9 @@ pub fn Standings.follow(
   spec was_exact = is_one_change(old_library, old_groups, library, groups)
     and @are_exact_for(old_library, old_groups)
 
-  for id in changed_keys(library.books, old_library.books) {
-    if library.books.get(id) is some(book) and old_library.books.get(id)?.genre != book.genre {
-      @refile(id, book.genre)
-    }
+  @follow_books(old_library, library)
+  prove if was_exact {
+    every it: Text { is_exact_row(@rows.row(it), old_library, old_groups, it) }
   }
 
   changed = changes_by_review(old_library, old_groups, library, groups)
@@ -190,6 +253,7 @@ pub fn Standings.follow(
   }
 
   for review, changed_voters in changed {
+    invariant if was_exact { @has_right_genres(library) }
     invariant if was_exact {
       every it: Text {
         if _rest.has(it) {
@@ -222,8 +286,56 @@ pub fn Standings.follow(
   }
 }
 
+fn Standings.follow_books(edit self, old_library: Library, library: Library) {
+  claim every review: Text { has_same_counts(@rows.row(review), (old @rows).row(review)) }
+  claim if library.is_same_change(old_library) and (old self).has_right_genres(old_library) {
+    @has_right_genres(library)
+  }
+
+  books = changed_keys(library.books, old_library.books)
+  for id in books {
+    invariant every review: Text { has_same_counts(@rows.row(review), (old @rows).row(review)) }
+    invariant if library.is_same_change(old_library) and (old self).has_right_genres(old_library) {
+      every review: Text {
+        if @rows.row(review) is some(it) {
+          if _rest.has(it.book) {
+            @has_right_genre(old_library, review)
+          } else {
+            @has_right_genre(library, review)
+          }
+        }
+      }
+    }
+
+    if library.books.get(id) is some(book) and old_library.books.get(id)?.genre != book.genre {
+      @refile(id, book.genre)
+    }
+  }
+}
+
 fn Standings.refile(edit self, book: Str, genre: Genre) {
-  for review in @rows.all_by(it => it.rank).under(("book", book)).keys() {
+  claim every review: Text { has_same_counts(@rows.row(review), (old @rows).row(review)) }
+  claim every review: Text {
+    if @rows.row(review) is some(now) and (old @rows).row(review) is some(was) {
+      if was.book != book {
+        @genre_of(now) == (old self).genre_of(was)
+      } else if (old self).genre_of(was) is not none {
+        @genre_of(now) == genre
+      }
+    }
+  }
+
+  reviews = @rows.all_by(it => it.rank).under(("book", book)).keys()
+  prove every review: Text { reviews.has(review) == @is_on(("book", book), review) }
+  for done, review in reviews {
+    invariant identical(@large_books, old @large_books)
+    invariant every id: Text { has_same_counts(@rows.row(id), (old @rows).row(id)) }
+    invariant every id: Text {
+      if @rows.row(id) is some(now) and (old @rows).row(id) is some(was) {
+        if reviews[..done].has(id) { now.genre == genre } else { now.genre == was.genre }
+      }
+    }
+
     _ = @rows.update(review, standing => standing.genre = genre)
   }
 
@@ -265,6 +377,7 @@ fn changes_by_review(
 fn Standings.count_again(edit self, library: Library, groups: Groups, review: Str) {
   claim is_exact_row(@rows.row(review), library, groups, review)
   claim @rows.differs_only_at(old @rows, review)
+  claim if (old self).has_right_genres(library) { @has_right_genres(library) }
 
   tally = library.live_tally(review) else return @rows.remove(review)
   var counts = Map<Text, Int>()

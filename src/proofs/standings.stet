@@ -43,6 +43,12 @@ pub spec fn is_exact_row(row: Standing?, library: Library, groups: Groups, revie
     and are_exact(standing.coordinated, library, groups, review)
 }
 
+spec fn has_same_counts(row: Standing?, other: Standing?) -> Bool {
+  a = row else return other is none
+  b = other else return false
+  a.book == b.book and a.net == b.net and identical(a.coordinated, b.coordinated)
+}
+
 spec fn Standings.genre_of(self, standing: Standing) -> Text? {
   if standing.genre is some(genre) { genre } else { @large_books.row(standing.book) }
 }
@@ -56,10 +62,30 @@ pub spec fn Standings.is_filed_in(self, scope: Scope, review: Str) -> Bool {
   }
 }
 
+spec fn Standings.is_on(self, shelf: Shelf, review: Str) -> Bool {
+  standing = @rows.row(review) else return false
+  if shelf == ("everything", "") { return true }
+  genre = standing.genre else return shelf.0 == "overflow" and shelf.1 == standing.book
+  (shelf.0 == "genre" and shelf.1 == genre) or (shelf.0 == "book" and shelf.1 == standing.book)
+}
+
+// Whether the review, if it's filed, is in the genre that its book has in the library.
+spec fn Standings.has_right_genre(self, library: Library, review: Str) -> Bool {
+  standing = @rows.row(review) else return true
+  genre = @genre_of(standing) else return false
+  book = library.books.row(standing.book) else return true
+  genre == book.genre
+}
+
+pub spec fn Standings.has_right_genres(self, library: Library) -> Bool {
+  every review: Text { @has_right_genre(library, review) }
+}
+
 pub spec fn Standings.are_exact_for(self, library: Library, groups: Groups) -> Bool {
   opaque
 
-  every review: Text { is_exact_row(@rows.row(review), library, groups, review) }
+  @has_right_genres(library)
+    and every review: Text { is_exact_row(@rows.row(review), library, groups, review) }
 }
 
 pub spec fn is_one_change(
