@@ -3,7 +3,7 @@
 An HTTP book review service that ranks reviews by helpful votes, and discounts the votes of groups
 who mostly vote for each other or descend on a target together. Moderators see the evidence, preview
 the front page without the discount, and confirm or clear each group. They can also see who voted on
-what, and open a group by hand.
+what, open a group by hand, and correct a book.
 
 ## Running it
 
@@ -46,6 +46,7 @@ Bodies are JSON. A list with a `next` has another page, at `?from=NEXT`. `limit`
 | | `PUT`, `GET`, `DELETE /reviews/:id/vote` | Their `opinion`: `helpful` or `unhelpful` |
 | | `POST /logout`, `DELETE /me` | Leaving takes `password`, except just after a login |
 | A moderator | `POST /books` | `title`, `author`, `genre` such as `sci-fi` |
+| | `PUT /books/:id` | All three again. The book keeps its id, and its reviews follow it to a new genre at once |
 | | `GET /moderation/groups?status=` | `suspected` (the default), `confirmed` or `cleared` |
 | | `POST /moderation/groups` | Opens a group by hand (below), and starts a scan |
 | | `GET /moderation/groups/:id` | Its pattern, size, status, `vote_weight` and `revision`. If it was opened, also `opened_by`, `reason` and `since` |
@@ -118,6 +119,11 @@ any pace. It doesn't cover:
   later from passing her over. So a real ring in a small genre is found three days later than elsewhere.
 - Reviewers who join crowds to vote down three of one colleague's reviews.
 
+**A book that's moved to another genre** isn't held against the votes that came before. Its reviews count
+as written there when it was moved. An earlier vote that may have had the allowance keeps it, so it adds
+nothing to the expected number and isn't held to the two thirds (NOTES.md says which votes those are).
+Later votes are judged in the new genre.
+
 The scan misses cheats who spread their votes over days, give outsiders their share, vote in a one-way
 circle, or boost many reviewers from the same accounts. It also misses friends who have under three
 reviews each or who pad a genre with their own, a mob that first reviews in a small genre, and a ring
@@ -146,7 +152,7 @@ The numbers are those of the rules in NOTES.md.
 - (2, 11) A vote is marked as a group's only if it's there, and a member of that group cast it: as a
   helpful vote for a fellow member of a ring, or a pile-on's way on its target.
 - (3) Only its reviewer writes or removes a review, and nobody edits one. While it exists, only its
-  voter changes a vote on it, and its counts are filed under its own book and genre, for the lists.
+  voter changes a vote on it, and its counts are filed under its own book, for the lists.
 - (4) A marked vote stays in its group until its review is deleted, or its voter has left and it's gone.
 - (6) A group starts out suspected and is never removed. Only a moderator who is neither in it nor its
   target opens it by hand or changes its status. It keeps its target, never shrinks, and loses a member only when they've
@@ -158,10 +164,15 @@ The numbers are those of the rules in NOTES.md.
   change.
 - (12) An opened group keeps its opener, reason and `since`. It gains no member, and gets no vote while
   it's cleared.
-- Only a moderator adds a book, and nobody edits or removes one.
+- (13, 14) Only a moderator adds or corrects a book, and nobody removes one. A change that corrects a
+  book removes or alters no review and no vote.
 
 **Proved of the functions that replies are made from:**
-- (1) Any review that exists can be shown, and its counts are the number of votes stored for it.
+- (1) Any review that exists can be shown, and its counts are the number of votes stored for it. It
+  has its book's present title.
+- (14) A correction is accepted for any book that exists, gives it the title, author and genre that were
+  sent, and changes nothing else in the catalog, the reviews or the votes. If the book had all three
+  already, it stays as it was.
 - (1, 6) A vote on someone else's review is accepted, quota aside, and changes no other vote. A verdict
   is accepted from any moderator with no part in the group who sends its present revision, and it
   raises the revision.
@@ -171,8 +182,9 @@ The numbers are those of the rules in NOTES.md.
   (src/standings.stet). Every change leaves those exact. A review's score is the sum of its stored
   votes, where a marked one weighs what the table above says and any other counts in full. The same
   goes for a preview's scores, with one group's marks or all of them ignored.
-- (3, 9) A list has only live reviews of its book or genre, highest score first. If it isn't full, it has
-  all of them, whatever is discounted. That goes for a preview's lists too.
+- (3, 9) A list has only live reviews of its book, or of the books that are now in its genre, highest
+  score first. If it isn't full, it has all of them, whatever is discounted. That goes for a preview's
+  lists too.
 - (4) Clearing a group gives the scores that its preview uses. For as long as it's cleared, every score
   is what it would be with that group's votes unmarked.
 - (5) Whatever the groups are, a reader's list or refusal is the same unless the order differs. The
@@ -189,9 +201,10 @@ scratch is exact, and only tested that each start does that for all of them. Tha
 inputs to the proved function and sends back the result, or the right page of it, is only tested.
 
 **Only tested:**
-- (2, 7) Which groups are found, including the allowance for small genres, and which of their votes for
-  each other or on their target count as coordinated. Also that a found vote is marked at all, which
-  group it goes to beyond rule 8, and that a group's size is the number of members it has had.
+- (2, 7) Which groups are found, including the allowance for small genres and what a book's move does
+  to that, and which of their votes for each other or on their target count as coordinated. Also that a
+  found vote is marked at all, which group it goes to beyond rule 8, and that a group's size is the
+  number of members it has had.
 - (10) That the oldest group gets a vote, that repeating a vote isn't casting it, and that each scan
   gives out every free vote that a confirmed or opened group is owed. Generated histories compare each
   vote's group with a plain model.
@@ -201,13 +214,15 @@ inputs to the proved function and sends back the result, or the right page of it
   histories compare the lists with a plain model (src/histories.tests).
 - That a large ring doesn't slow the lists (test/large_ring.py), and that their work doesn't grow with
   the number of reviews that have the same counts (src/ranking.tests).
+- Which corrections get 400, that one leaves the groups alone, and that its work doesn't grow past that
+  for 1,000 reviews (src/standings.tests, test/large_book.py).
 - (4) That a cleared group leaves no trace in other groups, and that one that a scan found isn't
   suspected again by a scan for carrying on.
   Each history, with its later scans, newcomers, leavers and overlapping groups, is played again with
   the cleared group's votes passed over, and has to give the same scores.
 - (5) That no route tells readers who is suspected, apart from what the order shows (see NOTES.md). The
   server is run with and without a ring and both kinds of pile-on, suspected, confirmed or cleared.
-- That votes, scans, openings and verdicts survive crashes and races.
+- That votes, scans, openings, verdicts and corrections survive crashes and races.
 - That no table keeps a leaver's name or the text of their reviews, unless a moderator wrote it in a reason.
 
 **Checked at run time:** the quotas, and that the running counts are told of every row that was edited,
@@ -221,3 +236,7 @@ set of counts that could get in, at about 2 ms a thousand.
 With a million among an opened ring of 200 (slow/largest_opening.sh), opening it took 2 ms, the scan that
 gave it those votes 18 s and a later scan 1.8 s. Its members' evidence is counted at about 3 s a million
 votes, so ask for a smaller page if they have more than that.
+
+Moving a book took 10 ms whether it had 20,000 reviews (slow/large_book.sh) or a million (loaded by hand).
+In return, a genre's list also looks at each of its books that has over 1,000 reviews. With 500 of those,
+its front page took 1 to 5 ms.
