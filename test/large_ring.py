@@ -78,7 +78,8 @@ def main(folder, reviews_each=60):
         vote(outsiders[0], [oldest])
         assert front_page() == [oldest] + newest_first[:19] and top_score() == 1_968
 
-        decide("confirm", 1)
+        # It's past revision 1 if a scheduled scan found part of the ring while they were voting.
+        decide("confirm", group["revision"])
         assert front_page() == [oldest] + newest_first[:19] and top_score() == 1_000
         check_speed("confirmed")
 
@@ -87,7 +88,7 @@ def main(folder, reviews_each=60):
         server = timed("starting again", lambda: start(folder))
         assert front_page() == [oldest] + newest_first[:19] and top_score() == 1_000
 
-        decide("clear", 2)
+        decide("clear", group["revision"] + 1)
         assert front_page() == [oldest] + newest_first[:19] and top_score() == 45_000
         check_speed("cleared")
 
