@@ -145,27 +145,29 @@ when it's asked for: `votes_examined` is their standing votes cast from `since` 
 is those of them that the group doesn't cover.
 
 ## What's proved, and what's only tested
-The numbers are those of the rules in NOTES.md.
+The numbers are those of the rules in NOTES.md. A vote is *marked* once it has gone to a group.
 
 **Proved for every route and job,** and checked again at each change (src/state.stet):
 - (1) A review's stored counts move exactly with its votes, and nobody votes on their own review.
-- (2, 11) A vote is marked as a group's only if it's there, and a member of that group cast it: as a
-  helpful vote for a fellow member of a ring, or a pile-on's way on its target.
+- (2, 11) A group gets a vote only if the vote exists and the group covers it.
 - (3) Only its reviewer writes or removes a review, and nobody edits one. While it exists, only its
   voter changes a vote on it, and its counts are filed under its own book, for the lists.
-- (4) A marked vote stays in its group until its review is deleted, or its voter has left and it's gone.
+- (4) A marked vote stays in its group until its review is deleted, or its voter leaves the site.
 - (6) A group starts out suspected and is never removed. Only a moderator who is neither in it nor its
-  target opens it by hand or changes its status. It keeps its target, never shrinks, and loses a member only when they've
-  left the site. It gains one only while it's suspected, and then its revision changes.
-- (8) When a vote is marked, it goes to a confirmed group if any covers it, that is, if it could be that
-  group's own by (2) above. The one exception is a vote from before each such group's `since`, which may
-  go to an opened, suspected group that reaches back to it.
+  target opens it by hand or changes its status.
+- (6) A group keeps its target, and its size never falls. It loses a member only when they leave the site.
+  It gains one only while it's suspected, and then its revision changes.
+- (8) When a vote is marked, it goes to a confirmed group if any covers it. The one exception is a vote
+  from before each such group's `since`, which may go to an opened, suspected group that reaches back to it.
 - (10) A free vote that's cast while a confirmed group covers it goes to a confirmed group, in the same
   change.
 - (12) An opened group keeps its opener, reason and `since`. It gains no member, and gets no vote while
   it's cleared.
 - (13, 14) Only a moderator adds or corrects a book, and nobody removes one. A change that corrects a
   book removes or alters no review and no vote.
+
+These rules take two definitions from the code that they judge, so those two are only tested: which votes
+a group *covers*, and that a new or changed vote counts as *cast* while a repeated one doesn't.
 
 **Proved of the functions that replies are made from:**
 - (1) Any review that exists can be shown, and its counts are the number of votes stored for it. It
@@ -176,22 +178,23 @@ The numbers are those of the rules in NOTES.md.
 - (1, 6) A vote on someone else's review is accepted, quota aside, and changes no other vote. A verdict
   is accepted from any moderator with no part in the group who sends its present revision, and it
   raises the revision.
-- (6) If a group is opened, it has the pattern, members and reason that were sent. A review's or a
-  member's list leaves out a vote just when the review is the moderator's own or has been deleted.
+- (6) If a group is opened, it has the pattern, members and reason that were sent.
+- A moderator's list of the votes on a review, or by a member, hides a vote just when the review is the
+  moderator's own or has been deleted.
 - (2, 9) The lists go by running counts of each review's votes and of each group's share of them
   (src/standings.stet). Every change leaves those exact. A review's score is the sum of its stored
   votes, where a marked one weighs what the table above says and any other counts in full. The same
   goes for a preview's scores, with one group's marks or all of them ignored.
 - (3, 9) A list has only live reviews of its book, or of the books that are now in its genre, highest
   score first. If it isn't full, it has all of them, whatever is discounted. That goes for a preview's
-  lists too.
+  lists too. That a full list, as a front page usually is, has the *best* reviews is only tested.
 - (4) Clearing a group gives the scores that its preview uses. For as long as it's cleared, every score
   is what it would be with that group's votes unmarked.
 - (5) Whatever the groups are, a reader's list or refusal is the same unless the order differs. The
   compiler checks that the modules behind readers' other routes call nothing in src/groups,
   src/standings or src/ranking (package.stet), and that listing groups, evidence or scores takes a
-  moderator. After a route's edits, the store gives its new votes to confirmed groups and updates the
-  running counts, by functions that return nothing and can't fail. Only the ranking may read the counts.
+  moderator. A route gets no result or error from giving its new votes to confirmed groups, or from
+  updating the running counts. Only the ranking may read those counts.
 
 **Where the proofs stop.** They cover calls that return, so they rule out no panic, and say nothing of
 timing. They trust Stet's store and its sign-in. The claims about counts, scores and lists hold in a
@@ -205,21 +208,19 @@ inputs to the proved function and sends back the result, or the right page of it
   to that, and which of their votes for each other or on their target count as coordinated. Also that a
   found vote is marked at all, which group it goes to beyond rule 8, and that a group's size is the
   number of members it has had.
-- (10) That the oldest group gets a vote, that repeating a vote isn't casting it, and that each scan
-  gives out every free vote that a confirmed or opened group is owed. Generated histories compare each
-  vote's group with a plain model.
+- (10) That the oldest group gets a vote, and that each scan gives out every free vote that a confirmed
+  or opened group is owed. Generated histories compare each vote's group with a plain model.
 - Which requests to open a group are accepted, the `since` that it's given, and that it starts a scan.
   Also its members' evidence, and the weights in the lists of votes.
-- (9) That a full list has the best reviews, each once, with the newer first in a tie. Generated
-  histories compare the lists with a plain model (src/histories.tests).
+- (9) Which reviews make a full list, that no list has one twice, and that the newer is first in a tie.
+  Generated histories compare the lists with a plain model (src/histories.tests).
 - That a large ring doesn't slow the lists (test/large_ring.py), and that their work doesn't grow with
   the number of reviews that have the same counts (src/ranking.tests).
 - Which corrections get 400, that one leaves the groups alone, and that its work doesn't grow past that
   for 1,000 reviews (src/standings.tests, test/large_book.py).
-- (4) That a cleared group leaves no trace in other groups, and that one that a scan found isn't
-  suspected again by a scan for carrying on.
-  Each history, with its later scans, newcomers, leavers and overlapping groups, is played again with
-  the cleared group's votes passed over, and has to give the same scores.
+- (4) That a cleared group leaves no trace in other groups. Each generated history is played again with
+  the cleared group's votes passed over, and has to give the same scores. Also that once a group that a
+  scan found is cleared, later scans don't suspect it for carrying on.
 - (5) That no route tells readers who is suspected, apart from what the order shows (see NOTES.md). The
   server is run with and without a ring and both kinds of pile-on, suspected, confirmed or cleared.
 - That votes, scans, openings, verdicts and corrections survive crashes and races.
