@@ -71,3 +71,64 @@ These follow README.md and NOTES.md, but could hurt a user.
 - Data from the build before corrections, and a log cut short, which opens up to the cut and says so.
 
 Not tried: anything that needs the clock to move, such as the 72 hours or the 90 days.
+
+## 2027-01-09, of e60d480
+The code is that of the review above, so its bugs still stand. This one looked where that didn't, and
+above all at time passing. The cases that wait were scenario tests, which run the real server and its
+scheduled scans on a simulated clock. The rest went through the built server.
+
+### Bugs, worst first
+
+**4. A small genre's reviewers are suspected for going quiet.**
+- *Input.* On day 0, six members each review one book in `poetry`, and vote all of each other's reviews
+  helpful. On day 85 one of them reviews a second book there, and the other five vote that helpful within
+  a minute. Nobody does anything more. Look on day 89, and again just after day 90.
+- *Right answer.* No group, and the new review still scores 5,000. All five were the genre's reviewers
+  when they voted, and passed over nobody. Rule 7 allows those votes, and says that "going quiet" isn't
+  held against them.
+- *What happened.* On day 89 there was no group. On day 90 the five were a suspected pile-on, and the
+  review scored 1,000. A test in src/searches.tests ("it takes a review in that genre…") expects the same
+  of a vote on day 89, so it disagrees with rule 7 too.
+
+**More on bug 3: the slow scan can also hold up writes.**
+- *Input.* 7,000 members each review three books, and one more then reviews 200. Five new accounts vote
+  every review unhelpful (106,000 votes). Scan, and add a book five times a second meanwhile.
+- *Right answer.* Each write is answered at once, as it was for the rest of the scan (0.1 s at most).
+- *What happened.* The scan took over six minutes. Near its end a write waited 7.9 s, and the log said
+  that a change had run for over a second, "and no other change can run meanwhile".
+
+### For the owner to decide
+These follow README.md and NOTES.md, but could hurt a user. The first four get honest members suspected.
+- **Any reader can turn a small genre's only reviewers into a ring.** Cyd wrote ten reviews in `poetry`
+  100 days ago, and nobody voted on them. Ann and Bob, now its only reviewers, write ten each and vote for
+  all of each other's. Four days later there's no group. A new account then votes Cyd's ten unhelpful, and
+  the next scan suspects Ann and Bob, with no 72 hours to catch up. Their reviews fell from 1,000 to 500.
+- **Voting a colleague down counts as passing her over.** Ann, Bob and Cyd have ten reviews each in
+  `poetry`. Ann and Bob vote each other's helpful, and all of Cyd's unhelpful, as they would for spam. After
+  72 hours they're a ring. Each cast 20 votes, but the evidence shows 10, with none for outsiders.
+- **A new pile-on drags in honest votes from months before.** Five regulars vote for 12 reviews on day 0,
+  and for Hal's on day 30. On day 95, five new accounts vote for Hal's. The group has all ten, so confirming
+  it would void the regulars' votes too.
+- **Someone else's deletion can get voters suspected.** Five accounts vote for two members' reviews, and a
+  scan finds nothing. One member deletes her review. The five are then a pile-on on the other, whose review
+  fell from 5,000 to 1,000.
+- **A ring can hide from every scheduled scan,** since those come on the quarter hour. Three who withdrew
+  their votes a minute before each, and cast them again a minute after, had full scores for 13 minutes
+  in 15. Eight scans found nothing.
+- **A small genre's ring can keep its 72 hours for ever.** Two who passed over the third, and withdrew and
+  cast their votes again every two days, were unsuspected after 20 days. They were found once they stopped.
+- **An admin can't be removed.** A second one, added with a new `ADMIN_NAME`, gets 403 for dismissing the
+  first. There's no route to change a password either, so a stolen admin's password stays good.
+
+### Tried, with nothing found
+- Data from the first release (757b64c) and from before opened groups (751d731), with suspected, confirmed
+  and cleared groups. The scores, lists and evidence were the same, and scans and corrections worked on it.
+- A kill or a shutdown while a scan was recording a ring of 73,500 votes, with a verdict just before or none.
+- One pile-on of 20,000 accounts and 500,000 votes (a scan took 23 s), a restart, and its target leaving.
+- 198 groups opened by four callers at once, each of which got its vote. Each list with a cursor, by ones.
+- The clock set a year ahead and then back. The first scan afterward missed a pile-on, and the next found it.
+- Memory filled to a limit of 256 MB. Long lists got 503, but votes, a verdict, a scan, a deletion and a
+  restart worked.
+- A second server on the same data, and a stranger who takes the admin's name, before or after the admin has it.
+
+Not tried: backups, and the quotas through the built server.
