@@ -11,6 +11,15 @@ pub type Genre = Text
   where 1 <= it.size <= 40 and it.bytes.all(c => c is 'a'..='z' | '0'..='9' | '-'),
     "needs 1 to 40 lower-case letters, digits or hyphens"
 
+// Reviews and votes are numbered from 1, in the order that they were saved. Their times can't give
+// that order, since many share a millisecond and the clock can be set back.
+pub type Turn = Int
+
+// What an earlier release saved has no number. It came before all that has one, in order of time.
+fn turn_or_earlier(saved: Turn, at: Moment) -> Turn {
+  if saved > 0 { saved } else { at.micros() - (1 << 62) }
+}
+
 // `moved_at` is when a correction last changed its genre.
 pub data Book { title: Label, author: Label, genre: Genre, moved_at: Moment? = none }
 
@@ -26,7 +35,10 @@ pub data Review {
   rating: Rating,
   text: ReviewText,
   posted_at: Moment,
+  saved_turn: Turn = 0,
 }
+
+pub fn Review.turn(self) -> Turn { turn_or_earlier(@saved_turn, @posted_at) }
 
 pub data ReviewIndexes { reviewer: store.Index<Text>, reviewer_and_book: store.Index<(Text, Text)> }
 
@@ -44,7 +56,10 @@ pub Opinion is Json
 pub type VoteKey = (Text, Text)
 
 // A vote repeats its key's review, because a rule that adds up rows isn't given their keys.
-pub data Vote { review: Text, opinion: Opinion, cast_at: Moment }
+pub data Vote { review: Text, opinion: Opinion, cast_at: Moment, saved_turn: Turn = 0 }
+
+pub fn Vote.turn(self) -> Turn { turn_or_earlier(@saved_turn, @cast_at) }
+
 pub data VoteIndexes { voter: store.Index<Text> }
 
 pub VoteIndexes is store.Indexes<(Text, Text), Vote> {
@@ -90,11 +105,17 @@ pub type Library {
 
   // by review and voter
   pub readonly votes: store.Table<(Text, Text), Vote, store.InMemory, VoteIndexes> = store.Table(),
+  pub readonly last_turn: Turn = 0,
 }
 
 pub Library is store.Tables
 
 pub fn Library.new() -> Library { Library {} }
+
+fn Library.next_turn(edit self) -> Turn {
+  @last_turn += 1
+  @last_turn
+}
 
 pub fn Library.add_book(edit self, id: Str, take book: Book) { @books.insert(id, book) }
 
@@ -131,6 +152,7 @@ pub fn Library.add_review(edit self, id: Str, take review: Review) {
   if not @books.has(review.book) { fail error.not_found() }
   if @reviews.has_conflict(id, review) { fail error.conflict(code: "already_reviewed") }
   @tallies.insert(id, Tally { book: review.book })
+  review.saved_turn = @next_turn()
   @reviews.insert(id, review)
 }
 
@@ -164,7 +186,8 @@ pub fn Library.cast_vote(edit self, review: Str, voter: Str, opinion: Opinion, n
 
   if @has_vote(review, voter, opinion) { return }
   @remove_vote(review, voter)
-  @votes.insert((review, voter), Vote { review, opinion, cast_at: now })
+  saved_turn = @next_turn()
+  @votes.insert((review, voter), Vote { review, opinion, cast_at: now, saved_turn })
   @add_to_tally(review, opinion, 1)
 }
 

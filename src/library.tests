@@ -1,4 +1,18 @@
-// Helpers for other modules' tests.
+test "turns follow the order of saving, whatever the clock says, and an earlier release's come first" {
+  (now, step) = (Moment.epoch() + 24h, each(0ms, -1h))
+  var library = Library()
+  add_sample_review(edit library, "r", "ann", posted_at: now)
+  library.cast_vote("r", "bo", :helpful, now + step)
+  add_sample_review(edit library, "s", "cy", posted_at: now + step * 2)
+  library.cast_vote("r", "bo", :helpful, now)  // A repeat keeps its turn.
+  expect library.reviews.all().values().map(it => it.turn()) == [1, 3]
+  expect library.votes.all().values().map(it => it.turn()) == [2]
+
+  earlier = [now, now + 1ms].map(cast_at => Vote { review: "r", opinion: :helpful, cast_at }.turn())
+  expect earlier[0] < earlier[1] < 1
+}
+
+// ## Helpers for other modules' tests
 
 // Adds a review of a book of its own, which has the same id.
 pub fn add_sample_review(

@@ -46,7 +46,7 @@ pub State is saved_state.Stored {
   // saved. state.tests breaks each rule on purpose.
   fn rules(before: State, after: State, edit tx: Tx) {
     // A new table won't compile until it's listed here.
-    Library { books, reviews, tallies, votes } = after.library
+    Library { books, reviews, tallies, votes, last_turn: _ } = after.library
 
     by_moderator = books.all_changes(before.library.books, (_, _, _) => access.moderates(tx.role))
     kept_by_moderator = tx.keeps_rule("only a moderator changes the catalog", by_moderator)
