@@ -36,6 +36,7 @@
     written, whoever leaves.
 13. Only a moderator can correct a book.
 14. A corrected book keeps all of its reviews, and they keep their votes.
+15. A vote that had the allowance of rule 7 never loses it because others arrive, books move or time passes.
 
 ## Other rules
 - The front page has no age limit: it ranks every review. It takes at most 50 ms beside a ring of 45
@@ -49,6 +50,10 @@
 - A book can be corrected any number of times, however many reviews it has. The correction shows at
   once, and its reviews are then ranked in its new genre alone. A bad field gets 400 even if the book
   is unknown. Of two corrections at once, the one that's saved last stands whole.
+- A genre's reviewers are counted just after each vote, so a vote on a dormant review brings in its
+  reviewer first. One who reviews there later is counted too, so the 21st earns no allowance.
+- A reader's vote earns the allowance later only if its genre was small both when it was cast and when
+  the reader's review there was written, or revived by a vote. It needn't have been small in between.
 - A change of genre isn't held against earlier votes. To a scan, the book's reviews are new to the genre
   from then on, and later votes are judged there. An earlier vote keeps the allowance of rule 7 if it may
   have had it: its review has been moved since or is in a small genre, so has one of its voter's, and at

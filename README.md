@@ -99,25 +99,32 @@ for votes that have passed a week of scans, unless the pattern gets a new one.
   some number of their votes would go to outsiders by chance. They're insular if that's at least
   five, and outsiders got at most a third of it. A small genre has few outsiders, so it expects few.
   An outsider's review doesn't count if it was written after the vote, or if the member had already
-  voted on it before those 90 days. A vote in a small genre by one of its own reviewers adds nothing
+  voted on it before those 90 days. A vote that has the allowance for small genres adds nothing
   to the expected number until it's 72 hours old, and is otherwise like any other.
 - The timely votes between insular partners are the coordinated ones.
 
 **A pile-on** is five or more suspects who vote the same way on one review within an hour, and are
 at least half of those who do around then (src/pile_ons.stet). A suspect is someone who either:
-- casts two thirds of their votes that way on that one reviewer, unless they too review in the genre
-  and it has at most 20 reviewers, or
+- casts two thirds of their votes that way on that one reviewer, unless this vote has the allowance
+  for small genres, or
 - has joined such crowds to vote down three of that reviewer's reviews.
 
 **The allowance for small genres** is for their reviewers, meaning those with a review there that was
-written or voted on in the last 90 days. Up to 20 of them may vote for all of each other's reviews, at
-any pace. It doesn't cover:
+written or voted on in the 90 days before. Up to 20 of them may vote for all of each other's reviews, at
+any pace. A vote has the allowance if its genre had at most 20 reviewers when it was cast, and its voter
+was one of them or has since become one while the genre was still small (src/allowance.stet). It keeps
+that however the genre grows, and whoever goes quiet. The allowance doesn't cover:
 - Readers. Five who vote for a genre's only reviewer within an hour are suspected, unless over a third
   of their votes went to others.
 - Reviewers who trade among themselves and pass over the genre's others, who count as outsiders. They
   have 72 hours from each vote to get to those. After that, a scan can't tell leaving a colleague for
   later from passing her over. So a real ring in a small genre is found three days later than elsewhere.
 - Reviewers who join crowds to vote down three of one colleague's reviews.
+
+Deleted reviews and withdrawn votes aren't remembered, and nor is the earlier time of a changed vote. So
+a scan works out who was a reviewer as if they had never been there. A vote can lose the allowance if its
+voter deletes their review in that genre, or the vote that kept that review counting is withdrawn. It can
+gain it if others delete theirs.
 
 **A book that's moved to another genre** isn't held against the votes that came before. Its reviews count
 as written there when it was moved. An earlier vote that may have had the allowance keeps it, so it adds

@@ -1,6 +1,7 @@
 // The recent reviews and votes, as the searches for groups read them, and what a search finds.
 // Members, genres and reviews are numbered here, which makes a million votes cheap to go through.
 import json { Json }
+import ./allowance { Event }
 import ./library { Library, Opinion }
 
 // Older votes aren't evidence. Those that were already found to be coordinated stay so.
@@ -8,8 +9,6 @@ pub const lookback = 24h * 90
 
 // Votes on one review are cast together if they're at most this far apart.
 pub const together = 1h
-
-const max_reviewers_in_small_genre = 20
 
 // `moved_at` is when its book last changed genre, if that was after it was written.
 pub data Post { id: Text, reviewer: Size, genre: Size, posted_at: Moment, moved_at: Moment? }
@@ -23,6 +22,7 @@ pub data Ballot {
   voter: Size,
   opinion: Opinion,
   cast_at: Moment,
+  has_allowance: Bool = false,  // for small genres
 }
 
 pub data Activity {
@@ -46,18 +46,34 @@ fn number_in(edit numbers: Map<Text, Size>, name: Str) -> Size {
 // An old review is included if it's still being voted on.
 pub fn recent(library: Library, now: Moment) -> Activity {
   since = now - lookback
-  var members = Map<Text, Size>(), genres = Map<Text, Size>()
+  remembered_since = since - lookback  // This decides who was a reviewer at `since`.
+  var members = Map<Text, Size>(), genres = Map<Text, Size>(), books = Map<Text, Size>()
+  var book_genres = List<Size>(), events = List<Event>()
   var posts = List<Post>(), ballots = List<Ballot>(), spent = List<Ballot>()
   var reviewers = Map<Size, Set<Size>>(), last_moves = Map<Size, Moment>()
   for row in library.reviews.all() {
     (id, review) = (row.key(), row.value())
     votes = library.votes.all().under(id).to_list()
-    if review.posted_at < since and votes.all(((_, vote)) => vote.cast_at < since) { continue }
+    touched_at = max(review.posted_at, votes.map(it => it.1.cast_at).max() else review.posted_at)
+    if touched_at < remembered_since { continue }
 
     reviewer = number_in(edit members, review.reviewer)
     book = library.book(review.book)
     genre = number_in(edit genres, book.genre)
+    written = Event {
+      turn: review.turn(),
+      at: review.posted_at,
+      book: number_in(edit books, review.book),
+      reviewer,
+    }
+
+    if written.book == book_genres.size { book_genres.push(genre) }
+    events.push(written)
     for (key, vote) in votes {
+      position: Size? = if vote.cast_at >= since { ballots.size } else { none }
+      events.push(Event { ..written, turn: vote.turn(), at: vote.cast_at, ballot: position })
+      if touched_at < since { continue }
+
       ballot = Ballot {
         post: posts.size,
         reviewer,
@@ -70,6 +86,8 @@ pub fn recent(library: Library, now: Moment) -> Activity {
       if vote.cast_at >= since { ballots.push(ballot) } else { spent.push(ballot) }
     }
 
+    if touched_at < since { continue }
+
     var moved_at: Moment? = none
     if book.moved_at is some(at) and at >= review.posted_at {
       moved_at = at
@@ -80,6 +98,7 @@ pub fn recent(library: Library, now: Moment) -> Activity {
     _ = reviewers.get_or_insert(genre, Set()).add(reviewer)
   }
 
+  allowance.grant(edit ballots, book_genres, events, now)
   var in_small_genres = Set<Size>()
   for _, its_own in reviewers {
     if is_small(its_own) { in_small_genres.add_all(its_own) }
@@ -97,11 +116,8 @@ pub fn recent(library: Library, now: Moment) -> Activity {
   }
 }
 
-fn is_small(reviewers: Set<Size>) -> Bool { reviewers.size <= max_reviewers_in_small_genre }
-
-// Whether the genre is small, and the member is one of its own reviewers.
-pub fn Activity.is_small_genre_of(self, genre: Size, member: Size) -> Bool {
-  is_small(@reviewers[genre]) and @reviewers[genre].has(member)
+fn is_small(reviewers: Set<Size>) -> Bool {
+  reviewers.size <= allowance.max_reviewers_in_small_genre
 }
 
 // Whether a correction may have taken the vote out of a small genre that its voter reviewed in, or

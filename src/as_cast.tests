@@ -89,3 +89,14 @@ test "poets aren't suspected when their own reviews get old" {
     }
   })
 }
+
+test "a genre's readers get its allowance by going on to review there" {
+  with_server(() => {
+    poetry = shelf("poetry")
+    ann = poetry.join("ann", 1)
+    fans = List.filled_by(5, i => poetry.join("f{i}", 0))
+    vote_all(fans, ann.reviews)
+    for fan in fans { _ = add_review(fan.client, poetry.books[0]) }
+    expect scan() == [] and poetry.scores(ann.reviews) == [5_000]
+  })
+}

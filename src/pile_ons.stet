@@ -92,7 +92,7 @@ fn Aims.new(activity: Activity) -> Aims {
 // At least two thirds of the voter's votes are like this one. That's to be expected of a small
 // genre's own reviewers, who have few others to vote for.
 fn Aims.is_fixated(self, activity: Activity, ballot: Ballot) -> Bool {
-  if activity.is_small_genre_of(ballot.genre, ballot.voter) { return false }
+  if ballot.has_allowance { return false }
   if activity.may_have_lost_allowance(ballot) { return false }
   3 * @aimed[(ballot.voter, ballot.reviewer, ballot.opinion)] >= 2 * @cast[ballot.voter]
 }

@@ -88,7 +88,16 @@ test "a small genre's own reviewers may all turn up at once, but strangers may n
   community.add_strangers(14, "poetry")
   expect pile_ons_in(community).is_empty()
   community.write(["the 21st"], 1, "poetry")
-  expect pile_ons_in(community) == ["a b c d e"]
+  expect pile_ons_in(community).is_empty()
+}
+
+test "readers earn that allowance by reviewing there, but not once it has 20 reviewers" {
+  var community = large_genre()
+  others = each(19, 20)
+  community.add_strangers(others, "poetry")
+  community.vote(five, "poetry0/0", hour(0))
+  community.write(["a"], 1, "poetry")
+  expect pile_ons_in(community) == if others == 20 { ["a b c d e"] } else { [] }
 }
 
 test "crowds on one reviewer are separate groups unless they share a member" {

@@ -80,6 +80,11 @@ fn Habits.evidence(self) -> Evidence {
   }
 }
 
+// Whether anything is expected of the vote yet.
+fn is_due(ballot: Ballot, now: Moment) -> Bool {
+  not ballot.has_allowance or ballot.cast_at <= now - time_to_catch_up
+}
+
 // This is where small genres are allowed for. A vote is expected to go to an outsider as often as
 // outsiders wrote the reviews in its genre, so where there are few of those, little is expected.
 // Votes in such a genre add nothing to either side, so they can't cover for trading elsewhere.
@@ -98,20 +103,19 @@ fn habits_of_traders(activity: Activity, helpful: [Ballot], traded: [Ballot]) ->
 
   shelves = Shelves(activity)
   judged = by_traders.filter(it => not activity.may_have_lost_allowance(it))
-  for (member, genre), times in times_by(judged, it => (it.voter, it.genre)) {
-    var counted = times.size
-    if activity.is_small_genre_of(genre, member) {
-      counted = count_through(times, activity.now - time_to_catch_up)
-    }
-
-    if counted == 0 { continue }
+  for (member, genre), ballots in judged
+      .sorted_by(it => it.cast_at)
+      .group_by(it => (it.voter, it.genre)) {
+    last_due = ballots.find_last_where(it => is_due(it, activity.now)) else continue
     edit voter = habits[member]
-    shares = shelves.outsiders_shares(member, voter.partners, genre, times)
+    shares = shelves.outsiders_shares(member, voter.partners, genre, ballots.map(it => it.cast_at))
 
     // Otherwise a few early reviews by outsiders would be expected to get a vote over and over.
-    // A vote that isn't counted yet may lower this limit, but raising it would add to the total.
-    latest = min(shares[counted - 1], shares[shares.size - 1])
-    voter.expected += shares[..counted].sum(share => min(share, latest))
+    // A vote that isn't due yet may lower this limit, but raising it would add to the total.
+    latest = min(shares[last_due], shares[shares.size - 1])
+    for i, ballot in ballots {
+      if is_due(ballot, activity.now) { voter.expected += min(shares[i], latest) }
+    }
   }
 
   habits

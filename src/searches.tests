@@ -179,13 +179,23 @@ test "its readers aren't suspected if over a third of their votes go to anyone e
   expect found_in(community) == if for_poet == 2 { ["a b c d e"] } else { [] }
 }
 
-test "it takes a review in that genre, written or voted on in the last 90 days, to be its reviewer" {
+test "it takes a review in that genre, from the 90 days before the vote, to be its reviewer" {
   var community = with_one_poet()
-  (is_poetry, now) = (each(true, false), each(hour(24 * 90), hour(24 * 90) + 1ms))
+  (is_poetry, cast_at) = (each(true, false), each(hour(24 * 90), hour(24 * 90) + 1ms))
   community.write(five, 1, if is_poetry { "poetry" } else { "drama" })  // at hour 0
-  community.vote(five, "poet/0", hour(24 * 89))
-  is_allowed = is_poetry and now == hour(24 * 90)
-  expect pile_ons.find(recent(community.library, now)).size == if is_allowed { 0 } else { 1 }
+  community.vote(five, "poet/0", cast_at)
+  is_allowed = is_poetry and cast_at == hour(24 * 90)
+  for now in [cast_at, cast_at + 24h * 90] {
+    expect pile_ons.find(recent(community.library, now)).size == if is_allowed { 0 } else { 1 }
+  }
+}
+
+test "a clock that was set a year ahead and then back hasn't aged anyone's reviews" {
+  var community = with_one_poet()
+  community.write(five, 1, "poetry")
+  community.vote(["reader"], "fantasy0/0", hour(24 * 365))
+  community.vote(five, "poet/0", hour(1))
+  expect found_in(community) == []
 }
 
 test "a small genre's reviewers are suspected once they've voted down three reviews together" {

@@ -1,0 +1,104 @@
+// Decides which votes have the allowance for small genres. It replays what happened in order, so
+// each vote meets its genre as that was when it was cast.
+import ./activity { Ballot, lookback }
+import ./library { Turn }
+
+pub const max_reviewers_in_small_genre = 20
+
+// A review is touched by being written or voted on, and then counts for 90 days. If this is a vote
+// that the scan judges, `ballot` is that vote's position.
+pub data Event { turn: Turn, at: Moment, book: Size, reviewer: Size, ballot: Size? = none }
+
+// Sets `has_allowance` in the ballots that have it. `genres` has each book's.
+pub fn grant(
+  edit ballots: [Ballot],
+  take genres: List<Size>,
+  take events: List<Event>,
+  now: Moment,
+) {
+  var rolls = Rolls(genres)
+
+  // The ballots that were cast in a small genre by one of its readers, by genre and voter.
+  var by_readers = Map<(Size, Size), List<Size>>()
+
+  events.sort_by_int(it => it.turn)
+  for event in events {
+    // A clock that was set ahead for a while mustn't age every review.
+    if event.at <= now { rolls.forget_before(event.at - lookback) }
+
+    is_new = rolls.touch(event.book, event.reviewer, event.at)
+    genre = rolls.genres[event.book]
+    roll = rolls.by_genre[genre]
+    if not roll.is_small() { continue }
+
+    if is_new and by_readers.swap_remove((genre, event.reviewer)) is some(earlier) {
+      for position in earlier { ballots[position].has_allowance = true }
+    }
+
+    position = event.ballot else continue
+    edit ballot = ballots[position]
+    if roll.reviews.has(ballot.voter) {
+      ballot.has_allowance = true
+    } else {
+      by_readers.get_or_insert((genre, ballot.voter), []).push(position)
+    }
+  }
+}
+
+// One genre's reviewers, with how many of each one's reviews count.
+type Roll { reviews: Map<Size, Int> = Map() }
+
+fn Roll.is_small(self) -> Bool { @reviews.size <= max_reviewers_in_small_genre }
+
+fn Roll.count(edit self, reviewer: Size, sign: Int) {
+  total = (@reviews.get(reviewer) else 0) + sign
+  if total == 0 { _ = @reviews.swap_remove(reviewer) } else { @reviews[reviewer] = total }
+}
+
+// When each of a book's reviews was last touched, by reviewer. It has just those that count.
+type Touches = Map<Size, Moment>
+
+data Touch { at: Moment, book: Size, reviewer: Size }
+
+fn is_older(a: Touch, b: Touch) -> Bool { a.at < b.at }
+
+// Who reviews in each genre, at one point in the replay.
+type Rolls {
+  genres: List<Size>,      // by book
+  touches: List<Touches>,  // by book
+  by_genre: Map<Size, Roll> = Map(),
+
+  // One touch of each review that counts, though not always its last.
+  aging: Heap<Touch> = Heap(),
+}
+
+fn Rolls.new(take genres: List<Size>) -> Rolls {
+  Rolls { touches: List.filled(genres.size, Touches()), genres }
+}
+
+// Returns whether the review didn't count until now.
+fn Rolls.touch(edit self, book: Size, reviewer: Size, at: Moment) -> Bool {
+  if edit @touches[book].get(reviewer) is some(last) {
+    last = max(last, at)
+    return false
+  }
+
+  @touches[book][reviewer] = at
+  @by_genre.get_or_insert(@genres[book], Roll {}).count(reviewer, 1)
+  @aging.push(Touch { at, book, reviewer }, is_older)
+  true
+}
+
+fn Rolls.forget_before(edit self, since: Moment) {
+  while @aging.peek() is some(oldest) and oldest.at < since {
+    Touch { book, reviewer, .. } = oldest
+    @aging.pop(is_older)
+    last = @touches[book][reviewer]
+    if last >= since {
+      @aging.push(Touch { at: last, book, reviewer }, is_older)
+    } else {
+      _ = @touches[book].swap_remove(reviewer)
+      @by_genre[@genres[book]].count(reviewer, -1)
+    }
+  }
+}
