@@ -2,37 +2,47 @@
 // words.
 import random
 import ./activity { hour, recent }
-import ./library { Book, Genre, Library, Opinion, add_review_of }
+import ./library { Book, Genre, Library, Opinion, add_review_of, move_book }
 import ./pile_ons
 
-// A review is written, if there's no voter, or else voted on.
-data Deed { at: Moment, book: Text, reviewer: Text, voter: Text? }
+// A review is written, if there's no voter, or else voted on. `genres` has each book's at the time.
+data Deed { at: Moment, book: Text, reviewer: Text, voter: Text?, genres: Map<Text, Genre> }
 
 type Story { library: Library = Library(), now: Moment = hour(0), deeds: List<Deed> = [] }
+
+fn Story.genres(self) -> Map<Text, Genre> {
+  Map.of(@library.books.all().to_list(), ((id, book)) => (copy id, copy book.genre))
+}
 
 fn Story.write(edit self, book: Str, reviewer: Str) {
   id = "{reviewer}/{book}"
   if @library.reviews.has(id) { return }
   add_review_of(edit @library, book, id, reviewer, @now)
-  @deeds.push(Deed { at: @now, book, reviewer, voter: none })
+  @deeds.push(Deed { at: @now, book, reviewer, voter: none, genres: @genres() })
 }
 
 fn Story.vote(edit self, review: Str, voter: Str, opinion: Opinion) {
   (reviewer, book) = review.cut('/')
   if reviewer == voter { return }
   @library.cast_vote(review, voter, opinion, @now)
-  @deeds.push(Deed { at: @now, book: book else panic("an id has its book"), reviewer, voter })
+  @deeds.push(Deed {
+    at: @now,
+    book: book else panic("an id has its book"),
+    reviewer,
+    voter,
+    genres: @genres(),
+  })
 }
 
 // ## The model
 
-fn Story.genre_of(self, deed: Deed) -> Genre { @library.book(deed.book).genre }
+fn Deed.genre(self) -> Genre { @genres[@book] }
 
 // Who reviewed in the genre of this deed's book, once the deed was done.
 fn Story.reviewers_at(self, position: Size) -> Set<Text> {
   deed = @deeds[position]
   lately = @deeds[..position + 1].filter(it => deed.at - it.at <= 24h * 90)
-  Set.of(lately.filter(it => @genre_of(it) == @genre_of(deed)).map(it => copy it.reviewer))
+  Set.of(lately.filter(it => deed.genres[it.book] == deed.genre()).map(it => copy it.reviewer))
 }
 
 // Whether the deed makes its review count, when that's new or had stopped counting.
@@ -48,7 +58,7 @@ fn Story.has_allowance(self, position: Size, voter: Str) -> Bool {
   if @reviewers_at(position).has(voter) { return true }
   for later in position + 1..@deeds.size {
     if @deeds[later].reviewer == voter
-        and @genre_of(@deeds[later]) == @genre_of(@deeds[position])
+        and @deeds[later].genre() == @deeds[position].genre()
         and @makes_a_reviewer(later)
         and @reviewers_at(later).size <= 20 {
       return true
@@ -70,7 +80,7 @@ fn squad(number: Int) -> List<Text> { List.filled_by(5, i => "s{number}-{i}") }
 fn Story.take_step(edit self, edit rng: random.Rng) {
   (book, members) = (books[rng.below(books.size)], squad(rng.below(squads)))
   reviews = @library.reviews.all().keys()
-  match rng.below(10) {
+  match rng.below(12) {
     0..=1 => for _ in 0..rng.below(40) / (1 + rng.below(8)) { @write(book, "m{rng.below(26)}") }
     2..=3 => for member in members.first_items(1 + rng.below(5)) { @write(book, member) }
     4..=5 => if rng.choice(reviews) is some(review) and @library.tally(review).helpful == 0 {
@@ -80,6 +90,8 @@ fn Story.take_step(edit self, edit rng: random.Rng) {
     6..=7 => for review in reviews.filter(_ => rng.below(8) == 0) {
       @vote(review, "reader{@deeds.size}", :unhelpful)
     }
+    8..=9 =>
+      move_book(edit @library, book, if rng.below(3) == 0 { "drama" } else { "poetry" }, @now)
     else => @now += 24h * 15 * rng.below(5) + 1ms * rng.below(2)
   }
 }
@@ -99,7 +111,7 @@ fn Story.check(self) {
   }
 }
 
-test "whoever comes or goes quiet, just the votes that never had the allowance are suspected" (
+test "whoever comes, goes quiet or is moved, just the votes with no allowance are suspected" (
   seed: u64,
 ) {
   var rng = random.new(seed), story = Story {}

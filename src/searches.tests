@@ -1,7 +1,7 @@
 // Both searches, on a made-up community of ordinary members with cheats planted among them.
 import random
-import ./activity { Community, hour, names_in, recent }
-import ./library { Book, Genre, Opinion, move_book }
+import ./activity { Community, Finding, hour, names_in, recent }
+import ./library { Book, Genre, Opinion, add_review_of, move_book }
 import ./pile_ons
 import ./rings
 
@@ -404,4 +404,116 @@ test "moving one of a ring's books doesn't hide it, and nor does correcting ever
   }
 
   expect found_in(community) == ["ann bo"]
+}
+
+// ## Corrections, on a site whose books have many reviews
+
+const sections: [Genre] = ["poetry", "fantasy", "drama", "essays"]
+const book_count = 16
+
+type Site { community: Community = Community {}, now: Moment = hour(0) }
+
+fn Site.new() -> Site {
+  var site = Site {}
+  for i in 0..book_count {
+    site.community.library.add_book("{i}", Book {
+      title: "Kim",
+      author: "Kipling",
+      genre: "poetry",
+    })
+  }
+
+  site
+}
+
+fn Site.review(edit self, member: Str, book: Int) {
+  id = "{member}/{book}"
+  if @community.library.reviews.has(id) { return }
+  add_review_of(edit @community.library, "{book}", id, member, @now)
+}
+
+fn Site.reviews_by(self, prefix: Str) -> List<Text> {
+  @community.library.reviews.all().with_prefix(prefix).keys()
+}
+
+fn Site.move_any(edit self, edit rng: random.Rng, at: Moment) {
+  move_book(edit @community.library, "{rng.below(book_count)}", sections[skewed(edit rng, 4)], at)
+}
+
+fn Site.findings(self) -> List<Finding> {
+  activity = recent(@community.library, @now)
+  rings.find(activity) + pile_ons.find(activity)
+}
+
+// Strangers write, friends write and trade, mobs vote, books move and time passes.
+fn Site.take_step(edit self, edit rng: random.Rng) {
+  friends = five.first_items(2 + rng.below(4))
+  book = rng.below(book_count)
+  match rng.below(12) {
+    0..=1 => for _ in 0..rng.below(30) { @review("m{rng.below(30)}", book) }
+    2..=4 => for friend in friends { @review(friend, book) }
+    5..=6 => for friend in friends {
+      for id in @reviews_by("{friend}/") {
+        @community.vote(friends.filter(it => it != friend), id, @now)
+      }
+    }
+    7 => if rng.choice(@reviews_by("m")) is some(id) { @community.vote(friends, id, @now) }
+    8 => if rng.choice(@reviews_by("")) is some(id) {
+      mob = List
+        .filled_by(5, i => "m{5 * (book % 6) + i}")
+        .filter(it => not id.starts_with("{it}/"))
+      @community.vote(mob.map(it => it[..]), id, @now, Opinion.all[rng.below(2)])
+    }
+    9..=10 => @move_any(edit rng, @now)
+    else => @now += 12h * skewed(edit rng, 100)
+  }
+}
+
+test "a scan after any corrections finds just what it would have found without them" (seed: u64) {
+  var rng = random.new(seed), site = Site()
+  for _ in 0..60 { site.take_step(edit rng) }
+  found = site.findings()
+
+  // They may come in the same millisecond as the last vote, or after the clock has been set back.
+  for _ in 0..5 {
+    for _ in 0..=rng.below(book_count) { site.move_any(edit rng, site.now - 1h * rng.below(2)) }
+    expect site.findings() == found
+  }
+}
+
+test "so does one after books were moved away and straight back, whatever came next" (seed: u64) {
+  var rng = random.new(seed), same_rng = random.new(seed), site = Site(), detoured = Site()
+  for step in 0..60 {
+    site.take_step(edit rng)
+    detoured.take_step(edit same_rng)
+    id = "{step * 7 % book_count}"
+    for genre in [sections[step % 4], site.community.library.book(id).genre] {
+      move_book(edit detoured.community.library, id, genre, site.now)
+    }
+  }
+
+  expect detoured.findings() == site.findings()
+}
+
+test "those who vote for all that they find in a genre are never a ring, wherever books go" (
+  seed: u64,
+) {
+  var rng = random.new(seed), site = Site()
+  for _ in 0..60 {
+    match rng.below(8) {
+      0 => for _ in 0..rng.below(30) { site.review("m{rng.below(30)}", rng.below(book_count)) }
+      1..=2 => for friend in ["a", "b"] { site.review(friend, rng.below(book_count)) }
+      3..=4 => {
+        genre = sections[skewed(edit rng, 4)]
+        for (id, review) in site.community.library.reviews.all().to_list() {
+          if site.community.library.book(review.book).genre != genre { continue }
+          site.community.vote(five[..2].filter(it => it != review.reviewer), id, site.now)
+        }
+
+        expect rings_at(site.community, site.now + 72h) == []
+      }
+      5..=6 => for _ in 0..=rng.below(book_count) { site.move_any(edit rng, site.now) }
+      else => site.now += 12h * skewed(edit rng, 100)
+    }
+  }
 }
