@@ -11,7 +11,7 @@ pub type Genre = Text
   where 1 <= it.size <= 40 and it.bytes.all(c => c is 'a'..='z' | '0'..='9' | '-'),
     "needs 1 to 40 lower-case letters, digits or hyphens"
 
-// Reviews and votes are numbered from 1, in the order that they were saved. Their times can't give
+// Reviews, votes and moves are numbered from 1, in the order that they were saved. Times can't give
 // that order, since many share a millisecond and the clock can be set back.
 pub type Turn = Int
 
@@ -98,6 +98,9 @@ fn Tally.add(edit self, opinion: Opinion, votes: Int) {
 
 pub type Library {
   pub readonly books: store.Table<Text, Book> = store.Table(),
+
+  // The genre that a book left, by book and the turn of that correction.
+  pub readonly moves: store.Table<(Text, Turn), Genre> = store.Table(),
   pub readonly reviews: store.Table<Text, Review, store.InMemory, ReviewIndexes> = store.Table(),
 
   // by review
@@ -122,7 +125,7 @@ pub fn Library.add_book(edit self, id: Str, take book: Book) { @books.insert(id,
 pub fn Library.book(self, id: Str) -> Book { @books.get(id) else panic("books are never removed") }
 
 pub fn Library.correct_book(edit self, id: Str, take book: Book, now: Moment) {
-  // Any book can be corrected. It gets what was sent, and nothing else changes.
+  // Any book can be corrected. It gets what was sent, and no other book, review or vote changes.
   claim succeeds == (old @books).has(id)
   claim if succeeds {
     @books.row(id) is some(it)
@@ -132,9 +135,18 @@ pub fn Library.correct_book(edit self, id: Str, take book: Book, now: Moment) {
   }
 
   claim @books.differs_only_at(old @books, id)
-  claim identical(self, Library { ..old self, books: @books })
+  claim identical(self, Library { ..old self, books: @books, moves: @moves, last_turn: @last_turn })
 
-  // Nor does the book, if it had all that already.
+  // If it changes genre, the one that it had is kept.
+  claim if (old @books).row(id) is some(was) and was.genre != old book.genre {
+    @last_turn > old @last_turn
+      and @moves.row((id, @last_turn)) == was.genre
+      and @moves.differs_only_at(old @moves, (id, @last_turn))
+  } else {
+    identical(@moves, old @moves)
+  }
+
+  // It stays as it was if it had all that already.
   claim if fails
       or ((old @books).row(id) is some(it)
         and it.title == old book.title
@@ -145,6 +157,11 @@ pub fn Library.correct_book(edit self, id: Str, take book: Book, now: Moment) {
 
   was = error.found(@books.get(id))
   book.moved_at = if book.genre == was.genre { was.moved_at } else { now }
+  if book.genre != was.genre {
+    turn = @next_turn()
+    @moves.insert((id, turn), was.genre)
+  }
+
   @books.put(id, book)
 }
 

@@ -12,6 +12,12 @@ test "turns follow the order of saving, whatever the clock says, and an earlier 
   expect earlier[0] < earlier[1] < 1
 }
 
+test "each genre that a book leaves is kept, in order" {
+  var library = sample_library([("r", "ann")])
+  for genre in ["drama", "drama", "poetry", "drama"] { move_book(edit library, "r", genre) }
+  expect library.moves.all().under("r").values() == ["fantasy", "drama", "poetry"]
+}
+
 // ## Helpers for other modules' tests
 
 // Adds a review of a book of its own, which has the same id.
@@ -69,6 +75,10 @@ pub fn fill_votes(edit library: Library, voter: Str, count: Int) {
     review = "gone/{i}"
     library.votes.put((review, voter), Vote { review, opinion: :helpful, cast_at: Moment.epoch() })
   }
+}
+
+pub fn forget_moves(edit library: Library) {
+  for key in library.moves.all().keys() { library.moves.remove(key) }
 }
 
 // Each of these is done to the review "r" or its book, and leaves the counts as they are.

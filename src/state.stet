@@ -46,7 +46,7 @@ pub State is saved_state.Stored {
   // saved. state.tests breaks each rule on purpose.
   fn rules(before: State, after: State, edit tx: Tx) {
     // A new table won't compile until it's listed here.
-    Library { books, reviews, tallies, votes, last_turn: _ } = after.library
+    Library { books, moves, reviews, tallies, votes, last_turn: _ } = after.library
 
     by_moderator = books.all_changes(before.library.books, (_, _, _) => access.moderates(tx.role))
     kept_by_moderator = tx.keeps_rule("only a moderator changes the catalog", by_moderator)
@@ -73,6 +73,15 @@ pub State is saved_state.Stored {
     kept_reviews_stay =
       tx.keeps_rule("a corrected book keeps its reviews, and they keep their votes", reviews_stay)
     proved require kept_reviews_stay
+
+    remembered = moves.all_old_rows(before.library.moves, _ => false)
+      and books.all_changes(before.library.books, (id, old_book, new_book) => {
+        was = old_book else return true
+        new_book?.genre == was.genre or moves.count_under(id) > before.library.moves.count_under(id)
+      })
+
+    kept_remembered = tx.keeps_rule("a book's changes of genre are remembered", remembered)
+    proved require kept_remembered
 
     listed = after.library.keeps_reviews_listed(before.library)
     kept_listed = tx.keeps_rule("a review is listed under its book until it goes", listed)

@@ -8,8 +8,8 @@ import ./groups {
   force_member, sample_groups,
 }
 import ./library {
-  Book, Opinion, Tampering, add_sample_review, fill_votes, force_vote, miscount, sample_library,
-  tamper,
+  Book, Opinion, Tampering, add_sample_review, fill_votes, force_vote, forget_moves, miscount,
+  sample_library, tamper,
 }
 
 // Returns whether the rules let this user make the edit.
@@ -49,6 +49,17 @@ test "a correction can't take a review or a vote with it, even the moderator's o
   })
 
   expect may_delete == not corrects and may_withdraw == not corrects
+}
+
+test "a change of genre can't go unrecorded, or be forgotten later" {
+  var before = with_a_vote()
+  expect not is_allowed(before, "mo", 1, state => {
+    correct(edit state)
+    forget_moves(edit state.library)
+  })
+
+  correct(edit before)
+  expect not is_allowed(before, "mo", 2, state => forget_moves(edit state.library))
 }
 
 test "only its reviewer writes a review" {
