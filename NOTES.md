@@ -1,10 +1,10 @@
 # Notes
 
 ## Open questions
-- Should a scan judge earlier votes by a book's corrected genre? The ticket doesn't say. That could get a
-  small genre's reviewers suspected for votes that rule 7 allowed, so for now it doesn't (see "A change
-  of genre" below). The price is that moving a ring's books to a large genre exposes only its later
-  votes, and a moderator has to open a group for the earlier ones.
+- Should a dormant review count as passed over by votes from before it was revived? The ticket settles
+  which books a vote is judged beside, but not which of their reviews. So it's still those written or
+  voted on in the 90 days before the *scan*, and a reader who revives a poet's old reviews can get her
+  colleagues suspected.
 
 ## Rules that must always hold
 1. The vote counts that I see are exact. Each member has one vote on a review, and none on their own.
@@ -37,6 +37,7 @@
 13. Only a moderator can correct a book.
 14. A corrected book keeps all of its reviews, and they keep their votes.
 15. A vote that had the allowance of rule 7 never loses it because others arrive, books move or time passes.
+16. If nothing else happens, a scan after any corrections finds just what it would have found without them.
 
 ## Other rules
 - The front page has no age limit: it ranks every review. It takes at most 50 ms beside a ring of 45
@@ -54,10 +55,9 @@
   reviewer first. One who reviews there later is counted too, so the 21st earns no allowance.
 - A reader's vote earns the allowance later only if its genre was small both when it was cast and when
   the reader's review there was written, or revived by a vote. It needn't have been small in between.
-- A change of genre isn't held against earlier votes. To a scan, the book's reviews are new to the genre
-  from then on, and later votes are judged there. An earlier vote keeps the allowance of rule 7 if it may
-  have had it: its review has been moved since or is in a small genre, so has one of its voter's, and at
-  least one of the two has been moved. A genre that a move takes past 20 reviewers is no longer small.
+  Such a review earns it even if a correction had already made them a reviewer.
+- What came before a vote goes by the order of saving, even within a millisecond or if the clock is set
+  back. Data from earlier releases is ordered by its times.
 - A review has up to 10,000 characters, and a title or an author 300. A member may have 5,000 reviews
   and 100,000 votes.
 - Repeating a vote keeps its time. Changing it, or withdrawing and casting it again, gives it a new one.

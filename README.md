@@ -99,8 +99,8 @@ for votes that have passed a week of scans, unless the pattern gets a new one.
   some number of their votes would go to outsiders by chance. They're insular if that's at least
   five, and outsiders got at most a third of it. A small genre has few outsiders, so it expects few.
   An outsider's review doesn't count if it was written after the vote, or if the member had already
-  voted on it before those 90 days. A vote that has the allowance for small genres adds nothing
-  to the expected number until it's 72 hours old, and is otherwise like any other.
+  voted on it before those 90 days, or voted for it in another genre. A vote that has the allowance for
+  small genres adds nothing to the expected number until it's 72 hours old, and is otherwise like any other.
 - The timely votes between insular partners are the coordinated ones.
 
 **A pile-on** is five or more suspects who vote the same way on one review within an hour, and are
@@ -126,10 +126,11 @@ a scan works out who was a reviewer as if they had never been there. A vote can 
 voter deletes their review in that genre, or the vote that kept that review counting is withdrawn. It can
 gain it if others delete theirs.
 
-**A book that's moved to another genre** isn't held against the votes that came before. Its reviews count
-as written there when it was moved. An earlier vote that may have had the allowance keeps it, so it adds
-nothing to the expected number and isn't held to the two thirds (NOTES.md says which votes those are).
-Later votes are judged in the new genre.
+**A vote is judged in the genre that its book had when it was cast,** beside the books that were there
+then (src/shelves.stet). So a correction neither hides earlier votes nor is held against them, and becoming
+a genre's reviewer by one earns earlier votes no allowance. Later votes are judged in the new genre.
+Earlier releases kept only the time of a book's last move. Until that time, such a book is taken to have
+been alone in a genre of its own.
 
 The scan misses cheats who spread their votes over days, give outsiders their share, vote in a one-way
 circle, or boost many reviewers from the same accounts. It also misses friends who have under three

@@ -1,8 +1,8 @@
 // The recent reviews and votes, as the searches for groups read them, and what a search finds.
-// Members, genres and reviews are numbered here, which makes a million votes cheap to go through.
+// Members, genres, books and reviews are numbered here, so a million votes are cheap to read.
 import json { Json }
 import ./allowance { Event }
-import ./library { Library, Opinion }
+import ./library { Library, Opinion, Turn }
 
 // Older votes aren't evidence. Those that were already found to be coordinated stay so.
 pub const lookback = 24h * 90
@@ -10,28 +10,32 @@ pub const lookback = 24h * 90
 // Votes on one review are cast together if they're at most this far apart.
 pub const together = 1h
 
-// `moved_at` is when its book last changed genre, if that was after it was written.
-pub data Post { id: Text, reviewer: Size, genre: Size, posted_at: Moment, moved_at: Moment? }
+// A book was in this genre between these two turns.
+pub data Stay { genre: Size, from: Turn, until: Turn }
 
-pub fn Post.in_genre_since(self) -> Moment { @moved_at else @posted_at }
+// Takes all of one book's stays.
+pub fn genre_at(stays: [Stay], turn: Turn) -> Size {
+  stays[stays.partition_point(stay => stay.until < turn)].genre
+}
+
+pub data Post { id: Text, reviewer: Size, book: Size, turn: Turn }
 
 pub data Ballot {
   post: Size,
   reviewer: Size,
-  genre: Size,
+  genre: Size,  // its book's, when it was cast
   voter: Size,
   opinion: Opinion,
   cast_at: Moment,
+  turn: Turn,
   has_allowance: Bool = false,  // for small genres
 }
 
 pub data Activity {
   now: Moment,
   members: List<Text>,
+  stays: List<List<Stay>>,  // by book, oldest first
   posts: List<Post>,
-  reviewers: Map<Size, Set<Size>>,  // of those posts, by genre
-  in_small_genres: Set<Size>,       // the reviewers of any small genre
-  last_moves: Map<Size, Moment>,    // the latest `moved_at` of each reviewer's posts
   ballots: List<Ballot>,
 
   // The older votes on these posts. They show only that their voters can't vote there again.
@@ -43,96 +47,62 @@ fn number_in(edit numbers: Map<Text, Size>, name: Str) -> Size {
   numbers.get_or_insert(name, next)
 }
 
+fn stays_of(library: Library, book: Str, edit genres: Map<Text, Size>) -> List<Stay> {
+  var stays = List<Stay>()
+  for (genre, until) in library.genres_of(book) {
+    from = stays.last()?.until else Int.min_value()
+    stays.push(Stay { genre: number_in(edit genres, genre), from, until })
+  }
+
+  stays
+}
+
 // An old review is included if it's still being voted on.
 pub fn recent(library: Library, now: Moment) -> Activity {
   since = now - lookback
-  remembered_since = since - lookback  // This decides who was a reviewer at `since`.
   var members = Map<Text, Size>(), genres = Map<Text, Size>(), books = Map<Text, Size>()
-  var book_genres = List<Size>(), events = List<Event>()
   var posts = List<Post>(), ballots = List<Ballot>(), spent = List<Ballot>()
-  var reviewers = Map<Size, Set<Size>>(), last_moves = Map<Size, Moment>()
+  var stays = List<List<Stay>>(), events = List<Event>()
   for row in library.reviews.all() {
     (id, review) = (row.key(), row.value())
     votes = library.votes.all().under(id).to_list()
     touched_at = max(review.posted_at, votes.map(it => it.1.cast_at).max() else review.posted_at)
-    if touched_at < remembered_since { continue }
 
-    reviewer = number_in(edit members, review.reviewer)
-    book = library.book(review.book)
-    genre = number_in(edit genres, book.genre)
-    written = Event {
-      turn: review.turn(),
-      at: review.posted_at,
-      book: number_in(edit books, review.book),
-      reviewer,
-    }
+    // The 90 days before `since` decide who was a reviewer when the oldest ballot was cast.
+    if touched_at < since - lookback { continue }
 
-    if written.book == book_genres.size { book_genres.push(genre) }
-    events.push(written)
+    (reviewer, book) =
+      (number_in(edit members, review.reviewer), number_in(edit books, review.book))
+    if book == stays.size { stays.push(stays_of(library, review.book, edit genres)) }
+    events.push(Event { turn: review.turn(), at: review.posted_at, book, reviewer })
     for (key, vote) in votes {
+      turn = vote.turn()
       position: Size? = if vote.cast_at >= since { ballots.size } else { none }
-      events.push(Event { ..written, turn: vote.turn(), at: vote.cast_at, ballot: position })
+      events.push(Event { turn, at: vote.cast_at, book, reviewer, ballot: position })
       if touched_at < since { continue }
 
       ballot = Ballot {
         post: posts.size,
         reviewer,
-        genre,
+        genre: genre_at(stays[book], turn),
         voter: number_in(edit members, key.1),
         opinion: vote.opinion,
         cast_at: vote.cast_at,
+        turn,
       }
 
       if vote.cast_at >= since { ballots.push(ballot) } else { spent.push(ballot) }
     }
 
-    if touched_at < since { continue }
-
-    var moved_at: Moment? = none
-    if book.moved_at is some(at) and at >= review.posted_at {
-      moved_at = at
-      last_moves[reviewer] = max(last_moves.get(reviewer) else at, at)
-    }
-
-    posts.push(Post { id, reviewer, genre, posted_at: review.posted_at, moved_at })
-    _ = reviewers.get_or_insert(genre, Set()).add(reviewer)
+    if touched_at >= since { posts.push(Post { id, reviewer, book, turn: review.turn() }) }
   }
 
-  allowance.grant(edit ballots, book_genres, events, now)
-  var in_small_genres = Set<Size>()
-  for _, its_own in reviewers {
-    if is_small(its_own) { in_small_genres.add_all(its_own) }
-  }
-
-  Activity {
-    now,
-    members: members.keys(),
-    posts,
-    reviewers,
-    in_small_genres,
-    last_moves,
-    ballots,
-    spent,
-  }
+  allowance.grant(edit ballots, stays, events, now)
+  Activity { now, members: members.keys(), stays, posts, ballots, spent }
 }
 
-fn is_small(reviewers: Set<Size>) -> Bool {
-  reviewers.size <= allowance.max_reviewers_in_small_genre
-}
-
-// Whether a correction may have taken the vote out of a small genre that its voter reviewed in, or
-// the voter out of the vote's. Earlier genres aren't kept, so any of them may have been small.
-pub fn Activity.may_have_lost_allowance(self, ballot: Ballot) -> Bool {
-  has_voter_moved = @last_moves.get(ballot.voter) is some(at) and at >= ballot.cast_at
-  if @posts[ballot.post].moved_at is some(at) and at >= ballot.cast_at {
-    has_voter_moved or @in_small_genres.has(ballot.voter)
-  } else {
-    has_voter_moved and is_small(@reviewers[ballot.genre])
-  }
-}
-
-// Counts the times through `to`. They have to be sorted.
-pub fn count_through(times: [Moment], to: Moment) -> Int {
+// Counts the times or turns through `to`. They have to be sorted.
+pub fn count_through<T: Ordered + Copy>(times: [T], to: T) -> Size {
   times.partition_point(time => time <= to)
 }
 

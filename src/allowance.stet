@@ -1,28 +1,25 @@
 // Decides which votes have the allowance for small genres. It replays what happened in order, so
 // each vote meets its genre as that was when it was cast.
-import ./activity { Ballot, lookback }
+import ./activity { Ballot, Stay, lookback }
 import ./library { Turn }
 
-pub const max_reviewers_in_small_genre = 20
+const max_reviewers_in_small_genre = 20
 
 // A review is touched by being written or voted on, and then counts for 90 days. If this is a vote
 // that the scan judges, `ballot` is that vote's position.
 pub data Event { turn: Turn, at: Moment, book: Size, reviewer: Size, ballot: Size? = none }
 
-// Sets `has_allowance` in the ballots that have it. `genres` has each book's.
-pub fn grant(
-  edit ballots: [Ballot],
-  take genres: List<Size>,
-  take events: List<Event>,
-  now: Moment,
-) {
-  var rolls = Rolls(genres)
+// Sets `has_allowance` in the ballots that have it. `stays` has each book's.
+pub fn grant(edit ballots: [Ballot], stays: [List<Stay>], take events: List<Event>, now: Moment) {
+  var rolls = Rolls(stays)
 
   // The ballots that were cast in a small genre by one of its readers, by genre and voter.
   var by_readers = Map<(Size, Size), List<Size>>()
 
   events.sort_by_int(it => it.turn)
   for event in events {
+    rolls.move_books_until(event.turn)
+
     // A clock that was set ahead for a while mustn't age every review.
     if event.at <= now { rolls.forget_before(event.at - lookback) }
 
@@ -31,6 +28,7 @@ pub fn grant(
     roll = rolls.by_genre[genre]
     if not roll.is_small() { continue }
 
+    // Only a touch earns it for earlier votes, so a correction can't.
     if is_new and by_readers.swap_remove((genre, event.reviewer)) is some(earlier) {
       for position in earlier { ballots[position].has_allowance = true }
     }
@@ -45,18 +43,40 @@ pub fn grant(
   }
 }
 
-// One genre's reviewers, with how many of each one's reviews count.
-type Roll { reviews: Map<Size, Int> = Map() }
+// When each of a book's reviews was last touched, by reviewer. It has just those that count.
+type Touches = Map<Size, Moment>
 
-fn Roll.is_small(self) -> Bool { @reviews.size <= max_reviewers_in_small_genre }
+// One genre's reviewers, with how many of each one's reviews count. A book that has too many for
+// any small genre is only counted, so that moving it takes one step.
+type Roll { reviews: Map<Size, Int> = Map(), crowded_books: Int = 0 }
 
+fn Roll.is_small(self) -> Bool {
+  @crowded_books == 0 and @reviews.size <= max_reviewers_in_small_genre
+}
+
+// These add to the roll if `sign` is 1, and take from it if that's -1.
 fn Roll.count(edit self, reviewer: Size, sign: Int) {
   total = (@reviews.get(reviewer) else 0) + sign
   if total == 0 { _ = @reviews.swap_remove(reviewer) } else { @reviews[reviewer] = total }
 }
 
-// When each of a book's reviews was last touched, by reviewer. It has just those that count.
-type Touches = Map<Size, Moment>
+fn Roll.count_book(edit self, book: Touches, sign: Int) {
+  if book.size > max_reviewers_in_small_genre {
+    @crowded_books += sign
+  } else {
+    for reviewer, _ in book { @count(reviewer, sign) }
+  }
+}
+
+// `book` includes the review.
+fn Roll.count_review(edit self, book: Touches, reviewer: Size, sign: Int) {
+  if book.size > max_reviewers_in_small_genre + 1 { return }
+  @count(reviewer, sign)
+  if book.size > max_reviewers_in_small_genre {
+    for each_reviewer, _ in book { @count(each_reviewer, -sign) }
+    @crowded_books += sign
+  }
+}
 
 data Touch { at: Moment, book: Size, reviewer: Size }
 
@@ -64,16 +84,32 @@ fn is_older(a: Touch, b: Touch) -> Bool { a.at < b.at }
 
 // Who reviews in each genre, at one point in the replay.
 type Rolls {
-  genres: List<Size>,      // by book
-  touches: List<Touches>,  // by book
+  genres: List<Size>,           // by book
+  touches: List<Touches>,       // by book
+  to_come: List<(Size, Stay)>,  // each book's later stays, with the next one last
   by_genre: Map<Size, Roll> = Map(),
 
   // One touch of each review that counts, though not always its last.
   aging: Heap<Touch> = Heap(),
 }
 
-fn Rolls.new(take genres: List<Size>) -> Rolls {
-  Rolls { touches: List.filled(genres.size, Touches()), genres }
+fn Rolls.new(stays: [List<Stay>]) -> Rolls {
+  var to_come = List<(Size, Stay)>()
+  for book, its_stays in stays {
+    for stay in its_stays[1..] { to_come.push((book, stay)) }
+  }
+
+  to_come.sort_by_int(it => -it.1.from)
+  Rolls { genres: stays.map(it => it[0].genre), touches: stays.map(_ => Touches()), to_come }
+}
+
+fn Rolls.move_books_until(edit self, turn: Turn) {
+  while @to_come.last() is some((book, stay)) and stay.from < turn {
+    @by_genre.get_or_insert(@genres[book], Roll {}).count_book(@touches[book], -1)
+    @by_genre.get_or_insert(stay.genre, Roll {}).count_book(@touches[book], 1)
+    @genres[book] = stay.genre
+    _ = @to_come.pop()
+  }
 }
 
 // Returns whether the review didn't count until now.
@@ -84,7 +120,7 @@ fn Rolls.touch(edit self, book: Size, reviewer: Size, at: Moment) -> Bool {
   }
 
   @touches[book][reviewer] = at
-  @by_genre.get_or_insert(@genres[book], Roll {}).count(reviewer, 1)
+  @by_genre.get_or_insert(@genres[book], Roll {}).count_review(@touches[book], reviewer, 1)
   @aging.push(Touch { at, book, reviewer }, is_older)
   true
 }
@@ -97,8 +133,8 @@ fn Rolls.forget_before(edit self, since: Moment) {
     if last >= since {
       @aging.push(Touch { at: last, book, reviewer }, is_older)
     } else {
+      @by_genre[@genres[book]].count_review(@touches[book], reviewer, -1)
       _ = @touches[book].swap_remove(reviewer)
-      @by_genre[@genres[book]].count(reviewer, -1)
     }
   }
 }

@@ -90,8 +90,7 @@ fn Story.take_step(edit self, edit rng: random.Rng) {
     6..=7 => for review in reviews.filter(_ => rng.below(8) == 0) {
       @vote(review, "reader{@deeds.size}", :unhelpful)
     }
-    8..=9 =>
-      move_book(edit @library, book, if rng.below(3) == 0 { "drama" } else { "poetry" }, @now)
+    8..=9 => move_book(edit @library, book, if rng.below(3) == 0 { "drama" } else { "poetry" })
     else => @now += 24h * 15 * rng.below(5) + 1ms * rng.below(2)
   }
 }

@@ -1,5 +1,5 @@
 // A vote is judged as things stood when it was cast. These scenes go through the real server.
-import server/scenarios { TestClient, kill, start, wait }
+import server/scenarios { TestClient, kill, move_clock, start, wait }
 import ./scenes {
   Member, Site, add_book, add_review, admin, column, correct_book, log_in, run_scan, trade,
   with_server,
@@ -118,12 +118,13 @@ fn move(moderator: TestClient, books: [Text], genre: Str) {
   }
 }
 
-test "moving a book doesn't hide a pile-on" {
-  moves_back = each(false, true)
+test "moving a book doesn't hide a pile-on, even if the clock is set back" {
+  (moves_back, step) = (each(false, true), each(0h, -1h))
   with_server(() => {
     fiction = shelf("fiction")
     members = join_all(fiction, "m", 25)
     vote_all(members[10..20], members[0].reviews, "unhelpful")
+    move_clock(step)
     move(fiction.root, fiction.books, "drama")
     if moves_back { move(fiction.root, fiction.books, "fiction") }
     expect scan() == ["pile_on: m10 m11 m12 m13 m14 m15 m16 m17 m18 m19"]

@@ -37,7 +37,7 @@ fn correct(caller: Staff<Text>, request: Request, id: Str, new: BookDetails) -> 
   database.write(request, caller, (state, tx) => {
     access.require_moderator(tx)
     book = Book { title: new.title, author: new.author, genre: new.genre }
-    state.library.correct_book(id, book, tx.now)
+    state.library.correct_book(id, book)
     http.json_of(200, view(id, state.library.book(id)))
   })
 }

@@ -250,8 +250,8 @@ fn History.take_step(edit self, step: Step) {
     }
     :correct(target, section) => {
       books = @state.library.books.all().with_prefix("{target.name}/").keys()
-      @change("mo", (state, tx) => {
-        for id in books { move_book(edit state.library, id, section.name, tx.now) }
+      @change("mo", (state, _) => {
+        for id in books { move_book(edit state.library, id, section.name) }
       })
 
       for id in books { @moved_to[id] = section }

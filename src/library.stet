@@ -20,7 +20,8 @@ fn turn_or_earlier(saved: Turn, at: Moment) -> Turn {
   if saved > 0 { saved } else { at.micros() - (1 << 62) }
 }
 
-// `moved_at` is when a correction last changed its genre.
+// `moved_at` is when an earlier release last changed its genre. That release didn't keep the old
+// one.
 pub data Book { title: Label, author: Label, genre: Genre, moved_at: Moment? = none }
 
 pub type Rating = Int where 1 <= it <= 5
@@ -124,7 +125,19 @@ pub fn Library.add_book(edit self, id: Str, take book: Book) { @books.insert(id,
 
 pub fn Library.book(self, id: Str) -> Book { @books.get(id) else panic("books are never removed") }
 
-pub fn Library.correct_book(edit self, id: Str, take book: Book, now: Moment) {
+// Returns each genre that the book has had, oldest first, with the turn at which it left.
+pub fn Library.genres_of(self, id: Str) -> List<(Text, Turn)> {
+  book = @book(id)
+  var genres = List<(Text, Turn)>()
+
+  // No genre has a space, so the book is alone in this one. It left after all else in that instant.
+  if book.moved_at is some(at) { genres.push(("before {id}", turn_or_earlier(0, at) + 1)) }
+  for ((_, turn), genre) in @moves.all().under(id).to_list() { genres.push((genre, turn)) }
+  genres.push((book.genre, Int.max_value()))
+  genres
+}
+
+pub fn Library.correct_book(edit self, id: Str, take book: Book) {
   // Any book can be corrected. It gets what was sent, and no other book, review or vote changes.
   claim succeeds == (old @books).has(id)
   claim if succeeds {
@@ -156,7 +169,7 @@ pub fn Library.correct_book(edit self, id: Str, take book: Book, now: Moment) {
   }
 
   was = error.found(@books.get(id))
-  book.moved_at = if book.genre == was.genre { was.moved_at } else { now }
+  book.moved_at = was.moved_at
   if book.genre != was.genre {
     turn = @next_turn()
     @moves.insert((id, turn), was.genre)

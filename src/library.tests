@@ -49,8 +49,20 @@ pub fn add_review_of(
   })
 }
 
-pub fn move_book(edit library: Library, id: Str, genre: Genre, at: Moment = Moment.epoch()) {
-  library.correct_book(id, Book { ..library.book(id), genre }, at)
+pub fn move_book(edit library: Library, id: Str, genre: Genre) {
+  library.correct_book(id, Book { ..library.book(id), genre })
+}
+
+// Leaves just what an earlier release would have saved, had it made every move at this time.
+pub fn as_earlier_release(edit library: Library, moved_at: Moment) {
+  for id in library.reviews.all().keys() { _ = library.reviews.update(id, it => it.saved_turn = 0) }
+  for key in library.votes.all().keys() { _ = library.votes.update(key, it => it.saved_turn = 0) }
+  for (id, _) in library.moves.all().keys() {
+    _ = library.books.update(id, it => it.moved_at = moved_at)
+  }
+
+  forget_moves(edit library)
+  library.last_turn = 0
 }
 
 // Takes each review's id and reviewer.

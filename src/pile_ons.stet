@@ -17,7 +17,7 @@ const min_repeats = 3
 
 pub fn find(activity: Activity) -> List<Finding> {
   aims = Aims(activity)
-  suspect = activity.ballots.filter(it => aims.is_fixated(activity, it) or aims.is_repeat(it))
+  suspect = activity.ballots.filter(it => aims.is_fixated(it) or aims.is_repeat(it))
   all_times = times_by(activity.ballots, it => (it.post, it.opinion))
   suspect_times = times_by(suspect, it => (it.post, it.opinion))
 
@@ -91,9 +91,8 @@ fn Aims.new(activity: Activity) -> Aims {
 
 // At least two thirds of the voter's votes are like this one. That's to be expected of a small
 // genre's own reviewers, who have few others to vote for.
-fn Aims.is_fixated(self, activity: Activity, ballot: Ballot) -> Bool {
+fn Aims.is_fixated(self, ballot: Ballot) -> Bool {
   if ballot.has_allowance { return false }
-  if activity.may_have_lost_allowance(ballot) { return false }
   3 * @aimed[(ballot.voter, ballot.reviewer, ballot.opinion)] >= 2 * @cast[ballot.voter]
 }
 

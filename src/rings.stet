@@ -1,8 +1,7 @@
 // Finds rings: members who trade helpful votes, close in time, and rarely give any to outsiders.
 import graph { UnionFind }
-import ./activity {
-  Activity, Ballot, Evidence, Finding, count_between, count_through, times_by, together,
-}
+import ./activity { Activity, Ballot, Evidence, Finding, count_between, times_by, together }
+import ./shelves { Shelves }
 
 // Two members are partners if each has cast this many timely votes for the other.
 const min_votes_each_way = 3
@@ -94,77 +93,34 @@ fn habits_of_traders(activity: Activity, helpful: [Ballot], traded: [Ballot]) ->
     _ = habits.get_or_insert(ballot.voter, Habits {}).partners.add(ballot.reviewer)
   }
 
-  by_traders = helpful.filter(it => habits.has(it.voter))
+  var by_traders = helpful.filter(it => habits.has(it.voter))
   for ballot in by_traders {
     edit voter = habits[ballot.voter]
     voter.votes += 1
     if not voter.partners.has(ballot.reviewer) { voter.to_outsiders += 1 }
   }
 
-  shelves = Shelves(activity)
-  judged = by_traders.filter(it => not activity.may_have_lost_allowance(it))
-  for (member, genre), ballots in judged
-      .sorted_by(it => it.cast_at)
-      .group_by(it => (it.voter, it.genre)) {
+  shelves = Shelves(activity, by_traders)
+  by_traders.sort_by_int(it => it.turn)
+  for (member, genre), ballots in by_traders.group_by(it => (it.voter, it.genre)) {
     last_due = ballots.find_last_where(it => is_due(it, activity.now)) else continue
     edit voter = habits[member]
-    shares = shelves.outsiders_shares(member, voter.partners, genre, ballots.map(it => it.cast_at))
+    choices = shelves.choices(activity, member, voter.partners, genre)
 
     // Otherwise a few early reviews by outsiders would be expected to get a vote over and over.
     // A vote that isn't due yet may lower this limit, but raising it would add to the total.
-    latest = min(shares[last_due], shares[shares.size - 1])
-    for i, ballot in ballots {
-      if is_due(ballot, activity.now) { voter.expected += min(shares[i], latest) }
+    turns = ballots.map(it => it.turn)
+    limit = min(
+      choices.outsiders_share_over(turns[..last_due + 1], scale),
+      choices.outsiders_share_over(turns, scale),
+    )
+
+    for ballot in ballots {
+      if is_due(ballot, activity.now) {
+        voter.expected += min(choices.outsiders_share_at(ballot.turn, scale), limit)
+      }
     }
   }
 
   habits
-}
-
-// When the reviews came to their genres, by being written or moved there.
-type Shelves {
-  in_genre: Map<Size, List<Moment>> = Map(),         // by genre, sorted
-  written: Map<(Size, Size), List<Moment>> = Map(),  // by reviewer and genre
-
-  // Those that have a spent ballot, with their reviewers, by its voter and genre.
-  spent_on: Map<(Size, Size), List<(Size, Moment)>> = Map(),
-}
-
-fn Shelves.new(activity: Activity) -> Shelves {
-  var shelves = Shelves {}
-  for post in activity.posts {
-    shelves.in_genre.get_or_insert(post.genre, []).push(post.in_genre_since())
-    shelves.written.get_or_insert((post.reviewer, post.genre), []).push(post.in_genre_since())
-  }
-
-  for _, edit times in shelves.in_genre { times.sort() }
-  for ballot in activity.spent {
-    review = (ballot.reviewer, activity.posts[ballot.post].in_genre_since())
-    shelves.spent_on.get_or_insert((ballot.voter, ballot.genre), []).push(review)
-  }
-
-  shelves
-}
-
-// Returns outsiders' share of the genre's reviews at each of the times. It leaves out those that
-// the member couldn't have passed over: any that came later, or that they had voted on long before.
-fn Shelves.outsiders_shares(
-  self,
-  member: Size,
-  partners: Set<Size>,
-  genre: Size,
-  times: [Moment],
-) -> List<Int> {
-  by_partners = partners.keys().flat_map(partner => @written.get((partner, genre)) else []).sorted()
-  var closed: List<Moment> = @written.get((member, genre)) else []
-  for (reviewer, posted_at) in @spent_on.get((member, genre)) else [] {
-    if not partners.has(reviewer) { closed.push(posted_at) }
-  }
-
-  closed.sort()
-  times.map(at => {
-    by_others = count_through(@in_genre[genre], at) - count_through(closed, at)
-    by_outsiders = by_others - count_through(by_partners, at)
-    if by_outsiders == 0 { 0 } else { by_outsiders * scale / by_others }
-  })
 }

@@ -108,8 +108,9 @@ test "reviews count as passed over from when they're written" {
 test "a newcomer's reviews weigh on the votes that come after them, and on no others" {
   var community = Community {}
   community.write(["ann", "bo"], 20, "poetry")
+  community.trade(["ann", "bo"], 0, 10)
   community.write(["cy"], 20, "poetry", at: hour(24 * 10))
-  community.trade(["ann", "bo"], 0, 19)
+  community.trade(["ann", "bo"], 10, 19)
   expect rings_in(community).is_empty()
   community.trade(["ann", "bo"], 19, 20)
   expect rings_in(community) == ["ann bo"]

@@ -1,7 +1,7 @@
 // Both searches, on a made-up community of ordinary members with cheats planted among them.
 import random
 import ./activity { Community, Finding, hour, names_in, recent }
-import ./library { Book, Genre, Opinion, add_review_of, move_book }
+import ./library { Book, Genre, Opinion, add_review_of, as_earlier_release, move_book }
 import ./pile_ons
 import ./rings
 
@@ -277,9 +277,9 @@ test "nor old reviews that they've voted on already" {
 // ## Rule 7, when a book is moved to another genre
 
 // Each review has a book of its own, so this moves those whose ids begin with `prefix`.
-fn move(edit community: Community, prefix: Str, genre: Genre, at: Moment) {
+fn move(edit community: Community, prefix: Str, genre: Genre) {
   for id in community.library.books.all().with_prefix(prefix).keys() {
-    move_book(edit community.library, id, genre, at)
+    move_book(edit community.library, id, genre)
   }
 }
 
@@ -293,10 +293,10 @@ test "wherever books are moved afterward, a small genre's votes stay allowed" (
   // Rule 7 is for up to 20 reviewers, so no more strangers than that leaves room for may move in.
   books = community.library.books.all().with_prefix("poet").keys()
     + List.filled_by(20 - poets, i => "fantasy{i}/0")
-  for day in 31..35 {
+  for _ in 0..4 {
     chance = rng.below(100)
     for id in books.filter(_ => rng.below(100) < chance) {
-      move_book(edit community.library, id, genres[rng.below(3)], hour(24 * day))
+      move_book(edit community.library, id, genres[rng.below(3)])
     }
 
     expect found_in(community) == []
@@ -320,7 +320,7 @@ test "those who vote for all that they find in their genre are never a ring, as 
       7..=8 => {
         prefixes: [Str] = [poet, "poet", "fantasy1", "{poet}/1"]
         genre: Genre = if rng.below(2) == 0 { "poetry" } else { "fantasy" }
-        move(edit community, prefixes[rng.below(4)], genre, now)
+        move(edit community, prefixes[rng.below(4)], genre)
       }
       else => now += 24h * rng.below(120)
     }
@@ -335,8 +335,9 @@ test "reviews that were moved in count as passed over only by later votes" {
   community.write(["ann", "bo"], 10, "poetry")
   community.write(["cy"], 30)
   is_moved_first = each(true, false)
-  move(edit community, "cy/", "poetry", if is_moved_first { hour(1) - 1ms } else { hour(1) + 1ms })
+  if is_moved_first { move(edit community, "cy/", "poetry") }
   swap_ten(edit community, hour(1))
+  move(edit community, "cy/", "poetry")
   expect found_in(community) == if is_moved_first { ["ann bo"] } else { [] }
 }
 
@@ -345,47 +346,45 @@ test "those whose books are moved to a large genre are judged there for their la
   community.add_strangers(30)
   community.write(["ann", "bo"], 10, "poetry")
   is_moved_first = each(true, false)
-  for member in ["ann/", "bo/"] {
-    move(edit community, member, "fantasy", if is_moved_first { hour(1) - 1ms } else { hour(1) })
-  }
-
-  swap_ten(edit community, hour(1))
+  if not is_moved_first { swap_ten(edit community, hour(1)) }
+  for member in ["ann/", "bo/"] { move(edit community, member, "fantasy") }
+  if is_moved_first { swap_ten(edit community, hour(1)) }
   expect found_in(community) == if is_moved_first { ["ann bo"] } else { [] }
 }
 
-test "those whose books are moved to a small genre have its allowance" {
+test "those whose books are moved to a small genre have its allowance for their later votes" {
   var community = Community {}
   community.add_strangers(30)
   community.write(["ann", "bo"], 10)
   community.write(["cy"], 1, "poetry")
   community.vote(["ann", "bo"], "cy/0", hour(1))
-  swap_ten(edit community, hour(1))
-  expect found_in(community) == ["ann bo"]
-
-  at = each(hour(0), hour(2))
-  for member in ["ann/", "bo/"] { move(edit community, member, "poetry", at) }
-  expect found_in(community) == []
+  is_moved_first = each(true, false)
+  if not is_moved_first { swap_ten(edit community, hour(1)) }
+  for member in ["ann/", "bo/"] { move(edit community, member, "poetry") }
+  if is_moved_first { swap_ten(edit community, hour(1)) }
+  expect found_in(community) == if is_moved_first { [] } else { ["ann bo"] }
 }
 
 test "a move doesn't turn a poet's colleagues into her readers, except for their later votes" {
   var community = with_one_poet()
   community.write(five, 1, "poetry")
   (moves_hers, moves_theirs) = each((true, false), (false, true), (true, true))
-  at = each(hour(1) - 1ms, hour(1))
-  if moves_hers { move(edit community, "poet/0", "fantasy", at) }
+  is_moved_first = each(true, false)
+  if not is_moved_first { community.vote(five, "poet/0", hour(1)) }
+  if moves_hers { move(edit community, "poet/0", "fantasy") }
   if moves_theirs {
-    for member in five { move(edit community, "{member}/", "fantasy", at) }
+    for member in five { move(edit community, "{member}/", "fantasy") }
   }
 
-  community.vote(five, "poet/0", hour(1))
-  expect found_in(community) == if at < hour(1) { ["a b c d e"] } else { [] }
+  if is_moved_first { community.vote(five, "poet/0", hour(1)) }
+  expect found_in(community) == if is_moved_first { ["a b c d e"] } else { [] }
 }
 
 test "a move doesn't excuse a pile-on by new accounts, or by a large genre's reviewers" {
   var community = with_one_poet()
   community.write(five, each(0, 1))
   community.vote(five, "poet/0", hour(1))
-  move(edit community, "poet/0", each<Genre>("fantasy", "drama"), hour(2))
+  move(edit community, "poet/0", each<Genre>("fantasy", "drama"))
   expect found_in(community) == ["a b c d e"]
 }
 
@@ -394,16 +393,78 @@ test "moving one of a ring's books doesn't hide it, and nor does correcting ever
   community.add_strangers(60)
   community.write(["ann", "bo"], 10)
   swap_ten(edit community, hour(1))
-  for member in ["ann/0", "bo/0"] { move(edit community, member, "drama", hour(2)) }
+  for member in ["ann/0", "bo/0"] { move(edit community, member, "drama") }
   for (id, book) in community.library.books.all().to_list() {
-    community.library.correct_book(
-      id,
-      Book { title: "Kim", author: "Kipling", genre: book.genre },
-      hour(3),
-    )
+    community.library.correct_book(id, Book { title: "Kim", author: "Kipling", genre: book.genre })
   }
 
   expect found_in(community) == ["ann bo"]
+}
+
+test "a ring can't hide its earlier votes by voting once more while outsiders' books are away" {
+  var community = Community {}
+  community.add_strangers(60)
+  community.write(["ann", "bo"], 11)
+  swap_ten(edit community, hour(1))
+  move(edit community, "fantasy", "drama")
+  community.trade(["ann", "bo"], 10, 11)
+  expect found_in(community) == ["ann bo"]
+}
+
+// Ann and Bo write this many more poems each, and vote for each other's as they come.
+fn carry_on(edit community: Community, poems: Int, genre: Genre) {
+  for _ in 0..poems {
+    number = community.library.reviews.count_by(it => it.reviewer, "ann")
+    community.write(["ann", "bo"], 1, genre)
+    community.vote(["ann"], "bo/{number}", hour(0))
+    community.vote(["bo"], "ann/{number}", hour(0))
+  }
+}
+
+test "a colleague's few reviews aren't expected to get more votes once other books have left" {
+  var community = Community {}
+  community.write(["cy"], 2, "poetry")
+  for i in 0..2 { community.vote(["ann", "bo"], "cy/{i}", hour(0)) }
+  carry_on(edit community, 80, "poetry")
+  for member in ["ann/", "bo/"] { move(edit community, member, "drama") }
+  carry_on(edit community, 1, "poetry")
+  expect found_in(community) == []
+}
+
+test "nor again in each genre that they're moved to" {
+  var community = Community {}
+  community.write(["cy"], 3, "poetry")
+  for i in 0..3 { community.vote(["ann", "bo"], "cy/{i}", hour(0)) }
+  for genre in sections {
+    move(edit community, "cy/", genre)
+    carry_on(edit community, 20, genre)
+  }
+
+  expect found_in(community) == []
+}
+
+test "a book that an earlier release moved was in a genre of its own until then" {
+  var community = Community {}
+  community.add_strangers(30)
+  community.write(["ann", "bo"], 10, "poetry")
+  swap_ten(edit community, hour(1))
+  for member in ["ann/", "bo/"] { move(edit community, member, "fantasy") }
+  moved_at = each(hour(1) - 1ms, hour(1))
+  as_earlier_release(edit community.library, moved_at)
+  for genre in sections {
+    expect found_in(community) == if moved_at < hour(1) { ["ann bo"] } else { [] }
+    move(edit community, "", genre)
+  }
+}
+
+test "an earlier release's votes are judged by their times" {
+  var community = Community {}
+  community.add_strangers(20, "poetry")
+  arrives_at = each(hour(1) - 1ms, hour(1) + 1ms)
+  community.write(["the 21st"], 1, "poetry", arrives_at)
+  community.vote(["poetry1", "poetry2", "poetry3", "poetry4", "poetry5"], "poetry0/0", hour(1))
+  as_earlier_release(edit community.library, hour(0))
+  expect found_in(community).size == if arrives_at < hour(1) { 1 } else { 0 }
 }
 
 // ## Corrections, on a site whose books have many reviews
@@ -436,8 +497,8 @@ fn Site.reviews_by(self, prefix: Str) -> List<Text> {
   @community.library.reviews.all().with_prefix(prefix).keys()
 }
 
-fn Site.move_any(edit self, edit rng: random.Rng, at: Moment) {
-  move_book(edit @community.library, "{rng.below(book_count)}", sections[skewed(edit rng, 4)], at)
+fn Site.move_any(edit self, edit rng: random.Rng) {
+  move_book(edit @community.library, "{rng.below(book_count)}", sections[skewed(edit rng, 4)])
 }
 
 fn Site.findings(self) -> List<Finding> {
@@ -464,7 +525,7 @@ fn Site.take_step(edit self, edit rng: random.Rng) {
         .filter(it => not id.starts_with("{it}/"))
       @community.vote(mob.map(it => it[..]), id, @now, Opinion.all[rng.below(2)])
     }
-    9..=10 => @move_any(edit rng, @now)
+    9..=10 => @move_any(edit rng)
     else => @now += 12h * skewed(edit rng, 100)
   }
 }
@@ -473,10 +534,8 @@ test "a scan after any corrections finds just what it would have found without t
   var rng = random.new(seed), site = Site()
   for _ in 0..60 { site.take_step(edit rng) }
   found = site.findings()
-
-  // They may come in the same millisecond as the last vote, or after the clock has been set back.
   for _ in 0..5 {
-    for _ in 0..=rng.below(book_count) { site.move_any(edit rng, site.now - 1h * rng.below(2)) }
+    for _ in 0..=rng.below(book_count) { site.move_any(edit rng) }
     expect site.findings() == found
   }
 }
@@ -488,7 +547,7 @@ test "so does one after books were moved away and straight back, whatever came n
     detoured.take_step(edit same_rng)
     id = "{step * 7 % book_count}"
     for genre in [sections[step % 4], site.community.library.book(id).genre] {
-      move_book(edit detoured.community.library, id, genre, site.now)
+      move_book(edit detoured.community.library, id, genre)
     }
   }
 
@@ -512,7 +571,7 @@ test "those who vote for all that they find in a genre are never a ring, whereve
 
         expect rings_at(site.community, site.now + 72h) == []
       }
-      5..=6 => for _ in 0..=rng.below(book_count) { site.move_any(edit rng, site.now) }
+      5..=6 => for _ in 0..=rng.below(book_count) { site.move_any(edit rng) }
       else => site.now += 12h * skewed(edit rng, 100)
     }
   }

@@ -29,7 +29,7 @@ test "only a moderator changes the catalog" {
   expect not is_allowed(State {}, "ann", 0, state => state.library.add_book("emma", emma()))
 }
 
-fn correct(edit state: State) { state.library.correct_book("r", emma(), Moment.epoch()) }
+fn correct(edit state: State) { state.library.correct_book("r", emma()) }
 
 test "only a moderator corrects a book" {
   role = each(0, 1)
