@@ -1,9 +1,10 @@
 import random
+import sim
 import tasks
 import server/members
 import server/scenarios { TestClient, anonymous, becomes_true, stored_rows, wait }
 import ./activity { Community, hour }
-import ./groups { all_groups, all_marks, is_member }
+import ./groups { Groups, Verdict, all_groups, all_marks, is_member }
 import ./library { add_sample_review }
 import ./scenes {
   Town, add_book, add_review, admin, column, counts, listed, run_scan, sign_up, vote, with_server,
@@ -241,6 +242,54 @@ test "a confirmed group collects the votes of the last 90 days that were cast si
   _ = scan_at(edit state, edit tx, cast_at + age)
   expect all_marks(state.groups).size
     == if cast_at == found_at and age == 24h * 90 { 25 } else { 24 }
+}
+
+// ## Many groups
+
+// How many mobs there are, and how many reviewers each of them votes down, at two sizes. The second
+// has four times the votes.
+table Siege    | small: (Int, Int) | large: (Int, Int) {
+  many_targets | (1, 40)           | (1, 160)
+  many_mobs    | (40, 1)           | (160, 1)
+  many_of_both | (7, 7)            | (14, 14)
+}
+
+// Each mob of five votes down three more reviews by each target.
+fn besiege(edit community: Community, mobs: Int, targets: Int, at: Moment) {
+  for target in 0..targets {
+    for mob in 0..mobs {
+      for _ in 0..3 {
+        id = "t{target}/{community.library.reviews.count_by(it => it.reviewer, "t{target}")}"
+        community.write(["t{target}"], 1)
+        for i in 0..5 { community.vote(["m{mob}-{i}"], id, at, :unhelpful) }
+      }
+    }
+  }
+}
+
+// The mobs are found, get a verdict, and strike again. Memory stands for work, since it can be
+// counted.
+fn work_on(size: (Int, Int), verdict: Verdict) -> Int {
+  (mobs, targets) = size
+  var community = Community {}, groups = Groups(), work = 0
+  var tx = saved_state.fake_tx("mo", hour(0), role: 1)
+  for round in 1..=2 {
+    besiege(edit community, mobs, targets, tx.now)
+    var state = State { library: copy community.library, groups }
+    work += sim.bytes_allocated(() => { _ = scan_at(edit state, edit tx, tx.now) })
+    groups = state.groups
+    expect all_groups(groups).size == mobs * targets
+    expect all_marks(groups).size == mobs * targets * 15 * round
+    for (id, group) in all_groups(groups) { groups.decide(tx, id, verdict, group.revision) }
+  }
+
+  work
+}
+
+test "a scan's work grows in step with the votes, however many groups they make" {
+  set_time_limit(2m)
+  (siege, verdict) = (each(Siege.all), each<Verdict>(:confirmed, :cleared))
+  expect work_on(siege.large, verdict) <= 5 * work_on(siege.small, verdict)
 }
 
 // For histories.tests.
