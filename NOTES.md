@@ -38,6 +38,7 @@
 14. A corrected book keeps all of its reviews, and they keep their votes.
 15. A vote that had the allowance of rule 7 never loses it because others arrive, books move or time passes.
 16. If nothing else happens, a scan after any corrections finds just what it would have found without them.
+17. However many groups a scan finds, the site goes on taking writes.
 
 ## Other rules
 - The front page has no age limit: it ranks every review. It takes at most 50 ms beside a ring of 45

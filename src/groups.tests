@@ -254,6 +254,27 @@ test "forgetting goes on for as long as a batch is full" {
   expect world.groups.marks.size() == 15 and world.groups.suspects.size() == 2
 }
 
+type Name = ann | bo | cy
+data Sample { pile_on: (Name, Opinion)?, has_ann: Bool }
+
+test "a vote's candidates include each group that covers it, oldest first" (
+  samples: [Sample; 20],
+  reviewer: Name,
+  opinion: Opinion,
+) {
+  var groups = Groups(), tx = moderator("mo")
+  for sample in samples {
+    var pattern: Pattern = :ring
+    if sample.pile_on is some((target, way)) { pattern = :pile_on(target.name, way) }
+    first = if sample.has_ann { "ann" } else { "cy" }
+    force_opening(edit groups, edit tx, "mo", pattern, [first, "bo"], tx.now)
+  }
+
+  vote = FoundVote { review: "r", reviewer: reviewer.name, voter: "ann", opinion, cast_at: tx.now }
+  expect groups.candidates_for(vote).filter(id => groups.is_own_vote(id, vote))
+    == groups.groups.all().keys().filter(id => groups.is_own_vote(id, vote))
+}
+
 // ## For state.tests, which breaks the rules on purpose
 
 // The trio are a suspected ring, and "p" to "t" a suspected pile-on that votes Di down.
