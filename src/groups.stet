@@ -618,6 +618,21 @@ pub fn Groups.is_news(self, library: Library, vote: FoundVote) -> Bool {
   not @marks.has(mark_key(vote)) and is_standing(vote, library)
 }
 
+pub fn Groups.record_all(edit self, edit tx: Tx, library: Library, findings: [Finding]) {
+  claim @has_marks_of(old self)
+  claim @adds_own_marks(old self, library)
+  claim @has_members_of(old self) and @grows_openly(old self)
+  claim @adds_honored_marks(old self) and @is_same_change(old self)
+
+  for finding in findings {
+    invariant @has_marks_of(old self) and @adds_own_marks(old self, library)
+    invariant @has_members_of(old self) and @grows_openly(old self)
+    invariant @adds_honored_marks(old self) and @is_same_change(old self)
+
+    @record(edit tx, library, finding)
+  }
+}
+
 // Marks a finding's votes. Any that a verdict covers go to that group, so a cleared group isn't
 // suspected again for carrying on. The rest go to a suspected group.
 pub fn Groups.record(edit self, edit tx: Tx, library: Library, finding: Finding) {
@@ -703,7 +718,14 @@ spec fn Groups.has_members_of(self, earlier: Groups) -> Bool {
 
 spec fn Groups.grows_openly(self, earlier: Groups) -> Bool {
   (every id: Text {
-    if earlier.groups.row(id) is some(was) { @groups.row(id) is some(now) and now.size >= was.size }
+    if earlier.groups.row(id) is some(was) {
+      @groups.row(id) is some(now)
+        and now.size >= was.size
+        and now.revision >= was.revision
+        and now.status == was.status
+    } else {
+      @groups.row(id) is none or @groups.row(id)?.status == :suspected
+    }
   })
     and (every id: Text { @groups.row(id)?.opening == earlier.groups.row(id)?.opening })
     and every key: (Text, Text) {

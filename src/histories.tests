@@ -297,13 +297,19 @@ fn History.check_scan(self, before: Groups, findings: [Finding], started_at: Mom
   }
 }
 
+// A change may have part of one finding, or parts of several.
 fn History.record(edit self, findings: [Finding]) {
+  var parts = List<Finding>()
   for finding in findings {
     for votes in finding.votes.filter(vote => not @overlooked.has(key_of(vote))).chunks(20) {
       var part = Finding { ..finding, votes }
       part.members.retain((member, _) => not @departed.has(member))
-      @change("", (state, tx) => state.groups.record(edit tx, state.library, part))
+      parts.push(part)
     }
+  }
+
+  for batch in parts.chunks(2) {
+    @change("", (state, tx) => state.groups.record_all(edit tx, state.library, batch))
   }
 }
 

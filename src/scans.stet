@@ -7,14 +7,14 @@ import server/jobs
 import server/rules
 import server/saved_state { Tx }
 import server/verbs { Verbs }
-import ./activity { Finding, FoundVote }
+import ./activity { Finding }
 import ./library { VoteKey }
 import ./pile_ons
 import ./rings
 import ./state { database, Scan, State }
 
 const period = 15m
-const votes_per_change = 1_000
+const rows_per_change = 1_000
 
 // A pattern is left alone once its newest vote has been scanned for this long. After that, the
 // votes and reviews that explained it drop out of what a scan reads, and what's left can look
@@ -73,27 +73,43 @@ fn scan() -> Scan {
   ) else fail error.unavailable("the scan was stopped")
 
   // These come first, so that a pattern gets only the votes that are still free.
-  for keys in to_collect.chunks(votes_per_change) {
+  for keys in to_collect.chunks(rows_per_change) {
     database.change(rules.no_caller(), (state, _) => state.groups.collect(state.library, keys))
   }
 
-  for finding in findings {
-    for votes in finding.votes.chunks(votes_per_change) {
-      database.change(
-        rules.no_caller(),
-        (state, tx) => record_part(edit state, edit tx, finding, votes),
-      )
-    }
-  }
+  in_batches(findings, parts => {
+    database.change(rules.no_caller(), (state, tx) => record_parts(edit state, edit tx, parts))
+  })
 
   Scan { started_at, votes_examined }
 }
 
+// Other writes wait for a change, and each change waits for the disk. So this splits a large
+// finding, and puts small ones together.
+fn in_batches<E>(findings: [Finding], save: fn([Finding]) fails E) {
+  var parts = List<Finding>(), rows = 0
+  for finding in findings {
+    for votes in finding.votes.chunks(rows_per_change) {
+      parts.push(Finding { pattern: finding.pattern, members: finding.members, votes })
+      rows += finding.members.size + votes.size
+      if rows >= rows_per_change {
+        save(parts)
+        parts.clear()
+        rows = 0
+      }
+    }
+  }
+
+  if not parts.is_empty() { save(parts) }
+}
+
 // Someone who has left since the snapshot may be cleaned up already, so they mustn't be added.
-fn record_part(edit state: State, edit tx: Tx, finding: Finding, votes: [FoundVote]) {
-  var part = Finding { pattern: finding.pattern, members: finding.members, votes }
-  part.members.retain((id, _) => tx.members.get(id) is not none)
-  state.groups.record(edit tx, state.library, part)
+fn record_parts(edit state: State, edit tx: Tx, take parts: List<Finding>) {
+  for edit part in parts {
+    part.members.retain((id, _) => tx.members.get(id) is not none)
+  }
+
+  state.groups.record_all(edit tx, state.library, parts)
 }
 
 // The findings leave out the votes that are already marked.

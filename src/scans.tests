@@ -3,7 +3,7 @@ import sim
 import tasks
 import server/members
 import server/scenarios { TestClient, anonymous, becomes_true, stored_rows, wait }
-import ./activity { Community, hour }
+import ./activity { Community, Evidence, FoundVote, hour }
 import ./groups { Groups, Verdict, all_groups, all_marks, is_member }
 import ./library { add_sample_review }
 import ./scenes {
@@ -139,9 +139,8 @@ test "nor if they go after the search has found them" {
   community.trade(trio, 0, 4)
 
   var state = State { library: community.library }
-  for finding in findings_in(state, hour(100)) {
-    record_part(edit state, edit tx, finding, finding.votes)
-  }
+  findings = findings_in(state, hour(100))
+  record_parts(edit state, edit tx, findings)
 
   id = copy all_groups(state.groups)[0].0
   expect trio.map(member => is_member(state.groups, id, member)) == [true, true, false]
@@ -292,6 +291,37 @@ test "a scan's work grows in step with the votes, however many groups they make"
   set_time_limit(2m)
   (siege, verdict) = (each(Siege.all), each<Verdict>(:confirmed, :cleared))
   expect work_on(siege.large, verdict) <= 6 * work_on(siege.small, verdict)
+}
+
+type Count = Int where 0 <= it <= 2_500
+
+test "batches have each vote once and in order, and are neither long nor needlessly short" (
+  sizes: [(Count, Count); 6],
+) {
+  findings = sizes.map(((members, votes)) => Finding {
+    pattern: :ring,
+    members: Map.of_pairs(
+      List.filled_by(members / 10, i => ("{i}", Evidence { votes_examined: 1, to_outsiders: 0 }))
+    ),
+    votes: List.filled_by(votes, i => FoundVote {
+      review: "{i}",
+      reviewer: "",
+      voter: "",
+      opinion: :helpful,
+      cast_at: hour(votes),
+    }),
+  })
+
+  var saved = List<FoundVote>(), rows = List<Int>()
+  in_batches(findings, parts => {
+    saved.extend(parts.flat_map(part => copy part.votes))
+    rows.push(parts.sum(part => part.members.size + part.votes.size))
+  })
+
+  expect saved == findings.flat_map(finding => copy finding.votes)
+  for i, count in rows {
+    expect count < 2_250 and (count >= 1_000 or i == rows.size - 1)
+  }
 }
 
 // For histories.tests.
