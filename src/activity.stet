@@ -117,10 +117,8 @@ pub fn times_by<K: Key + Copy + Owned>(
   key: fn(Ballot) -> K,
 ) -> Map<K, List<Moment>> {
   var times = Map<K, List<Moment>>()
-  for ballot in ballots.sorted_by(it => it.cast_at) {
-    times.get_or_insert(key(ballot), []).push(ballot.cast_at)
-  }
-
+  for ballot in ballots { times.get_or_insert(key(ballot), []).push(ballot.cast_at) }
+  for _, edit alike in times { alike.sort() }
   times
 }
 
