@@ -112,8 +112,9 @@ at least half of those who do around then (src/pile_ons.stet). A suspect is some
 **The allowance for small genres** is for their reviewers, meaning those with a review there that was
 written or voted on in the 90 days before. Up to 20 of them may vote for all of each other's reviews, at
 any pace. A vote has the allowance if its genre had at most 20 reviewers when it was cast, and its voter
-was one of them or has since become one while the genre was still small (src/allowance.stet). It keeps
-that however the genre grows, and whoever goes quiet. The allowance doesn't cover:
+was one of them. It also has it if its voter has since become one while the genre was still small, other
+than by a correction (src/allowance.stet). It keeps that however the genre grows, whoever goes quiet and
+wherever books move. The allowance doesn't cover:
 - Readers. Five who vote for a genre's only reviewer within an hour are suspected, unless over a third
   of their votes went to others.
 - Reviewers who trade among themselves and pass over the genre's others, who count as outsiders. They
@@ -127,10 +128,9 @@ voter deletes their review in that genre, or the vote that kept that review coun
 gain it if others delete theirs.
 
 **A vote is judged in the genre that its book had when it was cast,** beside the books that were there
-then (src/shelves.stet). So a correction neither hides earlier votes nor is held against them, and becoming
-a genre's reviewer by one earns earlier votes no allowance. Later votes are judged in the new genre.
-Earlier releases kept only the time of a book's last move. Until that time, such a book is taken to have
-been alone in a genre of its own.
+then (src/shelves.stet). So a correction neither hides earlier votes nor is held against them. Later votes
+are judged in the new genre. Earlier releases kept only the time of a book's last move. Until that time,
+such a book is taken to have been alone in a genre of its own.
 
 The scan misses cheats who spread their votes over days, give outsiders their share, vote in a one-way
 circle, or boost many reviewers from the same accounts. It also misses friends who have under three
@@ -173,6 +173,7 @@ The numbers are those of the rules in NOTES.md. A vote is *marked* once it has g
   it's cleared.
 - (13, 14) Only a moderator adds or corrects a book, and nobody removes one. A change that corrects a
   book removes or alters no review and no vote.
+- A change of a book's genre adds to the record of its moves, and nothing there is altered or removed.
 
 These rules take two definitions from the code that they judge, so those two are only tested: which votes
 a group *covers*, and that a new or changed vote counts as *cast* while a repeated one doesn't.
@@ -181,8 +182,8 @@ a group *covers*, and that a new or changed vote counts as *cast* while a repeat
 - (1) Any review that exists can be shown, and its counts are the number of votes stored for it. It
   has its book's present title.
 - (14) A correction is accepted for any book that exists, gives it the title, author and genre that were
-  sent, and changes nothing else in the catalog, the reviews or the votes. If the book had all three
-  already, it stays as it was.
+  sent, and changes no other book, no review and no vote. If it changes the genre, it records the one that
+  the book had. If the book had all three already, it stays as it was.
 - (1, 6) A vote on someone else's review is accepted, quota aside, and changes no other vote. A verdict
   is accepted from any moderator with no part in the group who sends its present revision, and it
   raises the revision.
@@ -212,10 +213,15 @@ scratch is exact, and only tested that each start does that for all of them. Tha
 inputs to the proved function and sends back the result, or the right page of it, is only tested.
 
 **Only tested:**
-- (2, 7) Which groups are found, including the allowance for small genres and what a book's move does
-  to that, and which of their votes for each other or on their target count as coordinated. Also that a
-  found vote is marked at all, which group it goes to beyond rule 8, and that a group's size is the
-  number of members it has had.
+- (2, 7) Which groups are found, and which of their votes for each other or on their target count as
+  coordinated. Also that a found vote is marked at all, which group it goes to beyond rule 8, and that a
+  group's size is the number of members it has had.
+- (7, 15) Which votes have the allowance. Generated histories of arrivals, moves and passing time compare
+  that with a plain model (src/allowance.tests).
+- (16) That corrections change nothing that a scan finds. Generated sites are scanned with and without
+  them (src/searches.tests), which also has the tests of data from earlier releases.
+- (17) That a scan's work grows in step with the votes, however many groups they make, and that writes
+  go on meanwhile (src/scans.tests, test/large_mob.py).
 - (10) That the oldest group gets a vote, and that each scan gives out every free vote that a confirmed
   or opened group is owed. Generated histories compare each vote's group with a plain model.
 - Which requests to open a group are accepted, the `since` that it's given, and that it starts a scan.
@@ -235,16 +241,20 @@ inputs to the proved function and sends back the result, or the right page of it
 - That no table keeps a leaver's name or the text of their reviews, unless a moderator wrote it in a reason.
 
 **Checked at run time:** the quotas, and that the running counts are told of every row that was edited,
-at each change.
+at each change. The search for a vote's groups also checks that it has skipped none of its voter's, which
+the proofs of rules 8 and 10 rely on.
 
-With a million votes (slow/million.sh), a scan took 0.5 s, the longest front page 4 ms and a restart
+With a million votes (slow/million.sh), a scan took 0.6 s, the longest front page 4 ms and a restart
 1.9 s. With a million in one ring (slow/large_ring.sh), the front page took under 1 ms, a verdict 1 ms,
-the scan that found it 14 s and a restart 3 to 5 s. A list still looks at one review for each different
+the scan that found it 17 s and a restart 3 to 5 s. A list still looks at one review for each different
 set of counts that could get in, at about 2 ms a thousand.
 
 With a million among an opened ring of 200 (slow/largest_opening.sh), opening it took 2 ms, the scan that
-gave it those votes 18 s and a later scan 1.8 s. Its members' evidence is counted at about 3 s a million
+gave it those votes 21 s and a later scan 1.8 s. Its members' evidence is counted at about 3 s a million
 votes, so ask for a smaller page if they have more than that.
+
+With ten accounts voting down 2,000 reviewers (60,000 votes, test/large_mob.py), a scan took 2 s. With
+7,000 (210,000 votes, slow/large_mob.sh) it took 9 s, and no write waited over 0.1 s.
 
 Moving a book took 10 ms whether it had 20,000 reviews (slow/large_book.sh) or a million (loaded by hand).
 In return, a genre's list also looks at each of its books that has over 1,000 reviews. With 500 of those,

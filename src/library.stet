@@ -20,8 +20,7 @@ fn turn_or_earlier(saved: Turn, at: Moment) -> Turn {
   if saved > 0 { saved } else { at.micros() - (1 << 62) }
 }
 
-// `moved_at` is when an earlier release last changed its genre. That release didn't keep the old
-// one.
+// `moved_at` is when an earlier release last changed its genre, without keeping the old one.
 pub data Book { title: Label, author: Label, genre: Genre, moved_at: Moment? = none }
 
 pub type Rating = Int where 1 <= it <= 5
