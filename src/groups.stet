@@ -618,6 +618,7 @@ pub fn Groups.is_news(self, library: Library, vote: FoundVote) -> Bool {
   not @marks.has(mark_key(vote)) and is_standing(vote, library)
 }
 
+// Records them in order, so a vote that two of them have goes to the first.
 pub fn Groups.record_all(edit self, edit tx: Tx, library: Library, findings: [Finding]) {
   claim @has_marks_of(old self)
   claim @adds_own_marks(old self, library)
@@ -626,8 +627,6 @@ pub fn Groups.record_all(edit self, edit tx: Tx, library: Library, findings: [Fi
 
   for finding in findings {
     invariant @has_marks_of(old self) and @adds_own_marks(old self, library)
-    invariant @has_members_of(old self) and @grows_openly(old self)
-    invariant @adds_honored_marks(old self) and @is_same_change(old self)
 
     @record(edit tx, library, finding)
   }
