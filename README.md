@@ -246,7 +246,7 @@ the proofs of rules 8 and 10 rely on.
 
 With a million votes (slow/million.sh), a scan took 0.6 s, the longest front page 4 ms and a restart
 1.9 s. With a million in one ring (slow/large_ring.sh), the front page took under 1 ms, a verdict 1 ms,
-the scan that found it 17 s and a restart 3 to 5 s. A list still looks at one review for each different
+the scan that found it 17 s and a restart 3 to 7 s. A list still looks at one review for each different
 set of counts that could get in, at about 2 ms a thousand.
 
 With a million among an opened ring of 200 (slow/largest_opening.sh), opening it took 2 ms, the scan that
