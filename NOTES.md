@@ -1,14 +1,9 @@
 # Notes
 
-## Open questions
-- Should a dormant review count as passed over by votes from before it was revived? The ticket settles
-  which books a vote is judged beside, but not which of their reviews. So it's still those written or
-  voted on in the 90 days before the *scan*, and a reader who revives a poet's old reviews can get her
-  colleagues suspected.
-
 ## Rules that must always hold
 1. The vote counts that I see are exact. Each member has one vote on a review, and none on their own.
-2. If my group is discounted, my other votes still count in full, and so do everyone else's.
+2. A group never gets a vote that it doesn't cover. If my group is discounted, my other votes still
+   count in full, and so do everyone else's.
 3. No review disappears because of a discount. Only I can remove my review, or change my vote.
 4. For as long as we're cleared, every score is exactly what it would have been had our group's votes
    been passed over, so that it was never suspected. Those votes count in full, even one that
@@ -18,27 +13,20 @@
    hint at it. A vote's reply and the raw counts are as if there were no groups.
 6. Only a moderator with no part in a group can open, confirm or clear it. Its opener may decide on it.
 7. No scan suspects us just for being the only reviewers in a small genre. With up to 20 of us, we may
-   vote for all of each other's reviews, at any pace, with one limit: once a vote of mine there is 72
-   hours old, a colleague whom I've still left for later can count as passed over. Reviews written
-   after we voted aren't held against us, and nor is going quiet. The allowance stops at its readers:
-   five who vote on a review within an hour, and give its reviewer two thirds of their votes, are
-   suspected even if she's the genre's only one. Nor does it cover voting one of us down again and again.
-   It doesn't limit the groups that moderators open.
-8. No clearing shelters a newly found vote that a confirmed group covers. A vote is newly found if a
-   scan finds it in a pattern while it's free, which means that it belongs to no group.
+   vote for all of each other's reviews, at any pace, though a colleague whom I leave for over 72 hours
+   can count as passed over. A vote that had this allowance never loses it because others arrive, books
+   move or time passes. Reviews written after we voted aren't held against us, and nor is going quiet.
+   README.md says where the allowance stops.
+8. A confirmation sticks. A free vote that's cast while a confirmed group covers it goes to the oldest
+   such group, and weighs nothing from its first moment, for as long as that group stays confirmed. Nor
+   does any clearing shelter a free vote that a scan finds in a pattern, if a confirmed group covers it.
 9. Every list is in the order of its exact scores at that moment, and a full list has the best reviews.
    The order never lags behind a vote, a withdrawal, a deletion, a verdict or a correction.
-10. A free vote that's cast while a confirmed group covers it goes to the oldest such group. It weighs
-    nothing from its first moment, for as long as that group stays confirmed.
-11. A group never gets a vote that it doesn't cover. A ring covers its members' helpful votes for each
-    other, and a pile-on its members' votes its way on its target.
-12. An opened group never gains a member, and gets no votes while it's cleared. Its reason stays as
+10. An opened group never gains a member, and gets no votes while it's cleared. Its reason stays as
     written, whoever leaves.
-13. Only a moderator can correct a book.
-14. A corrected book keeps all of its reviews, and they keep their votes.
-15. A vote that had the allowance of rule 7 never loses it because others arrive, books move or time passes.
-16. If nothing else happens, a scan after any corrections finds just what it would have found without them.
-17. However many groups a scan finds, the site goes on taking writes.
+11. Only a moderator can correct a book. It keeps all of its reviews, and they keep their votes.
+12. If nothing else happens, a scan after any corrections finds just what it would have found without them.
+13. However many groups a scan finds, the site goes on taking writes.
 
 ## Other rules
 - The front page has no age limit: it ranks every review. It takes at most 50 ms beside a ring of 45

@@ -136,7 +136,7 @@ The scan misses cheats who spread their votes over days, give outsiders their sh
 circle, or boost many reviewers from the same accounts. It also misses friends who have under three
 reviews each or who pad a genre with their own, a mob that first reviews in a small genre, and a ring
 that withdraws its votes for outsiders over a week after its last trade. It can suspect a burst of
-real newcomers. The thresholds have been tried only on made-up communities.
+real newcomers, or the colleagues of a dormant reviewer whose reviews a reader revives. The thresholds have been tried only on made-up communities.
 
 ## Opening a group by hand
 A moderator who sees what the scan misses can open a group, if they wouldn't be in it or its target.
@@ -157,7 +157,7 @@ The numbers are those of the rules in NOTES.md. A vote is *marked* once it has g
 
 **Proved for every route and job,** and checked again at each change (src/state.stet):
 - (1) A review's stored counts move exactly with its votes, and nobody votes on their own review.
-- (2, 11) A group gets a vote only if the vote exists and the group covers it.
+- (2) A group gets a vote only if the vote exists and the group covers it.
 - (3) Only its reviewer writes or removes a review, and nobody edits one. While it exists, only its
   voter changes a vote on it, and its counts are filed under its own book, for the lists.
 - (4) A marked vote stays in its group until its review is deleted, or its voter leaves the site.
@@ -167,11 +167,11 @@ The numbers are those of the rules in NOTES.md. A vote is *marked* once it has g
   It gains one only while it's suspected, and then its revision changes.
 - (8) When a vote is marked, it goes to a confirmed group if any covers it. The one exception is a vote
   from before each such group's `since`, which may go to an opened, suspected group that reaches back to it.
-- (10) A free vote that's cast while a confirmed group covers it goes to a confirmed group, in the same
+- (8) A free vote that's cast while a confirmed group covers it goes to a confirmed group, in the same
   change.
-- (12) An opened group keeps its opener, reason and `since`. It gains no member, and gets no vote while
+- (10) An opened group keeps its opener, reason and `since`. It gains no member, and gets no vote while
   it's cleared.
-- (13, 14) Only a moderator adds or corrects a book, and nobody removes one. A change that corrects a
+- (11) Only a moderator adds or corrects a book, and nobody removes one. A change that corrects a
   book removes or alters no review and no vote.
 - A change of a book's genre adds to the record of its moves, and nothing there is altered or removed.
 
@@ -181,7 +181,7 @@ a group *covers*, and that a new or changed vote counts as *cast* while a repeat
 **Proved of the functions that replies are made from:**
 - (1) Any review that exists can be shown, and its counts are the number of votes stored for it. It
   has its book's present title.
-- (14) A correction is accepted for any book that exists, gives it the title, author and genre that were
+- (11) A correction is accepted for any book that exists, gives it the title, author and genre that were
   sent, and changes no other book, no review and no vote. If it changes the genre, it records the one that
   the book had. If the book had all three already, it stays as it was.
 - (1, 6) A vote on someone else's review is accepted, quota aside, and changes no other vote. A verdict
@@ -216,13 +216,13 @@ inputs to the proved function and sends back the result, or the right page of it
 - (2, 7) Which groups are found, and which of their votes for each other or on their target count as
   coordinated. Also that a found vote is marked at all, which group it goes to beyond rule 8, and that a
   group's size is the number of members it has had.
-- (7, 15) Which votes have the allowance. Generated histories of arrivals, moves and passing time compare
+- (7) Which votes have the allowance. Generated histories of arrivals, moves and passing time compare
   that with a plain model (src/allowance.tests).
-- (16) That corrections change nothing that a scan finds. Generated sites are scanned with and without
+- (12) That corrections change nothing that a scan finds. Generated sites are scanned with and without
   them (src/searches.tests), which also has the tests of data from earlier releases.
-- (17) That a scan's work grows in step with the votes, however many groups they make, and that writes
+- (13) That a scan's work grows in step with the votes, however many groups they make, and that writes
   go on meanwhile (src/scans.tests, test/large_mob.py).
-- (10) That the oldest group gets a vote, and that each scan gives out every free vote that a confirmed
+- (8) That the oldest group gets a vote, and that each scan gives out every free vote that a confirmed
   or opened group is owed. Generated histories compare each vote's group with a plain model.
 - Which requests to open a group are accepted, the `since` that it's given, and that it starts a scan.
   Also its members' evidence, and the weights in the lists of votes.
@@ -242,7 +242,7 @@ inputs to the proved function and sends back the result, or the right page of it
 
 **Checked at run time:** the quotas, and that the running counts are told of every row that was edited,
 at each change. The search for a vote's groups also checks that it has skipped none of its voter's, which
-the proofs of rules 8 and 10 rely on.
+the proofs of rule 8 rely on.
 
 With a million votes (slow/million.sh), a scan took 0.6 s, the longest front page 4 ms and a restart
 1.9 s. With a million in one ring (slow/large_ring.sh), the front page took under 1 ms, a verdict 1 ms,
