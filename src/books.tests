@@ -1,8 +1,8 @@
 import tasks
 import server/scenarios { TestClient, anonymous, kill, start, stored_rows }
 import ./scenes {
-  Member, Site, add_book, add_review, admin, column, correct_book, counts, id_of, listed, run_scan,
-  send_verdict, sign_up, trade, vote, with_server,
+  Member, add_book, add_review, admin, column, correct_book, counts, id_of, join, large_site,
+  listed, run_scan, send_verdict, sign_up, trade, vote, with_server,
 }
 
 with scenarios
@@ -131,10 +131,9 @@ test "a review takes its discount to the new genre, and its group stays as it wa
 
 test "poets whose books are moved to a large genre are suspected only if they go on trading" {
   with_server(() => {
-    site = Site()
-    odes = List.filled_by(4, i => add_book(site.root, "Odes {i}", "poetry"))
-    poetry = Site { ..site, books: odes }
-    poets = ["ann", "bob", "cyd"].map(name => poetry.join(name))
+    (site, _, _) = large_site()
+    odes = site.add_books("poetry", 4)
+    poets = ["ann", "bob", "cyd"].map(name => join(name, odes))
     trade(poets)
     for book in odes {
       expect correct_book(site.root, book, "Odes", "fantasy").status() == 200

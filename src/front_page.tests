@@ -1,7 +1,7 @@
 import tasks
 import server/scenarios { anonymous, kill, set_disk_fault, start }
 import ./scenes {
-  Town, add_book, add_review, admin, column, counts, listed, send_verdict, sign_up, vote,
+  add_book, add_review, admin, column, counts, listed, send_verdict, sign_up, site_with_trio, vote,
   with_server,
 }
 
@@ -30,29 +30,28 @@ test "reviews are ranked by helpful votes less unhelpful ones, and then newest f
 
 test "the very next list shows a withdrawal, a vote, a verdict or a deletion" {
   with_server(() => {
-    town = Town()
-    group = town.catch_ring()
-    (oldest, next_newest, newest) =
-      (town.ring_reviews[0], town.ring_reviews[10], town.ring_reviews[11])
-    expect listed("/front-page?limit=2") == [town.honest_review, newest]
+    (site, trio, honest_review) = site_with_trio()
+    group = site.catch_ring(trio)
+    (oldest, next_newest, newest) = (trio[0].reviews[0], trio[2].reviews[2], trio[2].reviews[3])
+    expect listed("/front-page?limit=2") == [honest_review, newest]
 
-    expect town.ring[0].delete("/reviews/{newest}/vote").status() == 204
-    expect listed("/front-page?limit=2") == [town.honest_review, next_newest]
-    _ = vote(town.ring[0], newest)
-    expect listed("/front-page?limit=2") == [town.honest_review, newest]
-    _ = vote(town.root, oldest)
-    expect listed("/front-page?limit=2") == [oldest, town.honest_review]
-    _ = send_verdict(town.root, group, "clear", 1)
+    expect trio[0].client.delete("/reviews/{newest}/vote").status() == 204
+    expect listed("/front-page?limit=2") == [honest_review, next_newest]
+    _ = vote(trio[0].client, newest)
+    expect listed("/front-page?limit=2") == [honest_review, newest]
+    _ = vote(site.root, oldest)
+    expect listed("/front-page?limit=2") == [oldest, honest_review]
+    _ = send_verdict(site.root, group, "clear", 1)
     expect listed("/front-page?limit=2") == [oldest, newest]
-    expect town.ring[0].delete("/reviews/{oldest}").status() == 204
+    expect trio[0].client.delete("/reviews/{oldest}").status() == 204
     expect listed("/front-page?limit=2") == [newest, next_newest]
   })
 }
 
 test "the lists are the same after a restart, even on a full disk" {
   with_server(() => {
-    town = Town()
-    _ = town.catch_ring()
+    (site, trio, _) = site_with_trio()
+    _ = site.catch_ring(trio)
     before = listed("/front-page?limit=200")
     kill()
     set_disk_fault(each(:ok, :full))
@@ -64,14 +63,14 @@ test "the lists are the same after a restart, even on a full disk" {
 test "whatever fails as a ring changes its votes, the scores are those of the votes that stand" {
   set_time_limit(2m)
   with_server(() => {
-    town = Town()
-    _ = town.catch_ring()
-    (bo, cy, review) = (town.ring[1], town.ring[2], town.ring_reviews[0])
+    (site, trio, _) = site_with_trio()
+    _ = site.catch_ring(trio)
+    (bob, cyd, review) = (trio[1].client, trio[2].client, trio[0].reviews[0])
     _ = simulate(() => {
-      tasks.all(() => bo.delete("/reviews/{review}/vote"), () => vote(cy, review, "unhelpful"))
+      tasks.all(() => bob.delete("/reviews/{review}/vote"), () => vote(cyd, review, "unhelpful"))
     })
 
-    preview = town.root.get("/moderation/preview?limit=200")
+    preview = site.root.get("/moderation/preview?limit=200")
     at = column(preview, "current", "review.id").find(review) else panic("it's still listed")
     (helpful, unhelpful) = counts(review)
     expect preview.int_at("current.size") == 32

@@ -5,8 +5,8 @@ import server/request_search
 import server/scenarios { Reply, TestClient, anonymous, day, wait }
 import server/two_worlds
 import ./scenes {
-  Town, add_book, add_review, admin, column, correct_book, id_of, log_in, run_scan, send_verdict,
-  sign_up, vote, with_server,
+  add_book, add_review, admin, column, correct_book, id_of, log_in, run_scan, send_verdict, sign_up,
+  site_with_trio, trade, vote, vote_all, with_server,
 }
 
 with scenarios
@@ -113,24 +113,24 @@ test "nor can they tell for any kind of group, with any verdict or none" {
   set_time_limit(5m)
   verdict = each<Str?>(none, "confirm", "clear")
   two_worlds.run(with_server, worlds => {
-    town = Town()
-    town.trade()
-    (root, di, ed) = (town.root, sign_up("di"), sign_up("ed"))
-    (top, bottom) = (copy town.ring_reviews[0], add_review(di, town.books[0]))
+    (site, trio, _) = site_with_trio()
+    trade(trio)
+    (root, di, ed) = (site.root, sign_up("di"), sign_up("ed"))
+    (top, bottom) = (copy trio[0].reviews[0], add_review(di, site.books[0]))
     regulars = [log_in("hal"), log_in("ivy"), di, ed]
     for i, regular in regulars {
       // With only the one vote, they'd be taken for fans.
-      for review in [top, add_review(root, town.books[i])] { _ = vote(regular, review) }
+      for review in [top, add_review(root, site.books[i])] { _ = vote(regular, review) }
     }
 
-    for regular in town.ring { _ = vote(regular, bottom, "unhelpful") }
+    vote_all(trio, [bottom], "unhelpful")
 
     fans = List.filled_by(6, i => sign_up("fan{i}"))
     mob = List.filled_by(5, i => sign_up("mob{i}"))
     for fan in fans { _ = vote(fan, top) }
     for member in mob { _ = vote(member, bottom, "unhelpful") }
 
-    outsiders = [town.ring[0], di, mob[0], anonymous()]
+    outsiders = [trio[0].client, di, mob[0], anonymous()]
     _ = worlds.secretly(owner: root, outsiders: outsiders, () => {
       run_scan(root)
       found = root.get("/moderation/groups")
@@ -150,8 +150,10 @@ test "nor can they tell for any kind of group, with any verdict or none" {
     for outsider in outsiders { _ = send_pile_on(outsider, suspects, target) }
 
     // The ring's other reviews have no honest votes to hold them in place.
-    for i in 1..town.ring_reviews.size {
-      expect town.ring[i % 3].delete("/reviews/{town.ring_reviews[i]}").status() == 204
+    for member in trio {
+      for review in member.reviews.filter(it => it != top) {
+        expect member.client.delete("/reviews/{review}").status() == 204
+      }
     }
 
     worlds.also_get(["/front-page?limit=1", "/front-page?limit=200"])

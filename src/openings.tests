@@ -1,7 +1,8 @@
 import tasks
 import server/scenarios { Reply, TestClient, anonymous, stored_rows, wait }
 import ./scenes {
-  Member, Site, add_book, add_review, admin, column, counts, id_of, run_scan, trade, with_server,
+  Member, Site, add_book, add_review, column, counts, join, join_many, large_site, reviews_by,
+  run_scan, trade, vote_all, with_server,
 }
 
 with scenarios
@@ -36,20 +37,12 @@ fn evidence(site: Site, group_path: Str) -> List<Text> {
   List.filled_by(reply.int_at("members.size"), i => reply.json_at("members.{i}.evidence"))
 }
 
-// This has one book and no reviewers, so that a simulation gets more runs.
-fn small_site() -> Site {
-  root = admin()
-  Site { root, books: [add_book(root, "Emma")], tams: [], umas: [] }
-}
-
-fn trio_on(site: Site) -> List<Member> { ["ann", "bob", "cyd"].map(name => site.join(name)) }
-
 test "a moderator opens a group, which starts a scan and is listed like any other" {
   with_server(() => {
-    site = Site()
-    trio = trio_on(site)
-    trio[0].vote(site.tams[..1])
-    reply = send(site.root, pile_on(trio, id_of("tam")))
+    (site, tam, _) = large_site()
+    trio = site.join_trio()
+    trio[0].vote(tam.reviews[..1])
+    reply = send(site.root, pile_on(trio, tam.id))
     expect reply.status() == 201 and reply.text_at("status") == "suspected"
     expect reply.int_at("size") == 3 and reply.int_at("vote_weight") == 333
     expect reply.text_at("target.name") == "tam" and reply.text_at("opened_by.name") == "root"
@@ -66,8 +59,8 @@ test "a moderator opens a group, which starts a scan and is listed like any othe
 
 test "a request that breaks a rule gets 400, and changes nothing" {
   with_server(() => {
-    site = Site()
-    (trio, dee, tam) = (trio_on(site), site.join("dee"), id_of("tam"))
+    (site, tam, _) = large_site()
+    (trio, dee) = (site.join_trio(), join("dee", site.books[..4]))
     (ann, bob) = (trio[0].id, trio[1].id)
     expect dee.client.delete("/me").status() == 204
     run_scan(site.root)
@@ -79,10 +72,10 @@ test "a request that breaks a rule gets 400, and changes nothing" {
       pile_on(trio, ann),
       pile_on(trio, "unknown"),
       pile_on(trio, dee.id),
-      NewGroup { ..ring(trio), target: tam },
+      NewGroup { ..ring(trio), target: tam.id },
       NewGroup { ..ring(trio), opinion: :helpful },
-      NewGroup { ..pile_on(trio, tam), target: none },
-      NewGroup { ..pile_on(trio, tam), opinion: none },
+      NewGroup { ..pile_on(trio, tam.id), target: none },
+      NewGroup { ..pile_on(trio, tam.id), opinion: none },
       NewGroup { ..ring(trio), since: Clock.now() + 24h },
       NewGroup { ..ring(trio), since: Clock.now() - 24h * 91 },
       NewGroup { ..ring(trio), members: [ann, "x".repeat(60_000)] },
@@ -120,13 +113,13 @@ test "a group has 2 to 200 members" {
 
 test "only a moderator with no part in a group opens it" {
   with_server(() => {
-    site = Site()
-    trio = trio_on(site)
+    (site, _, _) = large_site()
+    trio = site.join_trio()
     ann = trio[0]
     expect send(anonymous(), ring(trio[1..])).status() == 401
     expect send(ann.client, ring(trio[1..])).status() == 403
 
-    expect site.root.put("/moderators/{ann.id}", "").status() == 204
+    site.appoint(ann)
     for new in [ring(trio), pile_on(trio[1..], ann.id)] {
       expect send(ann.client, new).status() == 403
     }
@@ -138,9 +131,10 @@ test "only a moderator with no part in a group opens it" {
 
 test "the reason stays whoever leaves, and no table keeps a leaver's name" {
   with_server(() => {
-    site = Site()
-    (trio, opener, target) = (trio_on(site), site.join("wilhelmina"), site.join("maximilian"))
-    expect site.root.put("/moderators/{opener.id}", "").status() == 204
+    (site, _, _) = large_site()
+    (trio, opener, target) =
+      (site.join_trio(), join("wilhelmina", site.books[..4]), join("maximilian", site.books[..4]))
+    site.appoint(opener)
     keyed = opener.client.with_header("idempotency-key", "key-for-opening")
     first = send(keyed, pile_on(trio, target.id))
     repeat = send(keyed, pile_on(trio, target.id))
@@ -161,8 +155,8 @@ test "the reason stays whoever leaves, and no table keeps a leaver's name" {
 test "someone who leaves as their group is opened is left in no group" {
   set_time_limit(2m)
   with_server(() => {
-    site = small_site()
-    trio = ["ann", "bob", "cyd"].map(name => site.join(name, reviews: 0))
+    site = Site(books: 1)  // It has no other members, so that a simulation gets more runs.
+    trio = ["ann", "bob", "cyd"].map(name => join(name))
     (opened, left) = simulate(only: [], () => {
       tasks.all(() => send(site.root, ring(trio)), () => trio[2].client.delete("/me"))
     })
@@ -175,8 +169,8 @@ test "someone who leaves as their group is opened is left in no group" {
 
 test "scans add nobody to an opened group, and a cleared one shelters nobody from them" {
   with_server(() => {
-    site = Site()
-    trio = trio_on(site)
+    (site, _, _) = large_site()
+    trio = site.join_trio()
     is_cleared = each(false, true)
     opened = open_group(site, ring(if is_cleared { trio[..] } else { trio[..2] }))
     if is_cleared { site.decide(opened, "clear") }
@@ -192,16 +186,16 @@ test "scans add nobody to an opened group, and a cleared one shelters nobody fro
 
 test "a member's evidence is their standing votes from `since` on, counted when it's asked for" {
   with_server(() => {
-    site = Site()
-    (ann, bob) = (site.join("ann"), site.join("bob"))
-    ann.vote(site.umas[..1])
+    (site, tam, uma) = large_site()
+    (ann, bob) = (join("ann", site.books[..4]), join("bob", site.books[..4]))
+    ann.vote(uma.reviews[..1])
     wait(1s)
     path = open_group(site, NewGroup { ..ring([ann, bob]), since: Clock.now() })
     none_yet = `{"votes_examined":0,"to_outsiders":0}`
     expect evidence(site, path) == [none_yet, none_yet]
 
     // A ring doesn't cover an unhelpful vote, even for one of its members.
-    ann.vote(bob.reviews[..3] + site.tams[..1])
+    ann.vote(bob.reviews[..3] + tam.reviews[..1])
     ann.vote(bob.reviews[3..], "unhelpful")
     expect evidence(site, path) == [`{"votes_examined":5,"to_outsiders":2}`, none_yet]
 
@@ -216,10 +210,10 @@ test "a member's evidence is their standing votes from `since` on, counted when 
 
 test "ten accounts that boost two reviewers are opened as a pile-on against one" {
   with_server(() => {
-    site = Site()
-    boosted: List<Text> = [site.tams[0], site.umas[0]]
-    fans = List.filled_by(10, i => site.join("fan{i}", reviews: 0))
-    for fan in fans { fan.vote(boosted) }
+    (site, tam, uma) = large_site()
+    boosted: List<Text> = [tam.reviews[0], uma.reviews[0]]
+    fans = join_many("fan", 10)
+    vote_all(fans, boosted)
     run_scan(site.root)
     expect site.suspected().is_empty()
 
@@ -230,7 +224,7 @@ test "ten accounts that boost two reviewers are opened as a pile-on against one"
       expect site.root.get("/moderation/members/{fan.id}/votes").int_at("votes.size") == 2
     }
 
-    path = open_group(site, pile_on(fans, id_of("tam")))
+    path = open_group(site, pile_on(fans, tam.id))
     group = site.root.get(path)
     expect group.int_at("size") == 10 and group.int_at("vote_weight") == 100
     expect site.scores(boosted) == [1_000, 10_000] and counts(boosted[0]) == (10, 0)
@@ -249,9 +243,9 @@ test "ten accounts that boost two reviewers are opened as a pile-on against one"
 
 test "a one-way circle is opened as a ring and cleared, and is then found trading" {
   with_server(() => {
-    site = Site()
-    trio = trio_on(site)
-    reviews = trio.flat_map(it => it.reviews)
+    (site, _, _) = large_site()
+    trio = site.join_trio()
+    reviews = reviews_by(trio)
     for i, member in trio { member.vote(trio[(i + 1) % 3].reviews) }
     run_scan(site.root)
     expect site.suspected().is_empty()
@@ -272,8 +266,8 @@ test "a one-way circle is opened as a ring and cleared, and is then found tradin
 
 test "a vote from before `since` stays free if it's repeated, but not if it's cast again" {
   with_server(() => {
-    site = Site()
-    (ann, bob) = (site.join("ann"), site.join("bob"))
+    (site, _, _) = large_site()
+    (ann, bob) = (join("ann", site.books[..4]), join("bob", site.books[..4]))
     ann.vote(bob.reviews[..1])
     wait(1ms)
     ann.vote(bob.reviews[1..2])
@@ -300,8 +294,8 @@ test "a vote from before `since` stays free if it's repeated, but not if it's ca
 
 test "an opened ring gets its members' later votes, and a newcomer's form a new group" {
   with_server(() => {
-    site = Site()
-    (trio, dee) = (trio_on(site), site.join("dee"))
+    (site, _, _) = large_site()
+    (trio, dee) = (site.join_trio(), join("dee", site.books[..4]))
     opened = open_group(site, ring(trio))
     trade(trio + [dee])
     run_scan(site.root)
@@ -318,8 +312,8 @@ test "an opened ring gets its members' later votes, and a newcomer's form a new 
 
 test "a confirmed group comes before an older opened one, if it reaches back to the vote" {
   with_server(() => {
-    site = Site()
-    trio = trio_on(site)
+    (site, _, _) = large_site()
+    trio = site.join_trio()
     (early, late) = (trio[1].reviews[0], trio[1].reviews[1])
     _ = open_group(site, ring(trio))
     younger = open_group(site, NewGroup { ..ring(trio[..2]), since: Clock.now() })
@@ -339,8 +333,8 @@ test "a confirmed group comes before an older opened one, if it reaches back to 
 
 test "a vote from before a confirmed group's `since` goes to an opened one that reaches it" {
   with_server(() => {
-    site = Site()
-    trio = trio_on(site)
+    (site, _, _) = large_site()
+    trio = site.join_trio()
     trio[0].vote(trio[1].reviews[..1])
     wait(1s)
     site.decide(open_group(site, NewGroup { ..ring(trio), since: Clock.now() }), "confirm")
@@ -351,8 +345,8 @@ test "a vote from before a confirmed group's `since` goes to an opened one that 
 
 test "a pattern's votes from before `since` go to an opened group only if it's confirmed" {
   with_server(() => {
-    site = Site()
-    trio = trio_on(site)
+    (site, _, _) = large_site()
+    trio = site.join_trio()
     for i, member in trio { member.vote(trio[(i + 1) % 3].reviews) }
     wait(1s)
     opened = open_group(site, NewGroup { ..ring(trio), since: Clock.now() })
@@ -370,9 +364,8 @@ test "a pattern's votes from before `since` go to an opened group only if it's c
 
 test "the allowance for small genres doesn't limit an opened group" {
   with_server(() => {
-    site = Site()
-    (book, poets) =
-      (add_book(site.root, "Odes", "poetry"), ["ann", "bob"].map(it => site.join(it, 0)))
+    (site, _, _) = large_site()
+    (book, poets) = (add_book(site.root, "Odes", "poetry"), ["ann", "bob"].map(it => join(it)))
     reviews = poets.map(poet => add_review(poet.client, book))
     for i, poet in poets { poet.vote([reviews[1 - i]]) }
     _ = open_group(site, ring(poets))
@@ -383,8 +376,8 @@ test "the allowance for small genres doesn't limit an opened group" {
 test "whatever fails, an acknowledged group is opened once and gets its votes" {
   set_time_limit(2m)
   with_server(() => {
-    site = small_site()
-    pair = ["ann", "bob"].map(name => site.join(name, reviews: 1))
+    site = Site(books: 1)  // It has no other members, so that a simulation gets more runs.
+    pair = ["ann", "bob"].map(name => join(name, site.books))
     trade(pair)
     keyed = site.root.with_header("idempotency-key", "key-for-opening")
     replies = simulate(() => tasks.map_index(2, _ => send(keyed, ring(pair))))

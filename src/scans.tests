@@ -7,24 +7,25 @@ import ./activity { Community, Evidence, FoundVote, hour }
 import ./groups { Groups, Verdict, all_groups, all_marks, is_member }
 import ./library { add_sample_review }
 import ./scenes {
-  Town, add_book, add_review, admin, column, counts, listed, run_scan, sign_up, vote, with_server,
+  add_book, add_review, admin, column, counts, listed, reviews_by, run_scan, sign_up,
+  site_with_trio, trade, vote, with_server,
 }
 
 with scenarios
 
 test "a ring loses the front page at the next scheduled scan, and keeps its reviews and counts" {
   with_server(() => {
-    town = Town()
-    town.trade()
+    (site, trio, honest_review) = site_with_trio()
+    trade(trio)
     before = listed("/front-page?limit=200")
-    expect before.find(town.honest_review) == 12
-    expect town.root.get("/moderation/scans/latest").status() == 404
+    expect before.find(honest_review) == 12
+    expect site.root.get("/moderation/scans/latest").status() == 404
 
     wait(16m)
     after = listed("/front-page?limit=200")
-    expect after[0] == town.honest_review and after.sorted() == before.sorted()
-    expect town.ring_reviews.all(review => counts(review) == (2, 0))
-    expect town.root.get("/moderation/scans/latest").int_at("votes_examined") == 25
+    expect after[0] == honest_review and after.sorted() == before.sorted()
+    expect reviews_by(trio).all(review => counts(review) == (2, 0))
+    expect site.root.get("/moderation/scans/latest").int_at("votes_examined") == 25
   })
 }
 
@@ -75,54 +76,54 @@ fn top_scores(moderator: TestClient) -> List<Text> {
 test "whatever fails during a scan, the ring is recorded once" {
   set_time_limit(2m)
   with_server(() => {
-    town = Town()
-    town.trade()
+    (site, trio, honest_review) = site_with_trio()
+    trade(trio)
     simulate(() => {
-      _ = town.root.post("/moderation/scans", "")
+      _ = site.root.post("/moderation/scans", "")
       wait(1s)
     })
 
-    run_scan(town.root)
+    run_scan(site.root)
     expect stored_rows("groups.groups").size == 1 and stored_rows("groups.marks").size == 24
-    expect listed("/front-page?limit=1") == [town.honest_review]
+    expect listed("/front-page?limit=1") == [honest_review]
   })
 }
 
 test "the evidence goes with a deleted review, and with a member who leaves" {
   with_server(() => {
-    town = Town()
-    town.trade()
-    run_scan(town.root)
-    expect town.ring[0].delete("/reviews/{town.ring_reviews[0]}").status() == 204
+    (site, trio, honest_review) = site_with_trio()
+    trade(trio)
+    run_scan(site.root)
+    expect trio[0].client.delete("/reviews/{trio[0].reviews[0]}").status() == 204
     expect becomes_true(1m, () => stored_rows("groups.marks").size == 22)
 
     // Ann cast 8 of them, and has 6 left on her reviews.
-    expect town.ring[0].delete("/me").status() == 204
+    expect trio[0].client.delete("/me").status() == 204
     expect becomes_true(1m, () => stored_rows("groups.marks").size == 8)
     expect stored_rows("groups.suspects").size == 2
-    expect listed("/front-page?limit=1") == [town.honest_review]
+    expect listed("/front-page?limit=1") == [honest_review]
   })
 }
 
 test "a member who leaves during a scan is left in no group" {
   set_time_limit(2m)
   with_server(() => {
-    town = Town()
-    town.trade()
+    (site, trio, _) = site_with_trio()
+    trade(trio)
     (scanned, left) = simulate(only: [], () => {
-      tasks.all(() => town.root.post("/moderation/scans", ""), () => town.ring[2].delete("/me"))
+      tasks.all(() => site.root.post("/moderation/scans", ""), () => trio[2].client.delete("/me"))
     })
 
     expect scanned.status() == 202 and left.status() == 204
     wait(1m)
-    expect town.root.get("/moderation/scans/latest").status() == 200
+    expect site.root.get("/moderation/scans/latest").status() == 200
 
-    // Ann and Bo have too few votes to be found without Cy, so it depends on who came first.
-    groups = column(town.root.get("/moderation/groups"), "groups", "id")
+    // Ann and Bob have too few votes to be found without Cyd, so it depends on who came first.
+    groups = column(site.root.get("/moderation/groups"), "groups", "id")
     expect groups.size <= 1 and stored_rows("groups.marks").size == 8 * groups.size
     for id in groups {
-      suspects = town.root.get("/moderation/groups/{id}/members")
-      expect column(suspects, "members", "member.name").sorted() == ["ann", "bo"]
+      suspects = site.root.get("/moderation/groups/{id}/members")
+      expect column(suspects, "members", "member.name").sorted() == ["ann", "bob"]
     }
   })
 }

@@ -8,18 +8,15 @@ pub fn with_server(scene: fn()) {
   scenarios.run(main.main, settings: ["ADMIN_NAME=root", "ADMIN_PASSWORD=root password"], scene)
 }
 
-pub fn sign_up(name: Str) -> TestClient {
-  as_user(name).with_login(anonymous().post("/join", "name={name}&password={name}+password", :form))
+fn send_password(path: Str, name: Str) -> Reply {
+  anonymous().post(path, "name={name}&password={name}+password", :form)
 }
 
-pub fn log_in(name: Str) -> TestClient {
-  as_user(name)
-    .with_login(anonymous().post("/login", "name={name}&password={name}+password", :form))
-}
+pub fn sign_up(name: Str) -> TestClient { as_user(name).with_login(send_password("/join", name)) }
 
-pub fn id_of(name: Str) -> Text {
-  anonymous().post("/login", "name={name}&password={name}+password", :form).text_at("id")
-}
+pub fn log_in(name: Str) -> TestClient { as_user(name).with_login(send_password("/login", name)) }
+
+pub fn id_of(name: Str) -> Text { send_password("/login", name).text_at("id") }
 
 pub fn admin() -> TestClient { log_in("root") }
 
@@ -64,80 +61,32 @@ pub fn run_scan(moderator: TestClient) {
   wait(2s)
 }
 
-// Ann, Bo and Cy have four reviews each. Hal and Ivy have two each, and one of those has one vote.
-// Sixteen others have one each, so that the genre isn't small.
-pub data Town {
-  root: TestClient,
-  ring: List<TestClient>,
-  books: List<Text>,
-  ring_reviews: List<Text>,  // Ann's, Bo's and Cy's, in turn
-  honest_review: Text,
-}
-
-pub fn Town.new() -> Town {
-  (root, ring) = (admin(), ["ann", "bo", "cy"].map(name => sign_up(name)))
-  books = List.filled_by(4, i => add_book(root, "Book {i}"))
-  others = ["hal", "ivy"].map(name => sign_up(name))
-  honest_reviews = others.flat_map(member => books[..2].map(book => add_review(member, book)))
-  for i in 0..16 { _ = add_review(sign_up("stranger{i}"), books[i % 4]) }
-  expect vote(others[1], honest_reviews[0]).status() == 200
-
-  ring_reviews = List.filled_by(12, i => add_review(ring[i % 3], books[i / 3]))
-  Town { root, ring, books, ring_reviews, honest_review: honest_reviews[0] }
-}
-
-// The three vote for all of each other's reviews.
-pub fn Town.trade(self) {
-  for i, review in @ring_reviews {
-    for friend in [i + 1, i + 2] { expect vote(@ring[friend % 3], review).status() == 200 }
-  }
-}
-
-// Has the ring trade and be found, and returns its group's path.
-pub fn Town.catch_ring(self) -> Text {
-  @trade()
-  run_scan(@root)
-  "/moderation/groups/{@root.get("/moderation/groups").text_at("groups.0.id")}"
-}
-
 pub fn send_verdict(moderator: TestClient, group_path: Str, action: Str, revision: Int) -> Reply {
   moderator.post("{group_path}/{action}", json.object().put("revision", revision).finish())
 }
 
-// ## The site that the cases for opened groups start on
-
-// One genre has 24 reviewers with five reviews each. Tam and Uma are two of them.
-pub data Site { root: TestClient, books: List<Text>, tams: List<Text>, umas: List<Text> }
-
-pub fn Site.new() -> Site {
-  root = admin()
-  books = List.filled_by(5, i => add_book(root, "Book {i}"))
-  written = List.filled_by(24, i => {
-    reviewer = sign_up(match i {
-      0 => "tam"
-      1 => "uma"
-      else => "reviewer{i}"
-    })
-
-    books.map(book => add_review(reviewer, book))
-  })
-
-  Site { root, books, tams: written[0], umas: written[1] }
-}
+// ## Members
 
 pub data Member { client: TestClient, id: Text, reviews: List<Text> }
 
-pub fn Site.join(self, name: Str, reviews: Size = 4) -> Member {
-  client = sign_up(name)
-  Member {
-    client,
-    id: id_of(name),
-    reviews: @books[..reviews].map(book => add_review(client, book)),
-  }
+// Signs up a member, who reviews each of these books.
+pub fn join(name: Str, books: [Text] = []) -> Member {
+  joined = send_password("/join", name)
+  client = as_user(name).with_login(joined)
+  Member { client, id: joined.text_at("id"), reviews: books.map(book => add_review(client, book)) }
+}
+
+// Their names are the prefix and a number, from 0.
+pub fn join_many(prefix: Str, count: Size, books: [Text] = []) -> List<Member> {
+  List.filled_by(count, i => join("{prefix}{i}", books))
 }
 
 pub fn Member.vote(self, reviews: [Text], opinion: Str = "helpful") {
   for review in reviews { expect vote(@client, review, opinion).status() == 200 }
+}
+
+pub fn vote_all(voters: [Member], reviews: [Text], opinion: Str = "helpful") {
+  for voter in voters { voter.vote(reviews, opinion) }
 }
 
 // They vote for all of each other's reviews.
@@ -145,6 +94,32 @@ pub fn trade(members: [Member]) {
   for voter in members {
     for other in members.filter(it => it.id != voter.id) { voter.vote(other.reviews) }
   }
+}
+
+pub fn reviews_by(members: [Member]) -> List<Text> { members.flat_map(it => copy it.reviews) }
+
+// ## The site, as its admin sees it
+
+// `books` are those that it started with.
+pub data Site { root: TestClient, books: List<Text> }
+
+pub fn Site.new(genre: Str = "fantasy", books: Size = 1) -> Site {
+  var site = Site { root: admin(), books: [] }
+  site.books = site.add_books(genre, books)
+  site
+}
+
+pub fn Site.add_books(self, genre: Str, count: Size = 1) -> List<Text> {
+  List.filled_by(count, i => add_book(@root, "Book {i}", genre))
+}
+
+pub fn Site.appoint(self, member: Member) {
+  expect @root.put("/moderators/{member.id}", "").status() == 204
+}
+
+// Ann, Bob and Cyd join, and each review the first four books.
+pub fn Site.join_trio(self) -> List<Member> {
+  ["ann", "bob", "cyd"].map(name => join(name, @books[..4]))
 }
 
 pub fn Site.scores(self, reviews: [Text]) -> List<Int> {
@@ -162,6 +137,22 @@ pub fn Site.suspected(self) -> List<Text> {
   column(@root.get("/moderation/groups"), "groups", "id").map(id => "/moderation/groups/{id}")
 }
 
+// Scans, and describes each suspected group, as in "ring: ann bob".
+pub fn Site.scan(self) -> List<Text> {
+  run_scan(@root)
+  @suspected().map(path => {
+    names = column(@root.get("{path}/members"), "members", "member.name")
+    "{@root.get(path).text_at("pattern")}: {names.sorted().join(" ")}"
+  })
+}
+
+// Has the members trade and be found, and returns their group's path.
+pub fn Site.catch_ring(self, members: [Member]) -> Text {
+  trade(members)
+  run_scan(@root)
+  @suspected()[0]
+}
+
 pub fn Site.decide(self, group_path: Str, action: Str) {
   revision = @root.get(group_path).int_at("revision")
   expect send_verdict(@root, group_path, action, revision).status() == 204
@@ -170,4 +161,26 @@ pub fn Site.decide(self, group_path: Str, action: Str) {
 // Returns `field` of each vote that's listed under a group.
 pub fn Site.group_votes(self, group_path: Str, field: Str) -> List<Text> {
   column(@root.get("{group_path}/votes?limit=200"), "votes", field)
+}
+
+// ## Sites that many scenes start on
+
+// Hal and Ivy have two reviews each, and sixteen others have one, so that the genre isn't small.
+// Returns the site, its trio, and the only review with a vote, which is Hal's.
+pub fn site_with_trio() -> (Site, List<Member>, Text) {
+  site = Site(books: 4)
+  (hal, ivy) = (join("hal", site.books[..2]), join("ivy", site.books[..2]))
+  for i in 0..16 { _ = join("stranger{i}", [site.books[i % 4]]) }
+  ivy.vote(hal.reviews[..1])
+  trio = site.join_trio()
+  (site, trio, hal.reviews[0])
+}
+
+// Twenty-four members have each reviewed its five books. Returns the site and two of them, Tam and
+// Uma.
+pub fn large_site() -> (Site, Member, Member) {
+  site = Site(books: 5)
+  (tam, uma) = (join("tam", site.books), join("uma", site.books))
+  _ = join_many("reviewer", 22, site.books)
+  (site, tam, uma)
 }
