@@ -1,7 +1,8 @@
 // Which votes have the allowance for small genres, compared with a plain model of README.md's
 // words.
 import random
-import ./activity { hour, recent }
+import ./activity { recent }
+import ./communities { hour }
 import ./library { Book, Genre, Library, Opinion, add_review_of, move_book }
 import ./pile_ons
 

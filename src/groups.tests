@@ -1,12 +1,9 @@
 import server/members
 import server/saved_state
-import ./activity { Community, hour }
-import ./pile_ons
+import ./communities { Community, hour, trio }
 import ./ranking { score_at_start }
-import ./rings
 import ./state { database }
 
-const trio: [Str] = ["ann", "bo", "cy"]
 const quartet: [Str] = ["ann", "bo", "cy", "di"]
 
 // A community and its groups, with no server.
@@ -21,12 +18,8 @@ fn World.new() -> World {
   World { community, groups: Groups(), tx: saved_state.fake_tx("", hour(0)) }
 }
 
-fn World.findings(self) -> List<Finding> {
-  rings.find(@community.activity()) + pile_ons.find(@community.activity())
-}
-
 fn World.scan(edit self) {
-  for finding in @findings() {
+  for finding in @community.findings() {
     for votes in finding.votes.chunks(5) {
       @groups.record(edit @tx, @community.library, Finding { ..finding, votes })
     }
@@ -69,7 +62,7 @@ test "a vote that's cast again is still discounted, but the opposite vote isn't"
 
 test "a vote or a review that goes during a scan isn't marked" {
   var world = World()
-  finding = copy world.findings()[0]
+  finding = copy world.community.findings()[0]
   world.community.library.remove_vote("ann/0", "bo")
   world.community.library.remove_review("bo/0", "bo", hour(0))
   world.groups.record(edit world.tx, world.community.library, finding)
@@ -235,7 +228,7 @@ test "the rules refuse an unfair verdict, a lost group and a moved mark" {
 
 test "someone who leaves during a scan isn't in the group, so their votes aren't its own" {
   var world = World()
-  var finding = copy world.findings()[0]
+  var finding = copy world.community.findings()[0]
   _ = finding.members.swap_remove("cy")
   world.groups.record(edit world.tx, world.community.library, finding)
 

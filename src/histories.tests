@@ -2,7 +2,8 @@
 // what readers would see is compared with a plain model after every step.
 import random
 import server/saved_state { Tx }
-import ./activity { Community, Finding, FoundVote, Pattern }
+import ./activity { Finding, FoundVote, Pattern }
+import ./communities { Community, trio }
 import ./cleanup { step_after_member, step_after_review }
 import ./discount { Status }
 import ./groups {

@@ -1,7 +1,5 @@
 import random
-import ./activity { Community, hour, names_in }
-
-const five: [Str] = ["a", "b", "c", "d", "e"]
+import ./communities { Community, five, hour, names_in }
 
 // Tess has four reviews, in a genre with 30 other reviewers.
 fn large_genre() -> Community {
@@ -17,8 +15,6 @@ fn make_regulars(edit community: Community, members: [Str]) {
     for i in 0..10 { community.vote([member], "fantasy{i}/0", hour(500 + 2 * at)) }
   }
 }
-
-fn pile_ons_in(community: Community) -> List<Text> { names_in(find(community.activity())) }
 
 test "five accounts that only vote on one reviewer are a pile-on, whichever way they vote" {
   var community = large_genre()
@@ -42,7 +38,7 @@ test "a crowd is five who agree, within an hour" {
   (delay, opinion) = (each(1h, 1h + 1ms), each(Opinion.all))
   community.vote(five[..4], "tess/0", hour(0))
   community.vote(five[4..], "tess/0", hour(0) + delay, opinion)
-  expect pile_ons_in(community).size == if delay == 1h and opinion is :helpful { 1 } else { 0 }
+  expect community.pile_ons().size == if delay == 1h and opinion is :helpful { 1 } else { 0 }
 }
 
 test "each vote of a long pile-on is found once" {
@@ -63,9 +59,9 @@ test "a review that's popular with regulars may draw newcomers too" {
   make_regulars(edit community, regulars)
   community.vote(five, "tess/0", hour(0))
   community.vote(regulars[..5], "tess/0", hour(0))
-  expect pile_ons_in(community) == ["a b c d e"]
+  expect community.pile_ons() == ["a b c d e"]
   community.vote(regulars, "tess/0", hour(0))
-  expect pile_ons_in(community).is_empty()
+  expect community.pile_ons().is_empty()
 }
 
 test "regulars are a pile-on once they've voted down three reviews together, but fans aren't" {
@@ -73,7 +69,7 @@ test "regulars are a pile-on once they've voted down three reviews together, but
   opinion = each(Opinion.all)
   make_regulars(edit community, five)
   for i in 0..2 { community.vote(five, "tess/{i}", hour(24 * i), opinion) }
-  expect pile_ons_in(community).is_empty()
+  expect community.pile_ons().is_empty()
   community.vote(five, "tess/2", hour(48), opinion)
   sizes = find(community.activity()).map(finding => finding.votes.size)
   expect if opinion is :unhelpful { sizes == [15] } else { sizes.is_empty() }
@@ -83,12 +79,12 @@ test "a small genre's own reviewers may all turn up at once, but strangers may n
   var community = large_genre()
   community.write(["poet"], 1, "poetry")
   community.vote(five, "poet/0", hour(0))
-  expect pile_ons_in(community) == ["a b c d e"]
+  expect community.pile_ons() == ["a b c d e"]
   community.write(five, 1, "poetry")
   community.add_strangers(14, "poetry")
-  expect pile_ons_in(community).is_empty()
+  expect community.pile_ons().is_empty()
   community.write(["the 21st"], 1, "poetry")
-  expect pile_ons_in(community).is_empty()
+  expect community.pile_ons().is_empty()
 }
 
 test "readers earn that allowance by reviewing there, but not once it has 20 reviewers" {
@@ -97,19 +93,19 @@ test "readers earn that allowance by reviewing there, but not once it has 20 rev
   community.add_strangers(others, "poetry")
   community.vote(five, "poetry0/0", hour(0))
   community.write(["a"], 1, "poetry")
-  expect pile_ons_in(community) == if others == 20 { ["a b c d e"] } else { [] }
+  expect community.pile_ons() == if others == 20 { ["a b c d e"] } else { [] }
 }
 
 test "crowds on one reviewer are separate groups unless they share a member" {
   var community = large_genre()
   community.vote(five, "tess/0", hour(0))
   community.vote(["p", "q", "r", "s", "t"], "tess/1", hour(0))
-  expect pile_ons_in(community) == ["a b c d e", "p q r s t"]
+  expect community.pile_ons() == ["a b c d e", "p q r s t"]
   community.vote(["a"], "tess/1", hour(0))
-  expect pile_ons_in(community) == ["a b c d e p q r s t"]
+  expect community.pile_ons() == ["a b c d e p q r s t"]
 }
 
-expect pile_ons_in(Community {}).is_empty()
+expect Community {}.pile_ons().is_empty()
 
 // ## Crowds of any shape
 

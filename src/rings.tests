@@ -1,6 +1,4 @@
-import ./activity { Community, hour, names_in }
-
-const trio: [Str] = ["ann", "bo", "cy"]
+import ./communities { Community, hour, names_in, trio }
 
 // The trio have `reviews` each, in a genre with 100 other reviewers.
 fn large_genre(reviews: Int) -> Community {
@@ -9,8 +7,6 @@ fn large_genre(reviews: Int) -> Community {
   community.write(trio, reviews)
   community
 }
-
-fn rings_in(community: Community) -> List<Text> { names_in(find(community.activity())) }
 
 test "friends who trade votes are a ring, and only the traded votes are coordinated" {
   var community = large_genre(5)
@@ -30,16 +26,16 @@ test "friends who trade votes are a ring, and only the traded votes are coordina
 test "partners need three votes each way" {
   var community = large_genre(3)
   community.trade(trio, 0, 2)
-  expect rings_in(community).is_empty()
+  expect community.rings().is_empty()
   community.trade(trio, 2, 3)
-  expect rings_in(community) == ["ann bo cy"]
+  expect community.rings() == ["ann bo cy"]
 }
 
 test "a fan isn't a partner" {
   var community = large_genre(10)
   for i in 0..10 { community.vote(["ann"], "bo/{i}", hour(i)) }
   for i in 0..2 { community.vote(["bo"], "ann/{i}", hour(i)) }
-  expect rings_in(community).is_empty()
+  expect community.rings().is_empty()
 }
 
 test "two friends are a ring only if they return votes within a day" {
@@ -50,7 +46,7 @@ test "two friends are a ring only if they return votes within a day" {
     community.vote(["bo"], "ann/{i}", hour(100 * i) + delay)
   }
 
-  expect rings_in(community).size == if delay == 24h { 1 } else { 0 }
+  expect community.rings().size == if delay == 24h { 1 } else { 0 }
 }
 
 test "friends who post days apart are a ring only if they vote within an hour of each other" {
@@ -62,16 +58,16 @@ test "friends who post days apart are a ring only if they vote within an hour of
     community.vote([trio[(i + 2) % 3]], review, hour(100 * i) + delay)
   }
 
-  expect rings_in(community).size == if delay == 1h { 1 } else { 0 }
+  expect community.rings().size == if delay == 1h { 1 } else { 0 }
 }
 
 test "a member who gives outsiders their share is left out, and doesn't shield the rest" {
   var community = large_genre(4)
   community.trade(trio, 0, 4)
   for i in 0..3 { community.vote(["cy"], "fantasy{i}/0", hour(i)) }
-  expect rings_in(community) == ["ann bo cy"]
+  expect community.rings() == ["ann bo cy"]
   community.vote(["cy"], "fantasy3/0", hour(3))
-  expect rings_in(community) == ["ann bo"]
+  expect community.rings() == ["ann bo"]
   expect find(community.activity())[0].votes.size == 8
 }
 
@@ -83,7 +79,7 @@ test "the only reviewers in a genre are never a ring" (people: Several, reviews:
   poets = names.map(name => name[..])
   community.write(poets, reviews, "poetry")
   community.trade(poets, 0, reviews)
-  expect rings_in(community).is_empty()
+  expect community.rings().is_empty()
 }
 
 test "a small genre's regulars may miss a newcomer, but not shun most of its reviewers" {
@@ -92,7 +88,7 @@ test "a small genre's regulars may miss a newcomer, but not shun most of its rev
   community.add_strangers(outsiders, "poetry")
   community.write(trio, 8, "poetry")
   community.trade(trio, 0, 8)
-  expect rings_in(community).size == if outsiders == 2 { 0 } else { 1 }
+  expect community.rings().size == if outsiders == 2 { 0 } else { 1 }
 }
 
 test "reviews count as passed over from when they're written" {
@@ -102,7 +98,7 @@ test "reviews count as passed over from when they're written" {
     community.trade(["ann", "bo"], day, day + 1)
   }
 
-  expect rings_in(community) == ["ann bo"]
+  expect community.rings() == ["ann bo"]
 }
 
 test "a newcomer's reviews weigh on the votes that come after them, and on no others" {
@@ -111,9 +107,9 @@ test "a newcomer's reviews weigh on the votes that come after them, and on no ot
   community.trade(["ann", "bo"], 0, 10)
   community.write(["cy"], 20, "poetry", at: hour(24 * 10))
   community.trade(["ann", "bo"], 10, 19)
-  expect rings_in(community).is_empty()
+  expect community.rings().is_empty()
   community.trade(["ann", "bo"], 19, 20)
-  expect rings_in(community) == ["ann bo"]
+  expect community.rings() == ["ann bo"]
 }
 
 test "an outsider's few early reviews aren't expected to get a vote again and again" {
@@ -125,13 +121,7 @@ test "an outsider's few early reviews aren't expected to get a vote again and ag
     community.trade(["ann", "bo"], day, day + 1)
   }
 
-  expect rings_in(community).is_empty()
-}
-
-// Ann and Bo vote for each other's review of this number.
-fn swap(edit community: Community, number: Int, at: Moment) {
-  community.vote(["ann"], "bo/{number}", at)
-  community.vote(["bo"], "ann/{number}", at)
+  expect community.rings().is_empty()
 }
 
 test "a small genre's new votes make partners, count for outsiders and are discounted" {
@@ -143,7 +133,7 @@ test "a small genre's new votes make partners, count for outsiders and are disco
   for i in 0..10 { community.vote(["di"], "ann/{i}", hour(24 * i)) }
 
   now = hour(24 * 90)
-  swap(edit community, 10, now)
+  community.swap(10, 11, now)
   for i in 0..3 { community.vote(["ann"], "di/{i}", now) }
   community.vote(["di"], "ann/10", now)
   community.vote(["bo"], "cy/0", now)
@@ -161,13 +151,13 @@ test "nor can such a vote raise what's expected of the older ones" {
   community.trade(trio, 0, 2)
   for day in 2..80 {
     community.write(["ann", "bo"], 1, "poetry", at: hour(24 * day))
-    swap(edit community, day, hour(24 * day))
+    community.swap(day, day + 1, hour(24 * day))
   }
 
   community.write(["cy"], 80, "poetry", at: hour(24 * 90))
   community.write(["ann", "bo"], 1, "poetry", at: hour(24 * 90))
-  swap(edit community, 80, hour(24 * 90))
-  expect rings_in(community).is_empty()
+  community.swap(80, 81, hour(24 * 90))
+  expect community.rings().is_empty()
 }
 
 test "only a small genre's own reviewers get time to catch up, and only for their votes there" {
@@ -180,27 +170,27 @@ test "only a small genre's own reviewers get time to catch up, and only for thei
   // Cy trades with each of them, and they with each other in the large genre.
   now = hour(24 * 90)
   for i in 0..3 {
-    swap(edit community, i, now)
+    community.swap(i, i + 1, now)
     community.vote(["ann", "bo"], "cy/{i + 3}", now)
     for friend in ["ann", "bo"] { community.vote(["cy"], "{friend}/{i}", now) }
   }
 
   community.vote(["ann", "bo"], "poetry0/0", now)
-  expect rings_in(community) == if is_poet { [] } else { ["ann bo cy"] }
+  expect community.rings() == if is_poet { [] } else { ["ann bo cy"] }
 }
 
 test "a vote may seem older than its review, if the clock was set back" {
   var community = Community {}
   community.write(trio, 4, at: hour(24 * 5))
   community.trade(trio, 0, 4)
-  expect rings_in(community).is_empty()
+  expect community.rings().is_empty()
 }
 
 test "a genre of their own doesn't cover for trading in a large one" {
   var community = large_genre(4)
   community.write(trio, 40, "poetry")
   community.trade(trio, 0, 44)
-  expect rings_in(community) == ["ann bo cy"]
+  expect community.rings() == ["ann bo cy"]
 }
 
 test "rings that don't trade with each other are separate" {
@@ -209,7 +199,7 @@ test "rings that don't trade with each other are separate" {
   community.trade(trio, 0, 6)
   community.trade(["di", "ed"], 0, 6)
   community.vote(["ann"], "di/0", hour(0))
-  expect rings_in(community) == ["ann bo cy", "di ed"]
+  expect community.rings() == ["ann bo cy", "di ed"]
 }
 
-expect rings_in(Community {}).is_empty()
+expect Community {}.rings().is_empty()

@@ -3,7 +3,8 @@ import sim
 import tasks
 import server/members
 import server/scenarios { TestClient, anonymous, becomes_true, stored_rows, wait }
-import ./activity { Community, Evidence, FoundVote, hour }
+import ./activity { Evidence, FoundVote }
+import ./communities { Community, hour }
 import ./groups { Groups, Verdict, all_groups, all_marks, is_member }
 import ./library { add_sample_review }
 import ./scenes {
@@ -134,17 +135,17 @@ test "nor if they go after the search has found them" {
   ids = ["ann", "bo"].map(
     name => copy members.add_account(edit tx, name, members.no_password(), database).id
   )
-  trio: [Str] = [ids[0], ids[1], "gone"]
+  ring: [Str] = [ids[0], ids[1], "gone"]
   community.add_strangers(100)
-  community.write(trio, 4)
-  community.trade(trio, 0, 4)
+  community.write(ring, 4)
+  community.trade(ring, 0, 4)
 
   var state = State { library: community.library }
   findings = findings_in(state, hour(100))
   record_parts(edit state, edit tx, findings)
 
   id = copy all_groups(state.groups)[0].0
-  expect trio.map(member => is_member(state.groups, id, member)) == [true, true, false]
+  expect ring.map(member => is_member(state.groups, id, member)) == [true, true, false]
   expect all_marks(state.groups).size == 8
 }
 

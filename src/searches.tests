@@ -1,16 +1,12 @@
 // Both searches, on a made-up community of ordinary members with cheats planted among them.
 import random
-import ./activity { Community, Finding, hour, names_in, recent }
+import ./activity { Finding }
+import ./communities { Community, five, hour, skewed }
 import ./library { Book, Genre, Opinion, add_review_of, as_earlier_release, move_book }
-import ./pile_ons
-import ./rings
 
 const reviewers = 60
 const reviews_each = 4
 const readers = 200
-
-// Picks a number under `n`, with the low ones far likelier.
-fn skewed(edit rng: random.Rng, n: Int) -> Int { rng.below(rng.below(n) + 1) }
 
 // A few reviewers draw most of the votes, and a few members cast most of them. Votes come in the
 // hours after a review is posted. Six poets also vote for all of each other's poetry at once.
@@ -34,15 +30,11 @@ fn ordinary(edit rng: random.Rng) -> Community {
   community
 }
 
-fn found_in(community: Community) -> List<Text> {
-  names_in(rings.find(community.activity()) + pile_ons.find(community.activity()))
-}
-
 test "cheats are found, and ordinary members aren't" {
   set_time_limit(2m)
   var rng = random.new(u64(each(0..100)))
   var community = ordinary(edit rng)
-  expect found_in(community).is_empty()
+  expect community.found().is_empty()
 
   ring: [Str] = ["r0", "r1", "r2", "r3"]
   community.write(ring, 4)
@@ -57,7 +49,7 @@ test "cheats are found, and ordinary members aren't" {
   }
 
   community.vote(["s0", "s1", "s2", "s3", "s4", "s5"], "m30/0", hour(2_100))
-  expect found_in(community) == ["m1 m2 m3 m4 m5", "r0 r1 r2 r3", "s0 s1 s2 s3 s4 s5"]
+  expect community.found() == ["m1 m2 m3 m4 m5", "r0 r1 r2 r3", "s0 s1 s2 s3 s4 s5"]
 }
 
 // ## Rule 7: the allowance for small genres, and where it stops
@@ -89,7 +81,7 @@ test "a small genre's reviewers may vote for all of each other's reviews, at any
   seed: u64,
   poets: Poets,
 ) {
-  expect found_in(poets_voting(seed, poets, 100)).is_empty()
+  expect poets_voting(seed, poets, 100).found().is_empty()
 }
 
 // The poets write in bursts, and each turns up now and then to vote for whatever they've missed.
@@ -112,7 +104,7 @@ test "those who vote for every review that they find are never a ring, whatever 
     }
 
     now += 1m * (1 + rng.below(180))
-    expect rings_at(community, now) == []
+    expect community.rings(now) == []
   }
 }
 
@@ -139,7 +131,7 @@ test "nor are those who take up to 72 hours over it" (seed: u64) {
       _ = behind_since.get_or_insert(poet, now)
     }
 
-    expect rings_at(community, now) == []
+    expect community.rings(now) == []
   }
 }
 
@@ -151,10 +143,8 @@ fn read_all(edit community: Community, poet: Str, colleague: Str, at: Moment) {
 }
 
 test "they're never a pile-on for voting one of themselves up" (seed: u64, poets: Poets) {
-  expect pile_ons.find(poets_voting(seed, poets, each(5, 30)).activity()).is_empty()
+  expect poets_voting(seed, poets, each(5, 30)).pile_ons().is_empty()
 }
-
-const five: [Str] = ["a", "b", "c", "d", "e"]
 
 fn with_one_poet() -> Community {
   var community = Community {}
@@ -167,7 +157,7 @@ test "the readers of a genre's only reviewer are suspected if five of them vote 
   var community = with_one_poet()
   (voters, gap) = (each(4, 5), each(15m, 15m + 1ms))
   for i in 0..voters { community.vote([five[i]], "poet/0", hour(0) + gap * i) }
-  expect found_in(community) == if voters == 5 and gap == 15m { ["a b c d e"] } else { [] }
+  expect community.found() == if voters == 5 and gap == 15m { ["a b c d e"] } else { [] }
 }
 
 test "its readers aren't suspected if over a third of their votes go to anyone else" {
@@ -176,7 +166,7 @@ test "its readers aren't suspected if over a third of their votes go to anyone e
   community.write(["other poet"], 1, "poetry")
   community.vote(five, "other poet/0", hour(9))
   for i in 0..for_poet { community.vote(five, "poet/{i}", hour(0)) }
-  expect found_in(community) == if for_poet == 2 { ["a b c d e"] } else { [] }
+  expect community.found() == if for_poet == 2 { ["a b c d e"] } else { [] }
 }
 
 test "it takes a review in that genre, from the 90 days before the vote, to be its reviewer" {
@@ -186,7 +176,7 @@ test "it takes a review in that genre, from the 90 days before the vote, to be i
   community.vote(five, "poet/0", cast_at)
   is_allowed = is_poetry and cast_at == hour(24 * 90)
   for now in [cast_at, cast_at + 24h * 90] {
-    expect pile_ons.find(recent(community.library, now)).size == if is_allowed { 0 } else { 1 }
+    expect community.pile_ons(now).size == if is_allowed { 0 } else { 1 }
   }
 }
 
@@ -195,48 +185,36 @@ test "a clock that was set a year ahead and then back hasn't aged anyone's revie
   community.write(five, 1, "poetry")
   community.vote(["reader"], "fantasy0/0", hour(24 * 365))
   community.vote(five, "poet/0", hour(1))
-  expect found_in(community) == []
+  expect community.found() == []
 }
 
 test "a small genre's reviewers are suspected once they've voted down three reviews together" {
   var community = with_one_poet()
   community.write(five, 1, "poetry")
   for i in 0..2 { community.vote(five, "poet/{i}", hour(i), :unhelpful) }
-  expect found_in(community).is_empty()
+  expect community.found().is_empty()
   community.vote(five, "poet/2", hour(2), :unhelpful)
-  expect found_in(community) == ["a b c d e"]
+  expect community.found() == ["a b c d e"]
 }
 
 test "two of a small genre's reviewers are a ring if they trade and pass over the third" {
   var community = Community {}
   community.write(["ann", "bo", "cy"], 10, "poetry")
   community.trade(["ann", "bo"], 0, 9)
-  expect found_in(community).is_empty()
+  expect community.found().is_empty()
   community.trade(["ann", "bo"], 9, 10)
-  expect found_in(community) == ["ann bo"]
-}
-
-fn rings_at(community: Community, now: Moment) -> List<Text> {
-  names_in(rings.find(recent(community.library, now)))
-}
-
-// Ann and Bo vote for each other's first ten poems.
-fn swap_ten(edit community: Community, at: Moment) {
-  for i in 0..10 {
-    community.vote(["ann"], "bo/{i}", at)
-    community.vote(["bo"], "ann/{i}", at)
-  }
+  expect community.found() == ["ann bo"]
 }
 
 test "a small genre's reviewers have 72 hours to get to a colleague" {
   var community = Community {}
   community.write(["ann", "bo", "cy"], 10, "poetry")
-  swap_ten(edit community, hour(0))
-  for now in [hour(0), hour(71), hour(72) - 1ms] { expect rings_at(community, now) == [] }
-  for now in [hour(72), hour(73)] { expect rings_at(community, now) == ["ann bo"] }
+  community.swap(0, 10, hour(0))
+  for now in [hour(0), hour(71), hour(72) - 1ms] { expect community.rings(now) == [] }
+  for now in [hour(72), hour(73)] { expect community.rings(now) == ["ann bo"] }
 
   for i in 0..10 { community.vote(["ann", "bo"], "cy/{i}", hour(71)) }
-  for day in 1..=7 { expect rings_at(community, hour(71 + 24 * day)) == [] }
+  for day in 1..=7 { expect community.rings(hour(71 + 24 * day)) == [] }
 }
 
 test "a genre with over 20 reviewers gets no such time" {
@@ -244,9 +222,9 @@ test "a genre with over 20 reviewers gets no such time" {
   others = each(18, 19)
   community.add_strangers(others, "poetry")
   community.write(["ann", "bo"], 10, "poetry")
-  swap_ten(edit community, hour(0))
-  expect rings_at(community, hour(0)) == if others == 19 { ["ann bo"] } else { [] }
-  expect rings_at(community, hour(73)) == ["ann bo"]
+  community.swap(0, 10, hour(0))
+  expect community.rings(hour(0)) == if others == 19 { ["ann bo"] } else { [] }
+  expect community.rings(hour(73)) == ["ann bo"]
 }
 
 test "a small genre's reviewers haven't passed over reviews that were written after they voted" {
@@ -254,7 +232,7 @@ test "a small genre's reviewers haven't passed over reviews that were written af
   community.write(["ann", "bo"], 10, "poetry")
   community.trade(["ann", "bo"], 0, 10)
   community.write(["newcomer"], 10, "poetry", at: hour(24 * 10))
-  expect found_in(community) == []
+  expect community.found() == []
 }
 
 test "nor old reviews that they've voted on already" {
@@ -271,7 +249,7 @@ test "nor old reviews that they've voted on already" {
   }
 
   for i in 0..10 { community.vote(["reader"], "cy/{i}", now) }
-  expect rings_at(community, now) == []
+  expect community.rings(now) == []
 }
 
 // ## Rule 7, when a book is moved to another genre
@@ -299,7 +277,7 @@ test "wherever books are moved afterward, a small genre's votes stay allowed" (
       move_book(edit community.library, id, genres[rng.below(3)])
     }
 
-    expect found_in(community) == []
+    expect community.found() == []
   }
 }
 
@@ -326,7 +304,7 @@ test "those who vote for all that they find in their genre are never a ring, as 
     }
 
     now += 1m * (1 + rng.below(180))
-    expect rings_at(community, now) == []
+    expect community.rings(now) == []
   }
 }
 
@@ -336,9 +314,9 @@ test "reviews that were moved in count as passed over only by later votes" {
   community.write(["cy"], 30)
   is_moved_first = each(true, false)
   if is_moved_first { move(edit community, "cy/", "poetry") }
-  swap_ten(edit community, hour(1))
+  community.swap(0, 10, hour(1))
   move(edit community, "cy/", "poetry")
-  expect found_in(community) == if is_moved_first { ["ann bo"] } else { [] }
+  expect community.found() == if is_moved_first { ["ann bo"] } else { [] }
 }
 
 test "those whose books are moved to a large genre are judged there for their later votes" {
@@ -346,10 +324,10 @@ test "those whose books are moved to a large genre are judged there for their la
   community.add_strangers(30)
   community.write(["ann", "bo"], 10, "poetry")
   is_moved_first = each(true, false)
-  if not is_moved_first { swap_ten(edit community, hour(1)) }
+  if not is_moved_first { community.swap(0, 10, hour(1)) }
   for member in ["ann/", "bo/"] { move(edit community, member, "fantasy") }
-  if is_moved_first { swap_ten(edit community, hour(1)) }
-  expect found_in(community) == if is_moved_first { ["ann bo"] } else { [] }
+  if is_moved_first { community.swap(0, 10, hour(1)) }
+  expect community.found() == if is_moved_first { ["ann bo"] } else { [] }
 }
 
 test "those whose books are moved to a small genre have its allowance for their later votes" {
@@ -359,10 +337,10 @@ test "those whose books are moved to a small genre have its allowance for their 
   community.write(["cy"], 1, "poetry")
   community.vote(["ann", "bo"], "cy/0", hour(1))
   is_moved_first = each(true, false)
-  if not is_moved_first { swap_ten(edit community, hour(1)) }
+  if not is_moved_first { community.swap(0, 10, hour(1)) }
   for member in ["ann/", "bo/"] { move(edit community, member, "poetry") }
-  if is_moved_first { swap_ten(edit community, hour(1)) }
-  expect found_in(community) == if is_moved_first { [] } else { ["ann bo"] }
+  if is_moved_first { community.swap(0, 10, hour(1)) }
+  expect community.found() == if is_moved_first { [] } else { ["ann bo"] }
 }
 
 test "a move doesn't turn a poet's colleagues into her readers, except for their later votes" {
@@ -377,7 +355,7 @@ test "a move doesn't turn a poet's colleagues into her readers, except for their
   }
 
   if is_moved_first { community.vote(five, "poet/0", hour(1)) }
-  expect found_in(community) == if is_moved_first { ["a b c d e"] } else { [] }
+  expect community.found() == if is_moved_first { ["a b c d e"] } else { [] }
 }
 
 test "a move doesn't excuse a pile-on by new accounts, or by a large genre's reviewers" {
@@ -385,30 +363,30 @@ test "a move doesn't excuse a pile-on by new accounts, or by a large genre's rev
   community.write(five, each(0, 1))
   community.vote(five, "poet/0", hour(1))
   move(edit community, "poet/0", each<Genre>("fantasy", "drama"))
-  expect found_in(community) == ["a b c d e"]
+  expect community.found() == ["a b c d e"]
 }
 
 test "moving one of a ring's books doesn't hide it, and nor does correcting every title" {
   var community = Community {}
   community.add_strangers(60)
   community.write(["ann", "bo"], 10)
-  swap_ten(edit community, hour(1))
+  community.swap(0, 10, hour(1))
   for member in ["ann/0", "bo/0"] { move(edit community, member, "drama") }
   for (id, book) in community.library.books.all().to_list() {
     community.library.correct_book(id, Book { title: "Kim", author: "Kipling", genre: book.genre })
   }
 
-  expect found_in(community) == ["ann bo"]
+  expect community.found() == ["ann bo"]
 }
 
 test "a ring can't hide its earlier votes by voting once more while outsiders' books are away" {
   var community = Community {}
   community.add_strangers(60)
   community.write(["ann", "bo"], 11)
-  swap_ten(edit community, hour(1))
+  community.swap(0, 10, hour(1))
   move(edit community, "fantasy", "drama")
   community.trade(["ann", "bo"], 10, 11)
-  expect found_in(community) == ["ann bo"]
+  expect community.found() == ["ann bo"]
 }
 
 // Ann and Bo write this many more poems each, and vote for each other's as they come.
@@ -416,8 +394,7 @@ fn carry_on(edit community: Community, poems: Int, genre: Genre) {
   for _ in 0..poems {
     number = community.library.reviews.count_by(it => it.reviewer, "ann")
     community.write(["ann", "bo"], 1, genre)
-    community.vote(["ann"], "bo/{number}", hour(0))
-    community.vote(["bo"], "ann/{number}", hour(0))
+    community.swap(number, number + 1, hour(0))
   }
 }
 
@@ -428,7 +405,7 @@ test "a colleague's few reviews aren't expected to get more votes once other boo
   carry_on(edit community, 80, "poetry")
   for member in ["ann/", "bo/"] { move(edit community, member, "drama") }
   carry_on(edit community, 1, "poetry")
-  expect found_in(community) == []
+  expect community.found() == []
 }
 
 test "nor again in each genre that they're moved to" {
@@ -440,19 +417,19 @@ test "nor again in each genre that they're moved to" {
     carry_on(edit community, 20, genre)
   }
 
-  expect found_in(community) == []
+  expect community.found() == []
 }
 
 test "a book that an earlier release moved was in a genre of its own until then" {
   var community = Community {}
   community.add_strangers(30)
   community.write(["ann", "bo"], 10, "poetry")
-  swap_ten(edit community, hour(1))
+  community.swap(0, 10, hour(1))
   for member in ["ann/", "bo/"] { move(edit community, member, "fantasy") }
   moved_at = each(hour(1) - 1ms, hour(1))
   as_earlier_release(edit community.library, moved_at)
   for genre in sections {
-    expect found_in(community) == if moved_at < hour(1) { ["ann bo"] } else { [] }
+    expect community.found() == if moved_at < hour(1) { ["ann bo"] } else { [] }
     move(edit community, "", genre)
   }
 }
@@ -464,7 +441,7 @@ test "an earlier release's votes are judged by their times" {
   community.write(["the 21st"], 1, "poetry", arrives_at)
   community.vote(["poetry1", "poetry2", "poetry3", "poetry4", "poetry5"], "poetry0/0", hour(1))
   as_earlier_release(edit community.library, hour(0))
-  expect found_in(community).size == if arrives_at < hour(1) { 1 } else { 0 }
+  expect community.found().size == if arrives_at < hour(1) { 1 } else { 0 }
 }
 
 // ## Corrections, on a site whose books have many reviews
@@ -501,10 +478,7 @@ fn Site.move_any(edit self, edit rng: random.Rng) {
   move_book(edit @community.library, "{rng.below(book_count)}", sections[skewed(edit rng, 4)])
 }
 
-fn Site.findings(self) -> List<Finding> {
-  activity = recent(@community.library, @now)
-  rings.find(activity) + pile_ons.find(activity)
-}
+fn Site.findings(self) -> List<Finding> { @community.findings(@now) }
 
 // Strangers write, friends write and trade, mobs vote, books move and time passes.
 fn Site.take_step(edit self, edit rng: random.Rng) {
@@ -569,7 +543,7 @@ test "those who vote for all that they find in a genre are never a ring, whereve
           site.community.vote(five[..2].filter(it => it != review.reviewer), id, site.now)
         }
 
-        expect rings_at(site.community, site.now + 72h) == []
+        expect site.community.rings(site.now + 72h) == []
       }
       5..=6 => for _ in 0..=rng.below(book_count) { site.move_any(edit rng) }
       else => site.now += 12h * skewed(edit rng, 100)

@@ -1,4 +1,5 @@
-import ./activity { hour, recent }
+import ./activity { recent }
+import ./communities { hour }
 import ./library { Book, Library, add_review_of, add_sample_review, move_book }
 
 type Title = dune | emma | kim
