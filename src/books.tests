@@ -2,7 +2,7 @@ import tasks
 import server/scenarios { TestClient, anonymous, kill, start, stored_rows }
 import ./scenes {
   Member, add_book, add_review, admin, column, correct_book, counts, id_of, join, large_site,
-  listed, run_scan, send_verdict, sign_up, trade, vote, with_server,
+  listed, move_books, run_scan, send_verdict, sign_up, trade, vote, with_server,
 }
 
 with scenarios
@@ -135,10 +135,7 @@ test "poets whose books are moved to a large genre are suspected only if they go
     odes = site.add_books("poetry", 4)
     poets = ["ann", "bob", "cyd"].map(name => join(name, odes))
     trade(poets)
-    for book in odes {
-      expect correct_book(site.root, book, "Odes", "fantasy").status() == 200
-    }
-
+    move_books(site.root, odes, "fantasy")
     run_scan(site.root)
     expect site.suspected() == []
 

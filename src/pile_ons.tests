@@ -75,27 +75,6 @@ test "regulars are a pile-on once they've voted down three reviews together, but
   expect if opinion is :unhelpful { sizes == [15] } else { sizes.is_empty() }
 }
 
-test "a small genre's own reviewers may all turn up at once, but strangers may not" {
-  var community = large_genre()
-  community.write(["poet"], 1, "poetry")
-  community.vote(five, "poet/0", hour(0))
-  expect community.pile_ons() == ["a b c d e"]
-  community.write(five, 1, "poetry")
-  community.add_strangers(14, "poetry")
-  expect community.pile_ons().is_empty()
-  community.write(["the 21st"], 1, "poetry")
-  expect community.pile_ons().is_empty()
-}
-
-test "readers earn that allowance by reviewing there, but not once it has 20 reviewers" {
-  var community = large_genre()
-  others = each(19, 20)
-  community.add_strangers(others, "poetry")
-  community.vote(five, "poetry0/0", hour(0))
-  community.write(["a"], 1, "poetry")
-  expect community.pile_ons() == if others == 20 { ["a b c d e"] } else { [] }
-}
-
 test "crowds on one reviewer are separate groups unless they share a member" {
   var community = large_genre()
   community.vote(five, "tess/0", hour(0))

@@ -71,26 +71,6 @@ test "a member who gives outsiders their share is left out, and doesn't shield t
   expect find(community.activity())[0].votes.size == 8
 }
 
-type Several = Int where 2 <= it <= 8
-
-test "the only reviewers in a genre are never a ring" (people: Several, reviews: Several) {
-  var community = large_genre(0)
-  names = List.filled_by(people, i => "poet{i}")
-  poets = names.map(name => name[..])
-  community.write(poets, reviews, "poetry")
-  community.trade(poets, 0, reviews)
-  expect community.rings().is_empty()
-}
-
-test "a small genre's regulars may miss a newcomer, but not shun most of its reviewers" {
-  var community = large_genre(0)
-  outsiders = each(2, 25)
-  community.add_strangers(outsiders, "poetry")
-  community.write(trio, 8, "poetry")
-  community.trade(trio, 0, 8)
-  expect community.rings().size == if outsiders == 2 { 0 } else { 1 }
-}
-
 test "reviews count as passed over from when they're written" {
   var community = Community {}
   for day in 0..10 {
@@ -124,73 +104,11 @@ test "an outsider's few early reviews aren't expected to get a vote again and ag
   expect community.rings().is_empty()
 }
 
-test "a small genre's new votes make partners, count for outsiders and are discounted" {
-  var community = Community {}
-  community.write(trio, 12, "poetry")
-  community.write(["di"], 3, "poetry")
-  community.write(["cy"], 100, "poetry")
-  community.trade(["ann", "bo"], 0, 10)
-  for i in 0..10 { community.vote(["di"], "ann/{i}", hour(24 * i)) }
-
-  now = hour(24 * 90)
-  community.swap(10, 11, now)
-  for i in 0..3 { community.vote(["ann"], "di/{i}", now) }
-  community.vote(["di"], "ann/10", now)
-  community.vote(["bo"], "cy/0", now)
-
-  findings = find(community.activity())
-  expect names_in(findings) == ["ann bo di"]
-    and findings[0].votes.count(it => it.cast_at == now) == 6
-  expect findings[0].members["bo"]
-    == Evidence { votes_examined: 12, to_outsiders: 1, partners: 1, expected_to_outsiders: 9 }
-}
-
-test "nor can such a vote raise what's expected of the older ones" {
-  var community = Community {}
-  community.write(trio, 2, "poetry")
-  community.trade(trio, 0, 2)
-  for day in 2..80 {
-    community.write(["ann", "bo"], 1, "poetry", at: hour(24 * day))
-    community.swap(day, day + 1, hour(24 * day))
-  }
-
-  community.write(["cy"], 80, "poetry", at: hour(24 * 90))
-  community.write(["ann", "bo"], 1, "poetry", at: hour(24 * 90))
-  community.swap(80, 81, hour(24 * 90))
-  expect community.rings().is_empty()
-}
-
-test "only a small genre's own reviewers get time to catch up, and only for their votes there" {
-  var community = large_genre(3)
-  community.add_strangers(5, "poetry")
-  is_poet = each(true, false)
-  if is_poet { community.write(["ann", "bo"], 1, "poetry") }
-  community.write(["cy"], 3, "poetry")
-
-  // Cy trades with each of them, and they with each other in the large genre.
-  now = hour(24 * 90)
-  for i in 0..3 {
-    community.swap(i, i + 1, now)
-    community.vote(["ann", "bo"], "cy/{i + 3}", now)
-    for friend in ["ann", "bo"] { community.vote(["cy"], "{friend}/{i}", now) }
-  }
-
-  community.vote(["ann", "bo"], "poetry0/0", now)
-  expect community.rings() == if is_poet { [] } else { ["ann bo cy"] }
-}
-
 test "a vote may seem older than its review, if the clock was set back" {
   var community = Community {}
   community.write(trio, 4, at: hour(24 * 5))
   community.trade(trio, 0, 4)
   expect community.rings().is_empty()
-}
-
-test "a genre of their own doesn't cover for trading in a large one" {
-  var community = large_genre(4)
-  community.write(trio, 40, "poetry")
-  community.trade(trio, 0, 44)
-  expect community.rings() == ["ann bo cy"]
 }
 
 test "rings that don't trade with each other are separate" {

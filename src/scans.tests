@@ -2,15 +2,12 @@ import random
 import sim
 import tasks
 import server/members
-import server/scenarios { TestClient, anonymous, becomes_true, stored_rows, wait }
+import server/scenarios { anonymous, becomes_true, stored_rows, wait }
 import ./activity { Evidence, FoundVote }
 import ./communities { Community, hour }
 import ./groups { Groups, Verdict, all_groups, all_marks, is_member }
 import ./library { add_sample_review }
-import ./scenes {
-  add_book, add_review, admin, column, counts, listed, reviews_by, run_scan, sign_up,
-  site_with_trio, trade, vote, with_server,
-}
+import ./scenes { column, counts, listed, reviews_by, run_scan, site_with_trio, trade, with_server }
 
 with scenarios
 
@@ -28,50 +25,6 @@ test "a ring loses the front page at the next scheduled scan, and keeps its revi
     expect reviews_by(trio).all(review => counts(review) == (2, 0))
     expect site.root.get("/moderation/scans/latest").int_at("votes_examined") == 25
   })
-}
-
-test "a small genre isn't suspected months after it has gone quiet" {
-  set_time_limit(2m)
-  with_server(() => {
-    book = add_book(admin(), "Odes", "poetry")
-    poets = List.filled_by(6, i => sign_up("poet{i}"))
-    for i, review in poets.map(poet => add_review(poet, book)) {
-      for j in 1..6 { expect vote(poets[(i + j) % 6], review).status() == 200 }
-      wait(48h)
-    }
-
-    expect admin().get("/moderation/groups").int_at("groups.size") == 0
-    wait(24h * 91)
-    expect admin().get("/moderation/groups").int_at("groups.size") == 0
-  })
-}
-
-test "poets who get to a colleague within 72 hours aren't suspected, and those who don't are" {
-  set_time_limit(2m)
-  catches_up = each(true, false)
-  with_server(() => {
-    (root, ann, bob, cyd) = (admin(), sign_up("ann"), sign_up("bob"), sign_up("cyd"))
-    books = List.filled_by(10, i => add_book(root, "Odes {i}", "poetry"))
-    written = [ann, bob, cyd].map(poet => books.map(book => add_review(poet, book)))
-    for review in written[1] { _ = vote(ann, review) }
-    for review in written[0] { _ = vote(bob, review) }
-
-    wait(71h)
-    expect top_scores(root) == List.filled(20, "1000")
-    if catches_up {
-      for review in written[2] {
-        for poet in [ann, bob] { _ = vote(poet, review) }
-      }
-    }
-
-    wait(if catches_up { 24h * 7 } else { 2h })
-    expect root.get("/moderation/groups").int_at("groups.size") == if catches_up { 0 } else { 1 }
-    if not catches_up { expect top_scores(root) == List.filled(20, "500") }
-  })
-}
-
-fn top_scores(moderator: TestClient) -> List<Text> {
-  column(moderator.get("/moderation/preview"), "current", "score")
 }
 
 test "whatever fails during a scan, the ring is recorded once" {

@@ -33,6 +33,12 @@ pub fn correct_book(moderator: TestClient, book: Str, title: Str, genre: Str) ->
   moderator.put("/books/{book}", book_json(title, genre))
 }
 
+pub fn move_books(moderator: TestClient, books: [Text], genre: Str) {
+  for book in books {
+    expect correct_book(moderator, book, "Odes", genre).status() == 200
+  }
+}
+
 // Returns the review's id.
 pub fn add_review(reviewer: TestClient, book: Str) -> Text {
   reviewer.post("/books/{book}/reviews", `{"rating":4,"text":"A good read."}`).text_at("id")

@@ -1,6 +1,7 @@
 // Both searches, on a made-up community of ordinary members with cheats planted among them.
 import random
 import ./activity { Finding }
+import ./allowance { Poets, poets_voting, with_one_poet }
 import ./communities { Community, five, hour, skewed }
 import ./library { Book, Genre, Opinion, add_review_of, as_earlier_release, move_book }
 
@@ -50,206 +51,6 @@ test "cheats are found, and ordinary members aren't" {
 
   community.vote(["s0", "s1", "s2", "s3", "s4", "s5"], "m30/0", hour(2_100))
   expect community.found() == ["m1 m2 m3 m4 m5", "r0 r1 r2 r3", "s0 s1 s2 s3 s4 s5"]
-}
-
-// ## Rule 7: the allowance for small genres, and where it stops
-
-type Poets = Int where 2 <= it <= 20
-
-// Each poet has up to eight reviews, and `chance` in 100 of voting for each of the others'. The
-// votes come at once, or over hours or weeks.
-fn poets_voting(seed: u64, poets: Poets, chance: Int) -> Community {
-  var rng = random.new(seed), community = Community {}
-  community.add_strangers(30)
-  for i in 0..poets {
-    community.write(["poet{i}"], 1 + skewed(edit rng, 8), "poetry")
-  }
-
-  spread = [1, 180, 60 * 24 * 30][rng.below(3)]
-  for id in community.library.reviews.all().with_prefix("poet").keys() {
-    for i in 0..poets {
-      if not id.starts_with("poet{i}/") and rng.below(100) < chance {
-        community.vote(["poet{i}"], id, hour(0) + 1m * rng.below(spread))
-      }
-    }
-  }
-
-  community
-}
-
-test "a small genre's reviewers may vote for all of each other's reviews, at any pace" (
-  seed: u64,
-  poets: Poets,
-) {
-  expect poets_voting(seed, poets, 100).found().is_empty()
-}
-
-// The poets write in bursts, and each turns up now and then to vote for whatever they've missed.
-// Readers dig up old reviews, and a scan may come at any point.
-test "those who vote for every review that they find are never a ring, whatever others do" (
-  seed: u64,
-) {
-  var rng = random.new(seed), community = Community {}, now = hour(0)
-  poets = List.filled_by(3 + skewed(edit rng, 4), i => "poet{i}")
-  for step in 0..40 {
-    poet = poets[skewed(edit rng, poets.size)][..]
-    ids = community.library.reviews.all().keys()
-    match rng.below(10) {
-      0..=2 => community.write([poet], 1 + rng.below(12), "poetry", now)
-      3..=7 => for id in ids.filter(id => not id.starts_with("{poet}/")) {
-        community.vote([poet], id, now)
-      }
-      8 => for id in ids { community.vote(["reader{step}"], id, now) }
-      else => now += 24h * rng.below(120)
-    }
-
-    now += 1m * (1 + rng.below(180))
-    expect community.rings(now) == []
-  }
-}
-
-// Each poet reads one colleague at a time, and a scan follows every visit. They put the rest off,
-// but within 72 hours of any vote they've voted for everything that was there when they cast it.
-test "nor are those who take up to 72 hours over it" (seed: u64) {
-  var rng = random.new(seed), community = Community {}, now = hour(0)
-  poets = List.filled_by(3 + skewed(edit rng, 4), i => "poet{i}")
-  var behind_since = Map<Text, Moment>()
-  for poet in poets { community.write([poet], 1 + rng.below(12), "poetry") }
-  for _ in 0..30 {
-    now += 1m * rng.below(if rng.below(8) == 0 { 96 * 60 } else { 4 * 60 })
-    for poet, since in copy behind_since {
-      if now < since + 72h { continue }
-      for colleague in poets { read_all(edit community, poet, colleague, since + 72h) }
-      _ = behind_since.swap_remove(poet)
-    }
-
-    (poet, colleague) = (poets[skewed(edit rng, poets.size)][..], poets[rng.below(poets.size)][..])
-    if poet == colleague {
-      community.write([poet], 1 + skewed(edit rng, 30), "poetry", now)
-    } else {
-      read_all(edit community, poet, colleague, now)
-      _ = behind_since.get_or_insert(poet, now)
-    }
-
-    expect community.rings(now) == []
-  }
-}
-
-fn read_all(edit community: Community, poet: Str, colleague: Str, at: Moment) {
-  if poet == colleague { return }
-  for id in community.library.reviews.all().with_prefix("{colleague}/").keys() {
-    community.vote([poet], id, at)
-  }
-}
-
-test "they're never a pile-on for voting one of themselves up" (seed: u64, poets: Poets) {
-  expect poets_voting(seed, poets, each(5, 30)).pile_ons().is_empty()
-}
-
-fn with_one_poet() -> Community {
-  var community = Community {}
-  community.add_strangers(30)
-  community.write(["poet"], 3, "poetry")
-  community
-}
-
-test "the readers of a genre's only reviewer are suspected if five of them vote within an hour" {
-  var community = with_one_poet()
-  (voters, gap) = (each(4, 5), each(15m, 15m + 1ms))
-  for i in 0..voters { community.vote([five[i]], "poet/0", hour(0) + gap * i) }
-  expect community.found() == if voters == 5 and gap == 15m { ["a b c d e"] } else { [] }
-}
-
-test "its readers aren't suspected if over a third of their votes go to anyone else" {
-  var community = with_one_poet()
-  for_poet = each(1, 2)
-  community.write(["other poet"], 1, "poetry")
-  community.vote(five, "other poet/0", hour(9))
-  for i in 0..for_poet { community.vote(five, "poet/{i}", hour(0)) }
-  expect community.found() == if for_poet == 2 { ["a b c d e"] } else { [] }
-}
-
-test "it takes a review in that genre, from the 90 days before the vote, to be its reviewer" {
-  var community = with_one_poet()
-  (is_poetry, cast_at) = (each(true, false), each(hour(24 * 90), hour(24 * 90) + 1ms))
-  community.write(five, 1, if is_poetry { "poetry" } else { "drama" })  // at hour 0
-  community.vote(five, "poet/0", cast_at)
-  is_allowed = is_poetry and cast_at == hour(24 * 90)
-  for now in [cast_at, cast_at + 24h * 90] {
-    expect community.pile_ons(now).size == if is_allowed { 0 } else { 1 }
-  }
-}
-
-test "a clock that was set a year ahead and then back hasn't aged anyone's reviews" {
-  var community = with_one_poet()
-  community.write(five, 1, "poetry")
-  community.vote(["reader"], "fantasy0/0", hour(24 * 365))
-  community.vote(five, "poet/0", hour(1))
-  expect community.found() == []
-}
-
-test "a small genre's reviewers are suspected once they've voted down three reviews together" {
-  var community = with_one_poet()
-  community.write(five, 1, "poetry")
-  for i in 0..2 { community.vote(five, "poet/{i}", hour(i), :unhelpful) }
-  expect community.found().is_empty()
-  community.vote(five, "poet/2", hour(2), :unhelpful)
-  expect community.found() == ["a b c d e"]
-}
-
-test "two of a small genre's reviewers are a ring if they trade and pass over the third" {
-  var community = Community {}
-  community.write(["ann", "bo", "cy"], 10, "poetry")
-  community.trade(["ann", "bo"], 0, 9)
-  expect community.found().is_empty()
-  community.trade(["ann", "bo"], 9, 10)
-  expect community.found() == ["ann bo"]
-}
-
-test "a small genre's reviewers have 72 hours to get to a colleague" {
-  var community = Community {}
-  community.write(["ann", "bo", "cy"], 10, "poetry")
-  community.swap(0, 10, hour(0))
-  for now in [hour(0), hour(71), hour(72) - 1ms] { expect community.rings(now) == [] }
-  for now in [hour(72), hour(73)] { expect community.rings(now) == ["ann bo"] }
-
-  for i in 0..10 { community.vote(["ann", "bo"], "cy/{i}", hour(71)) }
-  for day in 1..=7 { expect community.rings(hour(71 + 24 * day)) == [] }
-}
-
-test "a genre with over 20 reviewers gets no such time" {
-  var community = Community {}
-  others = each(18, 19)
-  community.add_strangers(others, "poetry")
-  community.write(["ann", "bo"], 10, "poetry")
-  community.swap(0, 10, hour(0))
-  expect community.rings(hour(0)) == if others == 19 { ["ann bo"] } else { [] }
-  expect community.rings(hour(73)) == ["ann bo"]
-}
-
-test "a small genre's reviewers haven't passed over reviews that were written after they voted" {
-  var community = Community {}
-  community.write(["ann", "bo"], 10, "poetry")
-  community.trade(["ann", "bo"], 0, 10)
-  community.write(["newcomer"], 10, "poetry", at: hour(24 * 10))
-  expect community.found() == []
-}
-
-test "nor old reviews that they've voted on already" {
-  var community = Community {}
-  poets: [Str] = ["ann", "bo", "cy"]
-  community.write(poets, 10, "poetry")
-  community.trade(poets, 0, 10)
-
-  now = hour(24 * 200)
-  community.write(["ann", "bo"], 10, "poetry", at: now)
-  for i in 10..20 {
-    community.vote(["ann", "cy"], "bo/{i}", now)
-    community.vote(["bo", "cy"], "ann/{i}", now)
-  }
-
-  for i in 0..10 { community.vote(["reader"], "cy/{i}", now) }
-  expect community.rings(now) == []
 }
 
 // ## Rule 7, when a book is moved to another genre
