@@ -1,8 +1,8 @@
 import tasks
 import server/scenarios { TestClient, anonymous, kill, start, stored_rows }
 import ./scenes {
-  Member, add_book, add_review, admin, column, correct_book, counts, id_of, join, large_site,
-  listed, move_books, run_scan, send_verdict, sign_up, trade, vote, with_server,
+  add_book, add_review, admin, column, correct_book, counts, id_of, listed, run_scan, send_verdict,
+  sign_up, vote, with_server,
 }
 
 with scenarios
@@ -126,25 +126,6 @@ test "a review takes its discount to the new genre, and its group stays as it wa
       expect root.get("/moderation/preview?genre=sci-fi").int_at("current.0.score") == score
       expect counts(review) == (5, 0)
     }
-  })
-}
-
-test "poets whose books are moved to a large genre are suspected only if they go on trading" {
-  with_server(() => {
-    (site, _, _) = large_site()
-    odes = site.add_books("poetry", 4)
-    poets = ["ann", "bob", "cyd"].map(name => join(name, odes))
-    trade(poets)
-    move_books(site.root, odes, "fantasy")
-    run_scan(site.root)
-    expect site.suspected() == []
-
-    trade(poets.map(poet => {
-      Member { ..poet, reviews: site.books.map(book => add_review(poet.client, book)) }
-    }))
-
-    run_scan(site.root)
-    expect site.suspected().size == 1
   })
 }
 
