@@ -473,6 +473,51 @@ fn restart() {
   start([])
 }
 
+test "a repeated vote keeps its allowance, but not one that's cast again" with scenarios {
+  with_server(() => {
+    site = Site("poetry")
+    poets = join_many("p", 20, site.books)
+    (review, voters) = (poets[0].reviews[0], poets[1..6])
+    vote_all(voters, [review])
+    _ = join("last", site.books)
+    vote_all(voters, [review])
+    expect site.scan() == [] and site.scores([review]) == [5_000]
+
+    for voter in voters {
+      expect voter.client.delete("/reviews/{review}/vote").status() == 204
+    }
+
+    vote_all(voters, [review])
+    expect site.scan() == ["pile_on: p1 p2 p3 p4 p5"] and site.scores([review]) == [1_000]
+  })
+}
+
+fn delete_reviews(members: [Member]) {
+  for member in members {
+    for id in member.reviews { expect member.client.delete("/reviews/{id}").status() == 204 }
+  }
+}
+
+test "poets lose the allowance by deleting their own reviews" with scenarios {
+  with_server(() => {
+    site = Site("poetry")
+    poets = join_many("p", 20, site.books)
+    vote_all(poets[1..6], poets[0].reviews)
+    delete_reviews(poets[1..6])
+    expect site.scan() == ["pile_on: p1 p2 p3 p4 p5"] and site.scores(poets[0].reviews) == [1_000]
+  })
+}
+
+test "they gain it if the 21st deletes hers" with scenarios {
+  with_server(() => {
+    site = Site("poetry")
+    poets = join_many("p", 21, site.books)
+    vote_all(poets[1..6], poets[0].reviews)
+    delete_reviews(poets[20..])
+    expect site.scan() == [] and site.scores(poets[0].reviews) == [5_000]
+  })
+}
+
 test "a genre's readers get its allowance by going on to review there" with scenarios {
   with_server(() => {
     site = Site("poetry")
@@ -567,5 +612,22 @@ test "a small genre isn't suspected months after it has gone quiet" with scenari
     expect admin().get("/moderation/groups").int_at("groups.size") == 0
     wait(24h * 91)
     expect admin().get("/moderation/groups").int_at("groups.size") == 0
+  })
+}
+
+test "a dormant review counts as passed over once a reader revives it" with scenarios {
+  set_time_limit(2m)
+  with_server(() => {
+    var site = Site("poetry", books: 10)
+    cyd = join("cyd", site.books)
+    wait(24h * 100)
+    (ann, bob) = (join("ann", site.books), join("bob", site.books))
+    trade([ann, bob])
+    wait(24h * 4)
+    site.root = admin()  // The last session may have expired.
+    expect site.scan() == [] and site.scores(ann.reviews[..1]) == [1_000]
+
+    join("reader").vote(cyd.reviews, "unhelpful")
+    expect site.scan() == ["ring: ann bob"] and site.scores(ann.reviews[..1]) == [500]
   })
 }

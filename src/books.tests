@@ -1,8 +1,8 @@
 import tasks
 import server/scenarios { TestClient, anonymous, kill, start, stored_rows }
 import ./scenes {
-  add_book, add_review, admin, column, correct_book, counts, id_of, listed, run_scan, send_verdict,
-  sign_up, vote, with_server,
+  Site, add_book, add_review, admin, column, correct_book, counts, id_of, join, listed, run_scan,
+  send_verdict, sign_up, vote, with_server,
 }
 
 with scenarios
@@ -153,6 +153,15 @@ test "a correction needs a moderator, a known book and three good fields" {
     expect root.put("/moderators/{id_of("ann")}", "").status() == 204
     expect ann.put(path, kim).status() == 200
     expect anonymous().get(path).text_at("title") == "Kim"
+  })
+}
+
+test "a bad field gets 400 even if the book is unknown" {
+  with_server(() => {
+    (site, ann) = (Site(books: 0), join("ann"))
+    site.appoint(ann)
+    expect correct_book(ann.client, "missing", "Dune", "Sci-Fi").status() == 400
+    expect correct_book(ann.client, "missing", "Dune", "sci-fi").status() == 404
   })
 }
 

@@ -1,6 +1,7 @@
 import server/scenarios { anonymous }
 import ./scenes {
-  column, id_of, join, run_scan, send_verdict, sign_up, site_with_trio, trade, vote, with_server,
+  Site, column, id_of, join, join_many, run_scan, send_verdict, sign_up, site_with_trio, trade,
+  vote, vote_all, with_server,
 }
 
 with scenarios
@@ -121,5 +122,24 @@ test "neither list is for members, or shows a moderator the votes on their own r
     // Nor does a next page hint at one.
     shown = ann.get("{by_bob}?limit=1")
     expect column(shown, "votes", "review_id") == [other] and not shown.contains("next")
+  })
+}
+
+test "a moderator who is a group's target sees its votes on her review, but can't decide on it" {
+  with_server(() => {
+    site = Site()
+    ann = join("ann", site.books)
+    site.appoint(ann)
+    vote_all(join_many("f", 5), ann.reviews)
+    expect site.scan() == ["pile_on: f0 f1 f2 f3 f4"]
+
+    group = site.suspected()[0]
+    listed = column(ann.client.get("/moderation/groups"), "groups", "id")
+    expect listed == [ann.client.get(group).text_at("id")]
+    expect column(ann.client.get("{group}/votes"), "votes", "voter.name").sorted()
+      == ["f0", "f1", "f2", "f3", "f4"]
+    expect ann.client.get("/moderation/reviews/{ann.reviews[0]}/votes").status() == 403
+    expect send_verdict(ann.client, group, "clear", 1).status() == 403
+    expect site.scores(ann.reviews) == [1_000]
   })
 }

@@ -129,6 +129,18 @@ test "only a moderator with no part in a group opens it" {
   })
 }
 
+test "a request that deserves both 400 and 403 gets 400" {
+  with_server(() => {
+    (site, ann, bob) = (Site(), join("ann"), join("bob"))
+    site.appoint(ann)
+    tomorrow = Clock.now() + 24h
+    expect send(ann.client, NewGroup { ..ring([ann, bob]), since: tomorrow }).status() == 400
+    expect site.suspected() == []
+    expect send(ann.client, ring([ann, bob])).status() == 403
+    expect site.suspected() == []
+  })
+}
+
 test "the reason stays whoever leaves, and no table keeps a leaver's name" {
   with_server(() => {
     (site, _, _) = large_site()
