@@ -119,9 +119,9 @@ fn standing_vote(library: Library, key: VoteKey) -> FoundVote? {
   FoundVote { review: key.0, reviewer, voter: key.1, opinion, cast_at }
 }
 
-// Whether a member of the group cast the vote, for a fellow member or the group's way on its
-// target.
-fn Groups.is_own_vote(self, id: Str, vote: FoundVote) -> Bool {
+// A ring covers its members' helpful votes for each other, and a pile-on its members' votes its way
+// on its target.
+fn Groups.covers(self, id: Str, vote: FoundVote) -> Bool {
   group = @groups.get(id) else return false
   @suspects.has((id, vote.voter)) and match group.pattern {
     :ring => vote.opinion is :helpful and @suspects.has((id, vote.reviewer))
@@ -129,6 +129,7 @@ fn Groups.is_own_vote(self, id: Str, vote: FoundVote) -> Bool {
   }
 }
 
+// Whether the member is in the group, or is its target.
 fn Groups.involves(self, id: Str, group: Group, member: Str) -> Bool {
   claim if @suspects.has((id, member)) { result }
   claim if group.pattern is :pile_on(target, _) and target == member { result }

@@ -264,8 +264,8 @@ test "a vote's candidates include each group that covers it, oldest first" (
   }
 
   vote = FoundVote { review: "r", reviewer: reviewer.name, voter: "ann", opinion, cast_at: tx.now }
-  expect groups.candidates_for(vote).filter(id => groups.is_own_vote(id, vote))
-    == groups.groups.all().keys().filter(id => groups.is_own_vote(id, vote))
+  expect groups.groups_that_may_cover(vote).filter(id => groups.covers(id, vote))
+    == groups.groups.all().keys().filter(id => groups.covers(id, vote))
 }
 
 // ## For state.tests, which breaks the rules on purpose

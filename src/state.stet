@@ -149,7 +149,7 @@ pub State is saved_state.Stored {
     kept_marks_stay = tx.keeps_rule("a marked vote stays in its group", marks_stay)
     proved require kept_marks_stay
 
-    own_marks = after.groups.marks_only_own_votes(before.groups, after.library)
+    own_marks = after.groups.marks_only_covered_votes(before.groups, after.library)
     kept_own_marks = tx.keeps_rule("a group is marked only with its own votes", own_marks)
     proved require kept_own_marks
 

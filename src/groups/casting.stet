@@ -38,7 +38,7 @@ spec fn Groups.adds_cast_marks(
       or (not earlier.marks.has(key)
         and is_cast(old_library, library, (key.0, key.1))
         and @marks.row(key) is some(mark)
-        and earlier.is_own_mark(key, mark, library)
+        and earlier.is_covered_mark(key, mark, library)
         and earlier.is_confirmed_for(mark.group, mark.vote))
   }
 }

@@ -49,7 +49,7 @@ spec fn Groups.adds_collected_marks(self, earlier: Groups, library: Library) -> 
     identical(@marks.row(key), earlier.marks.row(key))
       or (not earlier.marks.has(key)
         and @marks.row(key) is some(mark)
-        and earlier.is_own_mark(key, mark, library)
+        and earlier.is_covered_mark(key, mark, library)
         and earlier.is_collector_for(mark.group, mark.vote))
   }
 }
@@ -67,7 +67,7 @@ spec fn Groups.is_uncollected(self, vote: FoundVote) -> Bool {
 }
 
 fn Groups.collects(self, id: Str, vote: FoundVote) -> Bool {
-  @groups.get(id) is some(group) and group.collects(vote.cast_at) and @is_own_vote(id, vote)
+  @groups.get(id) is some(group) and group.collects(vote.cast_at) and @covers(id, vote)
 }
 
 // Of the groups that cover the vote and collect it, returns the oldest confirmed one, or else the
@@ -76,6 +76,6 @@ fn Groups.collector_for(self, vote: FoundVote) -> Text? {
   claim if result is some(id) { @is_collector_for(id, vote) }
   claim result is not none or every id: Text { not @collects(id, vote) }
 
-  ids = @candidates_for(vote).filter(id => @collects(id, vote))
+  ids = @groups_that_may_cover(vote).filter(id => @collects(id, vote))
   copy (ids.first_where(id => @group(id).status is :confirmed) else ids.first())
 }

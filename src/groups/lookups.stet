@@ -1,4 +1,5 @@
-// Finding a member's groups, and those that cover a vote.
+// Finding a member's groups, and those that cover a vote. A lookup with "may" in its name can
+// return other groups too, so its caller has to test each one.
 part of groups
 
 // Returns the member's groups, oldest first.
@@ -9,14 +10,14 @@ fn Groups.all_groups_of(self, member: Str) -> List<Text> {
 }
 
 // Returns the member's groups that a scan found in this pattern, oldest first.
-fn Groups.groups_of(self, member: Str, pattern: Pattern) -> List<Text> {
+fn Groups.found_groups_of(self, member: Str, pattern: Pattern) -> List<Text> {
   claim every id in result {
     @suspects.has((id, member))
       and @groups.row(id)?.pattern == pattern
       and @groups.row(id)?.opening is none
   }
 
-  @groups_among(member, [pattern])
+  @groups_that_may_match(member, [pattern])
     .filter(id => @group(id).pattern == pattern and @group(id).opening is none)
 }
 
@@ -26,12 +27,12 @@ fn Groups.confirmed_group_for(self, vote: FoundVote) -> Text? {
   claim if result is some(id) { @is_confirmed_for(id, vote) }
   claim result is not none or @is_unconfirmed(vote)
 
-  ids = @candidates_for(vote)
-  copy ids.first_where(id => @group(id).status is :confirmed and @is_own_vote(id, vote))
+  ids = @groups_that_may_cover(vote)
+  copy ids.first_where(id => @group(id).status is :confirmed and @covers(id, vote))
 }
 
 spec fn Groups.is_confirmed_for(self, id: Str, vote: FoundVote) -> Bool {
-  @groups.row(id)?.status == :confirmed and @is_own_vote(id, vote)
+  @groups.row(id)?.status == :confirmed and @covers(id, vote)
 }
 
 spec fn Groups.is_unconfirmed(self, vote: FoundVote) -> Bool {
@@ -39,19 +40,19 @@ spec fn Groups.is_unconfirmed(self, vote: FoundVote) -> Bool {
 }
 
 // Returns some of its voter's groups, oldest first, including all that cover the vote.
-fn Groups.candidates_for(self, vote: FoundVote) -> List<Text> {
+fn Groups.groups_that_may_cover(self, vote: FoundVote) -> List<Text> {
   claim every id: Text {
-    if @is_own_vote(id, vote) { result.has(id) }
+    if @covers(id, vote) { result.has(id) }
   }
 
-  @groups_among(vote.voter, [:ring, :pile_on(vote.reviewer, vote.opinion)])
+  @groups_that_may_match(vote.voter, [:ring, :pile_on(vote.reviewer, vote.opinion)])
 }
 
 // Up to this many, it's quicker to read all of a member's groups than to search among them.
 const few_groups = 4
 
 // Returns some of the member's groups, oldest first, including all that have one of these patterns.
-fn Groups.groups_among(self, member: Str, patterns: [Pattern]) -> List<Text> {
+fn Groups.groups_that_may_match(self, member: Str, patterns: [Pattern]) -> List<Text> {
   claim every id in result { @suspects.has((id, member)) }
   claim every id: Text {
     if @suspects.has((id, member))
@@ -63,7 +64,7 @@ fn Groups.groups_among(self, member: Str, patterns: [Pattern]) -> List<Text> {
 
   first_few = @suspects.all_with_key(it => it.member, member).limit(few_groups + 1).keys()
   if first_few.size <= few_groups { return first_few.map(key => copy key.0) }
-  patterns.flat_map(pattern => @groups_with(member, pattern)).sorted()
+  patterns.flat_map(pattern => @groups_that_match(member, pattern)).sorted()
 }
 
 // Returns the member's groups that have this pattern, oldest first.
@@ -71,7 +72,7 @@ fn Groups.groups_among(self, member: Str, patterns: [Pattern]) -> List<Text> {
 // A mob's member may be in thousands of groups, and a target may have as many. So this leapfrogs
 // through the two lists, and reads neither whole. A scan adds a pattern's groups one after another,
 // so one leap passes them all.
-fn Groups.groups_with(self, member: Str, pattern: Pattern) -> List<Text> {
+fn Groups.groups_that_match(self, member: Str, pattern: Pattern) -> List<Text> {
   claim every id: Text {
     result.has(id) == (@suspects.has((id, member)) and @groups.row(id)?.pattern == pattern)
   }

@@ -9,12 +9,12 @@ pub fn Groups.is_news(self, library: Library, vote: FoundVote) -> Bool {
 // Records them in order, so a vote that two of them have goes to the first.
 pub fn Groups.record_all(edit self, edit tx: Tx, library: Library, findings: [Finding]) {
   claim @has_marks_of(old self)
-  claim @adds_own_marks(old self, library)
-  claim @has_members_of(old self) and @grows_openly(old self)
+  claim @adds_covered_marks(old self, library)
+  claim @has_members_of(old self) and @grows_while_suspected(old self)
   claim @adds_honored_marks(old self) and @is_same_change(old self)
 
   for finding in findings {
-    invariant @has_marks_of(old self) and @adds_own_marks(old self, library)
+    invariant @has_marks_of(old self) and @adds_covered_marks(old self, library)
 
     @record(edit tx, library, finding)
   }
@@ -24,39 +24,39 @@ pub fn Groups.record_all(edit self, edit tx: Tx, library: Library, findings: [Fi
 // suspected again for carrying on. The rest go to a suspected group.
 pub fn Groups.record(edit self, edit tx: Tx, library: Library, finding: Finding) {
   claim @has_marks_of(old self)
-  claim @adds_own_marks(old self, library)
-  claim @has_members_of(old self) and @grows_openly(old self)
+  claim @adds_covered_marks(old self, library)
+  claim @has_members_of(old self) and @grows_while_suspected(old self)
   claim @adds_honored_marks(old self) and @is_same_change(old self)
 
   if finding.members.size < 2 { return }  // The others have left since the scan began.
 
-  var uncovered = List<FoundVote>()
+  var undecided = List<FoundVote>()
   news = finding.votes.filter(vote => @is_news(library, vote) and fits(vote, finding, library))
   for vote in news {
-    invariant @adds_own_marks(old self, library)
-    invariant every it in uncovered { fits(it, finding, library) and is_standing(it, library) }
+    invariant @adds_covered_marks(old self, library)
+    invariant every it in undecided { fits(it, finding, library) and is_standing(it, library) }
     invariant @adds_honored_marks(old self)
-    invariant every it in uncovered { (old self).is_unconfirmed(it) }
+    invariant every it in undecided { (old self).is_unconfirmed(it) }
 
     match @decided_group_for(finding.pattern, vote) {
       some(group) => @marks.insert(mark_key(vote), Mark { group, vote })
-      none => uncovered.push(vote)
+      none => undecided.push(vote)
     }
   }
 
-  if uncovered.is_empty() { return }
-  group = @open_group_for(edit tx, finding)
-  for vote in uncovered {
-    invariant @adds_own_marks(old self, library) and @adds_honored_marks(old self)
+  if undecided.is_empty() { return }
+  group = @suspect_members(edit tx, finding)
+  for vote in undecided {
+    invariant @adds_covered_marks(old self, library) and @adds_honored_marks(old self)
 
     @marks.insert(mark_key(vote), Mark { group, vote })
   }
 }
 
-spec fn Groups.adds_own_marks(self, earlier: Groups, library: Library) -> Bool {
+spec fn Groups.adds_covered_marks(self, earlier: Groups, library: Library) -> Bool {
   every key: MarkKey {
     if @marks.row(key) is some(mark) {
-      identical(earlier.marks.row(key), some(mark)) or @is_own_mark(key, mark, library)
+      identical(earlier.marks.row(key), some(mark)) or @is_covered_mark(key, mark, library)
     }
   }
 }
@@ -103,7 +103,8 @@ spec fn Groups.has_members_of(self, earlier: Groups) -> Bool {
     }
 }
 
-spec fn Groups.grows_openly(self, earlier: Groups) -> Bool {
+// No verdict or opening has changed, and only a found, suspected group has gained members.
+spec fn Groups.grows_while_suspected(self, earlier: Groups) -> Bool {
   (every id: Text {
     if earlier.groups.row(id) is some(was) {
       @groups.row(id) is some(now)
@@ -130,21 +131,21 @@ fn Groups.decided_group_for(self, pattern: Pattern, vote: FoundVote) -> Text? {
 }
 
 fn Groups.cleared_group_for(self, pattern: Pattern, vote: FoundVote) -> Text? {
-  claim if result is some(id) { @is_own_vote(id, vote) and not @is_opened(id) }
+  claim if result is some(id) { @covers(id, vote) and not @is_opened(id) }
 
-  ids = @groups_of(vote.voter, pattern)
-  copy ids.first_where(id => @group(id).status is :cleared and @is_own_vote(id, vote))
+  ids = @found_groups_of(vote.voter, pattern)
+  copy ids.first_where(id => @group(id).status is :cleared and @covers(id, vote))
 }
 
 // Adds the finding's members to the oldest found, suspected group that has one of them, or to a
-// new one.
-fn Groups.open_group_for(edit self, edit tx: Tx, finding: Finding) -> Text {
+// new one. Returns that group's id.
+fn Groups.suspect_members(edit self, edit tx: Tx, finding: Finding) -> Text {
   claim @groups.row(result)?.pattern == finding.pattern and not (old self).is_opened(result)
   claim every member, _ in finding.members { @suspects.has((result, member)) }
   claim @has_members_of(old self) and identical(@marks, old @marks)
-  claim @grows_openly(old self)
+  claim @grows_while_suspected(old self)
 
-  related = finding.members.keys().flat_map(member => @groups_of(member, finding.pattern))
+  related = finding.members.keys().flat_map(member => @found_groups_of(member, finding.pattern))
   var id = ""
   if related.filter(it => @group(it).status is :suspected).min() is some(oldest) {
     id = oldest

@@ -68,20 +68,21 @@ fn is_leaving(member: Str, tx: Tx) -> Bool {
   member == tx.user_id and tx.members.get(member) is none
 }
 
-// A group's discount reaches only votes that are its own.
-pub fn Groups.marks_only_own_votes(self, before: Groups, library: Library) -> Bool {
+// A group's discount reaches only votes that it covers.
+pub fn Groups.marks_only_covered_votes(self, before: Groups, library: Library) -> Bool {
   @marks.all_changes(before.marks, (key, _, new_mark) => {
-    @is_own_mark(key, new_mark else return true, library)
+    @is_covered_mark(key, new_mark else return true, library)
   })
 }
 
-fn Groups.is_own_mark(self, key: MarkKey, mark: Mark, library: Library) -> Bool {
+// Whether the mark is under its vote's key, that vote stands, and the mark's group covers it.
+fn Groups.is_covered_mark(self, key: MarkKey, mark: Mark, library: Library) -> Bool {
   (review, voter, opinion) = key
   vote = mark.vote
   (vote.review == review and vote.voter == voter and vote.opinion.name == opinion)
     and library.votes.get((review, voter))?.opinion == vote.opinion
     and library.reviews.get(review)?.reviewer == vote.reviewer
-    and @is_own_vote(mark.group, vote)
+    and @covers(mark.group, vote)
 }
 
 // A vote that a confirmed group covers goes to a confirmed group. The one exception is a vote from
@@ -100,7 +101,7 @@ pub fn Groups.honors_confirmations(self, before: Groups) -> Bool {
 fn Groups.is_left_to(self, id: Str, vote: FoundVote) -> Bool {
   claim result == (@collects(id, vote) and @is_uncollected(vote))
 
-  others = @candidates_for(vote)
+  others = @groups_that_may_cover(vote)
   @collects(id, vote)
     and not others.any(it => @group(it).status is :confirmed and @collects(it, vote))
 }

@@ -37,7 +37,7 @@ fn Groups.count_evidence(self, library: Library, id: Str, member: Str, since: Mo
     vote = standing_vote(library, key) else continue
     if vote.cast_at < since { continue }
     evidence.votes_examined += 1
-    if not @is_own_vote(id, vote) { evidence.to_outsiders += 1 }
+    if not @covers(id, vote) { evidence.to_outsiders += 1 }
   }
 
   evidence
