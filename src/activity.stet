@@ -1,8 +1,8 @@
-// The recent reviews and votes, as the searches for groups read them, and what a search finds.
+// The recent reviews and votes, as the searches for groups read them.
 // Members, genres, books and reviews are numbered here, so a million votes are cheap to read.
-import json { Json }
 import ./allowance { Event }
-import ./library { Library, Opinion, Turn }
+import ./findings { Evidence, Finding, Pattern }
+import ./library { Library, Opinion, Turn, VoteDetails }
 
 // Older votes aren't evidence. Those that were already found to be coordinated stay so.
 pub const lookback = 24h * 90
@@ -122,28 +122,10 @@ pub fn times_by<K: Key + Copy + Owned>(
   times
 }
 
-// ## Findings
+// ## From numbers back to ids
 
-pub type Pattern = ring | pile_on(target: Text, opinion: Opinion)
-
-// Why one member is suspected. For a pile-on, an outsider is anyone but its target. In an opened
-// group, `to_outsiders` is the votes that the group doesn't cover.
-pub data Evidence {
-  votes_examined: Int,
-  to_outsiders: Int,
-
-  // For a ring: how many members they trade with, and how many of their votes would have gone to
-  // anyone else by chance.
-  partners: Int? = none,
-  expected_to_outsiders: Int? = none,
-}
-
-pub Evidence is Json
-
-pub data FoundVote { review: Text, reviewer: Text, voter: Text, opinion: Opinion, cast_at: Moment }
-
-pub fn Activity.vote(self, ballot: Ballot) -> FoundVote {
-  FoundVote {
+pub fn Activity.vote(self, ballot: Ballot) -> VoteDetails {
+  VoteDetails {
     review: @posts[ballot.post].id,
     reviewer: @members[ballot.reviewer],
     voter: @members[ballot.voter],
@@ -151,8 +133,6 @@ pub fn Activity.vote(self, ballot: Ballot) -> FoundVote {
     cast_at: ballot.cast_at,
   }
 }
-
-pub data Finding { pattern: Pattern, members: Map<Text, Evidence>, votes: List<FoundVote> }
 
 // The group's members are those who cast its coordinated ballots.
 pub fn Activity.finding(

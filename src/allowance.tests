@@ -2,8 +2,8 @@
 // when a book changes genre.
 import random
 import server/scenarios { TestClient, kill, start, wait }
-import ./activity { Evidence }
 import ./communities { Community, five, hour, names_in, skewed, trio }
+import ./findings { Evidence }
 import ./library { Book, Genre, Library, Opinion, add_review_of, move_book }
 import ./pile_ons
 import ./rings

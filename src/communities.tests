@@ -1,6 +1,7 @@
 // A made-up community with no server, which the tests of the searches and the groups share.
 import random
-import ./activity { Activity, Finding }
+import ./activity { Activity }
+import ./findings { Finding }
 import ./library { Genre, Library, Opinion, add_sample_review }
 import ./pile_ons
 import ./rings

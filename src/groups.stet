@@ -9,10 +9,11 @@ import server/http { Staff }
 import server/saved_state { Tx }
 import server/store { Page }
 import ./access
-import ./activity { Activity, Evidence, Finding, FoundVote, Pattern }
+import ./activity { Activity }
 import ./changes { changed_keys }
 import ./discount { Coordinated, GroupSize, Status }
-import ./library { Library, Opinion, Vote, VoteKey }
+import ./findings { Evidence, Finding, Pattern }
+import ./library { VoteDetails, Library, Opinion, VoteKey }
 import ./paging { PageWanted }
 
 pub type Verdict = Status where it is not :suspected
@@ -68,12 +69,12 @@ SuspectIndexes is store.Indexes<(Text, Text), Evidence> {
 
 // A mark says that a vote is one group's. It outlasts the vote's withdrawal, so casting the vote
 // again doesn't shed the discount.
-pub data Mark { group: Text, vote: FoundVote }
+pub data Mark { group: Text, vote: VoteDetails }
 
 // The review, the voter and the opinion's name.
 type MarkKey = (Text, Text, Text)
 
-fn mark_key(vote: FoundVote) -> MarkKey { (vote.review, vote.voter, vote.opinion.name) }
+fn mark_key(vote: VoteDetails) -> MarkKey { (vote.review, vote.voter, vote.opinion.name) }
 
 data MarkIndexes { group: store.Index<Text>, voter: store.Index<Text> }
 
@@ -100,28 +101,9 @@ pub fn Groups.new() -> Groups { Groups {} }
 
 fn Groups.group(self, id: Str) -> Group { @groups.get(id) else panic("groups are never removed") }
 
-pub fn is_standing(vote: FoundVote, library: Library) -> Bool {
-  library.reviews.has(vote.review) and library.has_vote(vote.review, vote.voter, vote.opinion)
-}
-
-fn standing_vote(library: Library, key: VoteKey) -> FoundVote? {
-  claim (result is not none) == (library.votes.has(key) and library.reviews.has(key.0))
-  claim if result is some(vote) {
-    (vote.review == key.0 and vote.voter == key.1)
-      and library.reviews.row(key.0)?.reviewer == vote.reviewer
-      and library.votes.row(key) is some(row)
-      and row.opinion == vote.opinion
-      and row.cast_at == vote.cast_at
-  }
-
-  Vote { opinion, cast_at, .. } = try library.votes.get(key)
-  reviewer = try library.reviews.read(key.0, review => copy review.reviewer)
-  FoundVote { review: key.0, reviewer, voter: key.1, opinion, cast_at }
-}
-
 // A ring covers its members' helpful votes for each other, and a pile-on its members' votes its way
 // on its target.
-fn Groups.covers(self, id: Str, vote: FoundVote) -> Bool {
+fn Groups.covers(self, id: Str, vote: VoteDetails) -> Bool {
   group = @groups.get(id) else return false
   @suspects.has((id, vote.voter)) and match group.pattern {
     :ring => vote.opinion is :helpful and @suspects.has((id, vote.reviewer))

@@ -263,7 +263,14 @@ test "a vote's candidates include each group that covers it, oldest first" (
     force_opening(edit groups, edit tx, "mo", pattern, [first, "bo"], tx.now)
   }
 
-  vote = FoundVote { review: "r", reviewer: reviewer.name, voter: "ann", opinion, cast_at: tx.now }
+  vote = VoteDetails {
+    review: "r",
+    reviewer: reviewer.name,
+    voter: "ann",
+    opinion,
+    cast_at: tx.now,
+  }
+
   expect groups.groups_that_may_cover(vote).filter(id => groups.covers(id, vote))
     == groups.groups.all().keys().filter(id => groups.covers(id, vote))
 }
@@ -282,7 +289,7 @@ pub type SampleGroup = ring | pile_on
 
 fn Groups.id_of(self, sample: SampleGroup) -> Text { copy @groups.all().keys()[Int(sample)] }
 
-pub fn force_mark(edit groups: Groups, sample: SampleGroup, vote: FoundVote) {
+pub fn force_mark(edit groups: Groups, sample: SampleGroup, vote: VoteDetails) {
   file_mark(edit groups, sample, vote, vote.review, vote.voter)
 }
 
@@ -290,7 +297,7 @@ pub fn force_mark(edit groups: Groups, sample: SampleGroup, vote: FoundVote) {
 pub fn file_mark(
   edit groups: Groups,
   sample: SampleGroup,
-  vote: FoundVote,
+  vote: VoteDetails,
   review: Str,
   voter: Str,
 ) {
@@ -328,7 +335,7 @@ pub fn drop_group(edit groups: Groups, sample: SampleGroup) {
   groups.groups.remove(groups.id_of(sample))
 }
 
-pub fn drop_mark(edit groups: Groups, vote: FoundVote) { groups.marks.remove(mark_key(vote)) }
+pub fn drop_mark(edit groups: Groups, vote: VoteDetails) { groups.marks.remove(mark_key(vote)) }
 
 // ## For other tests, to read the tables
 

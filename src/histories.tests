@@ -2,14 +2,14 @@
 // what readers would see is compared with a plain model after every step.
 import random
 import server/saved_state { Tx }
-import ./activity { Finding, FoundVote, Pattern }
 import ./communities { Community, trio }
 import ./cleanup { step_after_member, step_after_review }
 import ./discount { Status }
+import ./findings { Finding, Pattern }
 import ./groups {
   Group, Groups, Verdict, force_opening, all_groups, all_marks, all_places, drop_mark, is_member,
 }
-import ./library { Opinion, add_sample_review, move_book }
+import ./library { VoteDetails, Opinion, add_sample_review, move_book }
 import ./ranking { score_in }
 import ./reviews
 import ./scans { findings_in, to_collect_in }
@@ -67,7 +67,7 @@ data Turn { step: Step, skips_scan: Bool = false }
 // A review, its voter and their opinion.
 type VoteKey = (Text, Text, Opinion)
 
-fn key_of(vote: FoundVote) -> VoteKey { (vote.review, vote.voter, vote.opinion) }
+fn key_of(vote: VoteDetails) -> VoteKey { (vote.review, vote.voter, vote.opinion) }
 
 type History {
   state: State,
@@ -107,7 +107,7 @@ fn History.change(edit self, by: Str, make_edit: fn(edit State, edit Tx)) {
 fn History.pass_over(edit self, before: Groups) {
   for (review, voter) in @state.groups.changed_marks(before) {
     for opinion in Opinion.all.filter(it => @overlooked.has((review, voter, it))) {
-      drop_mark(edit @state.groups, FoundVote {
+      drop_mark(edit @state.groups, VoteDetails {
         review,
         reviewer: "",
         voter,

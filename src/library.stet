@@ -60,6 +60,15 @@ pub data Vote { review: Text, opinion: Opinion, cast_at: Moment, saved_turn: Tur
 
 pub fn Vote.turn(self) -> Turn { turn_or_earlier(@saved_turn, @cast_at) }
 
+// A vote, with its voter and the member whose review it's on.
+pub data VoteDetails {
+  review: Text,
+  reviewer: Text,
+  voter: Text,
+  opinion: Opinion,
+  cast_at: Moment,
+}
+
 pub data VoteIndexes { voter: store.Index<Text> }
 
 pub VoteIndexes is store.Indexes<(Text, Text), Vote> {
@@ -222,6 +231,26 @@ pub fn Library.cast_vote(edit self, review: Str, voter: Str, opinion: Opinion, n
 
 pub fn Library.has_vote(self, review: Str, voter: Str, opinion: Opinion) -> Bool {
   @votes.get((review, voter))?.opinion == opinion
+}
+
+// A vote stands until it's withdrawn or changed, or its review is deleted.
+pub fn Library.is_standing(self, vote: VoteDetails) -> Bool {
+  @reviews.has(vote.review) and @has_vote(vote.review, vote.voter, vote.opinion)
+}
+
+pub fn Library.standing_vote(self, key: VoteKey) -> VoteDetails? {
+  claim (result is not none) == (@votes.has(key) and @reviews.has(key.0))
+  claim if result is some(vote) {
+    (vote.review == key.0 and vote.voter == key.1)
+      and @reviews.row(key.0)?.reviewer == vote.reviewer
+      and @votes.row(key) is some(row)
+      and row.opinion == vote.opinion
+      and row.cast_at == vote.cast_at
+  }
+
+  Vote { opinion, cast_at, .. } = try @votes.get(key)
+  reviewer = try @reviews.read(key.0, review => copy review.reviewer)
+  VoteDetails { review: key.0, reviewer, voter: key.1, opinion, cast_at }
 }
 
 pub fn Library.remove_vote(edit self, review: Str, voter: Str) {

@@ -4,8 +4,8 @@ import json { Json }
 import server/http { Request, Staff }
 import server/members { Members }
 import server/verbs { Verbs }
-import ./activity { Evidence }
 import ./discount { Status }
+import ./findings { Evidence }
 import ./groups { Group }
 import ./library { Opinion, Vote, VoteKey }
 import ./paging { PageSize, PageWanted }
@@ -121,7 +121,7 @@ fn list_votes(staff: Staff<Text>, request: Request, id: Str, wanted: PageWanted)
       reviewer: person(members, vote.reviewer),
       voter: person(members, vote.voter),
       cast_at: vote.cast_at,
-      is_standing: groups.is_standing(vote, state.library),
+      is_standing: state.library.is_standing(vote),
     })
 
     VotePage { votes, next: page.next }

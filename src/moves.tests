@@ -2,9 +2,9 @@
 // book, and the lists that follow it.
 import random
 import server/scenarios { move_clock }
-import ./activity { Finding }
 import ./allowance { Poets, poets_voting, with_one_poet }
 import ./communities { Community, five, hour, skewed }
+import ./findings { Finding }
 import ./library { Book, Genre, Opinion, add_review_of, as_earlier_release, move_book }
 import ./scenes {
   Member, Site, add_review, join, join_many, large_site, move_books, reviews_by, run_scan, trade,

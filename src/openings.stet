@@ -3,7 +3,7 @@ import error
 import json { Json }
 import server/http { Created, Request, Staff }
 import server/verbs { Verbs }
-import ./activity { Pattern }
+import ./findings { Pattern }
 import ./groups { Reason, Roster }
 import ./library { Opinion }
 import ./moderation { GroupView }

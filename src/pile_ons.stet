@@ -3,9 +3,8 @@
 // A popular review draws a crowd too. So a crowd only counts if it's largely made of members who
 // vote on little else, or who have joined crowds against this reviewer again and again.
 import graph { UnionFind }
-import ./activity {
-  Activity, Ballot, Evidence, Finding, Pattern, count_between, times_by, together,
-}
+import ./activity { Activity, Ballot, count_between, times_by, together }
+import ./findings { Evidence, Finding, Pattern }
 import ./library { Opinion }
 
 // A crowd is this many votes, cast together, of one opinion on one review.

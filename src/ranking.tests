@@ -1,8 +1,8 @@
 import server/saved_state
-import ./activity { Evidence, Finding, FoundVote }
 import ./discount { Status }
+import ./findings { Evidence, Finding }
 import ./groups { Groups, SampleGroup, edit_group }
-import ./library { add_sample_review }
+import ./library { VoteDetails, add_sample_review }
 
 type Few = Int where 0 <= it <= 3
 
@@ -11,7 +11,7 @@ data Kind { ring: Few, mob: Few, helpful: Few, unhelpful: Few }
 
 // Ann has 30 reviews of each kind, and both groups have been found.
 fn with_kinds(kinds: [Kind]) -> State {
-  var state = State {}, tx = saved_state.fake_tx("", Moment.epoch()), found = List<FoundVote>()
+  var state = State {}, tx = saved_state.fake_tx("", Moment.epoch()), found = List<VoteDetails>()
   for i in 0..30 * kinds.size {
     (review, kind) = (i.zero_pad(3), kinds[i % kinds.size])
     add_sample_review(edit state.library, review, "ann")
@@ -23,7 +23,7 @@ fn with_kinds(kinds: [Kind]) -> State {
     ] {
       for voter in List.filled_by(count, n => "{name}{n}") {
         state.library.cast_vote(review, voter, opinion, tx.now)
-        found.push(FoundVote { review, reviewer: "ann", voter, opinion, cast_at: tx.now })
+        found.push(VoteDetails { review, reviewer: "ann", voter, opinion, cast_at: tx.now })
       }
     }
   }

@@ -1,6 +1,7 @@
 // Finds rings: members who trade helpful votes, close in time, and rarely give any to outsiders.
 import graph { UnionFind }
-import ./activity { Activity, Ballot, Evidence, Finding, count_between, times_by, together }
+import ./activity { Activity, Ballot, count_between, times_by, together }
+import ./findings { Evidence, Finding }
 import ./shelves { Shelves }
 
 // Two members are partners if each has cast this many timely votes for the other.

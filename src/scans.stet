@@ -7,11 +7,12 @@ import server/jobs
 import server/rules
 import server/saved_state { Tx }
 import server/verbs { Verbs }
-import ./activity { Finding }
+import ./findings { Finding }
 import ./library { VoteKey }
 import ./pile_ons
 import ./rings
 import ./state { database, Scan, State }
+import ./activity
 
 const period = 15m
 const rows_per_change = 1_000

@@ -3,10 +3,10 @@ import sim
 import tasks
 import server/members
 import server/scenarios { anonymous, becomes_true, stored_rows, wait }
-import ./activity { Evidence, FoundVote }
 import ./communities { Community, hour }
+import ./findings { Evidence }
 import ./groups { Groups, Verdict, all_groups, all_marks, is_member }
-import ./library { add_sample_review }
+import ./library { VoteDetails, add_sample_review }
 import ./scenes { column, counts, listed, reviews_by, run_scan, site_with_trio, trade, with_server }
 
 with scenarios
@@ -258,7 +258,7 @@ test "batches have each vote once and in order, and are neither long nor needles
     members: Map.of_pairs(
       List.filled_by(members / 10, i => ("{i}", Evidence { votes_examined: 1, to_outsiders: 0 }))
     ),
-    votes: List.filled_by(votes, i => FoundVote {
+    votes: List.filled_by(votes, i => VoteDetails {
       review: "{i}",
       reviewer: "",
       voter: "",
@@ -267,7 +267,7 @@ test "batches have each vote once and in order, and are neither long nor needles
     }),
   })
 
-  var saved = List<FoundVote>(), rows = List<Int>()
+  var saved = List<VoteDetails>(), rows = List<Int>()
   in_batches(findings, parts => {
     saved.extend(parts.flat_map(part => copy part.votes))
     rows.push(parts.sum(part => part.members.size + part.votes.size))

@@ -1,15 +1,14 @@
 // These tests break each rule in `State.rules` on purpose. The routes never do, so nothing else
 // would notice if a rule were weakened or removed.
 import server/members
-import ./activity { FoundVote }
 import ./discount { Status }
 import ./groups {
   Opening, SampleGroup, force_opening, drop_group, drop_mark, edit_group, file_mark, force_mark,
   force_member, sample_groups,
 }
 import ./library {
-  Book, Opinion, Tampering, add_sample_review, fill_votes, force_vote, forget_moves, miscount,
-  sample_library, tamper,
+  Book, VoteDetails, Opinion, Tampering, add_sample_review, fill_votes, force_vote, forget_moves,
+  miscount, sample_library, tamper,
 }
 
 // Returns whether the rules let this user make the edit.
@@ -140,15 +139,15 @@ fn with_groups() -> State {
   State { library, groups }
 }
 
-fn found_vote(voter: Str, review: Str, opinion: Opinion) -> FoundVote {
-  FoundVote { review, reviewer: review.cut('/').0, voter, opinion, cast_at: Moment.epoch() }
+fn vote_details(voter: Str, review: Str, opinion: Opinion) -> VoteDetails {
+  VoteDetails { review, reviewer: review.cut('/').0, voter, opinion, cast_at: Moment.epoch() }
 }
 
 // Whether a scan may mark this vote, once it has been cast.
 fn may_mark(group: SampleGroup, voter: Str, review: Str, opinion: Opinion) -> Bool {
   var before = with_groups()
   before.library.cast_vote(review, voter, opinion, Moment.epoch())
-  vote = found_vote(voter, review, opinion)
+  vote = vote_details(voter, review, opinion)
   is_allowed(before, "", 0, state => force_mark(edit state.groups, group, vote))
 }
 
@@ -166,8 +165,8 @@ test may_mark {
 test "a mark describes a vote that's there" {
   var before = with_groups()
   before.library.cast_vote("di/9", "ann", :helpful, Moment.epoch())
-  uncast = found_vote("ann", "bo/9", :helpful)
-  misaimed = FoundVote { ..found_vote("ann", "di/9", :helpful), reviewer: "bo" }
+  uncast = vote_details("ann", "bo/9", :helpful)
+  misaimed = VoteDetails { ..vote_details("ann", "di/9", :helpful), reviewer: "bo" }
   vote = each(uncast, misaimed)
   expect not is_allowed(before, "", 0, state => force_mark(edit state.groups, :ring, vote))
 }
@@ -176,7 +175,7 @@ test "a mark is kept under its own vote's key" {
   var before = with_groups()
   (review, voter) = (each("bo/8", "bo/9"), each("ann", "cy"))
   before.library.cast_vote(review, voter, :helpful, Moment.epoch())
-  vote = found_vote("ann", "bo/9", :helpful)
+  vote = vote_details("ann", "bo/9", :helpful)
   may_file =
     is_allowed(before, "", 0, state => { file_mark(edit state.groups, :ring, vote, review, voter) })
 
@@ -256,7 +255,7 @@ test "an opened group gets no vote while it's cleared" {
   var before = with_opened_ring(status)
   before.library.cast_vote("bo/9", "ann", :helpful, Moment.epoch())
   may_mark_it = is_allowed(before, "", 0, state => {
-    force_mark(edit state.groups, :ring, found_vote("ann", "bo/9", :helpful))
+    force_mark(edit state.groups, :ring, vote_details("ann", "bo/9", :helpful))
   })
 
   expect may_mark_it == (status is not :cleared)
@@ -275,7 +274,7 @@ test "an opened group may have a confirmed one's vote only if it alone reaches b
   force_member(edit before.groups, :pile_on, "ann")
   before.library.cast_vote("bo/9", "ann", :helpful, cast_at)
   may_mark_it = is_allowed(before, "", 0, state => {
-    force_mark(edit state.groups, :ring, found_vote("ann", "bo/9", :helpful))
+    force_mark(edit state.groups, :ring, vote_details("ann", "bo/9", :helpful))
   })
 
   expect may_mark_it == (since == cast_at and found_at == later)
@@ -283,9 +282,9 @@ test "an opened group may have a confirmed one's vote only if it alone reaches b
 
 test "a mark can't move to another group, even one that it fits" {
   var before = with_groups()
-  force_mark(edit before.groups, :pile_on, found_vote("ann", "bo/0", :helpful))
+  force_mark(edit before.groups, :pile_on, vote_details("ann", "bo/0", :helpful))
   expect not is_allowed(before, "", 0, state => {
-    force_mark(edit state.groups, :ring, found_vote("ann", "bo/0", :helpful))
+    force_mark(edit state.groups, :ring, vote_details("ann", "bo/0", :helpful))
   })
 }
 
@@ -301,7 +300,7 @@ test "a new mark goes to a confirmed group if one covers it" {
   force_member(edit before.groups, :pile_on, "ann")
   before.library.cast_vote("bo/9", "ann", :helpful, Moment.epoch())
   may_mark_it = is_allowed(before, "", 0, state => {
-    force_mark(edit state.groups, group, found_vote("ann", "bo/9", :helpful))
+    force_mark(edit state.groups, group, vote_details("ann", "bo/9", :helpful))
   })
 
   (own, other) = if group is :ring { (on_ring, on_pile_on) } else { (on_pile_on, on_ring) }
@@ -327,7 +326,7 @@ test "a free vote can't be cast past a confirmed group that covers it" {
 }
 
 test "a mark goes with its review, and not before" {
-  (has_gone, vote) = (each(false, true), found_vote("ann", "bo/0", :helpful))
+  (has_gone, vote) = (each(false, true), vote_details("ann", "bo/0", :helpful))
   var before = with_groups()
   before.library.remove_vote("bo/0", "ann")
   if has_gone { before.library.remove_review("bo/0", "bo", Moment.epoch()) }
@@ -344,7 +343,7 @@ test "a member's marks and their place in a group go only once they have, after 
   }
 
   if is_marked {
-    force_mark(edit before.groups, :ring, found_vote(id, "bo/0", :helpful))
+    force_mark(edit before.groups, :ring, vote_details(id, "bo/0", :helpful))
   }
 
   var after = copy before, tx = saved_state.fake_tx(id, Moment.epoch())

@@ -15,7 +15,7 @@ pub fn Groups.take_cast_votes(edit self, old_library: Library, library: Library)
     invariant @adds_cast_marks(old self, old_library, library)
     invariant every it in keys[..done] { @is_dealt_with(old_library, library, it) }
 
-    vote = standing_vote(library, key) else continue
+    vote = library.standing_vote(key) else continue
     if not is_cast(old_library, library, key) or @marks.has(mark_key(vote)) { continue }
     group = @confirmed_group_for(vote) else continue
     @marks.insert(mark_key(vote), Mark { group, vote })
@@ -45,6 +45,6 @@ spec fn Groups.adds_cast_marks(
 
 // If the vote was cast, it now belongs to a group, or no confirmed one covers it.
 spec fn Groups.is_dealt_with(self, old_library: Library, library: Library, key: VoteKey) -> Bool {
-  vote = standing_vote(library, key) else return true
+  vote = library.standing_vote(key) else return true
   not is_cast(old_library, library, key) or @marks.has(mark_key(vote)) or @is_unconfirmed(vote)
 }

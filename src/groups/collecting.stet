@@ -37,7 +37,7 @@ pub fn Groups.collect(edit self, library: Library, keys: [VoteKey]) {
   claim @is_same_change(old self) and @adds_collected_marks(old self, library)
 
   for key in keys {
-    vote = standing_vote(library, key) else continue
+    vote = library.standing_vote(key) else continue
     if @marks.has(mark_key(vote)) { continue }
     group = @collector_for(vote) else continue
     @marks.insert(mark_key(vote), Mark { group, vote })
@@ -55,24 +55,24 @@ spec fn Groups.adds_collected_marks(self, earlier: Groups, library: Library) -> 
 }
 
 // The group covers and collects the vote, and it's confirmed if any that does so is.
-spec fn Groups.is_collector_for(self, id: Str, vote: FoundVote) -> Bool {
+spec fn Groups.is_collector_for(self, id: Str, vote: VoteDetails) -> Bool {
   @collects(id, vote) and (@groups.row(id)?.status == :confirmed or @is_uncollected(vote))
 }
 
 // No confirmed group covers and collects the vote.
-spec fn Groups.is_uncollected(self, vote: FoundVote) -> Bool {
+spec fn Groups.is_uncollected(self, vote: VoteDetails) -> Bool {
   every id: Text {
     not (@groups.row(id)?.status == :confirmed and @collects(id, vote))
   }
 }
 
-fn Groups.collects(self, id: Str, vote: FoundVote) -> Bool {
+fn Groups.collects(self, id: Str, vote: VoteDetails) -> Bool {
   @groups.get(id) is some(group) and group.collects(vote.cast_at) and @covers(id, vote)
 }
 
 // Of the groups that cover the vote and collect it, returns the oldest confirmed one, or else the
 // oldest.
-fn Groups.collector_for(self, vote: FoundVote) -> Text? {
+fn Groups.collector_for(self, vote: VoteDetails) -> Text? {
   claim if result is some(id) { @is_collector_for(id, vote) }
   claim result is not none or every id: Text { not @collects(id, vote) }
 

@@ -23,7 +23,7 @@ fn Groups.found_groups_of(self, member: Str, pattern: Pattern) -> List<Text> {
 
 // Returns the oldest confirmed group that covers the vote. Its pattern needn't be the finding's, or
 // a cleared ring would shelter a confirmed pile-on's votes, since rings are recorded first.
-fn Groups.confirmed_group_for(self, vote: FoundVote) -> Text? {
+fn Groups.confirmed_group_for(self, vote: VoteDetails) -> Text? {
   claim if result is some(id) { @is_confirmed_for(id, vote) }
   claim result is not none or @is_unconfirmed(vote)
 
@@ -31,16 +31,16 @@ fn Groups.confirmed_group_for(self, vote: FoundVote) -> Text? {
   copy ids.first_where(id => @group(id).status is :confirmed and @covers(id, vote))
 }
 
-spec fn Groups.is_confirmed_for(self, id: Str, vote: FoundVote) -> Bool {
+spec fn Groups.is_confirmed_for(self, id: Str, vote: VoteDetails) -> Bool {
   @groups.row(id)?.status == :confirmed and @covers(id, vote)
 }
 
-spec fn Groups.is_unconfirmed(self, vote: FoundVote) -> Bool {
+spec fn Groups.is_unconfirmed(self, vote: VoteDetails) -> Bool {
   every id: Text { not @is_confirmed_for(id, vote) }
 }
 
 // Returns some of its voter's groups, oldest first, including all that cover the vote.
-fn Groups.groups_that_may_cover(self, vote: FoundVote) -> List<Text> {
+fn Groups.groups_that_may_cover(self, vote: VoteDetails) -> List<Text> {
   claim every id: Text {
     if @covers(id, vote) { result.has(id) }
   }

@@ -2,8 +2,8 @@
 part of groups
 
 // Whether the vote is still there, and isn't yet any group's.
-pub fn Groups.is_news(self, library: Library, vote: FoundVote) -> Bool {
-  not @marks.has(mark_key(vote)) and is_standing(vote, library)
+pub fn Groups.is_news(self, library: Library, vote: VoteDetails) -> Bool {
+  not @marks.has(mark_key(vote)) and library.is_standing(vote)
 }
 
 // Records them in order, so a vote that two of them have goes to the first.
@@ -30,11 +30,11 @@ pub fn Groups.record(edit self, edit tx: Tx, library: Library, finding: Finding)
 
   if finding.members.size < 2 { return }  // The others have left since the scan began.
 
-  var undecided = List<FoundVote>()
+  var undecided = List<VoteDetails>()
   news = finding.votes.filter(vote => @is_news(library, vote) and fits(vote, finding, library))
   for vote in news {
     invariant @adds_covered_marks(old self, library)
-    invariant every it in undecided { fits(it, finding, library) and is_standing(it, library) }
+    invariant every it in undecided { fits(it, finding, library) and library.is_standing(it) }
     invariant @adds_honored_marks(old self)
     invariant every it in undecided { (old self).is_unconfirmed(it) }
 
@@ -77,7 +77,7 @@ spec fn Groups.is_opened(self, id: Str) -> Bool {
 
 // A search only proposes votes, and this decides. It leaves out those by or for a member who has
 // left since the scan began, which stand until they're cleaned up.
-fn fits(vote: FoundVote, finding: Finding, library: Library) -> Bool {
+fn fits(vote: VoteDetails, finding: Finding, library: Library) -> Bool {
   is_aimed = match finding.pattern {
     :ring => vote.opinion is :helpful and finding.members.has(vote.reviewer)
     :pile_on(target, opinion) => vote.opinion == opinion and vote.reviewer == target
@@ -126,11 +126,11 @@ spec fn Groups.grows_while_suspected(self, earlier: Groups) -> Bool {
 }
 
 // A verdict covers only the members whom the moderator saw. A confirmation outranks a clearing.
-fn Groups.decided_group_for(self, pattern: Pattern, vote: FoundVote) -> Text? {
+fn Groups.decided_group_for(self, pattern: Pattern, vote: VoteDetails) -> Text? {
   @confirmed_group_for(vote) else @cleared_group_for(pattern, vote)
 }
 
-fn Groups.cleared_group_for(self, pattern: Pattern, vote: FoundVote) -> Text? {
+fn Groups.cleared_group_for(self, pattern: Pattern, vote: VoteDetails) -> Text? {
   claim if result is some(id) { @covers(id, vote) and not @is_opened(id) }
 
   ids = @found_groups_of(vote.voter, pattern)

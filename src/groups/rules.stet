@@ -98,7 +98,7 @@ pub fn Groups.honors_confirmations(self, before: Groups) -> Bool {
 }
 
 // Whether the group collects the vote, and no confirmed group does.
-fn Groups.is_left_to(self, id: Str, vote: FoundVote) -> Bool {
+fn Groups.is_left_to(self, id: Str, vote: VoteDetails) -> Bool {
   claim result == (@collects(id, vote) and @is_uncollected(vote))
 
   others = @groups_that_may_cover(vote)
@@ -115,7 +115,7 @@ pub fn Groups.holds_cast_votes(
   library: Library,
 ) -> Bool {
   library.votes.all_changes(old_library.votes, (key, _, _) => {
-    vote = standing_vote(library, key) else return true
+    vote = library.standing_vote(key) else return true
     not is_cast(old_library, library, key)
       or before.marks.has(mark_key(vote))
       or @confirmed_group_for(vote) is none

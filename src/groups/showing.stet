@@ -34,7 +34,7 @@ pub fn Groups.suspects_in(
 fn Groups.count_evidence(self, library: Library, id: Str, member: Str, since: Moment) -> Evidence {
   var evidence = Evidence { votes_examined: 0, to_outsiders: 0 }
   for key in library.votes.all_with_key(it => it.voter, member).keys() {
-    vote = standing_vote(library, key) else continue
+    vote = library.standing_vote(key) else continue
     if vote.cast_at < since { continue }
     evidence.votes_examined += 1
     if not @covers(id, vote) { evidence.to_outsiders += 1 }
@@ -43,7 +43,7 @@ fn Groups.count_evidence(self, library: Library, id: Str, member: Str, since: Mo
   evidence
 }
 
-pub fn Groups.votes_of(self, by: Staff<Text>, id: Str, wanted: PageWanted) -> Page<FoundVote> {
+pub fn Groups.votes_of(self, by: Staff<Text>, id: Str, wanted: PageWanted) -> Page<VoteDetails> {
   _ = @find(by, id)
   @marks.all_with_key(it => it.group, id).page(wanted.from, wanted.limit, (_, mark) => mark.vote)
 }
