@@ -1,15 +1,4 @@
-import ./communities { Community, hour }
-
-test "votes from the last 90 days are read, with the reviews that they're on" {
-  var community = Community {}
-  community.write(["ann"], 3)
-  community.vote(["bo"], "ann/0", hour(1) - 1ms)
-  community.vote(["cy"], "ann/1", hour(1))
-
-  activity = recent(community.library, hour(24 * 90 + 1))
-  expect activity.posts.map(post => copy post.id) == ["ann/1"]
-  expect activity.members == ["ann", "cy"] and activity.ballots.size == 1
-}
+import ./communities { hour }
 
 test "both ends of a span of time count" {
   expect count_between([hour(0), hour(1), hour(1), hour(2), hour(3)], hour(1), hour(2)) == 3

@@ -6,6 +6,7 @@ import ./communities { Community, five, hour, names_in, skewed, trio }
 import ./findings { Evidence }
 import ./library { Book, Genre, Library, Opinion, add_review_of, move_book }
 import ./pile_ons
+import ./recent
 import ./rings
 import ./scenes {
   Member, Site, add_book, add_review, admin, column, join, join_many, log_in, move_books, sign_up,
@@ -418,7 +419,8 @@ fn Story.take_step(edit self, edit rng: random.Rng) {
 }
 
 fn Story.check(self) {
-  found = Set.of(pile_ons.find(activity.recent(@library, @now)).flat_map(it => it.members.keys()))
+  found =
+    Set.of(pile_ons.find(recent.activity_at(@library, @now)).flat_map(it => it.members.keys()))
   for number in 0..squads {
     var suspects = 0
     for position, deed in @deeds {

@@ -4,6 +4,7 @@ import ./activity { Activity }
 import ./findings { Finding }
 import ./library { Genre, Library, Opinion, add_sample_review }
 import ./pile_ons
+import ./recent
 import ./rings
 
 pub const trio: [Str] = ["ann", "bo", "cy"]
@@ -71,11 +72,13 @@ pub fn Community.swap(edit self, from: Int, to: Int, at: Moment) {
 
 // ## What the searches find
 
-pub fn Community.activity(self, now: Moment = day_90) -> Activity { activity.recent(@library, now) }
+pub fn Community.activity(self, now: Moment = day_90) -> Activity {
+  recent.activity_at(@library, now)
+}
 
 pub fn Community.findings(self, now: Moment = day_90) -> List<Finding> {
-  recent = @activity(now)
-  rings.find(recent) + pile_ons.find(recent)
+  activity = @activity(now)
+  rings.find(activity) + pile_ons.find(activity)
 }
 
 // Describes each finding by its members, as in "ann bo".

@@ -10,9 +10,9 @@ import server/verbs { Verbs }
 import ./findings { Finding }
 import ./library { VoteKey }
 import ./pile_ons
+import ./recent
 import ./rings
 import ./state { database, Scan, State }
-import ./activity
 
 const period = 15m
 const rows_per_change = 1_000
@@ -117,8 +117,8 @@ fn record_parts(edit state: State, edit tx: Tx, take parts: List<Finding>) {
 data Search { votes_examined: Int, to_collect: List<VoteKey>, findings: List<Finding> }
 
 fn search(state: State, now: Moment) -> Search {
-  recent = activity.recent(state.library, now)
-  var findings = rings.find(recent) + pile_ons.find(recent)
+  activity = recent.activity_at(state.library, now)
+  var findings = rings.find(activity) + pile_ons.find(activity)
   if state.last_scan is some(last) {
     since = last.started_at - watched_for
     findings.retain(finding => finding.votes.any(vote => vote.cast_at >= since))
@@ -129,8 +129,8 @@ fn search(state: State, now: Moment) -> Search {
   }
 
   Search {
-    votes_examined: recent.ballots.size,
-    to_collect: state.groups.to_collect(recent),
+    votes_examined: activity.ballots.size,
+    to_collect: state.groups.to_collect(activity),
     findings,
   }
 }

@@ -1,6 +1,6 @@
-import ./activity { recent }
 import ./communities { hour }
 import ./library { Book, Library, add_review_of, add_sample_review, move_book }
+import ./recent
 
 type Title = dune | emma | kim
 type Section = poetry | drama
@@ -32,7 +32,7 @@ test "a shelf counts the reviews that were in its genre at a turn, or at any of 
     }
   }
 
-  activity = recent(library, hour(0))
+  activity = recent.activity_at(library, hour(0))
   poetry = activity.ballots.first()?.genre else return
   shelf = Shelves(activity, activity.ballots).in_genre[poetry]
   for last, turn in turns {
