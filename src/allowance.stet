@@ -46,8 +46,11 @@ pub fn grant(edit ballots: [Ballot], stays: [List<Stay>], take events: List<Even
 // When each of a book's reviews was last touched, by reviewer. It has just those that count.
 type Touches = Map<Size, Moment>
 
-// One genre's reviewers, with how many of each one's reviews count. A book that has too many for
-// any small genre is only counted, so that moving it takes one step.
+// Whether a book with this many reviews that count is too much for any small genre.
+fn is_crowded(reviews: Int) -> Bool { reviews > max_reviewers_in_small_genre }
+
+// One genre's reviewers, with how many of each one's reviews count. A crowded book's reviewers are
+// left off, and the book is counted instead, so that moving it takes one step.
 type Roll { reviews: Map<Size, Int> = Map(), crowded_books: Int = 0 }
 
 fn Roll.is_small(self) -> Bool {
@@ -61,20 +64,24 @@ fn Roll.count(edit self, reviewer: Size, sign: Int) {
 }
 
 fn Roll.count_book(edit self, book: Touches, sign: Int) {
-  if book.size > max_reviewers_in_small_genre {
+  if is_crowded(book.size) {
     @crowded_books += sign
   } else {
     for reviewer, _ in book { @count(reviewer, sign) }
   }
 }
 
-// `book` includes the review.
+// Counts a review that has just been added to `book`, or is about to be removed from it.
 fn Roll.count_review(edit self, book: Touches, reviewer: Size, sign: Int) {
-  if book.size > max_reviewers_in_small_genre + 1 { return }
-  @count(reviewer, sign)
-  if book.size > max_reviewers_in_small_genre {
-    for each_reviewer, _ in book { @count(each_reviewer, -sign) }
+  if not is_crowded(book.size) {
+    @count(reviewer, sign)
+  } else if not is_crowded(book.size - 1) {
+    // This is the review that makes the book crowded, and a crowded book is counted in place of its
+    // reviewers. So the others leave the roll when this one comes, and return when it goes.
     @crowded_books += sign
+    for other, _ in book {
+      if other != reviewer { @count(other, -sign) }
+    }
   }
 }
 

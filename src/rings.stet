@@ -80,14 +80,14 @@ fn Habits.evidence(self) -> Evidence {
   }
 }
 
-// Whether anything is expected of the vote yet.
+// Whether anything is expected of the vote yet. This is all that the allowance changes for a ring.
 fn is_due(ballot: Ballot, now: Moment) -> Bool {
   not ballot.has_allowance or ballot.cast_at <= now - time_to_catch_up
 }
 
-// This is where small genres are allowed for. A vote is expected to go to an outsider as often as
-// outsiders wrote the reviews in its genre, so where there are few of those, little is expected.
-// Votes in such a genre add nothing to either side, so they can't cover for trading elsewhere.
+// Returns the habits of each member who has a partner. A vote is expected to go to an outsider as
+// often as outsiders wrote the reviews that its voter could choose from (shelves.stet). Votes in a
+// genre with no outsiders add nothing to either side, so they can't cover for trading elsewhere.
 fn habits_of_traders(activity: Activity, helpful: [Ballot], traded: [Ballot]) -> Map<Size, Habits> {
   var habits = Map<Size, Habits>()
   for ballot in traded {
