@@ -219,7 +219,7 @@ inputs to the proved function and sends back the result, or the right page of it
 - (7) Which votes have the allowance. Generated histories of arrivals, moves and passing time compare
   that with a plain model (src/allowance.tests).
 - (12) That corrections change nothing that a scan finds. Generated sites are scanned with and without
-  them (src/moves.tests), which also has the tests of data from earlier releases.
+  them (src/moves.tests). Data from earlier releases is tested in src/earlier_releases.tests.
 - (13) That a scan's work grows in step with the votes, however many groups they make, and that writes
   go on meanwhile (src/scans.tests, test/large_mob.py).
 - (8) That the oldest group gets a vote, and that each scan gives out every free vote that a confirmed

@@ -4,7 +4,7 @@ import random
 import server/scenarios { TestClient, kill, start, wait }
 import ./communities { Community, five, hour, names_in, skewed, trio }
 import ./findings { Evidence }
-import ./library { Book, Genre, Library, Opinion, add_review_of, move_book }
+import ./library { BookDetails, Genre, Library, Opinion, add_review_of, move_book }
 import ./pile_ons
 import ./recent
 import ./rings
@@ -440,7 +440,7 @@ test "whoever comes, goes quiet or is moved, just the votes with no allowance ar
   var rng = random.new(seed), story = Story {}
   for book in titles {
     genre: Genre = if book == "plays" { "drama" } else { "poetry" }
-    story.library.add_book(book, Book { title: "Odes", author: "Keats", genre })
+    story.library.add_book(book, BookDetails { title: "Odes", author: "Keats", genre })
   }
 
   for step in 1..=40 {

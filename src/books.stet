@@ -5,7 +5,7 @@ import json { Json }
 import server/http { Anyone, Created, Reply, Request, Response, Staff }
 import server/verbs { Verbs }
 import ./access
-import ./library { Book, Genre, Label }
+import ./library { Book, BookDetails }
 import ./paging { PageWanted }
 import ./state { database }
 
@@ -16,7 +16,6 @@ pub fn add_routes(edit router: http.Router<Text>) {
   router.read("GET /books/:id", show)
 }
 
-data BookDetails is Json { title: Label, author: Label, genre: Genre }
 data BookView is Json { id: Text, title: Text, author: Text, genre: Text }
 
 fn view(id: Str, book: Book) -> BookView {
@@ -27,17 +26,15 @@ fn add(caller: Staff<Text>, request: Request, new: BookDetails) -> Response {
   database.write(request, caller, (state, tx) => {
     access.require_moderator(tx)
     id = tx.new_id()
-    book = Book { title: new.title, author: new.author, genre: new.genre }
-    state.library.add_book(id, book)
-    Created(view(id, book)).respond()
+    state.library.add_book(id, new)
+    Created(view(id, state.library.book(id))).respond()
   })
 }
 
 fn correct(caller: Staff<Text>, request: Request, id: Str, new: BookDetails) -> Response {
   database.write(request, caller, (state, tx) => {
     access.require_moderator(tx)
-    book = Book { title: new.title, author: new.author, genre: new.genre }
-    state.library.correct_book(id, book)
+    state.library.correct_book(id, new)
     http.json_of(200, view(id, state.library.book(id)))
   })
 }

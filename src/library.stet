@@ -1,4 +1,6 @@
 // What the community has written. Nothing here knows about groups.
+part earlier_releases
+
 import error
 import json { Json }
 import server/store
@@ -15,12 +17,11 @@ pub type Genre = Text
 // that order, since many share a millisecond and the clock can be set back.
 pub type Turn = Int
 
-// What an earlier release saved has no number. It came before all that has one, in order of time.
-fn turn_or_earlier(saved: Turn, at: Moment) -> Turn {
-  if saved > 0 { saved } else { at.micros() - (1 << 62) }
-}
+// What a moderator says of a book, to add or correct it.
+pub data BookDetails { title: Label, author: Label, genre: Genre }
+pub BookDetails is Json
 
-// `moved_at` is when an earlier release last changed its genre, without keeping the old one.
+// Only earlier releases set `moved_at`. See earlier_releases.stet.
 pub data Book { title: Label, author: Label, genre: Genre, moved_at: Moment? = none }
 
 pub type Rating = Int where 1 <= it <= 5
@@ -35,10 +36,8 @@ pub data Review {
   rating: Rating,
   text: ReviewText,
   posted_at: Moment,
-  saved_turn: Turn = 0,
+  saved_turn: Turn = unnumbered,  // `add_review` sets this, and `turn` reads it.
 }
-
-pub fn Review.turn(self) -> Turn { turn_or_earlier(@saved_turn, @posted_at) }
 
 pub data ReviewIndexes { reviewer: store.Index<Text>, reviewer_and_book: store.Index<(Text, Text)> }
 
@@ -56,9 +55,7 @@ pub Opinion is Json
 pub type VoteKey = (Text, Text)
 
 // A vote repeats its key's review, because a rule that adds up rows isn't given their keys.
-pub data Vote { review: Text, opinion: Opinion, cast_at: Moment, saved_turn: Turn = 0 }
-
-pub fn Vote.turn(self) -> Turn { turn_or_earlier(@saved_turn, @cast_at) }
+pub data Vote { review: Text, opinion: Opinion, cast_at: Moment, saved_turn: Turn = unnumbered }
 
 // A vote, with its voter and the member whose review it's on.
 pub data VoteDetails {
@@ -129,7 +126,9 @@ fn Library.next_turn(edit self) -> Turn {
   @last_turn
 }
 
-pub fn Library.add_book(edit self, id: Str, take book: Book) { @books.insert(id, book) }
+pub fn Library.add_book(edit self, id: Str, new: BookDetails) {
+  @books.insert(id, Book { title: new.title, author: new.author, genre: new.genre })
+}
 
 pub fn Library.book(self, id: Str) -> Book { @books.get(id) else panic("books are never removed") }
 
@@ -137,29 +136,27 @@ pub fn Library.book(self, id: Str) -> Book { @books.get(id) else panic("books ar
 pub fn Library.genres_of(self, id: Str) -> List<(Text, Turn)> {
   book = @book(id)
   var genres = List<(Text, Turn)>()
-
-  // No genre has a space, so the book is alone in this one. It left after all else in that instant.
-  if book.moved_at is some(at) { genres.push(("before {id}", turn_or_earlier(0, at) + 1)) }
+  if book.forgotten_genre(id) is some(first) { genres.push(first) }
   for ((_, turn), genre) in @moves.all().under(id).to_list() { genres.push((genre, turn)) }
   genres.push((book.genre, Int.max_value()))
   genres
 }
 
-pub fn Library.correct_book(edit self, id: Str, take book: Book) {
+pub fn Library.correct_book(edit self, id: Str, new: BookDetails) {
   // Any book can be corrected. It gets what was sent, and no other book, review or vote changes.
   claim succeeds == (old @books).has(id)
   claim if succeeds {
     @books.row(id) is some(it)
-      and it.title == old book.title
-      and it.author == old book.author
-      and it.genre == old book.genre
+      and it.title == new.title
+      and it.author == new.author
+      and it.genre == new.genre
   }
 
   claim @books.differs_only_at(old @books, id)
   claim identical(self, Library { ..old self, books: @books, moves: @moves, last_turn: @last_turn })
 
   // If it changes genre, the one that it had is kept.
-  claim if (old @books).row(id) is some(was) and was.genre != old book.genre {
+  claim if (old @books).row(id) is some(was) and was.genre != new.genre {
     @last_turn > old @last_turn
       and @moves.row((id, @last_turn)) == was.genre
       and @moves.differs_only_at(old @moves, (id, @last_turn))
@@ -170,20 +167,19 @@ pub fn Library.correct_book(edit self, id: Str, take book: Book) {
   // It stays as it was if it had all that already.
   claim if fails
       or ((old @books).row(id) is some(it)
-        and it.title == old book.title
-        and it.author == old book.author
-        and it.genre == old book.genre) {
+        and it.title == new.title
+        and it.author == new.author
+        and it.genre == new.genre) {
     @books.row(id) == (old @books).row(id)
   }
 
   was = error.found(@books.get(id))
-  book.moved_at = was.moved_at
-  if book.genre != was.genre {
+  if new.genre != was.genre {
     turn = @next_turn()
     @moves.insert((id, turn), was.genre)
   }
 
-  @books.put(id, book)
+  @books.put(id, Book { ..was, title: new.title, author: new.author, genre: new.genre })
 }
 
 pub fn Library.add_review(edit self, id: Str, take review: Review) {

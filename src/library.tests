@@ -28,7 +28,7 @@ pub fn add_sample_review(
   genre: Genre = "fantasy",
   posted_at: Moment = Moment.epoch(),
 ) {
-  library.add_book(id, Book { title: "Emma", author: "Jane Austen", genre })
+  library.add_book(id, BookDetails { title: "Emma", author: "Jane Austen", genre })
   add_review_of(edit library, id, id, reviewer, posted_at)
 }
 
@@ -50,19 +50,8 @@ pub fn add_review_of(
 }
 
 pub fn move_book(edit library: Library, id: Str, genre: Genre) {
-  library.correct_book(id, Book { ..library.book(id), genre })
-}
-
-// Leaves just what an earlier release would have saved, had it made every move at this time.
-pub fn as_earlier_release(edit library: Library, moved_at: Moment) {
-  for id in library.reviews.all().keys() { _ = library.reviews.update(id, it => it.saved_turn = 0) }
-  for key in library.votes.all().keys() { _ = library.votes.update(key, it => it.saved_turn = 0) }
-  for (id, _) in library.moves.all().keys() {
-    _ = library.books.update(id, it => it.moved_at = moved_at)
-  }
-
-  forget_moves(edit library)
-  library.last_turn = 0
+  Book { title, author, .. } = library.book(id)
+  library.correct_book(id, BookDetails { title, author, genre })
 }
 
 // Takes each review's id and reviewer.

@@ -5,18 +5,18 @@ import server/scenarios { move_clock }
 import ./allowance { Poets, poets_voting, with_one_poet }
 import ./communities { Community, five, hour, skewed }
 import ./findings { Finding }
-import ./library { Book, Genre, Opinion, add_review_of, as_earlier_release, move_book }
+import ./library { BookDetails, Genre, Opinion, add_review_of, move_book }
 import ./scenes {
   Member, Site, add_review, join, join_many, large_site, move_books, reviews_by, run_scan, trade,
   vote_all, with_server,
 }
 
-const sections: [Genre] = ["poetry", "fantasy", "drama", "essays"]
+pub const sections: [Genre] = ["poetry", "fantasy", "drama", "essays"]
 
 // ## A vote is judged in the genre that its book had when it was cast
 
 // Each review has a book of its own, so this moves those whose ids begin with `prefix`.
-fn move(edit community: Community, prefix: Str, genre: Genre) {
+pub fn move(edit community: Community, prefix: Str, genre: Genre) {
   for id in community.library.books.all().with_prefix(prefix).keys() {
     move_book(edit community.library, id, genre)
   }
@@ -134,7 +134,11 @@ test "moving one of a ring's books doesn't hide it, and nor does correcting ever
   community.swap(0, 10, hour(1))
   for member in ["ann/0", "bo/0"] { move(edit community, member, "drama") }
   for (id, book) in community.library.books.all().to_list() {
-    community.library.correct_book(id, Book { title: "Kim", author: "Kipling", genre: book.genre })
+    community.library.correct_book(id, BookDetails {
+      title: "Kim",
+      author: "Kipling",
+      genre: book.genre,
+    })
   }
 
   expect community.found() == ["ann bo"]
@@ -181,30 +185,6 @@ test "nor again in each genre that they're moved to" {
   expect community.found() == []
 }
 
-test "a book that an earlier release moved was in a genre of its own until then" {
-  var community = Community {}
-  community.add_strangers(30)
-  community.write(["ann", "bo"], 10, "poetry")
-  community.swap(0, 10, hour(1))
-  for member in ["ann/", "bo/"] { move(edit community, member, "fantasy") }
-  moved_at = each(hour(1) - 1ms, hour(1))
-  as_earlier_release(edit community.library, moved_at)
-  for genre in sections {
-    expect community.found() == if moved_at < hour(1) { ["ann bo"] } else { [] }
-    move(edit community, "", genre)
-  }
-}
-
-test "an earlier release's votes are judged by their times" {
-  var community = Community {}
-  community.add_strangers(20, "poetry")
-  arrives_at = each(hour(1) - 1ms, hour(1) + 1ms)
-  community.write(["the 21st"], 1, "poetry", arrives_at)
-  community.vote(["poetry1", "poetry2", "poetry3", "poetry4", "poetry5"], "poetry0/0", hour(1))
-  as_earlier_release(edit community.library, hour(0))
-  expect community.found().size == if arrives_at < hour(1) { 1 } else { 0 }
-}
-
 // ## Rule 12, on generated catalogs whose books have many reviews
 
 const book_count = 16
@@ -214,7 +194,7 @@ type Catalog { community: Community = Community {}, now: Moment = hour(0) }
 fn Catalog.new() -> Catalog {
   var catalog = Catalog {}
   for i in 0..book_count {
-    catalog.community.library.add_book("{i}", Book {
+    catalog.community.library.add_book("{i}", BookDetails {
       title: "Kim",
       author: "Kipling",
       genre: "poetry",

@@ -1,5 +1,5 @@
 import ./communities { hour }
-import ./library { Book, Library, add_review_of, add_sample_review, move_book }
+import ./library { BookDetails, Library, add_review_of, add_sample_review, move_book }
 import ./recent
 
 type Title = dune | emma | kim
@@ -11,7 +11,7 @@ test "a shelf counts the reviews that were in its genre at a turn, or at any of 
 ) {
   var library = Library()
   for title in Title.all {
-    library.add_book(title.name, Book { title: "Kim", author: "Kipling", genre: "poetry" })
+    library.add_book(title.name, BookDetails { title: "Kim", author: "Kipling", genre: "poetry" })
   }
 
   // Each look is a vote on this review, which stays in poetry.

@@ -7,8 +7,8 @@ import ./groups {
   force_member, sample_groups,
 }
 import ./library {
-  Book, VoteDetails, Opinion, Tampering, add_sample_review, fill_votes, force_vote, forget_moves,
-  miscount, sample_library, tamper,
+  BookDetails, VoteDetails, Opinion, Tampering, add_sample_review, fill_votes, force_vote,
+  forget_moves, miscount, sample_library, tamper,
 }
 
 // Returns whether the rules let this user make the edit.
@@ -19,8 +19,8 @@ fn is_allowed(before: State, user_id: Str, role: Int, make_edit: fn(edit State))
   tx.broken_rule is none
 }
 
-fn emma() -> Book {
-  Book { title: "Emma", author: "Jane Austen", genre: "romance" }
+fn emma() -> BookDetails {
+  BookDetails { title: "Emma", author: "Jane Austen", genre: "romance" }
 }
 
 test "only a moderator changes the catalog" {
