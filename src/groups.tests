@@ -1,12 +1,14 @@
 import server/members
 import server/saved_state
-import ./communities { Community, hour, trio }
+import ./communities { Community, day_90, hour, trio }
 import ./ranking { score_at_start }
-import ./state { database }
+import ./scans { scan_at }
+import ./state { State, database }
 
 const quartet: [Str] = ["ann", "bo", "cy", "di"]
 
-// A community and its groups, with no server.
+// A community and its groups, with no server. The groups are found on day 90, after the tests'
+// votes were cast, so a confirmed group gets only those that are in a pattern.
 type World { community: Community, groups: Groups, tx: Tx }
 
 // The trio have traded votes on four reviews each.
@@ -15,15 +17,15 @@ fn World.new() -> World {
   community.add_strangers(100)
   community.write(quartet, 10)
   community.trade(trio, 0, 4)
-  World { community, groups: Groups(), tx: saved_state.fake_tx("", hour(0)) }
+  World { community, groups: Groups(), tx: saved_state.fake_tx("", day_90) }
 }
 
+// Each scan reads all of the votes, as a site's first does, and splits a finding over several
+// changes.
 fn World.scan(edit self) {
-  for finding in @community.findings() {
-    for votes in finding.votes.chunks(5) {
-      @groups.record(edit @tx, @community.library, Finding { ..finding, votes })
-    }
-  }
+  var state = State { library: copy @community.library, groups: copy @groups }
+  _ = scan_at(edit state, edit @tx, day_90, batch_size: 5)
+  @groups = state.groups
 }
 
 fn World.score(self, review: Str) -> Int { score_at_start(@community.library, @groups, review) }
@@ -164,13 +166,13 @@ test "a vote isn't collected if it goes, or its group is cleared, after the sear
   var world = World()
   world.scan()
   world.decide(0, :confirmed)
-  for i in 6..10 { world.community.vote(["bo"], "ann/{i}", hour(1)) }
+  for i in 6..10 { world.community.vote(["bo"], "ann/{i}", day_90) }
   keys = world.groups.to_collect(world.community.activity())
   expect keys.size == 4
 
   world.community.library.remove_vote("ann/6", "bo")
-  world.community.library.remove_review("ann/7", "ann", hour(2))
-  world.community.vote(["bo"], "ann/8", hour(2), :unhelpful)
+  world.community.library.remove_review("ann/7", "ann", day_90)
+  world.community.vote(["bo"], "ann/8", day_90, :unhelpful)
   is_cleared = each(false, true)
   if is_cleared { world.decide(0, :cleared) }
   for _ in 0..2 { world.groups.collect(world.community.library, keys) }

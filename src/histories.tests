@@ -12,9 +12,9 @@ import ./groups {
 import ./library { VoteDetails, Opinion, add_sample_review, move_book }
 import ./ranking { score_in }
 import ./reviews
-import ./scans { findings_in, to_collect_in }
+import ./scans { scan_without_server }
 import ./standings { Standings, all_standings }
-import ./state { Scan, State, end_change }
+import ./state { State, end_change }
 
 // These overlap, so that rings grow, merge and share members with pile-ons.
 table Circle | members: [Str] {
@@ -272,16 +272,29 @@ fn History.play(edit self, turn: Turn) {
   if not turn.skips_scan { @scan() }
 }
 
-fn History.scan(edit self) {
-  (started_at, before) = (@now, copy @state.groups)
-  (to_collect, findings) = (to_collect_in(@state, started_at), findings_in(@state, started_at))
-  for keys in to_collect.chunks(20) {
-    @change("", (state, _) => state.groups.collect(state.library, keys))
-  }
+// At this size a trio's 24 votes take two changes, and a pile-on's 20 rows share one with the next
+// finding.
+const batch_size = 22
 
-  @record(findings)
-  @state.last_scan = Scan { started_at, votes_examined: 0 }
-  if @overlooked.is_empty() { @check_scan(before, findings, started_at) }
+// `ignores` is a pattern that this scan isn't to record.
+fn History.scan(edit self, ignores: Pattern? = none) {
+  (started_at, before) = (@now, copy @state)
+  (departed, overlooked) = (copy @departed, copy @overlooked)
+  (findings, _) = scan_without_server(
+    before,
+    started_at,
+    batch_size,
+    departed,
+    found => {
+      found.retain(finding => finding.pattern != ignores)
+      for edit finding in found {
+        finding.votes.retain(vote => not overlooked.has(key_of(vote)))
+      }
+    },
+    make_edit => @change("", make_edit),
+  )
+
+  if @overlooked.is_empty() { @check_scan(before.groups, findings, started_at) }
 }
 
 // A vote stays in its group. A free one goes where it's owed, or else stays free unless it's found.
@@ -295,22 +308,6 @@ fn History.check_scan(self, before: Groups, findings: [Finding], started_at: Mom
         expect @state.groups.owner(id, voter, opinion) == expected
       }
     }
-  }
-}
-
-// A change may have part of one finding, or parts of several.
-fn History.record(edit self, findings: [Finding]) {
-  var parts = List<Finding>()
-  for finding in findings {
-    for votes in finding.votes.filter(vote => not @overlooked.has(key_of(vote))).chunks(20) {
-      var part = Finding { ..finding, votes }
-      part.members.retain((member, _) => not @departed.has(member))
-      parts.push(part)
-    }
-  }
-
-  for batch in parts.chunks(2) {
-    @change("", (state, tx) => state.groups.record_all(edit tx, state.library, batch))
   }
 }
 
@@ -580,8 +577,7 @@ test "a cleared vote counts in full, even if a pile-on would have had it but for
   history.scan()
   expect history.scores()["tess/0"] == 5 * 1_000 + 5 * 100
 
-  findings = findings_in(without_ring.state, without_ring.now)
-  without_ring.record(findings.filter(finding => finding.pattern is not :ring))
+  without_ring.scan(ignores: :ring)
   expect without_ring.scores()["tess/0"] == 10 * 100
 }
 

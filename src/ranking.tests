@@ -29,18 +29,19 @@ fn with_kinds(kinds: [Kind]) -> State {
   }
 
   evidence = Evidence { votes_examined: 1, to_outsiders: 0 }
-  state.groups.record(edit tx, state.library, Finding {
+  ring = Finding {
     pattern: :ring,
     members: Map.of(["ann", "friend0", "friend1", "friend2"], name => (Text(name), evidence)),
     votes: found,
-  })
+  }
 
-  state.groups.record(edit tx, state.library, Finding {
+  mob = Finding {
     pattern: :pile_on("ann", :unhelpful),
     members: Map.of(["rival0", "rival1", "rival2"], name => (Text(name), evidence)),
     votes: found,
-  })
+  }
 
+  state.groups.record_all(edit tx, state.library, [ring, mob])
   state.standings.fill(state.library, state.groups, state.library.reviews.all().keys())
   state
 }

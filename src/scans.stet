@@ -66,55 +66,23 @@ fn latest(_: Staff<Text>) -> Scan { error.found(database.state().last_scan) }
 
 // The search reads a snapshot, so voting goes on meanwhile. It's safe to stop and run again, since
 // a vote is only ever marked once.
+//
+// Tests with no server call the same three steps, so put new logic in those and not here.
 fn scan() -> Scan {
   started_at = Clock.now()
   snapshot = database.state()
-  Search { votes_examined, to_collect, findings } = cores.compute(
-    () => search(snapshot, started_at)
-  ) else fail error.unavailable("the scan was stopped")
+  found = cores.compute(() => search(snapshot, started_at))
+    else fail error.unavailable("the scan was stopped")
 
-  // These come first, so that a pattern gets only the votes that are still free.
-  for keys in to_collect.chunks(rows_per_change) {
-    database.change(rules.no_caller(), (state, _) => state.groups.collect(state.library, keys))
-  }
-
-  in_batches(findings, parts => {
-    database.change(rules.no_caller(), (state, tx) => record_parts(edit state, edit tx, parts))
+  in_batches(found, rows_per_change, batch => {
+    database.change(rules.no_caller(), (state, tx) => save(edit state, edit tx, batch))
   })
 
-  Scan { started_at, votes_examined }
-}
-
-// Other writes wait for a change, and each change waits for the disk. So this splits a large
-// finding, and puts small ones together.
-fn in_batches<E>(findings: [Finding], save: fn([Finding]) fails E) {
-  var parts = List<Finding>(), rows = 0
-  for finding in findings {
-    for votes in finding.votes.chunks(rows_per_change) {
-      parts.push(Finding { pattern: finding.pattern, members: finding.members, votes })
-      rows += finding.members.size + votes.size
-      if rows >= rows_per_change {
-        save(parts)
-        parts.clear()
-        rows = 0
-      }
-    }
-  }
-
-  if not parts.is_empty() { save(parts) }
-}
-
-// Someone who has left since the snapshot may be cleaned up already, so they mustn't be added.
-fn record_parts(edit state: State, edit tx: Tx, take parts: List<Finding>) {
-  for edit part in parts {
-    part.members.retain((id, _) => tx.members.get(id) is not none)
-  }
-
-  state.groups.record_all(edit tx, state.library, parts)
+  found.scan
 }
 
 // The findings leave out the votes that are already marked.
-data Search { votes_examined: Int, to_collect: List<VoteKey>, findings: List<Finding> }
+data Search { scan: Scan, to_collect: List<VoteKey>, findings: List<Finding> }
 
 fn search(state: State, now: Moment) -> Search {
   activity = recent.activity_at(state.library, now)
@@ -129,8 +97,54 @@ fn search(state: State, now: Moment) -> Search {
   }
 
   Search {
-    votes_examined: activity.ballots.size,
+    scan: Scan { started_at: now, votes_examined: activity.ballots.size },
     to_collect: state.groups.to_collect(activity),
     findings,
   }
 }
+
+// What one change saves.
+type Batch = collect([VoteKey]) | record([Finding])
+
+// Other writes wait for a change, and each change waits for the disk. So this splits a large
+// finding, and puts small ones together, to make batches of about `size` rows.
+fn in_batches<E>(found: Search, size: Size, each_batch: fn(Batch) fails E) {
+  // These come first, so that a pattern gets only the votes that are still free.
+  for keys in found.to_collect.chunks(size) { each_batch(:collect(keys)) }
+
+  var parts = List<Finding>(), rows = 0
+  for finding in found.findings {
+    for votes in finding.votes.chunks(size) {
+      parts.push(Finding { pattern: finding.pattern, members: finding.members, votes })
+      rows += finding.members.size + votes.size
+      if rows >= size {
+        each_batch(:record(parts))
+        parts.clear()
+        rows = 0
+      }
+    }
+  }
+
+  if not parts.is_empty() { each_batch(:record(parts)) }
+}
+
+// Tests whose members have no accounts pass their own `is_present`.
+fn save(
+  edit state: State,
+  edit tx: Tx,
+  batch: Batch,
+  is_present: fn(Tx, Str) -> Bool = has_account,
+) {
+  match batch {
+    :collect(keys) => state.groups.collect(state.library, keys)
+    :record(found) => {
+      // Someone who has left since the snapshot may be cleaned up already, so they mustn't be
+      // added.
+      var parts: List<Finding> = copy found
+      for edit part in parts { part.members.retain((id, _) => is_present(tx, id)) }
+      state.groups.record_all(edit tx, state.library, parts)
+    }
+  }
+}
+
+fn has_account(tx: Tx, member: Str) -> Bool { tx.members.get(member) is not none }

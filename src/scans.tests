@@ -94,21 +94,12 @@ test "nor if they go after the search has found them" {
   community.trade(ring, 0, 4)
 
   var state = State { library: community.library }
-  findings = findings_in(state, hour(100))
-  record_parts(edit state, edit tx, findings)
+  found = search(state, hour(100))
+  save(edit state, edit tx, :record(found.findings))
 
   id = copy all_groups(state.groups)[0].0
   expect ring.map(member => is_member(state.groups, id, member)) == [true, true, false]
   expect all_marks(state.groups).size == 8
-}
-
-// Scans as the job does, with no server. Returns how many votes it marked.
-fn scan_at(edit state: State, edit tx: Tx, now: Moment) -> Int {
-  Search { votes_examined, to_collect, findings } = search(state, now)
-  state.groups.collect(state.library, to_collect)
-  for finding in findings { state.groups.record(edit tx, state.library, finding) }
-  state.last_scan = Scan { started_at: now, votes_examined }
-  to_collect.size + findings.sum(finding => finding.votes.size)
 }
 
 // Six friends spend up to six months voting for strangers and for each other, alone or in a crowd.
@@ -268,7 +259,9 @@ test "batches have each vote once and in order, and are neither long nor needles
   })
 
   var saved = List<VoteDetails>(), rows = List<Int>()
-  in_batches(findings, parts => {
+  found = Search { scan: Scan { started_at: hour(0), votes_examined: 0 }, to_collect: [], findings }
+  in_batches(found, rows_per_change, batch => {
+    :record(parts) = batch else panic("there's nothing to collect")
     saved.extend(parts.flat_map(part => copy part.votes))
     rows.push(parts.sum(part => part.members.size + part.votes.size))
   })
@@ -279,7 +272,46 @@ test "batches have each vote once and in order, and are neither long nor needles
   }
 }
 
-// For histories.tests.
-pub fn findings_in(state: State, now: Moment) -> List<Finding> { search(state, now).findings }
+// ## The scan, for tests with no server
 
-pub fn to_collect_in(state: State, now: Moment) -> List<VoteKey> { search(state, now).to_collect }
+// Takes the steps that `scan` does, and then saves the scan as its job does. `change` stands in for
+// the store, and has to make each edit that it's given. Everyone but the `departed` counts as
+// having an account. `alter` may edit the findings before they're saved. Returns them, and how many
+// votes there were to collect.
+pub fn scan_without_server(
+  snapshot: State,
+  now: Moment,
+  batch_size: Size,
+  departed: [Text],
+  alter: fn(edit List<Finding>),
+  change: fn(fn(edit State, edit Tx)),
+) -> (List<Finding>, Int) {
+  var found = search(snapshot, now)
+  alter(edit found.findings)
+  in_batches(found, batch_size, batch => {
+    change((state, tx) => save(edit state, edit tx, batch, (_, id) => not departed.has(id)))
+  })
+
+  change((state, _) => state.last_scan = found.scan)
+  (found.findings, found.to_collect.size)
+}
+
+// The same, with nobody gone and nothing altered. Returns how many votes it had to mark.
+pub fn scan_at(
+  edit state: State,
+  edit tx: Tx,
+  now: Moment,
+  batch_size: Size = rows_per_change,
+) -> Int {
+  snapshot = copy state
+  (findings, collected) = scan_without_server(
+    snapshot,
+    now,
+    batch_size,
+    [],
+    _ => {},
+    make_edit => { make_edit(edit state, edit tx) },
+  )
+
+  collected + findings.sum(finding => finding.votes.size)
+}

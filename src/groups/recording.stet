@@ -22,7 +22,7 @@ pub fn Groups.record_all(edit self, edit tx: Tx, library: Library, findings: [Fi
 
 // Marks a finding's votes. Any that a verdict covers go to that group, so a cleared group isn't
 // suspected again for carrying on. The rest go to a suspected group.
-pub fn Groups.record(edit self, edit tx: Tx, library: Library, finding: Finding) {
+fn Groups.record(edit self, edit tx: Tx, library: Library, finding: Finding) {
   claim @has_marks_of(old self)
   claim @adds_covered_marks(old self, library)
   claim @has_members_of(old self) and @grows_while_suspected(old self)
