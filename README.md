@@ -191,7 +191,7 @@ a group *covers*, and that a new or changed vote counts as *cast* while a repeat
 - A moderator's list of the votes on a review, or by a member, hides a vote just when the review is the
   moderator's own or has been deleted.
 - (2, 9) The lists go by running counts of each review's votes and of each group's share of them
-  (src/standings.stet). Every change leaves those exact. A review's score is the sum of its stored
+  (src/running_counts.stet). Every change leaves those exact. A review's score is the sum of its stored
   votes, where a marked one weighs what the table above says and any other counts in full. The same
   goes for a preview's scores, with one group's marks or all of them ignored.
 - (3, 9) A list has only live reviews of its book, or of the books that are now in its genre, highest
@@ -201,7 +201,7 @@ a group *covers*, and that a new or changed vote counts as *cast* while a repeat
   is what it would be with that group's votes unmarked.
 - (5) Whatever the groups are, a reader's list or refusal is the same unless the order differs. The
   compiler checks that the modules behind readers' other routes call nothing in src/groups,
-  src/standings or src/ranking (package.stet), and that listing groups, evidence or scores takes a
+  src/running_counts or src/ranking (package.stet), and that listing groups, evidence or scores takes a
   moderator. A route gets no result or error from giving its new votes to confirmed groups, or from
   updating the running counts. Only the ranking may read those counts.
 
@@ -231,7 +231,7 @@ inputs to the proved function and sends back the result, or the right page of it
 - That a large ring doesn't slow the lists (test/large_ring.py), and that their work doesn't grow with
   the number of reviews that have the same counts (src/ranking.tests).
 - Which corrections get 400, that one leaves the groups alone, and that its work doesn't grow past that
-  for 1,000 reviews (src/standings.tests, test/large_book.py).
+  for 1,000 reviews (src/running_counts.tests, test/large_book.py).
 - (4) That a cleared group leaves no trace in other groups. Each generated history is played again with
   the cleared group's votes passed over, and has to give the same scores. Also that once a group that a
   scan found is cleared, later scans don't suspect it for carrying on.

@@ -10,7 +10,7 @@ import ./library { Genre, Scope }
 import ./paging { PageSize }
 import ./ranking
 import ./reviews { ReviewView }
-import ./standings { Standings }
+import ./running_counts { RunningCounts }
 import ./state { database, State }
 
 pub fn add_routes(edit router: http.Router<Text>) {
@@ -56,7 +56,7 @@ fn outcome_of(state: State, scope: Scope, offset: Size, limit: PageSize) -> Outc
 pub fn groups_show_only_in_order(
   edit state: State,
   take other_groups: Groups,
-  take other_standings: Standings,
+  take other_running_counts: RunningCounts,
   scope: Scope,
   offset: Size,
   limit: PageSize,
@@ -66,7 +66,7 @@ pub fn groups_show_only_in_order(
   (order, outcome) =
     (ranking.order(state, scope, offset + limit), outcome_of(state, scope, offset, limit))
   state.groups = other_groups
-  state.standings = other_standings
+  state.running_counts = other_running_counts
   if ranking.order(state, scope, offset + limit) != order { return proof_only(true) }
   other_outcome = outcome_of(state, scope, offset, limit)
   proof_only(identical(other_outcome, outcome))

@@ -13,7 +13,7 @@ import ./library { VoteDetails, Opinion, add_sample_review, move_book }
 import ./ranking { score_in }
 import ./reviews
 import ./scans { scan_without_server }
-import ./standings { Standings, all_standings }
+import ./running_counts { RunningCounts, all_running_counts }
 import ./state { State, end_change }
 
 // These overlap, so that rings grow, merge and share members with pile-ons.
@@ -87,7 +87,7 @@ fn History.new() -> History {
   community.add_strangers(60)
   votes = Map.of(community.library.reviews.all().keys(), id => (copy id, Map<Text, Opinion>()))
   var state = State { library: community.library }
-  state.standings.fill(state.library, state.groups, state.library.reviews.all().keys())
+  state.running_counts.fill(state.library, state.groups, state.library.reviews.all().keys())
   History { state, votes }
 }
 
@@ -115,7 +115,7 @@ fn History.pass_over(edit self, before: Groups) {
         cast_at: @now,
       })
 
-      @state.standings.fill(@state.library, @state.groups, [review])
+      @state.running_counts.fill(@state.library, @state.groups, [review])
     }
   }
 }
@@ -350,9 +350,9 @@ fn History.check_against_model(self) {
     expect ranking.order(@state, :genre(section.name), 1_000) == in_genre
   }
 
-  var restarted = Standings()
+  var restarted = RunningCounts()
   restarted.fill(@state.library, @state.groups, @state.library.reviews.all().keys())
-  expect all_standings(restarted) == all_standings(@state.standings)
+  expect all_running_counts(restarted) == all_running_counts(@state.running_counts)
 }
 
 // Generated types lean toward short lists of the first cases, which seldom make groups overlap.

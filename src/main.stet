@@ -45,11 +45,11 @@ fn sign_in(request: http.SignInRequest) -> auth.SignIn<Text> {
 
 // This has to finish before any request is served. It works in batches, since a change's size is
 // limited.
-fn fill_standings() {
+fn fill_running_counts() {
   for reviews in database.state().library.reviews.all().keys().chunks(1_000) {
     database.change(rules.no_caller(), (state, tx) => {
       tx.allow_when_full()
-      state.standings.fill(state.library, state.groups, reviews)
+      state.running_counts.fill(state.library, state.groups, reviews)
     })
   }
 }
@@ -69,7 +69,7 @@ fn main() {
   // Check the settings first, since opening the data may upgrade it, and that can't be undone.
   http_config.validate(host)
   with saved_state.Store = database.open() {
-    fill_standings()
+    fill_running_counts()
     members.add_admin_from_env("ADMIN_NAME", "ADMIN_PASSWORD", database, role: access.admin_role)
 
     // Up to four cores serve requests. They share what's provided above, and each has its own

@@ -6,7 +6,7 @@ import server/saved_state { Tx }
 import ./discount { Coordinated }
 import ./library { Library, Opinion, Scope }
 import ./proofs/sums { is_distinct, same_sum, without_repeats }
-import ./standings { Ranked, Standing, all_votes, are_exact, plain_count, share }
+import ./running_counts { Ranked, ReviewCounts, all_votes, are_exact, plain_count, share }
 import ./state { State }
 
 // Which groups' discounts apply.
@@ -33,7 +33,7 @@ spec fn worth(state: State, discounts: Discounts, key: (Text, Text), opinion: Op
   }
 }
 
-// A score the slow way, from every stored vote, without the tallies or the standings.
+// A score the slow way, from every stored vote, without the tallies or the running counts.
 spec fn plain_score(state: State, review: Str, discounts: Discounts) -> Int {
   state.library.votes.contents().entry_list().sum(row => {
     if row.key.0 == review { worth(state, discounts, row.key, row.value.opinion) } else { 0 }
@@ -45,15 +45,15 @@ fn score(state: State, review: Str, discounts: Discounts) -> Int {
     result == plain_score(state, review, discounts)
   }
 
-  standing = state.standings.get(review)
-  coordinated = weighed(state, standing)
+  filed = state.running_counts.get(review)
+  coordinated = weighed(state, filed)
   discounted: List<Coordinated> = match discounts {
     :all => coordinated
     :all_but(group) => discount.without_group(coordinated, group)
     :off => []
   }
 
-  spec counts = standing.coordinated
+  spec counts = filed.coordinated
   prove discounted.sum(it => it.lost_weight())
     == counts.entry_list().sum(it => it.value * rate(state, discounts, it.key))
 
@@ -61,11 +61,11 @@ fn score(state: State, review: Str, discounts: Discounts) -> Int {
     adds_up(state, review, discounts, counts)
   }
 
-  discount.score(standing.net, discounted)
+  discount.score(filed.net, discounted)
 }
 
-fn weighed(state: State, standing: Standing) -> List<Coordinated> {
-  standing.coordinated.entry_list().map(it => state.groups.weigh(it.key, it.value))
+fn weighed(state: State, filed: ReviewCounts) -> List<Coordinated> {
+  filed.coordinated.entry_list().map(it => state.groups.weigh(it.key, it.value))
 }
 
 // This goes by the review and its book, and not by the tally.
@@ -97,7 +97,9 @@ pub fn order(state: State, scope: Scope, count: Size) -> List<Text> {
     }
   }
 
-  state.standings.best(scope, count, review => score(state, review, :all)).map(it => copy it.review)
+  state.running_counts
+    .best(scope, count, review => score(state, review, :all))
+    .map(it => copy it.review)
 }
 
 pub fn with_scores(
@@ -125,7 +127,7 @@ pub fn with_scores(
     }
   }
 
-  state.standings.best(scope, count, review => score(state, review, discounts))
+  state.running_counts.best(scope, count, review => score(state, review, discounts))
 }
 
 // Once a group is cleared, any review's score is what it would be without that group's marks, and
@@ -140,9 +142,9 @@ pub fn clearing_restores_score(
   claim if succeeds { result }
 
   previewed = score(state, review, :all_but(group))
-  before = weighed(state, state.standings.get(review))
+  before = weighed(state, state.running_counts.get(review))
   state.groups.decide(tx, group, :cleared, revision)
-  after = weighed(state, state.standings.get(review))
+  after = weighed(state, state.running_counts.get(review))
   proof discount.clearing_is_exact(group, before, after)
   score(state, review, :all) == previewed
 }

@@ -42,7 +42,7 @@ fn with_kinds(kinds: [Kind]) -> State {
   }
 
   state.groups.record_all(edit tx, state.library, [ring, mob])
-  state.standings.fill(state.library, state.groups, state.library.reviews.all().keys())
+  state.running_counts.fill(state.library, state.groups, state.library.reviews.all().keys())
   state
 }
 
@@ -57,7 +57,7 @@ test "a list's work depends on how many kinds of review there are, and not on ho
   edit_group(edit state.groups, SampleGroup.ring, group => group.status = on_ring)
   edit_group(edit state.groups, SampleGroup.pile_on, group => group.status = on_mob)
   count = extra + 1
-  ranked = state.standings.best(:everything, count, review => {
+  ranked = state.running_counts.best(:everything, count, review => {
     scored += 1
     score(state, review, :all)
   })
@@ -76,6 +76,6 @@ pub fn score_in(state: State, review: Str) -> Int { score(state, review, :all) }
 // The score that a server would give, if it started on this data.
 pub fn score_at_start(library: Library, groups: Groups, review: Str) -> Int {
   var state = State { library: copy library, groups: copy groups }
-  state.standings.fill(library, groups, [review])
+  state.running_counts.fill(library, groups, [review])
   score_in(state, review)
 }

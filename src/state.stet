@@ -6,7 +6,7 @@ import server/store
 import ./access
 import ./groups { Groups }
 import ./library { Library }
-import ./standings { Standings }
+import ./running_counts { RunningCounts }
 
 // A scan that has finished. It read the votes as they were at `started_at`.
 pub data Scan { started_at: Moment, votes_examined: Int }
@@ -15,7 +15,7 @@ pub Scan is Json
 pub type State {
   pub library: Library = Library(),
   pub groups: Groups = Groups(),
-  pub standings: Standings = Standings(),
+  pub running_counts: RunningCounts = RunningCounts(),
   pub last_scan: Scan? = none,
 }
 
@@ -23,7 +23,7 @@ pub State is store.Tables
 
 // The claims about replies and scores start from this.
 pub spec fn State.is_valid(self) -> Bool {
-  @library.is_valid() and @groups.is_valid() and @standings.are_exact_for(@library, @groups)
+  @library.is_valid() and @groups.is_valid() and @running_counts.are_exact_for(@library, @groups)
 }
 
 pub proof fn new_state_is_valid() { claim State {}.is_valid() }
@@ -33,7 +33,7 @@ pub const database = saved_state.Database<State>.new()
 // What every change ends with, after a route's or a job's own edits.
 fn State.follow(edit self, before: State) {
   @groups.take_cast_votes(before.library, @library)
-  @standings.follow(before.library, before.groups, @library, @groups)
+  @running_counts.follow(before.library, before.groups, @library, @groups)
 }
 
 pub State is saved_state.Stored {
@@ -175,8 +175,8 @@ pub State is saved_state.Stored {
     if not tx.skips_proof {
       proved require if before.library.is_valid() { after.library.is_valid() }
       proved require if before.groups.is_valid() { after.groups.is_valid() }
-      proved require if before.standings.are_exact_for(before.library, before.groups) {
-        after.standings.are_exact_for(after.library, after.groups)
+      proved require if before.running_counts.are_exact_for(before.library, before.groups) {
+        after.running_counts.are_exact_for(after.library, after.groups)
       }
     }
   }

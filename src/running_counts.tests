@@ -16,23 +16,26 @@ test "the best reviews are those that a sort of them all puts first" (
   extra: Few,
   only_poetry: Bool,
 ) {
-  var library = Library(), standings = Standings(), scores = Map<Text, Int>(), all = List<Ranked>()
+  var library = Library()
+  var running_counts = RunningCounts()
+  var scores = Map<Text, Int>()
+  var all = List<Ranked>()
   for i, sample in samples {
     id = i.zero_pad(6)
     add_sample_review(edit library, id, "ann", if sample.is_poetry { "poetry" } else { "poetry-2" })
     for voter in 0..sample.helpful { library.cast_vote(id, "{voter}", :helpful, Moment.epoch()) }
     counts: Map<Text, Int> = Map.of_pairs([("ring", Int(sample.shortfall)), ("mob", -sample.lift)])
     genre = library.book(id).genre
-    standings.rows.put(
+    running_counts.rows.put(
       id,
-      Standing(library.tally(id), if sample.is_overflow { none } else { genre }, counts),
+      ReviewCounts(library.tally(id), if sample.is_overflow { none } else { genre }, counts),
     )
-    if sample.is_overflow { standings.large_books.put(id, genre) }
+    if sample.is_overflow { running_counts.large_books.put(id, genre) }
     scores[id] = sample.helpful * 1_000 - sample.shortfall * 500 + sample.lift * 1_000
     if sample.is_deleted {
       before = copy library
       library.remove_review(id, "ann", Moment.epoch())
-      standings.follow(before, Groups(), library, Groups())
+      running_counts.follow(before, Groups(), library, Groups())
     } else if sample.is_poetry or not only_poetry {
       all.push(Ranked { review: id, score: scores[id] })
     }
@@ -41,14 +44,14 @@ test "the best reviews are those that a sort of them all puts first" (
   // The sort is stable, so ties end up newest first.
   expected = all.sorted_by(it => it.score).reversed()
   scope: Scope = if only_poetry { :genre("poetry") } else { :everything }
-  expect standings.best(scope, extra + 1, id => scores[id]) == expected.first_items(extra + 1)
+  expect running_counts.best(scope, extra + 1, id => scores[id]) == expected.first_items(extra + 1)
 }
 
 test "once a review doesn't get in, those that can't beat it aren't scored" {
-  var library = Library(), standings = Standings(), scored = 0
+  var library = Library(), running_counts = RunningCounts(), scored = 0
   for i in 0..100 { add_sample_review(edit library, i.zero_pad(3), "ann") }
-  standings.fill(library, Groups(), library.reviews.all().keys())
-  _ = standings.best(:everything, 3, _ => {
+  running_counts.fill(library, Groups(), library.reviews.all().keys())
+  _ = running_counts.best(:everything, 3, _ => {
     scored += 1
     0
   })
@@ -69,7 +72,11 @@ type Step =
   | correct(Title, Section)
   | restart
 
-type Site { library: Library = Library(), standings: Standings = Standings(), written: Int = 0 }
+type Site {
+  library: Library = Library(),
+  running_counts: RunningCounts = RunningCounts(),
+  written: Int = 0,
+}
 
 // Dune has overflowed, Emma is about to, and Kim has hardly any reviews.
 fn Site.new() -> Site {
@@ -89,8 +96,8 @@ fn Site.write(edit self, title: Title) {
 }
 
 fn Site.restart(edit self) {
-  @standings = Standings()
-  @standings.fill(@library, Groups(), @library.reviews.all().keys())
+  @running_counts = RunningCounts()
+  @running_counts.fill(@library, Groups(), @library.reviews.all().keys())
 }
 
 // Returns the oldest first.
@@ -119,7 +126,7 @@ fn Site.take_step(edit self, step: Step) {
     :restart => @restart()
   }
 
-  @standings.follow(before, Groups(), @library, Groups())
+  @running_counts.follow(before, Groups(), @library, Groups())
 }
 
 fn Site.check_lists(self) {
@@ -143,7 +150,7 @@ fn Site.check_lists(self) {
 
 fn Site.check_list(self, scope: Scope, best_first: [Ranked]) {
   for count in [1, 4, best_first.size + 1] {
-    expect @standings.best(scope, count, id => 1_000 * @standings.get(id).net)
+    expect @running_counts.best(scope, count, id => 1_000 * @running_counts.get(id).net)
       == best_first.first_items(count)
   }
 }
@@ -162,14 +169,14 @@ test "whatever happens to large books, each list is what a sort of its reviews g
 test "a correction refiles no more reviews than a book has room for in its genre" {
   var site = Site()
   for _ in 0..2 { site.take_step(:write(:emma)) }
-  (title, before) = (each(Title.dune, Title.emma), copy site.standings.rows)
+  (title, before) = (each(Title.dune, Title.emma), copy site.running_counts.rows)
   site.take_step(:correct(title, :classics))
   expect site.reviews_of(title).size > room_in_genre
-  expect changed_keys(site.standings.rows, before).size == room_in_genre
+  expect changed_keys(site.running_counts.rows, before).size == room_in_genre
   site.check_lists()
 }
 
 // For histories.tests.
-pub fn all_standings(standings: Standings) -> List<(Text, Standing)> {
-  standings.rows.all().to_list()
+pub fn all_running_counts(running_counts: RunningCounts) -> List<(Text, ReviewCounts)> {
+  running_counts.rows.all().to_list()
 }

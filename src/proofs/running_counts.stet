@@ -1,5 +1,5 @@
-// What makes the standings exact, and the lemmas behind the claims in standings.stet.
-part of standings
+// What makes the running counts exact, and the lemmas behind the claims in running_counts.stet.
+part of running_counts
 
 pub spec fn all_votes(library: Library) -> [VoteKey] {
   claim is_distinct(result)
@@ -34,54 +34,59 @@ pub spec fn are_exact(
 }
 
 // Whether this is the row that the review should have. A deleted review has none.
-pub spec fn is_exact_row(row: Standing?, library: Library, groups: Groups, review: Str) -> Bool {
+pub spec fn is_exact_row(
+  row: ReviewCounts?,
+  library: Library,
+  groups: Groups,
+  review: Str,
+) -> Bool {
   tally = library.tallies.row(review) else return row is none
-  standing = row else return tally.cleanup_at is not none
+  filed = row else return tally.cleanup_at is not none
   tally.cleanup_at is none
-    and standing.book == tally.book
-    and standing.net == tally.helpful - tally.unhelpful
-    and are_exact(standing.coordinated, library, groups, review)
+    and filed.book == tally.book
+    and filed.net == tally.helpful - tally.unhelpful
+    and are_exact(filed.coordinated, library, groups, review)
 }
 
-spec fn has_same_counts(row: Standing?, other: Standing?) -> Bool {
+spec fn has_same_counts(row: ReviewCounts?, other: ReviewCounts?) -> Bool {
   a = row else return other is none
   b = other else return false
   a.book == b.book and a.net == b.net and identical(a.coordinated, b.coordinated)
 }
 
-spec fn Standings.genre_of(self, standing: Standing) -> Text? {
-  if standing.genre is some(genre) { genre } else { @large_books.row(standing.book) }
+spec fn RunningCounts.genre_of(self, filed: ReviewCounts) -> Text? {
+  if filed.genre is some(genre) { genre } else { @large_books.row(filed.book) }
 }
 
-pub spec fn Standings.is_filed_in(self, scope: Scope, review: Str) -> Bool {
-  standing = @rows.row(review) else return false
+pub spec fn RunningCounts.is_filed_in(self, scope: Scope, review: Str) -> Bool {
+  filed = @rows.row(review) else return false
   match scope {
     :everything => true
-    :genre(genre) => @genre_of(standing) == genre
-    :book(book) => standing.book == book
+    :genre(genre) => @genre_of(filed) == genre
+    :book(book) => filed.book == book
   }
 }
 
-spec fn Standings.is_on(self, shelf: Shelf, review: Str) -> Bool {
-  standing = @rows.row(review) else return false
+spec fn RunningCounts.is_on(self, shelf: Shelf, review: Str) -> Bool {
+  filed = @rows.row(review) else return false
   if shelf == ("everything", "") { return true }
-  genre = standing.genre else return shelf.0 == "overflow" and shelf.1 == standing.book
-  (shelf.0 == "genre" and shelf.1 == genre) or (shelf.0 == "book" and shelf.1 == standing.book)
+  genre = filed.genre else return shelf.0 == "overflow" and shelf.1 == filed.book
+  (shelf.0 == "genre" and shelf.1 == genre) or (shelf.0 == "book" and shelf.1 == filed.book)
 }
 
 // Whether the review, if it's filed, is in the genre that its book has in the library.
-spec fn Standings.has_right_genre(self, library: Library, review: Str) -> Bool {
-  standing = @rows.row(review) else return true
-  genre = @genre_of(standing) else return false
-  book = library.books.row(standing.book) else return true
+spec fn RunningCounts.has_right_genre(self, library: Library, review: Str) -> Bool {
+  filed = @rows.row(review) else return true
+  genre = @genre_of(filed) else return false
+  book = library.books.row(filed.book) else return true
   genre == book.genre
 }
 
-pub spec fn Standings.has_right_genres(self, library: Library) -> Bool {
+pub spec fn RunningCounts.has_right_genres(self, library: Library) -> Bool {
   every review: Text { @has_right_genre(library, review) }
 }
 
-pub spec fn Standings.are_exact_for(self, library: Library, groups: Groups) -> Bool {
+pub spec fn RunningCounts.are_exact_for(self, library: Library, groups: Groups) -> Bool {
   opaque
 
   @has_right_genres(library)
@@ -163,7 +168,7 @@ proof fn count_is_voters(
 }
 
 proof fn stays_exact(
-  row: Standing?,
+  row: ReviewCounts?,
   old_library: Library,
   old_groups: Groups,
   library: Library,

@@ -1,7 +1,7 @@
 // What each live review's score is made from, filed so that a list can find the best reviews
 // without reading their votes. Nothing here depends on a group's status or size, so a verdict has
 // nothing to update. The table isn't saved: it's filled at each start, and follows every change.
-part proofs/standings
+part proofs/running_counts
 
 import sha256
 import server/store
@@ -22,11 +22,21 @@ const room_in_genre = 1_000
 
 // Both kinds of count are of helpful votes less unhelpful ones. `net` is of all the review's votes,
 // and `coordinated` is of each group's. A review in its book's overflow has no `genre`.
-pub data Standing { book: Text, genre: Genre?, net: Int, coordinated: Map<Text, Int>, tier: Tier }
+pub data ReviewCounts {
+  book: Text,
+  genre: Genre?,
+  net: Int,
+  coordinated: Map<Text, Int>,
+  tier: Tier,
+}
 
-fn Standing.new(tally: Tally, take genre: Genre?, take coordinated: Map<Text, Int>) -> Standing {
+fn ReviewCounts.new(
+  tally: Tally,
+  take genre: Genre?,
+  take coordinated: Map<Text, Int>,
+) -> ReviewCounts {
   net = tally.helpful - tally.unhelpful
-  Standing { book: tally.book, genre, net, tier: tier_of(net, coordinated), coordinated }
+  ReviewCounts { book: tally.book, genre, net, tier: tier_of(net, coordinated), coordinated }
 }
 
 fn tier_of(net: Int, coordinated: Map<Text, Int>) -> Tier {
@@ -39,36 +49,36 @@ type Shelf = (Text, Text)
 type ShelvedTier = (Text, Text, Int, [u8; 32])
 
 // `rank` is ordered by those, and then by review.
-data StandingIndexes { rank: store.Index<(Text, Text, Int, [u8; 32], Text)> }
+data CountIndexes { rank: store.Index<(Text, Text, Int, [u8; 32], Text)> }
 
-StandingIndexes is store.Indexes<Text, Standing> {
-  fn add_keys(edit self, review: Text, standing: Standing) {
-    (ceiling, hash) = standing.tier
+CountIndexes is store.Indexes<Text, ReviewCounts> {
+  fn add_keys(edit self, review: Text, filed: ReviewCounts) {
+    (ceiling, hash) = filed.tier
 
     // A proof can't tell which rows an index has if a loop adds them.
     @rank.add(("everything", "", ceiling, hash, review))
-    if standing.genre is some(genre) {
+    if filed.genre is some(genre) {
       @rank.add(("genre", genre, ceiling, hash, review))
-      @rank.add(("book", standing.book, ceiling, hash, review))
+      @rank.add(("book", filed.book, ceiling, hash, review))
     } else {
-      @rank.add(("overflow", standing.book, ceiling, hash, review))
+      @rank.add(("overflow", filed.book, ceiling, hash, review))
     }
   }
 }
 
-pub type Standings {
-  rows: store.Table<Text, Standing, store.Unsaved, StandingIndexes> = store.Table(),
+pub type RunningCounts {
+  rows: store.Table<Text, ReviewCounts, store.Unsaved, CountIndexes> = store.Table(),
 
   // The genre of each book that has had any overflow.
   large_books: store.Table<Text, Text, store.Unsaved> = store.Table(),
 }
 
-pub Standings is store.Tables
+pub RunningCounts is store.Tables
 
-pub fn Standings.new() -> Standings { Standings {} }
+pub fn RunningCounts.new() -> RunningCounts { RunningCounts {} }
 
-pub fn Standings.get(self, review: Str) -> Standing {
-  @rows.get(review) else panic("each live review has a standing")
+pub fn RunningCounts.get(self, review: Str) -> ReviewCounts {
+  @rows.get(review) else panic("each live review has running counts")
 }
 
 // ## Finding the best
@@ -79,7 +89,12 @@ pub data Ranked { review: Text, score: Int }
 fn is_worse(a: Ranked, b: Ranked) -> Bool { (a.score, a.review[..]) < (b.score, b.review[..]) }
 
 // Returns the best `count` reviews, best first.
-pub fn Standings.best(self, scope: Scope, count: Size, score_of: fn(Str) -> Int) -> List<Ranked> {
+pub fn RunningCounts.best(
+  self,
+  scope: Scope,
+  count: Size,
+  score_of: fn(Str) -> Int,
+) -> List<Ranked> {
   require count > 0
 
   claim result.size <= count
@@ -113,7 +128,7 @@ pub fn Standings.best(self, scope: Scope, count: Size, score_of: fn(Str) -> Int)
 }
 
 // Each of the scope's reviews is on one of these. Overflow comes first, since it's mostly newer.
-fn Standings.shelves_of(self, scope: Scope) -> List<Shelf> {
+fn RunningCounts.shelves_of(self, scope: Scope) -> List<Shelf> {
   claim every id: Text {
     @is_filed_in(scope, id) == any shelf in result { @is_on(shelf, id) }
   }
@@ -142,7 +157,7 @@ fn Standings.shelves_of(self, scope: Scope) -> List<Shelf> {
 //
 // This goes down the tiers, and through each from its newest review. It leaves a tier at the first
 // review that doesn't get in, and stops at the first tier whose ceiling is too low.
-fn Standings.keep_best(
+fn RunningCounts.keep_best(
   self,
   edit kept: Heap<Ranked>,
   shelf: Shelf,
@@ -207,7 +222,7 @@ fn Standings.keep_best(
 // ## Keeping up
 
 // Counts these reviews from scratch.
-pub fn Standings.fill(edit self, library: Library, groups: Groups, reviews: [Text]) {
+pub fn RunningCounts.fill(edit self, library: Library, groups: Groups, reviews: [Text]) {
   claim every review: Text {
     is_exact_row(@rows.row(review), library, groups, review)
       or (not reviews.has(review) and identical(@rows.row(review), (old @rows).row(review)))
@@ -221,7 +236,7 @@ pub fn Standings.fill(edit self, library: Library, groups: Groups, reviews: [Tex
 // Takes in one change, by reading just the votes that it cast, withdrew or marked, and the books
 // that it corrected. It returns nothing and can't fail, so the change's reply can't come to depend
 // on the groups.
-pub fn Standings.follow(
+pub fn RunningCounts.follow(
   edit self,
   old_library: Library,
   old_groups: Groups,
@@ -279,14 +294,14 @@ pub fn Standings.follow(
         }
       }
 
-      @rows.put(review, Standing(tally, was.genre, counts))
+      @rows.put(review, ReviewCounts(tally, was.genre, counts))
     } else {
       @count_again(library, groups, review)
     }
   }
 }
 
-fn Standings.follow_books(edit self, old_library: Library, library: Library) {
+fn RunningCounts.follow_books(edit self, old_library: Library, library: Library) {
   claim every review: Text { has_same_counts(@rows.row(review), (old @rows).row(review)) }
   claim if library.is_same_change(old_library) and (old self).has_right_genres(old_library) {
     @has_right_genres(library)
@@ -313,7 +328,7 @@ fn Standings.follow_books(edit self, old_library: Library, library: Library) {
   }
 }
 
-fn Standings.refile(edit self, book: Str, genre: Genre) {
+fn RunningCounts.refile(edit self, book: Str, genre: Genre) {
   claim every review: Text { has_same_counts(@rows.row(review), (old @rows).row(review)) }
   claim every review: Text {
     if @rows.row(review) is some(now) and (old @rows).row(review) is some(was) {
@@ -336,7 +351,7 @@ fn Standings.refile(edit self, book: Str, genre: Genre) {
       }
     }
 
-    _ = @rows.update(review, standing => standing.genre = genre)
+    _ = @rows.update(review, filed => filed.genre = genre)
   }
 
   if @large_books.has(book) { @large_books.put(book, genre) }
@@ -374,7 +389,7 @@ fn changes_by_review(
   changed
 }
 
-fn Standings.count_again(edit self, library: Library, groups: Groups, review: Str) {
+fn RunningCounts.count_again(edit self, library: Library, groups: Groups, review: Str) {
   claim is_exact_row(@rows.row(review), library, groups, review)
   claim @rows.differs_only_at(old @rows, review)
   claim if (old self).has_right_genres(library) { @has_right_genres(library) }
@@ -391,9 +406,9 @@ fn Standings.count_again(edit self, library: Library, groups: Groups, review: St
 
   genre = library.book(tally.book).genre
   if @rows.all_by(it => it.rank).under(("book", tally.book)).count() < room_in_genre {
-    @rows.put(review, Standing(tally, genre, counts))
+    @rows.put(review, ReviewCounts(tally, genre, counts))
   } else {
-    @rows.put(review, Standing(tally, none, counts))
+    @rows.put(review, ReviewCounts(tally, none, counts))
     @large_books.put(tally.book, genre)
   }
 }
