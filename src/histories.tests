@@ -31,7 +31,7 @@ table Crowd  | members: [Str] {
   courtiers  | ["j", "k", "l", "m", "n"]
 }
 
-type Member = a | c | p | t | j | tess
+type Actor = a | c | p | t | j | tess
 type Target = tess | a
 type Section = fantasy | poetry | drama
 
@@ -51,34 +51,34 @@ type Step =
   | nod(Circle)  // The others vote for one new review by the first, which is no pattern.
   | open_ring(Circle, Reach)
   | open_pile_on(Crowd, Target, Opinion, Reach)
-  | vote(Member, Target, Opinion)
-  | withdraw(Member, Target)
+  | vote(Actor, Target, Opinion)
+  | withdraw(Actor, Target)
   | delete_review(Target)
   | correct(Target, Section)  // each book that they've reviewed, even if that review has gone
-  | leave(Member)
+  | leave(Actor)
   | clean_up
   | decide(Position, Verdict)  // on the group at this position, oldest first
   | months_pass
   | idle
 
 // A step, and whether a scan follows it.
-data Turn { step: Step, skips_scan: Bool = false }
+data Round { step: Step, skips_scan: Bool = false }
 
 // A review, its voter and their opinion.
-type VoteKey = (Text, Text, Opinion)
+type ModelVote = (Text, Text, Opinion)
 
-fn key_of(vote: VoteDetails) -> VoteKey { (vote.review, vote.voter, vote.opinion) }
+fn key_of(vote: VoteDetails) -> ModelVote { (vote.review, vote.voter, vote.opinion) }
 
 type History {
   state: State,
   now: Moment = Moment.epoch(),
   written: Map<Text, Int> = Map(),  // by member
   departed: List<Text> = [],
-  overlooked: Set<VoteKey> = Set(),  // No group gets these votes.
+  overlooked: Set<ModelVote> = Set(),  // No group gets these votes.
 
   // The model, which is each live review's votes, by voter.
   votes: Map<Text, Map<Text, Opinion>> = Map(),
-  cast_at: Map<VoteKey, Moment> = Map(),
+  cast_at: Map<ModelVote, Moment> = Map(),
   moved_to: Map<Text, Section> = Map(),  // by review. The others are still fantasy.
 }
 
@@ -141,7 +141,7 @@ fn History.vote(edit self, voter: Str, reviews: [Text], opinion: Opinion = :help
   )
 
   for id in ids {
-    key: VoteKey = (id, voter, opinion)
+    key: ModelVote = (id, voter, opinion)
     var expected = before.owner(id, voter, opinion)
     if @votes[id].get(voter) != opinion {
       @cast_at[key] = @now
@@ -154,7 +154,7 @@ fn History.vote(edit self, voter: Str, reviews: [Text], opinion: Opinion = :help
 }
 
 // The oldest group that covers the vote, as README.md has it, and that passes the test.
-fn oldest_covering(groups: Groups, vote: VoteKey, passes: fn(Group) -> Bool) -> Text? {
+fn oldest_covering(groups: Groups, vote: ModelVote, passes: fn(Group) -> Bool) -> Text? {
   (review, voter, opinion) = vote
   reviewer = review.cut('/').0
   for (id, group) in all_groups(groups) {
@@ -170,7 +170,7 @@ fn oldest_covering(groups: Groups, vote: VoteKey, passes: fn(Group) -> Bool) -> 
 }
 
 // The group that a scan has to give a free vote to, whether or not it's in a pattern.
-fn History.owed_to(self, groups: Groups, vote: VoteKey, scanned_at: Moment) -> Text? {
+fn History.owed_to(self, groups: Groups, vote: ModelVote, scanned_at: Moment) -> Text? {
   cast_at = @cast_at[vote]
   if scanned_at - cast_at > 24h * 90 { return none }
   oldest_covering(groups, vote, it => it.status is :confirmed and since_of(it) <= cast_at)
@@ -267,9 +267,9 @@ fn History.take_step(edit self, step: Step) {
   }
 }
 
-fn History.play(edit self, turn: Turn) {
-  @take_step(turn.step)
-  if not turn.skips_scan { @scan() }
+fn History.play(edit self, round: Round) {
+  @take_step(round.step)
+  if not round.skips_scan { @scan() }
 }
 
 // At this size a trio's 24 votes take two changes, and a pile-on's 20 rows share one with the next
@@ -302,7 +302,7 @@ fn History.check_scan(self, before: Groups, findings: [Finding], started_at: Mom
   found = Set.of(findings.flat_map(finding => finding.votes.map(vote => key_of(vote))))
   for id, voters in @votes {
     for voter, opinion in voters {
-      key: VoteKey = (id, voter, opinion)
+      key: ModelVote = (id, voter, opinion)
       expected = before.owner(id, voter, opinion) else @owed_to(before, key, started_at)
       if expected is not none or not found.has(key) {
         expect @state.groups.owner(id, voter, opinion) == expected
@@ -356,15 +356,15 @@ fn History.check_against_model(self) {
 }
 
 // Generated types lean toward short lists of the first cases, which seldom make groups overlap.
-fn draw_turns(seed: u64) -> List<Turn> {
+fn draw_rounds(seed: u64) -> List<Round> {
   var rng = random.new(seed)
-  List.filled_by(18, _ => Turn { step: draw_step(edit rng), skips_scan: rng.below(4) == 0 })
+  List.filled_by(18, _ => Round { step: draw_step(edit rng), skips_scan: rng.below(4) == 0 })
 }
 
 fn pick<T: Copy>(edit rng: random.Rng, choices: [T]) -> T { choices[rng.below(choices.size)] }
 
 fn draw_step(edit rng: random.Rng) -> Step {
-  (member, target) = (pick(edit rng, Member.all), pick(edit rng, Target.all))
+  (member, target) = (pick(edit rng, Actor.all), pick(edit rng, Target.all))
   opinion = pick(edit rng, Opinion.all)
   match rng.below(32) {
     0..=4 => :trade(pick(edit rng, Circle.all))
@@ -389,8 +389,8 @@ test "whatever happens, the counts, the scores and the order are those of a plai
   seed: u64,
 ) {
   var history = History()
-  for turn in draw_turns(seed) {
-    history.play(turn)
+  for round in draw_rounds(seed) {
+    history.play(round)
     history.check_against_model()
   }
 }
@@ -398,8 +398,8 @@ test "whatever happens, the counts, the scores and the order are those of a plai
 // The size sets the discount, so it mustn't count anyone twice or forget someone who has left.
 test "a group's size is the number of members that it has ever had" (seed: u64) {
   var history = History(), places = Set<(Text, Text)>()
-  for turn in draw_turns(seed) {
-    history.play(turn)
+  for round in draw_rounds(seed) {
+    history.play(round)
     places.extend(all_places(history.state.groups))
     for (id, group) in all_groups(history.state.groups) {
       expect group.size == places.count(place => place.0 == id)
@@ -413,16 +413,16 @@ fn History.scores(self) -> Map<Text, Int> {
   Map.of(@votes.keys(), id => (copy id, score_in(@state, id)))
 }
 
-// A history as it stood after one turn.
+// A history as it stood after one round.
 data Snapshot { scores: Map<Text, Int>, statuses: List<Status> }
 
-// Plays the turns, and then again for each group with its votes passed over, so that it's never
+// Plays the rounds, and then again for each group with its votes passed over, so that it's never
 // found or opened. The two have to have the same scores whenever it's cleared. Returns how many
 // times that was.
-fn compare_with_unsuspected(turns: [Turn]) -> Int {
-  var history = History(), snapshots = List<Snapshot>(), votes_of = Map<Text, Set<VoteKey>>()
-  for turn in turns {
-    history.play(turn)
+fn compare_with_unsuspected(rounds: [Round]) -> Int {
+  var history = History(), snapshots = List<Snapshot>(), votes_of = Map<Text, Set<ModelVote>>()
+  for round in rounds {
+    history.play(round)
     statuses = all_groups(history.state.groups).map(((_, group)) => group.status)
     snapshots.push(Snapshot { scores: history.scores(), statuses })
     for mark in all_marks(history.state.groups) {
@@ -437,10 +437,10 @@ fn compare_with_unsuspected(turns: [Turn]) -> Int {
 
     var unsuspected = History { ..History(), overlooked: votes_of.get(id) else Set() }
     first_seen = snapshots.find_where(it => it.statuses.size > position)
-    for at, turn in turns {
+    for at, round in rounds {
       opens_it = group.opening is not none and at == first_seen
       unsuspected.play(
-        if opens_it { Turn { ..turn, step: :idle } } else { without_group(turn, position) }
+        if opens_it { Round { ..round, step: :idle } } else { without_group(round, position) }
       )
       if snapshots[at].statuses.get(position) == :cleared {
         expect unsuspected.scores() == snapshots[at].scores
@@ -454,17 +454,17 @@ fn compare_with_unsuspected(turns: [Turn]) -> Int {
   comparisons
 }
 
-// The same turn in a history that lacks the group at this position.
-fn without_group(turn: Turn, missing: Int) -> Turn {
-  :decide(position, verdict) = turn.step else return turn
-  if position < missing { return turn }
-  Turn { ..turn, step: if position == missing { :idle } else { :decide(position - 1, verdict) } }
+// The same round in a history that lacks the group at this position.
+fn without_group(round: Round, missing: Int) -> Round {
+  :decide(position, verdict) = round.step else return round
+  if position < missing { return round }
+  Round { ..round, step: if position == missing { :idle } else { :decide(position - 1, verdict) } }
 }
 
 test "a cleared group's history has the scores of one in which its votes were never found" (
   seed: u64,
 ) {
-  _ = compare_with_unsuspected(draw_turns(seed))
+  _ = compare_with_unsuspected(draw_rounds(seed))
 }
 
 test "that holds through newcomers, leavers, mergers and overlapping groups" {
@@ -517,15 +517,15 @@ test "that holds through newcomers, leavers, mergers and overlapping groups" {
     ],
   )
 
-  expect compare_with_unsuspected(steps.map(step => Turn { step })) >= 3
+  expect compare_with_unsuspected(steps.map(step => Round { step })) >= 3
 }
 
 test "once every group is cleared, the scores are those of a history with no groups" (seed: u64) {
   var history = History(), unscanned = History()
-  for turn in draw_turns(seed) {
-    history.play(turn)
-    if turn.step is not (:open_ring(_, _) | :open_pile_on(_, _, _, _)) {
-      unscanned.take_step(turn.step)
+  for round in draw_rounds(seed) {
+    history.play(round)
+    if round.step is not (:open_ring(_, _) | :open_pile_on(_, _, _, _)) {
+      unscanned.take_step(round.step)
     }
   }
 
@@ -541,10 +541,10 @@ test "once every group is cleared, the scores are those of a history with no gro
 // cleared.
 test "a cleared group isn't suspected again for carrying on" (seed: u64) {
   var history = History()
-  for turn in draw_turns(seed) {
-    history.take_step(turn.step)
+  for round in draw_rounds(seed) {
+    history.take_step(round.step)
     before = copy history.state.groups
-    if not turn.skips_scan { history.scan() }
+    if not round.skips_scan { history.scan() }
 
     groups = Map.of_pairs(all_groups(history.state.groups))
     known = Set.of(all_marks(before).map(mark => key_of(mark.vote)))
@@ -590,6 +590,6 @@ test "a clearing doesn't shelter new votes from a confirmed group of the other p
   confirmed = each(0, 1)
   history.take_step(:decide(confirmed, :confirmed))
   history.take_step(:decide(1 - confirmed, :cleared))
-  history.play(Turn { step: :pile_on(:courtiers, :tess, :helpful) })
+  history.play(Round { step: :pile_on(:courtiers, :tess, :helpful) })
   expect history.scores()["tess/8"] == 0
 }

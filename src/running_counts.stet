@@ -44,9 +44,11 @@ fn tier_of(net: Int, coordinated: Map<Text, Int>) -> Tier {
   (net - coordinated.values().sum(votes => min(votes, 0)), sha256.sha256(counts))
 }
 
-// A shelf, which is a scope's key or a book's overflow, and a tier.
-type Shelf = (Text, Text)
-type ShelvedTier = (Text, Text, Int, [u8; 32])
+// Where reviews are filed together, which is a scope's key or a book's overflow.
+type Bucket = (Text, Text)
+
+// A bucket and a tier.
+type BucketTier = (Text, Text, Int, [u8; 32])
 
 // `rank` is ordered by those, and then by review.
 data CountIndexes { rank: store.Index<(Text, Text, Int, [u8; 32], Text)> }
@@ -108,18 +110,18 @@ pub fn RunningCounts.best(
   }
 
   var kept = Heap<Ranked>()
-  shelves = @shelves_of(scope)
-  for done, shelf in shelves {
+  buckets = @buckets_of(scope)
+  for done, bucket in buckets {
     invariant kept.size <= count
     invariant every it in kept.items() { it.score == score_of(it.review) }
     invariant every it in kept.items() { @is_filed_in(scope, it.review) }
     invariant kept.size == count or every id: Text {
-      if (any it in shelves[..done] { @is_on(it, id) }) {
+      if (any it in buckets[..done] { @is_in_bucket(it, id) }) {
         any it in kept.items() { it.review == id }
       }
     }
 
-    @keep_best(edit kept, shelf, count, score_of)
+    @keep_best(edit kept, bucket, count, score_of)
   }
 
   var ranked = kept.into_list()
@@ -127,40 +129,40 @@ pub fn RunningCounts.best(
   ranked
 }
 
-// Each of the scope's reviews is on one of these. Overflow comes first, since it's mostly newer.
-fn RunningCounts.shelves_of(self, scope: Scope) -> List<Shelf> {
+// Each of the scope's reviews is in one of these. Overflow comes first, since it's mostly newer.
+fn RunningCounts.buckets_of(self, scope: Scope) -> List<Bucket> {
   claim every id: Text {
-    @is_filed_in(scope, id) == any shelf in result { @is_on(shelf, id) }
+    @is_filed_in(scope, id) == any bucket in result { @is_in_bucket(bucket, id) }
   }
 
-  var shelves = List<Shelf>()
+  var buckets = List<Bucket>()
   match scope {
     :everything => {}
-    :book(book) => shelves.push(("overflow", book))
+    :book(book) => buckets.push(("overflow", book))
     :genre(genre) => for row in @large_books.all().reversed() {
-      invariant every it in shelves { it.0 == "overflow" and @large_books.row(it.1) == genre }
+      invariant every it in buckets { it.0 == "overflow" and @large_books.row(it.1) == genre }
       invariant every book: Text {
         if @large_books.row(book) == genre {
-          _rest.rows_left().has(book) or shelves.has(("overflow", book))
+          _rest.rows_left().has(book) or buckets.has(("overflow", book))
         }
       }
 
-      if row.value() == genre { shelves.push(("overflow", row.key())) }
+      if row.value() == genre { buckets.push(("overflow", row.key())) }
     }
   }
 
-  shelves.push(scope.key())
-  shelves
+  buckets.push(scope.key())
+  buckets
 }
 
-// Adds the shelf's reviews to `kept`, which holds the best `count` so far.
+// Adds the bucket's reviews to `kept`, which holds the best `count` so far.
 //
 // This goes down the tiers, and through each from its newest review. It leaves a tier at the first
 // review that doesn't get in, and stops at the first tier whose ceiling is too low.
 fn RunningCounts.keep_best(
   self,
   edit kept: Heap<Ranked>,
-  shelf: Shelf,
+  bucket: Bucket,
   count: Size,
   score_of: fn(Str) -> Int,
 ) {
@@ -168,41 +170,44 @@ fn RunningCounts.keep_best(
 
   claim (old kept).size <= kept.size <= count
   claim every it in kept.items() {
-    (old kept).items().has(it) or (it.score == score_of(it.review) and @is_on(shelf, it.review))
+    (old kept).items().has(it)
+      or (it.score == score_of(it.review) and @is_in_bucket(bucket, it.review))
   }
 
   claim kept.size == count or every it in (old kept).items() { kept.items().has(it) }
   claim kept.size == count or every id: Text {
-    if @is_on(shelf, id) {
+    if @is_in_bucket(bucket, id) {
       any it in kept.items() { it.review == id }
     }
   }
 
-  var below: ShelvedTier? = none
+  var below: BucketTier? = none
   loop {
     invariant (old kept).size <= kept.size <= count and (below is none or kept.size == count)
     invariant every it in kept.items() {
-      (old kept).items().has(it) or (it.score == score_of(it.review) and @is_on(shelf, it.review))
+      (old kept).items().has(it)
+        or (it.score == score_of(it.review) and @is_in_bucket(bucket, it.review))
     }
 
     invariant kept.size == count or every it in (old kept).items() { kept.items().has(it) }
 
-    var skipped: ShelvedTier? = none
-    for row in @rows.all_by(it => it.rank).under(shelf).before(below).reversed() {
+    var skipped: BucketTier? = none
+    for row in @rows.all_by(it => it.rank).under(bucket).before(below).reversed() {
       invariant (old kept).size <= kept.size <= count and skipped is none
       invariant below is none or kept.size == count
       invariant every it in kept.items() {
-        (old kept).items().has(it) or (it.score == score_of(it.review) and @is_on(shelf, it.review))
+        (old kept).items().has(it)
+          or (it.score == score_of(it.review) and @is_in_bucket(bucket, it.review))
       }
 
       invariant kept.size == count or every it in (old kept).items() { kept.items().has(it) }
       invariant kept.size == count or every id: Text {
-        if @is_on(shelf, id) {
+        if @is_in_bucket(bucket, id) {
           _rest.rows_left().has(id) or any it in kept.items() { it.review == id }
         }
       }
 
-      prove @is_on(shelf, row.key())
+      prove @is_in_bucket(bucket, row.key())
       next = Ranked { review: row.key(), score: score_of(row.key()) }
       if kept.size == count and kept.peek() is some(worst) and is_worse(next, worst) {
         (kind, name, ceiling, hash, _) = row.walk_key()
@@ -341,7 +346,7 @@ fn RunningCounts.refile(edit self, book: Str, genre: Genre) {
   }
 
   reviews = @rows.all_by(it => it.rank).under(("book", book)).keys()
-  prove every review: Text { reviews.has(review) == @is_on(("book", book), review) }
+  prove every review: Text { reviews.has(review) == @is_in_bucket(("book", book), review) }
   for done, review in reviews {
     invariant identical(@large_books, old @large_books)
     invariant every id: Text { has_same_counts(@rows.row(id), (old @rows).row(id)) }

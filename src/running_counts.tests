@@ -72,46 +72,46 @@ type Step =
   | correct(Title, Section)
   | restart
 
-type Site {
+type LargeBooks {
   library: Library = Library(),
   running_counts: RunningCounts = RunningCounts(),
   written: Int = 0,
 }
 
 // Dune has overflowed, Emma is about to, and Kim has hardly any reviews.
-fn Site.new() -> Site {
-  var site = Site {}
+fn LargeBooks.new() -> LargeBooks {
+  var books = LargeBooks {}
   for (title, count) in [(Title.dune, room_in_genre + 2), (:emma, room_in_genre - 1), (:kim, 1)] {
-    add_sample_review(edit site.library, title.name, "ann", "romance")
-    for _ in 1..count { site.write(title) }
+    add_sample_review(edit books.library, title.name, "ann", "romance")
+    for _ in 1..count { books.write(title) }
   }
 
-  site.restart()
-  site
+  books.restart()
+  books
 }
 
-fn Site.write(edit self, title: Title) {
+fn LargeBooks.write(edit self, title: Title) {
   @written += 1
   add_review_of(edit @library, title.name, "z{@written.zero_pad(6)}", "member{@written}")
 }
 
-fn Site.restart(edit self) {
+fn LargeBooks.restart(edit self) {
   @running_counts = RunningCounts()
   @running_counts.fill(@library, Groups(), @library.reviews.all().keys())
 }
 
 // Returns the oldest first.
-fn Site.reviews_of(self, title: Title) -> List<Text> {
+fn LargeBooks.reviews_of(self, title: Title) -> List<Text> {
   @library.tallies.all().keys().filter(id => @library.live_tally(id)?.book == title.name)
 }
 
-fn Site.delete(edit self, review: Text?) {
+fn LargeBooks.delete(edit self, review: Text?) {
   id = review else return
   reviewer = @library.reviews.get(id)?.reviewer else panic("it's live")
   @library.remove_review(id, reviewer, Moment.epoch())
 }
 
-fn Site.take_step(edit self, step: Step) {
+fn LargeBooks.take_step(edit self, step: Step) {
   before = copy @library
   match step {
     :write(title) => @write(title)
@@ -129,7 +129,7 @@ fn Site.take_step(edit self, step: Step) {
   @running_counts.follow(before, Groups(), @library, Groups())
 }
 
-fn Site.check_lists(self) {
+fn LargeBooks.check_lists(self) {
   var all = List<(Ranked, Text)>()
   for (id, review) in @library.reviews.all().to_list() {
     tally = @library.tally(id)
@@ -148,7 +148,7 @@ fn Site.check_lists(self) {
   }
 }
 
-fn Site.check_list(self, scope: Scope, best_first: [Ranked]) {
+fn LargeBooks.check_list(self, scope: Scope, best_first: [Ranked]) {
   for count in [1, 4, best_first.size + 1] {
     expect @running_counts.best(scope, count, id => 1_000 * @running_counts.get(id).net)
       == best_first.first_items(count)
@@ -159,21 +159,21 @@ test "whatever happens to large books, each list is what a sort of its reviews g
   steps: [Step; 12],
 ) {
   set_time_limit(2m)
-  var site = Site()
+  var books = LargeBooks()
   for i, step in steps {
-    site.take_step(step)
-    if i % 4 == 3 { site.check_lists() }
+    books.take_step(step)
+    if i % 4 == 3 { books.check_lists() }
   }
 }
 
 test "a correction refiles no more reviews than a book has room for in its genre" {
-  var site = Site()
-  for _ in 0..2 { site.take_step(:write(:emma)) }
-  (title, before) = (each(Title.dune, Title.emma), copy site.running_counts.rows)
-  site.take_step(:correct(title, :classics))
-  expect site.reviews_of(title).size > room_in_genre
-  expect changed_keys(site.running_counts.rows, before).size == room_in_genre
-  site.check_lists()
+  var books = LargeBooks()
+  for _ in 0..2 { books.take_step(:write(:emma)) }
+  (title, before) = (each(Title.dune, Title.emma), copy books.running_counts.rows)
+  books.take_step(:correct(title, :classics))
+  expect books.reviews_of(title).size > room_in_genre
+  expect changed_keys(books.running_counts.rows, before).size == room_in_genre
+  books.check_lists()
 }
 
 // For histories.tests.

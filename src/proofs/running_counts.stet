@@ -67,11 +67,11 @@ pub spec fn RunningCounts.is_filed_in(self, scope: Scope, review: Str) -> Bool {
   }
 }
 
-spec fn RunningCounts.is_on(self, shelf: Shelf, review: Str) -> Bool {
+spec fn RunningCounts.is_in_bucket(self, bucket: Bucket, review: Str) -> Bool {
   filed = @rows.row(review) else return false
-  if shelf == ("everything", "") { return true }
-  genre = filed.genre else return shelf.0 == "overflow" and shelf.1 == filed.book
-  (shelf.0 == "genre" and shelf.1 == genre) or (shelf.0 == "book" and shelf.1 == filed.book)
+  if bucket == ("everything", "") { return true }
+  genre = filed.genre else return bucket.0 == "overflow" and bucket.1 == filed.book
+  (bucket.0 == "genre" and bucket.1 == genre) or (bucket.0 == "book" and bucket.1 == filed.book)
 }
 
 // Whether the review, if it's filed, is in the genre that its book has in the library.
