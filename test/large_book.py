@@ -1,72 +1,45 @@
 #!/usr/bin/env python3
 """Moves a book with a great many reviews from genre to genre, and reads each front page at once.
 
-It needs what load.py does. Its argument is how many members review the book.
+Its argument is how many members review the book.
 """
-import multiprocessing
 import sys
-import tempfile
 
 sys.dont_write_bytecode = True
-from load import PASSWORD, call, connect, start, timed, vote
+from harness import LONGEST_BOOK, add_members, add_review, call, listed, reviews_by, run, timed, vote
 
-PER_ADDRESS = 300  # The server limits how many may sign up from one address.
-REVIEW = {"rating": 3, "text": "Fine."}
-
-
-def join_and_review(numbers, book):
-    connect(f"127.0.0.{1 + numbers[0] // PER_ADDRESS}")
-    tokens = [call("POST", "/join", body={"name": f"m{i}", "password": PASSWORD})["token"] for i in numbers]
-    return [call("POST", f"/books/{book}/reviews", token, REVIEW, 201)["id"] for token in tokens]
-
-
-def listed(path):
-    return [review["id"] for review in call("GET", path)["reviews"]]
+DUNE = {"title": "Dune", "author": "Frank Herbert", "genre": "romance"}
 
 
 def front_page(genre):
     return listed(f"/front-page?genre={genre}&limit=200")
 
 
-def main(folder, review_count=1_200):
-    server = start(folder)
-    try:
-        root = call("POST", "/login", body={"name": "root", "password": PASSWORD})["token"]
-        longest = {"title": "\U0001F4DA" * 300, "author": "\U0001F4DA" * 300, "genre": "g" * 40}
-        dune = {"title": "Dune", "author": "Frank Herbert", "genre": "romance"}
-        book, other_book = [call("POST", "/books", root, new, 201)["id"] for new in [dune, longest]]
-        with multiprocessing.get_context("fork").Pool(4) as pool:
-            numbers = range(review_count)
-            work = [(numbers[first : first + PER_ADDRESS], book) for first in numbers[::PER_ADDRESS]]
-            oldest, *rest = sorted(sum(timed("reviewing", lambda: pool.starmap(join_and_review, work)), []))
+def main(server, review_count=1_200):
+    root, new_genre = server.root, LONGEST_BOOK["genre"]
+    [book], [other_book] = server.add_books(1, DUNE), server.add_books(1, LONGEST_BOOK)
+    oldest, *rest = sorted(reviews_by(timed("reviewing", lambda: add_members("m", review_count, [book]))))
+    vote(root, [oldest])
+    other = add_review(root, other_book)
+    best_first = [oldest] + rest[::-1]
 
-        connect()
-        vote(root, [oldest])
-        other = call("POST", f"/books/{other_book}/reviews", root, REVIEW, 201)["id"]
-        best_first = [oldest] + rest[::-1]
+    def correct(new):
+        reply = timed(f"moving {review_count} reviews", lambda: call("PUT", f"/books/{book}", root, new))
+        assert reply == dict(new, id=book)
 
-        def correct(new):
-            reply = timed(f"moving {review_count} reviews", lambda: call("PUT", f"/books/{book}", root, new))
-            assert reply == dict(new, id=book)
+    def check_moved():
+        assert timed("the new front page", lambda: front_page(new_genre)) == [oldest, other] + best_first[1:199]
+        assert timed("the old front page", lambda: front_page("romance")) == []
+        assert listed(f"/books/{book}/reviews?offset={review_count - 200}&limit=200") == best_first[-200:]
 
-        def check_moved():
-            assert timed("the new front page", lambda: front_page(longest["genre"])) == [oldest, other] + best_first[1:199]
-            assert timed("the old front page", lambda: front_page("romance")) == []
-            assert listed(f"/books/{book}/reviews?offset={review_count - 200}&limit=200") == best_first[-200:]
+    correct(LONGEST_BOOK)
+    check_moved()
 
-        correct(longest)
-        check_moved()
+    server.kill_and_restart()
+    check_moved()
 
-        server.kill()
-        server.wait()
-        server = timed("starting again", lambda: start(folder))
-        check_moved()
-
-        correct(dune)
-        assert front_page("romance") == best_first[:200] and front_page(longest["genre"]) == [other]
-    finally:
-        server.kill()
+    correct(DUNE)
+    assert front_page("romance") == best_first[:200] and front_page(new_genre) == [other]
 
 
-with tempfile.TemporaryDirectory() as temporary:
-    main(temporary, *map(int, sys.argv[1:]))
+run(main)
