@@ -13,7 +13,7 @@ import ./activity { Activity }
 import ./changes { changed_keys }
 import ./discount { Coordinated, GroupSize, Status }
 import ./findings { Evidence, Finding, Pattern }
-import ./library { VoteDetails, Library, Opinion, VoteKey }
+import ./library { Library, Opinion, VoteDetails, VoteKey }
 import ./paging { PageWanted }
 
 pub type Verdict = Status where it is not :suspected

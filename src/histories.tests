@@ -9,7 +9,7 @@ import ./findings { Finding, Pattern }
 import ./groups {
   Group, Groups, Verdict, force_opening, all_groups, all_marks, all_places, drop_mark, is_member,
 }
-import ./library { VoteDetails, Opinion, add_sample_review, move_book }
+import ./library { Opinion, VoteDetails, add_sample_review, move_book }
 import ./ranking { score_in }
 import ./reviews
 import ./scans { scan_without_server }

@@ -7,7 +7,7 @@ import ./groups {
   force_member, sample_groups,
 }
 import ./library {
-  BookDetails, VoteDetails, Opinion, Tampering, add_sample_review, fill_votes, force_vote,
+  BookDetails, Opinion, Tampering, VoteDetails, add_sample_review, fill_votes, force_vote,
   forget_moves, miscount, sample_library, tamper,
 }
 
