@@ -31,15 +31,9 @@
 ## Other rules
 - The front page has no age limit: it ranks every review. It takes at most 50 ms beside a ring of 45
   with a million votes, whether that's suspected, confirmed or cleared.
-- Readers see no score, voter, group or verdict. But one who compares the order with the raw counts
-  can tell that a review has discounted votes, and by voting can narrow down by how much.
-- A small genre's votes count on the site's front page, so its reviewers may lead that unsuspected.
-  Anyone may move into such a genre: 19 new accounts that each review there can then vote together.
-- A member reviews a book once. A review can't be edited, and deleting it deletes its votes. Books
-  can't be removed.
-- A book can be corrected any number of times, however many reviews it has. The correction shows at
-  once, and its reviews are then ranked in its new genre alone. A bad field gets 400 even if the book
-  is unknown. Of two corrections at once, the one that's saved last stands whole.
+- A member reviews a book once, and deleting a review deletes its votes.
+- A book can be corrected any number of times, however many reviews it has. A bad field gets 400 even if
+  the book is unknown. Of two corrections at once, the one that's saved last stands whole.
 - A genre's reviewers are counted just after each vote, so a vote on a dormant review brings in its
   reviewer first. One who reviews there later is counted too, so the 21st earns no allowance.
 - A reader's vote earns the allowance later only if its genre was small both when it was cast and when
@@ -47,39 +41,23 @@
   Such a review earns it even if a correction had already made them a reviewer.
 - What came before a vote goes by the order of saving, even within a millisecond or if the clock is set
   back. Data from earlier releases is ordered by its times.
-- A review has up to 10,000 characters, and a title or an author 300. A member may have 5,000 reviews
-  and 100,000 votes.
 - Repeating a vote keeps its time. Changing it, or withdrawing and casting it again, gives it a new one.
+- A coordinated vote stays so if it's withdrawn and cast again. The opposite vote counts in full.
 - A vote's reply is the review as it is just afterward, or 404 if it has gone. A repeat with the same
   `idempotency-key` isn't cast again, and gets the review as it is by then.
+- Logging out ends only the session whose token was sent.
 - A member who leaves takes their reviews, votes and evidence with them, within moments. Their
   groups keep their size, so nobody else's discount changes.
-- Voting someone down counts as descending on them, so a group is discounted whichever way it pushes.
-- The discount starts at suspicion, without waiting for a moderator.
-- Each scan first gives every free vote of the last 90 days to the oldest confirmed group that covers
-  it and whose `since` isn't later than the vote, or else to the oldest such opened, suspected group.
-  A found group's `since` is its `found_at`. Confirming a group doesn't start a scan.
-- An opened, suspected group gets no vote from before its `since`, even one that a scan finds in a
-  pattern. A vote from before a confirmed group's `since` goes to an opened, suspected group that reaches
-  back to it, even if the same scan finds it in a pattern. It isn't free by then, so rule 8 doesn't apply.
 - Someone who leaves during a scan isn't added to a group, and the patterns that it finds leave out
   their votes and any ring vote for them.
-- A coordinated vote stays so if it's withdrawn and cast again. The opposite vote counts in full.
-- A vote stays in the first group that it goes to, and rings are recorded before pile-ons. So a
-  cleared vote counts in full even if it fits a second pattern too, or a group that's confirmed later.
 - A group stays suspected until a moderator decides, even if its members mend their ways or the
   evidence grows older than 90 days. Until then, later scans may add members to one that a scan found.
-- A verdict can be changed, and never expires. It also covers what later scans find among the same
-  members, against the same target if it's a pile-on, unless it cleared an opened group. Votes that
-  involve anyone new form a new suspected group, which lists the old members too.
-- A newly found vote goes to the oldest confirmed group that covers it, whatever that group's pattern
-  and `since`. Failing that, it goes to the oldest cleared one that a scan found in the same pattern.
+- A verdict can be changed, and never expires. Confirming a group doesn't start a scan.
+- If a decided group's members are found again with anyone new, the votes that involve the newcomer form
+  a new suspected group, which lists the old members too.
 - In a group that a scan found, a member's evidence is as of the last scan that added votes while it
-  was suspected. In an opened group it's counted when it's asked for.
+  was suspected.
 - An opened group's `found_at` is when it was opened, and its `since` is rounded down to the
   millisecond. Two groups may have the same members.
 - A request to open a group gets 400 before 403, if it deserves both. A repeat with the same
   `idempotency-key` opens no second group, and gets the first as it is by then.
-- The admin may leave like anyone else. To get another, start the server with a new `ADMIN_NAME`.
-- A moderator sees every group, even one that they're in or the target of, but can't decide on that one.
-  A group's list of votes includes any on their own reviews, unlike a review's list or a member's.
